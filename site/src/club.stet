@@ -1,0 +1,59 @@
+// A club: its budget, the outings that it might run, and who has ticked which.
+import time
+
+// Money is counted in whole cents. These limits keep a count quick, and its sums in range.
+pub const max_cents = 100_000_000
+pub const max_members = 300
+pub const max_outings = 60
+
+pub type Cents = Int where 0 <= it <= max_cents
+pub type Name = Text where not it.is_blank() and it.size <= 240, "must be a short name"
+
+pub table Terrain | label: Str {
+  gentle          | "Gentle"
+  hills           | "Hills"
+  summit          | "Summit"
+}
+
+pub table Currency | sign: Str | label: Str {
+  dollar           | "$"       | "Dollars"
+  euro             | "€"       | "Euros"
+  pound            | "£"       | "Pounds"
+  franc            | "Fr."     | "Francs"
+}
+
+pub data Outing { key id: Size, name: Name, date: time.Date, cost: Cents, terrain: Terrain }
+
+// `ticks` has the ids of the outings that this member would join.
+pub data Member { key id: Size, name: Name, ticks: Set<Size> }
+
+pub fn Member.has_ticked(self, outing: Outing) -> Bool { @ticks.has(outing.id) }
+
+pub type Outings = List<Outing>
+  where it.size <= max_outings and every i in 0..it.size {
+    every j in 0..i { it[i].id != it[j].id }
+  }
+
+pub type Members = List<Member>
+  where it.size <= max_members and every i in 0..it.size {
+    every j in 0..i { it[i].id != it[j].id }
+  }
+
+pub data Club {
+  name: Name,
+  currency: Currency = :dollar,
+  budget: Cents,
+  outings: Outings = [],
+  members: Members = [],
+}
+
+pub fn Club.outing(self, id: Size) -> read Outing? { @outings.first_where(it => it.id == id) }
+pub fn Club.member(self, id: Size) -> read Member? { @members.first_where(it => it.id == id) }
+
+// The number of members who ticked an outing.
+pub fn Club.support(self, outing: Outing) -> Size {
+  @members.count(member => member.has_ticked(outing))
+}
+
+// The outings by date. Those on one date stay in the order in which they were added.
+pub fn Club.calendar(self) -> List<Outing> { @outings.sorted_by(outing => outing.date) }

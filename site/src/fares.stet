@@ -1,0 +1,51 @@
+// How an outing's cost is split among its supporters.
+//
+// Everyone pays the same fare, except that someone who has less pays all that they have. A purse is
+// what one member can put toward the outing, so it's empty for a member who didn't tick it.
+import ./club { Cents }
+
+// What the purses raise if nobody pays more than `fare`.
+pub fn raised(purses: [Cents], fare: Int) -> Int { purses.sum(purse => min(purse, fare)) }
+
+// The lowest fare that covers the cost, or none if emptying every purse wouldn't.
+pub fn lowest_fare(purses: [Cents], cost: Cents) -> Cents? {
+  claim (result is none) == (purses.sum() < cost)
+  claim if result is some(fare) { is_lowest_fare(purses, cost, fare) }
+
+  if raised(purses, cost) < cost { return none }
+
+  var low: Cents = 0, high = cost
+  while low < high {
+    middle = (low + high) / 2
+    if raised(purses, middle) >= cost { high = middle } else { low = middle + 1 }
+  }
+
+  high
+}
+
+pub spec fn is_lowest_fare(purses: [Cents], cost: Cents, fare: Cents) -> Bool {
+  raised(purses, fare) >= cost and (fare == 0 or raised(purses, fare - 1) < cost)
+}
+
+// What each purse pays. A fare is rounded up to a cent, so it can raise a few cents too many. The
+// first members who would pay it in full are each let off one of those.
+pub fn split(purses: [Cents], cost: Cents, fare: Cents) -> List<Cents> {
+  proved require is_lowest_fare(purses, cost, fare)
+  claim result.size == purses.size and result.sum() == cost
+  claim every i, purse in purses { min(purse, fare - 1) <= result[i] <= min(purse, fare) }
+
+  var payments = List<Cents>(), spare = raised(purses, fare) - cost
+  for at, purse in purses {
+    invariant payments.sum() + raised(purses[at..], fare) - spare == cost
+    invariant 0 <= spare <= raised(purses[at..], fare) - raised(purses[at..], max(fare - 1, 0))
+
+    if purse >= fare and spare > 0 {
+      payments.push(fare - 1)
+      spare -= 1
+    } else {
+      payments.push(min(purse, fare))
+    }
+  }
+
+  payments
+}
