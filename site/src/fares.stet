@@ -5,7 +5,7 @@
 import ./club { Cents }
 
 // What the purses raise if nobody pays more than `fare`.
-pub fn raised(purses: [Cents], fare: Int) -> Int { purses.sum(purse => min(purse, fare)) }
+fn raised(purses: [Cents], fare: Int) -> Int { purses.sum(purse => min(purse, fare)) }
 
 // The lowest fare that covers the cost, or none if emptying every purse wouldn't.
 pub fn lowest_fare(purses: [Cents], cost: Cents) -> Cents? {
@@ -24,8 +24,10 @@ pub fn lowest_fare(purses: [Cents], cost: Cents) -> Cents? {
 }
 
 pub spec fn is_lowest_fare(purses: [Cents], cost: Cents, fare: Cents) -> Bool {
-  raised(purses, fare) >= cost and (fare == 0 or raised(purses, fare - 1) < cost)
+  capped_sum(purses, fare) >= cost and (fare == 0 or capped_sum(purses, fare - 1) < cost)
 }
+
+spec fn capped_sum(purses: [Cents], cap: Int) -> Int { purses.sum(purse => min(purse, cap)) }
 
 // What each purse pays. A fare is rounded up to a cent, so it can raise a few cents too many. The
 // first members who would pay it in full are each let off one of those.
@@ -36,8 +38,10 @@ pub fn split(purses: [Cents], cost: Cents, fare: Cents) -> List<Cents> {
 
   var payments = List<Cents>(), spare = raised(purses, fare) - cost
   for at, purse in purses {
-    invariant payments.sum() + raised(purses[at..], fare) - spare == cost
-    invariant 0 <= spare <= raised(purses[at..], fare) - raised(purses[at..], max(fare - 1, 0))
+    invariant payments.sum() + capped_sum(purses[at..], fare) - spare == cost
+    invariant 0
+      <= spare
+      <= capped_sum(purses[at..], fare) - capped_sum(purses[at..], max(fare - 1, 0))
 
     if purse >= fare and spare > 0 {
       payments.push(fare - 1)

@@ -1,0 +1,119 @@
+// The method of equal shares. Every member starts with the same share, and outings are bought from
+// their supporters' shares, the lowest fare first, until no more can be afforded.
+import ./club { Cents, Club, Member, Outing }
+import ./fares
+
+// `payments` has an entry for each of the club's members, in the club's order.
+pub data Purchase { outing: Outing, fare: Cents, payments: List<Cents> }
+
+// The purchases are in the order that they were made, and `balances` is what each member has left.
+pub data Ledger { purchases: List<Purchase>, balances: List<Cents> }
+
+pub data Offer { outing: Outing, fare: Cents }
+
+pub fn spend(club: Club, share: Cents) -> Ledger {
+  claim result.is_sound(club, share)
+  claim every outing in club.outings { result.fare(club, outing) is none }
+
+  var ledger = Ledger { purchases: [], balances: List.filled(club.members.size, share) }
+  loop {
+    invariant ledger.is_sound(club, share)
+
+    offer = ledger.cheapest(club) else return ledger
+    ledger.buy(club, offer)
+  }
+}
+
+// What has to be true of a ledger after every purchase.
+pub spec fn Ledger.is_sound(self, club: Club, share: Cents) -> Bool {
+  @balances.size == club.members.size
+    and every purchase in @purchases { purchase.is_paid_by_supporters(club) }
+    and every i, balance in @balances { balance + paid_by(@purchases, i) == share }
+    and @balances.sum() + @purchases.sum(it => it.outing.cost) == share * club.members.size
+    and every i, later in @purchases {
+      every j in 0..i { @purchases[j].outing.date != later.outing.date }
+    }
+}
+
+pub spec fn Purchase.is_paid_by_supporters(self, club: Club) -> Bool {
+  club.outings.has(@outing)
+    and @payments.size == club.members.size
+    and @payments.sum() == @outing.cost
+    and every i, member in club.members { @payments[i] == 0 or member.ticks.has(@outing.id) }
+}
+
+pub spec fn paid_by(purchases: [Purchase], member: Int) -> Int {
+  purchases.sum(purchase => purchase.payments.get(member) else 0)
+}
+
+// What each member could put toward an outing.
+pub fn Ledger.purses(self, club: Club, outing: Outing) -> List<Cents> {
+  require @balances.size == club.members.size
+
+  List.filled_by(club.members.size, i => if club.members[i].has_ticked(outing) {
+    @balances[i]
+  } else {
+    0
+  })
+}
+
+// The fare at which an outing could be bought next. It's none if the outing's date is taken, if
+// nobody ticked it, or if those who did can't afford it.
+pub fn Ledger.fare(self, club: Club, outing: Outing) -> Cents? {
+  require @balances.size == club.members.size
+
+  if @purchases.any(it => it.outing.date == outing.date) or club.support(outing) == 0 {
+    return none
+  }
+
+  fares.lowest_fare(@purses(club, outing), outing.cost)
+}
+
+// Of two outings with one fare, the one with more ticks goes first, and then the earlier one.
+pub fn Offer.rank(self, club: Club) -> (Int, Int, Int) {
+  (@fare, -club.support(@outing), @outing.date.day_number())
+}
+
+fn Ledger.cheapest(self, club: Club) -> Offer? {
+  proved require @balances.size == club.members.size
+  claim if result is some(best) {
+    club.outings.has(best.outing) and @fare(club, best.outing) == best.fare
+  }
+
+  claim every outing in club.outings {
+    if @fare(club, outing) is some(fare) { result is some(best) and best.fare <= fare }
+  }
+
+  var cheapest: Offer? = none
+  for outing in club.outings {
+    offer = Offer { outing, fare: @fare(club, outing) else continue }
+    if cheapest is some(best) and best.rank(club) <= offer.rank(club) { continue }
+    cheapest = offer
+  }
+
+  cheapest
+}
+
+fn Ledger.buy(edit self, club: Club, offer: Offer) {
+  proved require @balances.size == club.members.size and @fare(club, offer.outing) == offer.fare
+
+  payments = fares.split(@purses(club, offer.outing), offer.outing.cost, offer.fare)
+  @balances = deducted(@balances, payments)
+  @purchases.push(Purchase { outing: offer.outing, fare: offer.fare, payments })
+}
+
+fn deducted(balances: [Cents], payments: [Cents]) -> List<Cents> {
+  proved require payments.size == balances.size
+  proved require every i, balance in balances { payments[i] <= balance }
+  claim result.size == balances.size and result.sum() == balances.sum() - payments.sum()
+  claim every i, balance in balances { result[i] == balance - payments[i] }
+
+  var left = List<Cents>()
+  for i, balance in balances {
+    invariant left.sum() == balances[..i].sum() - payments[..i].sum()
+
+    left.push(balance - payments[i])
+  }
+
+  left
+}

@@ -1,0 +1,37 @@
+import ./fixtures { five_walkers, member, outing }
+
+fn bought(ledger: Ledger) -> List<Text> { ledger.purchases.map(it => it.outing.name) }
+
+fn club_of(outings: List<Outing>, members: List<Member>) -> Club {
+  Club { name: "Test", budget: 0, outings, members }
+}
+
+test "the lowest fare goes first, and each purchase changes the fares that follow" {
+  // The fares start at 80, 70, 60 and 80. The lake leaves Cy with 40, which lifts the ridge's fare
+  // to 85, so the woods take their date. Ann and Bo then make up what Cy lacks for the peak.
+  ledger = spend(five_walkers(), 100_00)
+  expect bought(ledger) == ["Lake", "Woods", "Peak"]
+  expect ledger.purchases.map(it => it.fare) == [60_00, 80_00, 100_00]
+  expect ledger.purchases[2].payments == [100_00, 100_00, 40_00, 0, 0]
+  expect ledger.balances == [0, 0, 0, 40_00, 20_00]
+}
+
+test "nobody's spare money helps an outing that they didn't tick" {
+  pair = club_of([outing(0, "Peak", 1, 101)], [member(0, "Ann", [0]), member(1, "Bo", [])])
+  expect spend(pair, 100) == Ledger { purchases: [], balances: [100, 100] }
+}
+
+test "a tie goes to more ticks, then the earlier date, then the first entered" {
+  (ann, bo) = (member(0, "Ann", [0, 1]), member(1, "Bo", [1]))
+  by_ticks = club_of([outing(0, "Few", 1, 50), outing(1, "Many", 1, 100)], [ann, bo])
+  by_date = club_of([outing(0, "Late", 9, 60), outing(1, "Early", 2, 60)], [ann])
+  by_entry = club_of([outing(0, "First", 2, 60), outing(1, "Second", 2, 60)], [ann])
+  expect bought(spend(by_ticks, 100)) == ["Many"]
+  expect bought(spend(by_date, 100)) == ["Early"]
+  expect bought(spend(by_entry, 100)) == ["First"]
+}
+
+test "a free outing is chosen only if someone ticked it" {
+  free = club_of([outing(0, "Unwanted", 1, 0), outing(1, "Wanted", 2, 0)], [member(0, "Ann", [1])])
+  expect bought(spend(free, 100)) == ["Wanted"]
+}
