@@ -13,7 +13,7 @@ pub data Offer { outing: Outing, fare: Cents }
 
 pub fn spend(club: Club, share: Cents) -> Ledger {
   claim result.is_sound(club, share)
-  claim every outing in club.outings { result.fare(club, outing) is none }
+  claim every outing in club.outings { not result.could_buy(club, outing) }
 
   var ledger = Ledger { purchases: [], balances: List.filled(club.members.size, share) }
   loop {
@@ -46,9 +46,19 @@ pub spec fn paid_by(purchases: [Purchase], member: Int) -> Int {
   purchases.sum(purchase => purchase.payments.get(member) else 0)
 }
 
+pub spec fn Ledger.could_buy(self, club: Club, outing: Outing) -> Bool {
+  club.support(outing) > 0
+    and @purses(club, outing).sum() >= outing.cost
+    and every purchase in @purchases { purchase.outing.date != outing.date }
+}
+
 // What each member could put toward an outing.
 pub fn Ledger.purses(self, club: Club, outing: Outing) -> List<Cents> {
   require @balances.size == club.members.size
+  claim result.size == club.members.size
+  claim every i, member in club.members {
+    result[i] == if member.ticks.has(outing.id) { @balances[i] } else { 0 }
+  }
 
   List.filled_by(club.members.size, i => if club.members[i].has_ticked(outing) {
     @balances[i]
@@ -61,6 +71,7 @@ pub fn Ledger.purses(self, club: Club, outing: Outing) -> List<Cents> {
 // nobody ticked it, or if those who did can't afford it.
 pub fn Ledger.fare(self, club: Club, outing: Outing) -> Cents? {
   require @balances.size == club.members.size
+  claim (result is not none) == @could_buy(club, outing)
 
   if @purchases.any(it => it.outing.date == outing.date) or club.support(outing) == 0 {
     return none
@@ -78,6 +89,10 @@ fn Ledger.cheapest(self, club: Club) -> Offer? {
   proved require @balances.size == club.members.size
   claim if result is some(best) {
     club.outings.has(best.outing) and @fare(club, best.outing) == best.fare
+  }
+
+  claim if result is none {
+    every outing in club.outings { not @could_buy(club, outing) }
   }
 
   claim every outing in club.outings {

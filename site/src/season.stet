@@ -1,0 +1,105 @@
+// A season: the budget is divided between equal shares and a popularity vote, and each part buys
+// outings. The claims on `plan` are the rules that the page promises.
+import ./club { Cents, Club, Member, Outing }
+import ./shares { Ledger }
+import ./vote
+
+// How much of the budget goes into equal shares. The vote gets the rest.
+pub type Percent = Int where 0 <= it <= 100
+
+pub data Season {
+  share: Cents,  // What each member starts with.
+  pot: Cents,    // What the vote may spend.
+  ledger: Ledger,
+  elected: List<Outing>,
+  outings: List<Outing>,  // All that were chosen: those in the ledger, and then those elected.
+}
+
+// The shares go first, so that the majority can't use the vote to take a date from them. What's
+// left in a share isn't handed to the vote, which would spend it on outings that its owner didn't
+// tick.
+pub fn plan(club: Club, percent: Percent) -> Season {
+  // A member's share pays only for outings that the member ticked.
+  claim every purchase in result.ledger.purchases { purchase.is_paid_by_supporters(club) }
+
+  // Every member starts with the same share, and it never goes below zero.
+  claim result.ledger.balances.size == club.members.size
+  claim every i, balance in result.ledger.balances {
+    balance == result.share - shares.paid_by(result.ledger.purchases, i) and balance >= 0
+  }
+
+  // The chosen outings never cost more than the budget.
+  claim result.outings.sum(outing => outing.cost) <= club.budget
+
+  // Two outings on the same date are never both chosen.
+  claim every i, later in result.outings {
+    every j in 0..i { result.outings[j].date != later.date }
+  }
+
+  // The shares get their part of the budget, to within a cent each, and the vote keeps to the rest.
+  claim if club.members.size > 0 {
+    result.share == club.budget * percent / 100 / club.members.size
+  }
+
+  claim result.elected.sum(outing => outing.cost) <= club.budget - club.budget * percent / 100
+  claim result.outings == result.ledger.purchases.map(it => it.outing) + result.elected
+
+  // Nobody stays at home on a free date while they and their friends hold the money to go out.
+  claim every outing in club.outings {
+    if club.support(outing) > 0 and result.ledger.purses(club, outing).sum() >= outing.cost {
+      any chosen in result.outings { chosen.date == outing.date }
+    }
+  }
+
+  in_shares = club.budget * percent / 100
+  share = if club.members.is_empty() { 0 } else { in_shares / club.members.size }
+  pot = club.budget - in_shares
+
+  ledger = shares.spend(club, share)
+  bought = ledger.purchases.map(purchase => purchase.outing)
+  elected = vote.elect(club, pot, bought)
+  Season { share, pot, ledger, elected, outings: bought + elected }
+}
+
+pub fn Season.cost(self) -> Int { @outings.sum(outing => outing.cost) }
+
+// How many of the chosen outings a member ticked.
+pub fn Season.joinable(self, member: Member) -> Size {
+  @outings.count(outing => member.has_ticked(outing))
+}
+
+// The members who ticked none of the chosen outings.
+pub fn Season.left_out(self, club: Club) -> List<Member> {
+  claim every member in result { club.members.has(member) }
+  claim every member in club.members {
+    result.has(member) == (every outing in @outings { not member.ticks.has(outing.id) })
+  }
+
+  club.members.filter(member => @joinable(member) == 0)
+}
+
+// However the others tick, they can't leave out a group whose own shares would pay for an outing
+// that they all ticked, except by taking its date.
+pub proof fn no_group_is_outvoted(club: Club, percent: Percent, outing: Outing, season: Season) {
+  require club.outings.has(outing) and identical(season, plan(club, percent))
+  require every chosen in season.outings { chosen.date != outing.date }
+
+  spec group = club.members.count(it => it.has_ticked(outing) and season.joinable(it) == 0)
+  claim group == 0 or group * season.share < outing.cost
+
+  purses = season.ledger.purses(club, outing)
+  prove every i, member in club.members {
+    if season.joinable(member) == 0 { season.ledger.balances[i] == season.share }
+  } by {
+    prove every k, purchase in season.ledger.purchases { season.outings[k] == purchase.outing }
+    prove if season.joinable(member) == 0 {
+      every purchase in season.ledger.purchases { purchase.payments[i] == 0 }
+    }
+  }
+
+  prove every n in 0..=club.members.size {
+    purses[..n].sum()
+      >= season.share
+        * club.members[..n].count(it => it.has_ticked(outing) and season.joinable(it) == 0)
+  }
+}

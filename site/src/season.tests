@@ -1,0 +1,39 @@
+import ./club { max_cents }
+import ./fixtures { five_walkers, member, outing }
+
+fn names(outings: [Outing]) -> List<Text> { outings.map(it => it.name) }
+
+test "the vote alone leaves the strollers out, and equal shares leave nobody" {
+  walkers = five_walkers()
+  (by_vote, by_shares) = (plan(walkers, 0), plan(walkers, 100))
+  expect names(by_vote.outings) == ["Ridge", "Peak"] and by_vote.cost() == 450_00
+  expect by_vote.left_out(walkers).map(it => it.name) == ["Di", "Ed"]
+  expect names(by_shares.outings) == ["Lake", "Woods", "Peak"] and by_shares.cost() == 440_00
+  expect walkers.members.map(it => by_shares.joinable(it)) == [1, 1, 2, 1, 1]
+}
+
+test "what's left in the shares isn't handed to the vote" {
+  // The 180 that's left would lift the pot of 200 enough for the ridge or the peak.
+  season = plan(five_walkers(), 60)
+  expect season.share == 60_00 and season.pot == 200_00
+  expect season.ledger.balances == [60_00, 60_00, 0, 0, 60_00]
+  expect names(season.outings) == ["Lake", "Woods"] and names(season.elected) == ["Woods"]
+}
+
+test "a club with no members, no outings or no money has an empty season" {
+  percent = each(0, 50, 100)
+  expect plan(Club { ..five_walkers(), members: [] }, percent).outings == []
+  expect plan(Club { ..five_walkers(), outings: [] }, percent).outings == []
+  expect plan(Club { ..five_walkers(), budget: 0 }, percent).outings == []
+}
+
+test "the largest budget can all go on one outing" {
+  rich = Club {
+    name: "Rich",
+    budget: max_cents,
+    outings: [outing(0, "Everest", 1, max_cents)],
+    members: [member(0, "Ann", [0])],
+  }
+
+  expect plan(rich, each(0, 100)).cost() == max_cents
+}

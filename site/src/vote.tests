@@ -1,0 +1,18 @@
+import ./fixtures { five_walkers }
+
+fn elected(pot: Cents, booked: [Outing] = []) -> List<Text> {
+  elect(five_walkers(), pot, booked).map(outing => outing.name)
+}
+
+test "the most ticked go first, and of those the cheaper" {
+  expect elected(500_00) == ["Ridge", "Peak"]
+}
+
+test "an outing that doesn't fit is passed over for one that does" {
+  expect elected(330_00) == ["Ridge", "Lake"]
+  expect elected(329_99) == ["Ridge"]
+}
+
+test "a date that's already booked is left alone" {
+  expect elected(900_00, booked: [five_walkers().outings[3]]) == ["Peak", "Lake"]
+}
