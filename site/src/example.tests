@@ -1,0 +1,8 @@
+import ./season
+
+test "the vote gives the example club nothing but summits, and equal shares take everyone" {
+  (by_vote, by_shares) = (season.plan(ramblers(), 0), season.plan(ramblers(), 100))
+  expect by_vote.outings.map(it => it.terrain) == List.filled(8, Terrain.summit)
+  expect by_vote.left_out(ramblers()).size == 12
+  expect by_shares.left_out(ramblers()) == []
+}
