@@ -1,4 +1,5 @@
 // A club: its budget, the outings that it might run, and who has ticked which.
+import json { Json }
 import time
 
 // Money is counted in whole cents. These limits keep a count quick, and its sums in range.
@@ -46,6 +47,8 @@ pub data Club {
   outings: Outings = [],
   members: Members = [],
 }
+
+pub Club is Json
 
 pub fn Club.outing(self, id: Size) -> read Outing? { @outings.first_where(it => it.id == id) }
 pub fn Club.member(self, id: Size) -> read Member? { @members.first_where(it => it.id == id) }

@@ -1,0 +1,16 @@
+// Steps that the page tests share.
+import json
+import test_tabs { BrowserTab, css, open_blank_tab }
+import ./club { Club }
+
+pub fn open_club(club: Club, percent: Int = 0) -> BrowserTab {
+  tab = open_blank_tab()
+  tab.store(:local, "club", json.encode(club))
+  tab.visit("/")
+  slide(tab, percent)
+  tab
+}
+
+pub fn slide(tab: BrowserTab, percent: Int) { tab.type("Budget in equal shares", "{percent}") }
+
+pub fn headline(tab: BrowserTab) -> Text { tab.texts(css(".headline")).join("") }
