@@ -5,13 +5,28 @@
 :root {
   --font-heading: "Iowan Old Style", "Palatino Linotype", Charter, "Liberation Serif", serif;
   --font-size: 15px;
-  --paper: light-dark(#f7f3ea, #151716);
-  --vote: light-dark(#7a4a9e, #c9a2ea);
-  --shares: light-dark(#1f6b4f, #7fd1ab);
-  --left-out: light-dark(#b3372b, #ff9385);
+  --paper: #f7f3ea;
+  --vote: #7a4a9e;
+  --shares: #1f6b4f;
+  --left-out: #b3372b;
+  --gentle: #0d8577;
+  --hills: #cc6f0a;
+  --summit: #3559b0;
 }
 
-body { background: var(--paper) }
+@media screen and (prefers-color-scheme: dark) {
+  :root {
+    --paper: #101211;
+    --vote: #c9a2ea;
+    --shares: #7fd1ab;
+    --left-out: #ff9385;
+    --gentle: #4fd0bd;
+    --hills: #f3ad4e;
+    --summit: #8fb0ff;
+  }
+}
+
+html, body { background: var(--paper) }
 
 .page { max-width: 76rem; margin-inline: auto; padding: 0 clamp(0.75rem, 3vw, 2rem) 4rem }
 .page > main { display: grid; grid-template-columns: minmax(0, 1fr); gap: 1rem }
@@ -19,3 +34,18 @@ body { background: var(--paper) }
 .top { display: flex; align-items: center; justify-content: space-between; min-height: 3.75rem }
 .top h1 { display: flex; align-items: center; gap: 0.5rem; font-size: clamp(1rem, 4vw, 1.35rem) }
 .top h1 svg { color: var(--shares) }
+
+/* Each terrain has one color, wherever it's shown. */
+[data-terrain="gentle"] { --terrain: var(--gentle) }
+[data-terrain="hills"] { --terrain: var(--hills) }
+[data-terrain="summit"] { --terrain: var(--summit) }
+
+.terrain::before {
+  content: "";
+  display: inline-block;
+  width: 0.65em;
+  height: 0.65em;
+  margin-inline-end: 0.35em;
+  border-radius: 50%;
+  background: var(--terrain, gray);
+}

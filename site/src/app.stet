@@ -1,7 +1,7 @@
 import icons { Icon }
-import ./planner
+import widgets/tooltips
+import ./mountain { Mountain }
 import ./slider { Slider }
-import ./words
 
 view Page() {
   <div class="page">
@@ -9,8 +9,9 @@ view Page() {
       <h1><Icon name={icons.mountain_snow}/>"A Season Everyone Hikes"</h1>
     </header>
     <main>
-      <h2 class="headline">{words.headline(planner.left_out.size, planner.club.members.size)}</h2>
+      <Mountain/>
       <Slider/>
     </main>
+    <tooltips.Tooltips/>
   </div>
 }

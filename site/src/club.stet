@@ -60,3 +60,10 @@ pub fn Club.support(self, outing: Outing) -> Size {
 
 // The outings by date. Those on one date stay in the order in which they were added.
 pub fn Club.calendar(self) -> List<Outing> { @outings.sorted_by(outing => outing.date) }
+
+// The terrain that a member ticked most often, or the gentlest of those that tie.
+pub fn Club.taste(self, member: Member) -> Terrain? {
+  ticked = @outings.filter(outing => member.has_ticked(outing))
+  if ticked.is_empty() { return none }
+  Terrain.all.min_by(terrain => -ticked.count(outing => outing.terrain == terrain))
+}

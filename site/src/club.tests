@@ -1,4 +1,4 @@
-import ./fixtures { five_walkers }
+import ./fixtures { five_walkers, member }
 
 test "an outing's support is the number of members who ticked it" {
   walkers = five_walkers()
@@ -13,4 +13,11 @@ test "outings and members are found by id" {
   walkers = five_walkers()
   expect walkers.outing(2)?.name == "Lake" and walkers.outing(4) is none
   expect walkers.member(4)?.name == "Ed" and walkers.member(5) is none
+}
+
+test "a member's taste is the terrain that they ticked most" {
+  walkers = five_walkers()
+  expect walkers.taste(member(9, "Climber", [0, 1, 2])) == :summit
+  expect walkers.taste(member(9, "Torn", [0, 2])) == :gentle
+  expect walkers.taste(member(9, "Silent", [])) is none
 }

@@ -13,4 +13,4 @@ pub fn open_club(club: Club, percent: Int = 0) -> BrowserTab {
 
 pub fn slide(tab: BrowserTab, percent: Int) { tab.type("Budget in equal shares", "{percent}") }
 
-pub fn headline(tab: BrowserTab) -> Text { tab.texts(css(".headline")).join("") }
+pub fn headline(tab: BrowserTab) -> Text { tab.texts(css(".finding")).join("") }

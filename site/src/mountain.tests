@@ -1,0 +1,25 @@
+import test_tabs { css, role }
+import ./fixtures { five_walkers }
+import ./pages { open_club, slide }
+
+with test_tabs
+
+test "the camps count the members by how many outings they can join" {
+  tab = open_club(five_walkers())
+  expect tab.texts(css(".camps strong")) == ["2", "0", "3", "0", "0", "0", "0"]
+  slide(tab, 100)
+  expect tab.texts(css(".camps strong")) == ["0", "4", "1", "0", "0", "0", "0"]
+}
+
+test "each hiker stands over their own camp, in the color of what they ticked" {
+  tab = open_club(five_walkers())
+  camps = tab.bounding_boxes(css(".camps li"))
+  for (label, camp, terrain) in [("Cy: 2 outings", 2, "summit"), ("Di: 0 outings", 0, "gentle")] {
+    hiker = tab.bounding_box(role(:img, label))
+    expect camps[camp].x < hiker.x and hiker.x + hiker.width < camps[camp + 1].x
+    expect tab.attribute(role(:img, label), "data-terrain") == terrain
+  }
+
+  expect tab.bounding_box(role(:img, "Cy: 2 outings")).y
+    < tab.bounding_box(role(:img, "Di: 0 outings")).y
+}
