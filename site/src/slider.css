@@ -18,6 +18,34 @@
 .by-shares { color: var(--shares); text-align: end }
 
 .track { --thumb: 1.5rem; display: grid; min-width: 0 }
+.key { color: var(--muted-foreground); font-size: 0.75rem; line-height: 1; text-align: center }
+
+/* The middle of each bar is over the middle of the thumb at that stop. */
+.forecast {
+  display: flex;
+  height: 2.9rem;
+  margin-inline: calc(var(--thumb) / 2 - (100% - var(--thumb)) / 40);
+}
+
+.forecast button {
+  display: flex;
+  flex: 1 1 0;
+  flex-direction: column;
+  align-items: center;
+  justify-content: end;
+  gap: 1px;
+  min-width: 0;
+  padding: 0;
+  color: var(--left-out);
+  font-size: clamp(0.6rem, 1.4vw, 0.75rem);
+  line-height: 1.2;
+}
+
+.forecast .nobody { color: var(--shares) }
+.bar { flex: none; width: 72%; border-radius: 3px 3px 0 0; background: currentColor; opacity: 0.3 }
+.forecast button:hover .bar { opacity: 0.6 }
+.forecast button[aria-pressed="true"] { font-size: 0.9rem; font-weight: 700 }
+.forecast button[aria-pressed="true"] .bar { opacity: 1 }
 
 input {
   appearance: none;

@@ -1,5 +1,6 @@
 // The slider that trades money between the popularity vote and the equal shares.
 import ./planner { money }
+import ./sweep
 
 pub view Slider() {
   live in_shares = planner.club.budget - planner.season.pot
@@ -11,16 +12,18 @@ pub view Slider() {
       <small>"{100 - planner.percent}%, most ticks first"</small>
     </p>
     <div class="track">
+      <Forecast/>
       <input
         type="range"
         min="0"
         max="100"
-        step="5"
+        step={sweep.step}
         aria-label="Budget in equal shares"
         aria-valuetext="{planner.percent}%, {planner.left_out.size} left with nothing"
         value={planner.percent}
         on.input={planner.slide_to(value)}
       />
+      <small class="key">"Members left with nothing at each setting"</small>
     </div>
     <p class="side by-shares">
       <span>"Equal shares"</span>
@@ -28,4 +31,26 @@ pub view Slider() {
       <small>"{planner.percent}%, {money(planner.season.share)} a member"</small>
     </p>
   </section>
+}
+
+// A bar over each of the slider's stops. The slider itself does this job for the keyboard.
+view Forecast() {
+  live most = max(1, planner.stops.map(stop => stop.left_out).max() else 0)
+
+  <div class="forecast">
+    for stop in planner.stops {
+      <button
+        class="plain"
+        class.nobody={stop.left_out == 0}
+        tabindex="-1"
+        aria-label="{stop.percent}% in shares"
+        aria-pressed={stop.percent == planner.percent}
+        data-tip="{stop.percent}% in shares leaves {stop.left_out} with nothing"
+        on.click={planner.slide_to(stop.percent)}
+      >
+        "{stop.left_out}"
+        <span class="bar" style.height="{2 + 26 * stop.left_out / @most}px"></span>
+      </button>
+    }
+  </div>
 }

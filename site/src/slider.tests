@@ -23,3 +23,17 @@ test "the slider stays where it was after a reload" {
   tab.reload()
   expect tab.value("Budget in equal shares") == "35"
 }
+
+test "a bar shows who each setting leaves out, and a click on it moves the slider" {
+  // At 20%, shares of $20 buy nothing, and the vote's $400 takes the ridge and the lake.
+  tab = open_club(five_walkers())
+  for (percent, left_out, height) in [(0, "2", "28px"), (20, "1", "15px"), (100, "0", "2px")] {
+    expect tab.texts("{percent}% in shares") == [left_out]
+    bar = css("[aria-label='{percent}% in shares'] .bar")
+    expect tab.attribute(bar, "style") == "height: {height};"
+  }
+
+  tab.click("20% in shares")
+  expect tab.value("Budget in equal shares") == "20"
+  expect headline(tab) == "1 of 5 members has nothing to join"
+}

@@ -1,0 +1,15 @@
+import ./fixtures { five_walkers }
+
+test "the sweep goes from the vote alone to shares alone" {
+  swept = stops(five_walkers())
+  expect swept.size == 21
+  expect swept[0] == Stop { percent: 0, left_out: 2 }
+  expect swept[20] == Stop { percent: 100, left_out: 0 }
+}
+
+test "the best stop is the nearest of those that leave the fewest out" {
+  swept =
+    [(0, 1), (5, 3), (10, 2), (15, 1)].map(((percent, left_out)) => Stop { percent, left_out })
+  expect best(swept, 5)?.percent == 0
+  expect best(swept, 10)?.percent == 15
+}
