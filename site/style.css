@@ -49,3 +49,12 @@ html, body { background: var(--paper) }
   border-radius: 50%;
   background: var(--terrain, gray);
 }
+
+h2 { margin: 0; font: 700 1.35rem/1.25 var(--font-heading); overflow-wrap: anywhere }
+
+.by-vote { color: var(--vote) }
+.by-shares { color: var(--shares) }
+
+/* A bar that its children fill, each in its own color. */
+.gauge { display: flex; height: 0.6rem; overflow: hidden; border-radius: 1rem; background: var(--accent) }
+.gauge > * { background: currentColor; transition: width 0.3s }

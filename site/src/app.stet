@@ -1,5 +1,6 @@
 import icons { Icon }
 import widgets/tooltips
+import ./program { Program }
 import ./mountain { Mountain }
 import ./slider { Slider }
 
@@ -11,6 +12,7 @@ view Page() {
     <main>
       <Mountain/>
       <Slider/>
+      <Program/>
     </main>
     <tooltips.Tooltips/>
   </div>

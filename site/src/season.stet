@@ -1,7 +1,7 @@
 // A season: the budget is divided between equal shares and a popularity vote, and each part buys
 // outings. The claims on `plan` are the rules that the page promises.
 import ./club { Cents, Club, Member, Outing }
-import ./shares { Ledger }
+import ./shares { Ledger, Purchase }
 import ./vote
 
 // How much of the budget goes into equal shares. The vote gets the rest.
@@ -62,6 +62,12 @@ pub fn plan(club: Club, percent: Percent) -> Season {
 }
 
 pub fn Season.cost(self) -> Int { @outings.sum(outing => outing.cost) }
+pub fn Season.spent_by_vote(self) -> Int { @elected.sum(outing => outing.cost) }
+pub fn Season.spent_from_shares(self) -> Int { @ledger.purchases.sum(it => it.outing.cost) }
+
+pub fn Season.purchase(self, outing: Outing) -> read Purchase? {
+  @ledger.purchases.first_where(purchase => purchase.outing.id == outing.id)
+}
 
 // How many of the chosen outings a member ticked.
 pub fn Season.joinable(self, member: Member) -> Size {

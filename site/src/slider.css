@@ -14,8 +14,7 @@
 .side span { font-weight: 600 }
 .side strong { font: 700 1.6rem/1.25 var(--font-heading); color: var(--foreground) }
 .side small { color: var(--muted-foreground) }
-.by-vote { color: var(--vote) }
-.by-shares { color: var(--shares); text-align: end }
+.by-shares { text-align: end }
 
 .track { --thumb: 1.5rem; display: grid; min-width: 0 }
 .key { color: var(--muted-foreground); font-size: 0.75rem; line-height: 1; text-align: center }

@@ -1,5 +1,8 @@
-// How the page writes sums of money and its findings.
+// How the page writes sums of money, dates and its findings.
+import locale
+import time
 import ./club { Currency }
+import ./outcome { Outcome }
 
 // The cents are left off a whole sum.
 pub fn money(cents: Int, currency: Currency) -> Text {
@@ -14,4 +17,18 @@ pub fn headline(left_out: Size, members: Size) -> Text {
   if left_out == 0 { return "Everyone has an outing to join" }
   verb = if left_out == 1 { "has" } else { "have" }
   "{left_out} of {members.with_noun("member", "members")} {verb} nothing to join"
+}
+
+pub fn day(date: time.Date) -> Text {
+  "{locale.date(date, :short_weekday)}, {locale.date(date, :month_and_day)}"
+}
+
+pub fn verdict(outcome: Outcome) -> Text {
+  match outcome {
+    :bought(_) => "Paid from shares"
+    :elected => "Paid by the vote"
+    :unticked => "Nobody ticked it"
+    :clashes(rival) => "{rival.name} has the date"
+    :too_dear(_, _) => "Not enough money"
+  }
 }

@@ -1,0 +1,83 @@
+// The season's program: where the budget went, and a calendar of every outing.
+import icons { Icon }
+import locale
+import time
+import ./club { Outing, Terrain }
+import ./outcome
+import ./planner { money }
+import ./words
+
+pub view Program() {
+  live calendar = planner.club.calendar()
+  live months = Set.of(@calendar.map(outing => month_of(outing))).into_list()
+
+  <section class="program" aria-label="The program">
+    <header>
+      <h2>
+        "{planner.season.outings.size.with_noun("outing", "outings")} for "
+        "{money(planner.season.cost())} of {money(planner.club.budget)}"
+      </h2>
+    </header>
+    <Spending/>
+    if @calendar.is_empty() {
+      <p class="empty">"Add the outings that the club might run."</p>
+    }
+    <div class="months">
+      for month in @months key month.day_number() {
+        <div>
+          <h3>{locale.date(month, :month_and_year)}</h3>
+          <ul>
+            for outing in @calendar {
+              if month_of(outing) == month { <li><Card outing={outing}/></li> }
+            }
+          </ul>
+        </div>
+      }
+    </div>
+  </section>
+}
+
+fn month_of(outing: Outing) -> time.Date { outing.date.with_day(1) }
+
+view Spending() {
+  live by_vote = planner.season.spent_by_vote()
+  live from_shares = planner.season.spent_from_shares()
+  live budget = F64(max(planner.club.budget, 1))
+
+  <div class="spending">
+    <div class="gauge" aria-hidden="true">
+      <span class="by-vote" style.width="{100.0 * F64(@by_vote) / @budget}%"></span>
+      <span class="by-shares" style.width="{100.0 * F64(@from_shares) / @budget}%"></span>
+    </div>
+    <p>
+      <span class="by-vote">"{money(@by_vote)} by the vote"</span>
+      <span class="by-shares">"{money(@from_shares)} from shares"</span>
+      <span class="muted">"{money(planner.club.budget - planner.season.cost())} unspent"</span>
+    </p>
+  </div>
+}
+
+view Card(outing: Outing) {
+  live fate = outcome.of(outing, planner.club, planner.season)
+
+  <div class="outing" class.chosen={@fate.is_chosen()} data-terrain={outing.terrain.name}>
+    <span class="when">{words.day(outing.date)} <TerrainIcon terrain={outing.terrain}/></span>
+    <strong>{outing.name}</strong>
+    <span class="facts">
+      "{money(outing.cost)} · {planner.club.support(outing).with_noun("tick", "ticks")}"
+    </span>
+    <span class="verdict" class.by-vote={@fate is :elected} class.by-shares={@fate is :bought(_)}>
+      {words.verdict(@fate)}
+    </span>
+  </div>
+}
+
+view TerrainIcon(terrain: Terrain) {
+  <span class="terrain-icon" role="img" aria-label={terrain.label}>
+    match terrain {
+      :gentle => <Icon name={icons.trees}/>
+      :hills => <Icon name={icons.footprints}/>
+      :summit => <Icon name={icons.mountain_snow}/>
+    }
+  </span>
+}
