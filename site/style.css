@@ -34,6 +34,7 @@ html, body { background: var(--paper) }
 .top { display: flex; align-items: center; justify-content: space-between; min-height: 3.75rem }
 .top h1 { display: flex; align-items: center; gap: 0.5rem; font-size: clamp(1rem, 4vw, 1.35rem) }
 .top h1 svg { color: var(--shares) }
+.tools { display: flex; gap: 0.25rem }
 
 /* Each terrain has one color, wherever it's shown. */
 [data-terrain="gentle"] { --terrain: var(--gentle) }

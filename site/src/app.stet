@@ -1,19 +1,66 @@
 import icons { Icon }
+import widgets/shortcuts
+import widgets/tabs
 import widgets/tooltips
-import ./program { Program }
+import ./ballots { Ballots }
 import ./mountain { Mountain }
+import ./planner
+import ./program { Program }
 import ./slider { Slider }
+import ./toolbar { Toolbar }
+
+table Part | label: Str {
+  season   | "The season"
+  ballots  | "Members' ticks"
+}
+
+type Shortcut = undo | redo
+
+const commands = [
+  shortcuts.Command { id: Shortcut.undo, label: "Undo", keys: "mod+z" },
+  shortcuts.Command { id: Shortcut.redo, label: "Redo", keys: "mod+shift+z" },
+]
 
 view Page() {
-  <div class="page">
+  var listener = shortcuts.Listener()
+
+  <div class="page" on.keydown={if @listener.press(event, commands) is some(id) { run(id) }}>
     <header class="top">
       <h1><Icon name={icons.mountain_snow}/>"A Season Everyone Hikes"</h1>
+      <Toolbar/>
     </header>
     <main>
       <Mountain/>
       <Slider/>
-      <Program/>
+      <Parts/>
     </main>
     <tooltips.Tooltips/>
   </div>
+}
+
+fn run(shortcut: Shortcut) {
+  match shortcut {
+    :undo => planner.undo_change()
+    :redo => planner.redo_change()
+  }
+}
+
+view Parts() {
+  var shown = Part.season
+
+  <tabs.Tabs
+    id="parts"
+    aria-label="Parts"
+    items={Part.all}
+    selected={@shown}
+    on.select={@shown = value}
+  >
+    view label(tab) { {tab.label} }
+  </tabs.Tabs>
+  <tabs.Panel id="parts">
+    match @shown {
+      :season => <Program/>
+      :ballots => <Ballots/>
+    }
+  </tabs.Panel>
 }

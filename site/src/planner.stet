@@ -1,11 +1,16 @@
 // The page's state: the club, the slider, and the season that follows from them.
 import storage
+import extra/undo
+import ./club { Club }
 import ./example
 import ./season { Percent, plan }
 import ./sweep
 import ./words
 
-live saved_club = storage.slot("club", example.ramblers())
+var history = undo.History<Club>.new(max_steps: 200)
+
+// Undo would erase another tab's work, so that tab's change ends this one's history.
+live saved_club = storage.slot("club", example.ramblers(), on.outside_change: @history.clear())
 live saved_percent = storage.slot("percent", Percent(0))
 
 pub live club = @saved_club.value
@@ -13,6 +18,31 @@ pub live percent = @saved_percent.value
 pub live season = plan(@club, @percent)
 pub live left_out = @season.left_out(@club)
 pub live stops = sweep.stops(@club)
+pub live can_undo = @history.can_undo()
+pub live can_redo = @history.can_redo()
+
+// Changes the club as one step for Undo. If the change fails, the club stays as it was.
+pub fn change<E>(make_change: fn(edit Club) fails E) fails E {
+  var newest = newest_club()
+  @history.change(edit newest, make_change)
+  @saved_club.set(newest)
+}
+
+pub fn undo_change() {
+  var newest = newest_club()
+  if @history.undo(edit newest) { @saved_club.set(newest) }
+}
+
+pub fn redo_change() {
+  var newest = newest_club()
+  if @history.redo(edit newest) { @saved_club.set(newest) }
+}
+
+// This tab may not have heard yet of what another has saved.
+fn newest_club() -> Club {
+  @saved_club.read_again()
+  @club
+}
 
 pub fn slide_to(percent: Percent) { @saved_percent.set(percent) }
 

@@ -1,7 +1,7 @@
 // How the page writes sums of money, dates and its findings.
 import locale
 import time
-import ./club { Currency }
+import ./club { Currency, Outing }
 import ./outcome { Outcome }
 
 // The cents are left off a whole sum.
@@ -22,6 +22,9 @@ pub fn headline(left_out: Size, members: Size) -> Text {
 pub fn day(date: time.Date) -> Text {
   "{locale.date(date, :short_weekday)}, {locale.date(date, :month_and_day)}"
 }
+
+// A club may offer the same walk twice, so a name alone doesn't say which outing is meant.
+pub fn title(outing: Outing) -> Text { "{outing.name}, {locale.date(outing.date, :month_and_day)}" }
 
 pub fn verdict(outcome: Outcome) -> Text {
   match outcome {

@@ -1,0 +1,21 @@
+.ballots { display: grid; grid-template-columns: minmax(0, 1fr); gap: 0.9rem; padding: 1rem; border: 1px solid var(--border); border-radius: 1rem; background: var(--background); isolation: isolate }
+header { display: flex; flex-wrap: wrap; align-items: center; gap: 0.5rem }
+header > div { flex: 1 1 20rem }
+header p { margin: 0 }
+
+.ballots :global(th) { vertical-align: bottom }
+.ballots :global(td) { padding-block: 0 }
+.ballots :global(.tick-cell) { position: relative; padding: 0 }
+
+th { width: 48px; padding: 0.5rem 0; border-bottom: 3px solid var(--terrain); text-align: center }
+.upright { display: inline-grid; height: 8rem; writing-mode: vertical-rl; rotate: 180deg; line-height: 1.2; text-align: start }
+.upright b { overflow: hidden; text-overflow: ellipsis; font-weight: 400 }
+.chosen b { color: var(--foreground); font-weight: 700 }
+.chosen { background: color-mix(in oklab, var(--terrain) 14%, var(--card)) }
+
+.tick { position: absolute; inset: 0; display: flex; align-items: center; justify-content: center; cursor: pointer }
+.tick input { margin: 0; accent-color: var(--terrain); --primary: var(--terrain); --ring: var(--terrain) }
+
+.name { display: block; max-width: 100%; overflow: hidden; text-overflow: ellipsis; white-space: nowrap }
+.joinable { padding: 0.1rem 0.55rem; border-radius: 1rem }
+.nothing { background: var(--left-out); color: var(--card); font-weight: 700 }

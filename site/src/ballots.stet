@@ -1,0 +1,102 @@
+// The table of who has ticked what, with a row for each member and a column for each outing.
+import fields
+import locale
+import extra/data_table
+import ./club { Member, Outing }
+import ./edits
+import ./planner
+import ./words
+
+data Row { id: Size, name: Text, joinable: Size }
+pub Row is fields.Fields
+
+pub view Ballots() {
+  live outings = Map.of(planner.club.calendar(), outing => ("outing_{outing.id}", outing))
+  live columns = [
+    data_table.column("name", "Member", width: 160),
+    data_table.column("joinable", "Can join", width: 100, searchable: false),
+  ]
+    + @outings.map(
+      (field, outing) => data_table.column(
+        field,
+        outing.name,
+        width: 48,
+        cell_class: "tick-cell",
+        has_data: false,
+      )
+    )
+  live rows = planner.club.members.map(member => {
+    Row { id: member.id, name: member.name, joinable: planner.season.joinable(member) }
+  })
+
+  live table =
+    data_table.table(@rows, row => "{row.id}", @columns, default_sort: "name", is_paged: false)
+
+  <section class="ballots" aria-label="Members' ticks">
+    <header>
+      <div>
+        <h2>"Who would join what"</h2>
+        <p class="muted">"The season is counted again at each tick. Shaded outings are in it."</p>
+      </div>
+      <data_table.Search table={@table} label="Find a member"/>
+    </header>
+    <data_table.Table
+      table={@table}
+      label="Ticks"
+      empty="Add the club's members, and tick the outings that each would join."
+      cards={false}
+      class="pin-first"
+      style.max-height="76vh"
+    >
+      view header(index, column) {
+        if @outings.get(column.field) is some(outing) {
+          <OutingHeader outing={outing}/>
+        } else {
+          <data_table.Header table={@table} index={index} column={column}/>
+        }
+      }
+      view cell(row, field) {
+        member = planner.club.member(row.id) else return
+        if @outings.get(field) is some(outing) {
+          <Tick member={member} outing={outing}/>
+        } else if field == "name" {
+          <span class="name">{row.name}</span>
+        } else {
+          <span class="joinable" class.nothing={row.joinable == 0}>"{row.joinable}"</span>
+        }
+      }
+    </data_table.Table>
+  </section>
+}
+
+view OutingHeader(outing: Outing) {
+  live is_chosen = planner.season.outings.has(outing)
+
+  <th
+    scope="col"
+    class.chosen={@is_chosen}
+    data-terrain={outing.terrain.name}
+    data-tip={words.title(outing)}
+  >
+    <span class="upright">
+      <b>{outing.name}</b>
+      <small>{locale.date(outing.date, :month_and_day)}</small>
+    </span>
+    if @is_chosen { <span class="sr-only">"In the season"</span> }
+  </th>
+}
+
+view Tick(member: Member, outing: Outing) {
+  <label
+    class="tick"
+    class.chosen={planner.season.outings.has(outing)}
+    data-terrain={outing.terrain.name}
+  >
+    <input
+      type="checkbox"
+      aria-label="{member.name}: {words.title(outing)}"
+      checked={member.has_ticked(outing)}
+      on.change={planner.change(club => edits.set_tick(edit club, member.id, outing.id, checked))}
+    />
+  </label>
+}

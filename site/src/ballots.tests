@@ -1,0 +1,67 @@
+import json
+import test_tabs { BrowserTab, css, open_tab }
+import ./club { Club }
+import ./fixtures { five_walkers }
+import ./pages { headline, open_club }
+
+with test_tabs
+
+fn open_ballots() -> BrowserTab {
+  tab = open_club(five_walkers())
+  tab.click("Members' ticks")
+  tab
+}
+
+test "the table shows each tick, the chosen outings, and how many each member can join" {
+  tab = open_ballots()
+  expect tab.texts(css(".ballots .name")) == ["Ann", "Bo", "Cy", "Di", "Ed"]
+  expect tab.texts(css(".joinable")) == ["2", "2", "2", "0", "0"]
+  expect tab.texts(css("th.chosen b")) == ["Peak", "Ridge"]
+  expect tab.count(css(".tick :checked")) == 9
+  expect tab.is_checked("Ed: Woods, May 8") and not tab.is_checked("Ed: Ridge, May 8")
+}
+
+test "a tick recounts the season, and outlasts a reload" {
+  tab = open_ballots()
+  tab.click("Di: Peak, May 1")
+  tab.click("Ann: Peak, May 1")
+  expect tab.texts(css(".joinable")) == ["1", "2", "2", "1", "0"]
+  tab.reload()
+  expect headline(tab) == "1 of 5 members has nothing to join"
+}
+
+test "a tick can be undone and redone, by button or by key" {
+  tab = open_ballots()
+  expect tab.is_disabled("Undo") and tab.is_disabled("Redo")
+  tab.click("Di: Peak, May 1")
+  tab.click("Undo")
+  expect not tab.is_checked("Di: Peak, May 1") and tab.is_disabled("Undo")
+  tab.click("Redo")
+  expect tab.is_checked("Di: Peak, May 1")
+  tab.press("ctrl+z")
+  expect not tab.is_checked("Di: Peak, May 1")
+}
+
+test "two tabs keep each other's ticks, and Undo can't erase the other's" {
+  first = open_ballots()
+  second = open_tab("/")
+  second.click("Members' ticks")
+  first.click("Di: Peak, May 1")
+  second.click("Ed: Peak, May 1")
+  expect headline(first) == "Everyone has an outing to join"
+  expect first.is_disabled("Undo") and second.is_enabled("Undo")
+}
+
+test "a change that this tab hasn't heard of yet survives a tick and its Undo" {
+  tab = open_ballots()
+  tab.click("Di: Peak, May 1")
+  tab.store(
+    :local,
+    "club",
+    json.encode(Club { ..five_walkers(), name: "Renamed" }),
+    is_heard: false,
+  )
+  tab.click("Ed: Peak, May 1")
+  tab.click("Undo")
+  expect tab.texts(css(".club-name")) == ["Renamed"] and tab.is_disabled("Undo")
+}
