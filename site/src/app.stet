@@ -3,9 +3,11 @@ import widgets/shortcuts
 import widgets/tabs
 import widgets/tooltips
 import ./ballots { Ballots }
+import ./dialogs
 import ./mountain { Mountain }
 import ./planner
 import ./program { Program }
+import ./receipt { Receipt }
 import ./slider { Slider }
 import ./toolbar { Toolbar }
 
@@ -34,6 +36,7 @@ view Page() {
       <Slider/>
       <Parts/>
     </main>
+    <OpenDialog/>
     <tooltips.Tooltips/>
   </div>
 }
@@ -63,4 +66,12 @@ view Parts() {
       :ballots => <Ballots/>
     }
   </tabs.Panel>
+}
+
+view OpenDialog() {
+  shown = dialogs.shown else return
+
+  match shown {
+    :receipt(id) => if planner.club.outing(id) is some(outing) { <Receipt outing={outing}/> }
+  }
 }

@@ -14,3 +14,5 @@ pub fn open_club(club: Club, percent: Int = 0) -> BrowserTab {
 pub fn slide(tab: BrowserTab, percent: Int) { tab.type("Budget in equal shares", "{percent}") }
 
 pub fn headline(tab: BrowserTab) -> Text { tab.texts(css(".finding")).join("") }
+
+pub fn open_outing(tab: BrowserTab, name: Str) { tab.click(css(".outing strong", text: name)) }

@@ -3,6 +3,7 @@ import icons { Icon }
 import locale
 import time
 import ./club { Outing, Terrain }
+import ./dialogs
 import ./outcome
 import ./planner { money }
 import ./words
@@ -60,7 +61,12 @@ view Spending() {
 view Card(outing: Outing) {
   live fate = outcome.of(outing, planner.club, planner.season)
 
-  <div class="outing" class.chosen={@fate.is_chosen()} data-terrain={outing.terrain.name}>
+  <button
+    class="plain outing"
+    on.click={dialogs.open(:receipt(outing.id))}
+    class.chosen={@fate.is_chosen()}
+    data-terrain={outing.terrain.name}
+  >
     <span class="when">{words.day(outing.date)} <TerrainIcon terrain={outing.terrain}/></span>
     <strong>{outing.name}</strong>
     <span class="facts">
@@ -69,7 +75,7 @@ view Card(outing: Outing) {
     <span class="verdict" class.by-vote={@fate is :elected} class.by-shares={@fate is :bought(_)}>
       {words.verdict(@fate)}
     </span>
-  </div>
+  </button>
 }
 
 view TerrainIcon(terrain: Terrain) {

@@ -1,0 +1,54 @@
+// One outing in full: why it was chosen or wasn't, who ticked it, and what each of them pays.
+import widgets/dialog
+import ./club { Outing }
+import ./dialogs
+import ./outcome { Outcome }
+import ./planner { money }
+import ./words
+
+pub view Receipt(outing: Outing) {
+  live fate = outcome.of(outing, planner.club, planner.season)
+
+  <dialog.Dialog aria-label={outing.name} on.close={dialogs.close()}>
+    <div class="stack">
+      <hgroup>
+        <h2>{outing.name}</h2>
+        <p class="terrain" data-terrain={outing.terrain.name}>
+          "{outing.terrain.label} · {words.day(outing.date)} · {money(outing.cost)}"
+        </p>
+      </hgroup>
+      <p class="reason" class.chosen={@fate.is_chosen()}>{explain(@fate)}</p>
+      <Supporters outing={outing}/>
+      <footer class="row">
+        <button class="end" autofocus on.click={dialogs.close()}>"Close"</button>
+      </footer>
+    </div>
+  </dialog.Dialog>
+}
+
+fn explain(fate: Outcome) -> Text {
+  match fate {
+    :bought(fare) =>
+      "Chosen, and paid from its supporters' shares. Nobody pays more than {money(fare)}."
+    :elected => "Chosen by the popularity vote, and paid from its pot. Nobody's share is touched."
+    :unticked => "Not chosen, because nobody ticked it."
+    :clashes(rival) => "Not chosen, and {rival.name} has its date."
+    :too_dear(in_shares, in_pot) =>
+      "Not chosen. Its supporters have {money(in_shares)} left in their shares, "
+        + "and the vote has {money(in_pot)}. One or the other has to pay for all of it."
+  }
+}
+
+view Supporters(outing: Outing) {
+  <ul class="supporters" aria-label="Who ticked it">
+    for i, member in planner.club.members {
+      if not member.has_ticked(outing) { continue }
+      <li>
+        <span>{member.name}</span>
+        if planner.season.purchase(outing) is some(purchase) {
+          <b>{money(purchase.payments[i])}</b>
+        }
+      </li>
+    }
+  </ul>
+}

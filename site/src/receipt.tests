@@ -1,0 +1,32 @@
+import test_tabs { css, role }
+import ./fixtures { five_walkers }
+import ./pages { open_club, open_outing }
+
+with test_tabs
+
+test "a receipt lists just the supporters, with what each pays" {
+  tab = open_club(five_walkers(), percent: 100)
+  open_outing(tab, "Peak")
+  expect tab.has_text(css(".reason"), "Nobody pays more than $100.")
+  expect tab.texts(css(".supporters span")) == ["Ann", "Bo", "Cy"]
+  expect tab.texts(css(".supporters b")) == ["$100", "$100", "$40"]
+  tab.click("Close")
+
+  open_outing(tab, "Woods")
+  expect tab.texts(css(".supporters li > *")) == ["Ed", "$80"]
+  tab.press("escape")
+  expect not tab.is_visible(role(:dialog))
+}
+
+test "nobody is charged for an outing that the vote chose" {
+  tab = open_club(five_walkers())
+  open_outing(tab, "Ridge")
+  expect tab.has_text(css(".reason"), "Chosen by the popularity vote")
+  expect tab.texts(css(".supporters li > *")) == ["Ann", "Bo", "Cy"]
+}
+
+test "an outing that costs too much says what's left to pay for it" {
+  tab = open_club(five_walkers(), percent: 70)
+  open_outing(tab, "Peak")
+  expect tab.has_text(css(".reason"), "have $150 left in their shares, and the vote has $70.")
+}
