@@ -5,6 +5,7 @@ import widgets/tooltips
 import ./ballots { Ballots }
 import ./dialogs
 import ./mountain { Mountain }
+import ./outing_form { OutingForm }
 import ./planner
 import ./program { Program }
 import ./receipt { Receipt }
@@ -73,5 +74,6 @@ view OpenDialog() {
 
   match shown {
     :receipt(id) => if planner.club.outing(id) is some(outing) { <Receipt outing={outing}/> }
+    :outing_form(before) => <OutingForm key={before?.id} before={before}/>
   }
 }

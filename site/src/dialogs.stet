@@ -1,6 +1,8 @@
 // Which dialog is open.
+import ./club { Outing }
 
-pub type Open = receipt(outing_id: Size)
+// A form holds the record as it was when the form opened, or none for a new one.
+pub type Open = receipt(outing_id: Size) | outing_form(Outing?)
 
 pub var shown: Open? = none
 

@@ -1,5 +1,17 @@
 // The changes that can be made to a club.
-import ./club { Club }
+//
+// A change names the whole record that it expects to find, and not just its id, since another tab
+// may have changed or replaced that while a form was open.
+import ./club { Club, Outing, max_outings }
+
+pub type Refusal = too_many_outings | changed_elsewhere
+
+pub fn Refusal.message(self) -> Text {
+  match self {
+    :too_many_outings => "A club can have at most {max_outings} outings."
+    :changed_elsewhere => "This was changed in another tab. Cancel, and open it again."
+  }
+}
 
 pub fn set_tick(edit club: Club, member_id: Size, outing_id: Size, is_ticked: Bool) {
   at = club.members.find_where(member => member.id == member_id) else return
@@ -8,4 +20,35 @@ pub fn set_tick(edit club: Club, member_id: Size, outing_id: Size, is_ticked: Bo
   } else if club.outing(outing_id) is not none {
     club.members[at].ticks.add(outing_id)
   }
+}
+
+// The outing is given an id of its own, and starts with no ticks.
+pub fn add_outing(edit club: Club, outing: Outing) {
+  if club.outings.size >= max_outings { fail Refusal.too_many_outings }
+  id = unused_id(club.outings.map(it => it.id))
+  club.outings.push(Outing { ..outing, id })
+  clear_ticks(edit club, id)  // A club that was edited by hand may have stray ones.
+}
+
+pub fn replace_outing(edit club: Club, before: Outing, after: Outing) {
+  at = club.outings.find(before) else fail Refusal.changed_elsewhere
+  club.outings[at] = Outing { ..after, id: before.id }
+}
+
+pub fn remove_outing(edit club: Club, outing: Outing) {
+  at = club.outings.find(outing) else fail Refusal.changed_elsewhere
+  _ = club.outings.remove(at)
+  clear_ticks(edit club, outing.id)
+}
+
+fn clear_ticks(edit club: Club, outing_id: Size) {
+  for at in 0..club.members.size { club.members[at].ticks.swap_remove(outing_id) }
+}
+
+fn unused_id(ids: [Size]) -> Size {
+  claim not ids.has(result)
+
+  var id: Size = 0
+  while ids.has(id) { id += 1 }
+  id
 }

@@ -20,6 +20,7 @@ pub view Receipt(outing: Outing) {
       <p class="reason" class.chosen={@fate.is_chosen()}>{explain(@fate)}</p>
       <Supporters outing={outing}/>
       <footer class="row">
+        <button on.click={dialogs.open(:outing_form(outing))}>"Edit"</button>
         <button class="end" autofocus on.click={dialogs.close()}>"Close"</button>
       </footer>
     </div>
