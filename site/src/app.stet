@@ -4,6 +4,7 @@ import widgets/tabs
 import widgets/tooltips
 import ./ballots { Ballots }
 import ./dialogs
+import ./member_form { MemberForm }
 import ./mountain { Mountain }
 import ./outing_form { OutingForm }
 import ./planner
@@ -75,5 +76,6 @@ view OpenDialog() {
   match shown {
     :receipt(id) => if planner.club.outing(id) is some(outing) { <Receipt outing={outing}/> }
     :outing_form(before) => <OutingForm key={before?.id} before={before}/>
+    :member_form(before) => <MemberForm key={before?.id} before={before}/>
   }
 }

@@ -1,8 +1,10 @@
 // The table of who has ticked what, with a row for each member and a column for each outing.
 import fields
+import icons { Icon }
 import locale
 import extra/data_table
 import ./club { Member, Outing }
+import ./dialogs
 import ./edits
 import ./planner
 import ./words
@@ -39,6 +41,9 @@ pub view Ballots() {
         <p class="muted">"The season is counted again at each tick. Shaded outings are in it."</p>
       </div>
       <data_table.Search table={@table} label="Find a member"/>
+      <button on.click={dialogs.open(:member_form(none))}>
+        <Icon name={icons.plus}/>"Add a member"
+      </button>
     </header>
     <data_table.Table
       table={@table}
@@ -60,7 +65,9 @@ pub view Ballots() {
         if @outings.get(field) is some(outing) {
           <Tick member={member} outing={outing}/>
         } else if field == "name" {
-          <span class="name">{row.name}</span>
+          <button class="link name" on.click={dialogs.open(:member_form(member))}>
+            {row.name}
+          </button>
         } else {
           <span class="joinable" class.nothing={row.joinable == 0}>"{row.joinable}"</span>
         }

@@ -1,8 +1,8 @@
 // Which dialog is open.
-import ./club { Outing }
+import ./club { Member, Outing }
 
 // A form holds the record as it was when the form opened, or none for a new one.
-pub type Open = receipt(outing_id: Size) | outing_form(Outing?)
+pub type Open = receipt(outing_id: Size) | outing_form(Outing?) | member_form(Member?)
 
 pub var shown: Open? = none
 

@@ -2,13 +2,16 @@
 //
 // A change names the whole record that it expects to find, and not just its id, since another tab
 // may have changed or replaced that while a form was open.
-import ./club { Club, Outing, max_outings }
+import unicode
+import ./club { Club, Member, Outing, max_members, max_outings }
 
-pub type Refusal = too_many_outings | changed_elsewhere
+pub type Refusal = too_many_outings | too_many_members | name_taken | changed_elsewhere
 
 pub fn Refusal.message(self) -> Text {
   match self {
     :too_many_outings => "A club can have at most {max_outings} outings."
+    :too_many_members => "A club can have at most {max_members} members."
+    :name_taken => "Another member has that name. Add an initial to tell them apart."
     :changed_elsewhere => "This was changed in another tab. Cancel, and open it again."
   }
 }
@@ -43,6 +46,32 @@ pub fn remove_outing(edit club: Club, outing: Outing) {
 
 fn clear_ticks(edit club: Club, outing_id: Size) {
   for at in 0..club.members.size { club.members[at].ticks.swap_remove(outing_id) }
+}
+
+// The member is given an id of their own. Nobody is added twice, which would give them two shares.
+pub fn add_member(edit club: Club, member: Member) {
+  if club.members.size >= max_members { fail Refusal.too_many_members }
+  if club.members.any(other => are_namesakes(other, member)) { fail Refusal.name_taken }
+  id = unused_id(club.members.map(it => it.id))
+  club.members.push(Member { ..member, id })
+}
+
+pub fn replace_member(edit club: Club, before: Member, after: Member) {
+  at = club.members.find(before) else fail Refusal.changed_elsewhere
+  if club.members.any(other => other.id != before.id and are_namesakes(other, after)) {
+    fail Refusal.name_taken
+  }
+
+  club.members[at] = Member { ..after, id: before.id }
+}
+
+pub fn remove_member(edit club: Club, member: Member) {
+  at = club.members.find(member) else fail Refusal.changed_elsewhere
+  _ = club.members.remove(at)
+}
+
+fn are_namesakes(a: Member, b: Member) -> Bool {
+  unicode.name_key(a.name) == unicode.name_key(b.name)
 }
 
 fn unused_id(ids: [Size]) -> Size {

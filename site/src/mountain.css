@@ -16,6 +16,9 @@
 
 .hiker {
   position: absolute;
+  min-width: 0;
+  min-height: 0;
+  padding: 0;
   color: var(--terrain, gray);
   translate: -50%;
   scale: 1.15;

@@ -1,6 +1,7 @@
 // The picture at the top of the page. The more outings a member can join, the higher they stand.
 import ./camps { Spot, top_camp }
 import ./club { Terrain }
+import ./dialogs
 import ./planner
 import ./scenery { Figure, Land }
 import ./words
@@ -52,12 +53,13 @@ view Caption() {
   </div>
 }
 
+// The Tab key skips the hikers, since the table of ticks opens the same ballots.
 view Hiker(spot: Spot) {
   live label = "{spot.member.name}: {spot.outings.with_noun("outing", "outings")}"
 
-  <span
-    class="hiker"
-    role="img"
+  <button
+    class="plain hiker"
+    tabindex="-1"
     aria-label={@label}
     data-tip={@label}
     data-terrain={planner.club.taste(spot.member)?.name}
@@ -65,7 +67,8 @@ view Hiker(spot: Spot) {
     style.bottom="{spot.y}%"
     style.width="{spot.width}%"
     style.z-index={(1000.0 - 10.0 * spot.y).to_int_clamped(0, 1000)}
+    on.click={dialogs.open(:member_form(spot.member))}
   >
     <Figure/>
-  </span>
+  </button>
 }

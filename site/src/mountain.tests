@@ -1,4 +1,4 @@
-import test_tabs { css, role }
+import test_tabs { css }
 import ./fixtures { five_walkers }
 import ./pages { open_club, slide }
 
@@ -15,11 +15,10 @@ test "each hiker stands over their own camp, in the color of what they ticked" {
   tab = open_club(five_walkers())
   camps = tab.bounding_boxes(css(".camps li"))
   for (label, camp, terrain) in [("Cy: 2 outings", 2, "summit"), ("Di: 0 outings", 0, "gentle")] {
-    hiker = tab.bounding_box(role(:img, label))
+    hiker = tab.bounding_box(label)
     expect camps[camp].x < hiker.x and hiker.x + hiker.width < camps[camp + 1].x
-    expect tab.attribute(role(:img, label), "data-terrain") == terrain
+    expect tab.attribute(label, "data-terrain") == terrain
   }
 
-  expect tab.bounding_box(role(:img, "Cy: 2 outings")).y
-    < tab.bounding_box(role(:img, "Di: 0 outings")).y
+  expect tab.bounding_box("Cy: 2 outings").y < tab.bounding_box("Di: 0 outings").y
 }

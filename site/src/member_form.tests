@@ -1,0 +1,60 @@
+import test_tabs { css }
+import ./fixtures { five_walkers }
+import ./pages { headline, open_club }
+
+with test_tabs
+
+test "a hiker opens their ballot, which accounts for their share" {
+  tab = open_club(five_walkers(), percent: 100)
+  tab.click("Di: 1 outing")
+  expect tab.texts(css(".account")) == ["Has spent $60 of a $100 share, and has $40 left."]
+  expect tab.texts(css(".charge")) == ["In the season", "In the season", "Pays $60"]
+  expect tab.is_checked("Lake, May 15") and not tab.is_checked("Peak, May 1")
+}
+
+test "a new member gets an equal share, and their ticks count" {
+  tab = open_club(five_walkers(), percent: 100)
+  tab.click("Members' ticks")
+  tab.click("Add a member")
+  tab.type("Name", "Flo")
+  tab.click("Woods, May 8")
+  tab.press_in("Name", "enter")
+  expect tab.is_visible("100%, $83.33 a member")
+  expect tab.is_checked("Flo: Woods, May 8")
+}
+
+test "a ballot changes nothing until it's saved" {
+  tab = open_club(five_walkers())
+  tab.click("Ed: 0 outings")
+  tab.click("Peak, May 1")
+  tab.press("escape")
+  expect headline(tab) == "2 of 5 members have nothing to join"
+
+  tab.click("Ed: 0 outings")
+  expect not tab.is_checked("Peak, May 1")
+  tab.click("Peak, May 1")
+  tab.click("Save")
+  expect headline(tab) == "1 of 5 members has nothing to join"
+}
+
+test "a name can't be blank or someone else's" {
+  tab = open_club(five_walkers())
+  tab.click("Ed: 0 outings")
+  for (name, problem) in [
+    (" ", "A member needs a name."),
+    (" ANN ", "Another member has that name."),
+  ] {
+    tab.type("Name", name)
+    tab.click("Save")
+    expect tab.has_text(css("dialog .alert"), problem)
+  }
+}
+
+test "when a member leaves, the others' shares grow" {
+  tab = open_club(five_walkers(), percent: 100)
+  tab.click("Members' ticks")
+  tab.click("Ed")
+  tab.click("Remove")
+  expect tab.texts(css(".ballots .name")) == ["Ann", "Bo", "Cy", "Di"]
+  expect tab.is_visible("100%, $125 a member")
+}
