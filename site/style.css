@@ -59,3 +59,9 @@ h2 { margin: 0; font: 700 1.35rem/1.25 var(--font-heading); overflow-wrap: anywh
 /* A bar that its children fill, each in its own color. */
 .gauge { display: flex; height: 0.6rem; overflow: hidden; border-radius: 1rem; background: var(--accent) }
 .gauge > * { background: currentColor; transition: width 0.3s }
+
+.season { display: grid; grid-template-columns: minmax(0, 1fr); align-items: start; gap: 1.5rem }
+
+@media screen and (width > 56rem) {
+  .season { grid-template-columns: 19rem minmax(0, 1fr) }
+}

@@ -4,6 +4,7 @@ import widgets/tabs
 import widgets/tooltips
 import ./ballots { Ballots }
 import ./dialogs
+import ./left_out { LeftOut }
 import ./member_form { MemberForm }
 import ./mountain { Mountain }
 import ./outing_form { OutingForm }
@@ -64,7 +65,7 @@ view Parts() {
   </tabs.Tabs>
   <tabs.Panel id="parts">
     match @shown {
-      :season => <Program/>
+      :season => <div class="season"><LeftOut/><Program/></div>
       :ballots => <Ballots/>
     }
   </tabs.Panel>

@@ -1,0 +1,85 @@
+// Who has nothing to join, what they wanted, and what would help.
+import avatar { Avatar }
+import icons { Icon }
+import locale
+import ./club { Member }
+import ./dialogs
+import ./planner { money }
+import ./remedies { Change }
+import ./sweep
+
+pub view LeftOut() {
+  <aside class="left-out" aria-label="Left with nothing" tabindex="-1">
+    <h2>"Left with nothing"</h2>
+    if planner.club.members.is_empty() {
+      <p class="muted">"There are no members yet."</p>
+      <button on.click={dialogs.open(:member_form(none))}>
+        <Icon name={icons.plus}/>"Add a member"
+      </button>
+    } else if planner.left_out.is_empty() {
+      <p class="nobody"><Icon name={icons.bus}/>"Nobody. Every member is on a bus this season."</p>
+    } else {
+      <Suggestions/>
+      <ul>
+        for member in planner.left_out { <li><Person member={member}/></li> }
+      </ul>
+    }
+  </aside>
+}
+
+view Suggestions() {
+  live found = remedies.suggest(planner.club, planner.percent, planner.season)
+  live best = sweep.best(planner.stops, planner.percent)
+
+  if @best is some(stop) and stop.left_out < planner.left_out.size {
+    <Suggestion
+      label="Slide to {stop.percent}% in shares"
+      left_out={stop.left_out}
+      on.accept={planner.slide_to(stop.percent)}
+    />
+  }
+  for remedy in @found key describe(remedy.change) {
+    <Suggestion
+      label={describe(remedy.change)}
+      left_out={remedy.left_out}
+      on.accept={planner.change(it => remedy.change.apply(edit it))}
+    />
+  }
+}
+
+fn describe(change: Change) -> Text {
+  match change {
+    :move(outing, date) => "Move {outing.name} to {locale.date(date, :month_and_day)}"
+    :raise_budget(budget) => "Raise the budget to {money(budget)}"
+  }
+}
+
+view Suggestion(label: Str, left_out: Size, on.accept) {
+  <button class="plain suggestion" on.click={on.accept()}>
+    <span>
+      <b>{label}</b>
+      <small>
+        if left_out == 0 { "Leaves nobody out" } else { "Leaves {left_out} out" }
+      </small>
+    </span>
+    <Icon name={icons.arrow_right}/>
+  </button>
+}
+
+view Person(member: Member) {
+  live ticked = planner.club.calendar().filter(outing => member.has_ticked(outing))
+
+  <button class="plain person" on.click={dialogs.open(:member_form(member))}>
+    <Avatar name={member.name} aria-hidden="true"/>
+    <span class="about">
+      <b>{member.name}</b>
+      <small>
+        if @ticked.is_empty() {
+          "Ticked nothing"
+        } else {
+          "Wanted {locale.list(@ticked.map(it => Text(it.name)))}"
+        }
+      </small>
+    </span>
+  </button>
+}

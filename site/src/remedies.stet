@@ -1,0 +1,69 @@
+// Changes that would leave fewer members out. Each is found by counting the changed club in full.
+import time
+import ./club { Cents, Club, Outing }
+import ./outcome
+import ./season { Percent, Season, plan }
+
+pub type Change = move(outing: Outing, date: time.Date) | raise_budget(Cents)
+pub data Remedy { change: Change, left_out: Size }
+
+// Each try is a whole count, so only the outings that most of those left out ticked are tried.
+const moves_to_try = 3
+
+pub fn Change.apply(self, edit club: Club) {
+  match self {
+    :move(outing, date) => if club.outings.find(outing) is some(at) { club.outings[at].date = date }
+    :raise_budget(budget) => club.budget = budget
+  }
+}
+
+// The move that helps most and the smallest raise that helps, if there are such.
+pub fn suggest(club: Club, percent: Percent, season: Season) -> List<Remedy> {
+  left_out = season.left_out(club)
+  if left_out.all(member => member.ticks.is_empty()) { return [] }
+
+  var found = List<Remedy>()
+  tried = moves(club, season).map(change => try_out(change, club, percent))
+  if tried.min_by(it => it.left_out) is some(best) and best.left_out < left_out.size {
+    found.push(best)
+  }
+
+  for change in raises(club) {
+    remedy = try_out(change, club, percent)
+    if remedy.left_out < left_out.size { return found + [remedy] }
+  }
+
+  found
+}
+
+fn try_out(change: Change, club: Club, percent: Percent) -> Remedy {
+  var changed = copy club
+  change.apply(edit changed)
+  Remedy { change, left_out: plan(changed, percent).left_out(changed).size }
+}
+
+// Moves for the outings that lost their date to another.
+fn moves(club: Club, season: Season) -> List<Change> {
+  left_out = season.left_out(club)
+  var clashing = club.outings.filter(outing => {
+    outcome.of(outing, club, season) is :clashes(_) and left_out.any(it => it.has_ticked(outing))
+  })
+
+  clashing.sort_by(outing => -left_out.count(member => member.has_ticked(outing)))
+  clashing.truncate(moves_to_try)
+  clashing.filter_map(outing => some(Change.move(outing, try next_free_week(club, outing.date))))
+}
+
+// The same day in the first later week for which the club has nothing on that day.
+fn next_free_week(club: Club, from: time.Date) -> time.Date? {
+  var date = from
+  while club.outings.any(outing => outing.date == date) { date = try date.plus_days(7) }
+  date
+}
+
+// Budgets that are 10% to 50% larger, rounded up to a whole sum.
+fn raises(club: Club) -> List<Change> {
+  [110, 120, 130, 140, 150].filter_map(percent => {
+    some(Change.raise_budget(try Cents.of((club.budget * percent).ceil_div(100 * 100) * 100)))
+  })
+}
