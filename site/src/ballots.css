@@ -7,8 +7,18 @@ header p { margin: 0 }
 .ballots :global(td) { padding-block: 0 }
 .ballots :global(.tick-cell) { position: relative; padding: 0 }
 
-th { width: 48px; padding: 0.5rem 0; border-bottom: 3px solid var(--terrain); text-align: center }
-.upright { display: inline-grid; height: 8rem; writing-mode: vertical-rl; rotate: 180deg; line-height: 1.2; text-align: start }
+th { width: 48px; height: 8.75rem; padding: 0; contain: paint }
+
+.upright {
+  position: absolute;
+  inset: 0.5rem 0;
+  display: grid;
+  align-content: center;
+  writing-mode: vertical-rl;
+  rotate: 180deg;
+  line-height: 1.2;
+}
+
 .upright b { overflow: hidden; text-overflow: ellipsis; font-weight: 400 }
 .chosen b { color: var(--foreground); font-weight: 700 }
 .chosen { background: color-mix(in oklab, var(--terrain) 14%, var(--card)) }

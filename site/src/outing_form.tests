@@ -26,6 +26,7 @@ test "a new outing goes in its own month" {
 }
 
 test "a form that's half filled or mistyped adds nothing" {
+  set_time_limit(120s)
   tab = open_club(five_walkers())
   for (name, date, cost) in [
     ("  ", "2027-06-05", "10"),

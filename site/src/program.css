@@ -10,6 +10,8 @@ li { margin: 0 }
 
 .outing {
   display: grid;
+  grid-template-columns: minmax(0, 1fr);
+  gap: 0.1rem;
   width: 100%;
   padding: 0.55rem 0.7rem;
   border: 1px dashed var(--input);
@@ -23,6 +25,7 @@ li { margin: 0 }
   transition: background-color 0.3s, border-color 0.3s;
 }
 
+.outing:hover { background-color: var(--card) }
 .outing strong { font: 400 1.02rem/1.25 var(--font-heading) }
 .when { display: flex; align-items: center; justify-content: space-between }
 .terrain-icon { display: flex; color: var(--terrain); font-size: 1rem }
