@@ -11,12 +11,14 @@ import ./outing_form { OutingForm }
 import ./planner
 import ./program { Program }
 import ./receipt { Receipt }
+import ./replay { Replay }
 import ./slider { Slider }
 import ./toolbar { Toolbar }
 
 table Part | label: Str {
   season   | "The season"
   ballots  | "Members' ticks"
+  count    | "The count"
 }
 
 type Shortcut = undo | redo
@@ -67,6 +69,7 @@ view Parts() {
     match @shown {
       :season => <div class="season"><LeftOut/><Program/></div>
       :ballots => <Ballots/>
+      :count => <Replay/>
     }
   </tabs.Panel>
 }

@@ -1,0 +1,120 @@
+// The count, a round at a time, with every member's share as it's spent.
+import icons { Icon }
+import ./planner { money }
+import ./rounds { Round }
+
+pub view Replay() {
+  var picked: Size = 0
+
+  // The slider can shorten the count while a late round is picked.
+  live last = planner.season.ledger.purchases.size - 1
+  live index: Size = max(0, min(@picked, @last))
+
+  <section class="replay" aria-label="The count">
+    <div class="order">
+      <Purchases current={@index} on.pick={@picked = value}/>
+      <Elected/>
+    </div>
+    <div class="round">
+      if rounds.round(planner.club, planner.season, @index) is some(round) {
+        <header>
+          <h2>"Round {@index + 1}: {round.purchase.outing.name}"</h2>
+          <button
+            class="icon"
+            aria-label="Previous round"
+            disabled={@index == 0}
+            on.click={@picked = @index - 1}
+          >
+            <Icon name={icons.chevron_left}/>
+          </button>
+          <button
+            class="icon"
+            aria-label="Next round"
+            disabled={@index == @last}
+            on.click={@picked = @index + 1}
+          >
+            <Icon name={icons.chevron_right}/>
+          </button>
+        </header>
+        <p class="story" aria-live="polite">{story(round)}</p>
+        <Purses round={round}/>
+      } else {
+        <p class="empty">
+          "Shares of {money(planner.season.share)} buy nothing."
+          if planner.percent < 100 {
+            " Move the slider toward equal shares to watch them being spent."
+          }
+        </p>
+      }
+    </div>
+  </section>
+}
+
+fn story(round: Round) -> Text {
+  outing = round.purchase.outing
+  supporters = planner.club.support(outing).with_noun("supporter", "supporters")
+  var text =
+    "Its {money(outing.cost)} falls on {supporters}, at a fare of {money(round.purchase.fare)}."
+  short = round.short_supporters(planner.club)
+  if short > 0 {
+    text.add(" That allows for {short} who had less, and paid all they had.")
+  }
+
+  text + match round.runner_up {
+    some(offer) => " The next cheapest was {offer.outing.name}, at {money(offer.fare)}."
+    none => " Nothing else on a free date could be afforded."
+  }
+}
+
+view Purchases(current: Size, on.pick: Size) {
+  <h3 class="by-shares">"First, from equal shares"</h3>
+  <p>"Each round buys the outing with the lowest fare: the most that one supporter has to pay."</p>
+  <ol class="purchases">
+    for i, purchase in planner.season.ledger.purchases key i {
+      <li>
+        <button class="plain line" aria-pressed={i == current} on.click={on.pick(i)}>
+          <span>"{i + 1}. {purchase.outing.name}"</span>
+          <b>{money(purchase.fare)}</b>
+        </button>
+      </li>
+    }
+  </ol>
+  <p class="leftover">
+    "{money(planner.season.ledger.balances.sum())} stays in the shares. "
+    "It can't go to outings that its owners didn't tick."
+  </p>
+}
+
+view Elected() {
+  <h3 class="by-vote">"Then, by the vote"</h3>
+  <p>
+    "Its {money(planner.season.pot)} goes to the most ticked outings that fit and have a free date."
+  </p>
+  <ol class="elected">
+    for outing in planner.season.elected {
+      <li class="line">
+        <span>{outing.name}</span>
+        <b>{planner.club.support(outing).with_noun("tick", "ticks")}</b>
+      </li>
+    }
+  </ol>
+}
+
+view Purses(round: Round) {
+  live share = F64(max(planner.season.share, 1))
+
+  <ul class="purses" aria-label="What each member has left">
+    for i, member in planner.club.members {
+      (left, paid) = (round.balances[i], round.purchase.payments[i])
+      <li class.supporter={member.has_ticked(round.purchase.outing)}>
+        <span class="owner">{member.name}</span>
+        <span class="gauge" aria-hidden="true">
+          <span class="by-shares" style.width="{100.0 * F64(left) / @share}%"></span>
+          <span class="paid" style.width="{100.0 * F64(paid) / @share}%"></span>
+        </span>
+        <small class="left">"{money(left)} left"</small>
+        if paid > 0 { <small class="paid">"pays {money(paid)}"</small> }
+      </li>
+    }
+  </ul>
+}
