@@ -3,6 +3,7 @@ import widgets/shortcuts
 import widgets/tabs
 import widgets/tooltips
 import ./ballots { Ballots }
+import ./club_form { ClubForm }
 import ./dialogs
 import ./left_out { LeftOut }
 import ./member_form { MemberForm }
@@ -80,6 +81,7 @@ view OpenDialog() {
   match shown {
     :receipt(id) => if planner.club.outing(id) is some(outing) { <Receipt outing={outing}/> }
     :outing_form(before) => <OutingForm key={before?.id} before={before}/>
+    :club_form(is_new) => <ClubForm key={is_new} is_new={is_new}/>
     :member_form(before) => <MemberForm key={before?.id} before={before}/>
   }
 }

@@ -7,6 +7,7 @@
 
 .caption { position: relative; z-index: 1; display: grid; gap: 0.35rem; padding: 1.25rem 1.25rem 0 }
 .caption p { margin: 0 }
+.club { display: flex; flex-wrap: wrap; align-items: baseline; gap: 0 0.3em; min-width: 0 }
 .club-name { color: var(--shares); font-weight: 700; overflow: hidden; text-overflow: ellipsis; white-space: nowrap }
 .finding { font-size: clamp(1.6rem, 3vw, 2.4rem); line-height: 1.1; font-weight: 700; font-family: var(--font-heading) }
 .guide { max-width: 31rem }

@@ -36,7 +36,15 @@ fn camp_name(camp: Int) -> Text {
 
 view Caption() {
   <div class="caption">
-    <p class="club-name">{planner.club.name}</p>
+    <p class="club">
+      <span class="club-name">{planner.club.name}</span>
+      if planner.is_example {
+        <span>"is an example."</span>
+        <button class="link" on.click={dialogs.open(:club_form(true))}>
+          "Start your own club"
+        </button>
+      }
+    </p>
     <h2 class="finding" aria-live="polite">
       {words.headline(planner.left_out.size, planner.club.members.size)}
     </h2>

@@ -1,5 +1,6 @@
 .program { display: grid; gap: 0.9rem; align-content: start }
-header { display: flex; flex-wrap: wrap; align-items: center; justify-content: space-between; gap: 0.5rem }
+header { display: flex; flex-wrap: wrap; align-items: center; gap: 0.5rem }
+h2 { flex: 1 1 18rem }
 
 .spending p { display: flex; flex-wrap: wrap; gap: 0 1.25rem; margin: 0.4rem 0 0; font-size: 0.85rem; font-weight: 600 }
 

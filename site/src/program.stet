@@ -18,6 +18,9 @@ pub view Program() {
         "{planner.season.outings.size.with_noun("outing", "outings")} for "
         "{money(planner.season.cost())} of {money(planner.club.budget)}"
       </h2>
+      <button on.click={dialogs.open(:club_form(false))}>
+        <Icon name={icons.wallet}/>"Budget"
+      </button>
       <button on.click={dialogs.open(:outing_form(none))}>
         <Icon name={icons.plus}/>"Add an outing"
       </button>

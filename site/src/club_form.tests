@@ -1,0 +1,38 @@
+import test_tabs { css, open_tab }
+import ./fixtures { five_walkers }
+import ./pages { headline, open_club }
+
+with test_tabs
+
+test "a new budget and currency recount the same club" {
+  tab = open_club(five_walkers())
+  tab.click("Budget")
+  tab.type("Bus budget for the season", "570")
+  tab.type("Currency", "euro")
+  tab.click("Save")
+  expect tab.texts(css(".program h2")) == ["3 outings for €570 of €570"]
+}
+
+test "a club can be built from nothing" {
+  tab = open_tab("/")
+  expect headline(tab) == "12 of 30 members have nothing to join"
+  tab.click("Start your own club")
+  tab.type("Name", "Tuesday Trampers")
+  tab.type("Bus budget for the season", "300")
+  tab.click("Save")
+  expect headline(tab) == "Nobody has joined yet" and not tab.is_visible("Start your own club")
+
+  tab.click("Add an outing")
+  tab.type("Name", "Caves")
+  tab.type("Date", "2027-06-01")
+  tab.type("Cost of the bus ($)", "250")
+  tab.click("Save")
+
+  tab.click("Add a member")
+  tab.type("Name", "Flo")
+  tab.click("Caves, Jun 1")
+  tab.click("Save")
+  tab.reload()
+  expect headline(tab) == "Everyone has an outing to join"
+  expect tab.texts(css(".program h2")) == ["1 outing for $250 of $300"]
+}
