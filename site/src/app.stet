@@ -1,6 +1,8 @@
 import icons { Icon }
+import widgets/dialog
 import widgets/shortcuts
 import widgets/tabs
+import widgets/toasts
 import widgets/tooltips
 import ./ballots { Ballots }
 import ./club_form { ClubForm }
@@ -38,11 +40,18 @@ view Page() {
       <Toolbar/>
     </header>
     <main>
+      if planner.is_unreadable {
+        <p class="alert warning">
+          "The club that this browser saved can't be read, so this is the example."
+        </p>
+      }
       <Mountain/>
       <Slider/>
       <Parts/>
     </main>
     <OpenDialog/>
+    <dialog.ConfirmDialog/>
+    <toasts.ToastList/>
     <tooltips.Tooltips/>
   </div>
 }

@@ -15,6 +15,7 @@ live saved_percent = storage.slot("percent", Percent(0))
 
 pub live club = @saved_club.value
 pub live is_example = @club == example.ramblers()
+pub live is_unreadable = @saved_club.is_unreadable
 pub live percent = @saved_percent.value
 pub live season = plan(@club, @percent)
 pub live left_out = @season.left_out(@club)

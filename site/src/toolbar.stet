@@ -1,6 +1,10 @@
 // The buttons at the top of the page.
 import icons { Icon }
+import uploads
+import widgets/menus { Menu, MenuItem }
+import ./dialogs
 import ./planner
+import ./transfer
 
 pub view Toolbar() {
   <div class="tools">
@@ -22,5 +26,30 @@ pub view Toolbar() {
     >
       <Icon name={icons.redo_2}/>
     </button>
+    <uploads.FileButton
+      class="ghost icon"
+      aria-label="Open a file"
+      data-tip="Open a file"
+      accept=".json"
+      multiple={false}
+      on.files={for file in value { transfer.open_file(file) }}
+    >
+      <Icon name={icons.folder_open}/>
+    </uploads.FileButton>
+    <ClubMenu/>
   </div>
+}
+
+view ClubMenu() {
+  <Menu class="ghost" aria-label="Club menu">
+    view label() {
+      <Icon name={icons.menu}/><span class="wide-only">"Club"</span>
+    }
+    <MenuItem on.click={dialogs.open(:club_form(false))}>"Name and budget…"</MenuItem>
+    <MenuItem on.click={transfer.copy_program()}>"Copy the program"</MenuItem>
+    <MenuItem on.click={transfer.save_file()}>"Save to a file"</MenuItem>
+    <hr/>
+    <MenuItem on.click={dialogs.open(:club_form(true))}>"New club…"</MenuItem>
+    <MenuItem on.click={transfer.load_example()}>"Load the example"</MenuItem>
+  </Menu>
 }

@@ -1,8 +1,9 @@
 // How the page writes sums of money, dates and its findings.
 import locale
 import time
-import ./club { Currency, Outing }
+import ./club { Club, Currency, Outing }
 import ./outcome { Outcome }
+import ./season { Season }
 
 // The cents are left off a whole sum.
 pub fn money(cents: Int, currency: Currency) -> Text {
@@ -34,4 +35,17 @@ pub fn verdict(outcome: Outcome) -> Text {
     :clashes(rival) => "{rival.name} has the date"
     :too_dear(_, _) => "Not enough money"
   }
+}
+
+// The chosen outings and who would join each, to paste into a message to the club.
+pub fn program(club: Club, season: Season) -> Text {
+  var text =
+    "{club.name}: {money(season.cost(), club.currency)} of {money(club.budget, club.currency)}\n"
+  for outing in season.outings.sorted_by(it => it.date) {
+    joining = club.members.filter(it => it.has_ticked(outing)).map(it => Text(it.name))
+    text.add("\n{day(outing.date)}: {outing.name} ({money(outing.cost, club.currency)})\n")
+    text.add("{joining.join(", ")}\n")
+  }
+
+  text
 }

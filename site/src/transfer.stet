@@ -1,0 +1,61 @@
+// Getting a club into and out of the page.
+import browser
+import json
+import widgets/dialog
+import widgets/toasts
+import ./club { Club }
+import ./example
+import ./planner
+import ./words
+
+// The largest club's file is well under this.
+const max_file_bytes = 1_000_000
+
+pub fn save_file() {
+  Files.download(File([json.encode(planner.club)], "hiking-club.json"))
+}
+
+pub action open_file(file: File) {
+  queue if running
+
+  opened = await read_club(file) else {
+    toasts.show("That isn't a club that was saved from this page.", kind: :error)
+    return
+  }
+
+  await replace_club(opened)
+}
+
+fn read_club(file: File) -> Club? {
+  if Files.size(file) > max_file_bytes { return none }
+  json.try_decode<Club>(try await Files.read_text(file))
+}
+
+pub action load_example() {
+  skip if running
+
+  await replace_club(example.ramblers())
+}
+
+// Undo doesn't outlast a reload, so this asks before it replaces anyone's own work.
+fn replace_club(next: Club) {
+  if not planner.is_example {
+    question = "Replace {planner.club.name}?"
+    detail = "The page holds one club at a time. To keep this one, save it to a file first."
+    if not await dialog.confirm(question, detail, accept: "Replace", is_destructive: true) {
+      return
+    }
+  }
+
+  planner.change(it => it = next)
+}
+
+pub action copy_program() {
+  skip if running
+
+  if await Clipboard.write(words.program(planner.club, planner.season)) {
+    toasts.show("The program is copied.", kind: :success)
+  } else {
+    toasts.show("This browser wouldn't copy it.", kind: :error)
+  }
+}
