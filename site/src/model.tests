@@ -46,7 +46,7 @@ fn slow_count(club: Club, percent: Percent) -> (List<Outing>, List<Int>) {
   in_shares = club.budget * percent / 100
   var balances: List<Int> = club.members.map(_ => in_shares / club.members.size)
   var chosen = List<Outing>()
-  loop {
+  while in_shares >= club.members.size {
     hats = still_open(club, chosen).filter_map(it => some((it, try pass_hat(club, balances, it))))
     (outing, given) =
       hats.min_by(((it, hat)) => (hat.max() else 0, -votes(club, it), it.date)) else break

@@ -37,3 +37,9 @@ test "the largest budget can all go on one outing" {
 
   expect plan(rich, each(0, 100)).cost() == max_cents
 }
+
+test "with nothing in the shares, a free outing can't take the date of a more popular one" {
+  var walkers = five_walkers()
+  walkers.outings[3].cost = 0
+  expect names(plan(walkers, 0).outings) == ["Ridge", "Peak"]
+}

@@ -13,9 +13,17 @@ pub data Offer { outing: Outing, fare: Cents }
 
 pub fn spend(club: Club, share: Cents) -> Ledger {
   claim result.is_sound(club, share)
-  claim every outing in club.outings { not result.could_buy(club, outing) }
+  claim if share == 0 {
+    result.purchases.is_empty()
+  } else {
+    every outing in club.outings { not result.could_buy(club, outing) }
+  }
 
   var ledger = Ledger { purchases: [], balances: List.filled(club.members.size, share) }
+
+  // Empty shares don't even buy a free outing, so that the vote alone is a plain vote.
+  if share == 0 { return ledger }
+
   loop {
     invariant ledger.is_sound(club, share)
 

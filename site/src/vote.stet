@@ -21,8 +21,16 @@ pub fn elect(club: Club, pot: Cents, booked: [Outing]) -> List<Outing> {
     every j in 0..i { result[j].date != later.date }
   }
 
+  // It passes over nothing that it could still have.
+  claim every outing in club.outings {
+    is_settled(outing, club, pot - result.sum(it => it.cost), booked, result)
+  }
+
   var elected = List<Outing>(), left = pot
-  for outing in ranking(club) {
+  ranked = ranking(club)
+  for at, outing in ranked {
+    invariant every i in 0..at { is_settled(ranked[i], club, left, booked, elected) }
+
     if club.support(outing) == 0 or outing.cost > left { continue }
     if booked.any(it => it.date == outing.date) { continue }
     if elected.any(it => it.date == outing.date) { continue }
@@ -31,4 +39,17 @@ pub fn elect(club: Club, pot: Cents, booked: [Outing]) -> List<Outing> {
   }
 
   elected
+}
+
+pub spec fn is_settled(
+  outing: Outing,
+  club: Club,
+  left: Int,
+  booked: [Outing],
+  elected: [Outing],
+) -> Bool {
+  club.support(outing) == 0
+    or outing.cost > left
+    or (any other in booked { other.date == outing.date })
+    or (any other in elected { other.date == outing.date })
 }
