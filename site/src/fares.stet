@@ -12,12 +12,15 @@ pub fn lowest_fare(purses: [Cents], cost: Cents) -> Cents? {
   claim (result is none) == (purses.sum() < cost)
   claim if result is some(fare) { is_lowest_fare(purses, cost, fare) }
 
-  if raised(purses, cost) < cost { return none }
+  // Most purses are empty, and leaving those out makes the search several times quicker.
+  filled = purses.filter(purse => purse > 0)
+  prove every fare: Cents { capped_sum(filled, fare) == capped_sum(purses, fare) }
+  if raised(filled, cost) < cost { return none }
 
   var low: Cents = 0, high = cost
   while low < high {
     middle = (low + high) / 2
-    if raised(purses, middle) >= cost { high = middle } else { low = middle + 1 }
+    if raised(filled, middle) >= cost { high = middle } else { low = middle + 1 }
   }
 
   high

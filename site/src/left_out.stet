@@ -29,7 +29,11 @@ pub view LeftOut() {
 
 view Suggestions() {
   live found = remedies.suggest(planner.club, planner.percent, planner.season)
-  live best = sweep.best(planner.stops, planner.percent)
+  live best = if planner.are_stops_stale {
+    none
+  } else {
+    sweep.best(planner.stops, planner.percent)
+  }
 
   if @best is some(stop) and stop.left_out < planner.left_out.size {
     <Suggestion

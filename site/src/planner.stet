@@ -4,7 +4,7 @@ import extra/undo
 import ./club { Club }
 import ./example
 import ./season { Percent, plan }
-import ./sweep
+import ./sweep { Stop }
 import ./words
 
 var history = undo.History<Club>.new(max_steps: 200)
@@ -19,9 +19,26 @@ pub live is_unreadable = @saved_club.is_unreadable
 pub live percent = @saved_percent.value
 pub live season = plan(@club, @percent)
 pub live left_out = @season.left_out(@club)
-pub live stops = sweep.stops(@club)
 pub live can_undo = @history.can_undo()
 pub live can_redo = @history.can_redo()
+
+// For a large club, the stops lag a moment behind each change.
+pub var stops = List<Stop>()
+pub var are_stops_stale = true
+
+task count_stops {
+  restart on @club
+
+  @are_stops_stale = true
+  var counted = List<Stop>()
+  for setting in 0..=100 by sweep.step {
+    if sweep.is_slow(@club) { await sleep(20ms) }
+    counted.push(sweep.stop_at(@club, setting))
+  }
+
+  @stops = counted
+  @are_stops_stale = false
+}
 
 // Changes the club as one step for Undo. If the change fails, the club stays as it was.
 pub fn change<E>(make_change: fn(edit Club) fails E) fails E {

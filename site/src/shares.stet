@@ -93,6 +93,11 @@ pub fn Offer.rank(self, club: Club) -> (Int, Int, Int) {
   (@fare, -club.support(@outing), @outing.date.day_number())
 }
 
+// Counting ticks is slow, so that's left until fares tie.
+fn Offer.beats(self, other: Offer, club: Club) -> Bool {
+  if @fare == other.fare { @rank(club) < other.rank(club) } else { @fare < other.fare }
+}
+
 fn Ledger.cheapest(self, club: Club) -> Offer? {
   proved require @balances.size == club.members.size
   claim if result is some(best) {
@@ -110,7 +115,7 @@ fn Ledger.cheapest(self, club: Club) -> Offer? {
   var cheapest: Offer? = none
   for outing in club.outings {
     offer = Offer { outing, fare: @fare(club, outing) else continue }
-    if cheapest is some(best) and best.rank(club) <= offer.rank(club) { continue }
+    if cheapest is some(best) and not offer.beats(best, club) { continue }
     cheapest = offer
   }
 

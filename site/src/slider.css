@@ -40,6 +40,7 @@
   line-height: 1.2;
 }
 
+.forecast.stale { opacity: 0.3 }
 .forecast .nobody { color: var(--shares) }
 .bar { flex: none; width: 72%; border-radius: 3px 3px 0 0; background: currentColor; opacity: 0.3 }
 .forecast button:hover .bar { opacity: 0.6 }

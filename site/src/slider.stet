@@ -37,7 +37,7 @@ pub view Slider() {
 view Forecast() {
   live most = max(1, planner.stops.map(stop => stop.left_out).max() else 0)
 
-  <div class="forecast">
+  <div class="forecast" class.stale={planner.are_stops_stale}>
     for stop in planner.stops {
       <button
         class="plain"

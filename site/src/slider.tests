@@ -1,5 +1,6 @@
-import test_tabs { css }
-import ./fixtures { five_walkers }
+import test_tabs { css, wait }
+import ./club { Club, max_members, max_outings }
+import ./fixtures { five_walkers, member, outing }
 import ./pages { headline, open_club, slide }
 
 with test_tabs
@@ -36,4 +37,29 @@ test "a bar shows who each setting leaves out, and a click on it moves the slide
   tab.click("20% in shares")
   expect tab.value("Budget in equal shares") == "20"
   expect headline(tab) == "1 of 5 members has nothing to join"
+}
+
+test "the largest club's bars catch up with its last change" {
+  set_time_limit(120s)
+
+  // Each outing has five supporters, and shares its date with one other.
+  tab = open_club(Club {
+    name: "Largest",
+    budget: 1000_00,
+    outings: List.filled_by(max_outings, id => outing(id, "Walk {id}", id / 2 + 1, 100_00)),
+    members: List.filled_by(max_members, id => member(id, "Member {id}", [id % max_outings])),
+  })
+
+  wait(1s)
+  for budget in ["2000", "6000"] {
+    tab.click("Budget")
+    tab.type("Bus budget for the season", budget)
+    tab.click("Save")
+  }
+
+  expect headline(tab) == "150 of 300 members have nothing to join"
+  expect tab.count(css(".forecast.stale")) == 1
+  wait(1s)
+  bars = tab.texts(css(".forecast:not(.stale) button"))
+  expect bars.size == 21 and (bars[0], bars[19], bars[20]) == ("150", "285", "150")
 }

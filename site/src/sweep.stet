@@ -6,11 +6,12 @@ pub const step = 5
 
 pub data Stop { key percent: Percent, left_out: Size }
 
-pub fn stops(club: Club) -> List<Stop> {
-  List.filled_by(100 / step + 1, i => {
-    Stop { percent: i * step, left_out: plan(club, i * step).left_out(club).size }
-  })
+pub fn stop_at(club: Club, percent: Percent) -> Stop {
+  Stop { percent, left_out: plan(club, percent).left_out(club).size }
 }
+
+// Whether counting every stop at once would hold up the page for long enough to notice.
+pub fn is_slow(club: Club) -> Bool { club.members.size * club.outings.size > 1000 }
 
 // The stop that leaves the fewest out. Of several, it's the one that's nearest to `from`.
 pub fn best(stops: [Stop], from: Percent) -> Stop? {

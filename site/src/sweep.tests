@@ -1,10 +1,8 @@
 import ./fixtures { five_walkers }
 
 test "the sweep goes from the vote alone to shares alone" {
-  swept = stops(five_walkers())
-  expect swept.size == 21
-  expect swept[0] == Stop { percent: 0, left_out: 2 }
-  expect swept[20] == Stop { percent: 100, left_out: 0 }
+  expect stop_at(five_walkers(), 0) == Stop { percent: 0, left_out: 2 }
+  expect stop_at(five_walkers(), 100) == Stop { percent: 100, left_out: 0 }
 }
 
 test "the best stop is the nearest of those that leave the fewest out" {
