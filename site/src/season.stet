@@ -51,6 +51,9 @@ pub fn plan(club: Club, percent: Percent) -> Season {
     }
   }
 
+  // The rules aren't kept by giving up.
+  claim never panics
+
   in_shares = club.budget * percent / 100
   share = if club.members.is_empty() { 0 } else { in_shares / club.members.size }
   pot = club.budget - in_shares

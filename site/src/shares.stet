@@ -1,6 +1,6 @@
 // The method of equal shares. Every member starts with the same share, and outings are bought from
 // their supporters' shares, the lowest fare first, until no more can be afforded.
-import ./club { Cents, Club, Member, Outing }
+import ./club { Cents, Club, Outing }
 import ./fares
 
 // `payments` has an entry for each of the club's members, in the club's order.
@@ -80,6 +80,9 @@ pub fn Ledger.purses(self, club: Club, outing: Outing) -> List<Cents> {
 pub fn Ledger.fare(self, club: Club, outing: Outing) -> Cents? {
   require @balances.size == club.members.size
   claim (result is not none) == @could_buy(club, outing)
+  claim if result is some(fare) {
+    fares.is_lowest_fare(@purses(club, outing), outing.cost, fare)
+  }
 
   if @purchases.any(it => it.outing.date == outing.date) or club.support(outing) == 0 {
     return none

@@ -2,7 +2,7 @@ import ./fixtures { five_walkers, member, outing }
 
 fn bought(ledger: Ledger) -> List<Text> { ledger.purchases.map(it => it.outing.name) }
 
-fn club_of(outings: List<Outing>, members: List<Member>) -> Club {
+fn club_of(outings: List<Outing>, members: List<club.Member>) -> Club {
   Club { name: "Test", budget: 0, outings, members }
 }
 

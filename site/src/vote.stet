@@ -3,8 +3,9 @@
 import ./club { Cents, Club, Outing }
 
 // Of two outings with as many ticks, the cheaper goes first, and then the earlier one.
-pub fn ranking(club: Club) -> List<Outing> {
+fn ranking(club: Club) -> List<Outing> {
   claim is_permutation(result, club.outings)
+  claim every outing in club.outings { result.has(outing) }
 
   club.outings.sorted_by(outing => (-club.support(outing), outing.cost, outing.date))
 }
@@ -29,6 +30,7 @@ pub fn elect(club: Club, pot: Cents, booked: [Outing]) -> List<Outing> {
   var elected = List<Outing>(), left = pot
   ranked = ranking(club)
   for at, outing in ranked {
+    invariant left == pot - elected.sum(it => it.cost)
     invariant every i in 0..at { is_settled(ranked[i], club, left, booked, elected) }
 
     if club.support(outing) == 0 or outing.cost > left { continue }
@@ -36,6 +38,11 @@ pub fn elect(club: Club, pot: Cents, booked: [Outing]) -> List<Outing> {
     if elected.any(it => it.date == outing.date) { continue }
     elected.push(outing)
     left -= outing.cost
+  }
+
+  prove every outing in ranked { is_settled(outing, club, left, booked, elected) }
+  prove every outing in club.outings { is_settled(outing, club, left, booked, elected) } by {
+    prove ranked.has(outing)
   }
 
   elected
