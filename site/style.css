@@ -28,11 +28,14 @@
 
 html, body { background: var(--paper) }
 
+/* What gets the focus is scrolled clear of the slider, which sticks to the top. */
+html { scroll-padding-top: 8.5rem }
+
 .page { max-width: 76rem; margin-inline: auto; padding: 0 clamp(0.75rem, 3vw, 2rem) 4rem }
 .page > main { display: grid; grid-template-columns: minmax(0, 1fr); gap: 1rem }
 
 .top { display: flex; align-items: center; justify-content: space-between; min-height: 3.75rem }
-.top h1 { display: flex; align-items: center; gap: 0.5rem; font-size: clamp(1rem, 4vw, 1.35rem) }
+.top h1 { display: flex; align-items: center; gap: 0.5rem; margin: 0; font-size: clamp(1rem, 4vw, 1.35rem) }
 .top h1 svg { color: var(--shares) }
 .tools { display: flex; gap: 0.25rem }
 
@@ -65,3 +68,17 @@ h2 { margin: 0; font: 700 1.35rem/1.25 var(--font-heading); overflow-wrap: anywh
 @media screen and (width > 56rem) {
   .season { grid-template-columns: 19rem minmax(0, 1fr) }
 }
+
+.promises {
+  display: grid;
+  grid-template-columns: repeat(auto-fit, minmax(15rem, 1fr));
+  gap: 0.75rem 2rem;
+  margin-top: 2.5rem;
+  padding-top: 1.25rem;
+  border-top: 1px solid var(--border);
+  color: var(--muted-foreground);
+  font-size: 0.85rem;
+}
+
+.promises p { display: flex; align-items: center; gap: 0.7rem; margin: 0 }
+.promises svg { flex: none; width: 1.5rem; height: 1.5rem; color: var(--shares) }

@@ -1,4 +1,5 @@
 import icons { Icon }
+import site
 import widgets/dialog
 import widgets/shortcuts
 import widgets/tabs
@@ -17,6 +18,8 @@ import ./receipt { Receipt }
 import ./replay { Replay }
 import ./slider { Slider }
 import ./toolbar { Toolbar }
+
+const config = site.Config { base: "./" }
 
 table Part | label: Str {
   season   | "The season"
@@ -49,6 +52,7 @@ view Page() {
       <Slider/>
       <Parts/>
     </main>
+    <Promises/>
     <OpenDialog/>
     <dialog.ConfirmDialog/>
     <toasts.ToastList/>
@@ -82,6 +86,17 @@ view Parts() {
       :count => <Replay/>
     }
   </tabs.Panel>
+}
+
+view Promises() {
+  <footer class="promises">
+    <p>
+      <Icon name={icons.hand_coins}/>
+      "A share pays only for outings that its owner ticked, and never goes below zero."
+    </p>
+    <p><Icon name={icons.bus}/>"The chosen outings never cost more than the budget."</p>
+    <p><Icon name={icons.calendar_check}/>"Two outings on the same date are never both chosen."</p>
+  </footer>
 }
 
 view OpenDialog() {

@@ -15,8 +15,8 @@ pub Row is fields.Fields
 pub view Ballots() {
   live outings = Map.of(planner.club.calendar(), outing => ("outing_{outing.id}", outing))
   live columns = [
-    data_table.column("name", "Member", width: 160),
-    data_table.column("joinable", "Can join", width: 100, searchable: false),
+    data_table.column("name", "Member", width: 136),
+    data_table.column("joinable", "Can join", width: 88, searchable: false),
   ]
     + @outings.map(
       (field, outing) => data_table.column(

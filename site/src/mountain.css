@@ -52,10 +52,14 @@
 
 /* On a wide screen the words fit in the sky, above the lower camps. */
 @media (width > 64rem) {
-  .caption { position: absolute; max-width: 62%; padding: 1.4rem 1.75rem }
+  .caption { position: absolute; max-width: 70%; padding: 1.25rem 1.75rem; pointer-events: none }
+  .caption button { pointer-events: auto }
+  .slope { height: 23rem }
 }
 
 @media (width <= 46rem) {
+  /* The slider mustn't move under a finger when the headline gets shorter. */
+  .finding { min-height: 2lh }
   .hiker { scale: 1.8 }
   .camps { font-size: 0.68rem; line-height: 1.2 }
   .camps strong { display: block }

@@ -49,6 +49,7 @@ fn month_of(outing: Outing) -> time.Date { outing.date.with_day(1) }
 view Spending() {
   live by_vote = planner.season.spent_by_vote()
   live from_shares = planner.season.spent_from_shares()
+  live in_shares = planner.season.ledger.balances.sum()
   live budget = F64(max(planner.club.budget, 1))
 
   <div class="spending">
@@ -61,6 +62,11 @@ view Spending() {
       <span class="by-shares">"{money(@from_shares)} from shares"</span>
       <span class="muted">"{money(planner.club.budget - planner.season.cost())} unspent"</span>
     </p>
+    if @in_shares > 0 {
+      <small class="muted">
+        "{money(@in_shares)} of what's unspent is in shares, which can't go to outings that their owners didn't tick."
+      </small>
+    }
   </div>
 }
 
