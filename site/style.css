@@ -31,7 +31,7 @@ html, body { background: var(--paper) }
 /* What gets the focus is scrolled clear of the slider, which sticks to the top. */
 html { scroll-padding-top: 8.5rem }
 
-.page { max-width: 76rem; margin-inline: auto; padding: 0 clamp(0.75rem, 3vw, 2rem) 4rem }
+.page { max-width: 76rem; margin-inline: auto; padding: 0 clamp(0.75rem, 3vw, 2rem) 1.25rem }
 .page > main { display: grid; grid-template-columns: minmax(0, 1fr); gap: 1rem }
 
 .top { display: flex; align-items: center; justify-content: space-between; min-height: 3.75rem }

@@ -3,6 +3,9 @@ header { display: flex; flex-wrap: wrap; align-items: center; gap: 0.5rem }
 header > div { flex: 1 1 20rem }
 header p { margin: 0 }
 
+/* With the page scrolled to its end, the headings are still clear of the slider. */
+.pin-first { max-height: max(25rem, 100dvh - 17rem) }
+
 .ballots :global(th) { vertical-align: bottom }
 .ballots :global(td) { padding-block: 0 }
 .ballots :global(.tick-cell) { position: relative; padding: 0 }

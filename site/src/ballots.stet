@@ -16,7 +16,7 @@ pub view Ballots() {
   live outings = Map.of(planner.club.calendar(), outing => ("outing_{outing.id}", outing))
   live columns = [
     data_table.column("name", "Member", width: 136),
-    data_table.column("joinable", "Can join", width: 88, searchable: false),
+    data_table.column("joinable", "Can join", width: 100, searchable: false),
   ]
     + @outings.map(
       (field, outing) => data_table.column(
@@ -51,7 +51,6 @@ pub view Ballots() {
       empty="Add the club's members, and tick the outings that each would join."
       cards={false}
       class="pin-first"
-      style.max-height="76vh"
     >
       view header(index, column) {
         if @outings.get(column.field) is some(outing) {

@@ -22,6 +22,7 @@ test "each outing says why it was chosen or wasn't, and the spending adds up" {
   expect tab.texts(css(".program h2")) == ["2 outings for $200 of $500"]
   expect tab.texts(css(".spending p span"))
     == ["$80 by the vote", "$120 from shares", "$300 unspent"]
+  expect tab.has_text(css(".spending small"), "$180 of what's unspent is in shares")
   expect tab.attribute(css(".gauge .by-vote"), "style") == "width: 16%;"
   expect tab.attribute(css(".gauge .by-shares"), "style") == "width: 24%;"
 
