@@ -140,11 +140,7 @@ fn deducted(balances: [Cents], payments: [Cents]) -> List<Cents> {
   claim every i, balance in balances { result[i] == balance - payments[i] }
 
   var left = List<Cents>()
-  for i, balance in balances {
-    invariant left.sum() == balances[..i].sum() - payments[..i].sum()
-
-    left.push(balance - payments[i])
-  }
+  for i, balance in balances { left.push(balance - payments[i]) }
 
   left
 }

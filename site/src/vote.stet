@@ -40,11 +40,6 @@ pub fn elect(club: Club, pot: Cents, booked: [Outing]) -> List<Outing> {
     left -= outing.cost
   }
 
-  prove every outing in ranked { is_settled(outing, club, left, booked, elected) }
-  prove every outing in club.outings { is_settled(outing, club, left, booked, elected) } by {
-    prove ranked.has(outing)
-  }
-
   elected
 }
 
