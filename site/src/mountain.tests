@@ -1,4 +1,4 @@
-import test_tabs { css }
+import test_tabs { css, open_tab }
 import ./fixtures { five_walkers }
 import ./pages { open_club, slide }
 
@@ -9,6 +9,10 @@ test "the camps count the members by how many outings they can join" {
   expect tab.texts(css(".camps strong")) == ["2", "0", "3", "0", "0", "0", "0"]
   slide(tab, 100)
   expect tab.texts(css(".camps strong")) == ["0", "4", "1", "0", "0", "0", "0"]
+}
+
+test "the top camp also takes those with seven or eight outings" {
+  expect open_tab("/").texts(css(".camps strong")) == ["12", "1", "0", "0", "0", "2", "15"]
 }
 
 test "each hiker stands over their own camp, in the color of what they ticked" {

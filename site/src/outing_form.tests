@@ -19,7 +19,9 @@ fn edit_outing(tab: BrowserTab, name: Str) {
 test "a new outing goes in its own month" {
   tab = open_club(five_walkers())
   fill_in(tab, " Caves ", "2028-05-06", "99.5")
+  tab.type("Terrain", "summit")
   tab.click("Save")
+  expect tab.attribute(css(".months > :last-child .outing"), "data-terrain") == "summit"
   expect tab.texts(css(".months h3")) == ["May 2027", "May 2028"]
   expect tab.texts(css(".months > :last-child :is(strong, .facts)"))
     == ["Caves", "$99.50 · 0 ticks"]

@@ -19,6 +19,7 @@ test "each round shows its fare, its runner-up and every share" {
   expect tab.texts(css(".purses .left"))
     == ["$100 left", "$100 left", "$40 left", "$40 left", "$100 left"]
   expect tab.attribute(css(".purses li:nth-child(3) .by-shares"), "style") == "width: 40%;"
+  expect tab.attribute(css(".purses li:nth-child(3) span.paid"), "style") == "width: 60%;"
   expect tab.is_disabled("Previous round")
 
   tab.click("Next round")
