@@ -55,6 +55,8 @@ pub fn Club.member(self, id: Size) -> read Member? { @members.first_where(it => 
 
 // The number of members who ticked an outing.
 pub fn Club.support(self, outing: Outing) -> Size {
+  claim result == @members.count(member => member.ticks.has(outing.id))
+
   @members.count(member => member.has_ticked(outing))
 }
 

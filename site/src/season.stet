@@ -51,6 +51,9 @@ pub fn plan(club: Club, percent: Percent) -> Season {
     }
   }
 
+  // Only the club's own outings are chosen, and no bus leaves empty.
+  claim every outing in result.outings { club.outings.has(outing) and club.support(outing) > 0 }
+
   // The rules aren't kept by giving up.
   claim never panics
 

@@ -45,6 +45,7 @@ pub spec fn Ledger.is_sound(self, club: Club, share: Cents) -> Bool {
 
 pub spec fn Purchase.is_paid_by_supporters(self, club: Club) -> Bool {
   club.outings.has(@outing)
+    and club.support(@outing) > 0
     and @payments.size == club.members.size
     and @payments.sum() == @outing.cost
     and every i, member in club.members { @payments[i] == 0 or member.ticks.has(@outing.id) }
