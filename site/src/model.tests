@@ -1,4 +1,5 @@
 // Compares `season.plan` with a slow count that passes a hat round a cent at a time.
+import random
 import ./club { Club, Member, Outing }
 import ./fixtures
 import ./season { Percent }
@@ -41,39 +42,69 @@ fn still_open(club: Club, chosen: [Outing]) -> List<Outing> {
   club.outings.filter(it => votes(club, it) > 0 and chosen.all(other => other.date != it.date))
 }
 
-// Returns the chosen outings, and what each member has left.
-fn slow_count(club: Club, percent: Percent) -> (List<Outing>, List<Int>) {
+// The fare is the most that anyone put in the hat.
+data Hat { outing: Outing, fare: Int, given: List<Int> }
+data Count { share: Int, pot: Int, hats: List<Hat>, balances: List<Int>, chosen: List<Outing> }
+
+fn slow_count(club: Club, percent: Percent) -> Count {
   in_shares = club.budget * percent / 100
   var balances: List<Int> = club.members.map(_ => in_shares / club.members.size)
-  var chosen = List<Outing>()
+  share = balances.first() else 0
+  var chosen = List<Outing>(), hats = List<Hat>()
   while in_shares >= club.members.size {
-    hats = still_open(club, chosen).filter_map(it => some((it, try pass_hat(club, balances, it))))
-    (outing, given) =
-      hats.min_by(((it, hat)) => (hat.max() else 0, -votes(club, it), it.date)) else break
-    for i, cents in given { balances[i] -= cents }
-    chosen.push(outing)
+    filled = still_open(club, chosen).filter_map(outing => {
+      given = try pass_hat(club, balances, outing)
+      some(Hat { outing, fare: given.max() else 0, given })
+    })
+
+    hat = filled.min_by(it => (it.fare, -votes(club, it.outing), it.outing.date)) else break
+    for i, cents in hat.given { balances[i] -= cents }
+    chosen.push(hat.outing)
+    hats.push(hat)
   }
 
-  var pot = club.budget - in_shares
+  pot = club.budget - in_shares
+  var left = pot
   loop {
-    fitting = still_open(club, chosen).filter(it => it.cost <= pot)
+    fitting = still_open(club, chosen).filter(it => it.cost <= left)
     outing = fitting.min_by(it => (-votes(club, it), it.cost, it.date)) else break
-    pot -= outing.cost
+    left -= outing.cost
     chosen.push(outing)
   }
 
-  (chosen, balances)
+  Count { share, pot, hats, balances, chosen }
 }
 
-test "a season matches the slow count" (
+fn real_count(club: Club, percent: Percent) -> Count {
+  planned = season.plan(club, percent)
+  Count {
+    share: planned.share,
+    pot: planned.pot,
+    hats: planned.ledger.purchases.map(it => {
+      Hat { outing: it.outing, fare: it.fare, given: it.payments.map(cents => Int(cents)) }
+    }),
+    balances: planned.ledger.balances.map(cents => Int(cents)),
+    chosen: planned.outings,
+  }
+}
+
+test "a season matches the slow count, down to each fare and payment" (
   budget: Budget,
   outings: List<(Day, Cost)>,
   ballots: List<u8>,
   percent: Percent,
 ) {
   generated = small_club(budget, outings, ballots)
-  planned = season.plan(generated, percent)
-  (chosen, balances) = slow_count(generated, percent)
-  expect planned.outings == chosen
-  expect planned.ledger.balances.map(it => Int(it)) == balances
+  expect real_count(generated, percent) == slow_count(generated, percent)
+}
+
+// Generated lists tend to be short, and a short count seldom has anyone who can't pay the fare.
+test "a long count matches the slow count too" (seed: u32) {
+  var dice = random.new(seed)
+  outings = List.filled_by(8, _ => (Day(1 + dice.below(5)), Cost(dice.below(41))))
+  busy =
+    small_club(Budget(60 + dice.below(91)), outings, List.filled_by(7, _ => u8(dice.below(256))))
+  for percent in [0, 40, 70, 100] {
+    expect real_count(busy, percent) == slow_count(busy, percent)
+  }
 }
