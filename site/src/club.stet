@@ -63,6 +63,12 @@ pub fn Club.support(self, outing: Outing) -> Size {
 // The outings by date. Those on one date stay in the order in which they were added.
 pub fn Club.calendar(self) -> List<Outing> { @outings.sorted_by(outing => outing.date) }
 
+// The last tie-breaks in a count: the earlier date, and then the first entered.
+pub spec fn Club.is_earlier(self, outing: Outing, other: Outing) -> Bool {
+  if outing.date != other.date { return outing.date < other.date }
+  appears_before(@outings, outing, other)
+}
+
 // The terrain that a member ticked most often, or the gentlest of those that tie.
 pub fn Club.taste(self, member: Member) -> Terrain? {
   ticked = @outings.filter(outing => member.has_ticked(outing))

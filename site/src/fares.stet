@@ -26,18 +26,23 @@ pub fn lowest_fare(purses: [Cents], cost: Cents) -> Cents? {
   high
 }
 
-pub spec fn is_lowest_fare(purses: [Cents], cost: Cents, fare: Cents) -> Bool {
+pub spec fn is_lowest_fare(purses: [Int], cost: Cents, fare: Cents) -> Bool {
   capped_sum(purses, fare) >= cost and (fare == 0 or capped_sum(purses, fare - 1) < cost)
 }
 
-spec fn capped_sum(purses: [Cents], cap: Int) -> Int { purses.sum(purse => min(purse, cap)) }
+pub spec fn capped_sum(purses: [Int], cap: Int) -> Int { purses.sum(purse => min(purse, cap)) }
+
+// A higher fare never raises less, so if a cent less wouldn't do, no lower fare would.
+pub proof fn no_lower_fare_covers(purses: [Int], cost: Cents, lowest: Cents, fare: Cents) {
+  require is_lowest_fare(purses, cost, lowest) and fare < lowest
+  claim capped_sum(purses, fare) < cost
+}
 
 // What each purse pays. A fare is rounded up to a cent, so it can raise a few cents too many. The
 // first members who would pay it in full are each let off one of those.
 pub fn split(purses: [Cents], cost: Cents, fare: Cents) -> List<Cents> {
   proved require is_lowest_fare(purses, cost, fare)
-  claim result.size == purses.size and result.sum() == cost
-  claim every i, purse in purses { min(purse, fare - 1) <= result[i] <= min(purse, fare) }
+  claim result.sum() == cost and is_even_split(purses, fare, result)
 
   var payments = List<Cents>(), spare = raised(purses, fare) - cost
   for at, purse in purses {
@@ -45,6 +50,7 @@ pub fn split(purses: [Cents], cost: Cents, fare: Cents) -> List<Cents> {
     invariant 0
       <= spare
       <= capped_sum(purses[at..], fare) - capped_sum(purses[at..], max(fare - 1, 0))
+    invariant spare == 0 or every payment in payments { payment < fare }
 
     if purse >= fare and spare > 0 {
       payments.push(fare - 1)
@@ -55,4 +61,17 @@ pub fn split(purses: [Cents], cost: Cents, fare: Cents) -> List<Cents> {
   }
 
   payments
+}
+
+// Everyone pays the fare, a cent less, or all that they have. Those who are let off the cent come
+// before those who aren't, and someone does pay the fare in full.
+pub spec fn is_even_split(purses: [Int], fare: Int, payments: [Cents]) -> Bool {
+  payments.size == purses.size
+    and every i, purse in purses { min(purse, fare - 1) <= payments[i] <= min(purse, fare) }
+    and every i, purse in purses {
+      every j in 0..i {
+        if payments[j] == fare { payments[i] == min(purse, fare) }
+      }
+    }
+    and (fare == 0 or any payment in payments { payment == fare })
 }

@@ -36,6 +36,13 @@ pub fn plan(club: Club, percent: Percent) -> Season {
     every j in 0..i { result.outings[j].date != later.date }
   }
 
+  // The cheapest per supporter goes first, and its supporters split its cost at the fare it
+  // records.
+  claim every turn, purchase in result.ledger.purchases {
+    purchase.is_cheapest(club, result.share, result.ledger.purchases[..turn])
+      and purchase.is_split_evenly(club, result.share, result.ledger.purchases[..turn])
+  }
+
   // The shares get their part of the budget, to within a cent each, and the vote keeps to the rest.
   claim if club.members.size > 0 {
     result.share == club.budget * percent / 100 / club.members.size

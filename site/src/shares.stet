@@ -13,6 +13,14 @@ pub data Offer { outing: Outing, fare: Cents }
 
 pub fn spend(club: Club, share: Cents) -> Ledger {
   claim result.is_sound(club, share)
+  claim every turn, purchase in result.purchases {
+    purchase.is_split_evenly(club, share, result.purchases[..turn])
+  }
+
+  claim every turn, purchase in result.purchases {
+    purchase.is_cheapest(club, share, result.purchases[..turn])
+  }
+
   claim if share == 0 {
     result.purchases.is_empty()
   } else {
@@ -26,8 +34,22 @@ pub fn spend(club: Club, share: Cents) -> Ledger {
 
   loop {
     invariant ledger.is_sound(club, share)
+    invariant every turn, purchase in ledger.purchases {
+      purchase.is_split_evenly(club, share, ledger.purchases[..turn])
+        and purchase.is_cheapest(club, share, ledger.purchases[..turn])
+    }
+
+    prove every outing in club.outings {
+      ledger.purses(club, outing) == purses_after(ledger.purchases, club, share, outing)
+    }
 
     offer = ledger.cheapest(club) else return ledger
+    prove every rival: Offer {
+      if rival.is_open(club, share, ledger.purchases) { not rival.goes_before(offer, club) }
+    } by {
+      open_offer_has_a_fare(ledger, club, share, rival)
+    }
+
     ledger.buy(club, offer)
   }
 }
@@ -49,6 +71,51 @@ pub spec fn Purchase.is_paid_by_supporters(self, club: Club) -> Bool {
     and @payments.size == club.members.size
     and @payments.sum() == @outing.cost
     and every i, member in club.members { @payments[i] == 0 or member.ticks.has(@outing.id) }
+}
+
+// Its fare is the least that covered its cost after the `earlier` purchases, and its payments are
+// the even split at that fare.
+pub spec fn Purchase.is_split_evenly(self, club: Club, share: Cents, earlier: [Purchase]) -> Bool {
+  purses = purses_after(earlier, club, share, @outing)
+  fares.is_lowest_fare(purses, @outing.cost, @fare)
+    and fares.is_even_split(purses, @fare, @payments)
+}
+
+// After the `earlier` purchases, nothing could be bought at a fare that would have put it first.
+pub spec fn Purchase.is_cheapest(self, club: Club, share: Cents, earlier: [Purchase]) -> Bool {
+  every rival: Offer {
+    if rival.is_open(club, share, earlier) {
+      not rival.goes_before(Offer { outing: @outing, fare: @fare }, club)
+    }
+  }
+}
+
+// After the `earlier` purchases, the outing's date is free and its supporters can cover its cost at
+// this fare.
+pub spec fn Offer.is_open(self, club: Club, share: Cents, earlier: [Purchase]) -> Bool {
+  club.outings.has(@outing)
+    and club.support(@outing) > 0
+    and every purchase in earlier { purchase.outing.date != @outing.date }
+    and fares.capped_sum(purses_after(earlier, club, share, @outing), @fare) >= @outing.cost
+}
+
+// The lower fare goes first, then more ticks, then the earlier date, and then the first entered.
+pub spec fn Offer.goes_before(self, other: Offer, club: Club) -> Bool {
+  (ticks, other_ticks) = (club.support(@outing), club.support(other.outing))
+  if @fare != other.fare { return @fare < other.fare }
+  if ticks != other_ticks { return ticks > other_ticks }
+  club.is_earlier(@outing, other.outing)
+}
+
+// What each member could put toward an outing, worked out from just the payments so far.
+pub spec fn purses_after(purchases: [Purchase], club: Club, share: Cents, outing: Outing) -> [Int] {
+  range_list(0, club.members.size).map(i => {
+    if club.members.get(i) is some(member) and member.ticks.has(outing.id) {
+      share - paid_by(purchases, i)
+    } else {
+      0
+    }
+  })
 }
 
 pub spec fn paid_by(purchases: [Purchase], member: Int) -> Int {
@@ -92,6 +159,17 @@ pub fn Ledger.fare(self, club: Club, outing: Outing) -> Cents? {
   fares.lowest_fare(@purses(club, outing), outing.cost)
 }
 
+proof fn open_offer_has_a_fare(ledger: Ledger, club: Club, share: Cents, offer: Offer) {
+  require ledger.is_sound(club, share) and offer.is_open(club, share, ledger.purchases)
+  claim ledger.fare(club, offer.outing) is some(fare) and fare <= offer.fare
+
+  purses = ledger.purses(club, offer.outing)
+  prove purses == purses_after(ledger.purchases, club, share, offer.outing)
+  if ledger.fare(club, offer.outing) is some(fare) and offer.fare < fare {
+    fares.no_lower_fare_covers(purses, offer.outing.cost, fare, offer.fare)
+  }
+}
+
 // Of two outings with one fare, the one with more ticks goes first, and then the earlier one.
 pub fn Offer.rank(self, club: Club) -> (Int, Int, Int) {
   (@fare, -club.support(@outing), @outing.date.day_number())
@@ -116,8 +194,22 @@ fn Ledger.cheapest(self, club: Club) -> Offer? {
     if @fare(club, outing) is some(fare) { result is some(best) and best.fare <= fare }
   }
 
+  claim every outing in club.outings {
+    if @fare(club, outing) is some(fare) and result is some(best) {
+      not Offer { outing, fare }.goes_before(best, club)
+    }
+  }
+
   var cheapest: Offer? = none
-  for outing in club.outings {
+  for at, outing in club.outings {
+    invariant if cheapest is some(best) { club.outings[..at].has(best.outing) }
+    invariant every i in 0..at {
+      if @fare(club, club.outings[i]) is some(fare) {
+        cheapest is some(best)
+          and not Offer { outing: club.outings[i], fare }.goes_before(best, club)
+      }
+    }
+
     offer = Offer { outing, fare: @fare(club, outing) else continue }
     if cheapest is some(best) and not offer.beats(best, club) { continue }
     cheapest = offer
