@@ -48,8 +48,20 @@ pub fn plan(club: Club, percent: Percent) -> Season {
     result.share == club.budget * percent / 100 / club.members.size
   }
 
-  claim result.elected.sum(outing => outing.cost) <= club.budget - club.budget * percent / 100
-  claim result.outings == result.ledger.purchases.map(it => it.outing) + result.elected
+  claim result.pot == club.budget - club.budget * percent / 100
+  claim result.share * club.members.size + result.pot <= club.budget
+  claim result.elected.sum(outing => outing.cost) <= result.pot
+  claim result.outings == result.bought() + result.elected
+
+  // The vote takes the most ticked first, and passes over nothing that it could still have.
+  claim every turn, outing in result.elected {
+    vote.is_favorite(outing, club, result.pot, result.bought(), result.elected[..turn])
+  }
+
+  claim every outing in club.outings {
+    left = result.pot - result.elected.sum(it => it.cost)
+    vote.is_settled(outing, club, left, result.bought(), result.elected)
+  }
 
   // Nobody stays at home on a free date while they and their friends hold the money to go out.
   claim every outing in club.outings {
@@ -73,6 +85,8 @@ pub fn plan(club: Club, percent: Percent) -> Season {
   elected = vote.elect(club, pot, bought)
   Season { share, pot, ledger, elected, outings: bought + elected }
 }
+
+pub spec fn Season.bought(self) -> [Outing] { @ledger.purchases.map(it => it.outing) }
 
 pub fn Season.cost(self) -> Int { @outings.sum(outing => outing.cost) }
 pub fn Season.spent_by_vote(self) -> Int { @elected.sum(outing => outing.cost) }

@@ -6,6 +6,9 @@ import ./club { Cents, Club, Outing }
 fn ranking(club: Club) -> List<Outing> {
   claim is_permutation(result, club.outings)
   claim every outing in club.outings { result.has(outing) }
+  claim every i, later in result {
+    every j in 0..=i { not outpolls(later, result[j], club) }
+  }
 
   club.outings.sorted_by(outing => (-club.support(outing), outing.cost, outing.date))
 }
@@ -27,11 +30,16 @@ pub fn elect(club: Club, pot: Cents, booked: [Outing]) -> List<Outing> {
     is_settled(outing, club, pot - result.sum(it => it.cost), booked, result)
   }
 
+  claim every turn, outing in result { is_favorite(outing, club, pot, booked, result[..turn]) }
+
   var elected = List<Outing>(), left = pot
   ranked = ranking(club)
   for at, outing in ranked {
     invariant left == pot - elected.sum(it => it.cost)
     invariant every i in 0..at { is_settled(ranked[i], club, left, booked, elected) }
+    invariant every turn, winner in elected {
+      is_favorite(winner, club, pot, booked, elected[..turn])
+    }
 
     if club.support(outing) == 0 or outing.cost > left { continue }
     if booked.any(it => it.date == outing.date) { continue }
@@ -43,6 +51,30 @@ pub fn elect(club: Club, pot: Cents, booked: [Outing]) -> List<Outing> {
   elected
 }
 
+// After electing the `earlier` outings, the vote couldn't have had any that outpolls this one.
+pub spec fn is_favorite(
+  outing: Outing,
+  club: Club,
+  pot: Cents,
+  booked: [Outing],
+  earlier: [Outing],
+) -> Bool {
+  left = pot - earlier.sum(it => it.cost)
+  every rival in club.outings {
+    if outpolls(rival, outing, club) { is_settled(rival, club, left, booked, earlier) }
+  }
+}
+
+// More ticks go first, then the lower cost, then the earlier date, and then the first entered.
+pub spec fn outpolls(outing: Outing, other: Outing, club: Club) -> Bool {
+  (ticks, other_ticks) = (club.support(outing), club.support(other))
+  if ticks != other_ticks { return ticks > other_ticks }
+  if outing.cost != other.cost { return outing.cost < other.cost }
+  club.is_earlier(outing, other)
+}
+
+// The vote can't take this outing: nobody ticked it, it costs more than is left, or its date has
+// gone.
 pub spec fn is_settled(
   outing: Outing,
   club: Club,
