@@ -75,6 +75,7 @@ pub fn plan(club: Club, percent: Percent) -> Season {
 
   // The rules aren't kept by giving up.
   claim never panics
+  claim terminates
 
   in_shares = club.budget * percent / 100
   share = if club.members.is_empty() { 0 } else { in_shares / club.members.size }

@@ -33,6 +33,10 @@ pub fn spend(club: Club, share: Cents) -> Ledger {
   if share == 0 { return ledger }
 
   loop {
+    // Each purchase takes a date that was free.
+    decreases club.outings.count(
+      outing => ledger.purchases.all(it => it.outing.date != outing.date)
+    )
     invariant ledger.is_sound(club, share)
     invariant every turn, purchase in ledger.purchases {
       purchase.is_split_evenly(club, share, ledger.purchases[..turn])
