@@ -1,6 +1,7 @@
 // Why an outing is in the season, or isn't.
 import ./club { Cents, Club, Outing }
-import ./season { Season }
+import ./season { Percent, Season, plan }
+import ./shares
 
 pub type Outcome =
   | bought(fare: Cents)
@@ -21,3 +22,42 @@ pub fn of(outing: Outing, club: Club, season: Season) -> Outcome {
 }
 
 pub fn Outcome.is_chosen(self) -> Bool { self is :bought(_) | :elected }
+
+// The reason that's given for an outing is true of the count.
+pub proof fn reason_is_true(
+  club: Club,
+  percent: Percent,
+  season: Season,
+  outing: Outing,
+  reason: Outcome,
+) {
+  require identical(season, plan(club, percent)) and club.outings.has(outing)
+  require reason == of(outing, club, season)
+  claim reason.is_chosen() == season.outings.has(outing)
+  claim match reason {
+    :bought(fare) => any purchase in season.ledger.purchases {
+      purchase.outing == outing and purchase.fare == fare
+    }
+    :elected => season.elected.has(outing) and not season.bought().has(outing)
+    :unticked => every member in club.members { not member.ticks.has(outing.id) }
+    :clashes(rival) => club.support(outing) > 0
+      and season.outings.has(rival)
+      and rival != outing
+      and rival.date == outing.date
+    :too_dear(in_shares, in_pot) => club.support(outing) > 0
+      and every chosen in season.outings { chosen.date != outing.date }
+      and in_shares
+        == shares.purses_after(season.ledger.purchases, club, season.share, outing).sum()
+      and in_pot == season.pot - season.elected.sum(it => it.cost)
+      and max(in_shares, in_pot) < outing.cost
+  }
+}
+
+// A receipt shows the outing's own purchase, and there's no other that it could show.
+pub proof fn receipt_is_found(club: Club, percent: Percent, season: Season, outing: Outing) {
+  require identical(season, plan(club, percent)) and club.outings.has(outing)
+  claim (season.purchase(outing) is not none) == season.bought().has(outing)
+  claim every purchase in season.ledger.purchases {
+    if purchase.outing == outing { season.purchase(outing) == purchase }
+  }
+}

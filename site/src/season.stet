@@ -28,6 +28,9 @@ pub fn plan(club: Club, percent: Percent) -> Season {
     balance == result.share - shares.paid_by(result.ledger.purchases, i) and balance >= 0
   }
 
+  // Every cent of the shares is either spent or still there.
+  claim result.ledger.is_sound(club, result.share)
+
   // The chosen outings never cost more than the budget.
   claim result.outings.sum(outing => outing.cost) <= club.budget
 
@@ -135,5 +138,19 @@ pub proof fn no_group_is_outvoted(club: Club, percent: Percent, outing: Outing, 
     purses[..n].sum()
       >= season.share
         * club.members[..n].count(it => it.has_ticked(outing) and season.joinable(it) == 0)
+  }
+}
+
+// The totals that the page shows account for the whole budget, but for the odd cents that couldn't
+// be divided among the members.
+pub proof fn totals_add_up(club: Club, percent: Percent, season: Season) {
+  require identical(season, plan(club, percent))
+
+  spec in_shares = season.share * club.members.size
+  claim season.cost() == season.spent_from_shares() + season.spent_by_vote()
+  claim season.spent_from_shares() + season.ledger.balances.sum() == in_shares
+  claim season.cost() == season.outings.sum(outing => outing.cost)
+  claim if club.members.size > 0 {
+    0 <= club.budget - season.pot - in_shares < club.members.size
   }
 }
