@@ -2,6 +2,8 @@
 import random
 import ./club { Club, Member, Outing }
 import ./fixtures
+import ./outcome
+import ./rounds
 import ./season { Percent }
 
 // With few dates and small sums, clashes, ties and empty shares are common.
@@ -99,12 +101,40 @@ test "a season matches the slow count, down to each fare and payment" (
 }
 
 // Generated lists tend to be short, and a short count seldom has anyone who can't pay the fare.
-test "a long count matches the slow count too" (seed: u32) {
+fn busy_club(seed: u32) -> Club {
   var dice = random.new(seed)
   outings = List.filled_by(8, _ => (Day(1 + dice.below(5)), Cost(dice.below(41))))
-  busy =
-    small_club(Budget(60 + dice.below(91)), outings, List.filled_by(7, _ => u8(dice.below(256))))
+  small_club(Budget(60 + dice.below(91)), outings, List.filled_by(7, _ => u8(dice.below(256))))
+}
+
+test "a long count matches the slow count too" (seed: u32) {
+  busy = busy_club(seed)
   for percent in [0, 40, 70, 100] {
     expect real_count(busy, percent) == slow_count(busy, percent)
+  }
+}
+
+// The proofs about reasons and rounds don't rule out a panic, so this asks for every one.
+test "every reason and round can be given, and matches the slow count" (
+  seed: u32,
+  percent: Percent,
+) {
+  busy = busy_club(seed)
+  (planned, slow) = (season.plan(busy, percent), slow_count(busy, percent))
+  for outing in busy.outings {
+    expect outcome.of(outing, busy, planned).is_chosen() == slow.chosen.has(outing)
+  }
+
+  var held = List.filled(busy.members.size, slow.share)
+  for index, hat in slow.hats {
+    var short = 0
+    for i, member in busy.members {
+      if member.ticks.has(hat.outing.id) and held[i] < hat.fare { short += 1 }
+      held[i] -= hat.given[i]
+    }
+
+    round = rounds.round(busy, planned, index) else panic("a purchase has no round")
+    expect round.balances.map(cents => Int(cents)) == held
+    expect round.short_supporters(busy) == short
   }
 }

@@ -48,12 +48,7 @@ pub fn spend(club: Club, share: Cents) -> Ledger {
     }
 
     offer = ledger.cheapest(club) else return ledger
-    prove every rival: Offer {
-      if rival.is_open(club, share, ledger.purchases) { not rival.goes_before(offer, club) }
-    } by {
-      open_offer_has_a_fare(ledger, club, share, rival)
-    }
-
+    proof fares_follow_from_payments(ledger, club, share)
     ledger.buy(club, offer)
   }
 }
@@ -163,19 +158,33 @@ pub fn Ledger.fare(self, club: Club, outing: Outing) -> Cents? {
   fares.lowest_fare(@purses(club, outing), outing.cost)
 }
 
-proof fn open_offer_has_a_fare(ledger: Ledger, club: Club, share: Cents, offer: Offer) {
-  require ledger.is_sound(club, share) and offer.is_open(club, share, ledger.purchases)
-  claim ledger.fare(club, offer.outing) is some(fare) and fare <= offer.fare
+// The fare that a ledger gives an outing is the lowest at which its offer is open.
+pub proof fn fares_follow_from_payments(ledger: Ledger, club: Club, share: Cents) {
+  require ledger.balances.size == club.members.size
+  require every i, balance in ledger.balances { balance == share - paid_by(ledger.purchases, i) }
+  claim every outing in club.outings {
+    if ledger.fare(club, outing) is some(fare) {
+      Offer { outing, fare }.is_open(club, share, ledger.purchases)
+    }
+  } by {
+    prove ledger.purses(club, outing) == purses_after(ledger.purchases, club, share, outing)
+  }
 
-  purses = ledger.purses(club, offer.outing)
-  prove purses == purses_after(ledger.purchases, club, share, offer.outing)
-  if ledger.fare(club, offer.outing) is some(fare) and offer.fare < fare {
-    fares.no_lower_fare_covers(purses, offer.outing.cost, fare, offer.fare)
+  claim every offer: Offer {
+    if offer.is_open(club, share, ledger.purchases) {
+      ledger.fare(club, offer.outing) is some(fare) and fare <= offer.fare
+    }
+  } by {
+    purses = ledger.purses(club, offer.outing)
+    prove purses == purses_after(ledger.purchases, club, share, offer.outing)
+    if ledger.fare(club, offer.outing) is some(lowest) and offer.fare < lowest {
+      fares.no_lower_fare_covers(purses, offer.outing.cost, lowest, offer.fare)
+    }
   }
 }
 
 // Of two outings with one fare, the one with more ticks goes first, and then the earlier one.
-pub fn Offer.rank(self, club: Club) -> (Int, Int, Int) {
+fn Offer.rank(self, club: Club) -> (Int, Int, Int) {
   (@fare, -club.support(@outing), @outing.date.day_number())
 }
 
@@ -184,23 +193,24 @@ fn Offer.beats(self, other: Offer, club: Club) -> Bool {
   if @fare == other.fare { @rank(club) < other.rank(club) } else { @fare < other.fare }
 }
 
-fn Ledger.cheapest(self, club: Club) -> Offer? {
-  proved require @balances.size == club.members.size
+// The outing to buy next. To find a round's runner-up, the replay skips its winner.
+pub fn Ledger.cheapest(self, club: Club, skipped_id: Size? = none) -> Offer? {
+  require @balances.size == club.members.size
   claim if result is some(best) {
-    club.outings.has(best.outing) and @fare(club, best.outing) == best.fare
+    club.outings.has(best.outing)
+      and skipped_id != best.outing.id
+      and @fare(club, best.outing) == best.fare
   }
 
   claim if result is none {
-    every outing in club.outings { not @could_buy(club, outing) }
+    every outing in club.outings { skipped_id == outing.id or not @could_buy(club, outing) }
   }
 
   claim every outing in club.outings {
-    if @fare(club, outing) is some(fare) { result is some(best) and best.fare <= fare }
-  }
-
-  claim every outing in club.outings {
-    if @fare(club, outing) is some(fare) and result is some(best) {
-      not Offer { outing, fare }.goes_before(best, club)
+    if skipped_id != outing.id and @fare(club, outing) is some(fare) {
+      result is some(best)
+        and best.fare <= fare
+        and not Offer { outing, fare }.goes_before(best, club)
     }
   }
 
@@ -208,12 +218,13 @@ fn Ledger.cheapest(self, club: Club) -> Offer? {
   for at, outing in club.outings {
     invariant if cheapest is some(best) { club.outings[..at].has(best.outing) }
     invariant every i in 0..at {
-      if @fare(club, club.outings[i]) is some(fare) {
+      if skipped_id != club.outings[i].id and @fare(club, club.outings[i]) is some(fare) {
         cheapest is some(best)
           and not Offer { outing: club.outings[i], fare }.goes_before(best, club)
       }
     }
 
+    if skipped_id == outing.id { continue }
     offer = Offer { outing, fare: @fare(club, outing) else continue }
     if cheapest is some(best) and not offer.beats(best, club) { continue }
     cheapest = offer
