@@ -102,7 +102,7 @@ view Tick(member: Member, outing: Outing) {
       type="checkbox"
       aria-label="{member.name}: {words.title(outing)}"
       checked={member.has_ticked(outing)}
-      on.change={planner.change(club => edits.set_tick(edit club, member.id, outing.id, checked))}
+      on.change={planner.change(club => edits.set_tick(edit club, member, outing, checked))}
     />
   </label>
 }

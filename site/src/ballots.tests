@@ -1,7 +1,7 @@
 import json
 import test_tabs { BrowserTab, css, open_tab }
 import ./club { Club }
-import ./fixtures { five_walkers }
+import ./fixtures { five_walkers, member, outing }
 import ./pages { headline, open_club }
 
 with test_tabs
@@ -64,4 +64,19 @@ test "a change that this tab hasn't heard of yet survives a tick and its Undo" {
   tab.click("Ed: Peak, May 1")
   tab.click("Undo")
   expect tab.texts(css(".club-name")) == ["Renamed"] and tab.is_disabled("Undo")
+}
+
+test "a tick doesn't land on a member or an outing that has just taken another's id" {
+  var changed = five_walkers()
+  if each(true, false) {
+    changed.outings[0] = outing(0, "Caves", 2, 10_00)
+  } else {
+    changed.members[4] = member(4, "Flo", [])
+  }
+
+  tab = open_ballots()
+  tab.store(:local, "club", json.encode(changed), is_heard: false)
+  tab.click("Ed: Peak, May 1")
+  expect tab.stored(:local, "club") == json.encode(changed)
+  expect tab.count(css(".tick :checked")) == changed.members.sum(it => it.ticks.size)
 }

@@ -16,13 +16,22 @@ pub fn Refusal.message(self) -> Text {
   }
 }
 
-pub fn set_tick(edit club: Club, member_id: Size, outing_id: Size, is_ticked: Bool) {
-  at = club.members.find_where(member => member.id == member_id) else return
-  if not is_ticked {
-    club.members[at].ticks.swap_remove(outing_id)
-  } else if club.outing(outing_id) is not none {
-    club.members[at].ticks.add(outing_id)
+// This does nothing if the member or the outing has changed. The member's ticks aren't compared, so
+// that two tabs can fill in one row.
+pub fn set_tick(edit club: Club, member: Member, outing: Outing, is_ticked: Bool) {
+  if not club.outings.has(outing) { return }
+  at = club.members.find_where(it => it.id == member.id and it.name == member.name) else return
+  if is_ticked {
+    club.members[at].ticks.add(outing.id)
+  } else {
+    club.members[at].ticks.swap_remove(outing.id)
   }
+}
+
+// A tick is just an id, and a removed outing's id is used again. So before a ballot is saved, the
+// outings that were ticked on it have to be as they were then.
+pub fn check_unchanged(club: Club, ticked: [Outing]) {
+  if not ticked.all(outing => club.outings.has(outing)) { fail Refusal.changed_elsewhere }
 }
 
 // The outing is given an id of its own, and starts with no ticks.

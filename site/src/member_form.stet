@@ -8,10 +8,21 @@ import ./words
 pub view MemberForm(before: Member?) {
   var name: Text = before?.name else ""
   var ticks: Set<Size> = before?.ticks else Set<Size>()
+  var ticked_here = List<Outing>()
   var problem: Text? = none
 
   // Where this member is in the ledger, if they're in it yet.
   live position = planner.club.members.find_where(member => member.id == before?.id)
+
+  fn set_tick(outing: Outing, is_ticked: Bool) {
+    if is_ticked {
+      @ticks.add(outing.id)
+      @ticked_here.push(outing)
+    } else {
+      @ticks.swap_remove(outing.id)
+      @ticked_here.retain(it => it.id != outing.id)
+    }
+  }
 
   fn save() {
     valid_name = editor.read_name(@name) else {
@@ -20,9 +31,12 @@ pub view MemberForm(before: Member?) {
     }
 
     member = Member { id: 0, name: valid_name, ticks: @ticks }
-    @problem = editor.submit(it => match before {
-      some(old_member) => edits.replace_member(edit it, old_member, member)
-      none => edits.add_member(edit it, member)
+    @problem = editor.submit(it => {
+      edits.check_unchanged(it, @ticked_here)
+      match before {
+        some(old_member) => edits.replace_member(edit it, old_member, member)
+        none => edits.add_member(edit it, member)
+      }
     })
   }
 
@@ -52,9 +66,7 @@ pub view MemberForm(before: Member?) {
               type="checkbox"
               aria-label={words.title(outing)}
               checked={@ticks.has(outing.id)}
-              on.change={
-                if checked { @ticks.add(outing.id) } else { @ticks.swap_remove(outing.id) }
-              }
+              on.change={set_tick(outing, checked)}
             />
             <span class="terrain" data-terrain={outing.terrain.name}>{words.title(outing)}</span>
             <Charge outing={outing} position={@position}/>

@@ -1,6 +1,6 @@
-import test_tabs { css }
+import test_tabs { css, open_tab }
 import ./fixtures { five_walkers }
-import ./pages { headline, open_club }
+import ./pages { headline, open_club, open_outing }
 
 with test_tabs
 
@@ -57,4 +57,25 @@ test "when a member leaves, the others' shares grow" {
   tab.click("Remove")
   expect tab.texts(css(".ballots .name")) == ["Ann", "Bo", "Cy", "Di"]
   expect tab.is_visible("100%, $125 a member")
+}
+
+test "a tick on an open ballot doesn't pass to an outing that another tab put in its place" {
+  first = open_club(five_walkers(), percent: 100)
+  first.click("Ed: 1 outing")
+  first.click("Peak, May 1")
+
+  // The caves are given the id that the peak had.
+  second = open_tab("/")
+  open_outing(second, "Peak")
+  second.click("Edit")
+  second.click("Remove")
+  second.click("Add an outing")
+  second.type("Name", "Caves")
+  second.type("Date", "2027-04-03")
+  second.type("Cost of the bus ($)", "10")
+  second.click("Save")
+
+  first.click("Save")
+  expect second.texts(css(".facts"))[0] == "$10 · 0 ticks"
+  expect first.has_text(css("dialog .alert"), "changed in another tab")
 }
