@@ -1,6 +1,7 @@
 // The form for the club's name and budget, which also starts a new club.
 import ./club { Club, Currency }
 import ./editor { Amount, Editor, NameField }
+import ./edits
 import ./planner
 
 pub view ClubForm(is_new: Bool) {
@@ -15,12 +16,11 @@ pub view ClubForm(is_new: Bool) {
       return
     }
 
-    entered = Club { name: valid_name, currency: @currency, budget: amount.units }
     @problem = editor.submit(it => {
-      it = if is_new {
-        entered
+      if is_new {
+        it = Club { name: valid_name, currency: @currency, budget: amount.units }
       } else {
-        Club { ..entered, outings: it.outings, members: it.members }
+        edits.set_details(edit it, valid_name, @currency, amount.units)
       }
     })
   }

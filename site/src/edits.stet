@@ -3,7 +3,7 @@
 // A change names the whole record that it expects to find, and not just its id, since another tab
 // may have changed or replaced that while a form was open.
 import unicode
-import ./club { Club, Member, Outing, max_members, max_outings }
+import ./club { Cents, Club, Currency, Member, Name, Outing, max_members, max_outings }
 
 pub type Refusal = too_many_outings | too_many_members | name_taken | changed_elsewhere
 
@@ -16,9 +16,27 @@ pub fn Refusal.message(self) -> Text {
   }
 }
 
+pub fn set_details(edit club: Club, name: Name, currency: Currency, budget: Cents) {
+  claim identical(club, Club { ..old club, name, currency, budget })
+
+  club.name = name
+  club.currency = currency
+  club.budget = budget
+}
+
 // This does nothing if the member or the outing has changed. The member's ticks aren't compared, so
 // that two tabs can fill in one row.
 pub fn set_tick(edit club: Club, member: Member, outing: Outing, is_ticked: Bool) {
+  claim identical(club, Club { ..old club, members: club.members })
+  claim are_alike_but_for(outing.id, club.members, old club.members)
+  claim every i, was in old club.members {
+    if was.id == member.id and was.name == member.name and club.outings.has(outing) {
+      club.members[i].ticks.has(outing.id) == is_ticked
+    } else {
+      identical(club.members[i], was)
+    }
+  }
+
   if not club.outings.has(outing) { return }
   at = club.members.find_where(it => it.id == member.id and it.name == member.name) else return
   if is_ticked {
@@ -31,11 +49,23 @@ pub fn set_tick(edit club: Club, member: Member, outing: Outing, is_ticked: Bool
 // A tick is just an id, and a removed outing's id is used again. So before a ballot is saved, the
 // outings that were ticked on it have to be as they were then.
 pub fn check_unchanged(club: Club, ticked: [Outing]) {
+  claim succeeds == every outing in ticked { club.outings.has(outing) }
+
   if not ticked.all(outing => club.outings.has(outing)) { fail Refusal.changed_elsewhere }
 }
 
 // The outing is given an id of its own, and starts with no ticks.
 pub fn add_outing(edit club: Club, outing: Outing) {
+  claim succeeds == (old club.outings.size < max_outings)
+  claim if fails {
+    identical(club, old club)
+  } else {
+    club.outings.last() is some(added)
+      and added == Outing { ..outing, id: added.id }
+      and club.outings == old club.outings + [added]
+      and is_cleared(added.id, club, old club)
+  }
+
   if club.outings.size >= max_outings { fail Refusal.too_many_outings }
   id = unused_id(club.outings.map(it => it.id))
   club.outings.push(Outing { ..outing, id })
@@ -43,22 +73,64 @@ pub fn add_outing(edit club: Club, outing: Outing) {
 }
 
 pub fn replace_outing(edit club: Club, before: Outing, after: Outing) {
+  claim succeeds == (old club.outings).has(before)
+  claim identical(club, Club { ..old club, outings: club.outings })
+  claim club.outings.size == old club.outings.size
+  claim every i, was in old club.outings {
+    club.outings[i] == if was == before { Outing { ..after, id: was.id } } else { was }
+  }
+
   at = club.outings.find(before) else fail Refusal.changed_elsewhere
   club.outings[at] = Outing { ..after, id: before.id }
 }
 
 pub fn remove_outing(edit club: Club, outing: Outing) {
+  claim succeeds == (old club.outings).has(outing)
+  claim if (old club.outings).find(outing) is some(place) {
+    club.outings == (old club.outings).without(place) and is_cleared(outing.id, club, old club)
+  } else {
+    identical(club, old club)
+  }
+
   at = club.outings.find(outing) else fail Refusal.changed_elsewhere
   _ = club.outings.remove(at)
   clear_ticks(edit club, outing.id)
 }
 
 fn clear_ticks(edit club: Club, outing_id: Size) {
+  claim club.outings == old club.outings and is_cleared(outing_id, club, old club)
+
   for at in 0..club.members.size { club.members[at].ticks.swap_remove(outing_id) }
+}
+
+// Nobody has a tick for this outing. Their other ticks, and the club's details, are as they were.
+spec fn is_cleared(outing_id: Size, club: Club, before: Club) -> Bool {
+  identical(before, Club { ..club, outings: before.outings, members: before.members })
+    and are_alike_but_for(outing_id, club.members, before.members)
+    and every member in club.members { not member.ticks.has(outing_id) }
+}
+
+// They're the same members in the same order, and only their ticks for this outing may differ.
+spec fn are_alike_but_for(outing_id: Size, members: [Member], before: [Member]) -> Bool {
+  members.size == before.size and every i, was in before {
+    identical(was, Member { ..members[i], ticks: was.ticks }) and every id: Size {
+      id == outing_id or members[i].ticks.has(id) == was.ticks.has(id)
+    }
+  }
 }
 
 // The member is given an id of their own. Nobody is added twice, which would give them two shares.
 pub fn add_member(edit club: Club, member: Member) {
+  spec is_new = every other in old club.members { not are_namesakes(other, member) }
+  claim succeeds == (is_new and old club.members.size < max_members)
+  claim identical(club, Club { ..old club, members: club.members })
+  claim if fails {
+    identical(club, old club)
+  } else {
+    club.members.last() is some(added)
+      and identical(club.members, old club.members + [Member { ..member, id: added.id }])
+  }
+
   if club.members.size >= max_members { fail Refusal.too_many_members }
   if club.members.any(other => are_namesakes(other, member)) { fail Refusal.name_taken }
   id = unused_id(club.members.map(it => it.id))
@@ -66,6 +138,20 @@ pub fn add_member(edit club: Club, member: Member) {
 }
 
 pub fn replace_member(edit club: Club, before: Member, after: Member) {
+  spec is_free = every other in old club.members {
+    other.id == before.id or not are_namesakes(other, after)
+  }
+
+  claim succeeds == (is_free and (old club.members).has(before))
+  claim identical(club, Club { ..old club, members: club.members })
+  claim club.members.size == old club.members.size
+  claim every i, was in old club.members {
+    identical(
+      club.members[i],
+      if succeeds and was == before { Member { ..after, id: was.id } } else { was },
+    )
+  }
+
   at = club.members.find(before) else fail Refusal.changed_elsewhere
   if club.members.any(other => other.id != before.id and are_namesakes(other, after)) {
     fail Refusal.name_taken
@@ -75,6 +161,14 @@ pub fn replace_member(edit club: Club, before: Member, after: Member) {
 }
 
 pub fn remove_member(edit club: Club, member: Member) {
+  claim succeeds == (old club.members).has(member)
+  claim identical(club, Club { ..old club, members: club.members })
+  claim if (old club.members).find(member) is some(place) {
+    identical(club.members, (old club.members).without(place))
+  } else {
+    identical(club, old club)
+  }
+
   at = club.members.find(member) else fail Refusal.changed_elsewhere
   _ = club.members.remove(at)
 }

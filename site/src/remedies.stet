@@ -11,6 +11,15 @@ pub data Remedy { change: Change, left_out: Size }
 const moves_to_try = 3
 
 pub fn Change.apply(self, edit club: Club) {
+  claim match self {
+    :move(outing, date) => identical(club, Club { ..old club, outings: club.outings })
+      and club.outings.size == old club.outings.size
+      and every i, was in old club.outings {
+        club.outings[i] == if was == outing { Outing { ..was, date } } else { was }
+      }
+    :raise_budget(budget) => identical(club, Club { ..old club, budget })
+  }
+
   match self {
     :move(outing, date) => if club.outings.find(outing) is some(at) { club.outings[at].date = date }
     :raise_budget(budget) => club.budget = budget
