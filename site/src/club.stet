@@ -1,6 +1,8 @@
 // A club: its budget, the outings that it might run, and who has ticked which.
 import json { Json }
 import time
+import unicode
+import ./old_club { ClubV1 }
 
 // Money is counted in whole cents. These limits keep a count quick, and its sums in range.
 pub const max_cents = 100_000_000
@@ -27,6 +29,7 @@ pub data Outing { key id: Size, name: Name, date: time.Date, cost: Cents, terrai
 
 // `ticks` has the ids of the outings that this member would join.
 pub data Member { key id: Size, name: Name, ticks: Set<Size> }
+pub Member is Json
 
 pub fn Member.has_ticked(self, outing: Outing) -> Bool { @ticks.has(outing.id) }
 
@@ -35,10 +38,41 @@ pub type Outings = List<Outing>
     every j in 0..i { it[i].id != it[j].id }
   }
 
+// Nobody is in a club twice, which would give them two shares.
 pub type Members = List<Member>
-  where it.size <= max_members and every i in 0..it.size {
+  where it.size <= max_members and find_namesake(it) is none and every i in 0..it.size {
     every j in 0..i { it[i].id != it[j].id }
   }
+
+pub fn are_namesakes(a: Member, b: Member) -> Bool { key_of(a.name) == key_of(b.name) }
+
+// Case, space at either end, and how an accent was typed don't make names differ. The key is always
+// there. It's optional for the prover, which can't otherwise tell that making one returns.
+fn key_of(name: Name) -> Text? { unicode.name_key(name) }
+
+// The place of someone who has an earlier member's name. This runs whenever a club is read or its
+// members change, so it doesn't compare every pair.
+pub fn find_namesake(members: [Member]) -> Size? {
+  claim if result is some(at) {
+    at < members.size and any j in 0..at { are_namesakes(members[j], members[at]) }
+  } else {
+    every i, later in members {
+      every j in 0..i { not are_namesakes(members[j], later) }
+    }
+  }
+
+  var places = Map<Text?, Size>()
+  for at, member in members {
+    invariant every key, j in places { j < at and key_of(members[j].name) == key }
+    invariant every j in 0..at { places.get(key_of(members[j].name)) == some(j) }
+
+    key = key_of(member.name)
+    if places.has(key) { return at }
+    places[key] = at
+  }
+
+  none
+}
 
 pub data Club {
   name: Name,
@@ -48,7 +82,11 @@ pub data Club {
   members: Members = [],
 }
 
-pub Club is Json
+pub Club is Json {
+  is_saved = true
+  version = 2
+  fn upgrade(take saved: ClubV1) -> Club { saved.upgraded() }
+}
 
 pub fn Club.outing(self, id: Size) -> read Outing? { @outings.first_where(it => it.id == id) }
 pub fn Club.member(self, id: Size) -> read Member? { @members.first_where(it => it.id == id) }

@@ -2,8 +2,9 @@
 //
 // A change names the whole record that it expects to find, and not just its id, since another tab
 // may have changed or replaced that while a form was open.
-import unicode
-import ./club { Cents, Club, Currency, Member, Name, Outing, max_members, max_outings }
+import ./club {
+  Cents, Club, Currency, Member, Name, Outing, are_namesakes, max_members, max_outings,
+}
 
 pub type Refusal = too_many_outings | too_many_members | name_taken | changed_elsewhere
 
@@ -119,7 +120,7 @@ spec fn are_alike_but_for(outing_id: Size, members: [Member], before: [Member]) 
   }
 }
 
-// The member is given an id of their own. Nobody is added twice, which would give them two shares.
+// The member is given an id of their own.
 pub fn add_member(edit club: Club, member: Member) {
   spec is_new = every other in old club.members { not are_namesakes(other, member) }
   claim succeeds == (is_new and old club.members.size < max_members)
@@ -171,10 +172,6 @@ pub fn remove_member(edit club: Club, member: Member) {
 
   at = club.members.find(member) else fail Refusal.changed_elsewhere
   _ = club.members.remove(at)
-}
-
-fn are_namesakes(a: Member, b: Member) -> Bool {
-  unicode.name_key(a.name) == unicode.name_key(b.name)
 }
 
 fn unused_id(ids: [Size]) -> Size {

@@ -4,6 +4,7 @@ import json
 import widgets/dialog
 import widgets/toasts
 import ./club { Club }
+import ./club_file { Problem }
 import ./example
 import ./planner
 import ./words
@@ -18,17 +19,17 @@ pub fn save_file() {
 pub action open_file(file: File) {
   queue if running
 
-  opened = await read_club(file) else {
-    toasts.show("That isn't a club that was saved from this page.", kind: :error)
+  opened = await read_club(file) catch problem {
+    toasts.show(problem.message(), kind: :error)
     return
   }
 
   await replace_club(opened)
 }
 
-fn read_club(file: File) -> Club? {
-  if Files.size(file) > max_file_bytes { return none }
-  json.try_decode<Club>(try await Files.read_text(file))
+fn read_club(file: File) -> Club {
+  if Files.size(file) > max_file_bytes { fail Problem.not_a_club }
+  club_file.read_club(await Files.read_text(file) else fail Problem.not_a_club)
 }
 
 pub action load_example() {

@@ -32,6 +32,28 @@ test "a damaged file is refused, and the club is kept" {
   expect tab.stored(:local, "club") == good
 }
 
+test "a file with two members named Ann is refused, and the club is kept" {
+  good = json.encode(five_walkers())
+  tab = open_club(five_walkers())
+  choose_file(tab, good.replace("Bo", "Ann"))
+  expect tab.is_visible(
+    "That file has two members named Ann. Remove one, or add an initial to tell them apart."
+  )
+  expect tab.stored(:local, "club") == good
+}
+
+test "a club that the first release saved with two Anns isn't lost" {
+  tab = open_blank_tab()
+  tab.store(
+    :local,
+    "club",
+    `{"name":"Old","budget":100,"members":[{"id":0,"name":"Ann","ticks":[]},`
+      + `{"id":1,"name":"Ann","ticks":[]}]}`,
+  )
+  tab.visit("/")
+  expect tab.texts(css(".person b")) == ["Ann", "Ann (2)"]
+}
+
 test "a club of one's own is replaced only after a question, and Undo brings it back" {
   tab = open_club(five_walkers())
   pick(tab, "Load the example")

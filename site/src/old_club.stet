@@ -1,0 +1,66 @@
+// A club as the first release saved it. That let a file bring in two members with one name, so a
+// browser may still hold such a club.
+import json { Json }
+import ./club { Cents, Club, Currency, Member, Members, Name, Outings, are_namesakes, max_members }
+
+pub type MembersV1 = List<Member>
+  where it.size <= max_members and every i in 0..it.size {
+    every j in 0..i { it[i].id != it[j].id }
+  }
+
+pub data ClubV1 {
+  name: Name,
+  currency: Currency = :dollar,
+  budget: Cents,
+  outings: Outings = [],
+  members: MembersV1 = [],
+}
+
+pub ClubV1 is Json
+
+// Two Anns may be two people, so nobody is dropped or merged. The second becomes "Ann (2)".
+pub fn ClubV1.upgraded(self) -> Club {
+  spec is_clean = every i, later in @members {
+    every j in 0..i { not are_namesakes(@members[j], later) }
+  }
+
+  claim (result.name, result.currency, result.budget) == (@name, @currency, @budget)
+  claim result.outings == @outings and result.members.size == @members.size
+  claim every i, was in @members {
+    identical(was, Member { ..result.members[i], name: was.name })
+  }
+
+  claim if is_clean { result.members == @members }
+  claim never panics
+
+  var members = List<Member>()
+  for at, member in @members {
+    invariant members.size == at and every i in 0..at {
+      identical(@members[i], Member { ..members[i], name: @members[i].name })
+    }
+
+    invariant every i, later in members {
+      every j in 0..i { not are_namesakes(members[j], later) }
+    }
+
+    is_repeat = members.any(earlier => are_namesakes(earlier, member))
+    members.push(if is_repeat { numbered(member, members, @members[at..]) } else { member })
+  }
+
+  Club { name: @name, currency: @currency, budget: @budget, outings: @outings, members }
+}
+
+fn numbered(member: Member, earlier: [Member], later: [Member]) -> Member {
+  claim every other in earlier { not are_namesakes(other, result) }
+  claim identical(member, Member { ..result, name: member.name })
+
+  others = earlier + later
+  var renamed = member, number = 1
+  while others.any(other => are_namesakes(other, renamed)) {
+    // Each member takes at most one number, so this never wraps, though the prover can't see that.
+    number = number +% 1
+    renamed.name = Name("{member.name.first_bytes(200)} ({number})")
+  }
+
+  renamed
+}
