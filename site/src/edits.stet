@@ -38,6 +38,8 @@ pub fn set_tick(edit club: Club, member: Member, outing: Outing, is_ticked: Bool
     }
   }
 
+  claim never panics
+
   if not club.outings.has(outing) { return }
   at = club.members.find_where(it => it.id == member.id and it.name == member.name) else return
   if is_ticked {
@@ -67,6 +69,8 @@ pub fn add_outing(edit club: Club, outing: Outing) {
       and is_cleared(added.id, club, old club)
   }
 
+  claim never panics
+
   if club.outings.size >= max_outings { fail Refusal.too_many_outings }
   id = unused_id(club.outings.map(it => it.id))
   club.outings.push(Outing { ..outing, id })
@@ -81,6 +85,8 @@ pub fn replace_outing(edit club: Club, before: Outing, after: Outing) {
     club.outings[i] == if was == before { Outing { ..after, id: was.id } } else { was }
   }
 
+  claim never panics
+
   at = club.outings.find(before) else fail Refusal.changed_elsewhere
   club.outings[at] = Outing { ..after, id: before.id }
 }
@@ -92,6 +98,8 @@ pub fn remove_outing(edit club: Club, outing: Outing) {
   } else {
     identical(club, old club)
   }
+
+  claim never panics
 
   at = club.outings.find(outing) else fail Refusal.changed_elsewhere
   _ = club.outings.remove(at)
@@ -132,6 +140,8 @@ pub fn add_member(edit club: Club, member: Member) {
       and identical(club.members, old club.members + [Member { ..member, id: added.id }])
   }
 
+  claim never panics
+
   if club.members.size >= max_members { fail Refusal.too_many_members }
   if club.members.any(other => are_namesakes(other, member)) { fail Refusal.name_taken }
   id = unused_id(club.members.map(it => it.id))
@@ -153,6 +163,8 @@ pub fn replace_member(edit club: Club, before: Member, after: Member) {
     )
   }
 
+  claim never panics
+
   at = club.members.find(before) else fail Refusal.changed_elsewhere
   if club.members.any(other => other.id != before.id and are_namesakes(other, after)) {
     fail Refusal.name_taken
@@ -170,6 +182,8 @@ pub fn remove_member(edit club: Club, member: Member) {
     identical(club, old club)
   }
 
+  claim never panics
+
   at = club.members.find(member) else fail Refusal.changed_elsewhere
   _ = club.members.remove(at)
 }
@@ -178,6 +192,13 @@ fn unused_id(ids: [Size]) -> Size {
   claim not ids.has(result)
 
   var id: Size = 0
-  while ids.has(id) { id += 1 }
+  while ids.has(id) {
+    invariant every used in 0..id { ids.has(used) }
+
+    // Every id so far is in the list, so there can't be more of them than it holds.
+    proof pigeonhole(range_list(0, id + 1), used => used, ids.map(used => Int(used)))
+    id += 1
+  }
+
   id
 }
