@@ -1,6 +1,8 @@
-import test_tabs { css }
+import random
+import test_tabs { BrowserTab, css }
+import ./audit { expect_rules_are_kept }
 import ./fixtures { five_walkers }
-import ./pages { open_club }
+import ./pages { open_club, open_outing, slide }
 
 with test_tabs
 
@@ -18,7 +20,64 @@ test "every part fits a phone, even with the longest names and the largest budge
   }
 }
 
-test "the page survives random use" {
-  set_time_limit(120s)
-  open_club(five_walkers(), percent: each(0, 100)).run_random_steps(60)
+test "the page survives random use, and what it shows keeps the rules" {
+  set_time_limit(300s)
+  tab = open_club(five_walkers(), percent: each(0, 100))
+  for _ in 0..3 {
+    tab.run_random_steps(20)
+    expect_rules_are_kept(tab)
+  }
+}
+
+type Step = slide | tick | set_budget | edit_outing | add_member | remove_member | undo | reload
+
+fn take_step(tab: BrowserTab, step: Step, roll: Int) {
+  match step {
+    :slide => slide(tab, 50 + 5 * (roll % 11))
+    :tick => {
+      tab.click("Members' ticks")
+      row = ".ballots tr:nth-child({1 + roll % 3} of :has(.name))"
+      tab.click(css("{row} > :nth-child({1 + roll % 4} of :has(.tick)) input"))
+    }
+    :set_budget => {
+      tab.click("Budget")
+      tab.type("Bus budget for the season", "{400 + roll % 600}.01")
+      tab.click("Save")
+    }
+    :edit_outing => {
+      open_outing(tab, five_walkers().outings[roll % 4].name)
+      tab.click("Edit")
+      tab.type("Date", ["2027-05-01", "2027-05-08", "2028-05-08"][roll % 3])
+      tab.type("Cost of the bus ($)", "{roll % 200}.{(roll % 97).zero_pad(2)}")
+      tab.click("Save")
+    }
+    :add_member => {
+      tab.click("Members' ticks")
+      tab.click("Add a member")
+      tab.type("Name", "Al {roll}")
+      tab.click(css(".choices label:nth-child({1 + roll % 4}) input"))
+      tab.click("Save")
+    }
+    :remove_member => {
+      tab.click("Members' ticks")
+      tab.click(css(".ballots tr:nth-child({1 + roll % 3} of :has(.name)) .name"))
+      tab.click("Remove")
+    }
+    :undo => if tab.is_enabled("Undo") { tab.click("Undo") }
+    :reload => tab.reload()
+  }
+}
+
+// Random clicks seldom fill in a form, so this makes each kind of change, in a random order.
+test "what the page shows keeps the rules after every change" {
+  set_time_limit(300s)
+  var dice = random.new(each(1, 2, 3))
+  var steps: List<Step> = Step.all
+  dice.shuffle(edit steps)
+  tab = open_club(five_walkers(), percent: 80)
+  for step in steps {
+    tab.click("The season")
+    take_step(tab, step, dice.below(100_000))
+    expect_rules_are_kept(tab)
+  }
 }

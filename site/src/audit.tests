@@ -1,0 +1,121 @@
+// Checks the three rules as a member could, from just what the page shows. It calls none of the
+// page's own code.
+import test_tabs { BrowserTab, css, wait }
+
+type Sum = Decimal(2)
+
+// `ticks` has an entry for each outing, in the calendar's order.
+data Ballot { name: Text, ticks: List<Bool> }
+data Card { selector: Text, date: Text, cost: Int, verdict: Text }
+
+pub fn expect_rules_are_kept(tab: BrowserTab) {
+  // Random steps can leave a tooltip over a dialog, or a menu that has lost the focus.
+  for _ in 0..2 { tab.press("escape") }
+  if tab.is_visible("Save to a file") { tab.press_in("Save to a file", "escape") }
+
+  ballots = read_ballots(tab)
+  cards = read_cards(tab)
+  chosen = cards.filter(card => card.verdict is "Paid from shares" | "Paid by the vote")
+  expect tab.count(css(".outing.chosen")) == chosen.size
+
+  // Two outings on the same date are never both chosen.
+  expect Set.of(chosen.map(card => card.date)).size == chosen.size
+
+  // The chosen outings never cost more than the budget.
+  heading = text_of(tab, ".program h2")
+  [count, _, "for", cost, "of", budget] = heading.words().list() else panic("an unknown heading")
+  expect count == "{chosen.size}" and cents(cost) == chosen.sum(card => card.cost)
+  expect cents(cost) <= cents(budget)
+
+  // A member's share pays only for outings that they ticked, and never goes below zero.
+  share = cents(text_of(tab, ".slider .by-shares small").words().list()[1])
+  expect share * ballots.size + cents(text_of(tab, ".slider .by-vote strong")) <= cents(budget)
+  var balances = Map.of(ballots, ballot => (ballot.name, share))
+  for column, card in cards {
+    if card.verdict != "Paid from shares" { continue }
+    payments = read_receipt(tab, card)
+    expect payments.values().sum() == card.cost
+    for name, paid in payments {
+      expect ballots.any(ballot => ballot.name == name and ballot.ticks[column])
+      balances[name] -= paid
+      expect balances[name] >= 0
+    }
+  }
+
+  tab.click("The count")
+  expect tab.count(css(".purchases li")) == cards.count(card => card.verdict == "Paid from shares")
+  if tab.count(css(".purchases li")) > 0 {
+    tab.click(css(".purchases li:last-child button"))
+    expect sums_by_name(tab, ".purses .owner", ".purses .left") == balances
+  }
+}
+
+fn read_ballots(tab: BrowserTab) -> List<Ballot> {
+  tab.click("Members' ticks")
+  if tab.value("Find a member") != "" {
+    tab.type("Find a member", "")
+    wait(1s)
+  }
+
+  var ballots = List<Ballot>()
+  for row, name in tab.texts(css(".ballots .name")) {
+    line = ".ballots tr:nth-child({row + 1} of :has(.name))"
+    ticks = List.filled_by(tab.count(css("{line} .tick")), column => {
+      tab.count(css("{line} > :nth-child({column + 1} of :has(.tick)) :checked")) == 1
+    })
+
+    ballots.push(Ballot { name, ticks })
+  }
+
+  ballots
+}
+
+fn read_cards(tab: BrowserTab) -> List<Card> {
+  tab.click("The season")
+  var cards = List<Card>()
+  for place, month in tab.texts(css(".months h3")) {
+    items = ".months > :nth-child({place + 1}) li"
+    for row, day in tab.texts(css("{items} .when")) {
+      selector = "{items}:nth-child({row + 1}) .outing"
+      cards.push(Card {
+        date: "{day}, {month}",
+        cost: cents(text_of(tab, "{selector} .facts")),
+        verdict: text_of(tab, "{selector} .verdict"),
+        selector,
+      })
+    }
+  }
+
+  cards
+}
+
+fn read_receipt(tab: BrowserTab, card: Card) -> Map<Text, Int> {
+  tab.click(css(card.selector))
+  payments = sums_by_name(tab, ".supporters span", ".supporters b")
+  tab.press("escape")
+  payments
+}
+
+fn sums_by_name(tab: BrowserTab, names: Str, sums: Str) -> Map<Text, Int> {
+  shown = tab.texts(css(sums))
+  var found = Map<Text, Int>()
+  for i, name in tab.texts(css(names)) { found[name] = cents(shown[i]) }
+
+  expect found.size == shown.size
+  found
+}
+
+fn text_of(tab: BrowserTab, selector: Str) -> Text {
+  texts = tab.texts(css(selector))
+  expect texts.size == 1
+  texts[0]
+}
+
+// The sum that a text begins with, in any currency.
+fn cents(text: Str) -> Int {
+  word = text.cut(' ').0
+  start = word.find_in(ascii_set("-0123456789")) else panic("not a sum")
+  (Sum.read(word[start..].replace(",", "")) else panic("not a sum")).units
+}
+
+expect cents("Fr.1,234.05 left") == 1234_05 and cents("€7") == 7_00
