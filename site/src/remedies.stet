@@ -2,7 +2,8 @@
 import time
 import ./club { Cents, Club, Outing }
 import ./outcome
-import ./season { Percent, Season, plan }
+import ./season { Percent, Season }
+import ./sweep
 
 pub type Change = move(outing: Outing, date: time.Date) | raise_budget(Cents)
 pub data Remedy { change: Change, left_out: Size }
@@ -26,8 +27,20 @@ pub fn Change.apply(self, edit club: Club) {
   }
 }
 
+fn Change.applied_to(self, club: Club) -> Club {
+  var changed = copy club
+  @apply(edit changed)
+  changed
+}
+
 // The move that helps most and the smallest raise that helps, if there are such.
 pub fn suggest(club: Club, percent: Percent, season: Season) -> List<Remedy> {
+  // Each leaves out as many as it says, and that's fewer than now.
+  claim every remedy in result {
+    remedy.left_out < season.left_out(club).size
+      and remedy.left_out == sweep.stop_at(remedy.change.applied_to(club), percent).left_out
+  }
+
   left_out = season.left_out(club)
   if left_out.all(member => member.ticks.is_empty()) { return [] }
 
@@ -46,9 +59,7 @@ pub fn suggest(club: Club, percent: Percent, season: Season) -> List<Remedy> {
 }
 
 fn try_out(change: Change, club: Club, percent: Percent) -> Remedy {
-  var changed = copy club
-  change.apply(edit changed)
-  Remedy { change, left_out: plan(changed, percent).left_out(changed).size }
+  Remedy { change, left_out: sweep.stop_at(change.applied_to(club), percent).left_out }
 }
 
 // Moves for the outings that lost their date to another.

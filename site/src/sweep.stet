@@ -7,6 +7,13 @@ pub const step = 5
 pub data Stop { key percent: Percent, left_out: Size }
 
 pub fn stop_at(club: Club, percent: Percent) -> Stop {
+  claim result.percent == percent
+  claim if plan(club, percent) returns season {
+    result.left_out == club.members.count(member => every outing in season.outings {
+      not member.ticks.has(outing.id)
+    })
+  }
+
   Stop { percent, left_out: plan(club, percent).left_out(club).size }
 }
 
