@@ -193,8 +193,6 @@ fn unused_id(ids: [Size]) -> Size {
 
   var id: Size = 0
   while ids.has(id) {
-    invariant every used in 0..id { ids.has(used) }
-
     // Every id so far is in the list, so there can't be more of them than it holds.
     proof pigeonhole(range_list(0, id + 1), used => used, ids.map(used => Int(used)))
     id += 1

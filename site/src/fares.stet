@@ -32,12 +32,6 @@ pub spec fn is_lowest_fare(purses: [Int], cost: Cents, fare: Cents) -> Bool {
 
 pub spec fn capped_sum(purses: [Int], cap: Int) -> Int { purses.sum(purse => min(purse, cap)) }
 
-// A higher fare never raises less, so if a cent less wouldn't do, no lower fare would.
-pub proof fn no_lower_fare_covers(purses: [Int], cost: Cents, lowest: Cents, fare: Cents) {
-  require is_lowest_fare(purses, cost, lowest) and fare < lowest
-  claim capped_sum(purses, fare) < cost
-}
-
 // What each purse pays. A fare is rounded up to a cent, so it can raise a few cents too many. The
 // first members who would pay it in full are each let off one of those.
 pub fn split(purses: [Cents], cost: Cents, fare: Cents) -> List<Cents> {

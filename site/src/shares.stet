@@ -166,8 +166,6 @@ pub proof fn fares_follow_from_payments(ledger: Ledger, club: Club, share: Cents
     if ledger.fare(club, outing) is some(fare) {
       Offer { outing, fare }.is_open(club, share, ledger.purchases)
     }
-  } by {
-    prove ledger.purses(club, outing) == purses_after(ledger.purchases, club, share, outing)
   }
 
   claim every offer: Offer {
@@ -177,9 +175,6 @@ pub proof fn fares_follow_from_payments(ledger: Ledger, club: Club, share: Cents
   } by {
     purses = ledger.purses(club, offer.outing)
     prove purses == purses_after(ledger.purchases, club, share, offer.outing)
-    if ledger.fare(club, offer.outing) is some(lowest) and offer.fare < lowest {
-      fares.no_lower_fare_covers(purses, offer.outing.cost, lowest, offer.fare)
-    }
   }
 }
 
