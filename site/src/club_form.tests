@@ -36,3 +36,18 @@ test "a club can be built from nothing" {
   expect headline(tab) == "Everyone has an outing to join"
   expect tab.texts(css(".program h2")) == ["1 outing for $250 of $300"]
 }
+
+test "a new name doesn't bring back the budget that another tab has since cut" {
+  first = open_club(five_walkers())
+  first.click("Budget")
+  first.type("Name", "Renamed")
+
+  second = open_tab("/")
+  second.click("Budget")
+  second.type("Bus budget for the season", "200")
+  second.click("Save")
+
+  first.click("Save")
+  expect second.texts(css(".program h2")) == ["2 outings for $200 of $200"]
+  expect first.has_text(css("dialog .alert"), "changed in another tab")
+}
