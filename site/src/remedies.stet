@@ -21,6 +21,9 @@ pub fn Change.apply(self, edit club: Club) {
     :raise_budget(budget) => identical(club, Club { ..old club, budget })
   }
 
+  // No suggestion takes money from the club, even one that's out of date.
+  claim club.budget >= old club.budget
+
   match self {
     :move(outing, date) => if club.outings.find(outing) is some(at) { club.outings[at].date = date }
     :raise_budget(budget) => club.budget = budget

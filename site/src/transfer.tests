@@ -1,18 +1,8 @@
-import test_tabs { BrowserTab, css, open_blank_tab, open_tab }
+import test_tabs { css, open_blank_tab, open_tab }
 import ./fixtures { five_walkers }
-import ./pages { headline, open_club }
+import ./pages { choose_file, headline, open_club, pick }
 
 with test_tabs
-
-fn pick(tab: BrowserTab, item: Str) {
-  tab.click("Club menu")
-  tab.click(item)
-}
-
-fn choose_file(tab: BrowserTab, contents: [u8]) {
-  tab.add_file("club.json", "application/json", contents)
-  tab.type("Open a file", "club.json")
-}
 
 test "a club that's saved to a file opens in another browser" {
   tab = open_club(five_walkers())

@@ -1,0 +1,86 @@
+import json
+import test_tabs { BrowserTab, css, open_tab }
+import ./fixtures { five_walkers }
+import ./pages { choose_file, open_club, open_outing, pick }
+
+with test_tabs
+
+// Every way to write over a part of the club.
+table Overwrite | has_dialog: Bool {
+  tick          | false
+  move          | false
+  raise         | false
+  details       | true
+  edit_outing   | true
+  remove_outing | true
+  edit_member   | true
+  remove_member | true
+  new_club      | true
+  load_example  | true
+  open_file     | true
+}
+
+// Takes every step but the last, and returns what's left to click.
+fn begin(tab: BrowserTab, overwrite: Overwrite) -> Text {
+  match overwrite {
+    :tick => tab.click("Members' ticks")
+    :move | :raise => {}
+    :details => tab.click("Budget")
+    :edit_outing | :remove_outing => {
+      open_outing(tab, "Lake")
+      tab.click("Edit")
+    }
+    :edit_member | :remove_member => tab.click("Ed: 0 outings")
+    :new_club => {
+      pick(tab, "New club…")
+      tab.type("Name", "Trampers")
+      tab.type("Bus budget for the season", "1")
+    }
+    :load_example => pick(tab, "Load the example")
+    :open_file => choose_file(tab, json.encode(five_walkers()))
+  }
+
+  match overwrite {
+    :tick => "Ed: Peak, May 1"
+    :move => css(".suggestion", showing: "Move")
+    :raise => css(".suggestion", showing: "Raise")
+    :details | :edit_outing | :edit_member | :new_club => "Save"
+    :remove_outing | :remove_member => "Remove"
+    :load_example | :open_file => "Replace"
+  }
+}
+
+fn changed_throughout() -> Club {
+  walkers = five_walkers()
+  Club {
+    name: "Renamed",
+    currency: :euro,
+    budget: 900_00,
+    outings: walkers.outings.map(it => club.Outing { ..it, cost: 1_00 }),
+    members: walkers.members.map(it => club.Member { ..it, name: "{it.name} Lee" }),
+  }
+}
+
+test "no change writes over what another tab has saved since it was begun" {
+  set_time_limit(300s)
+  overwrite = each(Overwrite.all)
+  is_heard = overwrite.has_dialog and each(true, false)
+  tab = open_club(Club {
+    ..five_walkers(),
+    budget: if overwrite == :move { 650_00 } else { 500_00 },
+  })
+
+  last_click = begin(tab, overwrite)
+  theirs = json.encode(changed_throughout())
+  tab.store(:local, "club", theirs, is_heard: is_heard)
+  tab.click(last_click)
+  expect tab.stored(:local, "club") == theirs
+  expect tab.screen().contains("changed in another tab") == overwrite.has_dialog
+}
+
+test "a tab that still shows the example asks before it replaces another tab's club" {
+  tab = open_tab("/")
+  tab.store(:local, "club", json.encode(five_walkers()), is_heard: false)
+  pick(tab, "Load the example")
+  expect tab.is_visible("Replace Five Walkers?")
+}
