@@ -105,7 +105,7 @@ view OpenDialog() {
   match shown {
     :receipt(id) => if planner.club.outing(id) is some(outing) { <Receipt outing={outing}/> }
     :outing_form(before) => <OutingForm key={before?.id} before={before}/>
-    :club_form(is_new) => <ClubForm key={is_new} is_new={is_new}/>
+    :club_form(before, is_new) => <ClubForm key={is_new} before={before} is_new={is_new}/>
     :member_form(before) => <MemberForm key={before?.id} before={before}/>
   }
 }

@@ -4,10 +4,10 @@ import ./editor { Amount, Editor, NameField }
 import ./edits
 import ./planner
 
-pub view ClubForm(is_new: Bool) {
-  var name: Text = if is_new { "" } else { planner.club.name }
-  var budget: Amount? = if is_new { none } else { Amount.units(planner.club.budget) }
-  var currency = planner.club.currency
+pub view ClubForm(before: Club, is_new: Bool) {
+  var name: Text = if is_new { "" } else { before.name }
+  var budget: Amount? = if is_new { none } else { Amount.units(before.budget) }
+  var currency = before.currency
   var problem: Text? = none
 
   fn save() {
@@ -18,9 +18,10 @@ pub view ClubForm(is_new: Bool) {
 
     @problem = editor.submit(it => {
       if is_new {
-        it = Club { name: valid_name, currency: @currency, budget: amount.units }
+        after = Club { name: valid_name, currency: @currency, budget: amount.units }
+        edits.replace_club(edit it, before, after)
       } else {
-        edits.set_details(edit it, valid_name, @currency, amount.units)
+        edits.set_details(edit it, before, valid_name, @currency, amount.units)
       }
     })
   }

@@ -54,7 +54,7 @@ view Suggestions() {
 fn describe(change: Change) -> Text {
   match change {
     :move(outing, date) => "Move {outing.name} to {locale.date(date, :month_and_day)}"
-    :raise_budget(budget) => "Raise the budget to {money(budget)}"
+    :raise_budget(_, budget) => "Raise the budget to {money(budget)}"
   }
 }
 

@@ -40,7 +40,7 @@ view Caption() {
       <span class="club-name">{planner.club.name}</span>
       if planner.is_example {
         <span>"is an example."</span>
-        <button class="link" on.click={dialogs.open(:club_form(true))}>
+        <button class="link" on.click={dialogs.open(:club_form(planner.club, true))}>
           "Start your own club"
         </button>
       }

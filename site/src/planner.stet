@@ -58,7 +58,7 @@ pub fn redo_change() {
 }
 
 // This tab may not have heard yet of what another has saved.
-fn newest_club() -> Club {
+pub fn newest_club() -> Club {
   @saved_club.read_again()
   @club
 }

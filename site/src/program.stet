@@ -18,7 +18,7 @@ pub view Program() {
         "{planner.season.outings.size.with_noun("outing", "outings")} for "
         "{money(planner.season.cost())} of {money(planner.club.budget)}"
       </h2>
-      <button on.click={dialogs.open(:club_form(false))}>
+      <button on.click={dialogs.open(:club_form(planner.club, false))}>
         <Icon name={icons.wallet}/>"Budget"
       </button>
       <button on.click={dialogs.open(:outing_form(none))}>

@@ -5,12 +5,13 @@ import ./outcome
 import ./season { Percent, Season }
 import ./sweep
 
-pub type Change = move(outing: Outing, date: time.Date) | raise_budget(Cents)
+pub type Change = move(outing: Outing, date: time.Date) | raise_budget(from: Cents, to: Cents)
 pub data Remedy { change: Change, left_out: Size }
 
 // Each try is a whole count, so only the outings that most of those left out ticked are tried.
 const moves_to_try = 3
 
+// This does nothing if another tab has since changed the outing or the budget.
 pub fn Change.apply(self, edit club: Club) {
   claim match self {
     :move(outing, date) => identical(club, Club { ..old club, outings: club.outings })
@@ -18,7 +19,8 @@ pub fn Change.apply(self, edit club: Club) {
       and every i, was in old club.outings {
         club.outings[i] == if was == outing { Outing { ..was, date } } else { was }
       }
-    :raise_budget(budget) => identical(club, Club { ..old club, budget })
+    :raise_budget(from, to) => identical(club, Club { ..old club, budget: club.budget })
+      and club.budget == if old club.budget == from and from < to { to } else { old club.budget }
   }
 
   // No suggestion takes money from the club, even one that's out of date.
@@ -26,7 +28,7 @@ pub fn Change.apply(self, edit club: Club) {
 
   match self {
     :move(outing, date) => if club.outings.find(outing) is some(at) { club.outings[at].date = date }
-    :raise_budget(budget) => club.budget = budget
+    :raise_budget(from, to) => if club.budget == from and from < to { club.budget = to }
   }
 }
 
@@ -87,6 +89,7 @@ fn next_free_week(club: Club, from: time.Date) -> time.Date? {
 // Budgets that are 10% to 50% larger, rounded up to a whole sum.
 fn raises(club: Club) -> List<Change> {
   [110, 120, 130, 140, 150].filter_map(percent => {
-    some(Change.raise_budget(try Cents.of((club.budget * percent).ceil_div(100 * 100) * 100)))
+    raised = try Cents.of((club.budget * percent).ceil_div(100 * 100) * 100)
+    some(Change.raise_budget(club.budget, raised))
   })
 }

@@ -45,11 +45,11 @@ view ClubMenu() {
     view label() {
       <Icon name={icons.menu}/><span class="wide-only">"Club"</span>
     }
-    <MenuItem on.click={dialogs.open(:club_form(false))}>"Name and budget…"</MenuItem>
+    <MenuItem on.click={dialogs.open(:club_form(planner.club, false))}>"Name and budget…"</MenuItem>
     <MenuItem on.click={transfer.copy_program()}>"Copy the program"</MenuItem>
     <MenuItem on.click={transfer.save_file()}>"Save to a file"</MenuItem>
     <hr/>
-    <MenuItem on.click={dialogs.open(:club_form(true))}>"New club…"</MenuItem>
+    <MenuItem on.click={dialogs.open(:club_form(planner.club, true))}>"New club…"</MenuItem>
     <MenuItem on.click={transfer.load_example()}>"Load the example"</MenuItem>
   </Menu>
 }

@@ -5,6 +5,7 @@ import widgets/dialog
 import widgets/toasts
 import ./club { Club }
 import ./club_file { Problem }
+import ./edits
 import ./example
 import ./planner
 import ./words
@@ -40,15 +41,18 @@ pub action load_example() {
 
 // Undo doesn't outlast a reload, so this asks before it replaces anyone's own work.
 fn replace_club(next: Club) {
-  if not planner.is_example {
-    question = "Replace {planner.club.name}?"
+  before = planner.newest_club()
+  if before != example.ramblers() {
+    question = "Replace {before.name}?"
     detail = "The page holds one club at a time. To keep this one, save it to a file first."
     if not await dialog.confirm(question, detail, accept: "Replace", is_destructive: true) {
       return
     }
   }
 
-  planner.change(it => it = next)
+  planner.change(it => edits.replace_club(edit it, before, next)) catch _ {
+    toasts.show("The club was changed in another tab, so it wasn't replaced.", kind: :error)
+  }
 }
 
 pub action copy_program() {
