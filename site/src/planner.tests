@@ -1,7 +1,7 @@
 import json
 import test_tabs { BrowserTab, css, open_tab }
 import ./fixtures { five_walkers }
-import ./pages { choose_file, open_club, open_outing, pick }
+import ./pages { choose_file, headline, open_club, open_outing, pick }
 
 with test_tabs
 
@@ -83,4 +83,15 @@ test "a tab that still shows the example asks before it replaces another tab's c
   tab.store(:local, "club", json.encode(five_walkers()), is_heard: false)
   pick(tab, "Load the example")
   expect tab.is_visible("Replace Five Walkers?")
+}
+
+// A test can't kill the browser, so this takes back what a kill may: recent writes to :local.
+test "a tick outlasts a browser that's killed" {
+  tab = open_club(five_walkers())
+  on_disk = tab.stored(:local, "club")
+  tab.click("Members' ticks")
+  tab.click("Di: Peak, May 1")
+  tab.store(:local, "club", on_disk, is_heard: false)
+  tab.reload()
+  expect headline(tab) == "1 of 5 members has nothing to join"
 }
