@@ -27,8 +27,14 @@ pub fn replace_club(edit club: Club, before: Club, after: Club) {
 
 // Only the details are compared with `before`, so a tick in another tab doesn't get in the way.
 pub fn set_details(edit club: Club, before: Club, name: Name, currency: Currency, budget: Cents) {
-  claim succeeds == (old club.name == before.name and old club.currency == before.currency and old club.budget == before.budget)
-  claim identical(club, if succeeds { Club { ..old club, name, currency, budget } } else { old club })
+  claim succeeds
+    == (old club.name == before.name
+      and old club.currency == before.currency
+      and old club.budget == before.budget)
+  claim identical(
+    club,
+    if succeeds { Club { ..old club, name, currency, budget } } else { old club },
+  )
 
   if (club.name, club.currency, club.budget) != (before.name, before.currency, before.budget) {
     fail Refusal.changed_elsewhere
