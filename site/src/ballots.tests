@@ -56,7 +56,7 @@ test "a change that this tab hasn't heard of yet survives a tick and its Undo" {
   tab = open_ballots()
   tab.click("Di: Peak, May 1")
   tab.store(
-    :local,
+    :unsent,
     "club",
     json.encode(Club { ..five_walkers(), name: "Renamed" }),
     is_heard: false,
@@ -75,8 +75,8 @@ test "a tick doesn't land on a member or an outing that has just taken another's
   }
 
   tab = open_ballots()
-  tab.store(:local, "club", json.encode(changed), is_heard: false)
+  tab.store(:unsent, "club", json.encode(changed), is_heard: false)
   tab.click("Ed: Peak, May 1")
-  expect tab.stored(:local, "club") == json.encode(changed)
+  expect tab.stored(:unsent, "club") == json.encode(changed)
   expect tab.count(css(".tick :checked")) == changed.members.sum(it => it.ticks.size)
 }

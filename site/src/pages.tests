@@ -1,12 +1,11 @@
 // Steps that the page tests share.
 import json
-import test_tabs { BrowserTab, css, open_blank_tab }
+import test_tabs { BrowserTab, css, open_tab }
 import ./club { Club }
 
 pub fn open_club(club: Club, percent: Int = 0) -> BrowserTab {
-  tab = open_blank_tab()
-  tab.store(:local, "club", json.encode(club))
-  tab.visit("/")
+  tab = open_tab("/")
+  tab.store(:unsent, "club", json.encode(club))
   slide(tab, percent)
   tab
 }

@@ -9,13 +9,21 @@ import ./words
 
 var history = undo.History<Club>.new(max_steps: 200)
 
-// Undo would erase another tab's work, so that tab's change ends this one's history.
-live saved_club = storage.slot("club", example.ramblers(), on.outside_change: @history.clear())
+// Only :unsent outlasts a browser that's killed. Undo would erase another tab's work, so that tab's
+// change ends this one's history.
+live saved_club =
+  storage.slot("club", example.ramblers(), area: :unsent, on.outside_change: @history.clear())
+
+// Where earlier releases kept the club. It stands in until the first change, and is never written.
+live former_club = storage.slot("club", example.ramblers())
 live saved_percent = storage.slot("percent", Percent(0))
 
-pub live club = @saved_club.value
+pub live club = @saved_club.found else @former_club.value
 pub live is_example = @club == example.ramblers()
-pub live is_unreadable = @saved_club.is_unreadable
+
+pub live is_unreadable =
+  @saved_club.is_unreadable or (@saved_club.found is none and @former_club.is_unreadable)
+
 pub live percent = @saved_percent.value
 pub live season = plan(@club, @percent)
 pub live left_out = @season.left_out(@club)
@@ -60,6 +68,7 @@ pub fn redo_change() {
 // This tab may not have heard yet of what another has saved.
 pub fn newest_club() -> Club {
   @saved_club.read_again()
+  @former_club.read_again()
   @club
 }
 

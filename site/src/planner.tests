@@ -1,5 +1,5 @@
 import json
-import test_tabs { BrowserTab, css, open_tab }
+import test_tabs { BrowserTab, css, open_blank_tab, open_tab }
 import ./fixtures { five_walkers }
 import ./pages { choose_file, headline, open_club, open_outing, pick }
 
@@ -72,15 +72,15 @@ test "no change writes over what another tab has saved since it was begun" {
 
   last_click = begin(tab, overwrite)
   theirs = json.encode(changed_throughout())
-  tab.store(:local, "club", theirs, is_heard: is_heard)
+  tab.store(:unsent, "club", theirs, is_heard: is_heard)
   tab.click(last_click)
-  expect tab.stored(:local, "club") == theirs
+  expect tab.stored(:unsent, "club") == theirs
   expect tab.screen().contains("changed in another tab") == overwrite.has_dialog
 }
 
 test "a tab that still shows the example asks before it replaces another tab's club" {
   tab = open_tab("/")
-  tab.store(:local, "club", json.encode(five_walkers()), is_heard: false)
+  tab.store(:unsent, "club", json.encode(five_walkers()), is_heard: false)
   pick(tab, "Load the example")
   expect tab.is_visible("Replace Five Walkers?")
 }
@@ -94,4 +94,14 @@ test "a tick outlasts a browser that's killed" {
   tab.store(:local, "club", on_disk, is_heard: false)
   tab.reload()
   expect headline(tab) == "1 of 5 members has nothing to join"
+}
+
+test "a club that an earlier release saved can be changed, and that release's copy is left alone" {
+  tab = open_blank_tab()
+  tab.store(:local, "club", json.encode(five_walkers()))
+  tab.visit("/")
+  tab.click(css(".suggestion", showing: "Raise"))
+  tab.reload()
+  expect tab.texts(css(".program h2")) == ["3 outings for $570 of $600"]
+  expect tab.stored(:local, "club") == json.encode(five_walkers())
 }

@@ -1,4 +1,4 @@
-import test_tabs { css, open_blank_tab, open_tab }
+import test_tabs { TabStorageArea, css, open_blank_tab, open_tab }
 import ./fixtures { five_walkers }
 import ./pages { choose_file, headline, open_club, pick }
 
@@ -10,7 +10,7 @@ test "a club that's saved to a file opens in another browser" {
   other = open_tab("/", browser: "other")
   choose_file(other, tab.downloads()[0].body)
   expect headline(other) == "2 of 5 members have nothing to join"
-  expect other.stored(:local, "club") == json.encode(five_walkers())
+  expect other.stored(:unsent, "club") == json.encode(five_walkers())
 }
 
 test "a damaged file is refused, and the club is kept" {
@@ -19,7 +19,7 @@ test "a damaged file is refused, and the club is kept" {
   tab = open_club(five_walkers())
   choose_file(tab, damaged)
   expect tab.is_visible("That isn't a club that was saved from this page.")
-  expect tab.stored(:local, "club") == good
+  expect tab.stored(:unsent, "club") == good
 }
 
 test "a file with two members named Ann is refused, and the club is kept" {
@@ -29,7 +29,7 @@ test "a file with two members named Ann is refused, and the club is kept" {
   expect tab.is_visible(
     "That file has two members named Ann. Remove one, or add an initial to tell them apart."
   )
-  expect tab.stored(:local, "club") == good
+  expect tab.stored(:unsent, "club") == good
 }
 
 test "a club that the first release saved with two Anns isn't lost" {
@@ -64,9 +64,9 @@ test "the copied program has the chosen outings by date, and who would join each
 }
 
 test "the page says so if what it saved can't be read" {
-  tab = open_blank_tab()
-  tab.store(:local, "club", "[]")
-  tab.visit("/")
+  tab = open_tab("/")
+  tab.store(each(TabStorageArea.unsent, :local), "club", "[]")
+  tab.reload()
   expect tab.has_text(css("main > .alert"), "can't be read")
 }
 
