@@ -1,5 +1,5 @@
 import json
-import test_tabs { BrowserTab, css, open_blank_tab, open_tab }
+import test_tabs { BrowserTab, TabStorageArea, css, open_blank_tab, open_tab }
 import ./fixtures { five_walkers }
 import ./pages { choose_file, headline, open_club, open_outing, pick }
 
@@ -104,4 +104,24 @@ test "a club that an earlier release saved can be changed, and that release's co
   tab.reload()
   expect tab.texts(css(".program h2")) == ["3 outings for $570 of $600"]
   expect tab.stored(:local, "club") == json.encode(five_walkers())
+}
+
+const from_a_later_release = `{"stet_version":99,"name":"Trampers","budget":100}`
+
+test "a saved club that can't be read is kept until its owner gives it up" {
+  area = each(TabStorageArea.unsent, :local)
+  tab = open_tab("/")
+  tab.store(area, "club", from_a_later_release)
+  tab.reload()
+  expect tab.count(css(".suggestion, .hiker, .outing")) == 0
+  tab.click("Save it to a file")
+  expect tab.downloads().map(it => it.text()) == [from_a_later_release]
+
+  tab.click("Start again")
+  tab.click("Cancel")
+  expect tab.stored(area, "club") == from_a_later_release
+  tab.set_storage_full(each(false, true))
+  tab.click("Start again")
+  tab.click("Replace")
+  expect headline(tab) == "12 of 30 members have nothing to join"
 }
