@@ -21,7 +21,10 @@ table Overwrite | has_dialog: Bool {
 }
 
 // Takes every step but the last, and returns what's left to click.
-fn begin(tab: BrowserTab, overwrite: Overwrite) -> Text {
+fn begin(overwrite: Overwrite) -> (BrowserTab, Text) {
+  var walkers = five_walkers()
+  if overwrite == :move { walkers.budget = 650_00 }
+  tab = open_club(walkers)
   match overwrite {
     :tick => tab.click("Members' ticks")
     :move | :raise => {}
@@ -40,7 +43,7 @@ fn begin(tab: BrowserTab, overwrite: Overwrite) -> Text {
     :open_file => choose_file(tab, json.encode(five_walkers()))
   }
 
-  match overwrite {
+  last_click: Text = match overwrite {
     :tick => "Ed: Peak, May 1"
     :move => css(".suggestion", showing: "Move")
     :raise => css(".suggestion", showing: "Raise")
@@ -48,6 +51,8 @@ fn begin(tab: BrowserTab, overwrite: Overwrite) -> Text {
     :remove_outing | :remove_member => "Remove"
     :load_example | :open_file => "Replace"
   }
+
+  (tab, last_click)
 }
 
 fn changed_throughout() -> Club {
@@ -65,12 +70,7 @@ test "no change writes over what another tab has saved since it was begun" {
   set_time_limit(300s)
   overwrite = each(Overwrite.all)
   is_heard = overwrite.has_dialog and each(true, false)
-  tab = open_club(Club {
-    ..five_walkers(),
-    budget: if overwrite == :move { 650_00 } else { 500_00 },
-  })
-
-  last_click = begin(tab, overwrite)
+  (tab, last_click) = begin(overwrite)
   theirs = json.encode(changed_throughout())
   tab.store(:unsent, "club", theirs, is_heard: is_heard)
   tab.click(last_click)
@@ -124,4 +124,22 @@ test "a saved club that can't be read is kept until its owner gives it up" {
   tab.click("Start again")
   tab.click("Replace")
   expect headline(tab) == "12 of 30 members have nothing to join"
+}
+
+test "no change writes over a club that can't be read" {
+  set_time_limit(300s)
+  overwrite = each(Overwrite.all)
+  (tab, last_click) = begin(overwrite)
+  tab.store(:unsent, "club", from_a_later_release, is_heard: false)
+  tab.click(last_click)
+  expect tab.stored(:unsent, "club") == from_a_later_release
+  expect tab.has_text(css("main > .alert"), "can't be read")
+}
+
+test "Undo and Redo don't write over a club that can't be read" {
+  (tab, last_click) = begin(:tick)
+  for target in [last_click, "Di: Peak, May 1", "Undo"] { tab.click(target) }
+  tab.store(:unsent, "club", from_a_later_release, is_heard: false)
+  tab.click(each("Undo", "Redo"))
+  expect tab.stored(:unsent, "club") == from_a_later_release
 }
