@@ -16,6 +16,7 @@ import ./planner
 import ./program { Program }
 import ./receipt { Receipt }
 import ./replay { Replay }
+import ./rescue { Unreadable }
 import ./slider { Slider }
 import ./toolbar { Toolbar }
 
@@ -40,17 +41,16 @@ view Page() {
   <div class="page" on.keydown={if @listener.press(event, commands) is some(id) { run(id) }}>
     <header class="top">
       <h1><Icon name={icons.mountain_snow}/>"A Season Everyone Hikes"</h1>
-      <Toolbar/>
+      if not planner.is_unreadable { <Toolbar/> }
     </header>
     <main>
       if planner.is_unreadable {
-        <p class="alert warning">
-          "The club that this browser saved can't be read, so this is the example."
-        </p>
+        <Unreadable/>
+      } else {
+        <Mountain/>
+        <Slider/>
+        <Parts/>
       }
-      <Mountain/>
-      <Slider/>
-      <Parts/>
     </main>
     <Promises/>
     <OpenDialog/>

@@ -52,17 +52,33 @@ task count_stops {
 pub fn change<E>(make_change: fn(edit Club) fails E) fails E {
   var newest = newest_club()
   @history.change(edit newest, make_change)
-  @saved_club.set(newest)
+  save(newest)
 }
 
 pub fn undo_change() {
   var newest = newest_club()
-  if @history.undo(edit newest) { @saved_club.set(newest) }
+  if @history.undo(edit newest) { save(newest) }
 }
 
 pub fn redo_change() {
   var newest = newest_club()
-  if @history.redo(edit newest) { @saved_club.set(newest) }
+  if @history.redo(edit newest) { save(newest) }
+}
+
+// A club that can't be read may be someone's only copy, so only `start_again` writes over it.
+fn save(changed: Club) {
+  if not @is_unreadable { @saved_club.set(changed) }
+}
+
+pub fn start_again() {
+  // A slot doesn't save its default over text that it can't read.
+  _ = Storage.set(:unsent, "club", none)
+  @history.clear()
+  @saved_club.set(example.ramblers())
+}
+
+pub fn saved_text() -> Text? {
+  if Storage.get(:unsent, "club") is some(text) { text } else { Storage.get(:local, "club") }
 }
 
 // This tab may not have heard yet of what another has saved.

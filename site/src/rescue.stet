@@ -1,0 +1,31 @@
+// What the page shows when the browser's copy of the club is in trouble.
+import browser
+import widgets/dialog
+import ./planner
+
+pub view Unreadable() {
+  <div class="alert warning stack" role="alert">
+    <p>
+      "The club that this browser saved can't be read. A newer release of this page may have saved "
+      "it, so try reloading."
+    </p>
+    <div class="row">
+      <button on.click={save_unreadable()}>"Save it to a file"</button>
+      <button on.click={await give_up()}>"Start again"</button>
+    </div>
+  </div>
+}
+
+fn save_unreadable() {
+  if planner.saved_text() is some(text) { Files.download(File([text], "hiking-club.json")) }
+}
+
+fn give_up() {
+  before = planner.saved_text()
+  question = "Replace the club that can't be read?"
+  detail = "To keep it, save it to a file first."
+  if not await dialog.confirm(question, detail, accept: "Replace", is_destructive: true) { return }
+
+  // Another tab may have started again meanwhile.
+  if planner.saved_text() == before { planner.start_again() }
+}
