@@ -79,3 +79,11 @@ test "a tick on an open ballot doesn't pass to an outing that another tab put in
   expect second.texts(css(".facts"))[0] == "$10 · 0 ticks"
   expect first.has_text(css("dialog .alert"), "changed in another tab")
 }
+
+test "the browser asks before a reload takes a ballot's ticks" {
+  tab = open_club(five_walkers())
+  tab.click("Ed: 0 outings")
+  tab.click("Peak, May 1")
+  tab.reload()
+  expect tab.browser_messages() == ["Leave site?"]
+}
