@@ -16,7 +16,7 @@ import ./planner
 import ./program { Program }
 import ./receipt { Receipt }
 import ./replay { Replay }
-import ./rescue { Unreadable }
+import ./rescue { Unreadable, Unsaved }
 import ./slider { Slider }
 import ./toolbar { Toolbar }
 
@@ -47,6 +47,7 @@ view Page() {
       if planner.is_unreadable {
         <Unreadable/>
       } else {
+        if planner.is_unsaved { <Unsaved/> }
         <Mountain/>
         <Slider/>
         <Parts/>

@@ -1,4 +1,5 @@
 // What the forms share: their dialog, their buttons, and the reading of names and sums.
+import router
 import unicode
 import widgets/dialog
 import ./club { Club, Name }
@@ -27,8 +28,16 @@ pub view Editor(
   on.save,
   on.remove,
 ) {
+  var has_entries = false
+
+  task guard_entries {
+    run while @has_entries
+
+    await router.ask_before_leaving("Leave without saving?")
+  }
+
   <dialog.AlertDialog aria-label={title} on.close={dialogs.close()}>
-    <form on.submit={on.save()}>
+    <form on.input={@has_entries = true} on.submit={on.save()}>
       <h2>{title}</h2>
       children()
       if problem is some(text) { <p class="alert danger" role="alert">{text}</p> }

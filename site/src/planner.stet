@@ -24,6 +24,7 @@ pub live is_example = @club == example.ramblers()
 pub live is_unreadable =
   @saved_club.is_unreadable or (@saved_club.found is none and @former_club.is_unreadable)
 
+pub live is_unsaved = @saved_club.has_failed
 pub live percent = @saved_percent.value
 pub live season = plan(@club, @percent)
 pub live left_out = @season.left_out(@club)

@@ -1,7 +1,18 @@
 // What the page shows when the browser's copy of the club is in trouble.
 import browser
+import router
 import widgets/dialog
 import ./planner
+import ./transfer
+
+pub view Unsaved() {
+  task guard_changes { await router.ask_before_leaving("Leave without saving?") }
+
+  <div class="alert danger row">
+    <p>"This browser couldn't save the club. The latest changes will go when the page closes."</p>
+    <button on.click={transfer.save_file()}>"Save it to a file"</button>
+  </div>
+}
 
 pub view Unreadable() {
   <div class="alert warning stack" role="alert">
