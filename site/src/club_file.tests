@@ -16,3 +16,21 @@ test "a file from the first release opens, unless it lists someone twice" {
   expect read_club(text).members.map(it => it.name) == ["Ann", "Bo"]
   expect read_club(text.replace("Bo", "Ann")) fails Problem.listed_twice("Ann")
 }
+
+test "a file with any key misspelled is refused, and not read without that part" {
+  key = each(
+    "name",
+    "currency",
+    "budget",
+    "outings",
+    "members",
+    "id",
+    "date",
+    "cost",
+    "terrain",
+    "ticks",
+  )
+  text = json.encode(five_walkers()).replace(`"stet_version":2,`, each("", `"stet_version":2,`))
+  expect read_club(text) == five_walkers()
+  expect read_club(text.replace("\"{key}\"", "\"{key}_\"")) fails Problem.not_a_club
+}
