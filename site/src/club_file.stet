@@ -17,7 +17,7 @@ pub fn read_club(text: Str) -> Club {
     fail Problem.listed_twice(listed[at].name)
   }
 
-  json.try_decode<Club>(text) else fail Problem.not_a_club
+  json.decode_strict<Club>(text) catch _ { fail Problem.not_a_club }
 }
 
 // The members just as a file lists them. Reading an older file as a Club would number its
