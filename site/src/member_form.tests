@@ -87,3 +87,15 @@ test "the browser asks before a reload takes a ballot's ticks" {
   tab.reload()
   expect tab.browser_messages() == ["Leave site?"]
 }
+
+test "a second space doesn't give someone a second share" {
+  var walkers = five_walkers()
+  walkers.members[0].name = "Ann Lee"
+  tab = open_club(walkers)
+  tab.click("Members' ticks")
+  tab.click("Add a member")
+  tab.type("Name", "Ann  Lee")
+  tab.click("Save")
+  expect tab.count(css(".ballots .name")) == 5
+  expect tab.has_text(css("dialog .alert"), "Another member has that name.")
+}
