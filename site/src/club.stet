@@ -2,7 +2,7 @@
 import json { Json }
 import time
 import unicode
-import ./old_club { ClubV1 }
+import ./old_club { ClubV2 }
 
 // Money is counted in whole cents. These limits keep a count quick, and its sums in range.
 pub const max_cents = 100_000_000
@@ -46,9 +46,17 @@ pub type Members = List<Member>
 
 pub fn are_namesakes(a: Member, b: Member) -> Bool { key_of(a.name) == key_of(b.name) }
 
-// Case, space at either end, and how an accent was typed don't make names differ. The key is always
-// there. It's optional for the prover, which can't otherwise tell that making one returns.
-fn key_of(name: Name) -> Text? { unicode.name_key(name) }
+// Case, extra spaces, characters that can't be seen, and how an accent was typed don't make names
+// differ. The key is always there. It's optional for the prover, which can't otherwise tell that
+// making one returns.
+fn key_of(name: Name) -> Text? {
+  var seen = ""
+  for c in name.chars {
+    if not unicode.is_default_ignorable(c) { seen.push_char(c) }
+  }
+
+  unicode.name_key(unicode.words(seen).join(" "))
+}
 
 // The place of someone who has an earlier member's name. This runs whenever a club is read or its
 // members change, so it doesn't compare every pair.
@@ -84,8 +92,8 @@ pub data Club {
 
 pub Club is Json {
   is_saved = true
-  version = 2
-  fn upgrade(take saved: ClubV1) -> Club { saved.upgraded() }
+  version = 3
+  fn upgrade(take saved: ClubV2) -> Club { saved.upgraded() }
 }
 
 pub fn Club.outing(self, id: Size) -> read Outing? { @outings.first_where(it => it.id == id) }

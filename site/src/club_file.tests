@@ -30,7 +30,8 @@ test "a file with any key misspelled is refused, and not read without that part"
     "terrain",
     "ticks",
   )
-  text = json.encode(five_walkers()).replace(`"stet_version":2,`, each("", `"stet_version":2,`))
+  version = each("", `"stet_version":2,`, `"stet_version":3,`)
+  text = json.encode(five_walkers()).replace(`"stet_version":3,`, version)
   expect read_club(text) == five_walkers()
   expect read_club(text.replace("\"{key}\"", "\"{key}_\"")) fails Problem.not_a_club
 }

@@ -1,5 +1,5 @@
-// A club as the first release saved it. That let a file bring in two members with one name, so a
-// browser may still hold such a club.
+// A club as earlier releases saved it. The first let a file bring in two members with one name, and
+// the second let names differ by just what can't be seen. A browser may still hold such a club.
 import json { Json }
 import ./club { Cents, Club, Currency, Member, Members, Name, Outings, are_namesakes, max_members }
 
@@ -18,8 +18,24 @@ pub data ClubV1 {
 
 pub ClubV1 is Json
 
+pub data ClubV2 {
+  name: Name,
+  currency: Currency = :dollar,
+  budget: Cents,
+  outings: Outings = [],
+  members: MembersV1 = [],
+}
+
+pub ClubV2 is Json {
+  version = 2
+  fn upgrade(take saved: ClubV1) -> ClubV2 {
+    ClubV1 { name, currency, budget, outings, members } = take saved
+    ClubV2 { name, currency, budget, outings, members }
+  }
+}
+
 // Two Anns may be two people, so nobody is dropped or merged. The second becomes "Ann (2)".
-pub fn ClubV1.upgraded(self) -> Club {
+pub fn ClubV2.upgraded(self) -> Club {
   spec is_clean = every i, later in @members {
     every j in 0..i { not are_namesakes(@members[j], later) }
   }

@@ -15,3 +15,18 @@ test "the longest name is cut to make room for its number" {
   long = Name("山".repeat(80))
   expect names_after_upgrade([long, long]) == [long, "山".repeat(66) + " (2)"]
 }
+
+test "names that the second release told apart by a space are numbered" {
+  saved = `{"stet_version":2,"name":"Old","currency":"euro","budget":100,"members":[`
+    + `{"id":0,"name":"Ann Lee","ticks":[]},{"id":1,"name":"Ann  Lee","ticks":[3]}]}`
+  members: Members = [member(0, "Ann Lee", []), member(1, "Ann  Lee (2)", [3])]
+  expect json.decode<Club>(saved) == Club { name: "Old", currency: :euro, budget: 100, members }
+}
+
+test "any club that the first release saved keeps all but its members' names" (saved: ClubV1) {
+  opened = json.decode<Club>(json.encode(saved))
+  expect (opened.name, opened.currency, opened.budget) == (saved.name, saved.currency, saved.budget)
+  expect opened.outings == saved.outings
+  expect opened.members.map(it => (it.id, copy it.ticks))
+    == saved.members.map(it => (it.id, copy it.ticks))
+}
