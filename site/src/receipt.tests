@@ -1,4 +1,4 @@
-import test_tabs { css, role }
+import test_tabs { css, open_tab, role }
 import ./fixtures { five_walkers }
 import ./pages { open_club, open_outing }
 
@@ -29,4 +29,11 @@ test "an outing that costs too much says what's left to pay for it" {
   tab = open_club(five_walkers(), percent: 70)
   open_outing(tab, "Peak")
   expect tab.has_text(css(".reason"), "have $150 left in their shares, and the vote has $70.")
+}
+
+test "on a phone, a long receipt opens at its title" {
+  tab = open_tab("/")
+  tab.resize(360, 640)
+  open_outing(tab, "Mount Aldous")
+  expect tab.bounding_box(css("dialog h2")).y >= tab.bounding_box(css("dialog")).y
 }
