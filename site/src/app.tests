@@ -1,7 +1,7 @@
 import random
 import test_tabs { BrowserTab, css }
 import ./audit { expect_rules_are_kept }
-import ./fixtures { five_walkers }
+import ./fixtures { five_walkers, member, outing }
 import ./pages { open_club, open_outing, slide }
 
 with test_tabs
@@ -18,6 +18,27 @@ test "every part fits a phone, even with the longest names and the largest budge
     tab.click(shown.label)
     expect not tab.overflows_horizontally(css("html"))
   }
+}
+
+test "every dialog opens at its title, however little of it fits" {
+  set_time_limit(120s)
+  var walkers = five_walkers()
+  for id in 5..30 {
+    walkers.outings.push(outing(id, "Walk {id}", id, 1))
+    walkers.members.push(member(id, "Member {id}", [0]))
+  }
+
+  tab = open_club(walkers)
+  tab.resize(640, 320)
+  tab.click(
+    each(
+      css(".outing strong", text: "Peak"),
+      css(".person b", text: "Ed"),
+      "Budget",
+      "Add an outing",
+    )
+  )
+  expect tab.bounding_box(css("dialog h2")).y >= tab.bounding_box(css("dialog")).y
 }
 
 test "the page survives random use, and what it shows keeps the rules" {
