@@ -1,3 +1,5 @@
+h2 { outline: none }
+
 .reason { margin: 0; padding: 0.7rem 0.9rem; border-radius: 0.6rem; background: var(--secondary) }
 .reason.chosen { background: var(--success-soft) }
 

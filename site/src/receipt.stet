@@ -12,7 +12,7 @@ pub view Receipt(outing: Outing) {
   <dialog.Dialog aria-label={outing.name} on.close={dialogs.close()}>
     <div class="stack">
       <hgroup>
-        <h2>{outing.name}</h2>
+        <h2 tabindex="-1" autofocus>{outing.name}</h2>
         <p class="terrain" data-terrain={outing.terrain.name}>
           "{outing.terrain.label} · {words.day(outing.date)} · {money(outing.cost)}"
         </p>
@@ -21,7 +21,7 @@ pub view Receipt(outing: Outing) {
       <Supporters outing={outing}/>
       <footer class="row">
         <button on.click={dialogs.open(:outing_form(outing))}>"Edit"</button>
-        <button class="end" autofocus on.click={dialogs.close()}>"Close"</button>
+        <button class="end" on.click={dialogs.close()}>"Close"</button>
       </footer>
     </div>
   </dialog.Dialog>
