@@ -80,3 +80,24 @@ test "a tick doesn't land on a member or an outing that has just taken another's
   expect tab.stored(:unsent, "club") == json.encode(changed)
   expect tab.count(css(".tick :checked")) == changed.members.sum(it => it.ticks.size)
 }
+
+test "Shift+Tab doesn't leave a tick under the column of names" {
+  set_time_limit(120s)
+  tab = open_tab("/")
+  tab.resize(900, 800)
+  tab.click("Members' ticks")
+  tab.focus("Abe Levin: Beacon Hill, Sep 25")
+  for _ in 0..17 {
+    tab.press("shift+tab")
+    expect_focus_is_uncovered(tab)
+  }
+
+  expect tab.is_focused("Abe Levin: Raven Crag, May 8")
+}
+
+fn expect_focus_is_uncovered(tab: BrowserTab) {
+  focused = tab.bounding_box(css(":focus"))
+  corner = tab.bounding_box(css("thead th:first-child"))
+  expect focused.y >= corner.y + corner.height
+  if tab.count(css(".tick :focus")) == 1 { expect focused.x >= corner.x + corner.width }
+}
