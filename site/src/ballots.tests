@@ -101,3 +101,19 @@ fn expect_focus_is_uncovered(tab: BrowserTab) {
   expect focused.y >= corner.y + corner.height
   if tab.count(css(".tick :focus")) == 1 { expect focused.x >= corner.x + corner.width }
 }
+
+test "wherever the keyboard goes in the table, neither the names nor the headings cover it" {
+  set_time_limit(120s)
+  var walkers = five_walkers()
+  for id in 5..15 { walkers.members.push(member(id, "Member {id}", [])) }
+  tab = open_club(walkers)
+  tab.resize(390, 640)
+  tab.click("Members' ticks")
+  tab.focus("Ann: Peak, May 1")
+  for key in ["tab", "shift+tab"] {
+    for _ in 0..45 {
+      tab.press(key)
+      expect_focus_is_uncovered(tab)
+    }
+  }
+}
