@@ -6,6 +6,9 @@ header p { margin: 0 }
 /* With the page scrolled to its end, the headings are still clear of the slider. */
 .pin-first { max-height: max(25rem, 100dvh - 17rem) }
 
+/* What gets the focus is scrolled clear of the headings and the names, which stay in place. */
+.pin-first { scroll-padding-block-start: 9.5rem; scroll-padding-inline-start: 152px }
+
 .ballots :global(th) { vertical-align: bottom }
 .ballots :global(td) { padding-block: 0 }
 .ballots :global(.tick-cell) { position: relative; padding: 0 }
