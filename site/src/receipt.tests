@@ -1,6 +1,6 @@
 import test_tabs { css, open_tab, role }
 import ./fixtures { five_walkers }
-import ./pages { open_club, open_outing }
+import ./pages { open_club, open_outing, pick }
 
 with test_tabs
 
@@ -36,4 +36,18 @@ test "on a phone, a long receipt opens at its title" {
   tab.resize(360, 640)
   open_outing(tab, "Mount Aldous")
   expect tab.bounding_box(css("dialog h2")).y >= tab.bounding_box(css("dialog")).y
+}
+
+test "a receipt whose outing was removed doesn't come back for the next to have its id" {
+  first = open_club(five_walkers())
+  open_outing(first, "Peak")
+  second = open_tab("/")
+  open_outing(second, "Peak")
+  second.click("Edit")
+  second.click("Remove")
+  expect first.count(css("dialog")) == 0
+
+  pick(first, "Load the example")
+  first.click("Replace")
+  expect first.texts(css("dialog h2")) == []
 }
