@@ -1,3 +1,4 @@
+import json
 import test_tabs { css, open_tab, role }
 import ./fixtures { five_walkers }
 import ./pages { open_club, open_outing, pick }
@@ -50,4 +51,22 @@ test "a receipt whose outing was removed doesn't come back for the next to have 
   pick(first, "Load the example")
   first.click("Replace")
   expect first.texts(css("dialog h2")) == []
+}
+
+test "a receipt closes for good just when its own outing goes or changes" {
+  set_time_limit(120s)
+  at = each(0, 1)
+  var changed = five_walkers()
+  if each(true, false) {
+    _ = changed.outings.remove(at)
+  } else {
+    changed.outings[at].name = "Caves"
+  }
+
+  tab = open_club(five_walkers())
+  open_outing(tab, "Peak")
+  for saved in [changed, five_walkers()] {
+    tab.store(:unsent, "club", json.encode(saved))
+    expect tab.count(css("dialog")) == if at == 0 { 0 } else { 1 }
+  }
 }
