@@ -104,7 +104,7 @@ view OpenDialog() {
   shown = dialogs.shown else return
 
   match shown {
-    :receipt(id) => if planner.club.outing(id) is some(outing) { <Receipt outing={outing}/> }
+    :receipt(outing) => if planner.club.outings.has(outing) { <Receipt outing={outing}/> }
     :outing_form(before) => <OutingForm key={before?.id} before={before}/>
     :club_form(before, is_new) => <ClubForm key={is_new} before={before} is_new={is_new}/>
     :member_form(before) => <MemberForm key={before?.id} before={before}/>

@@ -96,7 +96,6 @@ pub Club is Json {
   fn upgrade(take saved: ClubV2) -> Club { saved.upgraded() }
 }
 
-pub fn Club.outing(self, id: Size) -> read Outing? { @outings.first_where(it => it.id == id) }
 pub fn Club.member(self, id: Size) -> read Member? { @members.first_where(it => it.id == id) }
 
 // The number of members who ticked an outing.

@@ -9,9 +9,8 @@ test "the calendar is in order of date, and then of entry" {
   expect five_walkers().calendar().map(outing => outing.name) == ["Peak", "Ridge", "Woods", "Lake"]
 }
 
-test "outings and members are found by id" {
+test "members are found by id" {
   walkers = five_walkers()
-  expect walkers.outing(2)?.name == "Lake" and walkers.outing(4) is none
   expect walkers.member(4)?.name == "Ed" and walkers.member(5) is none
 }
 

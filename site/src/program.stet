@@ -75,7 +75,7 @@ view Card(outing: Outing) {
 
   <button
     class="plain outing"
-    on.click={dialogs.open(:receipt(outing.id))}
+    on.click={dialogs.open(:receipt(outing))}
     class.chosen={@fate.is_chosen()}
     data-terrain={outing.terrain.name}
   >
