@@ -96,7 +96,15 @@ pub Club is Json {
   fn upgrade(take saved: ClubV2) -> Club { saved.upgraded() }
 }
 
-pub fn Club.member(self, id: Size) -> read Member? { @members.first_where(it => it.id == id) }
+pub fn Club.member(self, id: Size) -> read Member? {
+  claim if result is some(found) {
+    found.id == id and @members.has(found)
+  } else {
+    every member in @members { member.id != id }
+  }
+
+  @members.first_where(it => it.id == id)
+}
 
 // The number of members who ticked an outing.
 pub fn Club.support(self, outing: Outing) -> Size {
@@ -106,7 +114,12 @@ pub fn Club.support(self, outing: Outing) -> Size {
 }
 
 // The outings by date. Those on one date stay in the order in which they were added.
-pub fn Club.calendar(self) -> List<Outing> { @outings.sorted_by(outing => outing.date) }
+pub fn Club.calendar(self) -> List<Outing> {
+  claim is_permutation(result, @outings)
+  claim every i in 1..result.size { result[i - 1].date <= result[i].date }
+
+  @outings.sorted_by(outing => outing.date)
+}
 
 // The last tie-breaks in a count: the earlier date, and then the first entered.
 pub spec fn Club.is_earlier(self, outing: Outing, other: Outing) -> Bool {

@@ -46,6 +46,11 @@ pub fn ClubV2.upgraded(self) -> Club {
     identical(was, Member { ..result.members[i], name: was.name })
   }
 
+  // The first to have a name keeps it.
+  claim every i, was in @members {
+    result.members[i].name == was.name or any j in 0..i { are_namesakes(@members[j], was) }
+  }
+
   claim if is_clean { result.members == @members }
   claim never panics
 
@@ -59,6 +64,14 @@ pub fn ClubV2.upgraded(self) -> Club {
       every j in 0..i { not are_namesakes(members[j], later) }
     }
 
+    // Only a repeat is renamed, and never to a name that's still to come.
+    invariant every i in 0..at {
+      if members[i].name != @members[i].name {
+        (any j in 0..i { are_namesakes(@members[j], @members[i]) })
+          and every k in at..@members.size { not are_namesakes(members[i], @members[k]) }
+      }
+    }
+
     is_repeat = members.any(earlier => are_namesakes(earlier, member))
     members.push(if is_repeat { numbered(member, members, @members[at..]) } else { member })
   }
@@ -68,6 +81,7 @@ pub fn ClubV2.upgraded(self) -> Club {
 
 fn numbered(member: Member, earlier: [Member], later: [Member]) -> Member {
   claim every other in earlier { not are_namesakes(other, result) }
+  claim every other in later { not are_namesakes(other, result) }
   claim identical(member, Member { ..result, name: member.name })
 
   others = earlier + later

@@ -13,15 +13,7 @@ const moves_to_try = 3
 
 // This does nothing if another tab has since changed the outing or the budget.
 pub fn Change.apply(self, edit club: Club) {
-  claim match self {
-    :move(outing, date) => identical(club, Club { ..old club, outings: club.outings })
-      and club.outings.size == old club.outings.size
-      and every i, was in old club.outings {
-        club.outings[i] == if was == outing { Outing { ..was, date } } else { was }
-      }
-    :raise_budget(from, to) => identical(club, Club { ..old club, budget: club.budget })
-      and club.budget == if old club.budget == from and from < to { to } else { old club.budget }
-  }
+  claim @turns(old club, club)
 
   // No suggestion takes money from the club, even one that's out of date.
   claim club.budget >= old club.budget
@@ -32,7 +24,21 @@ pub fn Change.apply(self, edit club: Club) {
   }
 }
 
+spec fn Change.turns(self, before: Club, after: Club) -> Bool {
+  match self {
+    :move(outing, date) => identical(after, Club { ..before, outings: after.outings })
+      and after.outings.size == before.outings.size
+      and every i, was in before.outings {
+        after.outings[i] == if was == outing { Outing { ..was, date } } else { was }
+      }
+    :raise_budget(from, to) => identical(after, Club { ..before, budget: after.budget })
+      and after.budget == if before.budget == from and from < to { to } else { before.budget }
+  }
+}
+
 fn Change.applied_to(self, club: Club) -> Club {
+  claim @turns(club, result)
+
   var changed = copy club
   @apply(edit changed)
   changed

@@ -102,6 +102,8 @@ pub fn Season.purchase(self, outing: Outing) -> read Purchase? {
 
 // How many of the chosen outings a member ticked.
 pub fn Season.joinable(self, member: Member) -> Size {
+  claim result == @outings.count(outing => member.ticks.has(outing.id))
+
   @outings.count(outing => member.has_ticked(outing))
 }
 

@@ -22,5 +22,11 @@ pub fn is_slow(club: Club) -> Bool { club.members.size * club.outings.size > 100
 
 // The stop that leaves the fewest out. Of several, it's the one that's nearest to `from`.
 pub fn best(stops: [Stop], from: Percent) -> Stop? {
+  claim if result is some(found) {
+    stops.has(found) and every stop in stops { found.left_out <= stop.left_out }
+  } else {
+    stops.is_empty()
+  }
+
   stops.min_by(stop => (stop.left_out, (stop.percent - from).abs()))
 }
