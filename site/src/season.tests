@@ -43,3 +43,29 @@ test "with nothing in the shares, a free outing can't take the date of a more po
   walkers.outings[3].cost = 0
   expect names(plan(walkers, 0).outings) == ["Ridge", "Peak"]
 }
+
+// Thirty members, and four weekends that each offer a $500 summit and a stroll.
+fn rival_weekends(climbers: Int, stroll_cost: Cents) -> Club {
+  Club {
+    name: "Rivals",
+    budget: 4500_00,
+    outings: List.filled_by(4, week => outing(week, "Summit", 1 + 7 * week, 500_00))
+      + List.filled_by(4, week => outing(4 + week, "Stroll", 1 + 7 * week, stroll_cost)),
+    members: List.filled_by(30, id => {
+      member(id, "Member {id}", if id < climbers { [0, 1, 2, 3] } else { [4, 5, 6, 7] })
+    }),
+  }
+}
+
+// These two show what the method permits. Both are open questions in the README.
+test "a majority takes every weekend if each has a summit that's cheaper per supporter" {
+  rivals = rival_weekends(17, 400_00)
+  season = plan(rivals, 100)
+  expect names(season.outings) == List.filled(4, "Summit") and season.cost() == 2000_00
+  expect season.left_out(rivals).size == 13
+}
+
+test "one member's free outings take their dates from everyone else" {
+  rivals = rival_weekends(29, 0)
+  expect plan(rivals, each(5, 100)).left_out(rivals).size == 29
+}
