@@ -1,11 +1,23 @@
 # A Season Everyone Hikes
 
-A web page that chooses a hiking club's outings by giving every member an equal share of the bus budget, so that a keen majority can't take every weekend. It has no server, and keeps the club in the browser. It's written in Stet, whose pages are experimental, and has been tried only in Chromium.
+A web page that chooses a hiking club's outings by giving every member an equal share of the bus budget, so that a keen majority can't spend it all. It has no server, and keeps the club in the browser. It's written in Stet, whose pages are experimental, and has been tried only in Chromium.
 
     stet run --watch    # serves it at http://127.0.0.1:8080
     stet test           # needs Node 22.15 or later, and Chromium
     stet prove
     stet release        # writes the site to site/dist
+
+## Open questions for the owner
+
+The first three are harms that every proof permits, and should be settled before a release.
+
+1. **Should dates be shared, as the money is?** The brief says that a majority can't take every weekend, but by its method one can. Say that four weekends each offer a $500 summit and a $400 stroll, and all of $4,500 is in shares. Then 17 climbers get all four, and 13 strollers get nothing, with their shares untouched. The page shows that, and suggests another date or setting. The alternative is to give a contested date to those who have nothing yet, which breaks "cheapest first".
+2. **Should a free outing win its date on one tick?** It does, at any setting above 0%, so one member's four free strolls can leave the other 29 with nothing. The alternative is a least number of ticks, or giving free outings only the dates that are left.
+3. **Should ticks outlast a change to their outing?** They do, even if its date, name and terrain all change, and a suggested move counts on that. So a share can pay for a day or a walk that its owner never saw. The alternative is to clear them, or to ask.
+4. **Should money that's left in shares be spent?** It isn't, and no outing is paid for by both the shares and the vote. So a middle setting can leave more out than either end (285 of 300 against 150, in one test). The alternative is to raise every share alike for as long as the season fits the budget.
+5. **Should a file keep the slider's setting?** It doesn't, so it can show another season in another browser.
+6. **Should a suggestion say who it would newly leave out?** It gives only the total. In the example at 40%, the suggestion leaves three out in place of five, but one of the three had an outing before.
+7. **Should dates show their year?** Only the calendar's headings do, so a mistyped year can't be seen on a ballot or in the copied program.
 
 ## Using it
 
@@ -29,8 +41,16 @@ The brief left these open, and they were decided as follows.
 - A member who ticks nothing still holds a share, and counts as left with nothing.
 - A free outing has the lowest fare, so one tick wins it its date, unless the shares are empty.
 - A club can have 300 members, 60 outings and a budget of 1,000,000.
-- **No two members have the same name,** which would give one person two shares. Case and space at either end don't make a name different. A form or a file that repeats a name is refused. If a browser saved such a club before this was checked, nobody is dropped, since they may be two people. The second Ann shows as "Ann (2)", and holds a share until she's removed.
-- A tick isn't saved if another tab has changed that outing or replaced that member meanwhile. A ballot says so, and the table shows the club as it now is.
+- **No two members have the same name,** which would give one person two shares. Case, extra spaces and characters that can't be seen don't make a name different. A form or a file that repeats a name is refused. If a browser saved such a club before this was checked, nobody is dropped, since they may be two people. The second Ann shows as "Ann (2)", and holds a share until she's removed.
+
+## Keeping the club
+
+- Each change is saved in the browser at once, and outlasts a crash. If it can't be saved, a warning stays up and offers a file.
+- The browser asks before a reload takes changes that couldn't be saved, or a form's entries. Cancel and Escape drop a form's entries without asking.
+- A change isn't made if another tab has meanwhile changed what it would write over, nor a tick if that outing was changed or that member replaced. A dialog says so, and the table and the suggestions just show the club as it now is.
+- A saved club that can't be read is left alone, and can be saved to a file, until someone chooses to start again.
+- A file is refused if it has a key that a club doesn't, such as a misspelled one.
+- Earlier releases' clubs and files open. After a rollback, an earlier release shows the club as that release last saved it, and can't open newer files. Changes made there don't reach a club that this release has saved.
 
 ## What's proved
 
@@ -54,14 +74,15 @@ These hold for every club and every setting.
 
 - The reason for an outing is true. One that clashes has a chosen rival on its date, and one that's too dear costs more than its supporters or the vote have left. A receipt has its own outing's fare and payments.
 - The replay has a round for each purchase, in order, with the balances as they then stood. Its runner-up is the outing that would have been bought in the winner's place.
-- The number for each of the slider's bars is how many that setting leaves out. A suggested move or budget leaves out as many as it says, and fewer than now.
+- The number for each of the slider's bars is how many that setting leaves out, and the suggested setting is the best of the bars. A suggested move or budget leaves out as many as it says, and fewer than now.
+- The calendar has every outing once, in order of date. The number that a member can join is how many of the chosen outings they ticked.
 
 **Changes to a club,** in [edits.stet](site/src/edits.stet) and [old_club.stet](site/src/old_club.stet). That a form passes on what was typed is only tested.
 
-- An edit changes just what it names, and leaves every other member, tick and outing as it was. So does a suggested move or budget. A new outing starts with no ticks, and a removed one's ticks go with it.
-- An edit is refused just when the club is full, the name is taken, or the record has changed, and then it changes nothing.
+- An edit changes just what it names, and leaves every other member, tick and outing as it was. So does a suggested move or budget, which never lowers the budget. A new outing starts with no ticks, and a removed one's ticks go with it.
+- An edit is refused just when the club is full, the name is taken, or what it would replace has changed, and then it changes nothing.
 - No edit of a member, a tick or an outing panics, or leaves two members with one name, or two members or outings with one id. Which spellings count as one name is only tested.
-- Upgrading a club that the first release saved changes nothing but members' names, and not those unless one is repeated. It never panics. That it ends is only tested.
+- Upgrading a club that the second release saved changes nothing but the names that repeat an earlier member's. It never panics. That it ends is only tested, as is the step from the first release to the second.
 
 ## What's checked as the page runs
 
@@ -71,13 +92,13 @@ A club's limits, ids and names are part of its type, so they're checked whenever
 
 - All that the page shows. Page tests read back its figures, lists and drawings, mostly for a club of five that was counted by hand. After random clicks, and after each of a shuffled series of edits, [audit.tests](site/src/audit.tests) checks the first three rules from just what's on the screen.
 - Finding suggestions. Only three moves and five budgets are tried, so a helpful change can be missed. One that leaves fewer out may leave out different people.
-- Undo, saving, files, and two tabs at once.
+- Undo, saving, files, and two tabs at once. A test only imitates a crash, and a real one was tried by hand.
 
 In case a claim misstates the method, generated clubs are also counted by passing a hat round a cent at a time, and every choice, fare, payment and balance is compared ([model.tests](site/src/model.tests)).
 
 ## The code
 
-It's all in site/src. The rules are in `club`, `fares`, `shares`, `vote` and `season`, and changes to a club are in `edits`. What's shown is worked out in `outcome`, `rounds`, `sweep`, `remedies`, `camps` and `words`. The state is in `planner` and `dialogs`, and `transfer` and `club_file` handle files. `old_club` reads what the first release saved. The rest are views.
+It's all in site/src. The rules are in `club`, `fares`, `shares`, `vote` and `season`, and changes to a club are in `edits`. What's shown is worked out in `outcome`, `rounds`, `sweep`, `remedies`, `camps` and `words`. The state is in `planner` and `dialogs`, and `transfer` and `club_file` handle files. `old_club` reads what earlier releases saved. The rest are views.
 
 After a change to a saved type, `stet check` can take a minute and then ask for `stet accept … Club:same`, since it can't tell that the loops in `old_club` still do what they did.
 
