@@ -56,6 +56,16 @@ test "a club of one's own is replaced only after a question, and Undo brings it 
   expect tab.texts(css(".club-name")) == ["Five Walkers"]
 }
 
+test "a file replaces a club of one's own after a question, each time that it's chosen" {
+  set_time_limit(120s)
+  tab = open_club(five_walkers())
+  for (answer, shown) in [("Cancel", "Five Walkers"), ("Replace", "Trampers")] {
+    choose_file(tab, json.encode(Club { ..five_walkers(), name: "Trampers" }))
+    tab.click(answer)
+    expect tab.texts(css(".club-name")) == [shown]
+  }
+}
+
 test "the copied program has the chosen outings by date, and who would join each" {
   tab = open_club(five_walkers(), percent: 60)
   pick(tab, "Copy the program")
