@@ -17,9 +17,20 @@ pub fn save_file() {
   Files.download(File([json.encode(planner.club)], "hiking-club.json"))
 }
 
-pub action open_file(file: File) {
-  queue if running
+var chosen_files = Deque<File>()
 
+pub fn open_file(file: File) { @chosen_files.push_back(file) }
+
+// This isn't an action, since a question that's asked for the file button's handler is withdrawn,
+// as if the page had moved on.
+task open_chosen_files {
+  loop {
+    await until not @chosen_files.is_empty()
+    if @chosen_files.pop_front() is some(file) { await replace_from(file) }
+  }
+}
+
+fn replace_from(file: File) {
   opened = await read_club(file) catch problem {
     toasts.show(problem.message(), kind: :error)
     return
