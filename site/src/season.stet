@@ -109,9 +109,15 @@ pub fn Season.joinable(self, member: Member) -> Size {
 
 // The members who ticked none of the chosen outings.
 pub fn Season.left_out(self, club: Club) -> List<Member> {
+  claim result.size
+    == club.members.count(member => every outing in @outings { not member.ticks.has(outing.id) })
   claim every member in result { club.members.has(member) }
   claim every member in club.members {
     result.has(member) == (every outing in @outings { not member.ticks.has(outing.id) })
+  }
+
+  prove every member in club.members {
+    (@joinable(member) == 0) == (every outing in @outings { not member.ticks.has(outing.id) })
   }
 
   club.members.filter(member => @joinable(member) == 0)
@@ -141,6 +147,9 @@ pub proof fn no_group_is_outvoted(club: Club, percent: Percent, outing: Outing, 
       >= season.share
         * club.members[..n].count(it => it.has_ticked(outing) and season.joinable(it) == 0)
   }
+
+  prove purses.sum() >= season.share * group
+  prove group <= club.support(outing)
 }
 
 // The totals that the page shows account for the whole budget, but for the odd cents that couldn't
