@@ -32,3 +32,16 @@ pub fn five_walkers() -> Club {
     ],
   }
 }
+
+// Thirty members, and four weekends that each offer a $500 summit and a stroll.
+pub fn rival_weekends(climbers: Int, stroll_cost: Cents) -> Club {
+  Club {
+    name: "Rivals",
+    budget: 4500_00,
+    outings: List.filled_by(4, week => outing(week, "Summit", 1 + 7 * week, 500_00))
+      + List.filled_by(4, week => outing(4 + week, "Stroll", 1 + 7 * week, stroll_cost)),
+    members: List.filled_by(30, id => {
+      member(id, "Member {id}", if id < climbers { [0, 1, 2, 3] } else { [4, 5, 6, 7] })
+    }),
+  }
+}

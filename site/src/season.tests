@@ -1,5 +1,5 @@
 import ./club { max_cents }
-import ./fixtures { five_walkers, member, outing }
+import ./fixtures { five_walkers, member, outing, rival_weekends }
 
 fn names(outings: [Outing]) -> List<Text> { outings.map(it => it.name) }
 
@@ -44,27 +44,21 @@ test "with nothing in the shares, a free outing can't take the date of a more po
   expect names(plan(walkers, 0).outings) == ["Ridge", "Peak"]
 }
 
-// Thirty members, and four weekends that each offer a $500 summit and a stroll.
-fn rival_weekends(climbers: Int, stroll_cost: Cents) -> Club {
-  Club {
-    name: "Rivals",
-    budget: 4500_00,
-    outings: List.filled_by(4, week => outing(week, "Summit", 1 + 7 * week, 500_00))
-      + List.filled_by(4, week => outing(4 + week, "Stroll", 1 + 7 * week, stroll_cost)),
-    members: List.filled_by(30, id => {
-      member(id, "Member {id}", if id < climbers { [0, 1, 2, 3] } else { [4, 5, 6, 7] })
-    }),
-  }
+// Each purchase's name, day in May and fare.
+fn purchased(season: Season) -> List<(Text, Int, Int)> {
+  season.ledger.purchases.map(it => (Text(it.outing.name), Int(it.outing.date.day), Int(it.fare)))
 }
 
-// These two show what the method permits. Both are open questions in the README.
-test "a majority takes every weekend if each has a summit that's cheaper per supporter" {
+test "a majority can't take every weekend from strollers whose shares would pay" {
   rivals = rival_weekends(17, 400_00)
   season = plan(rivals, 100)
-  expect names(season.outings) == List.filled(4, "Summit") and season.cost() == 2000_00
-  expect season.left_out(rivals).size == 13
+  expect purchased(season)
+    == [("Summit", 1, 29_42), ("Stroll", 8, 30_77), ("Summit", 15, 29_42), ("Summit", 22, 29_42)]
+  expect season.cost() == 1900_00 and season.left_out(rivals) == []
+  expect names(plan(rivals, 0).elected) == List.filled(4, "Summit")
 }
 
+// This shows what the method permits, and is an open question in the README.
 test "one member's free outings take their dates from everyone else" {
   rivals = rival_weekends(29, 0)
   expect plan(rivals, each(5, 100)).left_out(rivals).size == 29
