@@ -152,6 +152,20 @@ pub proof fn no_group_is_outvoted(club: Club, percent: Percent, outing: Outing, 
   prove group <= club.support(outing)
 }
 
+// Nor can they take its date, except for an outing that's the first for at least as many members.
+pub proof fn no_group_loses_to_fewer(club: Club, percent: Percent, outing: Outing, season: Season) {
+  require club.outings.has(outing) and identical(season, plan(club, percent)) and season.share > 0
+
+  spec purchases = season.ledger.purchases
+  spec group = club.members.count(it => it.has_ticked(outing) and season.joinable(it) == 0)
+  claim if group > 0 and group * season.share >= outing.cost {
+    any turn, winner in purchases {
+      winner.outing.date == outing.date
+        and shares.newcomers_after(purchases[..turn], club, winner.outing) >= group
+    }
+  }
+}
+
 // The totals that the page shows account for the whole budget, but for the odd cents that couldn't
 // be divided among the members.
 pub proof fn totals_add_up(club: Club, percent: Percent, season: Season) {

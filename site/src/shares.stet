@@ -121,6 +121,14 @@ pub spec fn paid_by(purchases: [Purchase], member: Int) -> Int {
   purchases.sum(purchase => purchase.payments.get(member) else 0)
 }
 
+// How many of an outing's supporters ticked none of the `earlier` purchases.
+pub spec fn newcomers_after(earlier: [Purchase], club: Club, outing: Outing) -> Int {
+  club.members.count(
+    member => member.ticks.has(outing.id)
+      and every purchase in earlier { not member.ticks.has(purchase.outing.id) }
+  )
+}
+
 pub spec fn Ledger.could_buy(self, club: Club, outing: Outing) -> Bool {
   club.support(outing) > 0
     and @purses(club, outing).sum() >= outing.cost
