@@ -11,7 +11,6 @@ A web page that chooses a hiking club's outings by giving every member an equal 
 
 The first three are harms that every proof permits, and should be settled before a release.
 
-1. **Should dates be shared, as the money is?** The brief says that a majority can't take every weekend, but by its method one can. Say that four weekends each offer a $500 summit and a $400 stroll, and all of $4,500 is in shares. Then 17 climbers get all four, and 13 strollers get nothing, with their shares untouched. The page shows that, and suggests another date or setting. The alternative is to give a contested date to those who have nothing yet, which breaks "cheapest first".
 2. **Should a free outing win its date on one tick?** It does, at any setting above 0%, so one member's four free strolls can leave the other 29 with nothing. The alternative is a least number of ticks, or giving free outings only the dates that are left.
 3. **Should ticks outlast a change to their outing?** They do, even if its date, name and terrain all change, and a suggested move counts on that. So a share can pay for a day or a walk that its owner never saw. The alternative is to clear them, or to ask.
 4. **Should money that's left in shares be spent?** It isn't, and no outing is paid for by both the shares and the vote. So a middle setting can leave more out than either end (285 of 300 against 150, in one test). The alternative is to raise every share alike for as long as the season fits the budget.
@@ -31,12 +30,14 @@ It opens on an example club, in which a plain vote picks eight summits and leave
 ## How outings are chosen
 
 1. The slider's part of the budget is divided equally among the members, rounded down to a cent.
-2. An outing's *fare* is the least that covers its cost if each supporter pays that much, or all they have if that's less. The outing with the lowest fare and a free date is bought, and this repeats until none can be afforded. This is the method of equal shares. Ties go to more ticks, then the earlier date, then the first entered. Where a cost doesn't divide evenly, the members who were entered first pay a cent less.
-3. The rest of the budget goes to the vote, which takes the most ticked outings that fit and have a free date. Ties go to the cheaper, then the earlier, then the first entered.
+2. An outing's *fare* is the least that covers its cost if each supporter pays that much, or all they have if that's less. Where a cost doesn't divide evenly, the members who were entered first pay a cent less.
+3. In each round, an outing's *newcomers* are its supporters who ticked nothing bought so far. An outing *waits* that round if another on its date has more newcomers, and can be afforded by its own supporters.
+4. Of the outings that have a free date and aren't passed over by step 3, the one with the lowest fare is bought, and this repeats until there's none. Ties go to more ticks, then the earlier date, then the first entered.
+5. The rest of the budget goes to the vote, which takes the most ticked outings that fit and have a free date. Ties go to the cheaper, then the earlier, then the first entered.
 
 The brief left these open, and they were decided as follows.
 
-- **Money that's left in a share stays unspent.** Handing it to the vote would spend it on outings that its owner didn't tick. So a season can cost well under the budget ($3,660 of $4,500 in the example, with everything in shares), and more money in shares doesn't always leave fewer out.
+- **Money that's left in a share stays unspent.** Handing it to the vote would spend it on outings that its owner didn't tick. So a season can cost well under the budget ($3,780 of $4,500 in the example, with everything in shares), and more money in shares doesn't always leave fewer out.
 - **The shares go before the vote,** so the vote can't take a date from them. No outing is paid for by both.
 - A member who ticks nothing still holds a share, and counts as left with nothing.
 - A free outing has the lowest fare, so one tick wins it its date, unless the shares are empty.
@@ -61,12 +62,13 @@ These hold for every club and every setting.
 - **A member's share pays only for outings that the member ticked, and never goes below zero.**
 - **The chosen outings never cost more than the budget.**
 - **Two outings on the same date are never both chosen.**
-- **The cheapest per supporter goes first.** At its turn, each purchase had the lowest fare of all that could be bought, with ties broken as in step 2.
+- **The cheapest per supporter goes first.** At its turn, each purchase wasn't passed over, and had the lowest fare of all that could be bought and weren't, with ties broken as in step 4.
 - A purchase's fare is the least that covered its cost at that turn. Each supporter pays that fare, a cent less, or all they had, and the payments add up to the cost exactly.
 - Every member starts with the share that step 1 gives, and the vote's pot is the rest of the budget. Every cent of the shares is either spent or still there.
-- The vote keeps to its pot, takes the most ticked first with ties broken as in step 3, and passes over no ticked outing that it could still afford on a free date.
+- The vote keeps to its pot, takes the most ticked first with ties broken as in step 5, and passes over no ticked outing that it could still afford on a free date.
 - An outing that nobody ticked is never chosen.
-- A ticked outing's date is never left empty while its supporters still hold enough to pay for it. So if the members who are left with nothing could have paid for an outing that they ticked, another outing has its date.
+- A ticked outing's date is never left empty while its supporters still hold enough to pay for it.
+- **If shares start above zero, and members who are left with nothing could together have paid from their own for an outing that they all ticked, then the shares gave its date to an outing with at least that many newcomers.**
 - The members who are counted as left out are just those who ticked none of the chosen outings.
 - The count always ends, and never panics.
 

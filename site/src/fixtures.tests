@@ -45,3 +45,21 @@ pub fn rival_weekends(climbers: Int, stroll_cost: Cents) -> Club {
     }),
   }
 }
+
+// The ridge is cheaper than the woods, but once the peak is bought it has no newcomers.
+pub fn peak_ridge_and_woods() -> Club {
+  Club {
+    name: "Two Parties",
+    budget: 500_00,
+    outings: [
+      outing(0, "Peak", 1, 60_00), outing(1, "Ridge", 8, 90_00), outing(2, "Woods", 8, 200_00),
+    ],
+    members: [
+      member(0, "Ann", [0, 1]),
+      member(1, "Bo", [0, 1]),
+      member(2, "Cy", [0, 1]),
+      member(3, "Di", [2]),
+      member(4, "Ed", [2]),
+    ],
+  }
+}

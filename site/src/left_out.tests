@@ -1,6 +1,6 @@
 import test_tabs { css }
 import ./club { Club }
-import ./fixtures { five_walkers, member }
+import ./fixtures { five_walkers, member, rival_weekends }
 import ./pages { headline, open_club }
 
 with test_tabs
@@ -16,13 +16,20 @@ test "those left out are named, with what they wanted" {
 test "the slider and the budget that are suggested do what they promise" {
   // The vote needs $570 to add the lake, so a raise of 10% isn't enough.
   tab = open_club(five_walkers())
-  expect tab.texts(css(".suggestion b")) == ["Slide to 100% in shares", "Raise the budget to $600"]
-  expect tab.texts(css(".suggestion small")) == ["Leaves nobody out", "Leaves 1 out"]
+  expect tab.texts(css(".suggestion b")) == ["Slide to 15% in shares", "Raise the budget to $600"]
+  expect tab.texts(css(".suggestion small")) == ["Leaves 1 out", "Leaves 1 out"]
   tab.click(css(".suggestion b", text: "Raise the budget to $600"))
   expect tab.texts(css(".person b")) == ["Ed"]
 
   tab.click("Undo")
-  tab.click(css(".suggestion b", text: "Slide to 100% in shares"))
+  tab.click(css(".suggestion b", text: "Slide to 15% in shares"))
+  expect tab.texts(css(".person b")) == ["Ed"]
+}
+
+test "a setting that would take everyone says so" {
+  tab = open_club(rival_weekends(17, 400_00))
+  expect tab.texts(css(".suggestion small"))[0] == "Leaves nobody out"
+  tab.click(css(".suggestion", showing: "Slide"))
   expect tab.is_visible("Nobody. Every member is on a bus this season.")
 }
 

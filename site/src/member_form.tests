@@ -8,7 +8,7 @@ test "a hiker opens their ballot, which accounts for their share" {
   tab = open_club(five_walkers(), percent: 100)
   tab.click("Di: 1 outing")
   expect tab.texts(css(".account")) == ["Has spent $60 of a $100 share, and has $40 left."]
-  expect tab.texts(css(".charge")) == ["In the season", "In the season", "Pays $60"]
+  expect tab.texts(css(".charge")) == ["In the season", "Pays $60"]
   expect tab.is_checked("Lake, May 15") and not tab.is_checked("Peak, May 1")
 }
 
@@ -61,7 +61,7 @@ test "when a member leaves, the others' shares grow" {
 
 test "a tick on an open ballot doesn't pass to an outing that another tab put in its place" {
   first = open_club(five_walkers(), percent: 100)
-  first.click("Ed: 1 outing")
+  first.click("Ed: 0 outings")
   first.click("Peak, May 1")
 
   // The caves are given the id that the peak had.

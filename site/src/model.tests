@@ -40,6 +40,11 @@ fn pass_hat(club: Club, balances: [Int], outing: Outing) -> List<Int>? {
   if given.sum() == outing.cost { given } else { none }
 }
 
+fn newcomers(club: Club, chosen: [Outing], outing: Outing) -> Int {
+  supporters = club.members.filter(it => it.ticks.has(outing.id))
+  supporters.count(member => not chosen.any(it => member.ticks.has(it.id)))
+}
+
 fn still_open(club: Club, chosen: [Outing]) -> List<Outing> {
   club.outings.filter(it => votes(club, it) > 0 and chosen.all(other => other.date != it.date))
 }
@@ -59,7 +64,12 @@ fn slow_count(club: Club, percent: Percent) -> Count {
       some(Hat { outing, fare: given.max() else 0, given })
     })
 
-    hat = filled.min_by(it => (it.fare, -votes(club, it.outing), it.outing.date)) else break
+    ready = filled.filter(it => not filled.any(other => {
+      other.outing.date == it.outing.date
+        and newcomers(club, chosen, other.outing) > newcomers(club, chosen, it.outing)
+    }))
+
+    hat = ready.min_by(it => (it.fare, -votes(club, it.outing), it.outing.date)) else break
     for i, cents in hat.given { balances[i] -= cents }
     chosen.push(hat.outing)
     hats.push(hat)

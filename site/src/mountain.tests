@@ -8,7 +8,7 @@ test "the camps count the members by how many outings they can join" {
   tab = open_club(five_walkers())
   expect tab.texts(css(".camps strong")) == ["2", "0", "3", "0", "0", "0", "0"]
   slide(tab, 100)
-  expect tab.texts(css(".camps strong")) == ["0", "4", "1", "0", "0", "0", "0"]
+  expect tab.texts(css(".camps strong")) == ["1", "3", "1", "0", "0", "0", "0"]
 }
 
 test "the top camp also takes those with seven or eight outings" {

@@ -27,7 +27,7 @@ test "each outing says why it was chosen or wasn't, and the spending adds up" {
   expect tab.attribute(css(".gauge .by-shares"), "style") == "width: 24%;"
 
   slide(tab, 100)
-  expect tab.texts(css(".chosen strong")) == ["Peak", "Woods", "Lake"]
+  expect tab.texts(css(".chosen strong")) == ["Ridge", "Lake"]
 }
 
 test "with no members nothing is chosen" {

@@ -7,14 +7,14 @@ with test_tabs
 
 test "a receipt lists just the supporters, with what each pays" {
   tab = open_club(five_walkers(), percent: 100)
-  open_outing(tab, "Peak")
-  expect tab.has_text(css(".reason"), "Nobody pays more than $100.")
+  open_outing(tab, "Ridge")
+  expect tab.has_text(css(".reason"), "Nobody pays more than $85.")
   expect tab.texts(css(".supporters span")) == ["Ann", "Bo", "Cy"]
-  expect tab.texts(css(".supporters b")) == ["$100", "$100", "$40"]
+  expect tab.texts(css(".supporters b")) == ["$85", "$85", "$40"]
   tab.click("Close")
 
-  open_outing(tab, "Woods")
-  expect tab.texts(css(".supporters li > *")) == ["Ed", "$80"]
+  open_outing(tab, "Lake")
+  expect tab.texts(css(".supporters li > *")) == ["Cy", "$60", "Di", "$60"]
   tab.press("escape")
   expect not tab.is_visible(role(:dialog))
 }

@@ -12,8 +12,8 @@ fn open_count(percent: Int) -> BrowserTab {
 
 test "each round shows its fare, its runner-up and every share" {
   tab = open_count(100)
-  expect tab.texts(css(".purchases span")) == ["1. Lake", "2. Woods", "3. Peak"]
-  expect tab.texts(css(".purchases b")) == ["$60", "$80", "$100"]
+  expect tab.texts(css(".purchases span")) == ["1. Lake", "2. Ridge"]
+  expect tab.texts(css(".purchases b")) == ["$60", "$85"]
   expect tab.texts(css(".story"))
     == ["Its $120 falls on 2 supporters, at a fare of $60. The next cheapest was Ridge, at $70."]
   expect tab.texts(css(".purses .left"))
@@ -23,23 +23,21 @@ test "each round shows its fare, its runner-up and every share" {
   expect tab.is_disabled("Previous round")
 
   tab.click("Next round")
-  expect tab.has_text(css(".story"), "The next cheapest was Ridge, at $85.")
-
-  tab.click("Next round")
   expect tab.has_text(
     css(".story"),
-    "allows for 1 who had less, and paid all they had. Nothing else",
+    "allows for 1 who had less, and paid all they had. The next cheapest was Peak, at $100.",
   )
-  expect tab.texts(css("small.paid")) == ["pays $100", "pays $100", "pays $40"]
-  expect tab.has_text(css(".leftover"), "$60 stays in the shares.")
+  expect tab.texts(css("small.paid")) == ["pays $85", "pays $85", "pays $40"]
+  expect tab.has_text(css(".leftover"), "$170 stays in the shares.")
   expect tab.is_disabled("Next round")
 }
 
 test "the replay follows the slider, even if the round that's showing goes away" {
   tab = open_count(100)
-  tab.click(css(".purchases span", text: "3. Peak"))
+  tab.click(css(".purchases span", text: "2. Ridge"))
   slide(tab, 60)
   expect tab.is_visible("Round 1: Lake")
+  expect tab.has_text(css(".story"), "Nothing else on a free date could be afforded.")
   expect tab.texts(css(".elected li > *")) == ["Woods", "1 tick"]
 
   slide(tab, 0)

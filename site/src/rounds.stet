@@ -68,16 +68,19 @@ pub proof fn replay_is_true(
       }
   }
 
-  // The runner-up could have been bought at its fare, and no other outing would have gone before
-  // it.
+  // The runner-up could have been bought at its fare, and is the first of those that weren't passed
+  // over.
   claim if shown is some(it) and it.runner_up is some(next) {
-    next.outing != it.purchase.outing and next.is_open(club, season.share, purchases[..index])
+    next.outing != it.purchase.outing
+      and next.is_open(club, season.share, purchases[..index])
+      and not shares.is_passed_over(next.outing, club, season.share, purchases[..index])
   }
 
   claim every rival: Offer {
     if shown is some(it)
         and rival.outing != it.purchase.outing
-        and rival.is_open(club, season.share, purchases[..index]) {
+        and rival.is_open(club, season.share, purchases[..index])
+        and not shares.is_passed_over(rival.outing, club, season.share, purchases[..index]) {
       it.runner_up is some(next) and not rival.goes_before(next, club)
     }
   }

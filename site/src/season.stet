@@ -39,8 +39,8 @@ pub fn plan(club: Club, percent: Percent) -> Season {
     every j in 0..i { result.outings[j].date != later.date }
   }
 
-  // The cheapest per supporter goes first, and its supporters split its cost at the fare it
-  // records.
+  // Of the outings that aren't passed over, the cheapest per supporter goes first, and its
+  // supporters split its cost at the fare it records.
   claim every turn, purchase in result.ledger.purchases {
     purchase.is_cheapest(club, result.share, result.ledger.purchases[..turn])
       and purchase.is_split_evenly(club, result.share, result.ledger.purchases[..turn])
@@ -65,6 +65,10 @@ pub fn plan(club: Club, percent: Percent) -> Season {
     left = result.pot - result.elected.sum(it => it.cost)
     vote.is_settled(outing, club, left, result.bought(), result.elected)
   }
+
+  // The shares go on buying for as long as they can.
+  claim result.share == 0
+    or every outing in club.outings { not result.ledger.could_buy(club, outing) }
 
   // Nobody stays at home on a free date while they and their friends hold the money to go out.
   claim every outing in club.outings {
@@ -163,6 +167,64 @@ pub proof fn no_group_loses_to_fewer(club: Club, percent: Percent, outing: Outin
       winner.outing.date == outing.date
         and shares.newcomers_after(purchases[..turn], club, winner.outing) >= group
     }
+  }
+
+  prove group <= club.support(outing)
+  if purchases.find_where(it => it.outing.date == outing.date) is some(turn) {
+    group_keeps_its_shares(club, percent, outing, season, turn)
+    prove not shares.waits_for(
+      purchases[turn].outing,
+      outing,
+      club,
+      season.share,
+      purchases[..turn],
+    )
+  } else {
+    group_keeps_its_shares(club, percent, outing, season, purchases.size)
+    prove season.ledger.purses(club, outing)
+      == shares.purses_after(purchases, club, season.share, outing)
+    prove not season.ledger.could_buy(club, outing)
+  }
+}
+
+// In every round, those who end with nothing are newcomers, and hold their whole shares.
+proof fn group_keeps_its_shares(
+  club: Club,
+  percent: Percent,
+  outing: Outing,
+  season: Season,
+  turn: Int,
+) {
+  require identical(season, plan(club, percent)) and 0 <= turn <= season.ledger.purchases.size
+
+  spec earlier = season.ledger.purchases[..turn]
+  spec group = club.members.count(it => it.has_ticked(outing) and season.joinable(it) == 0)
+  spec purses = shares.purses_after(earlier, club, season.share, outing)
+  claim shares.newcomers_after(earlier, club, outing) >= group
+  claim purses.sum() >= season.share * group
+
+  prove every k, purchase in season.ledger.purchases { season.outings[k] == purchase.outing }
+  prove every member in club.members {
+    if season.joinable(member) == 0 {
+      every purchase in earlier { not member.ticks.has(purchase.outing.id) }
+    }
+  }
+
+  prove every i, member in club.members {
+    if season.joinable(member) == 0 { shares.paid_by(earlier, i) == 0 }
+  } by {
+    prove every purchase in earlier { purchase.payments[i] == 0 }
+  }
+
+  prove every i in 0..club.members.size { shares.paid_by(earlier, i) <= season.share } by {
+    prove season.ledger.purchases == earlier + season.ledger.purchases[turn..]
+    prove shares.paid_by(season.ledger.purchases[turn..], i) >= 0
+  }
+
+  prove every n in 0..=club.members.size {
+    purses[..n].sum()
+      >= season.share
+        * club.members[..n].count(it => it.has_ticked(outing) and season.joinable(it) == 0)
   }
 }
 

@@ -1,15 +1,15 @@
 import ./club { max_cents }
-import ./fixtures { five_walkers, member, outing, rival_weekends }
+import ./fixtures { five_walkers, member, outing, peak_ridge_and_woods, rival_weekends }
 
 fn names(outings: [Outing]) -> List<Text> { outings.map(it => it.name) }
 
-test "the vote alone leaves the strollers out, and equal shares leave nobody" {
+test "the vote alone leaves the strollers out, and equal shares take one of them" {
   walkers = five_walkers()
   (by_vote, by_shares) = (plan(walkers, 0), plan(walkers, 100))
   expect names(by_vote.outings) == ["Ridge", "Peak"] and by_vote.cost() == 450_00
   expect by_vote.left_out(walkers).map(it => it.name) == ["Di", "Ed"]
-  expect names(by_shares.outings) == ["Lake", "Woods", "Peak"] and by_shares.cost() == 440_00
-  expect walkers.members.map(it => by_shares.joinable(it)) == [1, 1, 2, 1, 1]
+  expect names(by_shares.outings) == ["Lake", "Ridge"] and by_shares.cost() == 330_00
+  expect walkers.members.map(it => by_shares.joinable(it)) == [1, 1, 2, 1, 0]
 }
 
 test "what's left in the shares isn't handed to the vote" {
@@ -58,8 +58,18 @@ test "a majority can't take every weekend from strollers whose shares would pay"
   expect names(plan(rivals, 0).elected) == List.filled(4, "Summit")
 }
 
+test "an outing waits only for one that its own supporters can afford" {
+  var rivals = peak_ridge_and_woods()
+  expect purchased(plan(rivals, 100)) == [("Peak", 1, 20_00), ("Woods", 8, 100_00)]
+
+  rivals.outings[2].cost = 200_01
+  season = plan(rivals, 100)
+  expect purchased(season) == [("Peak", 1, 20_00), ("Ridge", 8, 30_00)]
+  expect season.left_out(rivals).map(it => it.name) == ["Di", "Ed"]
+}
+
 // This shows what the method permits, and is an open question in the README.
 test "one member's free outings take their dates from everyone else" {
   rivals = rival_weekends(29, 0)
-  expect plan(rivals, each(5, 100)).left_out(rivals).size == 29
+  expect plan(rivals, 5).left_out(rivals).size == 29
 }

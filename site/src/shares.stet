@@ -1,6 +1,9 @@
 // The method of equal shares. Every member starts with the same share, and outings are bought from
 // their supporters' shares, the lowest fare first, until no more can be afforded.
-import ./club { Cents, Club, Outing }
+//
+// Dates are shared too. An outing's newcomers are its supporters who ticked nothing bought so far,
+// and it's passed over while another on its date has more of them and can be afforded.
+import ./club { Cents, Club, Member, Outing }
 import ./fares
 
 // `payments` has an entry for each of the club's members, in the club's order.
@@ -10,6 +13,9 @@ pub data Purchase { outing: Outing, fare: Cents, payments: List<Cents> }
 pub data Ledger { purchases: List<Purchase>, balances: List<Cents> }
 
 pub data Offer { outing: Outing, fare: Cents }
+
+// How an outing stands in one round. It has no fare if it can't be bought.
+pub data Standing { outing: Outing, ticks: Size, newcomers: Size, fare: Cents? }
 
 pub fn spend(club: Club, share: Cents) -> Ledger {
   claim result.is_sound(club, share)
@@ -47,7 +53,14 @@ pub fn spend(club: Club, share: Cents) -> Ledger {
       ledger.purses(club, outing) == purses_after(ledger.purchases, club, share, outing)
     }
 
-    offer = ledger.cheapest(club) else return ledger
+    offer = ledger.cheapest(club) else {
+      prove every outing in club.outings { not ledger.could_buy(club, outing) } by {
+        waiting_ends(ledger, club, outing)
+      }
+
+      return ledger
+    }
+
     proof fares_follow_from_payments(ledger, club, share)
     ledger.buy(club, offer)
   }
@@ -80,13 +93,31 @@ pub spec fn Purchase.is_split_evenly(self, club: Club, share: Cents, earlier: [P
     and fares.is_even_split(purses, @fare, @payments)
 }
 
-// After the `earlier` purchases, nothing could be bought at a fare that would have put it first.
+// After the `earlier` purchases it wasn't passed over, and all that would have gone before it were.
 pub spec fn Purchase.is_cheapest(self, club: Club, share: Cents, earlier: [Purchase]) -> Bool {
-  every rival: Offer {
-    if rival.is_open(club, share, earlier) {
+  not is_passed_over(@outing, club, share, earlier) and every rival: Offer {
+    if rival.is_open(club, share, earlier)
+        and not is_passed_over(rival.outing, club, share, earlier) {
       not rival.goes_before(Offer { outing: @outing, fare: @fare }, club)
     }
   }
+}
+
+pub spec fn is_passed_over(outing: Outing, club: Club, share: Cents, earlier: [Purchase]) -> Bool {
+  any rival in club.outings { waits_for(outing, rival, club, share, earlier) }
+}
+
+// The rival is on the same date, its own supporters can afford it, and it has more newcomers.
+pub spec fn waits_for(
+  outing: Outing,
+  rival: Outing,
+  club: Club,
+  share: Cents,
+  earlier: [Purchase],
+) -> Bool {
+  rival.date == outing.date
+    and purses_after(earlier, club, share, rival).sum() >= rival.cost
+    and newcomers_after(earlier, club, rival) > newcomers_after(earlier, club, outing)
 }
 
 // After the `earlier` purchases, the outing's date is free and its supporters can cover its cost at
@@ -121,18 +152,27 @@ pub spec fn paid_by(purchases: [Purchase], member: Int) -> Int {
   purchases.sum(purchase => purchase.payments.get(member) else 0)
 }
 
-// How many of an outing's supporters ticked none of the `earlier` purchases.
 pub spec fn newcomers_after(earlier: [Purchase], club: Club, outing: Outing) -> Int {
-  club.members.count(
-    member => member.ticks.has(outing.id)
-      and every purchase in earlier { not member.ticks.has(purchase.outing.id) }
-  )
+  club.members.count(member => is_newcomer(member, earlier, outing))
+}
+
+pub spec fn is_newcomer(member: Member, earlier: [Purchase], outing: Outing) -> Bool {
+  member.ticks.has(outing.id)
+    and every purchase in earlier { not member.ticks.has(purchase.outing.id) }
 }
 
 pub spec fn Ledger.could_buy(self, club: Club, outing: Outing) -> Bool {
   club.support(outing) > 0
     and @purses(club, outing).sum() >= outing.cost
     and every purchase in @purchases { purchase.outing.date != outing.date }
+}
+
+pub spec fn Ledger.passes_over(self, club: Club, outing: Outing) -> Bool {
+  any rival in club.outings {
+    rival.date == outing.date
+      and @purses(club, rival).sum() >= rival.cost
+      and newcomers_after(@purchases, club, rival) > newcomers_after(@purchases, club, outing)
+  }
 }
 
 // What each member could put toward an outing.
@@ -159,7 +199,8 @@ pub fn Ledger.fare(self, club: Club, outing: Outing) -> Cents? {
     fares.is_lowest_fare(@purses(club, outing), outing.cost, fare)
   }
 
-  if @purchases.any(it => it.outing.date == outing.date) or club.support(outing) == 0 {
+  if @purchases.any(it => it.outing.date == outing.date)
+      or club.members.all(it => not it.has_ticked(outing)) {
     return none
   }
 
@@ -176,6 +217,10 @@ pub proof fn fares_follow_from_payments(ledger: Ledger, club: Club, share: Cents
     }
   }
 
+  claim every outing in club.outings {
+    ledger.passes_over(club, outing) == is_passed_over(outing, club, share, ledger.purchases)
+  }
+
   claim every offer: Offer {
     if offer.is_open(club, share, ledger.purchases) {
       ledger.fare(club, offer.outing) is some(fare) and fare <= offer.fare
@@ -186,15 +231,86 @@ pub proof fn fares_follow_from_payments(ledger: Ledger, club: Club, share: Cents
   }
 }
 
-// Of two outings with one fare, the one with more ticks goes first, and then the earlier one.
-fn Offer.rank(self, club: Club) -> (Int, Int, Int) {
-  (@fare, -club.support(@outing), @outing.date.day_number())
+// Outings can't all wait for each other, since each waits for one with more newcomers.
+proof fn waiting_ends(ledger: Ledger, club: Club, outing: Outing) {
+  require ledger.balances.size == club.members.size and club.outings.has(outing)
+  claim if ledger.could_buy(club, outing) {
+    any other in club.outings {
+      ledger.could_buy(club, other) and not ledger.passes_over(club, other)
+    }
+  }
+
+  decreases club.members.size - newcomers_after(ledger.purchases, club, outing)
+
+  if club.outings.first_where(
+    rival => rival.date == outing.date
+      and ledger.purses(club, rival).sum() >= rival.cost
+      and newcomers_after(ledger.purchases, club, rival)
+        > newcomers_after(ledger.purchases, club, outing)
+  ) is some(rival) {
+    prove club.support(rival) > 0
+    waiting_ends(ledger, club, rival)
+  }
 }
 
-// Counting ticks is slow, so that's left until fares tie.
-fn Offer.beats(self, other: Offer, club: Club) -> Bool {
-  if @fare == other.fare { @rank(club) < other.rank(club) } else { @fare < other.fare }
+// The outings whose dates are still free, in the club's order.
+pub fn Ledger.standings(self, club: Club) -> List<Standing> {
+  require @balances.size == club.members.size
+  claim every standing in result { standing.is_true_of(self, club) }
+  claim every outing in club.outings {
+    (any standing in result { standing.outing == outing })
+      == every purchase in @purchases { purchase.outing.date != outing.date }
+  }
+
+  claim every i, later in result {
+    every j in 0..=i {
+      not appears_before(club.outings, later.outing, result[j].outing)
+    }
+  }
+
+  is_new: List<Bool> =
+    club.members.map(member => @purchases.all(it => not member.has_ticked(it.outing)))
+  var standings = List<Standing>()
+  for at, outing in club.outings {
+    invariant every standing in standings {
+      standing.is_true_of(self, club) and club.outings[..at].has(standing.outing)
+    }
+
+    invariant every i, later in standings {
+      every j in 0..=i {
+        not appears_before(club.outings, later.outing, standings[j].outing)
+      }
+    }
+
+    if @purchases.any(it => it.outing.date == outing.date) { continue }
+    var ticks: Size = 0, newcomers: Size = 0
+    for i, member in club.members {
+      invariant ticks == club.members[..i].count(it => it.ticks.has(outing.id))
+      invariant newcomers == club.members[..i].count(it => is_newcomer(it, @purchases, outing))
+
+      if not member.has_ticked(outing) { continue }
+      ticks += 1
+      if is_new[i] { newcomers += 1 }
+    }
+
+    standings.push(Standing { outing, ticks, newcomers, fare: @fare(club, outing) })
+  }
+
+  standings
 }
+
+spec fn Standing.is_true_of(self, ledger: Ledger, club: Club) -> Bool {
+  club.outings.has(@outing)
+    and @ticks == club.support(@outing)
+    and @newcomers == newcomers_after(ledger.purchases, club, @outing)
+    and @fare == ledger.fare(club, @outing)
+}
+
+fn Standing.waits_for(self, rival: Standing) -> Bool {
+  rival.outing.date == @outing.date and rival.fare is not none and rival.newcomers > @newcomers
+}
+
+fn Standing.is_passed_over(self, rivals: [Standing]) -> Bool { rivals.any(it => @waits_for(it)) }
 
 // The outing to buy next. To find a round's runner-up, the replay skips its winner.
 pub fn Ledger.cheapest(self, club: Club, skipped_id: Size? = none) -> Offer? {
@@ -203,38 +319,47 @@ pub fn Ledger.cheapest(self, club: Club, skipped_id: Size? = none) -> Offer? {
     club.outings.has(best.outing)
       and skipped_id != best.outing.id
       and @fare(club, best.outing) == best.fare
-  }
-
-  claim if result is none {
-    every outing in club.outings { skipped_id == outing.id or not @could_buy(club, outing) }
+      and not @passes_over(club, best.outing)
   }
 
   claim every outing in club.outings {
-    if skipped_id != outing.id and @fare(club, outing) is some(fare) {
+    if skipped_id != outing.id
+        and @fare(club, outing) is some(fare)
+        and not @passes_over(club, outing) {
       result is some(best)
         and best.fare <= fare
         and not Offer { outing, fare }.goes_before(best, club)
     }
   }
 
-  var cheapest: Offer? = none
-  for at, outing in club.outings {
-    invariant if cheapest is some(best) { club.outings[..at].has(best.outing) }
+  standings = @standings(club)
+  var cheapest: Offer? = none, its_ticks: Size = 0
+  for at, standing in standings {
+    invariant if cheapest is some(best) {
+      its_ticks == club.support(best.outing)
+        and any i in 0..at { standings[i].outing == best.outing }
+    }
+
     invariant every i in 0..at {
-      if skipped_id != club.outings[i].id and @fare(club, club.outings[i]) is some(fare) {
+      if skipped_id != standings[i].outing.id
+          and standings[i].fare is some(fare)
+          and not standings[i].is_passed_over(standings) {
         cheapest is some(best)
-          and not Offer { outing: club.outings[i], fare }.goes_before(best, club)
+          and not Offer { outing: standings[i].outing, fare }.goes_before(best, club)
       }
     }
 
-    if skipped_id == outing.id { continue }
-    offer = Offer { outing, fare: @fare(club, outing) else continue }
-    if cheapest is some(best) and not offer.beats(best, club) { continue }
-    cheapest = offer
+    if skipped_id == standing.outing.id or standing.is_passed_over(standings) { continue }
+    offer = Offer { outing: standing.outing, fare: standing.fare else continue }
+    if cheapest is some(best) and offer.rank(standing.ticks) >= best.rank(its_ticks) { continue }
+    (cheapest, its_ticks) = (offer, standing.ticks)
   }
 
   cheapest
 }
+
+// Of two outings with one fare, the one with more ticks goes first, and then the earlier one.
+fn Offer.rank(self, ticks: Size) -> (Int, Int, Int) { (@fare, -ticks, @outing.date.day_number()) }
 
 fn Ledger.buy(edit self, club: Club, offer: Offer) {
   proved require @balances.size == club.members.size and @fare(club, offer.outing) == offer.fare

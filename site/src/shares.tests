@@ -8,12 +8,12 @@ fn club_of(outings: List<Outing>, members: List<club.Member>) -> Club {
 
 test "the lowest fare goes first, and each purchase changes the fares that follow" {
   // The fares start at 80, 70, 60 and 80. The lake leaves Cy with 40, which lifts the ridge's fare
-  // to 85, so the woods take their date. Ann and Bo then make up what Cy lacks for the peak.
+  // to 85. The woods wait, with one newcomer to its two, so Ann and Bo make up what Cy lacks.
   ledger = spend(five_walkers(), 100_00)
-  expect bought(ledger) == ["Lake", "Woods", "Peak"]
-  expect ledger.purchases.map(it => it.fare) == [60_00, 80_00, 100_00]
-  expect ledger.purchases[2].payments == [100_00, 100_00, 40_00, 0, 0]
-  expect ledger.balances == [0, 0, 0, 40_00, 20_00]
+  expect bought(ledger) == ["Lake", "Ridge"]
+  expect ledger.purchases.map(it => it.fare) == [60_00, 85_00]
+  expect ledger.purchases[1].payments == [85_00, 85_00, 40_00, 0, 0]
+  expect ledger.balances == [15_00, 15_00, 0, 40_00, 100_00]
 }
 
 test "nobody's spare money helps an outing that they didn't tick" {

@@ -1,6 +1,6 @@
 import test_tabs { css, wait }
 import ./club { Club, max_members, max_outings }
-import ./fixtures { five_walkers, member, outing }
+import ./fixtures { five_walkers, may, member, outing }
 import ./pages { headline, open_club, slide }
 
 with test_tabs
@@ -16,7 +16,7 @@ test "the slider moves money from the vote to the shares" {
   expect tab.texts(css(".slider p small")) == ["40%, most ticks first", "60%, $60 a member"]
 
   slide(tab, 100)
-  expect headline(tab) == "Everyone has an outing to join"
+  expect headline(tab) == "1 of 5 members has nothing to join"
 }
 
 test "the slider stays where it was after a reload" {
@@ -27,7 +27,10 @@ test "the slider stays where it was after a reload" {
 
 test "a bar shows who each setting leaves out, and a click on it moves the slider" {
   // At 20%, shares of $20 buy nothing, and the vote's $400 takes the ridge and the lake.
-  tab = open_club(five_walkers())
+  // The woods have a date of their own here, so that at 100% the shares take everyone.
+  var walkers = five_walkers()
+  walkers.outings[3].date = may(22)
+  tab = open_club(walkers)
   for (percent, left_out, height) in [(0, "2", "28px"), (20, "1", "15px"), (100, "0", "2px")] {
     expect tab.texts("{percent}% in shares") == [left_out]
     bar = css("[aria-label='{percent}% in shares'] .bar")
