@@ -68,8 +68,14 @@ test "an outing waits only for one that its own supporters can afford" {
   expect season.left_out(rivals).map(it => it.name) == ["Di", "Ed"]
 }
 
-// This shows what the method permits, and is an open question in the README.
-test "one member's free outings take their dates from everyone else" {
+test "one member's free strolls take one weekend, and leave the rest to the other 29" {
   rivals = rival_weekends(29, 0)
-  expect plan(rivals, 5).left_out(rivals).size == 29
+  (all_shares, few_shares) = (plan(rivals, 100), plan(rivals, 5))
+  expect purchased(all_shares)
+    == [("Summit", 1, 17_25), ("Stroll", 8, 0), ("Summit", 15, 17_25), ("Summit", 22, 17_25)]
+  expect purchased(few_shares) == [("Stroll", 1, 0)]
+  expect names(few_shares.elected) == List.filled(3, "Summit")
+  for season in [all_shares, few_shares] {
+    expect season.cost() == 1500_00 and season.left_out(rivals) == []
+  }
 }
