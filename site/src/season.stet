@@ -228,6 +228,29 @@ proof fn group_keeps_its_shares(
   }
 }
 
+// A free outing costs its supporters nothing, so their shares don't limit how many dates they take.
+// It only takes one from a more ticked outing by being somebody's first, which each can do once.
+pub proof fn free_outings_take_one_date_each(
+  club: Club,
+  percent: Percent,
+  season: Season,
+  turn: Size,
+  loser: Outing,
+) {
+  require identical(season, plan(club, percent)) and turn < season.ledger.purchases.size
+  require club.outings.has(loser)
+
+  spec winner = season.ledger.purchases[turn].outing
+  claim if winner.cost == 0
+      and loser.date == winner.date
+      and club.support(loser) > club.support(winner) {
+    any member in club.members {
+      member.has_ticked(winner)
+        and every i in 0..turn { not member.has_ticked(season.ledger.purchases[i].outing) }
+    }
+  }
+}
+
 // The totals that the page shows account for the whole budget, but for the odd cents that couldn't
 // be divided among the members.
 pub proof fn totals_add_up(club: Club, percent: Percent, season: Season) {
