@@ -11,7 +11,6 @@ A web page that chooses a hiking club's outings by giving every member an equal 
 
 The first three are harms that every proof permits, and should be settled before a release.
 
-2. **Should a free outing win its date on one tick?** It does, at any setting above 0%, so one member's four free strolls can leave the other 29 with nothing. The alternative is a least number of ticks, or giving free outings only the dates that are left.
 3. **Should ticks outlast a change to their outing?** They do, even if its date, name and terrain all change, and a suggested move counts on that. So a share can pay for a day or a walk that its owner never saw. The alternative is to clear them, or to ask.
 4. **Should money that's left in shares be spent?** It isn't, and no outing is paid for by both the shares and the vote. So a middle setting can leave more out than either end (285 of 300 against 150, in one test). The alternative is to raise every share alike for as long as the season fits the budget.
 5. **Should a file keep the slider's setting?** It doesn't, so it can show another season in another browser.
@@ -31,8 +30,8 @@ It opens on an example club, in which a plain vote picks eight summits and leave
 
 1. The slider's part of the budget is divided equally among the members, rounded down to a cent.
 2. An outing's *fare* is the least that covers its cost if each supporter pays that much, or all they have if that's less. Where a cost doesn't divide evenly, the members who were entered first pay a cent less.
-3. In each round, an outing's *newcomers* are its supporters who ticked nothing bought so far. An outing *waits* that round if another on its date has more newcomers, and can be afforded by its own supporters.
-4. Of the outings that have a free date and aren't passed over by step 3, the one with the lowest fare is bought, and this repeats until there's none. Ties go to more ticks, then the earlier date, then the first entered.
+3. In each round, an outing's *newcomers* are its supporters who ticked nothing bought so far. An outing *waits* that round if another on its date has more newcomers, and can be afforded by its own supporters. That goes for free outings too. And the shares never take a free outing that has no newcomers if another on its date has more ticks, affordable or not. It's left to the vote. In either case, the outing is *passed over*.
+4. Of the outings that have a free date and aren't passed over, the one with the lowest fare is bought, and this repeats until there's none. Ties go to more ticks, then the earlier date, then the first entered.
 5. The rest of the budget goes to the vote, which takes the most ticked outings that fit and have a free date. Ties go to the cheaper, then the earlier, then the first entered.
 
 The brief left these open, and they were decided as follows.
@@ -40,7 +39,7 @@ The brief left these open, and they were decided as follows.
 - **Money that's left in a share stays unspent.** Handing it to the vote would spend it on outings that its owner didn't tick. So a season can cost well under the budget ($3,780 of $4,500 in the example, with everything in shares), and more money in shares doesn't always leave fewer out.
 - **The shares go before the vote,** so the vote can't take a date from them. No outing is paid for by both.
 - A member who ticks nothing still holds a share, and counts as left with nothing.
-- A free outing has the lowest fare, so one tick wins it its date, unless the shares are empty.
+- Empty shares buy nothing, not even a free outing.
 - A club can have 300 members, 60 outings and a budget of 1,000,000.
 - **No two members have the same name,** which would give one person two shares. Case, extra spaces and characters that can't be seen don't make a name different. A form or a file that repeats a name is refused. If a browser saved such a club before this was checked, nobody is dropped, since they may be two people. The second Ann shows as "Ann (2)", and holds a share until she's removed.
 
@@ -69,6 +68,7 @@ These hold for every club and every setting.
 - An outing that nobody ticked is never chosen.
 - A ticked outing's date is never left empty while its supporters still hold enough to pay for it.
 - **If shares start above zero, and members who are left with nothing could together have paid from their own for an outing that they all ticked, then the shares gave its date to an outing with at least that many newcomers.**
+- The shares give a free outing the date of a more ticked one only if it's somebody's first outing.
 - The members who are counted as left out are just those who ticked none of the chosen outings.
 - The count always ends, and never panics.
 

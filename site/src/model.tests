@@ -69,7 +69,14 @@ fn slow_count(club: Club, percent: Percent) -> Count {
         and newcomers(club, chosen, other.outing) > newcomers(club, chosen, it.outing)
     }))
 
-    hat = ready.min_by(it => (it.fare, -votes(club, it.outing), it.outing.date)) else break
+    allowed = ready.filter(it => {
+      is_outpolled = club.outings.any(
+        other => other.date == it.outing.date and votes(club, other) > votes(club, it.outing)
+      )
+      not (it.outing.cost == 0 and newcomers(club, chosen, it.outing) == 0 and is_outpolled)
+    })
+
+    hat = allowed.min_by(it => (it.fare, -votes(club, it.outing), it.outing.date)) else break
     for i, cents in hat.given { balances[i] -= cents }
     chosen.push(hat.outing)
     hats.push(hat)
@@ -111,15 +118,18 @@ test "a season matches the slow count, down to each fare and payment" (
 }
 
 // Generated lists tend to be short, and a short count seldom has anyone who can't pay the fare.
+// Half of these clubs also have many free outings.
 fn busy_club(seed: u32) -> Club {
   var dice = random.new(seed)
-  outings = List.filled_by(8, _ => (Day(1 + dice.below(5)), Cost(dice.below(41))))
+  lowest = [0, -30][dice.below(2)]
+  outings =
+    List.filled_by(8, _ => (Day(1 + dice.below(5)), Cost(max(0, lowest + dice.below(41 - lowest)))))
   small_club(Budget(60 + dice.below(91)), outings, List.filled_by(7, _ => u8(dice.below(256))))
 }
 
 test "a long count matches the slow count too" (seed: u32) {
   busy = busy_club(seed)
-  for percent in [0, 40, 70, 100] {
+  for percent in [0, 15, 40, 70, 100] {
     expect real_count(busy, percent) == slow_count(busy, percent)
   }
 }

@@ -67,8 +67,7 @@ pub fn plan(club: Club, percent: Percent) -> Season {
   }
 
   // The shares go on buying for as long as they can.
-  claim result.share == 0
-    or every outing in club.outings { not result.ledger.could_buy(club, outing) }
+  claim result.share == 0 or result.ledger.is_finished(club)
 
   // Nobody stays at home on a free date while they and their friends hold the money to go out.
   claim every outing in club.outings {
@@ -183,7 +182,7 @@ pub proof fn no_group_loses_to_fewer(club: Club, percent: Percent, outing: Outin
     group_keeps_its_shares(club, percent, outing, season, purchases.size)
     prove season.ledger.purses(club, outing)
       == shares.purses_after(purchases, club, season.share, outing)
-    prove not season.ledger.could_buy(club, outing)
+    prove season.ledger.is_done_with(club, outing)
   }
 }
 
@@ -247,6 +246,14 @@ pub proof fn free_outings_take_one_date_each(
     any member in club.members {
       member.has_ticked(winner)
         and every i in 0..turn { not member.has_ticked(season.ledger.purchases[i].outing) }
+    }
+  }
+
+  spec earlier = season.ledger.purchases[..turn]
+  prove not shares.yields_to(winner, loser, club, earlier)
+  prove every member in club.members {
+    if shares.is_newcomer(member, earlier, winner) {
+      every i in 0..turn { not member.has_ticked(season.ledger.purchases[i].outing) }
     }
   }
 }

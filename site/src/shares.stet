@@ -2,7 +2,8 @@
 // their supporters' shares, the lowest fare first, until no more can be afforded.
 //
 // Dates are shared too. An outing's newcomers are its supporters who ticked nothing bought so far,
-// and it's passed over while another on its date has more of them and can be afforded.
+// and it's passed over while another on its date has more of them and can be afforded. So is a free
+// outing with no newcomers, if another on its date has more ticks.
 import ./club { Cents, Club, Member, Outing }
 import ./fares
 
@@ -27,11 +28,7 @@ pub fn spend(club: Club, share: Cents) -> Ledger {
     purchase.is_cheapest(club, share, result.purchases[..turn])
   }
 
-  claim if share == 0 {
-    result.purchases.is_empty()
-  } else {
-    every outing in club.outings { not result.could_buy(club, outing) }
-  }
+  claim if share == 0 { result.purchases.is_empty() } else { result.is_finished(club) }
 
   var ledger = Ledger { purchases: [], balances: List.filled(club.members.size, share) }
 
@@ -54,8 +51,10 @@ pub fn spend(club: Club, share: Cents) -> Ledger {
     }
 
     offer = ledger.cheapest(club) else {
-      prove every outing in club.outings { not ledger.could_buy(club, outing) } by {
-        waiting_ends(ledger, club, outing)
+      prove ledger.is_finished(club) by {
+        prove every outing in club.outings { ledger.is_done_with(club, outing) } by {
+          waiting_ends(ledger, club, outing)
+        }
       }
 
       return ledger
@@ -104,7 +103,17 @@ pub spec fn Purchase.is_cheapest(self, club: Club, share: Cents, earlier: [Purch
 }
 
 pub spec fn is_passed_over(outing: Outing, club: Club, share: Cents, earlier: [Purchase]) -> Bool {
-  any rival in club.outings { waits_for(outing, rival, club, share, earlier) }
+  any rival in club.outings {
+    waits_for(outing, rival, club, share, earlier) or yields_to(outing, rival, club, earlier)
+  }
+}
+
+// The outing is free and has no newcomers, and the rival is on the same date and has more ticks.
+pub spec fn yields_to(outing: Outing, rival: Outing, club: Club, earlier: [Purchase]) -> Bool {
+  outing.cost == 0
+    and newcomers_after(earlier, club, outing) == 0
+    and rival.date == outing.date
+    and club.support(rival) > club.support(outing)
 }
 
 // The rival is on the same date, its own supporters can afford it, and it has more newcomers.
@@ -169,10 +178,21 @@ pub spec fn Ledger.could_buy(self, club: Club, outing: Outing) -> Bool {
 
 pub spec fn Ledger.passes_over(self, club: Club, outing: Outing) -> Bool {
   any rival in club.outings {
-    rival.date == outing.date
-      and @purses(club, rival).sum() >= rival.cost
-      and newcomers_after(@purchases, club, rival) > newcomers_after(@purchases, club, outing)
+    yields_to(outing, rival, club, @purchases)
+      or (rival.date == outing.date
+        and @purses(club, rival).sum() >= rival.cost
+        and newcomers_after(@purchases, club, rival) > newcomers_after(@purchases, club, outing))
   }
+}
+
+// All that could still be bought is free outings that are left to the vote.
+pub spec fn Ledger.is_finished(self, club: Club) -> Bool {
+  every outing in club.outings { @is_done_with(club, outing) }
+}
+
+pub spec fn Ledger.is_done_with(self, club: Club, outing: Outing) -> Bool {
+  not @could_buy(club, outing)
+    or any rival in club.outings { yields_to(outing, rival, club, @purchases) }
 }
 
 // What each member could put toward an outing.
@@ -234,7 +254,7 @@ pub proof fn fares_follow_from_payments(ledger: Ledger, club: Club, share: Cents
 // Outings can't all wait for each other, since each waits for one with more newcomers.
 proof fn waiting_ends(ledger: Ledger, club: Club, outing: Outing) {
   require ledger.balances.size == club.members.size and club.outings.has(outing)
-  claim if ledger.could_buy(club, outing) {
+  claim if not ledger.is_done_with(club, outing) {
     any other in club.outings {
       ledger.could_buy(club, other) and not ledger.passes_over(club, other)
     }
@@ -310,7 +330,16 @@ fn Standing.waits_for(self, rival: Standing) -> Bool {
   rival.outing.date == @outing.date and rival.fare is not none and rival.newcomers > @newcomers
 }
 
-fn Standing.is_passed_over(self, rivals: [Standing]) -> Bool { rivals.any(it => @waits_for(it)) }
+fn Standing.yields_to(self, rival: Standing) -> Bool {
+  @outing.cost == 0
+    and @newcomers == 0
+    and rival.outing.date == @outing.date
+    and rival.ticks > @ticks
+}
+
+fn Standing.is_passed_over(self, rivals: [Standing]) -> Bool {
+  rivals.any(it => @waits_for(it) or @yields_to(it))
+}
 
 // The outing to buy next. To find a round's runner-up, the replay skips its winner.
 pub fn Ledger.cheapest(self, club: Club, skipped_id: Size? = none) -> Offer? {

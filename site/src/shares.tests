@@ -35,3 +35,12 @@ test "a free outing is chosen only if someone ticked it" {
   free = club_of([outing(0, "Unwanted", 1, 0), outing(1, "Wanted", 2, 0)], [member(0, "Ann", [1])])
   expect bought(spend(free, 100)) == ["Wanted"]
 }
+
+test "a free outing with no newcomers is taken unless another on its date has more ticks" {
+  outings: List<Outing> = [
+    outing(0, "First", 1, 0), outing(1, "Second", 8, 0), outing(2, "Dear", 8, 900),
+  ]
+  (ann, bo, cy) = (member(0, "Ann", [0, 1]), member(1, "Bo", [2]), member(2, "Cy", [2]))
+  expect bought(spend(club_of(outings, [ann, bo]), 100)) == ["First", "Second"]
+  expect bought(spend(club_of(outings, [ann, bo, cy]), 100)) == ["First"]
+}
