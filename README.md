@@ -23,7 +23,7 @@ It opens on an example club, in which a plain vote picks eight summits and leave
 
 - **The season** has the program, who is left out, and changes that would leave fewer out. Click an outing to see who pays what or why it wasn't chosen, or to edit it.
 - **Members' ticks** is the table of who would join what. A name, or a hiker on the mountain, opens that member's ballot.
-- **The count** goes through the purchases one at a time, with every share as it's spent.
+- **The count** goes through the purchases one at a time, with every share as it's spent. A round names each outing that had a lower fare but was passed over, and says why.
 - **Club** starts your own club, saves it to a file, or copies the program as text. Changes to the club can be undone until the page is reloaded or another tab changes it.
 
 ## How outings are chosen
@@ -75,7 +75,7 @@ These hold for every club and every setting.
 **What's said about a count,** in [outcome.stet](site/src/outcome.stet), [rounds.stet](site/src/rounds.stet), [sweep.stet](site/src/sweep.stet) and [remedies.stet](site/src/remedies.stet). These proofs stop at the values that the views are given, and don't rule out a panic.
 
 - The reason for an outing is true. One that clashes has a chosen rival on its date, and one that's too dear costs more than its supporters or the vote have left. A receipt has its own outing's fare and payments.
-- The replay has a round for each purchase, in order, with the balances as they then stood. Its runner-up is the outing that would have been bought in the winner's place.
+- The replay has a round for each purchase, in order, with the balances as they then stood. Its runner-up is the next cheapest that wasn't passed over. It lists just the affordable outings that were passed over, each with its fare and a true reason.
 - The number for each of the slider's bars is how many that setting leaves out, and the suggested setting is the best of the bars. A suggested move or budget leaves out as many as it says, and fewer than now.
 - The calendar has every outing once, in order of date. The number that a member can join is how many of the chosen outings they ticked.
 

@@ -53,29 +53,33 @@ fn still_open(club: Club, chosen: [Outing]) -> List<Outing> {
 data Hat { outing: Outing, fare: Int, given: List<Int> }
 data Count { share: Int, pot: Int, hats: List<Hat>, balances: List<Int>, chosen: List<Outing> }
 
+fn filled_hats(club: Club, balances: [Int], chosen: [Outing]) -> List<Hat> {
+  still_open(club, chosen).filter_map(outing => {
+    given = try pass_hat(club, balances, outing)
+    some(Hat { outing, fare: given.max() else 0, given })
+  })
+}
+
+fn is_passed_over(hat: Hat, filled: [Hat], club: Club, chosen: [Outing]) -> Bool {
+  (outing, its_newcomers) = (hat.outing, newcomers(club, chosen, hat.outing))
+  waits = filled.any(other => {
+    other.outing.date == outing.date and newcomers(club, chosen, other.outing) > its_newcomers
+  })
+
+  is_outpolled = club.outings.any(
+    other => other.date == outing.date and votes(club, other) > votes(club, outing)
+  )
+  waits or (outing.cost == 0 and its_newcomers == 0 and is_outpolled)
+}
+
 fn slow_count(club: Club, percent: Percent) -> Count {
   in_shares = club.budget * percent / 100
   var balances: List<Int> = club.members.map(_ => in_shares / club.members.size)
   share = balances.first() else 0
   var chosen = List<Outing>(), hats = List<Hat>()
   while in_shares >= club.members.size {
-    filled = still_open(club, chosen).filter_map(outing => {
-      given = try pass_hat(club, balances, outing)
-      some(Hat { outing, fare: given.max() else 0, given })
-    })
-
-    ready = filled.filter(it => not filled.any(other => {
-      other.outing.date == it.outing.date
-        and newcomers(club, chosen, other.outing) > newcomers(club, chosen, it.outing)
-    }))
-
-    allowed = ready.filter(it => {
-      is_outpolled = club.outings.any(
-        other => other.date == it.outing.date and votes(club, other) > votes(club, it.outing)
-      )
-      not (it.outing.cost == 0 and newcomers(club, chosen, it.outing) == 0 and is_outpolled)
-    })
-
+    filled = filled_hats(club, balances, chosen)
+    allowed = filled.filter(it => not is_passed_over(it, filled, club, chosen))
     hat = allowed.min_by(it => (it.fare, -votes(club, it.outing), it.outing.date)) else break
     for i, cents in hat.given { balances[i] -= cents }
     chosen.push(hat.outing)
@@ -147,6 +151,8 @@ test "every reason and round can be given, and matches the slow count" (
 
   var held = List.filled(busy.members.size, slow.share)
   for index, hat in slow.hats {
+    filled = filled_hats(busy, held, slow.chosen[..index])
+    passed = filled.filter(it => is_passed_over(it, filled, busy, slow.chosen[..index]))
     var short = 0
     for i, member in busy.members {
       if member.ticks.has(hat.outing.id) and held[i] < hat.fare { short += 1 }
@@ -156,5 +162,7 @@ test "every reason and round can be given, and matches the slow count" (
     round = rounds.round(busy, planned, index) else panic("a purchase has no round")
     expect round.balances.map(cents => Int(cents)) == held
     expect round.short_supporters(busy) == short
+    expect round.passed_over.map(it => (it.offer.outing, Int(it.offer.fare)))
+      == passed.map(it => (it.outing, it.fare))
   }
 }

@@ -27,6 +27,9 @@ button.line[aria-pressed="true"] { background: var(--shares); color: var(--card)
 .round h2 { flex: 1 }
 .story { min-height: 2lh; overflow-wrap: anywhere }
 
+.passed-over { padding: 0.5rem 0.75rem; border-radius: 0.5rem; background: var(--secondary); font-size: 0.85rem; overflow-wrap: anywhere }
+.passed-over h3 { color: var(--muted-foreground); font: 700 0.75rem/1.8 var(--font-sans) }
+
 .purses { display: grid; grid-template-columns: repeat(auto-fill, minmax(9.25rem, 1fr)); gap: 0.3rem }
 .purses li { display: flex; flex-wrap: wrap; justify-content: space-between; gap: 0.1rem; padding: 0.35rem 0.5rem; border-radius: 0.5rem }
 .purses .supporter { background: var(--warning-soft) }

@@ -1,7 +1,8 @@
 // The count, a round at a time, with every member's share as it's spent.
 import icons { Icon }
 import ./planner { money }
-import ./rounds { Round }
+import ./rounds { PassedOver, Round }
+import ./words
 
 pub view Replay() {
   var picked: Size = 0
@@ -37,6 +38,7 @@ pub view Replay() {
           </button>
         </header>
         <p class="story" aria-live="polite">{story(round)}</p>
+        <Cheaper round={round}/>
         <Purses round={round}/>
       } else {
         <p class="empty">
@@ -61,14 +63,41 @@ fn story(round: Round) -> Text {
   }
 
   text + match round.runner_up {
-    some(offer) => " The next cheapest was {offer.outing.name}, at {money(offer.fare)}."
-    none => " Nothing else on a free date could be afforded."
+    some(offer) if round.passed_over_below(offer.fare).is_empty() =>
+      " The next cheapest was {offer.outing.name}, at {money(offer.fare)}."
+    some(offer) =>
+      " The next cheapest that wasn't passed over was {offer.outing.name}, at {money(offer.fare)}."
+    none if round.passed_over.is_empty() => " Nothing else on a free date could be afforded."
+    none => " All else that could be afforded on a free date was passed over."
+  }
+}
+
+view Cheaper(round: Round) {
+  live cheaper = round.passed_over_below(round.purchase.fare)
+
+  if @cheaper.is_empty() { return }
+  <div class="passed-over">
+    <h3>"Cheaper, but passed over"</h3>
+    <ul>
+      for passed in @cheaper key passed.offer.outing.id {
+        <li><b>{words.title(passed.offer.outing)}</b>{explain(passed)}</li>
+      }
+    </ul>
+  </div>
+}
+
+fn explain(passed: PassedOver) -> Text {
+  match passed.reason {
+    :waited(newcomers, rival_newcomers) => ", at {money(passed.offer.fare)}, waited for {passed.rival.name}, which had more newcomers ({rival_newcomers} to {newcomers})."
+    :left_to_vote => ", was left to the vote. It's free and had no newcomers, and {passed.rival.name} has more ticks."
   }
 }
 
 view Purchases(current: Size, on.pick: Size) {
   <h3 class="by-shares">"First, from equal shares"</h3>
-  <p>"Each round buys the outing with the lowest fare: the most that one supporter has to pay."</p>
+  <p>
+    "Of the outings that aren't passed over, each round buys the one with the lowest fare: the most that one supporter has to pay."
+  </p>
   <ol class="purchases">
     for i, purchase in planner.season.ledger.purchases key i {
       <li>
@@ -82,6 +111,11 @@ view Purchases(current: Size, on.pick: Size) {
   <p class="leftover">
     "{money(planner.season.ledger.balances.sum())} stays in the shares. "
     "It can't go to outings that its owners didn't tick."
+  </p>
+  <p>
+    "An outing's newcomers are its supporters who ticked nothing bought so far. It's passed over "
+    "while another on its date has more of them and can be afforded. So is a free outing with no "
+    "newcomers, if another on its date has more ticks."
   </p>
 }
 

@@ -1,11 +1,12 @@
 import test_tabs { BrowserTab, css }
-import ./fixtures { five_walkers }
+import ./club { Club }
+import ./fixtures { five_walkers, peak_ridge_and_woods, rival_weekends }
 import ./pages { open_club, slide }
 
 with test_tabs
 
-fn open_count(percent: Int) -> BrowserTab {
-  tab = open_club(five_walkers(), percent)
+fn open_count(percent: Int, club: Club = five_walkers()) -> BrowserTab {
+  tab = open_club(club, percent)
   tab.click("The count")
   tab
 }
@@ -21,12 +22,15 @@ test "each round shows its fare, its runner-up and every share" {
   expect tab.attribute(css(".purses li:nth-child(3) .by-shares"), "style") == "width: 40%;"
   expect tab.attribute(css(".purses li:nth-child(3) span.paid"), "style") == "width: 60%;"
   expect tab.is_disabled("Previous round")
+  expect tab.count(css(".passed-over")) == 0  // The woods wait, but they aren't cheaper.
 
   tab.click("Next round")
   expect tab.has_text(
     css(".story"),
-    "allows for 1 who had less, and paid all they had. The next cheapest was Peak, at $100.",
+    "allows for 1 who had less, and paid all they had. The next cheapest that wasn't passed over was Peak, at $100.",
   )
+  expect tab.texts(css(".passed-over li"))
+    == ["Woods, May 8, at $80, waited for Ridge, which had more newcomers (2 to 1)."]
   expect tab.texts(css("small.paid")) == ["pays $85", "pays $85", "pays $40"]
   expect tab.has_text(css(".leftover"), "$170 stays in the shares.")
   expect tab.is_disabled("Next round")
@@ -43,4 +47,38 @@ test "the replay follows the slider, even if the round that's showing goes away"
   slide(tab, 0)
   expect tab.has_text(css(".round"), "Shares of $0 buy nothing.")
   expect tab.texts(css(".elected span")) == ["Ridge", "Peak"]
+}
+
+test "a round names the cheaper outings that waited, and its runner-up is one that didn't" {
+  tab = open_count(100, club: rival_weekends(17, 400_00))
+  tab.click("Next round")
+  expect tab.texts(css(".passed-over li")) == [8, 15, 22].map(day => {
+    "Summit, May {day}, at $29.42, waited for Stroll, which had more newcomers (13 to 0)."
+  })
+
+  expect tab.has_text(
+    css(".story"),
+    "The next cheapest that wasn't passed over was Stroll, at $30.77.",
+  )
+}
+
+test "a round names the free outings that were left to the vote" {
+  tab = open_count(100, club: rival_weekends(29, 0))
+  expect tab.texts(css(".passed-over li")) == [1, 8, 15, 22].map(day => {
+    "Stroll, May {day}, at $0, waited for Summit, which had more newcomers (29 to 1)."
+  })
+
+  tab.click(css(".purchases span", text: "3. Summit"))
+  expect tab.texts(css(".passed-over li")) == [15, 22].map(day => {
+    "Stroll, May {day}, was left to the vote. It's free and had no newcomers, and Summit has more ticks."
+  })
+}
+
+test "a round doesn't say that nothing else could be afforded if something waited" {
+  tab = open_count(100, club: peak_ridge_and_woods())
+  tab.click("Next round")
+  expect tab.texts(css(".story")) == [
+    "Its $200 falls on 2 supporters, at a fare of $100. All else that could be afforded on a free date was passed over.",
+  ]
+  expect tab.texts(css(".passed-over b")) == ["Ridge, May 8"]
 }

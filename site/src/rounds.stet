@@ -1,18 +1,55 @@
 // A finished count, taken apart again so that it can be shown one purchase at a time.
-import ./club { Cents, Club }
+import ./club { Cents, Club, Outing }
 import ./season { Percent, Season, plan }
-import ./shares { Ledger, Offer, Purchase }
+import ./shares { Ledger, Offer, Purchase, Standing }
 
-// `runner_up` had the next lowest fare, and `balances` is what was left after the purchase.
-pub data Round { purchase: Purchase, runner_up: Offer?, balances: List<Cents> }
+// `runner_up` had the next lowest fare of those that weren't passed over, and `balances` is what
+// was left after the purchase.
+pub data Round {
+  purchase: Purchase,
+  passed_over: List<PassedOver>,
+  runner_up: Offer?,
+  balances: List<Cents>,
+}
+
+// An outing that could have been afforded, but gave way to a rival on its date.
+pub data PassedOver { offer: Offer, rival: Outing, reason: Reason }
+pub type Reason = waited(newcomers: Size, rival_newcomers: Size) | left_to_vote
 
 pub fn round(club: Club, season: Season, index: Size) -> Round? {
   purchase = try season.ledger.purchases.get(index)
+  before = ledger_after(season, index)
   Round {
     purchase,
-    runner_up: ledger_after(season, index).cheapest(club, skipped_id: purchase.outing.id),
+    passed_over: passed_over_by(before, club),
+    runner_up: before.cheapest(club, skipped_id: purchase.outing.id),
     balances: ledger_after(season, index + 1).balances,
   }
+}
+
+fn passed_over_by(ledger: Ledger, club: Club) -> List<PassedOver> {
+  standings = ledger.standings(club)
+  standings.filter_map(standing => why_passed_over(standing, standings))
+}
+
+// If both reasons hold, this gives the one that lasts.
+fn why_passed_over(standing: Standing, rivals: [Standing]) -> PassedOver? {
+  offer = Offer { outing: standing.outing, fare: try standing.fare }
+  if rivals.first_where(it => standing.yields_to(it)) is some(rival) {
+    return PassedOver { offer, rival: rival.outing, reason: :left_to_vote }
+  }
+
+  rival = try rivals.first_where(it => standing.waits_for(it))
+  PassedOver { offer, rival: rival.outing, reason: :waited(standing.newcomers, rival.newcomers) }
+}
+
+// Those that were passed over at a fare below this one, the cheapest first.
+pub fn Round.passed_over_below(self, fare: Cents) -> List<PassedOver> {
+  claim is_permutation(result, @passed_over.filter(it => it.offer.fare < fare))
+
+  @passed_over
+    .filter(it => it.offer.fare < fare)
+    .sorted_by(it => (it.offer.fare, it.offer.outing.date))
 }
 
 fn ledger_after(season: Season, count: Size) -> Ledger {
@@ -87,5 +124,86 @@ pub proof fn replay_is_true(
 
   if index < purchases.size {
     shares.fares_follow_from_payments(ledger_after(season, index), club, season.share)
+  }
+}
+
+// A round lists just the outings that were passed over, each with its fare and a true reason.
+pub proof fn passing_over_is_explained(
+  club: Club,
+  percent: Percent,
+  season: Season,
+  index: Size,
+  shown: Round,
+) {
+  require identical(season, plan(club, percent)) and round(club, season, index) == shown
+
+  spec earlier = season.ledger.purchases[..index]
+  claim every it in shown.passed_over { it.is_true(club, season.share, earlier) }
+  claim every offer: Offer {
+    if offer.is_open(club, season.share, earlier)
+        and shares.is_passed_over(offer.outing, club, season.share, earlier) {
+      any it in shown.passed_over {
+        it.offer.outing == offer.outing and it.offer.fare <= offer.fare
+      }
+    }
+  }
+
+  shares.fares_follow_from_payments(ledger_after(season, index), club, season.share)
+  reasons_follow_from_payments(ledger_after(season, index), club, season.share)
+}
+
+proof fn reasons_follow_from_payments(ledger: Ledger, club: Club, share: Cents) {
+  require ledger.balances.size == club.members.size
+  require every i, balance in ledger.balances {
+    balance == share - shares.paid_by(ledger.purchases, i)
+  }
+
+  claim every it in passed_over_by(ledger, club) { it.is_true(club, share, ledger.purchases) }
+  claim every outing in club.outings {
+    if ledger.fare(club, outing) is some(fare) and ledger.passes_over(club, outing) {
+      any it in passed_over_by(ledger, club) { it.offer == Offer { outing, fare } }
+    }
+  }
+
+  shares.fares_follow_from_payments(ledger, club, share)
+  spec standings = ledger.standings(club)
+  prove every outing in club.outings {
+    ledger.purses(club, outing) == shares.purses_after(ledger.purchases, club, share, outing)
+  }
+
+  prove every standing in standings {
+    if why_passed_over(standing, standings) is some(it) {
+      it.is_true(club, share, ledger.purchases)
+    }
+  }
+
+  prove every standing in standings {
+    if ledger.passes_over(club, standing.outing) { standing.is_passed_over(standings) }
+  } by {
+    prove every rival in club.outings {
+      if rival.date == standing.outing.date {
+        any other in standings { other.outing == rival }
+      }
+    }
+
+    prove every rival in standings { rival.newcomers <= rival.ticks }
+  }
+
+  prove every standing in standings {
+    if standing.fare is some(fare) and ledger.passes_over(club, standing.outing) {
+      why_passed_over(standing, standings) is some(it)
+        and it.offer == Offer { outing: standing.outing, fare }
+    }
+  }
+}
+
+spec fn PassedOver.is_true(self, club: Club, share: Cents, earlier: [Purchase]) -> Bool {
+  @offer.is_open(club, share, earlier) and club.outings.has(@rival) and match @reason {
+    :left_to_vote => shares.yields_to(@offer.outing, @rival, club, earlier)
+    :waited(newcomers, rival_newcomers) => shares.waits_for(
+      @offer.outing, @rival, club, share, earlier,
+    )
+      and newcomers == shares.newcomers_after(earlier, club, @offer.outing)
+      and rival_newcomers == shares.newcomers_after(earlier, club, @rival)
   }
 }

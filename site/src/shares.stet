@@ -319,25 +319,25 @@ pub fn Ledger.standings(self, club: Club) -> List<Standing> {
   standings
 }
 
-spec fn Standing.is_true_of(self, ledger: Ledger, club: Club) -> Bool {
+pub spec fn Standing.is_true_of(self, ledger: Ledger, club: Club) -> Bool {
   club.outings.has(@outing)
     and @ticks == club.support(@outing)
     and @newcomers == newcomers_after(ledger.purchases, club, @outing)
     and @fare == ledger.fare(club, @outing)
 }
 
-fn Standing.waits_for(self, rival: Standing) -> Bool {
+pub fn Standing.waits_for(self, rival: Standing) -> Bool {
   rival.outing.date == @outing.date and rival.fare is not none and rival.newcomers > @newcomers
 }
 
-fn Standing.yields_to(self, rival: Standing) -> Bool {
+pub fn Standing.yields_to(self, rival: Standing) -> Bool {
   @outing.cost == 0
     and @newcomers == 0
     and rival.outing.date == @outing.date
     and rival.ticks > @ticks
 }
 
-fn Standing.is_passed_over(self, rivals: [Standing]) -> Bool {
+pub fn Standing.is_passed_over(self, rivals: [Standing]) -> Bool {
   rivals.any(it => @waits_for(it) or @yields_to(it))
 }
 
