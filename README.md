@@ -7,16 +7,6 @@ A web page that chooses a hiking club's outings by giving every member an equal 
     stet prove
     stet release        # writes the site to site/dist
 
-## Open questions for the owner
-
-The first three are harms that every proof permits, and should be settled before a release.
-
-3. **Should ticks outlast a change to their outing?** They do, even if its date, name and terrain all change, and a suggested move counts on that. So a share can pay for a day or a walk that its owner never saw. The alternative is to clear them, or to ask.
-4. **Should money that's left in shares be spent?** It isn't, and no outing is paid for by both the shares and the vote. So a middle setting can leave more out than either end (285 of 300 against 150, in one test). The alternative is to raise every share alike for as long as the season fits the budget.
-5. **Should a file keep the slider's setting?** It doesn't, so it can show another season in another browser.
-6. **Should a suggestion say who it would newly leave out?** It gives only the total. In the example at 40%, the suggestion leaves three out in place of five, but one of the three had an outing before.
-7. **Should dates show their year?** Only the calendar's headings do, so a mistyped year can't be seen on a ballot or in the copied program.
-
 ## Using it
 
 It opens on an example club, in which a plain vote picks eight summits and leaves twelve members at the bus stop. **Move the slider** to trade money from the vote into equal shares. The more outings a member can join, the higher they stand on the mountain. The bars over the slider show how many each setting leaves with nothing.
@@ -26,6 +16,13 @@ It opens on an example club, in which a plain vote picks eight summits and leave
 - **The count** goes through the purchases one at a time, with every share as it's spent. A round names each outing that had a lower fare but was passed over, and says why.
 - **Club** starts your own club, saves it to a file, or copies the program as text. Changes to the club can be undone until the page is reloaded or another tab changes it.
 
+These rules cover what the page asks and says.
+
+- **Saving a ticked outing with a new date or terrain asks whether to keep its ticks or clear them,** and says how many there are. Back or Escape returns to the form, and saves nothing. One Undo takes back the edit and the clearing together. A new name or cost doesn't ask.
+- A suggested move keeps the ticks without asking, and says that it counts on those members still coming.
+- **Each suggestion names the members who have an outing now and would have none:** the first three in the order entered, and a count of the rest.
+- **When the club's outings aren't all in one year, every date shown has its year.** The copied program always has it.
+
 ## How outings are chosen
 
 1. The slider's part of the budget is divided equally among the members, rounded down to a cent.
@@ -34,10 +31,10 @@ It opens on an example club, in which a plain vote picks eight summits and leave
 4. Of the outings that have a free date and aren't passed over, the one with the lowest fare is bought, and this repeats until there's none. Ties go to more ticks, then the earlier date, then the first entered.
 5. The rest of the budget goes to the vote, which takes the most ticked outings that fit and have a free date. Ties go to the cheaper, then the earlier, then the first entered.
 
-The brief left these open, and they were decided as follows.
+The method has these limits and details.
 
 - **Money that's left in a share stays unspent.** Handing it to the vote would spend it on outings that its owner didn't tick. So a season can cost well under the budget ($3,780 of $4,500 in the example, with everything in shares), and more money in shares doesn't always leave fewer out.
-- **The shares go before the vote,** so the vote can't take a date from them. No outing is paid for by both.
+- **The shares go before the vote,** even where that costs a popular outing its date. At 5% in shares, one member's free stroll takes its date from a $500 summit that 29 ticked, since their shares can't afford it. No outing is paid for by both.
 - A member who ticks nothing still holds a share, and counts as left with nothing.
 - Empty shares buy nothing, not even a free outing.
 - A club can have 300 members, 60 outings and a budget of 1,000,000.
@@ -49,7 +46,8 @@ The brief left these open, and they were decided as follows.
 - The browser asks before a reload takes changes that couldn't be saved, or a form's entries. Cancel and Escape drop a form's entries without asking.
 - A change isn't made if another tab has meanwhile changed what it would write over, nor a tick if that outing was changed or that member replaced. A dialog says so, and the table and the suggestions just show the club as it now is.
 - A saved club that can't be read is left alone, and can be saved to a file, until someone chooses to start again.
-- A file is refused if it has a key that a club doesn't, such as a misspelled one.
+- **A saved file keeps the slider's setting,** so it shows the same season in any browser. Opening it sets the slider, which Undo doesn't move back. A file with no setting leaves the slider where it is, and so does one that's refused or declined.
+- A file is refused if its setting isn't a whole number from 0 to 100, or if it has a key that a club doesn't, such as a misspelled one.
 - Earlier releases' clubs and files open. After a rollback, an earlier release shows the club as that release last saved it, and can't open newer files. Changes made there don't reach a club that this release has saved.
 
 ## What's proved
