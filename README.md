@@ -44,7 +44,7 @@ The method has these limits and details.
 
 - Each change is saved in the browser at once, and outlasts a crash. If it can't be saved, a warning stays up and offers a file.
 - The browser asks before a reload takes changes that couldn't be saved, or a form's entries. Cancel and Escape drop a form's entries without asking.
-- A change isn't made if another tab has meanwhile changed what it would write over, nor a tick if that outing was changed or that member replaced. A dialog says so, and the table and the suggestions just show the club as it now is.
+- A change isn't made if another tab has meanwhile changed what it would write over, nor a tick if that outing was changed or that member replaced. An outing's ticks aren't cleared if they have changed since the page asked. A dialog says so, and the table and the suggestions just show the club as it now is.
 - A saved club that can't be read is left alone, and can be saved to a file, until someone chooses to start again.
 - **A saved file keeps the slider's setting,** so it shows the same season in any browser. Opening it sets the slider, which Undo doesn't move back. A file with no setting leaves the slider where it is, and so does one that's refused or declined.
 - A file is refused if its setting isn't a whole number from 0 to 100, or if it has a key that a club doesn't, such as a misspelled one.
@@ -79,7 +79,8 @@ These hold for every club and every setting.
 
 **Changes to a club,** in [edits.stet](site/src/edits.stet) and [old_club.stet](site/src/old_club.stet). That a form passes on what was typed is only tested.
 
-- An edit changes just what it names, and leaves every other member, tick and outing as it was. So does a suggested move or budget, which never lowers the budget. A new outing starts with no ticks, and a removed one's ticks go with it.
+- An edit changes just what it names, and leaves every other member, tick and outing as it was. So does a suggested move or budget, which never lowers the budget. A new outing starts with no ticks, and a removed one's ticks go with it. An edit that clears an outing's ticks clears all of them, and no others.
+- The ticks to ask about are all of an outing's if its date or terrain is new, and otherwise none. That the form asks is only tested.
 - An edit is refused just when the club is full, the name is taken, or what it would replace has changed, and then it changes nothing.
 - No edit of a member, a tick or an outing panics, or leaves two members with one name, or two members or outings with one id. Which spellings count as one name is only tested.
 - Upgrading a club that the second release saved changes nothing but the names that repeat an earlier member's. It never panics. That it ends is only tested, as is the step from the first release to the second.

@@ -71,6 +71,7 @@ fn take_step(tab: BrowserTab, step: Step, roll: Int) {
       tab.type("Date", ["2027-05-01", "2027-05-08", "2028-05-08"][roll % 3])
       tab.type("Cost of the bus ($)", "{roll % 200}.{(roll % 97).zero_pad(2)}")
       tab.click("Save")
+      if tab.is_visible("Keep ticks") { tab.click(["Keep ticks", "Clear ticks"][roll % 2]) }
     }
     :add_member => {
       tab.click("Members' ticks")

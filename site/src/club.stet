@@ -113,6 +113,10 @@ pub fn Club.support(self, outing: Outing) -> Size {
   @members.count(member => member.has_ticked(outing))
 }
 
+pub fn Club.supporters(self, outing: Outing) -> List<Name> {
+  @members.filter(member => member.has_ticked(outing)).map(member => member.name)
+}
+
 // The outings by date. Those on one date stay in the order in which they were added.
 pub fn Club.calendar(self) -> List<Outing> {
   claim is_permutation(result, @outings)

@@ -111,6 +111,30 @@ pub fn replace_outing(edit club: Club, before: Outing, after: Outing) {
   club.outings[at] = Outing { ..after, id: before.id }
 }
 
+// Who ticked an outing that's about to get a date or a terrain that they never saw.
+pub fn ticks_in_doubt(club: Club, before: Outing, after: Outing) -> List<Name> {
+  claim result.size == if before.date != after.date or before.terrain != after.terrain { club.support(before) } else { 0 }
+
+  if (before.date, before.terrain) == (after.date, after.terrain) { return [] }
+  club.supporters(before)
+}
+
+// This clears only the ticks that were asked about, so it's refused if they have since changed.
+pub fn replace_and_clear_outing(edit club: Club, before: Outing, after: Outing, supporters: [Name]) {
+  claim succeeds == ((old club.outings).has(before) and (old club).supporters(before) == supporters)
+  claim if fails { identical(club, old club) } else { is_cleared(before.id, club, old club) }
+  claim club.outings.size == old club.outings.size
+  claim every i, was in old club.outings {
+    club.outings[i] == if succeeds and was == before { Outing { ..after, id: was.id } } else { was }
+  }
+
+  claim never panics
+
+  if club.supporters(before) != supporters { fail Refusal.changed_elsewhere }
+  replace_outing(edit club, before, after)
+  clear_ticks(edit club, before.id)
+}
+
 pub fn remove_outing(edit club: Club, outing: Outing) {
   claim succeeds == (old club.outings).has(outing)
   claim if (old club.outings).find(outing) is some(place) {

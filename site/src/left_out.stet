@@ -46,6 +46,7 @@ view Suggestions() {
     <Suggestion
       label={describe(remedy.change)}
       left_out={remedy.left_out}
+      caveat={caveat_of(remedy.change)}
       on.accept={planner.change(it => remedy.change.apply(edit it))}
     />
   }
@@ -58,13 +59,19 @@ fn describe(change: Change) -> Text {
   }
 }
 
-view Suggestion(label: Str, left_out: Size, on.accept) {
+fn caveat_of(change: Change) -> Text? {
+  :move(outing, _) = change else return none
+  "Counts on the {planner.club.support(outing).with_noun("member", "members")} who ticked it still coming"
+}
+
+view Suggestion(label: Str, left_out: Size, caveat: Text? = none, on.accept) {
   <button class="plain suggestion" on.click={on.accept()}>
     <span>
       <b>{label}</b>
       <small>
         if left_out == 0 { "Leaves nobody out" } else { "Leaves {left_out} out" }
       </small>
+      if caveat is some(text) { <small class="caveat">{text}</small> }
     </span>
     <Icon name={icons.arrow_right}/>
   </button>

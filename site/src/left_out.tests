@@ -36,7 +36,9 @@ test "a setting that would take everyone says so" {
 test "an outing that lost its date can be moved to the next free week" {
   tab = open_club(Club { ..five_walkers(), budget: 650_00 })
   expect tab.texts(css(".person b")) == ["Ed"]
+  expect tab.texts(css(".caveat")) == ["Counts on the 1 member who ticked it still coming"]
   tab.click(css(".suggestion b", text: "Move Woods to May 22"))
+  expect tab.count(css("dialog")) == 0
   expect headline(tab) == "Everyone has an outing to join"
   expect tab.texts(css(".chosen strong")) == ["Peak", "Ridge", "Lake", "Woods"]
 }

@@ -1,9 +1,13 @@
 // The form that adds an outing, or changes or removes one.
 import time
-import ./club { Outing, Terrain }
+import widgets/dialog
+import ./club { Name, Outing, Terrain }
 import ./editor { Amount, Editor, NameField }
 import ./edits
 import ./planner
+
+// An edit that's held until someone says what becomes of these supporters' ticks.
+data Question { before: Outing, after: Outing, supporters: List<Name> }
 
 pub view OutingForm(before: Outing?) {
   var name: Text = before?.name else ""
@@ -11,6 +15,7 @@ pub view OutingForm(before: Outing?) {
   var cost: Amount? = before.map(outing => Amount.units(outing.cost))
   var terrain = before?.terrain else Terrain.hills
   var problem: Text? = none
+  var question: Question? = none
 
   live entered: Outing? = entry(@name, @date, @cost, @terrain)
 
@@ -20,9 +25,20 @@ pub view OutingForm(before: Outing?) {
       return
     }
 
+    @question = question_about(before, outing)
+    if @question is not none { return }
     @problem = editor.submit(it => match before {
       some(old_outing) => edits.replace_outing(edit it, old_outing, outing)
       none => edits.add_outing(edit it, outing)
+    })
+  }
+
+  fn answer(keeps_ticks: Bool) {
+    asked = @question.take() else return
+    @problem = editor.submit(it => if keeps_ticks {
+      edits.replace_outing(edit it, asked.before, asked.after)
+    } else {
+      edits.replace_and_clear_outing(edit it, asked.before, asked.after, asked.supporters)
     })
   }
 
@@ -51,6 +67,38 @@ pub view OutingForm(before: Outing?) {
       </select>
     </label>
   </Editor>
+  if @question is some(asked) {
+    <KeepTicks question={asked} on.answer={answer(value)} on.back={@question = none}/>
+  }
+}
+
+// Another tab may have ticked the outing since the form opened. If it changed the outing itself,
+// there's nothing to ask, since the edit will be refused.
+fn question_about(edited: Outing?, after: Outing) -> Question? {
+  before = try edited
+  newest = planner.newest_club()
+  supporters = edits.ticks_in_doubt(newest, before, after)
+  if supporters.is_empty() or not newest.outings.has(before) { return none }
+  Question { before, after, supporters }
+}
+
+view KeepTicks(question: Question, on.answer: Bool, on.back) {
+  live title = "Keep its {question.supporters.size.with_noun("tick", "ticks")}?"
+
+  <dialog.AlertDialog aria-label={@title} on.close={on.back()}>
+    <div class="stack question">
+      <h2>{@title}</h2>
+      <p>
+        "{question.before.name} was ticked with another date or terrain. If you keep the ticks, a "
+        "share may pay for a walk that its owner never saw."
+      </p>
+      <footer class="row">
+        <button on.click={on.back()}>"Back"</button>
+        <button class="end" on.click={on.answer(false)}>"Clear ticks"</button>
+        <button on.click={on.answer(true)}>"Keep ticks"</button>
+      </footer>
+    </div>
+  </dialog.AlertDialog>
 }
 
 // Its id is set when it's saved.

@@ -1,5 +1,6 @@
+import json
 import test_tabs { BrowserTab, css, open_tab, role }
-import ./fixtures { five_walkers }
+import ./fixtures { five_walkers, may, peak_ridge_and_woods }
 import ./pages { headline, open_club, open_outing }
 
 with test_tabs
@@ -45,7 +46,7 @@ test "a form that's half filled or mistyped adds nothing" {
   }
 }
 
-test "an edited outing keeps its ticks, and the season is counted again" {
+test "an outing with a new cost keeps its ticks, and the season is counted again" {
   tab = open_club(five_walkers())
   edit_outing(tab, "Lake")
   expect tab.value("Date") == "2027-05-15" and tab.value("Terrain") == "gentle"
@@ -76,4 +77,80 @@ test "a form doesn't overwrite what another tab did meanwhile" {
   first.click("Save")
   expect first.has_text(css("dialog .alert"), "changed in another tab")
   expect second.texts(css(".outing strong")).last() == "Tarn"
+}
+
+// Changes the woods to a summit on May 15, as far as the question.
+fn move_woods() -> BrowserTab {
+  tab = open_club(peak_ridge_and_woods(), percent: 100)
+  edit_outing(tab, "Woods")
+  tab.type("Date", "2027-05-15")
+  tab.type("Terrain", "summit")
+  tab.click("Save")
+  tab
+}
+
+test "the ticks of a changed outing are kept or cleared, and one Undo takes it all back" {
+  tab = move_woods()
+  expect tab.texts(css(".question h2")) == ["Keep its 2 ticks?"]
+
+  var changed = peak_ridge_and_woods()
+  changed.outings[2] = Outing { ..changed.outings[2], date: may(15), terrain: :summit }
+  answer = each("Keep ticks", "Clear ticks")
+  if answer == "Clear ticks" {
+    for at in [3, 4] { changed.members[at].ticks.clear() }
+  }
+
+  tab.click(answer)
+  expect tab.count(css("dialog")) == 0
+  expect tab.stored(:unsent, "club") == json.encode(changed)
+  tab.click("Undo")
+  expect tab.stored(:unsent, "club") == json.encode(peak_ridge_and_woods())
+  expect tab.is_disabled("Undo")
+}
+
+test "backing out of the question saves nothing, and leaves the form as it was" {
+  tab = move_woods()
+  if each(true, false) { tab.click("Back") } else { tab.press("escape") }
+  expect tab.count(css(".question")) == 0 and tab.value("Date") == "2027-05-15"
+  expect tab.stored(:unsent, "club") == json.encode(peak_ridge_and_woods())
+}
+
+test "only a new date or terrain asks, and only if there are ticks" {
+  set_time_limit(120s)
+  (field, entry, ticks, titles) = each(
+    ("Date", "2028-05-08", 2, "Keep its 2 ticks?"),
+    ("Terrain", "gentle", 1, "Keep its 1 tick?"),
+    ("Date", "2027-05-15", 0, ""),
+    ("Name", "Copse", 2, ""),
+    ("Cost of the bus ($)", "150", 2, ""),
+  )
+  var walkers = peak_ridge_and_woods()
+  walkers.members.truncate(3 + ticks)
+  tab = open_club(walkers)
+  edit_outing(tab, "Woods")
+  tab.type(field, entry)
+  tab.click("Save")
+  expect tab.texts(css(".question h2")).join("") == titles
+  expect (tab.stored(:unsent, "club") == json.encode(walkers)) == (titles != "")
+}
+
+test "a tick that this tab hasn't heard of is asked about" {
+  var unticked = peak_ridge_and_woods()
+  unticked.members.truncate(3)
+  tab = open_club(unticked)
+  edit_outing(tab, "Woods")
+  tab.type("Terrain", "summit")
+  tab.store(:unsent, "club", json.encode(peak_ridge_and_woods()), is_heard: false)
+  tab.click("Save")
+  expect tab.is_visible("Keep its 2 ticks?")
+}
+
+test "a tick that another tab makes while the question is up isn't cleared" {
+  tab = move_woods()
+  var theirs = peak_ridge_and_woods()
+  theirs.members[0].ticks.add(2)
+  tab.store(:unsent, "club", json.encode(theirs), is_heard: each(true, false))
+  tab.click("Clear ticks")
+  expect tab.has_text(css("dialog .alert"), "changed in another tab")
+  expect tab.stored(:unsent, "club") == json.encode(theirs)
 }

@@ -12,6 +12,8 @@ table Overwrite | has_dialog: Bool {
   raise         | false
   details       | true
   edit_outing   | true
+  keep_ticks    | true
+  clear_ticks   | true
   remove_outing | true
   edit_member   | true
   remove_member | true
@@ -33,6 +35,12 @@ fn begin(overwrite: Overwrite) -> (BrowserTab, Text) {
       open_outing(tab, "Lake")
       tab.click("Edit")
     }
+    :keep_ticks | :clear_ticks => {
+      open_outing(tab, "Lake")
+      tab.click("Edit")
+      tab.type("Terrain", "summit")
+      tab.click("Save")
+    }
     :edit_member | :remove_member => tab.click("Ed: 0 outings")
     :new_club => {
       pick(tab, "New club…")
@@ -48,6 +56,8 @@ fn begin(overwrite: Overwrite) -> (BrowserTab, Text) {
     :move => css(".suggestion", showing: "Move")
     :raise => css(".suggestion", showing: "Raise")
     :details | :edit_outing | :edit_member | :new_club => "Save"
+    :keep_ticks => "Keep ticks"
+    :clear_ticks => "Clear ticks"
     :remove_outing | :remove_member => "Remove"
     :load_example | :open_file => "Replace"
   }
