@@ -45,8 +45,8 @@ The method has these limits and details.
 - Each change is saved in the browser at once, and outlasts a crash. If it can't be saved, a warning stays up and offers a file.
 - The browser asks before a reload takes changes that couldn't be saved, or a form's entries. Cancel and Escape drop a form's entries without asking.
 - A change isn't made if another tab has meanwhile changed what it would write over, nor a tick if that outing was changed or that member replaced. An outing's ticks aren't cleared if they have changed since the page asked. A dialog says so, and the table and the suggestions just show the club as it now is.
-- A saved club that can't be read is left alone, and can be saved to a file, until someone chooses to start again.
-- **A saved file keeps the slider's setting,** so it shows the same season in any browser. Opening it sets the slider, which Undo doesn't move back. A file with no setting leaves the slider where it is, and so does one that's refused or declined.
+- A saved club that can't be read is left alone, and can be saved to a file just as it is, until someone chooses to start again.
+- **A saved file keeps the slider's setting,** so it shows the same season in any browser. Opening it sets the slider, which Undo doesn't move back. A setting between the slider's stops is kept as it is. A file with no setting leaves the slider where it is, and so does one that's refused or declined.
 - A file is refused if its setting isn't a whole number from 0 to 100, or if it has a key that a club doesn't, such as a misspelled one.
 - Earlier releases' clubs and files open. After a rollback, an earlier release shows the club as that release last saved it, and can't open newer files. Changes made there don't reach a club that this release has saved.
 

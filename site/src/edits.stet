@@ -113,14 +113,24 @@ pub fn replace_outing(edit club: Club, before: Outing, after: Outing) {
 
 // Who ticked an outing that's about to get a date or a terrain that they never saw.
 pub fn ticks_in_doubt(club: Club, before: Outing, after: Outing) -> List<Name> {
-  claim result.size == if before.date != after.date or before.terrain != after.terrain { club.support(before) } else { 0 }
+  claim result.size
+    == if before.date != after.date or before.terrain != after.terrain {
+      club.support(before)
+    } else {
+      0
+    }
 
   if (before.date, before.terrain) == (after.date, after.terrain) { return [] }
   club.supporters(before)
 }
 
 // This clears only the ticks that were asked about, so it's refused if they have since changed.
-pub fn replace_and_clear_outing(edit club: Club, before: Outing, after: Outing, supporters: [Name]) {
+pub fn replace_and_clear_outing(
+  edit club: Club,
+  before: Outing,
+  after: Outing,
+  supporters: [Name],
+) {
   claim succeeds == ((old club.outings).has(before) and (old club).supporters(before) == supporters)
   claim if fails { identical(club, old club) } else { is_cleared(before.id, club, old club) }
   claim club.outings.size == old club.outings.size

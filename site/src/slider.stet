@@ -5,6 +5,9 @@ import ./sweep
 pub view Slider() {
   live in_shares = planner.club.budget - planner.season.pot
 
+  // A file can have a setting between two stops, which the browser would round to one of them.
+  live step = if planner.percent % sweep.step == 0 { sweep.step } else { 1 }
+
   <section class="slider" aria-label="How the budget is divided">
     <p class="side by-vote">
       <span>"Popularity vote"</span>
@@ -17,7 +20,7 @@ pub view Slider() {
         type="range"
         min="0"
         max="100"
-        step={sweep.step}
+        step={@step}
         aria-label="Budget in equal shares"
         aria-valuetext="{planner.percent}%, {planner.left_out.size} left with nothing"
         value={planner.percent}

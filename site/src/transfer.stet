@@ -1,10 +1,9 @@
 // Getting a club into and out of the page.
 import browser
-import json
 import widgets/dialog
 import widgets/toasts
 import ./club { Club }
-import ./club_file { Problem }
+import ./club_file { Contents, Problem }
 import ./edits
 import ./example
 import ./planner
@@ -14,7 +13,7 @@ import ./words
 const max_file_bytes = 1_000_000
 
 pub fn save_file() {
-  Files.download(File([json.encode(planner.club)], "hiking-club.json"))
+  Files.download(File([club_file.write_club(planner.club, planner.percent)], "hiking-club.json"))
 }
 
 var chosen_files = Deque<File>()
@@ -36,10 +35,12 @@ fn replace_from(file: File) {
     return
   }
 
-  await replace_club(opened)
+  if await replace_club(opened.club) and opened.percent is some(percent) {
+    planner.slide_to(percent)
+  }
 }
 
-fn read_club(file: File) -> Club {
+fn read_club(file: File) -> Contents {
   if Files.size(file) > max_file_bytes { fail Problem.not_a_club }
   club_file.read_club(await Files.read_text(file) else fail Problem.not_a_club)
 }
@@ -47,23 +48,27 @@ fn read_club(file: File) -> Club {
 pub action load_example() {
   skip if running
 
-  await replace_club(example.ramblers())
+  _ = await replace_club(example.ramblers())
 }
 
-// Undo doesn't outlast a reload, so this asks before it replaces anyone's own work.
-fn replace_club(next: Club) {
+// Undo doesn't outlast a reload, so this asks before it replaces anyone's own work. It returns
+// whether it replaced the club.
+fn replace_club(next: Club) -> Bool {
   before = planner.newest_club()
   if before != example.ramblers() {
     question = "Replace {before.name}?"
     detail = "The page holds one club at a time. To keep this one, save it to a file first."
     if not await dialog.confirm(question, detail, accept: "Replace", is_destructive: true) {
-      return
+      return false
     }
   }
 
   planner.change(it => edits.replace_club(edit it, before, next)) catch _ {
     toasts.show("The club was changed in another tab, so it wasn't replaced.", kind: :error)
+    return false
   }
+
+  not planner.is_unreadable
 }
 
 pub action copy_program() {

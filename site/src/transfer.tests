@@ -1,6 +1,7 @@
+import json
 import test_tabs { TabStorageArea, css, open_blank_tab, open_tab }
 import ./fixtures { five_walkers }
-import ./pages { choose_file, headline, open_club, pick }
+import ./pages { choose_file, headline, open_club, pick, slide }
 
 with test_tabs
 
@@ -11,6 +12,63 @@ test "a club that's saved to a file opens in another browser" {
   choose_file(other, tab.downloads()[0].body)
   expect headline(other) == "2 of 5 members have nothing to join"
   expect other.stored(:unsent, "club") == json.encode(five_walkers())
+}
+
+const slider = "Budget in equal shares"
+
+test "a file shows the same season in another browser, and Undo leaves its setting" {
+  tab = open_club(example.ramblers(), percent: 100)
+  pick(tab, "Save to a file")
+  other = open_tab("/", browser: "other")
+  choose_file(other, tab.downloads()[0].body)
+  expect other.value(slider) == "100"
+  expect other.texts(css(".program h2")) == ["9 outings for $3,780 of $4,500"]
+  expect other.texts(css(".verdict")) == tab.texts(css(".verdict"))
+
+  choose_file(other, club_file.write_club(five_walkers(), 0))
+  other.click("Undo")
+  expect other.texts(css(".club-name")) == ["Alder Valley Ramblers"] and other.value(slider) == "0"
+}
+
+test "a file from the last release opens, and leaves the slider where it is" {
+  tab = open_tab("/")
+  slide(tab, 40)
+  choose_file(
+    tab,
+    `{"stet_version":3,"name":"Old","currency":"dollar","budget":100,"outings":[],"members":[]}`,
+  )
+  expect tab.texts(css(".club-name")) == ["Old"] and tab.value(slider) == "40"
+}
+
+test "a setting between the slider's stops is shown as it is" {
+  tab = open_tab("/")
+  choose_file(tab, club_file.write_club(five_walkers(), 37))
+  expect tab.value(slider) == "37" and tab.is_visible("37%, $37 a member")
+}
+
+test "a file whose setting is 101 is refused, and the club and the slider stay" {
+  tab = open_club(five_walkers(), percent: 40)
+  choose_file(
+    tab,
+    club_file.write_club(example.ramblers(), 100).replace(`"percent":100`, `"percent":101`),
+  )
+  expect tab.is_visible("That file's slider setting isn't a whole number from 0 to 100.")
+  expect tab.stored(:unsent, "club") == json.encode(five_walkers()) and tab.value(slider) == "40"
+}
+
+test "a file moves the slider only if it replaces the club" {
+  set_time_limit(120s)
+  (meanwhile, answer, setting) = each(
+    (json.encode(five_walkers()), "Replace", "100"),
+    (json.encode(five_walkers()), "Cancel", "40"),
+    (json.encode(Club { ..five_walkers(), name: "Renamed" }), "Replace", "40"),
+    (Text("[]"), "Replace", "40"),
+  )
+  tab = open_club(five_walkers(), percent: 40)
+  choose_file(tab, club_file.write_club(example.ramblers(), 100))
+  tab.store(:unsent, "club", meanwhile, is_heard: false)
+  tab.click(answer)
+  expect tab.stored(:local, "percent") == setting
 }
 
 test "a damaged file is refused, and the club is kept" {
