@@ -6,7 +6,9 @@ import ./club { Member }
 import ./dialogs
 import ./planner { money }
 import ./remedies { Change }
-import ./sweep
+import ./season { plan }
+import ./sweep { Stop }
+import ./words
 
 pub view LeftOut() {
   <aside class="left-out" aria-label="Left with nothing" tabindex="-1">
@@ -36,20 +38,28 @@ view Suggestions() {
   }
 
   if @best is some(stop) and stop.left_out < planner.left_out.size {
-    <Suggestion
-      label="Slide to {stop.percent}% in shares"
-      left_out={stop.left_out}
-      on.accept={planner.slide_to(stop.percent)}
-    />
+    <SuggestedSetting stop={stop}/>
   }
   for remedy in @found key describe(remedy.change) {
     <Suggestion
       label={describe(remedy.change)}
       left_out={remedy.left_out}
+      newly_left_out={remedy.newly_left_out}
       caveat={caveat_of(remedy.change)}
       on.accept={planner.change(it => remedy.change.apply(edit it))}
     />
   }
+}
+
+view SuggestedSetting(stop: Stop) {
+  live there = plan(planner.club, stop.percent)
+
+  <Suggestion
+    label="Slide to {stop.percent}% in shares"
+    left_out={stop.left_out}
+    newly_left_out={planner.season.newly_left_out(planner.club, @there)}
+    on.accept={planner.slide_to(stop.percent)}
+  />
 }
 
 fn describe(change: Change) -> Text {
@@ -64,13 +74,22 @@ fn caveat_of(change: Change) -> Text? {
   "Counts on the {planner.club.support(outing).with_noun("member", "members")} who ticked it still coming"
 }
 
-view Suggestion(label: Str, left_out: Size, caveat: Text? = none, on.accept) {
+view Suggestion(
+  label: Str,
+  left_out: Size,
+  newly_left_out: List<Member>,
+  caveat: Text? = none,
+  on.accept,
+) {
   <button class="plain suggestion" on.click={on.accept()}>
     <span>
       <b>{label}</b>
       <small>
         if left_out == 0 { "Leaves nobody out" } else { "Leaves {left_out} out" }
       </small>
+      if not newly_left_out.is_empty() {
+        <small class="newly">"{words.first_few(newly_left_out)} would be newly left out"</small>
+      }
       if caveat is some(text) { <small class="caveat">{text}</small> }
     </span>
     <Icon name={icons.arrow_right}/>

@@ -1,6 +1,6 @@
 import test_tabs { css }
-import ./club { Club }
-import ./fixtures { five_walkers, member, rival_weekends }
+import ./club { Club, Name }
+import ./fixtures { five_walkers, member, outing, rival_weekends }
 import ./pages { headline, open_club }
 
 with test_tabs
@@ -46,4 +46,76 @@ test "an outing that lost its date can be moved to the next free week" {
 test "nothing is suggested if nothing would help" {
   tab = open_club(Club { ..five_walkers(), budget: 1_00 })
   expect tab.count(css(".person")) == 5 and tab.count(css(".suggestion")) == 0
+}
+
+// The vote can pay for the peak, but the lake has one more tick and costs $30 too much.
+fn peak_or_lake(climbers: [Name]) -> Club {
+  Club {
+    name: "Peak or Lake",
+    budget: 300_00,
+    outings: [outing(0, "Peak", 1, 300_00), outing(1, "Lake", 8, 330_00)],
+    members: List.filled_by(climbers.size * 2 + 1, id => {
+      if climbers.get(id) is some(name) {
+        member(id, name, [0])
+      } else {
+        member(id, "Stroller {id}", [1])
+      }
+    }),
+  }
+}
+
+test "a suggested budget names the first three that it would newly leave out, and counts the rest" {
+  climbers: List<Name> = ["Ann", "Zed", "Mo", "Bea", "Cal"]
+  (count, named) = each(
+    (1, "Ann"),
+    (3, "Ann, Zed, and Mo"),
+    (4, "Ann, Zed, Mo, and 1 more"),
+    (5, "Ann, Zed, Mo, and 2 more"),
+  )
+  tab = open_club(peak_or_lake(climbers[..count]))
+  expect tab.texts(css(".suggestion :is(b, small)"))
+    == ["Raise the budget to $330", "Leaves {count} out", "{named} would be newly left out"]
+  tab.click(css(".suggestion"))
+  expect tab.texts(css(".person b")) == climbers[..count].map(it => Text(it))
+}
+
+test "a suggested setting names those that it would newly leave out, but not those who already are" {
+  // At 100%, Ed's share buys the woods. The vote takes the ridge if its pot is at least $450.
+  tab = open_club(
+    Club {
+      name: "One Date",
+      budget: 500_00,
+      outings: [outing(0, "Ridge", 8, 450_00), outing(1, "Woods", 8, 80_00)],
+      members: [
+        member(0, "Ann", [0]),
+        member(1, "Bo", [0]),
+        member(2, "Di", []),
+        member(3, "Ed", [1]),
+      ],
+    },
+    percent: 100,
+  )
+  expect tab.texts(css(".person b")) == ["Ann", "Bo", "Di"]
+  expect tab.texts(css(".suggestion:first-of-type :is(b, small)"))
+    == ["Slide to 10% in shares", "Leaves 2 out", "Ed would be newly left out"]
+}
+
+test "a suggested move names those that it would newly leave out" {
+  // On a date of its own, the woods take the money that paid for the lake.
+  var walkers = Club {
+    name: "Tight",
+    budget: 200_00,
+    outings: [
+      outing(0, "Ridge", 8, 100_00), outing(1, "Woods", 8, 100_00), outing(2, "Lake", 1, 100_00),
+    ],
+  }
+
+  for id, ticked in [0, 0, 0, 1, 1, 2] { walkers.members.push(member(id, "Member {id}", [ticked])) }
+  tab = open_club(walkers)
+  expect tab.texts(css(".suggestion:has(.caveat) :is(b, small)")) == [
+    "Move Woods to May 15",
+    "Leaves 1 out",
+    "Member 5 would be newly left out",
+    "Counts on the 2 members who ticked it still coming",
+  ]
 }

@@ -1,12 +1,12 @@
 // Changes that would leave fewer members out. Each is found by counting the changed club in full.
 import time
-import ./club { Cents, Club, Outing }
+import ./club { Cents, Club, Member, Outing }
 import ./outcome
-import ./season { Percent, Season }
+import ./season { Percent, Season, plan }
 import ./sweep
 
 pub type Change = move(outing: Outing, date: time.Date) | raise_budget(from: Cents, to: Cents)
-pub data Remedy { change: Change, left_out: Size }
+pub data Remedy { change: Change, left_out: Size, newly_left_out: List<Member> }
 
 // Each try is a whole count, so only the outings that most of those left out ticked are tried.
 const moves_to_try = 3
@@ -52,25 +52,32 @@ pub fn suggest(club: Club, percent: Percent, season: Season) -> List<Remedy> {
       and remedy.left_out == sweep.stop_at(remedy.change.applied_to(club), percent).left_out
   }
 
+  // Each names just those who would lose their last outing.
+  claim every remedy in result {
+    remedy.newly_left_out == season.newly_left_out(club, plan(remedy.change.applied_to(club), percent))
+  }
+
   left_out = season.left_out(club)
   if left_out.all(member => member.ticks.is_empty()) { return [] }
 
   var found = List<Remedy>()
-  tried = moves(club, season).map(change => try_out(change, club, percent))
+  tried = moves(club, season).map(change => try_out(change, club, percent, season))
   if tried.min_by(it => it.left_out) is some(best) and best.left_out < left_out.size {
     found.push(best)
   }
 
   for change in raises(club) {
-    remedy = try_out(change, club, percent)
+    remedy = try_out(change, club, percent, season)
     if remedy.left_out < left_out.size { return found + [remedy] }
   }
 
   found
 }
 
-fn try_out(change: Change, club: Club, percent: Percent) -> Remedy {
-  Remedy { change, left_out: sweep.stop_at(change.applied_to(club), percent).left_out }
+fn try_out(change: Change, club: Club, percent: Percent, season: Season) -> Remedy {
+  changed = change.applied_to(club)
+  after = plan(changed, percent)
+  Remedy { change, left_out: after.left_out(changed).size, newly_left_out: season.newly_left_out(club, after) }
 }
 
 // Moves for the outings that lost their date to another.

@@ -126,6 +126,16 @@ pub fn Season.left_out(self, club: Club) -> List<Member> {
   club.members.filter(member => @joinable(member) == 0)
 }
 
+// The members who have an outing in this season and would have none in the other, in the club's order.
+pub fn Season.newly_left_out(self, club: Club, other: Season) -> List<Member> {
+  claim result == club.members.filter(member => {
+    (any outing in @outings { member.ticks.has(outing.id) })
+      and every outing in other.outings { not member.ticks.has(outing.id) }
+  })
+
+  club.members.filter(member => @joinable(member) > 0 and other.joinable(member) == 0)
+}
+
 // However the others tick, they can't leave out a group whose own shares would pay for an outing
 // that they all ticked, except by taking its date.
 pub proof fn no_group_is_outvoted(club: Club, percent: Percent, outing: Outing, season: Season) {

@@ -1,7 +1,7 @@
 // How the page writes sums of money, dates and its findings.
 import locale
 import time
-import ./club { Club, Currency, Outing }
+import ./club { Club, Currency, Member, Outing }
 import ./outcome { Outcome }
 import ./season { Season }
 
@@ -18,6 +18,13 @@ pub fn headline(left_out: Size, members: Size) -> Text {
   if left_out == 0 { return "Everyone has an outing to join" }
   verb = if left_out == 1 { "has" } else { "have" }
   "{left_out} of {members.with_noun("member", "members")} {verb} nothing to join"
+}
+
+// The first three names, and a count of the rest.
+pub fn first_few(members: [Member]) -> Text {
+  var names = members[..min(members.size, 3)].map(member => Text(member.name))
+  if members.size > names.size { names.push("{members.size - names.size} more") }
+  locale.list(names)
 }
 
 pub fn day(date: time.Date) -> Text {
