@@ -75,7 +75,7 @@ These hold for every club and every setting.
 - The reason for an outing is true. One that clashes has a chosen rival on its date, and one that's too dear costs more than its supporters or the vote have left. A receipt has its own outing's fare and payments.
 - The replay has a round for each purchase, in order, with the balances as they then stood. Its runner-up is the next cheapest that wasn't passed over. It lists just the affordable outings that were passed over, each with its fare and a true reason.
 - The number for each of the slider's bars is how many that setting leaves out, and the suggested setting is the best of the bars. A suggested move or budget leaves out as many as it says, and fewer than now. Those whom it would newly leave out are just the members who have an outing now and would have none, in the order entered. So are a suggested setting's, though giving that function the right season is only tested.
-- The calendar has every outing once, in order of date. The number that a member can join is how many of the chosen outings they ticked.
+- The calendar has every outing once, in order of date. Years are called for just when two outings' years differ. The number that a member can join is how many of the chosen outings they ticked.
 
 **Changes to a club,** in [edits.stet](site/src/edits.stet) and [old_club.stet](site/src/old_club.stet). That a form passes on what was typed is only tested.
 

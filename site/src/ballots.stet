@@ -1,13 +1,11 @@
 // The table of who has ticked what, with a row for each member and a column for each outing.
 import fields
 import icons { Icon }
-import locale
 import extra/data_table
 import ./club { Member, Outing }
 import ./dialogs
 import ./edits
 import ./planner
-import ./words
 
 data Row { id: Size, name: Text, joinable: Size }
 pub Row is fields.Fields
@@ -82,11 +80,11 @@ view OutingHeader(outing: Outing) {
     scope="col"
     class.chosen={@is_chosen}
     data-terrain={outing.terrain.name}
-    data-tip={words.title(outing)}
+    data-tip={planner.title(outing)}
   >
     <span class="upright">
       <b>{outing.name}</b>
-      <small>{locale.date(outing.date, :month_and_day)}</small>
+      <small>{planner.short_date(outing.date)}</small>
     </span>
     if @is_chosen { <span class="sr-only">"In the season"</span> }
   </th>
@@ -100,7 +98,7 @@ view Tick(member: Member, outing: Outing) {
   >
     <input
       type="checkbox"
-      aria-label="{member.name}: {words.title(outing)}"
+      aria-label="{member.name}: {planner.title(outing)}"
       checked={member.has_ticked(outing)}
       on.change={planner.change(club => edits.set_tick(edit club, member, outing, checked))}
     />

@@ -125,6 +125,13 @@ pub fn Club.calendar(self) -> List<Outing> {
   @outings.sorted_by(outing => outing.date)
 }
 
+pub fn Club.spans_years(self) -> Bool {
+  claim result == any one in @outings { any other in @outings { one.date.year != other.date.year } }
+
+  first = @outings.first() else return false
+  @outings.any(outing => outing.date.year != first.date.year)
+}
+
 // The last tie-breaks in a count: the earlier date, and then the first entered.
 pub spec fn Club.is_earlier(self, outing: Outing, other: Outing) -> Bool {
   if outing.date != other.date { return outing.date < other.date }

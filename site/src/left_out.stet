@@ -64,7 +64,7 @@ view SuggestedSetting(stop: Stop) {
 
 fn describe(change: Change) -> Text {
   match change {
-    :move(outing, date) => "Move {outing.name} to {locale.date(date, :month_and_day)}"
+    :move(outing, date) => "Move {outing.name} to {planner.short_date(date)}"
     :raise_budget(_, budget) => "Raise the budget to {money(budget)}"
   }
 }

@@ -1,7 +1,8 @@
 // The page's state: the club, the slider, and the season that follows from them.
 import storage
+import time
 import extra/undo
-import ./club { Club }
+import ./club { Club, Outing }
 import ./example
 import ./season { Percent, plan }
 import ./sweep { Stop }
@@ -28,6 +29,7 @@ pub live is_unsaved = @saved_club.has_failed
 pub live percent = @saved_percent.value
 pub live season = plan(@club, @percent)
 pub live left_out = @season.left_out(@club)
+live shows_years = @club.spans_years()
 pub live can_undo = @history.can_undo()
 pub live can_redo = @history.can_redo()
 
@@ -92,3 +94,10 @@ pub fn newest_club() -> Club {
 pub fn slide_to(percent: Percent) { @saved_percent.set(percent) }
 
 pub fn money(cents: Int) -> Text { words.money(cents, @club.currency) }
+
+// Every date on the page comes from one of these, so that a mistyped year can be seen.
+pub fn short_date(date: time.Date) -> Text { words.short_date(date, @shows_years) }
+pub fn day(date: time.Date) -> Text { words.day(date, @shows_years) }
+
+// A club may offer the same walk twice, so a name alone doesn't say which outing is meant.
+pub fn title(outing: Outing) -> Text { "{outing.name}, {short_date(outing.date)}" }

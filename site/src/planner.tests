@@ -1,7 +1,7 @@
 import json
 import test_tabs { BrowserTab, TabStorageArea, css, open_blank_tab, open_tab }
-import ./fixtures { five_walkers }
-import ./pages { choose_file, headline, open_club, open_outing, pick }
+import ./fixtures { five_walkers, peak_ridge_and_woods }
+import ./pages { choose_file, headline, open_club, open_outing, pick, slide }
 
 with test_tabs
 
@@ -152,4 +152,46 @@ test "Undo and Redo don't write over a club that can't be read" {
   tab.store(:unsent, "club", from_a_later_release, is_heard: false)
   tab.click(each("Undo", "Redo"))
   expect tab.stored(:unsent, "club") == from_a_later_release
+}
+
+// Reads back each place that shows a date. `year` is what should follow the day of the month.
+fn expect_dates(tab: BrowserTab, year: Str) {
+  slide(tab, 0)
+  expect tab.texts(css(".when"))[0] == "Sat, May 1{year}"
+  expect tab.texts(css(".suggestion:has(.caveat) b")) == ["Move Woods to May 15{year}"]
+  open_outing(tab, "Peak")
+  expect tab.texts(css("dialog .terrain")) == ["Hills · Sat, May 1{year} · $60"]
+  tab.click("Close")
+
+  tab.click("Members' ticks")
+  expect tab.texts(css(".upright small"))[0] == "May 1{year}"
+  expect tab.is_checked("Ann: Peak, May 1{year}")
+  tab.click("Ann")
+  expect tab.texts(css(".choices span"))[0] == "Peak, May 1{year}"
+  tab.click("Cancel")
+
+  slide(tab, 100)
+  tab.click("The count")
+  tab.click("Next round")
+  expect tab.texts(css(".passed-over b")) == ["Ridge, May 8{year}"]
+  tab.click("The season")
+  pick(tab, "Copy the program")
+  expect tab.copied()?.contains("Sat, May 1, 2027: Peak") == true
+}
+
+test "every date has its year just while the outings aren't all in one year" {
+  set_time_limit(120s)
+  tab = open_club(peak_ridge_and_woods())
+  tab.click("Add an outing")
+  tab.type("Name", "Caves")
+  tab.type("Date", "2072-05-08")
+  tab.type("Cost of the bus ($)", "10")
+  tab.click("Save")
+  expect tab.texts(css(".when")).last() == "Sun, May 8, 2072"
+  expect_dates(tab, ", 2027")
+
+  open_outing(tab, "Caves")
+  tab.click("Edit")
+  tab.click("Remove")
+  expect_dates(tab, "")
 }

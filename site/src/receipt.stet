@@ -4,7 +4,6 @@ import ./club { Outing }
 import ./dialogs
 import ./outcome { Outcome }
 import ./planner { money }
-import ./words
 
 pub view Receipt(outing: Outing) {
   live fate = outcome.of(outing, planner.club, planner.season)
@@ -14,7 +13,7 @@ pub view Receipt(outing: Outing) {
       <hgroup>
         <h2 tabindex="-1" autofocus>{outing.name}</h2>
         <p class="terrain" data-terrain={outing.terrain.name}>
-          "{outing.terrain.label} · {words.day(outing.date)} · {money(outing.cost)}"
+          "{outing.terrain.label} · {planner.day(outing.date)} · {money(outing.cost)}"
         </p>
       </hgroup>
       <p class="reason" class.chosen={@fate.is_chosen()}>{explain(@fate)}</p>

@@ -2,7 +2,6 @@
 import icons { Icon }
 import ./planner { money }
 import ./rounds { PassedOver, Round }
-import ./words
 
 pub view Replay() {
   var picked: Size = 0
@@ -80,7 +79,7 @@ view Cheaper(round: Round) {
     <h3>"Cheaper, but passed over"</h3>
     <ul>
       for passed in @cheaper key passed.offer.outing.id {
-        <li><b>{words.title(passed.offer.outing)}</b>{explain(passed)}</li>
+        <li><b>{planner.title(passed.offer.outing)}</b>{explain(passed)}</li>
       }
     </ul>
   </div>

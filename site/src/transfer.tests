@@ -128,7 +128,7 @@ test "the copied program has the chosen outings by date, and who would join each
   tab = open_club(five_walkers(), percent: 60)
   pick(tab, "Copy the program")
   expect tab.copied()
-    == "Five Walkers: $200 of $500\n\nSat, May 8: Woods ($80)\nEd\n\nSat, May 15: Lake ($120)\nCy, Di\n"
+    == "Five Walkers: $200 of $500\n\nSat, May 8, 2027: Woods ($80)\nEd\n\nSat, May 15, 2027: Lake ($120)\nCy, Di\n"
 }
 
 test "the page says so if what it saved can't be read" {

@@ -1,7 +1,7 @@
 // How the page writes sums of money, dates and its findings.
 import locale
 import time
-import ./club { Club, Currency, Member, Outing }
+import ./club { Club, Currency, Member }
 import ./outcome { Outcome }
 import ./season { Season }
 
@@ -27,12 +27,13 @@ pub fn first_few(members: [Member]) -> Text {
   locale.list(names)
 }
 
-pub fn day(date: time.Date) -> Text {
-  "{locale.date(date, :short_weekday)}, {locale.date(date, :month_and_day)}"
+pub fn short_date(date: time.Date, with_year: Bool) -> Text {
+  locale.date(date, if with_year { :medium } else { :month_and_day })
 }
 
-// A club may offer the same walk twice, so a name alone doesn't say which outing is meant.
-pub fn title(outing: Outing) -> Text { "{outing.name}, {locale.date(outing.date, :month_and_day)}" }
+pub fn day(date: time.Date, with_year: Bool) -> Text {
+  "{locale.date(date, :short_weekday)}, {short_date(date, with_year)}"
+}
 
 pub fn verdict(outcome: Outcome) -> Text {
   match outcome {
@@ -50,7 +51,7 @@ pub fn program(club: Club, season: Season) -> Text {
     "{club.name}: {money(season.cost(), club.currency)} of {money(club.budget, club.currency)}\n"
   for outing in season.outings.sorted_by(it => it.date) {
     joining = club.members.filter(it => it.has_ticked(outing)).map(it => Text(it.name))
-    text.add("\n{day(outing.date)}: {outing.name} ({money(outing.cost, club.currency)})\n")
+    text.add("\n{day(outing.date, true)}: {outing.name} ({money(outing.cost, club.currency)})\n")
     text.add("{joining.join(", ")}\n")
   }
 
