@@ -9,7 +9,8 @@ data Ballot { name: Text, ticks: List<Bool> }
 data Card { selector: Text, date: Text, cost: Int, verdict: Text }
 
 pub fn expect_rules_are_kept(tab: BrowserTab) {
-  // Random steps can leave a tooltip over a question over a form, or a menu that has lost the focus.
+  // Random steps can leave a tooltip over a question over a form, or a menu that has lost the
+  // focus.
   for _ in 0..3 { tab.press("escape") }
   if tab.is_visible("Save to a file") { tab.press_in("Save to a file", "escape") }
 

@@ -126,7 +126,9 @@ pub fn Club.calendar(self) -> List<Outing> {
 }
 
 pub fn Club.spans_years(self) -> Bool {
-  claim result == any one in @outings { any other in @outings { one.date.year != other.date.year } }
+  claim result == any one in @outings {
+    any other in @outings { one.date.year != other.date.year }
+  }
 
   first = @outings.first() else return false
   @outings.any(outing => outing.date.year != first.date.year)

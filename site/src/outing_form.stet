@@ -87,10 +87,10 @@ view KeepTicks(question: Question, on.answer: Bool, on.back) {
 
   <dialog.AlertDialog aria-label={@title} on.close={on.back()}>
     <div class="stack question">
-      <h2>{@title}</h2>
+      <h2 tabindex="-1" autofocus>{@title}</h2>
       <p>
-        "{question.before.name} was ticked with another date or terrain. If you keep the ticks, a "
-        "share may pay for a walk that its owner never saw."
+        "This outing was ticked with another date or terrain. If you keep the ticks, a share may "
+        "pay for a walk that its owner never saw."
       </p>
       <footer class="row">
         <button on.click={on.back()}>"Back"</button>

@@ -154,3 +154,12 @@ test "a tick that another tab makes while the question is up isn't cleared" {
   expect tab.has_text(css("dialog .alert"), "changed in another tab")
   expect tab.stored(:unsent, "club") == json.encode(theirs)
 }
+
+test "the question opens at its title in a window that's too small for it" {
+  tab = open_club(peak_ridge_and_woods())
+  edit_outing(tab, "Woods")
+  tab.type("Terrain", "summit")
+  tab.resize(320, 200)
+  tab.click("Save")
+  expect tab.bounding_box(css(".question h2")).y >= tab.bounding_box(css("dialog:has(.question)")).y
+}

@@ -54,7 +54,8 @@ pub fn suggest(club: Club, percent: Percent, season: Season) -> List<Remedy> {
 
   // Each names just those who would lose their last outing.
   claim every remedy in result {
-    remedy.newly_left_out == season.newly_left_out(club, plan(remedy.change.applied_to(club), percent))
+    remedy.newly_left_out
+      == season.newly_left_out(club, plan(remedy.change.applied_to(club), percent))
   }
 
   left_out = season.left_out(club)
@@ -77,7 +78,11 @@ pub fn suggest(club: Club, percent: Percent, season: Season) -> List<Remedy> {
 fn try_out(change: Change, club: Club, percent: Percent, season: Season) -> Remedy {
   changed = change.applied_to(club)
   after = plan(changed, percent)
-  Remedy { change, left_out: after.left_out(changed).size, newly_left_out: season.newly_left_out(club, after) }
+  Remedy {
+    change,
+    left_out: after.left_out(changed).size,
+    newly_left_out: season.newly_left_out(club, after),
+  }
 }
 
 // Moves for the outings that lost their date to another.

@@ -126,7 +126,8 @@ pub fn Season.left_out(self, club: Club) -> List<Member> {
   club.members.filter(member => @joinable(member) == 0)
 }
 
-// The members who have an outing in this season and would have none in the other, in the club's order.
+// The members who have an outing in this season and would have none in the other, in the club's
+// order.
 pub fn Season.newly_left_out(self, club: Club, other: Season) -> List<Member> {
   claim result == club.members.filter(member => {
     (any outing in @outings { member.ticks.has(outing.id) })
