@@ -211,7 +211,8 @@ pub fn Ledger.purses(self, club: Club, outing: Outing) -> List<Cents> {
 }
 
 // The fare at which an outing could be bought next. It's none if the outing's date is taken, if
-// nobody ticked it, or if those who did can't afford it.
+// nobody ticked it, or if those who did can't afford it. The count gets its fares from `standings`,
+// which is proved to agree.
 pub fn Ledger.fare(self, club: Club, outing: Outing) -> Cents? {
   require @balances.size == club.members.size
   claim (result is not none) == @could_buy(club, outing)
@@ -219,8 +220,7 @@ pub fn Ledger.fare(self, club: Club, outing: Outing) -> Cents? {
     fares.is_lowest_fare(@purses(club, outing), outing.cost, fare)
   }
 
-  if @purchases.any(it => it.outing.date == outing.date)
-      or club.members.all(it => not it.has_ticked(outing)) {
+  if @purchases.any(it => it.outing.date == outing.date) or club.support(outing) == 0 {
     return none
   }
 
@@ -303,17 +303,25 @@ pub fn Ledger.standings(self, club: Club) -> List<Standing> {
     }
 
     if @purchases.any(it => it.outing.date == outing.date) { continue }
-    var ticks: Size = 0, newcomers: Size = 0
+
+    // Looking up ticks is the slow part of a count, so one pass gathers all that needs them.
+    var ticks: Size = 0, newcomers: Size = 0, purses = List.filled(club.members.size, Cents(0))
     for i, member in club.members {
       invariant ticks == club.members[..i].count(it => it.ticks.has(outing.id))
       invariant newcomers == club.members[..i].count(it => is_newcomer(it, @purchases, outing))
+      invariant purses.size == club.members.size and every j, purse in purses {
+        purse == if j < i and club.members[j].ticks.has(outing.id) { @balances[j] } else { 0 }
+      }
 
       if not member.has_ticked(outing) { continue }
       ticks += 1
       if is_new[i] { newcomers += 1 }
+      purses[i] = @balances[i]
     }
 
-    standings.push(Standing { outing, ticks, newcomers, fare: @fare(club, outing) })
+    prove purses == @purses(club, outing)
+    fare = if ticks == 0 { none } else { fares.lowest_fare(purses, outing.cost) }
+    standings.push(Standing { outing, ticks, newcomers, fare })
   }
 
   standings
