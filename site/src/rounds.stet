@@ -185,8 +185,6 @@ proof fn reasons_follow_from_payments(ledger: Ledger, club: Club, share: Cents) 
         any other in standings { other.outing == rival }
       }
     }
-
-    prove every rival in standings { rival.newcomers <= rival.ticks }
   }
 
   prove every standing in standings {

@@ -309,6 +309,7 @@ pub fn Ledger.standings(self, club: Club) -> List<Standing> {
     for i, member in club.members {
       invariant ticks == club.members[..i].count(it => it.ticks.has(outing.id))
       invariant newcomers == club.members[..i].count(it => is_newcomer(it, @purchases, outing))
+      invariant newcomers <= ticks
       invariant purses.size == club.members.size and every j, purse in purses {
         purse == if j < i and club.members[j].ticks.has(outing.id) { @balances[j] } else { 0 }
       }
@@ -331,6 +332,7 @@ pub spec fn Standing.is_true_of(self, ledger: Ledger, club: Club) -> Bool {
   club.outings.has(@outing)
     and @ticks == club.support(@outing)
     and @newcomers == newcomers_after(ledger.purchases, club, @outing)
+    and @newcomers <= @ticks
     and @fare == ledger.fare(club, @outing)
 }
 
