@@ -1,6 +1,6 @@
 # A Season Everyone Hikes
 
-A web page that chooses a hiking club's outings by giving every member an equal share of the bus budget, so that a keen majority can't spend it all. It has no server, and keeps the club in the browser. It's written in Stet, whose pages are experimental, and has been tried only in Chromium.
+A web page that chooses a hiking club's outings by giving every member an equal share of the bus budget, so that a keen majority can't spend it all. Dates are shared too, in favor of those who have nothing yet. It has no server, and keeps the club in the browser. It's written in Stet, whose pages are experimental, and has been tried only in Chromium.
 
     stet run --watch    # serves it at http://127.0.0.1:8080
     stet test           # needs Node 22.15 or later, and Chromium
@@ -44,7 +44,7 @@ The method has these limits and details.
 
 - Each change is saved in the browser at once, and outlasts a crash. If it can't be saved, a warning stays up and offers a file.
 - The browser asks before a reload takes changes that couldn't be saved, or a form's entries. Cancel and Escape drop a form's entries without asking.
-- A change isn't made if another tab has meanwhile changed what it would write over, nor a tick if that outing was changed or that member replaced. An outing's ticks aren't cleared if they have changed since the page asked. A dialog says so, and the table and the suggestions just show the club as it now is.
+- A change isn't made if another tab has meanwhile changed what it would write over, nor a tick if that outing was changed or that member replaced. Nor are an outing's ticks cleared if they have changed since the page asked. A dialog says so, and the table and the suggestions just show the club as it now is.
 - A saved club that can't be read is left alone, and can be saved to a file just as it is, until someone chooses to start again.
 - **A saved file keeps the slider's setting,** so it shows the same season in any browser. Opening it sets the slider, which Undo doesn't move back. A setting between the slider's stops is kept as it is. A file with no setting leaves the slider where it is, and so does one that's refused or declined.
 - A file is refused if its setting isn't a whole number from 0 to 100, or if it has a key that a club doesn't, such as a misspelled one.
@@ -59,10 +59,10 @@ These hold for every club and every setting.
 - **A member's share pays only for outings that the member ticked, and never goes below zero.**
 - **The chosen outings never cost more than the budget.**
 - **Two outings on the same date are never both chosen.**
-- **The cheapest per supporter goes first.** At its turn, each purchase wasn't passed over, and had the lowest fare of all that could be bought and weren't, with ties broken as in step 4.
+- **Of the outings that aren't passed over, the cheapest per supporter goes first,** with ties broken as in step 4. No outing is bought in a round in which step 3 passes it over.
 - A purchase's fare is the least that covered its cost at that turn. Each supporter pays that fare, a cent less, or all they had, and the payments add up to the cost exactly.
 - Every member starts with the share that step 1 gives, and the vote's pot is the rest of the budget. Every cent of the shares is either spent or still there.
-- The vote keeps to its pot, takes the most ticked first with ties broken as in step 5, and passes over no ticked outing that it could still afford on a free date.
+- The vote keeps to its pot, takes the most ticked first with ties broken as in step 5, and skips no ticked outing that it could still afford on a free date.
 - An outing that nobody ticked is never chosen.
 - A ticked outing's date is never left empty while its supporters still hold enough to pay for it.
 - **If shares start above zero, and members who are left with nothing could together have paid from their own for an outing that they all ticked, then the shares gave its date to an outing with at least that many newcomers.**
@@ -74,8 +74,9 @@ These hold for every club and every setting.
 
 - The reason for an outing is true. One that clashes has a chosen rival on its date, and one that's too dear costs more than its supporters or the vote have left. A receipt has its own outing's fare and payments.
 - The replay has a round for each purchase, in order, with the balances as they then stood. Its runner-up is the next cheapest that wasn't passed over. It lists just the affordable outings that were passed over, each with its fare and a true reason.
-- The number for each of the slider's bars is how many that setting leaves out, and the suggested setting is the best of the bars. A suggested move or budget leaves out as many as it says, and fewer than now. Those whom it would newly leave out are just the members who have an outing now and would have none, in the order entered. So are a suggested setting's, though giving that function the right season is only tested.
-- The calendar has every outing once, in order of date. Years are called for just when two outings' years differ. The number that a member can join is how many of the chosen outings they ticked.
+- The number for each of the slider's bars is how many that setting leaves out, and the suggested setting is the best of the bars. A suggested move or budget leaves out as many as it says, and fewer than now.
+- The members that a suggested move or budget would newly leave out are just those who have an outing now and would have none, in the order entered. That a suggested setting names the right members is only tested.
+- The calendar has every outing once, in order of date. A club is found to span years just when two of its outings' years differ. The number that a member can join is how many of the chosen outings they ticked.
 
 **Changes to a club,** in [edits.stet](site/src/edits.stet) and [old_club.stet](site/src/old_club.stet). That a form passes on what was typed is only tested.
 
@@ -93,7 +94,7 @@ A club's limits, ids and names are part of its type, so they're checked whenever
 
 - All that the page shows. Page tests read back its figures, lists and drawings, mostly for a club of five that was counted by hand. After random clicks, and after each of a shuffled series of edits, [audit.tests](site/src/audit.tests) checks the first three rules from just what's on the screen.
 - Finding suggestions. Only three moves and five budgets are tried, so a helpful change can be missed.
-- Undo, saving, files, and two tabs at once. A test only imitates a crash, and a real one was tried by hand.
+- Undo, saving, files and their settings, and two tabs at once. A test only imitates a crash, and a real one was tried by hand.
 
 In case a claim misstates the method, generated clubs are also counted by passing a hat round a cent at a time, and every choice, fare, payment and balance is compared ([model.tests](site/src/model.tests)).
 

@@ -114,6 +114,8 @@ pub fn Club.support(self, outing: Outing) -> Size {
 }
 
 pub fn Club.supporters(self, outing: Outing) -> List<Name> {
+  claim result == @members.filter(it => it.ticks.has(outing.id)).map(it => it.name)
+
   @members.filter(member => member.has_ticked(outing)).map(member => member.name)
 }
 

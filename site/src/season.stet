@@ -146,24 +146,13 @@ pub proof fn no_group_is_outvoted(club: Club, percent: Percent, outing: Outing, 
   spec group = club.members.count(it => it.has_ticked(outing) and season.joinable(it) == 0)
   claim group == 0 or group * season.share < outing.cost
 
-  purses = season.ledger.purses(club, outing)
-  prove every i, member in club.members {
-    if season.joinable(member) == 0 { season.ledger.balances[i] == season.share }
-  } by {
-    prove every k, purchase in season.ledger.purchases { season.outings[k] == purchase.outing }
-    prove if season.joinable(member) == 0 {
-      every purchase in season.ledger.purchases { purchase.payments[i] == 0 }
-    }
-  }
-
-  prove every n in 0..=club.members.size {
-    purses[..n].sum()
-      >= season.share
-        * club.members[..n].count(it => it.has_ticked(outing) and season.joinable(it) == 0)
-  }
-
-  prove purses.sum() >= season.share * group
+  // A group that isn't empty means that somebody ticked the outing.
   prove group <= club.support(outing)
+
+  spec purchases = season.ledger.purchases
+  group_keeps_its_shares(club, percent, outing, season, purchases.size)
+  prove season.ledger.purses(club, outing)
+    == shares.purses_after(purchases, club, season.share, outing)
 }
 
 // Nor can they take its date, except for an outing that's the first for at least as many members.

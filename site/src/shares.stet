@@ -1,5 +1,5 @@
 // The method of equal shares. Every member starts with the same share, and outings are bought from
-// their supporters' shares, the lowest fare first, until no more can be afforded.
+// their supporters' shares, the lowest fare first, until none is left to buy.
 //
 // Dates are shared too. An outing's newcomers are its supporters who ticked nothing bought so far,
 // and it's passed over while another on its date has more of them and can be afforded. So is a free
@@ -359,6 +359,12 @@ pub fn Ledger.cheapest(self, club: Club, skipped_id: Size? = none) -> Offer? {
       and skipped_id != best.outing.id
       and @fare(club, best.outing) == best.fare
       and not @passes_over(club, best.outing)
+  }
+
+  claim if result is none {
+    every outing in club.outings {
+      skipped_id == outing.id or not @could_buy(club, outing) or @passes_over(club, outing)
+    }
   }
 
   claim every outing in club.outings {
