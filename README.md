@@ -11,9 +11,9 @@ A web page that chooses a hiking club's outings by giving every member an equal 
 
 It opens on an example club, in which a plain vote picks eight summits and leaves twelve members at the bus stop. **Move the slider** to trade money from the vote into equal shares. The more outings a member can join, the higher they stand on the mountain. The bars over the slider show how many each setting leaves with nothing.
 
-- **The season** has the program, who is left out, and changes that would leave fewer out. Click an outing to see who pays what or why it wasn't chosen, or to edit it.
+- **The season** has the program, who is left out, and changes that would leave fewer out. Click an outing to see who pays what or why it wasn't chosen, or to edit it. **Spend what's left,** beside the unspent sum, finishes the season with top-up rounds.
 - **Members' ticks** is the table of who would join what. A name, or a hiker on the mountain, opens that member's ballot.
-- **The count** goes through the purchases one at a time, with every share as it's spent. A round names each outing that had a lower fare but was passed over, and says why.
+- **The count** goes through the purchases one at a time, with every share as it's spent. A round names each outing that had a lower fare but was passed over, and says why. Any top-up rounds follow the vote, numbered on from the purchases.
 - **Club** starts your own club, saves it to a file, or copies the program as text. Changes to the club can be undone until the page is reloaded or another tab changes it.
 
 These rules cover what the page asks and says.
@@ -22,6 +22,11 @@ These rules cover what the page asks and says.
 - A suggested move keeps the ticks without asking, and says that it counts on those members still coming.
 - **Each suggestion names the members who have an outing now and would have none:** the first three in the order entered, and a count of the rest.
 - **When the club's outings aren't all in one year, every date shown has its year.** The copied program always has it.
+- While Spend what's left is off, it's suggested whenever it would leave fewer out. While it's on, the mountain, the bars, the other suggestions, the table and the copied program all count with it.
+- With the switch on, the receipt of an outing that's too dear compares its cost with the unspent money, and a ballot gives the member's top-ups beside their starting share.
+- The count gives an outing's date wherever another outing has its name. Names are compared as members' are.
+- A member who is left with nothing is shown with the first three outings that they wanted, by date, and a count of the rest.
+- With no outings, the mountain says to add some. Its key explains the grey hikers, who ticked nothing, when there are any.
 
 ## How outings are chosen
 
@@ -31,9 +36,18 @@ These rules cover what the page asks and says.
 4. Of the outings that have a free date and aren't passed over, the one with the lowest fare is bought, and this repeats until there's none. Ties go to more ticks, then the earlier date, then the first entered.
 5. The rest of the budget goes to the vote, which takes the most ticked outings that fit and have a free date. Ties go to the cheaper, then the earlier, then the first entered.
 
+If **Spend what's left** is on, *top-up rounds* follow. It starts off.
+
+6. The *unspent money* is the budget less the cost of everything chosen so far. A *candidate* is a ticked outing on a free date that costs no more than that. The rounds end when there's none.
+7. A candidate's *top-up* is the least whole number of cents, perhaps zero, that would let its supporters cover its cost if it were added to every member's balance.
+8. The candidate with the most newcomers is bought. Here, those are supporters who ticked nothing chosen so far, counting the vote's outings. Ties go to the smaller top-up, then the lower fare after its top-up, more ticks, the earlier date, and the first entered.
+9. Every member gets that top-up, supporter or not, and keeps it for later rounds. The supporters then pay as in step 2.
+
 The method has these limits and details.
 
-- **Money that's left in a share stays unspent.** Handing it to the vote would spend it on outings that its owner didn't tick. So a season can cost well under the budget ($3,780 of $4,500 in the example, with everything in shares), and more money in shares doesn't always leave fewer out.
+- **A top-up is leave to spend, not new money.** The balances may come to more than the club has, so the page never presents their total as unspent money. An outing that its supporters' balances would cover is still too dear if it costs more than is unspent.
+- **A top-up round may book a bus for one newcomer,** ahead of an outing with many more ticks.
+- **With the switch off, money that's left in a share stays unspent.** Handing it to the vote would spend it on outings that its owner didn't tick. So a season can cost well under the budget ($3,780 of $4,500 in the example, with everything in shares), and more money in shares doesn't always leave fewer out.
 - **The shares go before the vote,** even where that costs a popular outing its date. At 5% in shares, one member's free stroll takes its date from a $500 summit that 29 ticked, since their shares can't afford it. No outing is paid for by both.
 - A member who ticks nothing still holds a share, and counts as left with nothing.
 - Empty shares buy nothing, not even a free outing.
@@ -47,7 +61,8 @@ The method has these limits and details.
 - A change isn't made if another tab has meanwhile changed what it would write over, nor a tick if that outing was changed or that member replaced. Nor are an outing's ticks cleared if they have changed since the page asked. A dialog says so, and the table and the suggestions just show the club as it now is.
 - A saved club that can't be read is left alone, and can be saved to a file just as it is, until someone chooses to start again.
 - **A saved file keeps the slider's setting,** so it shows the same season in any browser. Opening it sets the slider, which Undo doesn't move back. A setting between the slider's stops is kept as it is. A file with no setting leaves the slider where it is, and so does one that's refused or declined.
-- A file is refused if its setting isn't a whole number from 0 to 100, or if it has a key that a club doesn't, such as a misspelled one.
+- **Spend what's left is kept as the slider is:** in the browser and in files, outside Undo. A file without it turns it off, so that the file's season doesn't change. A file that's refused or declined leaves it alone.
+- A file is refused if its setting isn't a whole number from 0 to 100, if its switch isn't true or false, or if it has a key that a club doesn't, such as a misspelled one.
 - Earlier releases' clubs and files open. After a rollback, an earlier release shows the club as that release last saved it, and can't open newer files. Changes made there don't reach a club that this release has saved.
 
 ## What's proved
