@@ -63,3 +63,48 @@ pub fn peak_ridge_and_woods() -> Club {
     ],
   }
 }
+
+// The shares buy the peak, and leave Cy's share short of the lake.
+pub fn peak_and_lake(lake_cost: Cents = 150_00) -> Club {
+  Club {
+    name: "Three Friends",
+    budget: 300_00,
+    outings: [outing(0, "Peak", 1, 120_00), outing(1, "Lake", 8, lake_cost)],
+    members: [member(0, "Ann", [0]), member(1, "Bo", [0]), member(2, "Cy", [1])],
+  }
+}
+
+// The shares buy the peak. The ridge then needs a small top-up, and the woods a larger one.
+pub fn six_walkers(woods_day: Int) -> Club {
+  Club {
+    name: "Six Walkers",
+    budget: 600_00,
+    outings: [
+      outing(0, "Peak", 1, 150_00),
+      outing(1, "Ridge", 8, 160_00),
+      outing(2, "Woods", woods_day, 260_00),
+    ],
+    members: [
+      member(0, "Ann", [0, 1]),
+      member(1, "Bo", [0, 1]),
+      member(2, "Cy", [0, 1]),
+      member(3, "Di", [2]),
+      member(4, "Ed", [2]),
+      member(5, "Flo", []),
+    ],
+  }
+}
+
+// At 50% the shares buy nothing, and the vote takes the ridge.
+pub fn four_walkers() -> Club {
+  Club {
+    name: "Four Walkers",
+    budget: 600_00,
+    outings: [
+      outing(0, "Peak", 1, 280_00), outing(1, "Ridge", 8, 240_00), outing(2, "Lake", 15, 310_00),
+    ],
+    members: [
+      member(0, "Ann", [0, 1]), member(1, "Bo", [0, 1]), member(2, "Cy", [0, 1]), member(3, "Di", [2]),
+    ],
+  }
+}

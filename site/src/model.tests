@@ -5,6 +5,7 @@ import ./fixtures
 import ./outcome
 import ./rounds
 import ./season { Percent }
+import ./shares { Purchase }
 
 // With few dates and small sums, clashes, ties and empty shares are common.
 type Day = Int where 1 <= it <= 5
@@ -52,6 +53,7 @@ fn still_open(club: Club, chosen: [Outing]) -> List<Outing> {
 // The fare is the most that anyone put in the hat.
 data Hat { outing: Outing, fare: Int, given: List<Int> }
 data Count { share: Int, pot: Int, hats: List<Hat>, balances: List<Int>, chosen: List<Outing> }
+data Extra { newcomers: Int, top_up: Int, hat: Hat, balances: List<Int>, unspent: Int }
 
 fn filled_hats(club: Club, balances: [Int], chosen: [Outing]) -> List<Hat> {
   still_open(club, chosen).filter_map(outing => {
@@ -98,15 +100,52 @@ fn slow_count(club: Club, percent: Percent) -> Count {
   Count { share, pot, hats, balances, chosen }
 }
 
-fn real_count(club: Club, percent: Percent) -> Count {
-  planned = season.plan(club, percent)
+// Everyone is given a cent at a time, until the outing's supporters can fill the hat.
+fn try_top_up(club: Club, count: Count, outing: Outing, unspent: Int) -> Extra {
+  var top_up = 0, balances = copy count.balances
+  loop {
+    if pass_hat(club, balances, outing) is some(given) {
+      for i, cents in given { balances[i] -= cents }
+      return Extra {
+        newcomers: newcomers(club, count.chosen, outing),
+        top_up,
+        hat: Hat { outing, fare: given.max() else 0, given },
+        balances,
+        unspent: unspent - outing.cost,
+      }
+    }
+
+    top_up += 1
+    for edit balance in balances { balance += 1 }
+  }
+}
+
+fn slow_top_ups(club: Club, edit count: Count) -> List<Extra> {
+  var extras = List<Extra>()
+  loop {
+    unspent = club.budget - count.chosen.sum(it => it.cost)
+    fitting = still_open(club, count.chosen).filter(it => it.cost <= unspent)
+    extra = fitting.map(it => try_top_up(club, count, it, unspent)).min_by(it => {
+      (-it.newcomers, it.top_up, it.hat.fare, -votes(club, it.hat.outing), it.hat.outing.date)
+    }) else return extras
+
+    count.balances = extra.balances
+    count.chosen.push(extra.hat.outing)
+    extras.push(extra)
+  }
+}
+
+fn hat_of(purchase: Purchase) -> Hat {
+  Hat { outing: purchase.outing, fare: purchase.fare, given: purchase.payments.map(it => Int(it)) }
+}
+
+fn real_count(club: Club, percent: Percent, spends_rest: Bool = false) -> Count {
+  planned = season.plan(club, percent, spends_rest)
   Count {
     share: planned.share,
     pot: planned.pot,
-    hats: planned.ledger.purchases.map(it => {
-      Hat { outing: it.outing, fare: it.fare, given: it.payments.map(cents => Int(cents)) }
-    }),
-    balances: planned.ledger.balances.map(cents => Int(cents)),
+    hats: planned.ledger.purchases.map(hat_of),
+    balances: planned.balances().map(cents => Int(cents)),
     chosen: planned.outings,
   }
 }
@@ -135,6 +174,43 @@ test "a long count matches the slow count too" (seed: u32) {
   busy = busy_club(seed)
   for percent in [0, 15, 40, 70, 100] {
     expect real_count(busy, percent) == slow_count(busy, percent)
+  }
+}
+
+fn expect_top_ups_match(club: Club, percent: Percent) {
+  var slow = slow_count(club, percent)
+  extras = slow_top_ups(club, edit slow)
+  expect real_count(club, percent, spends_rest: true) == slow
+  expect extras == season.plan(club, percent, spends_rest: true).top_ups.map(it => Extra {
+    newcomers: it.newcomers,
+    top_up: it.amount,
+    hat: hat_of(it.purchase),
+    balances: it.balances.map(cents => Int(cents)),
+    unspent: it.unspent,
+  })
+}
+
+test "the top-up rounds match the slow count" (
+  budget: Budget,
+  outings: List<(Day, Cost)>,
+  ballots: List<u8>,
+  percent: Percent,
+) {
+  expect_top_ups_match(small_club(budget, outings, ballots), percent)
+}
+
+// With few ticks each, the shares leave most of the budget, and there are several top-up rounds.
+fn scattered_club(seed: u32) -> Club {
+  var dice = random.new(seed)
+  outings = List.filled_by(8, _ => (Day(1 + dice.below(5)), Cost(20 + dice.below(21))))
+  ballots = List.filled_by(9, _ => u8(dice.below(256) & dice.below(256) & dice.below(256)))
+  small_club(Budget(60 + dice.below(91)), outings, ballots)
+}
+
+test "long runs of top-up rounds match the slow count too" (seed: u32) {
+  for percent in [15, 40, 70, 100] {
+    expect_top_ups_match(busy_club(seed), percent)
+    expect_top_ups_match(scattered_club(seed), percent)
   }
 }
 

@@ -1,24 +1,28 @@
 // A season: the budget is divided between equal shares and a popularity vote, and each part buys
-// outings. The claims on `plan` are the rules that the page promises.
+// outings. Top-up rounds may then spend what's left. The claims on `plan` are the rules that the
+// page promises.
 import ./club { Cents, Club, Member, Outing }
 import ./shares { Ledger, Purchase }
+import ./top_ups { TopUp }
 import ./vote
 
 // How much of the budget goes into equal shares. The vote gets the rest.
 pub type Percent = Int where 0 <= it <= 100
 
 pub data Season {
-  share: Cents,  // What each member starts with.
-  pot: Cents,    // What the vote may spend.
-  ledger: Ledger,
+  share: Cents,    // What each member starts with.
+  pot: Cents,      // What the vote may spend.
+  ledger: Ledger,  // As the shares left it, before any top-up.
   elected: List<Outing>,
-  outings: List<Outing>,  // All that were chosen: those in the ledger, and then those elected.
+  spends_rest: Bool,
+  top_ups: List<TopUp>,
+  outings: List<Outing>,  // All that were chosen: from shares, by the vote, and with top-ups.
 }
 
 // The shares go first, so that the majority can't use the vote to take a date from them. What's
 // left in a share isn't handed to the vote, which would spend it on outings that its owner didn't
-// tick.
-pub fn plan(club: Club, percent: Percent) -> Season {
+// tick. If the club `spends_rest`, top-up rounds come last.
+pub fn plan(club: Club, percent: Percent, spends_rest: Bool = false) -> Season {
   // A member's share pays only for outings that the member ticked.
   claim every purchase in result.ledger.purchases { purchase.is_paid_by_supporters(club) }
 
@@ -54,7 +58,8 @@ pub fn plan(club: Club, percent: Percent) -> Season {
   claim result.pot == club.budget - club.budget * percent / 100
   claim result.share * club.members.size + result.pot <= club.budget
   claim result.elected.sum(outing => outing.cost) <= result.pot
-  claim result.outings == result.bought() + result.elected
+  claim result.outings
+    == result.bought() + result.elected + result.top_ups.map(it => it.purchase.outing)
 
   // The vote takes the most ticked first, and passes over nothing that it could still have.
   claim every turn, outing in result.elected {
@@ -90,7 +95,10 @@ pub fn plan(club: Club, percent: Percent) -> Season {
   ledger = shares.spend(club, share)
   bought = ledger.purchases.map(purchase => purchase.outing)
   elected = vote.elect(club, pot, bought)
-  Season { share, pot, ledger, elected, outings: bought + elected }
+  booked = bought + elected
+  rounds = if spends_rest { top_ups.spend(club, booked, ledger.balances) } else { List<TopUp>() }
+  outings = booked + rounds.map(round => round.purchase.outing)
+  Season { share, pot, ledger, elected, spends_rest, top_ups: rounds, outings }
 }
 
 pub spec fn Season.bought(self) -> [Outing] { @ledger.purchases.map(it => it.outing) }
@@ -98,6 +106,16 @@ pub spec fn Season.bought(self) -> [Outing] { @ledger.purchases.map(it => it.out
 pub fn Season.cost(self) -> Int { @outings.sum(outing => outing.cost) }
 pub fn Season.spent_by_vote(self) -> Int { @elected.sum(outing => outing.cost) }
 pub fn Season.spent_from_shares(self) -> Int { @ledger.purchases.sum(it => it.outing.cost) }
+pub fn Season.spent_with_top_ups(self) -> Int { @top_ups.sum(it => it.purchase.outing.cost) }
+pub fn Season.unspent(self, club: Club) -> Int { club.budget - @cost() }
+
+// What each member has been given on top of their share.
+pub fn Season.topped_up(self) -> Int { @top_ups.sum(round => round.amount) }
+
+// What each member ends with. After a top-up, these may come to more than is unspent.
+pub fn Season.balances(self) -> [Cents] {
+  if @top_ups.last() is some(round) { round.balances } else { @ledger.balances }
+}
 
 pub fn Season.purchase(self, outing: Outing) -> read Purchase? {
   @ledger.purchases.first_where(purchase => purchase.outing.id == outing.id)

@@ -414,7 +414,7 @@ fn Ledger.buy(edit self, club: Club, offer: Offer) {
   @purchases.push(Purchase { outing: offer.outing, fare: offer.fare, payments })
 }
 
-fn deducted(balances: [Cents], payments: [Cents]) -> List<Cents> {
+pub fn deducted(balances: [Cents], payments: [Cents]) -> List<Cents> {
   proved require payments.size == balances.size
   proved require every i, balance in balances { payments[i] <= balance }
   claim result.size == balances.size and result.sum() == balances.sum() - payments.sum()
