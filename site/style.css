@@ -8,6 +8,7 @@
   --paper: #f7f3ea;
   --vote: #7a4a9e;
   --shares: #1f6b4f;
+  --top-ups: #8a5a00;
   --left-out: #b3372b;
   --gentle: #0d8577;
   --hills: #cc6f0a;
@@ -19,6 +20,7 @@
     --paper: #101211;
     --vote: #c9a2ea;
     --shares: #7fd1ab;
+    --top-ups: #e6c65c;
     --left-out: #ff9385;
     --gentle: #4fd0bd;
     --hills: #f3ad4e;
@@ -58,6 +60,7 @@ h2 { margin: 0; font: 700 1.35rem/1.25 var(--font-heading); overflow-wrap: anywh
 
 .by-vote { color: var(--vote) }
 .by-shares { color: var(--shares) }
+.by-top-ups { color: var(--top-ups) }
 
 /* A bar that its children fill, each in its own color. */
 .gauge { display: flex; height: 0.6rem; overflow: hidden; border-radius: 1rem; background: var(--accent) }

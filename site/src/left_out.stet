@@ -52,7 +52,7 @@ view Suggestions() {
 }
 
 view SuggestedSetting(stop: Stop) {
-  live there = plan(planner.club, stop.percent)
+  live there = plan(planner.club, stop.percent, planner.spends_rest)
 
   <Suggestion
     label="Slide to {stop.percent}% in shares"

@@ -1,7 +1,8 @@
 import test_tabs { css }
 import ./club { Club, Name }
-import ./fixtures { five_walkers, member, outing, rival_weekends }
-import ./pages { headline, open_club }
+import ./example
+import ./fixtures { five_walkers, member, outing, peak_and_lake, rival_weekends }
+import ./pages { headline, open_club, open_topped_up }
 
 with test_tabs
 
@@ -118,4 +119,19 @@ test "a suggested move names those that it would newly leave out" {
     "Member 5 would be newly left out",
     "Counts on the 2 members who ticked it still coming",
   ]
+}
+
+test "with the switch on, a suggested budget counts on top-ups" {
+  // Cy's share of $330 wouldn't pay for the lake, but the $210 that the peak leaves does.
+  tab = open_topped_up(peak_and_lake(lake_cost: 180_01))
+  expect tab.texts(css(".suggestion :is(b, small)"))
+    == ["Raise the budget to $330", "Leaves nobody out"]
+  tab.click(css(".suggestion"))
+  expect headline(tab) == "Everyone has an outing to join"
+}
+
+test "with the switch on, a suggested setting counts on top-ups" {
+  tab = open_topped_up(example.ramblers(), percent: 0)
+  expect tab.texts(css(".suggestion:first-of-type :is(b, small)"))
+    == ["Slide to 40% in shares", "Leaves nobody out"]
 }

@@ -178,10 +178,15 @@ test "a long count matches the slow count too" (seed: u32) {
 }
 
 fn expect_top_ups_match(club: Club, percent: Percent) {
+  planned = season.plan(club, percent, spends_rest: true)
   var slow = slow_count(club, percent)
   extras = slow_top_ups(club, edit slow)
   expect real_count(club, percent, spends_rest: true) == slow
-  expect extras == season.plan(club, percent, spends_rest: true).top_ups.map(it => Extra {
+  for outing in club.outings {
+    expect outcome.of(outing, club, planned).is_chosen() == slow.chosen.has(outing)
+  }
+
+  expect extras == planned.top_ups.map(it => Extra {
     newcomers: it.newcomers,
     top_up: it.amount,
     hat: hat_of(it.purchase),

@@ -6,11 +6,14 @@ import ./shares
 pub type Outcome =
   | bought(fare: Cents)
   | elected
+  | topped_up(amount: Cents, fare: Cents)
   | unticked
   | clashes(rival: Outing)
   | too_dear(in_shares: Int, in_pot: Int)  // What its supporters and the vote each have left.
+  | over_budget(unspent: Int)  // Too dear even for a top-up.
 
 pub fn of(outing: Outing, club: Club, season: Season) -> Outcome {
+  if season.top_up(outing) is some(round) { return :topped_up(round.amount, round.purchase.fare) }
   if season.purchase(outing) is some(purchase) { return :bought(purchase.fare) }
   if season.elected.has(outing) { return :elected }
   if club.support(outing) == 0 { return :unticked }
@@ -18,20 +21,22 @@ pub fn of(outing: Outing, club: Club, season: Season) -> Outcome {
     return :clashes(rival)
   }
 
+  if season.spends_rest { return :over_budget(season.unspent(club)) }
   :too_dear(season.ledger.purses(club, outing).sum(), season.pot - season.spent_by_vote())
 }
 
-pub fn Outcome.is_chosen(self) -> Bool { self is :bought(_) | :elected }
+pub fn Outcome.is_chosen(self) -> Bool { self is :bought(_) | :elected | :topped_up(_, _) }
 
 // The reason that's given for an outing is true of the count.
 pub proof fn reason_is_true(
   club: Club,
   percent: Percent,
+  spends_rest: Bool,
   season: Season,
   outing: Outing,
   reason: Outcome,
 ) {
-  require identical(season, plan(club, percent)) and club.outings.has(outing)
+  require identical(season, plan(club, percent, spends_rest)) and club.outings.has(outing)
   require reason == of(outing, club, season)
   claim reason.is_chosen() == season.outings.has(outing)
   claim match reason {
@@ -39,24 +44,38 @@ pub proof fn reason_is_true(
       purchase.outing == outing and purchase.fare == fare
     }
     :elected => season.elected.has(outing) and not season.bought().has(outing)
+    :topped_up(amount, fare) => any round in season.top_ups {
+      round.purchase.outing == outing and round.amount == amount and round.purchase.fare == fare
+    }
     :unticked => every member in club.members { not member.ticks.has(outing.id) }
     :clashes(rival) => club.support(outing) > 0
       and season.outings.has(rival)
       and rival != outing
       and rival.date == outing.date
-    :too_dear(in_shares, in_pot) => club.support(outing) > 0
+    :too_dear(in_shares, in_pot) => not spends_rest
+      and club.support(outing) > 0
       and every chosen in season.outings { chosen.date != outing.date }
       and in_shares
         == shares.purses_after(season.ledger.purchases, club, season.share, outing).sum()
       and in_pot == season.pot - season.elected.sum(it => it.cost)
       and max(in_shares, in_pot) < outing.cost
+    :over_budget(unspent) => spends_rest
+      and club.support(outing) > 0
+      and every chosen in season.outings { chosen.date != outing.date }
+      and unspent == club.budget - season.outings.sum(it => it.cost)
+      and unspent < outing.cost
   }
 }
 
 // A receipt shows the outing's own purchase, and there's no other that it could show.
-pub proof fn receipt_is_found(club: Club, percent: Percent, season: Season, outing: Outing) {
-  require identical(season, plan(club, percent)) and club.outings.has(outing)
-  claim (season.purchase(outing) is not none) == season.bought().has(outing)
+pub proof fn receipt_is_found(club: Club, percent: Percent, spends_rest: Bool, season: Season, outing: Outing) {
+  require identical(season, plan(club, percent, spends_rest)) and club.outings.has(outing)
+  claim (season.purchase(outing) is not none)
+    == (season.bought().has(outing) or any round in season.top_ups { round.purchase.outing == outing })
+  claim every round in season.top_ups {
+    if round.purchase.outing == outing { season.purchase(outing) == round.purchase }
+  }
+
   claim every purchase in season.ledger.purchases {
     if purchase.outing == outing { season.purchase(outing) == purchase }
   }

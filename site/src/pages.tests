@@ -1,6 +1,6 @@
 // Steps that the page tests share.
 import json
-import test_tabs { BrowserTab, css, open_tab }
+import test_tabs { BrowserTab, css, open_tab, role }
 import ./club { Club }
 
 pub fn open_club(club: Club, percent: Int = 0) -> BrowserTab {
@@ -11,6 +11,14 @@ pub fn open_club(club: Club, percent: Int = 0) -> BrowserTab {
 }
 
 pub fn slide(tab: BrowserTab, percent: Int) { tab.type("Budget in equal shares", "{percent}") }
+
+pub fn the_switch() -> Text { role(:switch, "Spend what's left") }
+
+pub fn open_topped_up(club: Club, percent: Int = 100) -> BrowserTab {
+  tab = open_club(club, percent)
+  tab.click(the_switch())
+  tab
+}
 
 pub fn headline(tab: BrowserTab) -> Text { tab.texts(css(".finding")).join("") }
 

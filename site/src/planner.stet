@@ -1,4 +1,4 @@
-// The page's state: the club, the slider, and the season that follows from them.
+// The page's state: the club, the slider, the switch, and the season that follows from them.
 import storage
 import time
 import extra/undo
@@ -18,6 +18,7 @@ live saved_club =
 // Where earlier releases kept the club. It stands in until the first change, and is never written.
 live former_club = storage.slot("club", example.ramblers())
 live saved_percent = storage.slot("percent", Percent(0))
+live saved_spends_rest = storage.slot("spends_rest", false)
 
 pub live club = @saved_club.found else @former_club.value
 pub live is_example = @club == example.ramblers()
@@ -27,7 +28,8 @@ pub live is_unreadable =
 
 pub live is_unsaved = @saved_club.has_failed
 pub live percent = @saved_percent.value
-pub live season = plan(@club, @percent)
+pub live spends_rest = @saved_spends_rest.value
+pub live season = plan(@club, @percent, @spends_rest)
 pub live left_out = @season.left_out(@club)
 live shows_years = @club.spans_years()
 pub live can_undo = @history.can_undo()
@@ -38,13 +40,13 @@ pub var stops = List<Stop>()
 pub var are_stops_stale = true
 
 task count_stops {
-  restart on @club
+  restart on @club, @spends_rest
 
   @are_stops_stale = true
   var counted = List<Stop>()
   for setting in 0..=100 by sweep.step {
     if sweep.is_slow(@club) { await sleep(20ms) }
-    counted.push(sweep.stop_at(@club, setting))
+    counted.push(sweep.stop_at(@club, setting, @spends_rest))
   }
 
   @stops = counted
@@ -92,6 +94,7 @@ pub fn newest_club() -> Club {
 }
 
 pub fn slide_to(percent: Percent) { @saved_percent.set(percent) }
+pub fn set_spends_rest(is_on: Bool) { @saved_spends_rest.set(is_on) }
 
 pub fn money(cents: Int) -> Text { words.money(cents, @club.currency) }
 

@@ -2,7 +2,9 @@
 header { display: flex; flex-wrap: wrap; align-items: center; gap: 0.5rem }
 h2 { flex: 1 1 18rem }
 
-.spending p { display: flex; flex-wrap: wrap; gap: 0 1.25rem; margin: 0.4rem 0 0; font-size: 0.85rem; font-weight: 600 }
+.sums { display: flex; flex-wrap: wrap; justify-content: space-between; gap: 0 1.25rem }
+.spending p { display: flex; flex-wrap: wrap; align-items: center; gap: 0 1.25rem; margin: 0.4rem 0 0; font-size: 0.85rem; font-weight: 600 }
+.spending label { margin: 0; font: inherit }
 
 .months { display: grid; grid-template-columns: repeat(auto-fill, minmax(9.25rem, 1fr)); gap: 1.25rem 0.6rem }
 h3 { margin: 0 0 0.5rem; color: var(--muted-foreground); font: 700 0.75rem var(--font-sans); letter-spacing: 0.05em }

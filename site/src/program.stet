@@ -49,6 +49,7 @@ fn month_of(outing: Outing) -> time.Date { outing.date.with_day(1) }
 view Spending() {
   live by_vote = planner.season.spent_by_vote()
   live from_shares = planner.season.spent_from_shares()
+  live with_top_ups = planner.season.spent_with_top_ups()
   live in_shares = planner.season.ledger.balances.sum()
   live budget = F64(max(planner.club.budget, 1))
 
@@ -56,18 +57,43 @@ view Spending() {
     <div class="gauge" aria-hidden="true">
       <span class="by-vote" style.width="{100.0 * F64(@by_vote) / @budget}%"></span>
       <span class="by-shares" style.width="{100.0 * F64(@from_shares) / @budget}%"></span>
+      <span class="by-top-ups" style.width="{100.0 * F64(@with_top_ups) / @budget}%"></span>
     </div>
-    <p>
-      <span class="by-vote">"{money(@by_vote)} by the vote"</span>
-      <span class="by-shares">"{money(@from_shares)} from shares"</span>
-      <span class="muted">"{money(planner.club.budget - planner.season.cost())} unspent"</span>
-    </p>
-    if @in_shares > 0 {
+    <div class="sums">
+      <p>
+        <span class="by-vote">"{money(@by_vote)} by the vote"</span>
+        <span class="by-shares">"{money(@from_shares)} from shares"</span>
+        if planner.spends_rest {
+          <span class="by-top-ups">"{money(@with_top_ups)} with top-ups"</span>
+        }
+      </p>
+      <p>
+        <span class="muted">"{money(planner.season.unspent(planner.club))} unspent"</span>
+        <Switch/>
+      </p>
+    </div>
+    if planner.spends_rest {
+      <small class="muted">
+        "Every member is topped up alike, until no ticked outing on a free date fits in what's unspent."
+      </small>
+    } else if @in_shares > 0 {
       <small class="muted">
         "{money(@in_shares)} of what's unspent is in shares, which can't go to outings that their owners didn't tick."
       </small>
     }
   </div>
+}
+
+view Switch() {
+  <label>
+    <input
+      type="checkbox"
+      role="switch"
+      checked={planner.spends_rest}
+      on.change={planner.set_spends_rest(checked)}
+    />
+    "Spend what's left"
+  </label>
 }
 
 view Card(outing: Outing) {
@@ -84,7 +110,12 @@ view Card(outing: Outing) {
     <span class="facts">
       "{money(outing.cost)} · {planner.club.support(outing).with_noun("tick", "ticks")}"
     </span>
-    <span class="verdict" class.by-vote={@fate is :elected} class.by-shares={@fate is :bought(_)}>
+    <span
+      class="verdict"
+      class.by-vote={@fate is :elected}
+      class.by-shares={@fate is :bought(_)}
+      class.by-top-ups={@fate is :topped_up(_, _)}
+    >
       {words.verdict(@fate)}
     </span>
   </button>

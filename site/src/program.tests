@@ -1,7 +1,7 @@
-import test_tabs { css }
+import test_tabs { css, open_tab }
 import ./club { Club }
-import ./fixtures { five_walkers }
-import ./pages { open_club, slide }
+import ./fixtures { five_walkers, peak_and_lake }
+import ./pages { headline, open_club, open_topped_up, pick, slide, the_switch }
 
 with test_tabs
 
@@ -34,4 +34,53 @@ test "with no members nothing is chosen" {
   tab = open_club(Club { ..five_walkers(), members: [] })
   expect tab.texts(css(".verdict")) == List.filled(4, "Nobody ticked it")
   expect tab.texts(css(".program h2")) == ["0 outings for $0 of $500"]
+}
+
+test "the switch spends what's left, and shows that sum apart from the shares'" {
+  tab = open_club(peak_and_lake(), percent: 100)
+  expect not tab.is_checked(the_switch())
+  expect tab.texts(css(".verdict")) == ["Paid from shares", "Not enough money"]
+  expect tab.has_text(css(".spending"), "$180 of what's unspent is in shares")
+
+  // The balances still come to $180.
+  tab.click(the_switch())
+  expect tab.texts(css(".verdict")) == ["Paid from shares", "Paid with a top-up"]
+  expect tab.texts(css(".program h2")) == ["2 outings for $270 of $300"]
+  expect tab.texts(css(".spending p span"))
+    == ["$0 by the vote", "$120 from shares", "$150 with top-ups", "$30 unspent"]
+  expect tab.attribute(css(".gauge .by-shares"), "style") == "width: 40%;"
+  expect tab.attribute(css(".gauge .by-top-ups"), "style") == "width: 50%;"
+  expect not tab.screen().contains("$180")
+
+  tab.click(the_switch())
+  expect tab.texts(css(".program h2")) == ["1 outing for $120 of $300"]
+}
+
+test "the mountain, the table and the copied program follow the switch" {
+  tab = open_topped_up(peak_and_lake())
+  expect headline(tab) == "Everyone has an outing to join"
+  expect tab.texts(css(".camps strong")) == ["0", "3", "0", "0", "0", "0", "0"]
+  tab.click("Members' ticks")
+  expect tab.texts(css("th.chosen b")) == ["Peak", "Lake"]
+  expect tab.texts(css(".joinable")) == ["1", "1", "1"]
+  pick(tab, "Copy the program")
+  expect tab.copied()
+    == "Three Friends: $270 of $300\n\nSat, May 1, 2027: Peak ($120)\nAnn, Bo\n\nSat, May 8, 2027: Lake ($150)\nCy\n"
+}
+
+test "the switch outlasts a reload and Undo, and is the same in another tab" {
+  tab = open_club(peak_and_lake(), percent: 100)
+  other = open_tab("/")
+  tab.click("Budget")
+  tab.type("Bus budget for the season", "310")
+  tab.click("Save")
+  tab.click(the_switch())
+  tab.click("Undo")
+  expect tab.is_checked(the_switch()) and tab.is_disabled("Undo")
+
+  tab.reload()
+  for shown in [tab, other] {
+    expect shown.is_checked(the_switch())
+    expect shown.texts(css(".program h2")) == ["2 outings for $270 of $300"]
+  }
 }

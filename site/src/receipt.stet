@@ -16,7 +16,7 @@ pub view Receipt(outing: Outing) {
           "{outing.terrain.label} · {planner.day(outing.date)} · {money(outing.cost)}"
         </p>
       </hgroup>
-      <p class="reason" class.chosen={@fate.is_chosen()}>{explain(@fate)}</p>
+      <p class="reason" class.chosen={@fate.is_chosen()}>{explain(@fate, outing)}</p>
       <Supporters outing={outing}/>
       <footer class="row">
         <button on.click={dialogs.open(:outing_form(outing))}>"Edit"</button>
@@ -26,16 +26,20 @@ pub view Receipt(outing: Outing) {
   </dialog.Dialog>
 }
 
-fn explain(fate: Outcome) -> Text {
+fn explain(fate: Outcome, outing: Outing) -> Text {
   match fate {
     :bought(fare) =>
       "Chosen, and paid from its supporters' shares. Nobody pays more than {money(fare)}."
     :elected => "Chosen by the popularity vote, and paid from its pot. Nobody's share is touched."
+    :topped_up(amount, fare) =>
+      "Chosen with a top-up of {money(amount)} for every member, and paid by its supporters. "
+        + "Nobody pays more than the fare of {money(fare)}."
     :unticked => "Not chosen, because nobody ticked it."
     :clashes(rival) => "Not chosen, and {rival.name} has its date."
     :too_dear(in_shares, in_pot) =>
       "Not chosen. Its supporters have {money(in_shares)} left in their shares, "
         + "and the vote has {money(in_pot)}. One or the other has to pay for all of it."
+    :over_budget(unspent) => "Not chosen. It costs {money(outing.cost)}, which is more than the {money(unspent)} that's unspent."
   }
 }
 

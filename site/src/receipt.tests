@@ -1,7 +1,7 @@
 import json
 import test_tabs { css, open_tab, role }
-import ./fixtures { five_walkers }
-import ./pages { open_club, open_outing, pick }
+import ./fixtures { five_walkers, peak_and_lake, six_walkers }
+import ./pages { open_club, open_outing, open_topped_up, pick }
 
 with test_tabs
 
@@ -30,6 +30,28 @@ test "an outing that costs too much says what's left to pay for it" {
   tab = open_club(five_walkers(), percent: 70)
   open_outing(tab, "Peak")
   expect tab.has_text(css(".reason"), "have $150 left in their shares, and the vote has $70.")
+}
+
+test "the receipt of an outing from a top-up round has the top-up, the fare and each payment" {
+  tab = open_topped_up(six_walkers(woods_day: 15))
+  open_outing(tab, "Woods")
+  expect tab.texts(css(".reason.chosen")) == [
+    "Chosen with a top-up of $30 for every member, and paid by its supporters. Nobody pays more than the fare of $130.",
+  ]
+  expect tab.texts(css(".supporters li > *")) == ["Di", "$130", "Ed", "$130"]
+  tab.click("Close")
+
+  open_outing(tab, "Ridge")
+  expect tab.has_text(css(".reason"), "a top-up of $0 for")
+  expect tab.texts(css(".supporters b")) == ["$53.33", "$53.33", "$53.34"]
+}
+
+test "with the switch on, an outing that costs too much is compared with what's unspent" {
+  tab = open_topped_up(peak_and_lake(lake_cost: 180_01))
+  expect tab.texts(css(".verdict")) == ["Paid from shares", "Not enough money"]
+  open_outing(tab, "Lake")
+  expect tab.texts(css(".reason"))
+    == ["Not chosen. It costs $180.01, which is more than the $180 that's unspent."]
 }
 
 test "on a phone, a long receipt opens at its title" {

@@ -117,7 +117,13 @@ pub fn Season.balances(self) -> [Cents] {
   if @top_ups.last() is some(round) { round.balances } else { @ledger.balances }
 }
 
+pub fn Season.top_up(self, outing: Outing) -> read TopUp? {
+  @top_ups.first_where(round => round.purchase.outing.id == outing.id)
+}
+
+// Who pays what for an outing, from their shares or after a top-up.
 pub fn Season.purchase(self, outing: Outing) -> read Purchase? {
+  if @top_up(outing) is some(round) { return round.purchase }
   @ledger.purchases.first_where(purchase => purchase.outing.id == outing.id)
 }
 

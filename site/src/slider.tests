@@ -1,7 +1,7 @@
-import test_tabs { css, wait }
+import test_tabs { css, open_tab, wait }
 import ./club { Club, max_members, max_outings }
 import ./fixtures { five_walkers, may, member, outing }
-import ./pages { headline, open_club, slide }
+import ./pages { headline, open_club, slide, the_switch }
 
 with test_tabs
 
@@ -40,6 +40,17 @@ test "a bar shows who each setting leaves out, and a click on it moves the slide
   tab.click("20% in shares")
   expect tab.value("Budget in equal shares") == "20"
   expect headline(tab) == "1 of 5 members has nothing to join"
+}
+
+test "the bars follow the switch" {
+  tab = open_tab("/")
+  bars_when_off = tab.texts(css(".forecast button"))
+  tab.click(the_switch())
+  expect tab.texts(css(".forecast button"))
+    == ["12", "3", "3", "1", "1", "1", "1", "1", "0", "1"] + List<Text>.filled(11, "0")
+
+  tab.click(the_switch())
+  expect tab.texts(css(".forecast button")) == bars_when_off and bars_when_off[8] == "5"
 }
 
 test "the largest club's bars catch up with its last change" {

@@ -6,15 +6,15 @@ pub const step = 5
 
 pub data Stop { key percent: Percent, left_out: Size }
 
-pub fn stop_at(club: Club, percent: Percent) -> Stop {
+pub fn stop_at(club: Club, percent: Percent, spends_rest: Bool) -> Stop {
   claim result.percent == percent
-  claim if plan(club, percent) returns season {
+  claim if plan(club, percent, spends_rest) returns season {
     result.left_out == club.members.count(member => every outing in season.outings {
       not member.ticks.has(outing.id)
     })
   }
 
-  Stop { percent, left_out: plan(club, percent).left_out(club).size }
+  Stop { percent, left_out: plan(club, percent, spends_rest).left_out(club).size }
 }
 
 // Whether counting every stop at once would hold up the page for long enough to notice.

@@ -39,9 +39,10 @@ pub fn verdict(outcome: Outcome) -> Text {
   match outcome {
     :bought(_) => "Paid from shares"
     :elected => "Paid by the vote"
+    :topped_up(_, _) => "Paid with a top-up"
     :unticked => "Nobody ticked it"
     :clashes(rival) => "{rival.name} has the date"
-    :too_dear(_, _) => "Not enough money"
+    :too_dear(_, _) | :over_budget(_) => "Not enough money"
   }
 }
 
