@@ -77,11 +77,14 @@ pub view MemberForm(before: Member?) {
 }
 
 view Account(position: Size) {
-  left = planner.season.ledger.balances.get(position) else return
+  left = planner.season.balances().get(position) else return
+  (share, topped_up) = (planner.season.share, planner.season.topped_up())
 
   <p class="account">
-    "Has spent {money(planner.season.share - left)} of a {money(planner.season.share)} share, "
-    "and has {money(left)} left."
+    "Has spent {money(share + topped_up - left)} of a {money(share)} share"
+    if planner.spends_rest { " and {money(topped_up)} of top-ups" }
+    ", and has {money(left)} left."
+    if topped_up > 0 { " A top-up is leave to spend, not new money." }
   </p>
 }
 

@@ -1,6 +1,6 @@
 import test_tabs { css, open_tab }
-import ./fixtures { five_walkers }
-import ./pages { headline, open_club, open_outing }
+import ./fixtures { five_walkers, peak_and_lake }
+import ./pages { headline, open_club, open_outing, open_topped_up }
 
 with test_tabs
 
@@ -10,6 +10,30 @@ test "a hiker opens their ballot, which accounts for their share" {
   expect tab.texts(css(".account")) == ["Has spent $60 of a $100 share, and has $40 left."]
   expect tab.texts(css(".charge")) == ["In the season", "Pays $60"]
   expect tab.is_checked("Lake, May 15") and not tab.is_checked("Peak, May 1")
+}
+
+test "with the switch on, a ballot accounts for the top-ups too" {
+  tab = open_topped_up(peak_and_lake())
+  tab.click("Ann: 1 outing")
+  expect tab.texts(css(".account")) == [
+    "Has spent $60 of a $100 share and $50 of top-ups, and has $90 left. A top-up is leave to spend, not new money.",
+  ]
+  expect tab.texts(css(".charge")) == ["Pays $60", "In the season"]
+  tab.click("Cancel")
+
+  tab.click("Cy: 1 outing")
+  expect tab.has_text(
+    css(".account"),
+    "spent $150 of a $100 share and $50 of top-ups, and has $0 left.",
+  )
+  expect tab.texts(css(".charge")) == ["In the season", "Pays $150"]
+}
+
+test "a ballot shows no top-up if nothing could be bought with one" {
+  tab = open_topped_up(peak_and_lake(lake_cost: 180_01))
+  tab.click("Cy: 0 outings")
+  expect tab.texts(css(".account"))
+    == ["Has spent $0 of a $100 share and $0 of top-ups, and has $100 left."]
 }
 
 test "a new member gets an equal share, and their ticks count" {
