@@ -186,6 +186,12 @@ fn expect_top_ups_match(club: Club, percent: Percent) {
     expect outcome.of(outing, club, planned).is_chosen() == slow.chosen.has(outing)
   }
 
+  for i, extra in extras {
+    round = rounds.round(club, planned, slow.hats.size + i) else panic("a top-up has no round")
+    expect hat_of(round.purchase) == extra.hat and round.top_up == planned.top_ups[i]
+    expect round.balances.map(cents => Int(cents)) == extra.balances
+  }
+
   expect extras == planned.top_ups.map(it => Extra {
     newcomers: it.newcomers,
     top_up: it.amount,

@@ -4,7 +4,7 @@ li, p, h3 { margin: 0 }
 
 .order { display: grid; gap: 0.4rem }
 .order p { color: var(--muted-foreground); font-size: 0.85rem }
-.order p + h3 { margin-top: 0.75rem }
+.order :is(p, ol) + h3 { margin-top: 0.75rem }
 
 .line {
   display: flex;
@@ -43,4 +43,7 @@ small.paid { color: var(--warning); font-weight: 700 }
 
 @media (width > 56rem) {
   .replay { grid-template-columns: 19rem minmax(0, 1fr) }
+
+  /* The top-up rounds are far down the list, so the round that's picked stays beside it. */
+  .round { position: sticky; top: 8.5rem }
 }

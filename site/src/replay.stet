@@ -7,13 +7,14 @@ pub view Replay() {
   var picked: Size = 0
 
   // The slider can shorten the count while a late round is picked.
-  live last = planner.season.ledger.purchases.size - 1
+  live last = planner.season.ledger.purchases.size + planner.season.top_ups.size - 1
   live index: Size = max(0, min(@picked, @last))
 
   <section class="replay" aria-label="The count">
     <div class="order">
       <Purchases current={@index} on.pick={@picked = value}/>
       <Elected/>
+      if planner.spends_rest { <TopUps current={@index} on.pick={@picked = value}/> }
     </div>
     <div class="round">
       if rounds.round(planner.club, planner.season, @index) is some(round) {
@@ -59,6 +60,11 @@ fn story(round: Round) -> Text {
   short = round.short_supporters(planner.club)
   if short > 0 {
     text.add(" That allows for {short} who had less, and paid all they had.")
+  }
+
+  if round.top_up is some(top_up) {
+    return "It has {top_up.newcomers.with_noun("newcomer", "newcomers")}, and every member gets a "
+      + "top-up of {money(top_up.amount)}. {text} That leaves {money(top_up.unspent)} unspent."
   }
 
   text + match round.runner_up {
@@ -108,8 +114,12 @@ view Purchases(current: Size, on.pick: Size) {
     }
   </ol>
   <p class="leftover">
-    "{money(planner.season.ledger.balances.sum())} stays in the shares. "
-    "It can't go to outings that its owners didn't tick."
+    if planner.spends_rest {
+      "What's left in each share carries over to any top-up rounds."
+    } else {
+      "{money(planner.season.ledger.balances.sum())} stays in the shares. "
+      "It can't go to outings that its owners didn't tick."
+    }
   </p>
   <p>
     "An outing's newcomers are its supporters who ticked nothing bought so far. It's passed over "
@@ -133,8 +143,34 @@ view Elected() {
   </ol>
 }
 
+view TopUps(current: Size, on.pick: Size) {
+  <h3 class="by-top-ups">"Last, with top-ups"</h3>
+  <p>
+    "Of the ticked outings that have a free date and fit in what's unspent, each round buys the one "
+    "with the most newcomers: supporters who ticked nothing chosen so far, even by the vote. Every "
+    "member gets the least top-up that lets its supporters pay."
+  </p>
+  <ol class="top-ups">
+    for i, round in planner.season.top_ups key i {
+      index = planner.season.ledger.purchases.size + i
+      <li>
+        <button class="plain line" aria-pressed={index == current} on.click={on.pick(index)}>
+          <span>"{index + 1}. {round.purchase.outing.name}"</span>
+          <b>"{money(round.amount)} top-up"</b>
+        </button>
+      </li>
+    }
+  </ol>
+  <p class="unspent">
+    "{money(planner.season.unspent(planner.club))} stays unspent. A top-up is leave to spend, not "
+    "new money, so the balances may come to more than the club has."
+  </p>
+}
+
 view Purses(round: Round) {
-  live share = F64(max(planner.season.share, 1))
+  // In the top-up rounds, a full gauge is a share with all of its top-ups.
+  live topped_up = if round.top_up is none { 0 } else { planner.season.topped_up() }
+  live share = F64(max(planner.season.share + @topped_up, 1))
 
   <ul class="purses" aria-label="What each member has left">
     for i, member in planner.club.members {

@@ -1,7 +1,8 @@
 import test_tabs { BrowserTab, css }
 import ./club { Club }
-import ./fixtures { five_walkers, peak_ridge_and_woods, rival_weekends }
-import ./pages { open_club, slide }
+import ./example
+import ./fixtures { five_walkers, four_walkers, peak_ridge_and_woods, rival_weekends, six_walkers }
+import ./pages { open_club, open_topped_up, slide }
 
 with test_tabs
 
@@ -33,6 +34,7 @@ test "each round shows its fare, its runner-up and every share" {
     == ["Woods, May 8, at $80, waited for Ridge, which had more newcomers (2 to 1)."]
   expect tab.texts(css("small.paid")) == ["pays $85", "pays $85", "pays $40"]
   expect tab.has_text(css(".leftover"), "$170 stays in the shares.")
+  expect tab.count(css(".top-ups")) == 0
   expect tab.is_disabled("Next round")
 }
 
@@ -81,4 +83,50 @@ test "a round doesn't say that nothing else could be afforded if something waite
     "Its $200 falls on 2 supporters, at a fare of $100. All else that could be afforded on a free date was passed over.",
   ]
   expect tab.texts(css(".passed-over b")) == ["Ridge, May 8"]
+}
+
+test "the top-up rounds are numbered on from the purchases, and each shows its sums" {
+  tab = open_topped_up(six_walkers(woods_day: 15))
+  tab.click("The count")
+  expect tab.texts(css(".purchases span")) == ["1. Peak"]
+  expect tab.texts(css(".top-ups .line > *")) == ["2. Woods", "$30 top-up", "3. Ridge", "$0 top-up"]
+  expect tab.texts(css(".purses .left")) == [50, 50, 50, 100, 100, 100].map(it => "${it} left")
+  expect tab.has_text(css(".unspent"), "$30 stays unspent.")
+  expect not tab.has_text(css(".leftover"), "stays in the shares")
+
+  tab.click("Next round")
+  expect tab.is_visible("Round 2: Woods") and tab.is_focused("Next round")
+  expect tab.texts(css(".story")) == [
+    "It has 2 newcomers, and every member gets a top-up of $30. Its $260 falls on 2 supporters, at a fare of $130. That leaves $190 unspent.",
+  ]
+  expect tab.texts(css("small.paid")) == ["pays $130", "pays $130"]
+  expect tab.texts(css(".purses .left")) == [80, 80, 80, 0, 0, 130].map(it => "${it} left")
+  expect tab.attribute(css(".purses li:nth-child(6) .by-shares"), "style") == "width: 100%;"
+
+  tab.click(css(".top-ups span", text: "3. Ridge"))
+  expect tab.texts(css(".line[aria-pressed=true] span")) == ["3. Ridge"]
+  expect tab.texts(css(".story")) == [
+    "It has 0 newcomers, and every member gets a top-up of $0. Its $160 falls on 3 supporters, at a fare of $53.34. That leaves $30 unspent.",
+  ]
+  expect tab.texts(css("small.paid")) == ["pays $53.33", "pays $53.33", "pays $53.34"]
+  expect tab.is_disabled("Next round")
+}
+
+test "if the shares buy nothing, the first round is a top-up, listed after the vote" {
+  tab = open_topped_up(four_walkers(), percent: 50)
+  tab.click("The count")
+  expect tab.texts(css(".order li span")) == ["Ridge", "1. Lake"]
+  expect tab.is_visible("Round 1: Lake") and tab.is_disabled("Previous round")
+  expect tab.texts(css(".story")) == [
+    "It has 1 newcomer, and every member gets a top-up of $235. Its $310 falls on 1 supporter, at a fare of $310. That leaves $50 unspent.",
+  ]
+}
+
+test "the example's top-ups are rounds 10 and 11" {
+  tab = open_topped_up(example.ramblers())
+  tab.click("The count")
+  expect tab.texts(css(".top-ups .line > *"))
+    == ["10. Abbey Towpath", "$15.98 top-up", "11. Seven Falls", "$32.55 top-up"]
+  tab.click(css(".top-ups li:first-child button"))
+  expect tab.has_text(css(".story"), "at a fare of $95.39. That allows for")
 }

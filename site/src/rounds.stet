@@ -2,22 +2,30 @@
 import ./club { Cents, Club, Outing }
 import ./season { Percent, Season, plan }
 import ./shares { Ledger, Offer, Purchase, Standing }
+import ./top_ups { TopUp }
 
 // `runner_up` had the next lowest fare of those that weren't passed over, and `balances` is what
-// was left after the purchase.
+// was left after the purchase. A top-up round passes nothing over, and has no runner-up.
 pub data Round {
   purchase: Purchase,
   passed_over: List<PassedOver>,
   runner_up: Offer?,
   balances: List<Cents>,
+  top_up: TopUp? = none,
 }
 
 // An outing that could have been afforded, but gave way to a rival on its date.
 pub data PassedOver { offer: Offer, rival: Outing, reason: Reason }
 pub type Reason = waited(newcomers: Size, rival_newcomers: Size) | left_to_vote
 
+// The top-up rounds are numbered on from the shares' purchases.
 pub fn round(club: Club, season: Season, index: Size) -> Round? {
-  purchase = try season.ledger.purchases.get(index)
+  purchase = season.ledger.purchases.get(index) else {
+    top_up = try season.top_ups.get(index - season.ledger.purchases.size)
+    (bought, balances) = (top_up.purchase, top_up.balances)
+    return Round { purchase: bought, passed_over: [], runner_up: none, balances, top_up }
+  }
+
   before = ledger_after(season, index)
   Round {
     purchase,
