@@ -3,21 +3,31 @@ import ./fixtures { five_walkers }
 test "any club and setting read back the same, and so does a club alone" (
   saved: Club,
   percent: Percent,
+  spends_rest: Bool,
 ) {
-  expect read_club(write_club(saved, percent)) == Contents { club: saved, percent }
-  expect read_club(json.encode(saved)) == Contents { club: saved, percent: none }
+  expect read_club(write_club(saved, percent, spends_rest))
+    == Contents { club: saved, percent, spends_rest }
+  expect read_club(json.encode(saved))
+    == Contents { club: saved, percent: none, spends_rest: false }
 }
 
 test "a file is refused if its setting isn't a whole number from 0 to 100" {
   setting =
     each("101", "-1", "40.5", `"40"`, "null", "true", "[40]", "1e99", "18446744073709551656")
-  text = write_club(five_walkers(), 40).replace(`"percent":40`, `"percent":` + setting)
+  text = write_club(five_walkers(), 40, false).replace(`"percent":40`, `"percent":` + setting)
   expect read_club(text) fails Problem.bad_setting
 }
 
+test "a file is refused if its switch isn't true or false" {
+  switch = each(`"yes"`, `"true"`, "1", "0", "null", "[true]")
+  text =
+    write_club(five_walkers(), 40, true).replace(`"spends_rest":true`, `"spends_rest":` + switch)
+  expect read_club(text) fails Problem.bad_switch
+}
+
 test "a file that gives a key twice is refused" {
-  extra = each(`"percent":5,`, `"budget":5,`)
-  text = write_club(five_walkers(), 40).replace(`"budget":`, extra + `"budget":`)
+  extra = each(`"percent":5,`, `"budget":5,`, `"spends_rest":true,`)
+  text = write_club(five_walkers(), 40, false).replace(`"budget":`, extra + `"budget":`)
   expect read_club(text) fails Problem.not_a_club
 }
 
@@ -47,9 +57,10 @@ test "a file with any key misspelled is refused, and not read without that part"
     "terrain",
     "ticks",
     "percent",
+    "spends_rest",
   )
   version = each("", `"stet_version":2,`, `"stet_version":3,`)
-  text = write_club(five_walkers(), 40).replace(`"stet_version":3,`, version)
+  text = write_club(five_walkers(), 40, false).replace(`"stet_version":3,`, version)
   expect read_club(text).club == five_walkers()
   expect read_club(text.replace("\"{key}\"", "\"{key}_\"")) fails Problem.not_a_club
 }

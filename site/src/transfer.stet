@@ -13,7 +13,8 @@ import ./words
 const max_file_bytes = 1_000_000
 
 pub fn save_file() {
-  Files.download(File([club_file.write_club(planner.club, planner.percent)], "hiking-club.json"))
+  text = club_file.write_club(planner.club, planner.percent, planner.spends_rest)
+  Files.download(File([text], "hiking-club.json"))
 }
 
 var chosen_files = Deque<File>()
@@ -35,9 +36,9 @@ fn replace_from(file: File) {
     return
   }
 
-  if await replace_club(opened.club) and opened.percent is some(percent) {
-    planner.slide_to(percent)
-  }
+  if not await replace_club(opened.club) { return }
+  if opened.percent is some(percent) { planner.slide_to(percent) }
+  planner.set_spends_rest(opened.spends_rest)
 }
 
 fn read_club(file: File) -> Contents {

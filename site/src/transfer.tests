@@ -1,7 +1,7 @@
 import json
 import test_tabs { TabStorageArea, css, open_blank_tab, open_tab }
-import ./fixtures { five_walkers }
-import ./pages { choose_file, headline, open_club, pick, slide }
+import ./fixtures { five_walkers, peak_and_lake }
+import ./pages { choose_file, headline, open_club, open_topped_up, pick, slide, the_switch }
 
 with test_tabs
 
@@ -25,12 +25,12 @@ test "a file shows the same season in another browser, and Undo leaves its setti
   expect other.texts(css(".program h2")) == ["9 outings for $3,780 of $4,500"]
   expect other.texts(css(".verdict")) == tab.texts(css(".verdict"))
 
-  choose_file(other, club_file.write_club(five_walkers(), 0))
+  choose_file(other, club_file.write_club(five_walkers(), 0, false))
   other.click("Undo")
   expect other.texts(css(".club-name")) == ["Alder Valley Ramblers"] and other.value(slider) == "0"
 }
 
-test "a file from the last release opens, and leaves the slider where it is" {
+test "a file with no setting opens, and leaves the slider where it is" {
   tab = open_tab("/")
   slide(tab, 40)
   choose_file(
@@ -42,7 +42,7 @@ test "a file from the last release opens, and leaves the slider where it is" {
 
 test "a setting between the slider's stops is shown as it is" {
   tab = open_tab("/")
-  choose_file(tab, club_file.write_club(five_walkers(), 37))
+  choose_file(tab, club_file.write_club(five_walkers(), 37, false))
   expect tab.value(slider) == "37" and tab.is_visible("37%, $37 a member")
 }
 
@@ -50,13 +50,13 @@ test "a file whose setting is 101 is refused, and the club and the slider stay" 
   tab = open_club(five_walkers(), percent: 40)
   choose_file(
     tab,
-    club_file.write_club(example.ramblers(), 100).replace(`"percent":100`, `"percent":101`),
+    club_file.write_club(example.ramblers(), 100, false).replace(`"percent":100`, `"percent":101`),
   )
   expect tab.is_visible("That file's slider setting isn't a whole number from 0 to 100.")
   expect tab.stored(:unsent, "club") == json.encode(five_walkers()) and tab.value(slider) == "40"
 }
 
-test "a file moves the slider only if it replaces the club" {
+test "a file sets the slider and the switch only if it replaces the club" {
   set_time_limit(120s)
   (meanwhile, answer, setting) = each(
     (json.encode(five_walkers()), "Replace", "100"),
@@ -64,11 +64,42 @@ test "a file moves the slider only if it replaces the club" {
     (json.encode(Club { ..five_walkers(), name: "Renamed" }), "Replace", "40"),
     (Text("[]"), "Replace", "40"),
   )
-  tab = open_club(five_walkers(), percent: 40)
-  choose_file(tab, club_file.write_club(example.ramblers(), 100))
+  tab = open_topped_up(five_walkers(), percent: 40)
+  choose_file(tab, club_file.write_club(example.ramblers(), 100, false))
   tab.store(:unsent, "club", meanwhile, is_heard: false)
   tab.click(answer)
   expect tab.stored(:local, "percent") == setting
+  expect tab.stored(:local, "spends_rest") == "{setting == "40"}"
+}
+
+test "a file keeps the switch on in another browser, and Undo leaves it on" {
+  tab = open_topped_up(peak_and_lake())
+  pick(tab, "Save to a file")
+  other = open_tab("/", browser: "other")
+  choose_file(other, tab.downloads()[0].body)
+  expect other.is_checked(the_switch()) and other.texts(css(".chosen strong")) == ["Peak", "Lake"]
+
+  other.click("Undo")
+  expect other.texts(css(".club-name")) == ["Alder Valley Ramblers"]
+  expect other.is_checked(the_switch())
+}
+
+test "a file from before the switch turns it off, and shows the season that it had" {
+  setting = each(`"percent":100,`, "")
+  tab = open_topped_up(example.ramblers())
+  choose_file(tab, json.encode(peak_and_lake()).replace(`"budget":`, setting + `"budget":`))
+  expect not tab.is_checked(the_switch())
+  expect tab.texts(css(".program h2")) == ["1 outing for $120 of $300"]
+}
+
+test "a file whose switch is yes is refused, and the club, the slider and the switch stay" {
+  is_on = each(true, false)
+  tab = open_club(five_walkers(), percent: 40)
+  if is_on { tab.click(the_switch()) }
+  choose_file(tab, club_file.write_club(peak_and_lake(), 100, true).replace("true", `"yes"`))
+  expect tab.is_visible("That file's setting for Spend what's left isn't true or false.")
+  expect tab.stored(:unsent, "club") == json.encode(five_walkers()) and tab.value(slider) == "40"
+  expect tab.is_checked(the_switch()) == is_on
 }
 
 test "a damaged file is refused, and the club is kept" {
