@@ -37,6 +37,7 @@ view Suggestions() {
     sweep.best(planner.stops, planner.percent)
   }
 
+  if not planner.spends_rest { <SuggestedSwitch/> }
   if @best is some(stop) and stop.left_out < planner.left_out.size {
     <SuggestedSetting stop={stop}/>
   }
@@ -49,6 +50,19 @@ view Suggestions() {
       on.accept={planner.change(it => remedy.change.apply(edit it))}
     />
   }
+}
+
+// Top-ups take no outing away, so they leave nobody newly out.
+view SuggestedSwitch() {
+  live remaining = sweep.stop_at(planner.club, planner.percent, true).left_out
+
+  if @remaining >= planner.left_out.size { return }
+  <Suggestion
+    label="Spend what's left"
+    left_out={@remaining}
+    newly_left_out={[]}
+    on.accept={planner.set_spends_rest(true)}
+  />
 }
 
 view SuggestedSetting(stop: Stop) {

@@ -1,8 +1,8 @@
 import test_tabs { css }
 import ./club { Club, Name }
 import ./example
-import ./fixtures { five_walkers, member, outing, peak_and_lake, rival_weekends }
-import ./pages { headline, open_club, open_topped_up }
+import ./fixtures { five_walkers, member, outing, peak_and_lake, rival_weekends, six_walkers }
+import ./pages { headline, open_club, open_topped_up, the_switch }
 
 with test_tabs
 
@@ -134,4 +134,22 @@ test "with the switch on, a suggested setting counts on top-ups" {
   tab = open_topped_up(example.ramblers(), percent: 0)
   expect tab.texts(css(".suggestion:first-of-type :is(b, small)"))
     == ["Slide to 40% in shares", "Leaves nobody out"]
+}
+
+test "spending what's left is suggested, with how many it would still leave out" {
+  (walkers, promise, remaining) =
+    each((peak_and_lake(), "Leaves nobody out", 0), (six_walkers(woods_day: 8), "Leaves 1 out", 1))
+  tab = open_club(walkers, percent: 100)
+  expect tab.texts(css(".suggestion:first-of-type :is(b, small)")) == ["Spend what's left", promise]
+  tab.click(css(".suggestion", showing: "Spend"))
+  expect tab.is_checked(the_switch()) and tab.count(css(".person")) == remaining
+  expect tab.count(css(".suggestion"), showing: "Spend") == 0
+}
+
+test "spending what's left isn't suggested unless it would leave fewer out" {
+  // A top-up would buy the ridge, but only for those who have the peak.
+  var without_woods = six_walkers(woods_day: 8)
+  without_woods.outings.truncate(2)
+  tab = open_club(each(peak_and_lake(lake_cost: 180_01), without_woods), percent: 100)
+  expect tab.count(css(".person")) > 0 and tab.count(css(".suggestion"), showing: "Spend") == 0
 }
