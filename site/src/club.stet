@@ -127,6 +127,13 @@ pub fn Club.calendar(self) -> List<Outing> {
   @outings.sorted_by(outing => outing.date)
 }
 
+// The ids of the outings whose name another has too.
+pub fn Club.ambiguous_outings(self) -> Set<Size> {
+  var uses = Map<Text?, Int>()
+  for outing in @outings { uses.get_or_insert(key_of(outing.name), 0) += 1 }
+  Set.of(@outings.filter(it => uses.get(key_of(it.name)) != 1).map(it => it.id))
+}
+
 pub fn Club.spans_years(self) -> Bool {
   claim result == any one in @outings {
     any other in @outings { one.date.year != other.date.year }

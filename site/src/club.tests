@@ -20,3 +20,10 @@ test "a member's taste is the terrain that they ticked most" {
   expect walkers.taste(member(9, "Torn", [0, 2])) == :gentle
   expect walkers.taste(member(9, "Silent", [])) is none
 }
+
+test "outings are ambiguous if their names look the same" {
+  var walkers = five_walkers()
+  expect walkers.ambiguous_outings().size == 0
+  walkers.outings[3].name = each("Ridge", " ridge ")
+  expect walkers.ambiguous_outings() == Set.of([1, 3])
+}

@@ -32,6 +32,7 @@ pub live spends_rest = @saved_spends_rest.value
 pub live season = plan(@club, @percent, @spends_rest)
 pub live left_out = @season.left_out(@club)
 live shows_years = @club.spans_years()
+live ambiguous_outings = @club.ambiguous_outings()
 pub live can_undo = @history.can_undo()
 pub live can_redo = @history.can_redo()
 
@@ -104,3 +105,8 @@ pub fn day(date: time.Date) -> Text { words.day(date, @shows_years) }
 
 // A club may offer the same walk twice, so a name alone doesn't say which outing is meant.
 pub fn title(outing: Outing) -> Text { "{outing.name}, {short_date(outing.date)}" }
+
+// The name alone, where that's enough.
+pub fn short_title(outing: Outing) -> Text {
+  if @ambiguous_outings.has(outing.id) { title(outing) } else { outing.name }
+}

@@ -1,6 +1,6 @@
 // The count, a round at a time, with every member's share as it's spent.
 import icons { Icon }
-import ./planner { money }
+import ./planner { money, short_title }
 import ./rounds { PassedOver, Round }
 
 pub view Replay() {
@@ -19,7 +19,7 @@ pub view Replay() {
     <div class="round">
       if rounds.round(planner.club, planner.season, @index) is some(round) {
         <header>
-          <h2>"Round {@index + 1}: {round.purchase.outing.name}"</h2>
+          <h2>"Round {@index + 1}: {short_title(round.purchase.outing)}"</h2>
           <button
             class="icon"
             aria-label="Previous round"
@@ -69,9 +69,8 @@ fn story(round: Round) -> Text {
 
   text + match round.runner_up {
     some(offer) if round.passed_over_below(offer.fare).is_empty() =>
-      " The next cheapest was {offer.outing.name}, at {money(offer.fare)}."
-    some(offer) =>
-      " The next cheapest that wasn't passed over was {offer.outing.name}, at {money(offer.fare)}."
+      " The next cheapest was {short_title(offer.outing)}, at {money(offer.fare)}."
+    some(offer) => " The next cheapest that wasn't passed over was {short_title(offer.outing)}, at {money(offer.fare)}."
     none if round.passed_over.is_empty() => " Nothing else on a free date could be afforded."
     none => " All else that could be afforded on a free date was passed over."
   }
@@ -93,8 +92,8 @@ view Cheaper(round: Round) {
 
 fn explain(passed: PassedOver) -> Text {
   match passed.reason {
-    :waited(newcomers, rival_newcomers) => ", at {money(passed.offer.fare)}, waited for {passed.rival.name}, which had more newcomers ({rival_newcomers} to {newcomers})."
-    :left_to_vote => ", was left to the vote. It's free and had no newcomers, and {passed.rival.name} has more ticks."
+    :waited(newcomers, rival_newcomers) => ", at {money(passed.offer.fare)}, waited for {short_title(passed.rival)}, which had more newcomers ({rival_newcomers} to {newcomers})."
+    :left_to_vote => ", was left to the vote. It's free and had no newcomers, and {short_title(passed.rival)} has more ticks."
   }
 }
 
@@ -107,7 +106,7 @@ view Purchases(current: Size, on.pick: Size) {
     for i, purchase in planner.season.ledger.purchases key i {
       <li>
         <button class="plain line" aria-pressed={i == current} on.click={on.pick(i)}>
-          <span>"{i + 1}. {purchase.outing.name}"</span>
+          <span>"{i + 1}. {short_title(purchase.outing)}"</span>
           <b>{money(purchase.fare)}</b>
         </button>
       </li>
@@ -136,7 +135,7 @@ view Elected() {
   <ol class="elected">
     for outing in planner.season.elected {
       <li class="line">
-        <span>{outing.name}</span>
+        <span>{short_title(outing)}</span>
         <b>{planner.club.support(outing).with_noun("tick", "ticks")}</b>
       </li>
     }
@@ -155,7 +154,7 @@ view TopUps(current: Size, on.pick: Size) {
       index = planner.season.ledger.purchases.size + i
       <li>
         <button class="plain line" aria-pressed={index == current} on.click={on.pick(index)}>
-          <span>"{index + 1}. {round.purchase.outing.name}"</span>
+          <span>"{index + 1}. {short_title(round.purchase.outing)}"</span>
           <b>"{money(round.amount)} top-up"</b>
         </button>
       </li>

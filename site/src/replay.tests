@@ -55,24 +55,24 @@ test "a round names the cheaper outings that waited, and its runner-up is one th
   tab = open_count(100, club: rival_weekends(17, 400_00))
   tab.click("Next round")
   expect tab.texts(css(".passed-over li")) == [8, 15, 22].map(day => {
-    "Summit, May {day}, at $29.42, waited for Stroll, which had more newcomers (13 to 0)."
+    "Summit, May {day}, at $29.42, waited for Stroll, May {day}, which had more newcomers (13 to 0)."
   })
 
   expect tab.has_text(
     css(".story"),
-    "The next cheapest that wasn't passed over was Stroll, at $30.77.",
+    "The next cheapest that wasn't passed over was Stroll, May 15, at $30.77.",
   )
 }
 
 test "a round names the free outings that were left to the vote" {
   tab = open_count(100, club: rival_weekends(29, 0))
   expect tab.texts(css(".passed-over li")) == [1, 8, 15, 22].map(day => {
-    "Stroll, May {day}, at $0, waited for Summit, which had more newcomers (29 to 1)."
+    "Stroll, May {day}, at $0, waited for Summit, May {day}, which had more newcomers (29 to 1)."
   })
 
-  tab.click(css(".purchases span", text: "3. Summit"))
+  tab.click(css(".purchases span", text: "3. Summit, May 15"))
   expect tab.texts(css(".passed-over li")) == [15, 22].map(day => {
-    "Stroll, May {day}, was left to the vote. It's free and had no newcomers, and Summit has more ticks."
+    "Stroll, May {day}, was left to the vote. It's free and had no newcomers, and Summit, May {day} has more ticks."
   })
 }
 
@@ -129,4 +129,17 @@ test "the example's top-ups are rounds 10 and 11" {
     == ["10. Abbey Towpath", "$15.98 top-up", "11. Seven Falls", "$32.55 top-up"]
   tab.click(css(".top-ups li:first-child button"))
   expect tab.has_text(css(".story"), "at a fare of $95.39. That allows for")
+}
+
+test "the count tells outings that share a name apart by date, and gives no other a date" {
+  var walkers = six_walkers(woods_day: 15)
+  (walkers.outings[0].name, walkers.outings[1].name) = ("Summit", "Summit")
+  tab = open_topped_up(walkers)
+  tab.click("The count")
+  expect tab.texts(css(".order li span")) == ["1. Summit, May 1", "2. Woods", "3. Summit, May 8"]
+  expect tab.is_visible("Round 1: Summit, May 1")
+  expect tab.has_text(css(".story"), "The next cheapest was Summit, May 8, at $53.34.")
+
+  slide(tab, 0)
+  expect tab.texts(css(".elected span")) == ["Summit, May 1", "Summit, May 8", "Woods"]
 }
