@@ -34,4 +34,3 @@ li { margin: 0 }
 .suggestion span, .about { display: grid; flex: 1 }
 small { color: var(--muted-foreground); font-size: 0.78rem }
 .newly { color: var(--left-out) }
-.person small { overflow: hidden; text-overflow: ellipsis; white-space: nowrap }

@@ -1,7 +1,6 @@
 // Who has nothing to join, what they wanted, and what would help.
 import avatar { Avatar }
 import icons { Icon }
-import locale
 import ./club { Member }
 import ./dialogs
 import ./planner { money }
@@ -102,7 +101,8 @@ view Suggestion(
         if left_out == 0 { "Leaves nobody out" } else { "Leaves {left_out} out" }
       </small>
       if not newly_left_out.is_empty() {
-        <small class="newly">"{words.first_few(newly_left_out)} would be newly left out"</small>
+        names = words.first_few(newly_left_out.map(member => member.name))
+        <small class="newly">"{names} would be newly left out"</small>
       }
       if caveat is some(text) { <small class="caveat">{text}</small> }
     </span>
@@ -121,7 +121,7 @@ view Person(member: Member) {
         if @ticked.is_empty() {
           "Ticked nothing"
         } else {
-          "Wanted {locale.list(@ticked.map(it => Text(it.name)))}"
+          "Wanted {words.first_few(@ticked.map(outing => outing.name))}"
         }
       </small>
     </span>

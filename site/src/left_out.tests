@@ -1,4 +1,4 @@
-import test_tabs { css }
+import test_tabs { css, open_tab }
 import ./club { Club, Name }
 import ./example
 import ./fixtures { five_walkers, member, outing, peak_and_lake, rival_weekends, six_walkers }
@@ -12,6 +12,26 @@ test "those left out are named, with what they wanted" {
   tab = open_club(walkers)
   expect tab.texts(css(".person b")) == ["Di", "Ed", "Flo"]
   expect tab.texts(css(".person small")) == ["Wanted Lake", "Wanted Woods", "Ticked nothing"]
+}
+
+test "the first three outings that someone wanted are named in full, and the rest are counted" {
+  set_time_limit(120s)
+  tab = open_tab("/")
+  line = css(".left-out li:first-child small")
+  expect tab.texts(css(".person b"))[0] == "Bea Okafor"
+  expect tab.texts(line) == ["Wanted Bluebell Wood, Mirror Lake, Abbey Towpath, and 1 more"]
+  for width in [1280, 360] {
+    tab.resize(width, 740)
+    expect not tab.overflows_horizontally(line)
+      and not tab.overflows_horizontally(css(".left-out ul"))
+  }
+}
+
+test "what someone wanted is in order of date" {
+  var walkers = Club { ..five_walkers(), budget: 0 }
+  walkers.members = [member(0, "Ann", [3, 2, 1, 0]), member(1, "Bo", [2, 3, 0])]
+  expect open_club(walkers).texts(css(".person small"))
+    == ["Wanted Peak, Ridge, Woods, and 1 more", "Wanted Peak, Woods, and Lake"]
 }
 
 test "the slider and the budget that are suggested do what they promise" {

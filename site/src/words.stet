@@ -1,7 +1,7 @@
 // How the page writes sums of money, dates and its findings.
 import locale
 import time
-import ./club { Club, Currency, Member }
+import ./club { Club, Currency, Name }
 import ./outcome { Outcome }
 import ./season { Season }
 
@@ -21,10 +21,10 @@ pub fn headline(left_out: Size, members: Size) -> Text {
 }
 
 // The first three names, and a count of the rest.
-pub fn first_few(members: [Member]) -> Text {
-  var names = members[..min(members.size, 3)].map(member => Text(member.name))
-  if members.size > names.size { names.push("{members.size - names.size} more") }
-  locale.list(names)
+pub fn first_few(names: [Name]) -> Text {
+  var shown = names[..min(names.size, 3)].map(name => Text(name))
+  if names.size > shown.size { shown.push("{names.size - shown.size} more") }
+  locale.list(shown)
 }
 
 pub fn short_date(date: time.Date, with_year: Bool) -> Text {
