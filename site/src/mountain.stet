@@ -49,8 +49,12 @@ view Caption() {
       {words.headline(planner.left_out.size, planner.club.members.size)}
     </h2>
     <p class="guide">
-      "The more outings someone can join, the higher they stand. Slide money from the vote into "
-      "equal shares, and see who leaves the bus stop."
+      "The more outings someone can join, the higher they stand. "
+      if planner.club.outings.is_empty() {
+        "Add some outings below, for the members to tick."
+      } else {
+        "Slide money from the vote into equal shares, and see who leaves the bus stop."
+      }
     </p>
     <p class="legend">
       "Mostly ticked:"

@@ -26,3 +26,15 @@ test "each hiker stands over their own camp, in the color of what they ticked" {
 
   expect tab.bounding_box("Cy: 2 outings").y < tab.bounding_box("Di: 0 outings").y
 }
+
+test "a new club's mountain says to add outings, and not to slide" {
+  tab = open_tab("/")
+  expect tab.has_text(css(".guide"), "Slide money")
+  tab.click("Start your own club")
+  tab.type("Name", "Trampers")
+  tab.type("Bus budget for the season", "300")
+  tab.click("Save")
+  expect tab.texts(css(".guide")) == [
+    "The more outings someone can join, the higher they stand. Add some outings below, for the members to tick.",
+  ]
+}
