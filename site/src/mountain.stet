@@ -35,6 +35,8 @@ fn camp_name(camp: Int) -> Text {
 }
 
 view Caption() {
+  live has_grey = planner.club.members.any(member => planner.club.taste(member) is none)
+
   <div class="caption">
     <p class="club">
       <span class="club-name">{planner.club.name}</span>
@@ -61,6 +63,7 @@ view Caption() {
       for terrain in Terrain.all {
         <span class="terrain" data-terrain={terrain.name}>{terrain.label}</span>
       }
+      if @has_grey { <span class="terrain">"Ticked nothing"</span> }
     </p>
   </div>
 }

@@ -1,5 +1,5 @@
 import test_tabs { css, open_tab }
-import ./fixtures { five_walkers }
+import ./fixtures { five_walkers, six_walkers }
 import ./pages { open_club, slide }
 
 with test_tabs
@@ -37,4 +37,15 @@ test "a new club's mountain says to add outings, and not to slide" {
   expect tab.texts(css(".guide")) == [
     "The more outings someone can join, the higher they stand. Add some outings below, for the members to tick.",
   ]
+}
+
+test "the key explains grey hikers just when there are any" {
+  tab = open_club(six_walkers(woods_day: 8))
+  expect tab.attribute("Flo: 0 outings", "data-terrain") is none
+  expect tab.texts(css(".legend .terrain:not([data-terrain])")) == ["Ticked nothing"]
+
+  tab.click("Flo: 0 outings")
+  tab.click("Peak, May 1")
+  tab.click("Save")
+  expect tab.texts(css(".legend .terrain")) == ["Gentle", "Hills", "Summit"]
 }
