@@ -1,18 +1,21 @@
 import random
 import test_tabs { BrowserTab, css }
 import ./audit { expect_rules_are_kept }
-import ./fixtures { five_walkers, member, outing }
-import ./pages { open_club, open_outing, slide }
+import ./example
+import ./fixtures { five_walkers, member, outing, six_walkers }
+import ./pages { open_club, open_outing, open_topped_up, slide, the_switch }
 
 with test_tabs
 
 test "every part fits a phone, even with the longest names and the largest budget" {
+  set_time_limit(120s)
   var walkers = five_walkers()
   long = "W".repeat(60)
   (walkers.name, walkers.budget) = (long, 1_000_000_00)
   walkers.outings[1].name = long
   walkers.members[4].name = long
   tab = open_club(walkers, percent: 50)
+  if each(false, true) { tab.click(the_switch()) }
   tab.resize(360, 740)
   for shown in Part.all {
     tab.click(shown.label)
@@ -50,11 +53,29 @@ test "the page survives random use, and what it shows keeps the rules" {
   }
 }
 
-type Step = slide | tick | set_budget | edit_outing | add_member | remove_member | undo | reload
+test "what the page shows of several top-up rounds keeps the rules" {
+  set_time_limit(300s)
+  (walkers, percent) = each((six_walkers(woods_day: 15), 100), (example.ramblers(), 40))
+  tab = open_topped_up(walkers, percent)
+  expect tab.count(css(".verdict.by-top-ups")) >= 2
+  expect_rules_are_kept(tab)
+}
+
+type Step =
+  | slide
+  | switch
+  | tick
+  | set_budget
+  | edit_outing
+  | add_member
+  | remove_member
+  | undo
+  | reload
 
 fn take_step(tab: BrowserTab, step: Step, roll: Int) {
   match step {
     :slide => slide(tab, 50 + 5 * (roll % 11))
+    :switch => tab.click(the_switch())
     :tick => {
       tab.click("Members' ticks")
       row = ".ballots tr:nth-child({1 + roll % 3} of :has(.name))"

@@ -16,7 +16,7 @@ pub fn expect_rules_are_kept(tab: BrowserTab) {
 
   ballots = read_ballots(tab)
   cards = read_cards(tab)
-  chosen = cards.filter(card => card.verdict is "Paid from shares" | "Paid by the vote")
+  chosen = cards.filter(card => card.verdict is "Paid from shares" | "Paid by the vote" | "Paid with a top-up")
   expect tab.count(css(".outing.chosen")) == chosen.size
 
   // Two outings on the same date are never both chosen.
@@ -28,17 +28,30 @@ pub fn expect_rules_are_kept(tab: BrowserTab) {
   expect count == "{chosen.size}" and cents(cost) == chosen.sum(card => card.cost)
   expect cents(cost) <= cents(budget)
 
+  // With the switch on, no ticked outing on a free date fits in what's unspent.
+  if tab.is_checked(css("[role=switch]")) {
+    for column, card in cards {
+      is_free = chosen.all(it => it.date != card.date)
+      if is_free and ballots.any(ballot => ballot.ticks[column]) {
+        expect card.cost > cents(budget) - cents(cost)
+      }
+    }
+  } else {
+    expect chosen.all(card => card.verdict != "Paid with a top-up")
+  }
+
   // A member's share pays only for outings that they ticked, and never goes below zero.
   share = cents(text_of(tab, ".slider .by-shares small").words().list()[1])
   expect share * ballots.size + cents(text_of(tab, ".slider .by-vote strong")) <= cents(budget)
   var balances = Map.of(ballots, ballot => (ballot.name, share))
+  var owed = Map.of(ballots, ballot => (ballot.name, 0))
   for column, card in cards {
-    if card.verdict != "Paid from shares" { continue }
+    if card.verdict is not "Paid from shares" | "Paid with a top-up" { continue }
     payments = read_receipt(tab, card)
     expect payments.values().sum() == card.cost
     for name, paid in payments {
       expect ballots.any(ballot => ballot.name == name and ballot.ticks[column])
-      balances[name] -= paid
+      if card.verdict == "Paid from shares" { balances[name] -= paid } else { owed[name] += paid }
       expect balances[name] >= 0
     }
   }
@@ -49,6 +62,21 @@ pub fn expect_rules_are_kept(tab: BrowserTab) {
     tab.click(css(".purchases li:last-child button"))
     expect sums_by_name(tab, ".purses .owner", ".purses .left") == balances
   }
+
+  // Everyone gets each top-up, and the rounds' payments are the ones on the receipts.
+  top_ups = tab.texts(css(".top-ups b"))
+  expect top_ups.size == cards.count(card => card.verdict == "Paid with a top-up")
+  for row, top_up in top_ups {
+    tab.click(css(".top-ups li:nth-child({row + 1}) button"))
+    for name, left in sums_by_name(tab, ".purses .owner", ".purses .left") {
+      paid = balances[name] + cents(top_up) - left
+      expect paid >= 0 and left >= 0
+      owed[name] -= paid
+      balances[name] = left
+    }
+  }
+
+  expect owed.all((_, sum) => sum == 0)
 }
 
 fn read_ballots(tab: BrowserTab) -> List<Ballot> {
