@@ -16,7 +16,9 @@ pub fn expect_rules_are_kept(tab: BrowserTab) {
 
   ballots = read_ballots(tab)
   cards = read_cards(tab)
-  chosen = cards.filter(card => card.verdict is "Paid from shares" | "Paid by the vote" | "Paid with a top-up")
+  chosen = cards.filter(
+    card => card.verdict is "Paid from shares" | "Paid by the vote" | "Paid with a top-up"
+  )
   expect tab.count(css(".outing.chosen")) == chosen.size
 
   // Two outings on the same date are never both chosen.

@@ -2,15 +2,17 @@
 //
 // Everyone pays the same fare, except that someone who has less pays all that they have. A purse is
 // what one member can put toward the outing, so it's empty for a member who didn't tick it.
-import ./club { Cents }
+import ./club { Cents, max_members }
 
 // What the purses raise if nobody pays more than `fare`.
 fn raised(purses: [Cents], fare: Int) -> Int { purses.sum(purse => min(purse, fare)) }
 
 // The lowest fare that covers the cost, or none if emptying every purse wouldn't.
 pub fn lowest_fare(purses: [Cents], cost: Cents) -> Cents? {
+  proved require purses.size <= max_members
   claim (result is none) == (purses.sum() < cost)
   claim if result is some(fare) { is_lowest_fare(purses, cost, fare) }
+  claim never panics
 
   // Most purses are empty, and leaving those out makes the search several times quicker.
   filled = purses.filter(purse => purse > 0)
@@ -35,8 +37,9 @@ pub spec fn capped_sum(purses: [Int], cap: Int) -> Int { purses.sum(purse => min
 // What each purse pays. A fare is rounded up to a cent, so it can raise a few cents too many. The
 // first members who would pay it in full are each let off one of those.
 pub fn split(purses: [Cents], cost: Cents, fare: Cents) -> List<Cents> {
-  proved require is_lowest_fare(purses, cost, fare)
+  proved require purses.size <= max_members and is_lowest_fare(purses, cost, fare)
   claim result.sum() == cost and is_even_split(purses, fare, result)
+  claim never panics
 
   var payments = List<Cents>(), spare = raised(purses, fare) - cost
   for at, purse in purses {

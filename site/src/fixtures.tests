@@ -104,7 +104,10 @@ pub fn four_walkers() -> Club {
       outing(0, "Peak", 1, 280_00), outing(1, "Ridge", 8, 240_00), outing(2, "Lake", 15, 310_00),
     ],
     members: [
-      member(0, "Ann", [0, 1]), member(1, "Bo", [0, 1]), member(2, "Cy", [0, 1]), member(3, "Di", [2]),
+      member(0, "Ann", [0, 1]),
+      member(1, "Bo", [0, 1]),
+      member(2, "Cy", [0, 1]),
+      member(3, "Di", [2]),
     ],
   }
 }

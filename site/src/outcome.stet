@@ -10,7 +10,7 @@ pub type Outcome =
   | unticked
   | clashes(rival: Outing)
   | too_dear(in_shares: Int, in_pot: Int)  // What its supporters and the vote each have left.
-  | over_budget(unspent: Int)  // Too dear even for a top-up.
+  | over_budget(unspent: Int)              // Too dear even for a top-up.
 
 pub fn of(outing: Outing, club: Club, season: Season) -> Outcome {
   if season.top_up(outing) is some(round) { return :topped_up(round.amount, round.purchase.fare) }
@@ -31,12 +31,11 @@ pub fn Outcome.is_chosen(self) -> Bool { self is :bought(_) | :elected | :topped
 pub proof fn reason_is_true(
   club: Club,
   percent: Percent,
-  spends_rest: Bool,
   season: Season,
   outing: Outing,
   reason: Outcome,
 ) {
-  require identical(season, plan(club, percent, spends_rest)) and club.outings.has(outing)
+  require identical(season, plan(club, percent, season.spends_rest)) and club.outings.has(outing)
   require reason == of(outing, club, season)
   claim reason.is_chosen() == season.outings.has(outing)
   claim match reason {
@@ -52,14 +51,14 @@ pub proof fn reason_is_true(
       and season.outings.has(rival)
       and rival != outing
       and rival.date == outing.date
-    :too_dear(in_shares, in_pot) => not spends_rest
+    :too_dear(in_shares, in_pot) => not season.spends_rest
       and club.support(outing) > 0
       and every chosen in season.outings { chosen.date != outing.date }
       and in_shares
         == shares.purses_after(season.ledger.purchases, club, season.share, outing).sum()
       and in_pot == season.pot - season.elected.sum(it => it.cost)
       and max(in_shares, in_pot) < outing.cost
-    :over_budget(unspent) => spends_rest
+    :over_budget(unspent) => season.spends_rest
       and club.support(outing) > 0
       and every chosen in season.outings { chosen.date != outing.date }
       and unspent == club.budget - season.outings.sum(it => it.cost)
@@ -68,10 +67,11 @@ pub proof fn reason_is_true(
 }
 
 // A receipt shows the outing's own purchase, and there's no other that it could show.
-pub proof fn receipt_is_found(club: Club, percent: Percent, spends_rest: Bool, season: Season, outing: Outing) {
-  require identical(season, plan(club, percent, spends_rest)) and club.outings.has(outing)
+pub proof fn receipt_is_found(club: Club, percent: Percent, season: Season, outing: Outing) {
+  require identical(season, plan(club, percent, season.spends_rest)) and club.outings.has(outing)
   claim (season.purchase(outing) is not none)
-    == (season.bought().has(outing) or any round in season.top_ups { round.purchase.outing == outing })
+    == (season.bought().has(outing)
+      or any round in season.top_ups { round.purchase.outing == outing })
   claim every round in season.top_ups {
     if round.purchase.outing == outing { season.purchase(outing) == round.purchase }
   }

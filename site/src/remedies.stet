@@ -49,13 +49,16 @@ pub fn suggest(club: Club, percent: Percent, season: Season) -> List<Remedy> {
   // Each leaves out as many as it says, and that's fewer than now.
   claim every remedy in result {
     remedy.left_out < season.left_out(club).size
-      and remedy.left_out == sweep.stop_at(remedy.change.applied_to(club), percent, season.spends_rest).left_out
+      and remedy.left_out
+        == sweep.stop_at(remedy.change.applied_to(club), percent, season.spends_rest).left_out
   }
 
   // Each names just those who would lose their last outing.
   claim every remedy in result {
-    remedy.newly_left_out
-      == season.newly_left_out(club, plan(remedy.change.applied_to(club), percent, season.spends_rest))
+    remedy.newly_left_out == season.newly_left_out(
+      club,
+      plan(remedy.change.applied_to(club), percent, season.spends_rest),
+    )
   }
 
   left_out = season.left_out(club)

@@ -101,12 +101,22 @@ pub proof fn replay_is_true(
   index: Size,
   shown: Round?,
 ) {
-  require identical(season, plan(club, percent)) and shown == round(club, season, index)
+  require identical(season, plan(club, percent, season.spends_rest))
+    and shown == round(club, season, index)
 
   spec purchases = season.ledger.purchases
-  claim (shown is not none) == (index < purchases.size)
-  claim if shown is some(it) {
+  claim (shown is not none) == (index < purchases.size + season.top_ups.size)
+  claim if shown is some(it) and index >= purchases.size {
+    top_up = season.top_ups[index - purchases.size]
+    it.top_up == top_up
+      and it.purchase == top_up.purchase
+      and it.balances == top_up.balances
+      and it.passed_over.is_empty()
+  }
+
+  claim if shown is some(it) and index < purchases.size {
     it.purchase == purchases[index]
+      and it.top_up is none
       and it.balances.size == club.members.size
       and every i, balance in it.balances {
         balance == season.share - shares.paid_by(purchases[..index + 1], i)
@@ -123,6 +133,7 @@ pub proof fn replay_is_true(
 
   claim every rival: Offer {
     if shown is some(it)
+        and index < purchases.size
         and rival.outing != it.purchase.outing
         and rival.is_open(club, season.share, purchases[..index])
         and not shares.is_passed_over(rival.outing, club, season.share, purchases[..index]) {
@@ -135,7 +146,8 @@ pub proof fn replay_is_true(
   }
 }
 
-// A round lists just the outings that were passed over, each with its fare and a true reason.
+// A round of the shares lists just the outings that were passed over, each with its fare and a true
+// reason.
 pub proof fn passing_over_is_explained(
   club: Club,
   percent: Percent,
@@ -143,7 +155,9 @@ pub proof fn passing_over_is_explained(
   index: Size,
   shown: Round,
 ) {
-  require identical(season, plan(club, percent)) and round(club, season, index) == shown
+  require identical(season, plan(club, percent, season.spends_rest))
+    and round(club, season, index) == shown
+  require index < season.ledger.purchases.size
 
   spec earlier = season.ledger.purchases[..index]
   claim every it in shown.passed_over { it.is_true(club, season.share, earlier) }

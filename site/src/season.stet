@@ -25,11 +25,19 @@ pub data Season {
 pub fn plan(club: Club, percent: Percent, spends_rest: Bool = false) -> Season {
   // A member's share pays only for outings that the member ticked.
   claim every purchase in result.ledger.purchases { purchase.is_paid_by_supporters(club) }
+  claim every round in result.top_ups { round.purchase.is_paid_by_supporters(club) }
 
   // Every member starts with the same share, and it never goes below zero.
   claim result.ledger.balances.size == club.members.size
   claim every i, balance in result.ledger.balances {
     balance == result.share - shares.paid_by(result.ledger.purchases, i) and balance >= 0
+  }
+
+  // Every member is topped up by the same amount, and nobody pays more than they were given.
+  claim result.balances().size == club.members.size
+  claim every i, balance in result.balances() {
+    paid = shares.paid_by(result.ledger.purchases, i) + top_ups.paid_by(result.top_ups, i)
+    balance == result.share + result.top_ups.sum(it => it.amount) - paid and balance >= 0
   }
 
   // Every cent of the shares is either spent or still there.
@@ -58,8 +66,7 @@ pub fn plan(club: Club, percent: Percent, spends_rest: Bool = false) -> Season {
   claim result.pot == club.budget - club.budget * percent / 100
   claim result.share * club.members.size + result.pot <= club.budget
   claim result.elected.sum(outing => outing.cost) <= result.pot
-  claim result.outings
-    == result.bought() + result.elected + result.top_ups.map(it => it.purchase.outing)
+  claim result.outings == result.bought() + result.elected + top_ups.outings_of(result.top_ups)
 
   // The vote takes the most ticked first, and passes over nothing that it could still have.
   claim every turn, outing in result.elected {
@@ -81,6 +88,27 @@ pub fn plan(club: Club, percent: Percent, spends_rest: Bool = false) -> Season {
     }
   }
 
+  // The shares and the vote are counted without a look at the switch.
+  claim result.ledger == shares.spend(club, result.share)
+    and (club.members.size > 0 or result.share == 0)
+  claim result.elected == vote.elect(club, result.pot, result.ledger.purchases.map(it => it.outing))
+
+  // Top-ups come only if they're asked for. They follow their rules, and go on until no ticked
+  // outing on a free date costs the unspent money or less.
+  claim result.spends_rest == spends_rest and (spends_rest or result.top_ups.is_empty())
+  claim top_ups.are_by_the_rules(
+    result.top_ups,
+    club,
+    result.bought() + result.elected,
+    result.ledger.balances,
+  )
+  claim every outing in club.outings {
+    unspent = club.budget - result.outings.sum(it => it.cost)
+    if spends_rest and club.support(outing) > 0 and outing.cost <= unspent {
+      any chosen in result.outings { chosen.date == outing.date }
+    }
+  }
+
   // Only the club's own outings are chosen, and no bus leaves empty.
   claim every outing in result.outings { club.outings.has(outing) and club.support(outing) > 0 }
 
@@ -96,6 +124,8 @@ pub fn plan(club: Club, percent: Percent, spends_rest: Bool = false) -> Season {
   bought = ledger.purchases.map(purchase => purchase.outing)
   elected = vote.elect(club, pot, bought)
   booked = bought + elected
+  proof shares.payments_are_within_cost(ledger, club, share)
+  prove top_ups.is_sound(club, booked, ledger.balances)
   rounds = if spends_rest { top_ups.spend(club, booked, ledger.balances) } else { List<TopUp>() }
   outings = booked + rounds.map(round => round.purchase.outing)
   Season { share, pot, ledger, elected, spends_rest, top_ups: rounds, outings }
@@ -161,10 +191,19 @@ pub fn Season.newly_left_out(self, club: Club, other: Season) -> List<Member> {
   club.members.filter(member => @joinable(member) > 0 and other.joinable(member) == 0)
 }
 
+// Turning the switch on removes no outing and changes no earlier payment, so it leaves nobody newly
+// out.
+pub proof fn top_ups_only_add(club: Club, percent: Percent, off: Season, on: Season) {
+  require identical(off, plan(club, percent, false)) and identical(on, plan(club, percent, true))
+  claim on.share == off.share and on.ledger == off.ledger and on.elected == off.elected
+  claim on.outings == off.outings + top_ups.outings_of(on.top_ups)
+  claim off.newly_left_out(club, on).is_empty()
+}
+
 // However the others tick, they can't leave out a group whose own shares would pay for an outing
 // that they all ticked, except by taking its date.
 pub proof fn no_group_is_outvoted(club: Club, percent: Percent, outing: Outing, season: Season) {
-  require club.outings.has(outing) and identical(season, plan(club, percent))
+  require club.outings.has(outing) and identical(season, plan(club, percent, season.spends_rest))
   require every chosen in season.outings { chosen.date != outing.date }
 
   spec group = club.members.count(it => it.has_ticked(outing) and season.joinable(it) == 0)
@@ -181,7 +220,9 @@ pub proof fn no_group_is_outvoted(club: Club, percent: Percent, outing: Outing, 
 
 // Nor can they take its date, except for an outing that's the first for at least as many members.
 pub proof fn no_group_loses_to_fewer(club: Club, percent: Percent, outing: Outing, season: Season) {
-  require club.outings.has(outing) and identical(season, plan(club, percent)) and season.share > 0
+  require club.outings.has(outing)
+    and identical(season, plan(club, percent, season.spends_rest))
+    and season.share > 0
 
   spec purchases = season.ledger.purchases
   spec group = club.members.count(it => it.has_ticked(outing) and season.joinable(it) == 0)
@@ -218,7 +259,8 @@ proof fn group_keeps_its_shares(
   season: Season,
   turn: Int,
 ) {
-  require identical(season, plan(club, percent)) and 0 <= turn <= season.ledger.purchases.size
+  require identical(season, plan(club, percent, season.spends_rest))
+    and 0 <= turn <= season.ledger.purchases.size
 
   spec earlier = season.ledger.purchases[..turn]
   spec group = club.members.count(it => it.has_ticked(outing) and season.joinable(it) == 0)
@@ -260,7 +302,8 @@ pub proof fn free_outings_take_one_date_each(
   turn: Size,
   loser: Outing,
 ) {
-  require identical(season, plan(club, percent)) and turn < season.ledger.purchases.size
+  require identical(season, plan(club, percent, season.spends_rest))
+    and turn < season.ledger.purchases.size
   require club.outings.has(loser)
 
   spec winner = season.ledger.purchases[turn].outing
@@ -285,10 +328,12 @@ pub proof fn free_outings_take_one_date_each(
 // The totals that the page shows account for the whole budget, but for the odd cents that couldn't
 // be divided among the members.
 pub proof fn totals_add_up(club: Club, percent: Percent, season: Season) {
-  require identical(season, plan(club, percent))
+  require identical(season, plan(club, percent, season.spends_rest))
 
   spec in_shares = season.share * club.members.size
-  claim season.cost() == season.spent_from_shares() + season.spent_by_vote()
+  claim season.cost()
+    == season.spent_from_shares() + season.spent_by_vote() + season.spent_with_top_ups()
+  claim season.cost() + season.unspent(club) == club.budget and season.unspent(club) >= 0
   claim season.spent_from_shares() + season.ledger.balances.sum() == in_shares
   claim season.cost() == season.outings.sum(outing => outing.cost)
   claim if club.members.size > 0 {
