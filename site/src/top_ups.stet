@@ -31,7 +31,7 @@ pub fn spend(club: Club, booked: [Outing], held: [Cents]) -> List<TopUp> {
   var rounds = List<TopUp>(), chosen: List<Outing> = booked, balances: List<Cents> = copy held
   loop {
     // Each round takes a date that was free.
-    decreases club.outings.count(outing => chosen.all(it => it.date != outing.date))
+    decreases still_free(club, chosen)
     invariant chosen == booked + outings_of(rounds) and balances == balances_after(rounds, held)
     invariant is_sound(club, chosen, balances)
     invariant are_by_the_rules(rounds, club, booked, held)
@@ -39,10 +39,20 @@ pub fn spend(club: Club, booked: [Outing], held: [Cents]) -> List<TopUp> {
 
     best = neediest(club, chosen, balances) else return rounds
     round = buy(best, club, chosen, balances)
+    proof booking_takes_a_date(best.outing, club, chosen)
     chosen.push(best.outing)
     balances = round.balances
     rounds.push(round)
   }
+}
+
+spec fn still_free(club: Club, chosen: [Outing]) -> Int {
+  club.outings.count(outing => every other in chosen { other.date != outing.date })
+}
+
+proof fn booking_takes_a_date(outing: Outing, club: Club, chosen: [Outing]) {
+  require is_candidate(outing, club, chosen)
+  claim 0 <= still_free(club, chosen + [outing]) < still_free(club, chosen)
 }
 
 pub spec fn outings_of(rounds: [TopUp]) -> [Outing] { rounds.map(it => it.purchase.outing) }
