@@ -187,7 +187,6 @@ proof fn reasons_follow_from_payments(ledger: Ledger, club: Club, share: Cents) 
     }
   }
 
-  shares.fares_follow_from_payments(ledger, club, share)
   spec standings = ledger.standings(club)
   prove every outing in club.outings {
     ledger.purses(club, outing) == shares.purses_after(ledger.purchases, club, share, outing)

@@ -82,6 +82,7 @@ pub fn plan(club: Club, percent: Percent, spends_rest: Bool = false) -> Season {
   claim result.share == 0 or result.ledger.is_finished(club)
 
   // Nobody stays at home on a free date while they and their friends hold the money to go out.
+  // That's the money in their shares, since a top-up isn't money.
   claim every outing in club.outings {
     if club.support(outing) > 0 and result.ledger.purses(club, outing).sum() >= outing.cost {
       any chosen in result.outings { chosen.date == outing.date }

@@ -82,14 +82,6 @@ pub proof fn payments_are_within_cost(ledger: Ledger, club: Club, share: Cents) 
   claim every balance in ledger.balances {
     0 <= share - balance <= ledger.purchases.sum(it => it.outing.cost)
   }
-
-  prove every i in 0..club.members.size {
-    0 <= paid_by(ledger.purchases, i) <= ledger.purchases.sum(it => it.outing.cost)
-  } by {
-    prove every purchase in ledger.purchases {
-      0 <= (purchase.payments.get(i) else 0) <= purchase.outing.cost
-    }
-  }
 }
 
 pub spec fn Purchase.is_paid_by_supporters(self, club: Club) -> Bool {

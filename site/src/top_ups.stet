@@ -214,7 +214,6 @@ fn unspent_after(club: Club, chosen: [Outing]) -> Cents {
   var unspent = club.budget
   for at, outing in chosen {
     invariant unspent == club.budget - chosen[..at].sum(it => it.cost)
-    invariant chosen[at..].sum(it => it.cost) <= unspent
 
     unspent -= outing.cost
   }
@@ -226,6 +225,7 @@ fn Candidate.rank(self) -> (Int, Int, Int, Int, Int) {
   (-@newcomers, @top_up, @fare, -@ticks, @outing.date.day_number())
 }
 
+// A larger top-up or fare never raises less, so there's just one least of each.
 proof fn an_outing_stands_one_way(
   one: Candidate,
   other: Candidate,
@@ -246,8 +246,6 @@ proof fn an_outing_stands_one_way(
     }
   }
 
-  prove one.top_up == other.top_up
-
   spec purses = purses_with(one.top_up, one.outing, club, balances)
   prove every low: Int {
     every high: Int {
@@ -258,7 +256,7 @@ proof fn an_outing_stands_one_way(
   }
 }
 
-// This is none if nobody ticked the outing.
+// This is none if nobody ticked the outing. `is_new` says who has nothing to join so far.
 fn assess(
   outing: Outing,
   club: Club,
@@ -325,6 +323,8 @@ proof fn top_up_is_within_budget(best: Candidate, club: Club, chosen: [Outing], 
   if best.top_up > 0 and club.members.find_where(it => it.ticks.has(best.outing.id)) is some(at) {
     spec purses = purses_with(best.top_up - 1, best.outing, club, balances)
     prove every purse in purses { purse >= 0 }
+
+    // With a cent less each, the supporters together were still short.
     prove purses[at] <= purses.sum()
     prove balances[at] + best.top_up <= best.outing.cost
   }
@@ -338,7 +338,6 @@ fn buy(best: Candidate, club: Club, chosen: [Outing], balances: [Cents]) -> TopU
   claim never panics
 
   proof top_up_is_within_budget(best, club, chosen, balances)
-  prove every balance in balances { balance + best.top_up <= max_cents }
   topped_up = shares.Ledger { purchases: [], balances: balances.map(it => Cents(it + best.top_up)) }
   purses = topped_up.purses(club, best.outing)
   prove purses == purses_with(best.top_up, best.outing, club, balances)
