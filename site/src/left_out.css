@@ -13,7 +13,7 @@ p { margin: 0 }
 .nobody { display: grid; justify-items: center; gap: 0.5rem; padding: 1.5rem 1rem; color: var(--shares); font-weight: 600; text-align: center }
 .nobody :global(svg) { width: 2.5rem; height: 2.5rem }
 
-ul { max-height: 38rem; margin: 0; padding: 0; overflow-y: auto; list-style: none }
+ul { max-height: 48rem; margin: 0; padding: 0; overflow-y: auto; list-style: none }
 li { margin: 0 }
 
 .suggestion, .person {
