@@ -151,7 +151,8 @@ test "with the switch on, a suggested budget counts on top-ups" {
 }
 
 test "with the switch on, a suggested setting counts on top-ups" {
-  tab = open_topped_up(example.ramblers(), percent: 0)
+  // At 40%, five members have an outing only through a top-up, and none is named as losing theirs.
+  tab = open_topped_up(example.ramblers(), percent: each(0, 45))
   expect tab.texts(css(".suggestion:first-of-type :is(b, small)"))
     == ["Slide to 40% in shares", "Leaves nobody out"]
 }
