@@ -23,7 +23,7 @@ These rules cover what the page asks and says.
 - **Each suggestion names the members who have an outing now and would have none:** the first three in the order entered, and a count of the rest.
 - **When the club's outings aren't all in one year, every date shown has its year.** The copied program always has it.
 - While Spend what's left is off, it's suggested whenever it would leave fewer out. While it's on, the mountain, the bars, the other suggestions, the table and the copied program all count with it.
-- With the switch on, the receipt of an outing that's too dear compares its cost with the unspent money, and a ballot gives the member's top-ups beside their starting share.
+- With the switch on, the receipt of an outing that's too dear compares its cost with the unspent money, and a ballot gives the member's top-ups beside their starting share. A new club or the example leaves the switch as it is.
 - The count gives an outing's date wherever another outing has its name. Names are compared as members' are.
 - A member who is left with nothing is shown with the first three outings that they wanted, by date, and a count of the rest.
 - With no outings, the mountain says to add some. Its key explains the grey hikers, who ticked nothing, when there are any.
@@ -48,9 +48,9 @@ The method has these limits and details.
 - **A top-up is leave to spend, not new money.** The balances may come to more than the club has, so the page never presents their total as unspent money. An outing that its supporters' balances would cover is still too dear if it costs more than is unspent.
 - **A top-up round may book a bus for one newcomer,** ahead of an outing with many more ticks.
 - **With the switch off, money that's left in a share stays unspent.** Handing it to the vote would spend it on outings that its owner didn't tick. So a season can cost well under the budget ($3,780 of $4,500 in the example, with everything in shares), and more money in shares doesn't always leave fewer out.
-- **The shares go before the vote,** even where that costs a popular outing its date. At 5% in shares, one member's free stroll takes its date from a $500 summit that 29 ticked, since their shares can't afford it. No outing is paid for by both.
+- **The shares go before the vote,** even where that costs a popular outing its date. At 5% in shares, one member's free stroll takes its date from a $500 summit that 29 ticked, since their shares can't afford it. No outing is paid for by both, though top-up rounds spend what either left.
 - A member who ticks nothing still holds a share, and counts as left with nothing.
-- Empty shares buy nothing, not even a free outing.
+- Empty shares buy nothing without a top-up, not even a free outing.
 - A club can have 300 members, 60 outings and a budget of 1,000,000.
 - **No two members have the same name,** which would give one person two shares. Case, extra spaces and characters that can't be seen don't make a name different. A form or a file that repeats a name is refused. If a browser saved such a club before this was checked, nobody is dropped, since they may be two people. The second Ann shows as "Ann (2)", and holds a share until she's removed.
 
@@ -67,19 +67,23 @@ The method has these limits and details.
 
 ## What's proved
 
-These hold for every club and every setting.
+These hold for every club and every setting, with the switch on or off.
 
-**The count,** in [season.stet](site/src/season.stet):
+**The count,** in [season.stet](site/src/season.stet) and [top_ups.stet](site/src/top_ups.stet). The first three include top-ups.
 
 - **A member's share pays only for outings that the member ticked, and never goes below zero.**
 - **The chosen outings never cost more than the budget.**
 - **Two outings on the same date are never both chosen.**
-- **Of the outings that aren't passed over, the cheapest per supporter goes first,** with ties broken as in step 4. No outing is bought in a round in which step 3 passes it over.
-- A purchase's fare is the least that covered its cost at that turn. Each supporter pays that fare, a cent less, or all they had, and the payments add up to the cost exactly.
-- Every member starts with the share that step 1 gives, and the vote's pot is the rest of the budget. Every cent of the shares is either spent or still there.
+- **With the switch on, no ticked outing whose date is still free costs the unspent money or less.**
+- **Turning it on removes no outing and changes no earlier payment,** so it leaves nobody newly out. With it off, there are no top-ups.
+- **Every member is topped up by the same amount,** and ends with their share and the top-ups, less what they paid.
+- Each top-up round buys the candidate that step 8 puts first, with the least top-up that covers its cost.
+- **In the shares' rounds, of the outings that aren't passed over, the cheapest per supporter goes first,** with ties broken as in step 4. No outing is bought in a round in which step 3 passes it over.
+- A purchase's fare is the least that covered its cost at that turn, after any top-up. Each supporter pays that fare, a cent less, or all they had, and the payments add up to the cost exactly.
+- Every member starts with the share that step 1 gives, and the vote's pot is the rest of the budget. When the shares' rounds end, every cent of them is either spent or still there.
 - The vote keeps to its pot, takes the most ticked first with ties broken as in step 5, and skips no ticked outing that it could still afford on a free date.
 - An outing that nobody ticked is never chosen.
-- A ticked outing's date is never left empty while its supporters still hold enough to pay for it.
+- A ticked outing's date is never left empty if the shares' rounds left its supporters enough to pay for it. That doesn't go for topped-up balances, which aren't money.
 - **If shares start above zero, and members who are left with nothing could together have paid from their own for an outing that they all ticked, then the shares gave its date to an outing with at least that many newcomers.**
 - The shares give a free outing the date of a more ticked one only if it's somebody's first outing.
 - The members who are counted as left out are just those who ticked none of the chosen outings.
@@ -87,9 +91,9 @@ These hold for every club and every setting.
 
 **What's said about a count,** in [outcome.stet](site/src/outcome.stet), [rounds.stet](site/src/rounds.stet), [sweep.stet](site/src/sweep.stet) and [remedies.stet](site/src/remedies.stet). These proofs stop at the values that the views are given, and don't rule out a panic.
 
-- The reason for an outing is true. One that clashes has a chosen rival on its date, and one that's too dear costs more than its supporters or the vote have left. A receipt has its own outing's fare and payments.
-- The replay has a round for each purchase, in order, with the balances as they then stood. Its runner-up is the next cheapest that wasn't passed over. It lists just the affordable outings that were passed over, each with its fare and a true reason.
-- The number for each of the slider's bars is how many that setting leaves out, and the suggested setting is the best of the bars. A suggested move or budget leaves out as many as it says, and fewer than now.
+- The reason for an outing is true. One that clashes has a chosen rival on its date, and one that's too dear costs more than its supporters or the vote have left, or with the switch on, more than is unspent. A receipt has its own outing's fare, payments and any top-up.
+- The replay has a round for each purchase, in order, with the balances as they then stood. In the shares' rounds, its runner-up is the next cheapest that wasn't passed over, and it lists just the affordable outings that were passed over, each with its fare and a true reason. The top-up rounds follow, each with its true newcomers, top-up and unspent money.
+- The number for each of the slider's bars is how many that setting leaves out, and the suggested setting is the best of the bars. A suggested move or budget leaves out as many as it says, and fewer than now. The number for Spend what's left is right too, but when it's suggested is only tested.
 - The members that a suggested move or budget would newly leave out are just those who have an outing now and would have none, in the order entered. That a suggested setting names the right members is only tested.
 - The calendar has every outing once, in order of date. A club is found to span years just when two of its outings' years differ. The number that a member can join is how many of the chosen outings they ticked.
 
@@ -107,15 +111,16 @@ A club's limits, ids and names are part of its type, so they're checked whenever
 
 ## What's only tested
 
-- All that the page shows. Page tests read back its figures, lists and drawings, mostly for a club of five that was counted by hand. After random clicks, and after each of a shuffled series of edits, [audit.tests](site/src/audit.tests) checks the first three rules from just what's on the screen.
+- All that the page shows. Page tests read back its figures, lists and drawings, mostly for a club of five that was counted by hand. After random clicks, and after each of a shuffled series of edits, [audit.tests](site/src/audit.tests) checks the first three rules from just what's on the screen, top-ups included.
 - Finding suggestions. Only three moves and five budgets are tried, so a helpful change can be missed.
-- Undo, saving, files and their settings, and two tabs at once. A test only imitates a crash, and a real one was tried by hand.
+- Finding the outings that share a name.
+- Undo, saving, files, keeping the slider and the switch, and two tabs at once. A test only imitates a crash, and a real one was tried by hand.
 
-In case a claim misstates the method, generated clubs are also counted by passing a hat round a cent at a time, and every choice, fare, payment and balance is compared ([model.tests](site/src/model.tests)).
+In case a claim misstates the method, generated clubs are also counted by passing a hat round a cent at a time, and every choice, top-up, fare, payment and balance is compared ([model.tests](site/src/model.tests)).
 
 ## The code
 
-It's all in site/src. The rules are in `club`, `fares`, `shares`, `vote` and `season`, and changes to a club are in `edits`. What's shown is worked out in `outcome`, `rounds`, `sweep`, `remedies`, `camps` and `words`. The state is in `planner` and `dialogs`, and `transfer` and `club_file` handle files. `old_club` reads what earlier releases saved. The rest are views.
+It's all in site/src. The rules are in `club`, `fares`, `shares`, `vote`, `top_ups` and `season`, and changes to a club are in `edits`. What's shown is worked out in `outcome`, `rounds`, `sweep`, `remedies`, `camps` and `words`. The state is in `planner` and `dialogs`, and `transfer` and `club_file` handle files. `old_club` reads what earlier releases saved. The rest are views.
 
 After a change to a saved type, `stet check` can take a minute and then ask for `stet accept … Club:same`, since it can't tell that the loops in `old_club` still do what they did.
 
