@@ -26,13 +26,27 @@ These rules cover what the page asks and says.
 - With the switch on, the receipt of an outing that's too dear compares its cost with the unspent money, and a ballot gives the member's top-ups beside their starting share. A new club or the example leaves the switch as it is.
 - The count gives an outing's date wherever another outing has its name. Names are compared as members' are.
 - A member who is left with nothing is shown with the first three outings that they wanted, by date, and a count of the rest.
-- With no outings, the mountain says to add some. Its key explains the grey hikers, who ticked nothing, when there are any.
+- With no outings, the mountain and The count say to add some. The mountain's key explains the grey hikers, who ticked nothing, when there are any.
+
+## Outings that are already booked
+
+If a bus is hired before the ticks are all in, tick **Already booked** on its outing's form, and no recount will drop it.
+
+- **A booked outing is in the season wherever the slider and the switch are,** even if nobody ticked it. No other outing gets its date.
+- **The club pays for it before any shares are made,** so no share or top-up does. The slider divides the rest of the budget.
+- Its supporters have an outing. They aren't left out, and they aren't newcomers in any round.
+- The spending line gives the booked sum separately, and The count lists booked outings first, by date, without round numbers. Everything else that shows the season includes them.
+- **Booked outings never cost more than the budget together, and no two share a date.** A form refuses a booking, a cost, a date or a budget that would break this, says why, and saves nothing. A file that breaks it is refused too.
+- The mark is part of the club, so it's kept in the browser and in files, and Undo takes it back. Setting or clearing it doesn't ask about ticks.
+- A booked outing can be edited or removed, and a new date or terrain asks about its ticks as usual. No suggestion moves it or clears its mark.
 
 ## How outings are chosen
 
-1. The slider's part of the budget is divided equally among the members, rounded down to a cent.
+Booked outings come first, and their cost comes off the budget.
+
+1. The slider's part of what's left is divided equally among the members, rounded down to a cent.
 2. An outing's *fare* is the least that covers its cost if each supporter pays that much, or all they have if that's less. Where a cost doesn't divide evenly, the members who were entered first pay a cent less.
-3. In each round, an outing's *newcomers* are its supporters who ticked nothing bought so far. An outing *waits* that round if another on its date has more newcomers, and can be afforded by its own supporters. That goes for free outings too. And the shares never take a free outing that has no newcomers if another on its date has more ticks, affordable or not. It's left to the vote. In either case, the outing is *passed over*.
+3. In each round, an outing's *newcomers* are its supporters who ticked nothing booked, and nothing bought so far. An outing *waits* that round if another on its date has more newcomers, and can be afforded by its own supporters. That goes for free outings too. And the shares never take a free outing that has no newcomers if another on its date has more ticks, affordable or not. It's left to the vote. In either case, the outing is *passed over*.
 4. Of the outings that have a free date and aren't passed over, the one with the lowest fare is bought, and this repeats until there's none. Ties go to more ticks, then the earlier date, then the first entered.
 5. The rest of the budget goes to the vote, which takes the most ticked outings that fit and have a free date. Ties go to the cheaper, then the earlier, then the first entered.
 
@@ -40,7 +54,7 @@ If **Spend what's left** is on, *top-up rounds* follow. It starts off.
 
 6. The *unspent money* is the budget less the cost of everything chosen so far. A *candidate* is a ticked outing on a free date that costs no more than that. The rounds end when there's none.
 7. A candidate's *top-up* is the least whole number of cents, perhaps zero, that would let its supporters cover its cost if it were added to every member's balance.
-8. The candidate with the most newcomers is bought. Here, those are supporters who ticked nothing chosen so far, counting the vote's outings. Ties go to the smaller top-up, then the lower fare after its top-up, more ticks, the earlier date, and the first entered.
+8. The candidate with the most newcomers is bought. Here, those are supporters who ticked nothing chosen so far, counting booked outings and the vote's. Ties go to the smaller top-up, then the lower fare after its top-up, more ticks, the earlier date, and the first entered.
 9. Every member gets that top-up, supporter or not, and keeps it for later rounds. The supporters then pay as in step 2.
 
 The method has these limits and details.
@@ -63,7 +77,8 @@ The method has these limits and details.
 - **A saved file keeps the slider's setting,** so it shows the same season in any browser. Opening it sets the slider, which Undo doesn't move back. A setting between the slider's stops is kept as it is. A file with no setting leaves the slider where it is, and so does one that's refused or declined.
 - **Spend what's left is kept as the slider is:** in the browser and in files, outside Undo. A file without it turns it off, so that the file's season doesn't change. A file that's refused or declined leaves it alone.
 - A file is refused if its setting isn't a whole number from 0 to 100, if its switch isn't true or false, or if it has a key that a club doesn't, such as a misspelled one.
-- Earlier releases' clubs and files open. After a rollback, an earlier release shows the club as that release last saved it, and can't open newer files. Changes made there don't reach a club that this release has saved.
+- Earlier releases' clubs and files open, with nothing booked.
+- **An earlier release can't read a club or a file that this one saved,** so a tab that was left open can't drop the bookings. After a rollback, it says that the club can't be read and leaves it alone. The oldest releases kept the club elsewhere, and show it as they last saved it.
 
 ## What's proved
 
