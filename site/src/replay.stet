@@ -40,6 +40,8 @@ pub view Replay() {
         <p class="story" aria-live="polite">{story(round)}</p>
         <Cheaper round={round}/>
         <Purses round={round}/>
+      } else if planner.club.outings.is_empty() {
+        <p class="empty">"Add some outings under The season, for the members to tick."</p>
       } else {
         <p class="empty">
           "Shares of {money(planner.season.share)} buy nothing."

@@ -51,6 +51,11 @@ test "the replay follows the slider, even if the round that's showing goes away"
   expect tab.texts(css(".elected span")) == ["Ridge", "Peak"]
 }
 
+test "with no outings, the count says to add some, and not to move the slider" {
+  tab = open_count(each(0, 100), club: Club { name: "New", budget: 300_00 })
+  expect tab.texts(css(".round")) == ["Add some outings under The season, for the members to tick."]
+}
+
 test "a round names the cheaper outings that waited, and its runner-up is one that didn't" {
   tab = open_count(100, club: rival_weekends(17, 400_00))
   tab.click("Next round")
