@@ -124,11 +124,11 @@ pub fn plan(club: Club, percent: Percent, spends_rest: Bool = false) -> Season {
   ledger = shares.spend(club, share)
   bought = ledger.purchases.map(purchase => purchase.outing)
   elected = vote.elect(club, pot, bought)
-  booked = bought + elected
+  taken = bought + elected
   proof shares.payments_are_within_cost(ledger, club, share)
-  prove top_ups.is_sound(club, booked, ledger.balances)
-  rounds = if spends_rest { top_ups.spend(club, booked, ledger.balances) } else { List<TopUp>() }
-  outings = booked + rounds.map(round => round.purchase.outing)
+  prove top_ups.is_sound(club, taken, ledger.balances)
+  rounds = if spends_rest { top_ups.spend(club, taken, ledger.balances) } else { List<TopUp>() }
+  outings = taken + rounds.map(round => round.purchase.outing)
   Season { share, pot, ledger, elected, spends_rest, top_ups: rounds, outings }
 }
 

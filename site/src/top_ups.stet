@@ -19,27 +19,27 @@ pub data TopUp {
 // How an outing stands in one round. Its fare is the one after its top-up.
 data Candidate { outing: Outing, ticks: Size, newcomers: Size, top_up: Cents, fare: Cents }
 
-// `booked` has the outings that the shares and the vote chose, and `held` what's left in the
+// `taken` has the outings that the shares and the vote chose, and `held` what's left in the
 // shares.
-pub fn spend(club: Club, booked: [Outing], held: [Cents]) -> List<TopUp> {
-  proved require is_sound(club, booked, held)
-  claim is_sound(club, booked + outings_of(result), balances_after(result, held))
-  claim are_by_the_rules(result, club, booked, held)
+pub fn spend(club: Club, taken: [Outing], held: [Cents]) -> List<TopUp> {
+  proved require is_sound(club, taken, held)
+  claim is_sound(club, taken + outings_of(result), balances_after(result, held))
+  claim are_by_the_rules(result, club, taken, held)
   claim are_accounted_for(result, club, held)
-  claim every outing in club.outings { not is_candidate(outing, club, booked + outings_of(result)) }
+  claim every outing in club.outings { not is_candidate(outing, club, taken + outings_of(result)) }
 
-  var rounds = List<TopUp>(), chosen: List<Outing> = booked, balances: List<Cents> = copy held
+  var rounds = List<TopUp>(), chosen: List<Outing> = taken, balances: List<Cents> = copy held
   loop {
     // Each round takes a date that was free.
     decreases still_free(club, chosen)
-    invariant chosen == booked + outings_of(rounds) and balances == balances_after(rounds, held)
+    invariant chosen == taken + outings_of(rounds) and balances == balances_after(rounds, held)
     invariant is_sound(club, chosen, balances)
-    invariant are_by_the_rules(rounds, club, booked, held)
+    invariant are_by_the_rules(rounds, club, taken, held)
     invariant are_accounted_for(rounds, club, held)
 
     best = neediest(club, chosen, balances) else return rounds
     round = buy(best, club, chosen, balances)
-    proof booking_takes_a_date(best.outing, club, chosen)
+    proof buying_takes_a_date(best.outing, club, chosen)
     chosen.push(best.outing)
     balances = round.balances
     rounds.push(round)
@@ -50,7 +50,7 @@ spec fn still_free(club: Club, chosen: [Outing]) -> Int {
   club.outings.count(outing => every other in chosen { other.date != outing.date })
 }
 
-proof fn booking_takes_a_date(outing: Outing, club: Club, chosen: [Outing]) {
+proof fn buying_takes_a_date(outing: Outing, club: Club, chosen: [Outing]) {
   require is_candidate(outing, club, chosen)
   claim 0 <= still_free(club, chosen + [outing]) < still_free(club, chosen)
 }
@@ -90,9 +90,9 @@ pub spec fn paid_by(rounds: [TopUp], member: Int) -> Int {
   rounds.sum(round => round.purchase.payments.get(member) else 0)
 }
 
-pub spec fn are_by_the_rules(rounds: [TopUp], club: Club, booked: [Outing], held: [Cents]) -> Bool {
+pub spec fn are_by_the_rules(rounds: [TopUp], club: Club, taken: [Outing], held: [Cents]) -> Bool {
   every turn, round in rounds {
-    round.follows(club, booked + outings_of(rounds[..turn]), balances_after(rounds[..turn], held))
+    round.follows(club, taken + outings_of(rounds[..turn]), balances_after(rounds[..turn], held))
   }
 }
 

@@ -13,12 +13,12 @@ fn ranking(club: Club) -> List<Outing> {
   club.outings.sorted_by(outing => (-club.support(outing), outing.cost, outing.date))
 }
 
-// `booked` has the outings that are already chosen, whose dates the vote can't use.
-pub fn elect(club: Club, pot: Cents, booked: [Outing]) -> List<Outing> {
+// `taken` has the outings that are already chosen, whose dates the vote can't use.
+pub fn elect(club: Club, pot: Cents, taken: [Outing]) -> List<Outing> {
   claim result.sum(outing => outing.cost) <= pot
   claim every outing in result { club.outings.has(outing) and club.support(outing) > 0 }
   claim every outing in result {
-    every other in booked { other.date != outing.date }
+    every other in taken { other.date != outing.date }
   }
 
   claim every i, later in result {
@@ -27,22 +27,22 @@ pub fn elect(club: Club, pot: Cents, booked: [Outing]) -> List<Outing> {
 
   // It passes over nothing that it could still have.
   claim every outing in club.outings {
-    is_settled(outing, club, pot - result.sum(it => it.cost), booked, result)
+    is_settled(outing, club, pot - result.sum(it => it.cost), taken, result)
   }
 
-  claim every turn, outing in result { is_favorite(outing, club, pot, booked, result[..turn]) }
+  claim every turn, outing in result { is_favorite(outing, club, pot, taken, result[..turn]) }
 
   var elected = List<Outing>(), left = pot
   ranked = ranking(club)
   for at, outing in ranked {
     invariant left == pot - elected.sum(it => it.cost)
-    invariant every i in 0..at { is_settled(ranked[i], club, left, booked, elected) }
+    invariant every i in 0..at { is_settled(ranked[i], club, left, taken, elected) }
     invariant every turn, winner in elected {
-      is_favorite(winner, club, pot, booked, elected[..turn])
+      is_favorite(winner, club, pot, taken, elected[..turn])
     }
 
     if club.support(outing) == 0 or outing.cost > left { continue }
-    if booked.any(it => it.date == outing.date) { continue }
+    if taken.any(it => it.date == outing.date) { continue }
     if elected.any(it => it.date == outing.date) { continue }
     elected.push(outing)
     left -= outing.cost
@@ -56,12 +56,12 @@ pub spec fn is_favorite(
   outing: Outing,
   club: Club,
   pot: Cents,
-  booked: [Outing],
+  taken: [Outing],
   earlier: [Outing],
 ) -> Bool {
   left = pot - earlier.sum(it => it.cost)
   every rival in club.outings {
-    if outpolls(rival, outing, club) { is_settled(rival, club, left, booked, earlier) }
+    if outpolls(rival, outing, club) { is_settled(rival, club, left, taken, earlier) }
   }
 }
 
@@ -79,11 +79,11 @@ pub spec fn is_settled(
   outing: Outing,
   club: Club,
   left: Int,
-  booked: [Outing],
+  taken: [Outing],
   elected: [Outing],
 ) -> Bool {
   club.support(outing) == 0
     or outing.cost > left
-    or (any other in booked { other.date == outing.date })
+    or (any other in taken { other.date == outing.date })
     or (any other in elected { other.date == outing.date })
 }

@@ -1,7 +1,7 @@
 import ./fixtures { five_walkers }
 
-fn elected(pot: Cents, booked: [Outing] = []) -> List<Text> {
-  elect(five_walkers(), pot, booked).map(outing => outing.name)
+fn elected(pot: Cents, taken: [Outing] = []) -> List<Text> {
+  elect(five_walkers(), pot, taken).map(outing => outing.name)
 }
 
 test "the most ticked go first, and of those the cheaper" {
@@ -13,6 +13,6 @@ test "an outing that doesn't fit is passed over for one that does" {
   expect elected(329_99) == ["Ridge"]
 }
 
-test "a date that's already booked is left alone" {
-  expect elected(900_00, booked: [five_walkers().outings[3]]) == ["Peak", "Lake"]
+test "a date that's already taken is left alone" {
+  expect elected(900_00, taken: [five_walkers().outings[3]]) == ["Peak", "Lake"]
 }
