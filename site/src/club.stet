@@ -2,7 +2,7 @@
 import json { Json }
 import time
 import unicode
-import ./old_club { ClubV2 }
+import ./old_club { ClubV3 }
 
 // Money is counted in whole cents. These limits keep a count quick, and its sums in range.
 pub const max_cents = 100_000_000
@@ -25,7 +25,15 @@ pub table Currency | sign: Str | label: Str {
   franc            | "Fr."     | "Francs"
 }
 
-pub data Outing { key id: Size, name: Name, date: time.Date, cost: Cents, terrain: Terrain }
+// A booked outing's bus is already hired, so it's in the season whatever the count says.
+pub data Outing {
+  key id: Size,
+  name: Name,
+  date: time.Date,
+  cost: Cents,
+  terrain: Terrain,
+  is_booked: Bool = false,
+}
 
 // `ticks` has the ids of the outings that this member would join.
 pub data Member { key id: Size, name: Name, ticks: Set<Size> }
@@ -82,18 +90,39 @@ pub fn find_namesake(members: [Member]) -> Size? {
   none
 }
 
+// Every booked outing has to be in the season, so together they keep to a season's rules.
 pub data Club {
   name: Name,
   currency: Currency = :dollar,
   budget: Cents,
   outings: Outings = [],
   members: Members = [],
-}
+} where booked_cost(outings) <= budget and not is_double_booked(outings)
 
+// The last release would drop the marks that it doesn't know. With a new version, it leaves the
+// club alone.
 pub Club is Json {
   is_saved = true
-  version = 3
-  fn upgrade(take saved: ClubV2) -> Club { saved.upgraded() }
+  version = 4
+  fn upgrade(take saved: ClubV3) -> Club { saved.upgraded() }
+}
+
+pub fn booked_cost(outings: [Outing]) -> Int {
+  outings.sum(outing => if outing.is_booked { outing.cost } else { 0 })
+}
+
+pub fn is_double_booked(outings: [Outing]) -> Bool {
+  claim result == any i, later in outings {
+    later.is_booked and any j in 0..i { outings[j].is_booked and outings[j].date == later.date }
+  }
+
+  for at, later in outings {
+    if later.is_booked and outings[..at].any(it => it.is_booked and it.date == later.date) {
+      return true
+    }
+  }
+
+  false
 }
 
 pub fn Club.member(self, id: Size) -> read Member? {

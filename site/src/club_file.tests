@@ -1,4 +1,4 @@
-import ./fixtures { five_walkers }
+import ./fixtures { five_walkers, with_booked }
 
 test "any club and setting read back the same, and so does a club alone" (
   saved: Club,
@@ -55,12 +55,21 @@ test "a file with any key misspelled is refused, and not read without that part"
     "date",
     "cost",
     "terrain",
+    "is_booked",
     "ticks",
     "percent",
     "spends_rest",
   )
-  version = each("", `"stet_version":2,`, `"stet_version":3,`)
-  text = write_club(five_walkers(), 40, false).replace(`"stet_version":3,`, version)
+  version = each("", `"stet_version":2,`, `"stet_version":3,`, `"stet_version":4,`)
+  text = write_club(five_walkers(), 40, false).replace(`"stet_version":4,`, version)
   expect read_club(text).club == five_walkers()
   expect read_club(text.replace("\"{key}\"", "\"{key}_\"")) fails Problem.not_a_club
+}
+
+test "a file is refused if its bookings cost more than its budget or share a date" {
+  booked = with_booked(five_walkers(), ["Peak", "Ridge"])
+  text = write_club(booked, 40, false)
+  expect read_club(text).club == booked
+  (was, edited) = each((`"budget":50000`, `"budget":44999`), ("2027-05-01", "2027-05-08"))
+  expect read_club(text.replace(was, edited)) fails Problem.not_a_club
 }

@@ -14,7 +14,7 @@ pub fn read_name(typed: Str) -> Name? { Name.of(unicode.trim(typed)) }
 
 // Makes a form's change and closes the form, or else returns why it couldn't.
 pub fn submit(make_change: fn(edit Club) fails Refusal) -> Text? {
-  planner.change(make_change) catch refusal { return refusal.message() }
+  planner.change(make_change) catch refusal { return refusal.message(planner.club.currency) }
   dialogs.close()
   none
 }

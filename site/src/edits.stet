@@ -3,18 +3,49 @@
 // A change names the whole record that it expects to find, and not just its id, since another tab
 // may have changed or replaced that while a form was open.
 import ./club {
-  Cents, Club, Currency, Member, Name, Outing, are_namesakes, max_members, max_outings,
+  Cents, Club, Currency, Member, Name, Outing, are_namesakes, booked_cost, is_double_booked,
+  max_members, max_outings,
 }
+import ./words
 
-pub type Refusal = too_many_outings | too_many_members | name_taken | changed_elsewhere
+pub type Refusal =
+  | too_many_outings
+  | too_many_members
+  | name_taken
+  | double_booked
+  | overbooked(cost: Int, budget: Cents)
+  | changed_elsewhere
 
-pub fn Refusal.message(self) -> Text {
+pub fn Refusal.message(self, currency: Currency) -> Text {
   match self {
     :too_many_outings => "A club can have at most {max_outings} outings."
     :too_many_members => "A club can have at most {max_members} members."
     :name_taken => "Another member has that name. Add an initial to tell them apart."
+    :double_booked => "Another outing is already booked for that date."
+    :overbooked(cost, budget) =>
+      "What's booked would cost {words.money(cost, currency)}, which is more than a budget of "
+        + "{words.money(budget, currency)}."
     :changed_elsewhere => "This was changed in another tab. Cancel, and open it again."
   }
+}
+
+// A season has every booked outing, so it couldn't keep its rules if they didn't.
+fn check_bookings(outings: [Outing], budget: Cents) {
+  claim succeeds == can_all_go(outings, budget)
+
+  if is_double_booked(outings) { fail Refusal.double_booked }
+  cost = booked_cost(outings)
+  if cost > budget { fail Refusal.overbooked(cost, budget) }
+}
+
+// The booked outings fit in the budget, and each has a date of its own.
+spec fn can_all_go(outings: [Outing], budget: Cents) -> Bool {
+  outings.sum(it => if it.is_booked { it.cost } else { 0 }) <= budget
+    and every i, later in outings {
+      every j in 0..i {
+        not (later.is_booked and outings[j].is_booked and outings[j].date == later.date)
+      }
+    }
 }
 
 pub fn replace_club(edit club: Club, before: Club, after: Club) {
@@ -30,7 +61,8 @@ pub fn set_details(edit club: Club, before: Club, name: Name, currency: Currency
   claim succeeds
     == (old club.name == before.name
       and old club.currency == before.currency
-      and old club.budget == before.budget)
+      and old club.budget == before.budget
+      and can_all_go(old club.outings, budget))
   claim identical(
     club,
     if succeeds { Club { ..old club, name, currency, budget } } else { old club },
@@ -40,6 +72,7 @@ pub fn set_details(edit club: Club, before: Club, name: Name, currency: Currency
     fail Refusal.changed_elsewhere
   }
 
+  check_bookings(club.outings, budget)
   club.name = name
   club.currency = currency
   club.budget = budget
@@ -79,7 +112,9 @@ pub fn check_unchanged(club: Club, ticked: [Outing]) {
 
 // The outing is given an id of its own, and starts with no ticks.
 pub fn add_outing(edit club: Club, outing: Outing) {
-  claim succeeds == (old club.outings.size < max_outings)
+  claim succeeds
+    == (old club.outings.size < max_outings
+      and can_all_go(old club.outings + [outing], club.budget))
   claim if fails {
     identical(club, old club)
   } else {
@@ -93,22 +128,32 @@ pub fn add_outing(edit club: Club, outing: Outing) {
 
   if club.outings.size >= max_outings { fail Refusal.too_many_outings }
   id = unused_id(club.outings.map(it => it.id))
-  club.outings.push(Outing { ..outing, id })
+  outings = club.outings + [Outing { ..outing, id }]
+  check_bookings(outings, club.budget)
+  club.outings = outings
   clear_ticks(edit club, id)  // A club that was edited by hand may have stray ones.
 }
 
 pub fn replace_outing(edit club: Club, before: Outing, after: Outing) {
-  claim succeeds == (old club.outings).has(before)
+  claim succeeds == can_replace(old club, before, after)
   claim identical(club, Club { ..old club, outings: club.outings })
   claim club.outings.size == old club.outings.size
   claim every i, was in old club.outings {
-    club.outings[i] == if was == before { Outing { ..after, id: was.id } } else { was }
+    club.outings[i] == if succeeds and was == before { Outing { ..after, id: was.id } } else { was }
   }
 
   claim never panics
 
   at = club.outings.find(before) else fail Refusal.changed_elsewhere
-  club.outings[at] = Outing { ..after, id: before.id }
+  var outings: List<Outing> = club.outings
+  outings[at] = Outing { ..after, id: before.id }
+  check_bookings(outings, club.budget)
+  club.outings = outings
+}
+
+spec fn can_replace(club: Club, before: Outing, after: Outing) -> Bool {
+  club.outings.has(before)
+    and can_all_go(club.outings.map(it => if it == before { after } else { it }), club.budget)
 }
 
 // Who ticked an outing that's about to get a date or a terrain that they never saw.
@@ -131,7 +176,8 @@ pub fn replace_and_clear_outing(
   after: Outing,
   supporters: [Name],
 ) {
-  claim succeeds == ((old club.outings).has(before) and (old club).supporters(before) == supporters)
+  claim succeeds
+    == (can_replace(old club, before, after) and (old club).supporters(before) == supporters)
   claim if fails { identical(club, old club) } else { is_cleared(before.id, club, old club) }
   claim club.outings.size == old club.outings.size
   claim every i, was in old club.outings {

@@ -1,6 +1,6 @@
 import json
 import ./club_file
-import ./fixtures { five_walkers, member, outing }
+import ./fixtures { five_walkers, may, member, outing, with_booked }
 
 test "nobody is added twice" {
   var walkers = five_walkers()
@@ -29,4 +29,47 @@ test "names that look the same are one name, whichever way they come in" {
   expect replace_member(edit walkers, bo, twin) fails Refusal.name_taken
   file = json.encode(walkers).replace(`"Bo"`, json.quote(twin.name))
   expect club_file.read_club(file) fails club_file.Problem.listed_twice(_)
+}
+
+test "bookings may take the whole budget, but not a cent more, whichever edit would do it" {
+  before = with_booked(five_walkers(), ["Peak", "Ridge"])
+  (ridge, lake) = (before.outings[1], before.outings[2])
+  var walkers = copy before
+  over = Refusal.overbooked(500_01, 500_00)
+  extra = Outing { ..lake, cost: 50_01, is_booked: true }
+  expect add_outing(edit walkers, extra) fails over
+  expect replace_outing(edit walkers, lake, extra) fails over
+  expect replace_and_clear_outing(edit walkers, lake, extra, ["Cy", "Di"]) fails over
+  expect replace_outing(edit walkers, ridge, Outing { ..ridge, cost: 260_01 }) fails over
+  expect set_details(edit walkers, before, "Cut", :euro, 449_99) fails Refusal.overbooked(
+    450_00,
+    449_99,
+  )
+  expect walkers == before
+
+  set_details(edit walkers, before, "Cut", :euro, 450_00)
+  replace_outing(edit walkers, ridge, Outing { ..ridge, cost: 200_00 })
+  add_outing(edit walkers, Outing { ..extra, cost: 10_00 })
+  expect booked_cost(walkers.outings) == walkers.budget
+}
+
+test "no edit books a date twice, though an outing that isn't booked may share it" {
+  before = with_booked(five_walkers(), ["Ridge", "Lake"])
+  (lake, woods) = (before.outings[2], before.outings[3])
+  var walkers = copy before
+  expect add_outing(edit walkers, Outing { ..woods, is_booked: true }) fails Refusal.double_booked
+  expect replace_outing(edit walkers, woods, Outing {
+    ..woods,
+    is_booked: true,
+  }) fails Refusal.double_booked
+
+  expect replace_outing(edit walkers, lake, Outing {
+    ..lake,
+    date: may(8),
+  }) fails Refusal.double_booked
+
+  expect walkers == before
+
+  replace_outing(edit walkers, lake, Outing { ..lake, date: may(8), is_booked: false })
+  expect walkers.outings.count(it => it.date == may(8)) == 3
 }

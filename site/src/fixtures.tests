@@ -12,6 +12,13 @@ pub fn member(id: Size, name: Name, ticks: [Size]) -> Member {
   Member { id, name, ticks: Set.of(ticks) }
 }
 
+pub fn with_booked(club: Club, names: [Str]) -> Club {
+  Club {
+    ..club,
+    outings: club.outings.map(it => Outing { ..it, is_booked: names.any(name => name == it.name) }),
+  }
+}
+
 // Three climbers outvote two strollers. It's small enough to count by hand.
 pub fn five_walkers() -> Club {
   Club {

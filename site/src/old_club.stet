@@ -1,7 +1,10 @@
-// A club as earlier releases saved it. The first let a file bring in two members with one name, and
-// the second let names differ by just what can't be seen. A browser may still hold such a club.
+// A club as earlier releases saved it, with nothing booked. The first let a file bring in two
+// members with one name, and the second let names differ by just what can't be seen. A browser may
+// still hold such a club.
 import json { Json }
 import ./club { Cents, Club, Currency, Member, Members, Name, Outings, are_namesakes, max_members }
+
+pub type OutingsV1 = Outings where every outing in it { not outing.is_booked }
 
 pub type MembersV1 = List<Member>
   where it.size <= max_members and every i in 0..it.size {
@@ -12,7 +15,7 @@ pub data ClubV1 {
   name: Name,
   currency: Currency = :dollar,
   budget: Cents,
-  outings: Outings = [],
+  outings: OutingsV1 = [],
   members: MembersV1 = [],
 }
 
@@ -22,7 +25,7 @@ pub data ClubV2 {
   name: Name,
   currency: Currency = :dollar,
   budget: Cents,
-  outings: Outings = [],
+  outings: OutingsV1 = [],
   members: MembersV1 = [],
 }
 
@@ -34,8 +37,30 @@ pub ClubV2 is Json {
   }
 }
 
+pub data ClubV3 {
+  name: Name,
+  currency: Currency = :dollar,
+  budget: Cents,
+  outings: OutingsV1 = [],
+  members: Members = [],
+}
+
+pub ClubV3 is Json {
+  version = 3
+  fn upgrade(take saved: ClubV2) -> ClubV3 { saved.upgraded() }
+}
+
+pub fn ClubV3.upgraded(self) -> Club {
+  claim (result.name, result.currency, result.budget) == (@name, @currency, @budget)
+  claim result.outings == @outings and identical(result.members, @members)
+  claim every outing in result.outings { not outing.is_booked }
+  claim never panics
+
+  Club { name: @name, currency: @currency, budget: @budget, outings: @outings, members: @members }
+}
+
 // Two Anns may be two people, so nobody is dropped or merged. The second becomes "Ann (2)".
-pub fn ClubV2.upgraded(self) -> Club {
+pub fn ClubV2.upgraded(self) -> ClubV3 {
   spec is_clean = every i, later in @members {
     every j in 0..i { not are_namesakes(@members[j], later) }
   }
@@ -76,7 +101,7 @@ pub fn ClubV2.upgraded(self) -> Club {
     members.push(if is_repeat { numbered(member, members, @members[at..]) } else { member })
   }
 
-  Club { name: @name, currency: @currency, budget: @budget, outings: @outings, members }
+  ClubV3 { name: @name, currency: @currency, budget: @budget, outings: @outings, members }
 }
 
 fn numbered(member: Member, earlier: [Member], later: [Member]) -> Member {

@@ -1,4 +1,4 @@
-import ./fixtures { member }
+import ./fixtures { member, outing }
 
 fn names_after_upgrade(names: [Name]) -> List<Text> {
   members = List.filled_by(names.size, id => member(id, names[id], []))
@@ -29,4 +29,18 @@ test "any club that the first release saved keeps all but its members' names" (s
   expect opened.outings == saved.outings
   expect opened.members.map(it => (it.id, copy it.ticks))
     == saved.members.map(it => (it.id, copy it.ticks))
+}
+
+test "an earlier release's outings aren't booked" {
+  version = each("", `"stet_version":2,`, `"stet_version":3,`)
+  saved = `{`
+    + version
+    + `"name":"Old","budget":100,"outings":[`
+    + `{"id":0,"name":"Peak","date":"2027-05-01","cost":500,"terrain":"hills"}]}`
+  expect json.decode<Club>(saved)
+    == Club { name: "Old", budget: 100, outings: [outing(0, "Peak", 1, 500)] }
+}
+
+test "the last release can't read a club from this one, so it can't drop the marks" {
+  expect json.try_decode<ClubV3>(json.encode(Club { name: "New", budget: 100 })) is none
 }

@@ -11,7 +11,8 @@ pub data Remedy { change: Change, left_out: Size, newly_left_out: List<Member> }
 // Each try is a whole count, so only the outings that most of those left out ticked are tried.
 const moves_to_try = 3
 
-// This does nothing if another tab has since changed the outing or the budget.
+// This does nothing if another tab has since changed the outing or the budget. Nor does it move an
+// outing that's booked.
 pub fn Change.apply(self, edit club: Club) {
   claim @turns(old club, club)
 
@@ -19,7 +20,9 @@ pub fn Change.apply(self, edit club: Club) {
   claim club.budget >= old club.budget
 
   match self {
-    :move(outing, date) => if club.outings.find(outing) is some(at) { club.outings[at].date = date }
+    :move(outing, date) => if not outing.is_booked and club.outings.find(outing) is some(at) {
+      club.outings[at].date = date
+    }
     :raise_budget(from, to) => if club.budget == from and from < to { club.budget = to }
   }
 }
@@ -29,7 +32,8 @@ spec fn Change.turns(self, before: Club, after: Club) -> Bool {
     :move(outing, date) => identical(after, Club { ..before, outings: after.outings })
       and after.outings.size == before.outings.size
       and every i, was in before.outings {
-        after.outings[i] == if was == outing { Outing { ..was, date } } else { was }
+        after.outings[i]
+          == if was == outing and not was.is_booked { Outing { ..was, date } } else { was }
       }
     :raise_budget(from, to) => identical(after, Club { ..before, budget: after.budget })
       and after.budget == if before.budget == from and from < to { to } else { before.budget }
