@@ -125,6 +125,31 @@ pub fn is_double_booked(outings: [Outing]) -> Bool {
   false
 }
 
+pub fn Club.booked(self) -> List<Outing> {
+  claim result == @outings.filter(outing => outing.is_booked)
+  claim result.sum(outing => outing.cost) == booked_cost(@outings)
+  claim every i, later in result {
+    every j in 0..i { result[j].date != later.date }
+  }
+
+  @outings.filter(outing => outing.is_booked)
+}
+
+// What the booked outings leave, for the slider to divide.
+pub fn Club.free_budget(self) -> Cents {
+  claim result == @budget - @outings.filter(it => it.is_booked).sum(it => it.cost)
+
+  Cents(@budget - booked_cost(@outings))
+}
+
+pub fn Club.has_booking_on(self, date: time.Date) -> Bool {
+  @outings.any(outing => outing.is_booked and outing.date == date)
+}
+
+pub spec fn Club.has_booking_for(self, member: Member) -> Bool {
+  any outing in @outings { outing.is_booked and member.ticks.has(outing.id) }
+}
+
 pub fn Club.member(self, id: Size) -> read Member? {
   claim if result is some(found) {
     found.id == id and @members.has(found)

@@ -102,6 +102,32 @@ pub fn six_walkers(woods_day: Int) -> Club {
   }
 }
 
+// With nothing booked, the shares buy the peak and the ridge, and Di is left out.
+pub fn booked_lake() -> Club {
+  Club {
+    name: "Lake Party",
+    budget: 600_00,
+    outings: [
+      outing(0, "Peak", 1, 200_00),
+      Outing { ..outing(1, "Lake", 8, 240_00), is_booked: true },
+      outing(2, "Ridge", 15, 150_00),
+    ],
+    members: [
+      member(0, "Ann", [0, 2]), member(1, "Bo", [0, 2]), member(2, "Cy", [0]), member(3, "Di", [1]),
+    ],
+  }
+}
+
+// Nobody ticked the picnic.
+pub fn booked_picnic() -> Club {
+  Club {
+    name: "Picnickers",
+    budget: 500_00,
+    outings: [outing(0, "Peak", 8, 120_00), Outing { ..outing(1, "Picnic", 1, 100_00), is_booked: true }],
+    members: [member(0, "Ann", [0]), member(1, "Bo", [0]), member(2, "Cy", [])],
+  }
+}
+
 // At 50% the shares buy nothing, and the vote takes the ridge.
 pub fn four_walkers() -> Club {
   Club {

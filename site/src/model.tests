@@ -26,6 +26,19 @@ fn small_club(budget: Budget, outings: [(Day, Cost)], ballots: [u8]) -> Club {
   }
 }
 
+// Books the outings that `marks` has a bit for, as far as the budget and their dates allow.
+fn with_bookings(club: Club, marks: u8) -> Club {
+  var outings: List<Outing> = club.outings
+  for id, outing in club.outings {
+    booked = outings.filter(it => it.is_booked)
+    fits = booked.sum(it => it.cost) + outing.cost <= club.budget
+    is_free = booked.all(it => it.date != outing.date)
+    outings[id].is_booked = (marks >> id) & 1 == 1 and fits and is_free
+  }
+
+  Club { ..club, outings }
+}
+
 fn votes(club: Club, outing: Outing) -> Int { club.members.count(it => it.ticks.has(outing.id)) }
 
 // The hat goes round the supporters from the last to the first, until it holds the cost.
@@ -75,10 +88,11 @@ fn is_passed_over(hat: Hat, filled: [Hat], club: Club, chosen: [Outing]) -> Bool
 }
 
 fn slow_count(club: Club, percent: Percent) -> Count {
-  in_shares = club.budget * percent / 100
+  var chosen = club.outings.filter(it => it.is_booked), hats = List<Hat>()
+  rest = club.budget - chosen.sum(it => it.cost)
+  in_shares = rest * percent / 100
   var balances: List<Int> = club.members.map(_ => in_shares / club.members.size)
   share = balances.first() else 0
-  var chosen = List<Outing>(), hats = List<Hat>()
   while in_shares >= club.members.size {
     filled = filled_hats(club, balances, chosen)
     allowed = filled.filter(it => not is_passed_over(it, filled, club, chosen))
@@ -88,7 +102,7 @@ fn slow_count(club: Club, percent: Percent) -> Count {
     hats.push(hat)
   }
 
-  pot = club.budget - in_shares
+  pot = rest - in_shares
   var left = pot
   loop {
     fitting = still_open(club, chosen).filter(it => it.cost <= left)
@@ -225,12 +239,37 @@ test "long runs of top-up rounds match the slow count too" (seed: u32) {
   }
 }
 
+test "a season with bookings matches the slow count, with the switch on or off" (
+  budget: Budget,
+  outings: List<(Day, Cost)>,
+  ballots: List<u8>,
+  marks: u8,
+  percent: Percent,
+) {
+  generated = with_bookings(small_club(budget, outings, ballots), marks)
+  expect real_count(generated, percent) == slow_count(generated, percent)
+  expect_top_ups_match(generated, percent)
+}
+
+test "so does a long count with one or two outings booked" (seed: u32, percent: Percent) {
+  marks = (u8(1) << (seed % 8)) | (u8(1) << (seed / 8 % 8))
+  for generated in [busy_club(seed), scattered_club(seed)] {
+    for setting in [percent, 100] {
+      expect_top_ups_match(with_bookings(generated, marks), setting)
+      expect_rounds_match(with_bookings(generated, marks), setting)
+    }
+  }
+}
+
 // The proofs about reasons and rounds don't rule out a panic, so this asks for every one.
 test "every reason and round can be given, and matches the slow count" (
   seed: u32,
   percent: Percent,
 ) {
-  busy = busy_club(seed)
+  expect_rounds_match(busy_club(seed), percent)
+}
+
+fn expect_rounds_match(busy: Club, percent: Percent) {
   (planned, slow) = (season.plan(busy, percent), slow_count(busy, percent))
   for outing in busy.outings {
     expect outcome.of(outing, busy, planned).is_chosen() == slow.chosen.has(outing)
@@ -238,8 +277,9 @@ test "every reason and round can be given, and matches the slow count" (
 
   var held = List.filled(busy.members.size, slow.share)
   for index, hat in slow.hats {
-    filled = filled_hats(busy, held, slow.chosen[..index])
-    passed = filled.filter(it => is_passed_over(it, filled, busy, slow.chosen[..index]))
+    earlier = slow.chosen[..busy.outings.count(it => it.is_booked) + index]
+    filled = filled_hats(busy, held, earlier)
+    passed = filled.filter(it => is_passed_over(it, filled, busy, earlier))
     var short = 0
     for i, member in busy.members {
       if member.ticks.has(hat.outing.id) and held[i] < hat.fare { short += 1 }

@@ -4,6 +4,7 @@ import ./season { Percent, Season, plan }
 import ./shares
 
 pub type Outcome =
+  | booked
   | bought(fare: Cents)
   | elected
   | topped_up(amount: Cents, fare: Cents)
@@ -13,6 +14,7 @@ pub type Outcome =
   | over_budget(unspent: Int)              // Too dear even for a top-up.
 
 pub fn of(outing: Outing, club: Club, season: Season) -> Outcome {
+  if outing.is_booked { return :booked }
   if season.top_up(outing) is some(round) { return :topped_up(round.amount, round.purchase.fare) }
   if season.purchase(outing) is some(purchase) { return :bought(purchase.fare) }
   if season.elected.has(outing) { return :elected }
@@ -25,7 +27,7 @@ pub fn of(outing: Outing, club: Club, season: Season) -> Outcome {
   :too_dear(season.ledger.purses(club, outing).sum(), season.pot - season.spent_by_vote())
 }
 
-pub fn Outcome.is_chosen(self) -> Bool { self is :bought(_) | :elected | :topped_up(_, _) }
+pub fn Outcome.is_chosen(self) -> Bool { self is :booked | :bought(_) | :elected | :topped_up(_, _) }
 
 // The reason that's given for an outing is true of the count.
 pub proof fn reason_is_true(
@@ -38,7 +40,9 @@ pub proof fn reason_is_true(
   require identical(season, plan(club, percent, season.spends_rest)) and club.outings.has(outing)
   require reason == of(outing, club, season)
   claim reason.is_chosen() == season.outings.has(outing)
+  claim (reason is :booked) == outing.is_booked
   claim match reason {
+    :booked => season.booked.has(outing) and season.purchase(outing) is none
     :bought(fare) => any purchase in season.ledger.purchases {
       purchase.outing == outing and purchase.fare == fare
     }

@@ -28,6 +28,7 @@ pub view Receipt(outing: Outing) {
 
 fn explain(fate: Outcome, outing: Outing) -> Text {
   match fate {
+    :booked => "Already booked. The club pays for it before any shares are made."
     :bought(fare) =>
       "Chosen, and paid from its supporters' shares. Nobody pays more than {money(fare)}."
     :elected => "Chosen by the popularity vote, and paid from its pot. Nobody's share is touched."

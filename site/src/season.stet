@@ -1,28 +1,39 @@
-// A season: the budget is divided between equal shares and a popularity vote, and each part buys
-// outings. Top-up rounds may then spend what's left. The claims on `plan` are the rules that the
-// page promises.
+// A season: what the booked outings leave of the budget is divided between equal shares and a
+// popularity vote, and each part buys outings. Top-up rounds may then spend what's left. The claims
+// on `plan` are the rules that the page promises.
 import ./club { Cents, Club, Member, Outing }
 import ./shares { Ledger, Purchase }
 import ./top_ups { TopUp }
 import ./vote
 
-// How much of the budget goes into equal shares. The vote gets the rest.
+// How much of the free budget goes into equal shares. The vote gets the rest.
 pub type Percent = Int where 0 <= it <= 100
 
 pub data Season {
+  booked: List<Outing>,
   share: Cents,    // What each member starts with.
   pot: Cents,      // What the vote may spend.
   ledger: Ledger,  // As the shares left it, before any top-up.
   elected: List<Outing>,
   spends_rest: Bool,
   top_ups: List<TopUp>,
-  outings: List<Outing>,  // All that were chosen: from shares, by the vote, and with top-ups.
+  // All that were chosen: booked, from shares, by the vote, and with top-ups.
+  outings: List<Outing>,
 }
 
 // The shares go first, so that the majority can't use the vote to take a date from them. What's
 // left in a share isn't handed to the vote, which would spend it on outings that its owner didn't
 // tick. If the club `spends_rest`, top-up rounds come last.
 pub fn plan(club: Club, percent: Percent, spends_rest: Bool = false) -> Season {
+  // Every booked outing is in the season.
+  claim every outing in club.outings { not outing.is_booked or result.outings.has(outing) }
+  claim result.booked == club.outings.filter(it => it.is_booked)
+
+  // No share, top-up or vote pays for one.
+  claim every purchase in result.ledger.purchases { not purchase.outing.is_booked }
+  claim every round in result.top_ups { not round.purchase.outing.is_booked }
+  claim every outing in result.elected { not outing.is_booked }
+
   // A member's share pays only for outings that the member ticked.
   claim every purchase in result.ledger.purchases { purchase.is_paid_by_supporters(club) }
   claim every round in result.top_ups { round.purchase.is_paid_by_supporters(club) }
@@ -58,24 +69,25 @@ pub fn plan(club: Club, percent: Percent, spends_rest: Bool = false) -> Season {
       and purchase.is_split_evenly(club, result.share, result.ledger.purchases[..turn])
   }
 
-  // The shares get their part of the budget, to within a cent each, and the vote keeps to the rest.
+  // The shares get their part of what the booked outings leave, to within a cent each, and the vote
+  // keeps to the rest.
   claim if club.members.size > 0 {
-    result.share == club.budget * percent / 100 / club.members.size
+    result.share == club.free_budget() * percent / 100 / club.members.size
   }
 
-  claim result.pot == club.budget - club.budget * percent / 100
-  claim result.share * club.members.size + result.pot <= club.budget
+  claim result.pot == club.free_budget() - club.free_budget() * percent / 100
+  claim result.share * club.members.size + result.pot <= club.free_budget()
   claim result.elected.sum(outing => outing.cost) <= result.pot
-  claim result.outings == result.bought() + result.elected + top_ups.outings_of(result.top_ups)
+  claim result.outings == result.before_vote() + result.elected + top_ups.outings_of(result.top_ups)
 
   // The vote takes the most ticked first, and passes over nothing that it could still have.
   claim every turn, outing in result.elected {
-    vote.is_favorite(outing, club, result.pot, result.bought(), result.elected[..turn])
+    vote.is_favorite(outing, club, result.pot, result.before_vote(), result.elected[..turn])
   }
 
   claim every outing in club.outings {
     left = result.pot - result.elected.sum(it => it.cost)
-    vote.is_settled(outing, club, left, result.bought(), result.elected)
+    vote.is_settled(outing, club, left, result.before_vote(), result.elected)
   }
 
   // The shares go on buying for as long as they can.
@@ -92,7 +104,8 @@ pub fn plan(club: Club, percent: Percent, spends_rest: Bool = false) -> Season {
   // The shares and the vote are counted without a look at the switch.
   claim result.ledger == shares.spend(club, result.share)
     and (club.members.size > 0 or result.share == 0)
-  claim result.elected == vote.elect(club, result.pot, result.ledger.purchases.map(it => it.outing))
+  claim result.elected
+    == vote.elect(club, result.pot, result.booked + result.ledger.purchases.map(it => it.outing))
 
   // Top-ups come only if they're asked for. They follow their rules, and go on until no ticked
   // outing on a free date costs the unspent money or less.
@@ -100,7 +113,7 @@ pub fn plan(club: Club, percent: Percent, spends_rest: Bool = false) -> Season {
   claim top_ups.are_by_the_rules(
     result.top_ups,
     club,
-    result.bought() + result.elected,
+    result.before_vote() + result.elected,
     result.ledger.balances,
   )
   claim every outing in club.outings {
@@ -110,31 +123,36 @@ pub fn plan(club: Club, percent: Percent, spends_rest: Bool = false) -> Season {
     }
   }
 
-  // Only the club's own outings are chosen, and no bus leaves empty.
-  claim every outing in result.outings { club.outings.has(outing) and club.support(outing) > 0 }
+  // Only the club's own outings are chosen, and no bus leaves empty unless it's booked.
+  claim every outing in result.outings {
+    club.outings.has(outing) and (outing.is_booked or club.support(outing) > 0)
+  }
 
   // The rules aren't kept by giving up.
   claim never panics
   claim terminates
 
-  in_shares = club.budget * percent / 100
+  (booked, free_budget) = (club.booked(), club.free_budget())
+  in_shares = free_budget * percent / 100
   share = if club.members.is_empty() { 0 } else { in_shares / club.members.size }
-  pot = club.budget - in_shares
+  pot = free_budget - in_shares
 
   ledger = shares.spend(club, share)
-  bought = ledger.purchases.map(purchase => purchase.outing)
-  elected = vote.elect(club, pot, bought)
-  taken = bought + elected
+  before_vote = booked + ledger.purchases.map(purchase => purchase.outing)
+  elected = vote.elect(club, pot, before_vote)
+  taken = before_vote + elected
   proof shares.payments_are_within_cost(ledger, club, share)
   prove top_ups.is_sound(club, taken, ledger.balances)
   rounds = if spends_rest { top_ups.spend(club, taken, ledger.balances) } else { List<TopUp>() }
   outings = taken + rounds.map(round => round.purchase.outing)
-  Season { share, pot, ledger, elected, spends_rest, top_ups: rounds, outings }
+  Season { booked, share, pot, ledger, elected, spends_rest, top_ups: rounds, outings }
 }
 
 pub spec fn Season.bought(self) -> [Outing] { @ledger.purchases.map(it => it.outing) }
+pub spec fn Season.before_vote(self) -> [Outing] { @booked + @bought() }
 
 pub fn Season.cost(self) -> Int { @outings.sum(outing => outing.cost) }
+pub fn Season.spent_on_booked(self) -> Int { @booked.sum(outing => outing.cost) }
 pub fn Season.spent_by_vote(self) -> Int { @elected.sum(outing => outing.cost) }
 pub fn Season.spent_from_shares(self) -> Int { @ledger.purchases.sum(it => it.outing.cost) }
 pub fn Season.spent_with_top_ups(self) -> Int { @top_ups.sum(it => it.purchase.outing.cost) }
@@ -196,7 +214,10 @@ pub fn Season.newly_left_out(self, club: Club, other: Season) -> List<Member> {
 // out.
 pub proof fn top_ups_only_add(club: Club, percent: Percent, off: Season, on: Season) {
   require identical(off, plan(club, percent, false)) and identical(on, plan(club, percent, true))
-  claim on.share == off.share and on.ledger == off.ledger and on.elected == off.elected
+  claim on.booked == off.booked
+    and on.share == off.share
+    and on.ledger == off.ledger
+    and on.elected == off.elected
   claim on.outings == off.outings + top_ups.outings_of(on.top_ups)
   claim off.newly_left_out(club, on).is_empty()
 }
@@ -219,7 +240,8 @@ pub proof fn no_group_is_outvoted(club: Club, percent: Percent, outing: Outing, 
     == shares.purses_after(purchases, club, season.share, outing)
 }
 
-// Nor can they take its date, except for an outing that's the first for at least as many members.
+// Nor can they take its date, except for an outing that's booked, or is the first for at least as
+// many members.
 pub proof fn no_group_loses_to_fewer(club: Club, percent: Percent, outing: Outing, season: Season) {
   require club.outings.has(outing)
     and identical(season, plan(club, percent, season.spends_rest))
@@ -227,7 +249,9 @@ pub proof fn no_group_loses_to_fewer(club: Club, percent: Percent, outing: Outin
 
   spec purchases = season.ledger.purchases
   spec group = club.members.count(it => it.has_ticked(outing) and season.joinable(it) == 0)
-  claim if group > 0 and group * season.share >= outing.cost {
+  claim if group > 0
+      and group * season.share >= outing.cost
+      and not club.has_booking_on(outing.date) {
     any turn, winner in purchases {
       winner.outing.date == outing.date
         and shares.newcomers_after(purchases[..turn], club, winner.outing) >= group
@@ -269,7 +293,10 @@ proof fn group_keeps_its_shares(
   claim shares.newcomers_after(earlier, club, outing) >= group
   claim purses.sum() >= season.share * group
 
-  prove every k, purchase in season.ledger.purchases { season.outings[k] == purchase.outing }
+  prove every k, purchase in season.ledger.purchases {
+    season.outings[season.booked.size + k] == purchase.outing
+  }
+
   prove every member in club.members {
     if season.joinable(member) == 0 {
       every purchase in earlier { not member.ticks.has(purchase.outing.id) }
@@ -313,6 +340,7 @@ pub proof fn free_outings_take_one_date_each(
       and club.support(loser) > club.support(winner) {
     any member in club.members {
       member.has_ticked(winner)
+        and not club.has_booking_for(member)
         and every i in 0..turn { not member.has_ticked(season.ledger.purchases[i].outing) }
     }
   }
@@ -320,7 +348,7 @@ pub proof fn free_outings_take_one_date_each(
   spec earlier = season.ledger.purchases[..turn]
   prove not shares.yields_to(winner, loser, club, earlier)
   prove every member in club.members {
-    if shares.is_newcomer(member, earlier, winner) {
+    if shares.is_newcomer(member, earlier, club, winner) {
       every i in 0..turn { not member.has_ticked(season.ledger.purchases[i].outing) }
     }
   }
@@ -333,11 +361,14 @@ pub proof fn totals_add_up(club: Club, percent: Percent, season: Season) {
 
   spec in_shares = season.share * club.members.size
   claim season.cost()
-    == season.spent_from_shares() + season.spent_by_vote() + season.spent_with_top_ups()
+    == season.spent_on_booked()
+      + season.spent_from_shares()
+      + season.spent_by_vote()
+      + season.spent_with_top_ups()
   claim season.cost() + season.unspent(club) == club.budget and season.unspent(club) >= 0
   claim season.spent_from_shares() + season.ledger.balances.sum() == in_shares
   claim season.cost() == season.outings.sum(outing => outing.cost)
   claim if club.members.size > 0 {
-    0 <= club.budget - season.pot - in_shares < club.members.size
+    0 <= club.budget - season.spent_on_booked() - season.pot - in_shares < club.members.size
   }
 }

@@ -1,5 +1,9 @@
 import ./club { max_cents }
-import ./fixtures { five_walkers, member, outing, peak_ridge_and_woods, rival_weekends }
+import ./example
+import ./fixtures {
+  booked_lake, booked_picnic, five_walkers, member, outing, peak_ridge_and_woods, rival_weekends,
+  with_booked,
+}
 
 fn names(outings: [Outing]) -> List<Text> { outings.map(it => it.name) }
 
@@ -78,4 +82,78 @@ test "one member's free strolls take one weekend, and leave the rest to the othe
   for season in [all_shares, few_shares] {
     expect season.cost() == 1500_00 and season.left_out(rivals) == []
   }
+}
+
+fn left_out_of(club: Club, season: Season) -> List<Text> {
+  season.left_out(club).map(it => it.name)
+}
+
+test "a booked outing's cost comes off the budget first, and no share pays for it" {
+  (unbooked, walkers) = (with_booked(booked_lake(), []), booked_lake())
+  expect names(plan(unbooked, 100).outings) == ["Peak", "Ridge"]
+  expect left_out_of(unbooked, plan(unbooked, 100)) == ["Di"]
+
+  season = plan(walkers, 100)
+  expect season.share == 90_00 and names(season.outings) == ["Lake", "Peak"]
+  expect season.ledger.balances == [23_34, 23_33, 23_33, 90_00]
+    and season.unspent(walkers) == 160_00
+  expect left_out_of(walkers, season) == []
+}
+
+test "the vote and the top-ups have only what a booked outing leaves" {
+  walkers = booked_lake()
+  (half, topped_up) = (plan(walkers, 50), plan(walkers, 50, spends_rest: true))
+  expect (half.pot, half.share) == (180_00, 45_00) and purchased(half) == []
+  expect names(half.elected) == ["Ridge"] and left_out_of(walkers, half) == ["Cy"]
+  expect topped_up.top_ups.map(it => (Text(it.purchase.outing.name), Int(it.amount)))
+    == [("Peak", 21_67)]
+  expect topped_up.balances()[3] == 66_67 and topped_up.unspent(walkers) == 10_00
+  expect plan(walkers, 0).pot == 360_00 and names(plan(walkers, 0).elected) == ["Peak", "Ridge"]
+}
+
+test "a booked outing is in the season even if nobody ticked it, or there are no members" {
+  season = plan(booked_picnic(), 100)
+  expect season.share == 133_33 and names(season.outings) == ["Picnic", "Peak"]
+  expect season.cost() == 220_00 and left_out_of(booked_picnic(), season) == ["Cy"]
+  expect names(plan(Club { ..booked_picnic(), members: [] }, each(0, 100)).outings) == ["Picnic"]
+}
+
+test "a booked outing keeps its date from a more ticked one, and may take the whole budget" {
+  budget = each(500_00, 80_00)
+  walkers = Club { ..with_booked(five_walkers(), ["Woods"]), budget }
+  season = plan(walkers, each(0, 50, 100), each(false, true))
+  expect names(season.outings.filter(it => it.date.day == 8)) == ["Woods"]
+  expect season.cost() <= budget
+}
+
+test "a booked outing's supporters aren't newcomers in the shares' first round" {
+  var rivals = Club { ..with_booked(peak_ridge_and_woods(), ["Peak"]), budget: 600_00 }
+  for at, cost in [100_00, 150_00, 160_00] { rivals.outings[at].cost = cost }
+  season = plan(rivals, 100)
+  expect season.share == 100_00 and purchased(season) == [("Woods", 8, 80_00)]
+  expect left_out_of(rivals, season) == []
+}
+
+test "nor are they newcomers in a top-up round" {
+  walkers = Club {
+    name: "Four Walkers",
+    budget: 500_00,
+    outings: [
+      outing(0, "Peak", 1, 100_00), outing(1, "Ridge", 8, 310_00), outing(2, "Lake", 15, 250_00),
+    ],
+    members: fixtures.four_walkers().members,
+  }
+
+  season = plan(with_booked(walkers, ["Peak"]), 100, spends_rest: true)
+  expect season.share == 100_00 and names(season.outings) == ["Peak", "Lake"]
+  expect season.top_ups.map(it => (Int(it.newcomers), Int(it.amount), Int(it.unspent)))
+    == [(1, 150_00, 150_00)]
+}
+
+test "a new member who ticks nothing knocks out an outing, unless it's booked" {
+  is_booked = each(false, true)
+  var ramblers = with_booked(example.ramblers(), if is_booked { ["Drovers' Road"] } else { [] })
+  expect names(plan(ramblers, 100).outings).has("Drovers' Road")
+  ramblers.members.push(member(30, "Newcomer", []))
+  expect names(plan(ramblers, 100).outings).has("Drovers' Road") == is_booked
 }

@@ -1,9 +1,9 @@
 // The method of equal shares. Every member starts with the same share, and outings are bought from
 // their supporters' shares, the lowest fare first, until none is left to buy.
 //
-// Dates are shared too. An outing's newcomers are its supporters who ticked nothing bought so far,
-// and it's passed over while another on its date has more of them and can be afforded. So is a free
-// outing with no newcomers, if another on its date has more ticks.
+// Dates are shared too. An outing's newcomers are its supporters who ticked nothing booked or
+// bought so far, and it's passed over while another on its date has more of them and can be
+// afforded. So is a free outing with no newcomers, if another on its date has more ticks.
 import ./club { Cents, Club, Member, Outing }
 import ./fares
 
@@ -70,6 +70,7 @@ pub spec fn Ledger.is_sound(self, club: Club, share: Cents) -> Bool {
   @balances.size == club.members.size
     and every purchase in @purchases { purchase.is_paid_by_supporters(club) }
     and every i, balance in @balances { balance + paid_by(@purchases, i) == share }
+    and every purchase in @purchases { not club.has_booking_on(purchase.outing.date) }
     and @balances.sum() + @purchases.sum(it => it.outing.cost) == share * club.members.size
     and every i, later in @purchases {
       every j in 0..i { @purchases[j].outing.date != later.outing.date }
@@ -142,6 +143,7 @@ pub spec fn waits_for(
 pub spec fn Offer.is_open(self, club: Club, share: Cents, earlier: [Purchase]) -> Bool {
   club.outings.has(@outing)
     and club.support(@outing) > 0
+    and not club.has_booking_on(@outing.date)
     and every purchase in earlier { purchase.outing.date != @outing.date }
     and fares.capped_sum(purses_after(earlier, club, share, @outing), @fare) >= @outing.cost
 }
@@ -170,17 +172,19 @@ pub spec fn paid_by(purchases: [Purchase], member: Int) -> Int {
 }
 
 pub spec fn newcomers_after(earlier: [Purchase], club: Club, outing: Outing) -> Int {
-  club.members.count(member => is_newcomer(member, earlier, outing))
+  club.members.count(member => is_newcomer(member, earlier, club, outing))
 }
 
-pub spec fn is_newcomer(member: Member, earlier: [Purchase], outing: Outing) -> Bool {
+pub spec fn is_newcomer(member: Member, earlier: [Purchase], club: Club, outing: Outing) -> Bool {
   member.ticks.has(outing.id)
+    and not club.has_booking_for(member)
     and every purchase in earlier { not member.ticks.has(purchase.outing.id) }
 }
 
 pub spec fn Ledger.could_buy(self, club: Club, outing: Outing) -> Bool {
   club.support(outing) > 0
     and @purses(club, outing).sum() >= outing.cost
+    and not club.has_booking_on(outing.date)
     and every purchase in @purchases { purchase.outing.date != outing.date }
 }
 
@@ -228,11 +232,12 @@ pub fn Ledger.fare(self, club: Club, outing: Outing) -> Cents? {
     fares.is_lowest_fare(@purses(club, outing), outing.cost, fare)
   }
 
-  if @purchases.any(it => it.outing.date == outing.date) or club.support(outing) == 0 {
-    return none
-  }
-
+  if @is_date_taken(club, outing) or club.support(outing) == 0 { return none }
   fares.lowest_fare(@purses(club, outing), outing.cost)
+}
+
+fn Ledger.is_date_taken(self, club: Club, outing: Outing) -> Bool {
+  club.has_booking_on(outing.date) or @purchases.any(it => it.outing.date == outing.date)
 }
 
 // The fare that a ledger gives an outing is the lowest at which its offer is open.
@@ -287,7 +292,8 @@ pub fn Ledger.standings(self, club: Club) -> List<Standing> {
   claim every standing in result { standing.is_true_of(self, club) }
   claim every outing in club.outings {
     (any standing in result { standing.outing == outing })
-      == every purchase in @purchases { purchase.outing.date != outing.date }
+      == (not club.has_booking_on(outing.date)
+        and every purchase in @purchases { purchase.outing.date != outing.date })
   }
 
   claim every i, later in result {
@@ -296,8 +302,12 @@ pub fn Ledger.standings(self, club: Club) -> List<Standing> {
     }
   }
 
-  is_new: List<Bool> =
-    club.members.map(member => @purchases.all(it => not member.has_ticked(it.outing)))
+  booked = club.booked()
+  is_new: List<Bool> = club.members.map(member => {
+    booked.all(it => not member.has_ticked(it))
+      and @purchases.all(it => not member.has_ticked(it.outing))
+  })
+
   var standings = List<Standing>()
   for at, outing in club.outings {
     invariant every standing in standings {
@@ -310,13 +320,14 @@ pub fn Ledger.standings(self, club: Club) -> List<Standing> {
       }
     }
 
-    if @purchases.any(it => it.outing.date == outing.date) { continue }
+    if @is_date_taken(club, outing) { continue }
 
     // Looking up ticks is the slow part of a count, so one pass gathers all that needs them.
     var ticks: Size = 0, newcomers: Size = 0, purses = List.filled(club.members.size, Cents(0))
     for i, member in club.members {
       invariant ticks == club.members[..i].count(it => it.ticks.has(outing.id))
-      invariant newcomers == club.members[..i].count(it => is_newcomer(it, @purchases, outing))
+      invariant newcomers
+        == club.members[..i].count(it => is_newcomer(it, @purchases, club, outing))
       invariant newcomers <= ticks
       invariant purses.size == club.members.size and every j, purse in purses {
         purse == if j < i and club.members[j].ticks.has(outing.id) { @balances[j] } else { 0 }

@@ -19,8 +19,8 @@ pub data TopUp {
 // How an outing stands in one round. Its fare is the one after its top-up.
 data Candidate { outing: Outing, ticks: Size, newcomers: Size, top_up: Cents, fare: Cents }
 
-// `taken` has the outings that the shares and the vote chose, and `held` what's left in the
-// shares.
+// `taken` has the booked outings and those that the shares and the vote chose, and `held` what's
+// left in the shares.
 pub fn spend(club: Club, taken: [Outing], held: [Cents]) -> List<TopUp> {
   proved require is_sound(club, taken, held)
   claim is_sound(club, taken + outings_of(result), balances_after(result, held))
@@ -66,7 +66,9 @@ pub spec fn balances_after(rounds: [TopUp], held: [Cents]) -> [Cents] {
 pub spec fn is_sound(club: Club, chosen: [Outing], balances: [Cents]) -> Bool {
   spent = chosen.sum(it => it.cost)
   spent <= club.budget
-    and every outing in chosen { club.outings.has(outing) and club.support(outing) > 0 }
+    and every outing in chosen {
+      club.outings.has(outing) and (outing.is_booked or club.support(outing) > 0)
+    }
     and every i, later in chosen {
       every j in 0..i { chosen[j].date != later.date }
     }

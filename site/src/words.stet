@@ -37,6 +37,7 @@ pub fn day(date: time.Date, with_year: Bool) -> Text {
 
 pub fn verdict(outcome: Outcome) -> Text {
   match outcome {
+    :booked => "Already booked"
     :bought(_) => "Paid from shares"
     :elected => "Paid by the vote"
     :topped_up(_, _) => "Paid with a top-up"
