@@ -6,6 +6,7 @@
   --font-heading: "Iowan Old Style", "Palatino Linotype", Charter, "Liberation Serif", serif;
   --font-size: 15px;
   --paper: #f7f3ea;
+  --booked: #1d5f8a;
   --vote: #7a4a9e;
   --shares: #1f6b4f;
   --top-ups: #8a5a00;
@@ -18,6 +19,7 @@
 @media screen and (prefers-color-scheme: dark) {
   :root {
     --paper: #101211;
+    --booked: #86c5ee;
     --vote: #c9a2ea;
     --shares: #7fd1ab;
     --top-ups: #e6c65c;
@@ -58,6 +60,7 @@ html { scroll-padding-top: 8.5rem }
 
 h2 { margin: 0; font: 700 1.35rem/1.25 var(--font-heading); overflow-wrap: anywhere }
 
+.by-booking { color: var(--booked) }
 .by-vote { color: var(--vote) }
 .by-shares { color: var(--shares) }
 .by-top-ups { color: var(--top-ups) }

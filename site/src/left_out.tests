@@ -1,7 +1,9 @@
 import test_tabs { css, open_tab }
 import ./club { Club, Name }
 import ./example
-import ./fixtures { five_walkers, member, outing, peak_and_lake, rival_weekends, six_walkers }
+import ./fixtures {
+  five_walkers, member, outing, peak_and_lake, rival_weekends, six_walkers, with_booked,
+}
 import ./pages { headline, open_club, open_topped_up, the_switch }
 
 with test_tabs
@@ -62,6 +64,15 @@ test "an outing that lost its date can be moved to the next free week" {
   expect tab.count(css("dialog")) == 0
   expect headline(tab) == "Everyone has an outing to join"
   expect tab.texts(css(".chosen strong")) == ["Peak", "Ridge", "Lake", "Woods"]
+}
+
+test "an outing that lost its date to a booked one is moved, and the booked one stays" {
+  tab = open_club(Club { ..with_booked(five_walkers(), ["Ridge"]), budget: 650_00 })
+  expect tab.texts(css(".suggestion :is(b, small:first-of-type)"))
+    == ["Move Woods to May 22", "Leaves nobody out"]
+  tab.click(css(".suggestion"))
+  expect tab.texts(css(".chosen strong")) == ["Peak", "Ridge", "Lake", "Woods"]
+  expect tab.texts(css(".verdict"))[1] == "Already booked"
 }
 
 test "nothing is suggested if nothing would help" {

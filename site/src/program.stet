@@ -47,6 +47,8 @@ pub view Program() {
 fn month_of(outing: Outing) -> time.Date { outing.date.with_day(1) }
 
 view Spending() {
+  live booked = planner.season.spent_on_booked()
+  live has_booked = not planner.season.booked.is_empty()
   live by_vote = planner.season.spent_by_vote()
   live from_shares = planner.season.spent_from_shares()
   live with_top_ups = planner.season.spent_with_top_ups()
@@ -55,12 +57,16 @@ view Spending() {
 
   <div class="spending">
     <div class="gauge" aria-hidden="true">
+      if @has_booked {
+        <span class="by-booking" style.width="{100.0 * F64(@booked) / @budget}%"></span>
+      }
       <span class="by-vote" style.width="{100.0 * F64(@by_vote) / @budget}%"></span>
       <span class="by-shares" style.width="{100.0 * F64(@from_shares) / @budget}%"></span>
       <span class="by-top-ups" style.width="{100.0 * F64(@with_top_ups) / @budget}%"></span>
     </div>
     <div class="sums">
       <p>
+        if @has_booked { <span class="by-booking">"{money(@booked)} booked"</span> }
         <span class="by-vote">"{money(@by_vote)} by the vote"</span>
         <span class="by-shares">"{money(@from_shares)} from shares"</span>
         if planner.spends_rest {
@@ -112,6 +118,7 @@ view Card(outing: Outing) {
     </span>
     <span
       class="verdict"
+      class.by-booking={@fate is :booked}
       class.by-vote={@fate is :elected}
       class.by-shares={@fate is :bought(_)}
       class.by-top-ups={@fate is :topped_up(_, _)}

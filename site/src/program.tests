@@ -1,6 +1,6 @@
 import test_tabs { css, open_tab }
 import ./club { Club }
-import ./fixtures { five_walkers, peak_and_lake }
+import ./fixtures { booked_lake, booked_picnic, five_walkers, peak_and_lake }
 import ./pages { headline, open_club, open_topped_up, pick, slide, the_switch }
 
 with test_tabs
@@ -83,4 +83,41 @@ test "the switch outlasts a reload and Undo, and is the same in another tab" {
     expect shown.is_checked(the_switch())
     expect shown.texts(css(".program h2")) == ["2 outings for $270 of $300"]
   }
+}
+
+test "a booked outing's card says so, and its sum stands apart in the spending" {
+  tab = open_club(booked_lake(), percent: 100)
+  expect tab.texts(css(".chosen strong")) == ["Peak", "Lake"]
+  expect tab.texts(css(".verdict")) == ["Paid from shares", "Already booked", "Not enough money"]
+  expect tab.texts(css(".program h2")) == ["2 outings for $440 of $600"]
+  expect tab.texts(css(".spending p span"))
+    == ["$240 booked", "$0 by the vote", "$200 from shares", "$160 unspent"]
+  expect tab.attribute(css(".gauge .by-booking"), "style") == "width: 40%;"
+  expect headline(tab) == "Everyone has an outing to join"
+  expect tab.texts(css(".camps strong")) == ["0", "4", "0", "0", "0", "0", "0"]
+
+  slide(tab, 50)
+  tab.click(the_switch())
+  expect tab.texts(css(".spending p span"))
+    == ["$240 booked", "$150 by the vote", "$0 from shares", "$200 with top-ups", "$10 unspent"]
+}
+
+test "the booked sum is shown even if it's nothing" {
+  var walkers = booked_lake()
+  walkers.outings[1].cost = 0
+  expect open_club(walkers).texts(css(".sums .by-booking")) == ["$0 booked"]
+}
+
+test "the table and the copied program have a booked outing that nobody ticked" {
+  tab = open_club(booked_picnic(), percent: 100)
+  expect tab.texts(css(".program h2")) == ["2 outings for $220 of $500"]
+  expect tab.texts(css(".person b")) == ["Cy"]
+  pick(tab, "Copy the program")
+  expect tab.copied()
+    == "Picnickers: $220 of $500\n\nSat, May 1, 2027: Picnic ($100)\nNobody ticked it\n\nSat, May 8, 2027: Peak ($120)\nAnn, Bo\n"
+
+  tab.click("Members' ticks")
+  expect tab.texts(css("th.chosen b")) == ["Picnic", "Peak"]
+  tab.click("Cy: Picnic, May 1")
+  expect tab.texts(css(".joinable")) == ["1", "1", "1"]
 }

@@ -17,7 +17,11 @@ pub view Receipt(outing: Outing) {
         </p>
       </hgroup>
       <p class="reason" class.chosen={@fate.is_chosen()}>{explain(@fate, outing)}</p>
-      <Supporters outing={outing}/>
+      if @fate is :booked and planner.club.support(outing) == 0 {
+        <p class="muted">"Nobody ticked it."</p>
+      } else {
+        <Supporters outing={outing}/>
+      }
       <footer class="row">
         <button on.click={dialogs.open(:outing_form(outing))}>"Edit"</button>
         <button class="end" on.click={dialogs.close()}>"Close"</button>

@@ -1,6 +1,6 @@
 import json
 import test_tabs { css, open_tab, role }
-import ./fixtures { five_walkers, peak_and_lake, six_walkers }
+import ./fixtures { booked_lake, booked_picnic, five_walkers, peak_and_lake, six_walkers }
 import ./pages { open_club, open_outing, open_topped_up, pick }
 
 with test_tabs
@@ -52,6 +52,29 @@ test "with the switch on, an outing that costs too much is compared with what's 
   open_outing(tab, "Lake")
   expect tab.texts(css(".reason"))
     == ["Not chosen. It costs $180.01, which is more than the $180 that's unspent."]
+}
+
+test "a booked outing's receipt lists who ticked it, and no ballot pays for it" {
+  tab = open_topped_up(booked_lake(), percent: 50)
+  open_outing(tab, "Lake")
+  expect tab.texts(css(".reason.chosen"))
+    == ["Already booked. The club pays for it before any shares are made."]
+  expect tab.texts(css(".supporters li > *")) == ["Di"]
+  tab.click("Close")
+
+  tab.click("Di: 1 outing")
+  expect tab.has_text(
+    css(".account"),
+    "Has spent $0 of a $45 share and $21.67 of top-ups, and has $66.67 left.",
+  )
+  expect tab.texts(css(".charge")) == List.filled(3, "In the season")
+}
+
+test "a booked outing's receipt says so if nobody ticked it" {
+  tab = open_club(booked_picnic())
+  open_outing(tab, "Picnic")
+  expect tab.texts(css("dialog :is(.reason, .muted)"))
+    == ["Already booked. The club pays for it before any shares are made.", "Nobody ticked it."]
 }
 
 test "on a phone, a long receipt opens at its title" {

@@ -3,12 +3,17 @@ import ./planner { money }
 import ./sweep
 
 pub view Slider() {
-  live in_shares = planner.club.budget - planner.season.pot
+  live in_shares = planner.club.free_budget() - planner.season.pot
+  live divided = if planner.season.booked.is_empty() {
+    "the budget"
+  } else {
+    "the rest of the budget"
+  }
 
   // A file can have a setting between two stops, which the browser would round to one of them.
   live step = if planner.percent % sweep.step == 0 { sweep.step } else { 1 }
 
-  <section class="slider" aria-label="How the budget is divided">
+  <section class="slider" aria-label="How {@divided} is divided">
     <p class="side by-vote">
       <span>"Popularity vote"</span>
       <strong>{money(planner.season.pot)}</strong>

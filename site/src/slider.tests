@@ -1,6 +1,7 @@
 import test_tabs { css, open_tab, wait }
 import ./club { Club, max_members, max_outings }
-import ./fixtures { five_walkers, may, member, outing }
+import ./example
+import ./fixtures { booked_lake, five_walkers, may, member, outing, with_booked }
 import ./pages { headline, open_club, slide, the_switch }
 
 with test_tabs
@@ -51,6 +52,27 @@ test "the bars follow the switch" {
 
   tab.click(the_switch())
   expect tab.texts(css(".forecast button")) == bars_when_off and bars_when_off[8] == "5"
+}
+
+test "the slider divides what the booked outings leave" {
+  tab = open_club(booked_lake(), percent: 100)
+  expect tab.texts(css(".slider strong")) == ["$0", "$360"] and tab.is_visible("100%, $90 a member")
+  slide(tab, 50)
+  expect tab.texts(css(".slider strong")) == ["$180", "$180"]
+    and tab.is_visible("50%, $45 a member")
+}
+
+test "the example's seasons and bars count on Seal Cove once it's booked" {
+  set_time_limit(120s)
+  tab = open_club(with_booked(example.ramblers(), ["Seal Cove"]))
+  expect tab.texts(css(".slider strong")) == ["$4,170", "$0"]
+  expect tab.texts(css(".program h2")) == ["9 outings for $4,480 of $4,500"]
+  expect tab.texts(css(".person b")) == ["Elsa Lind", "Mo Haddad", "Tess Walsh"]
+
+  slide(tab, 100)
+  expect tab.is_visible("100%, $139 a member") and tab.texts(css(".person b")) == ["Elsa Lind"]
+  expect tab.texts(css(".program h2")) == ["9 outings for $3,630 of $4,500"]
+  expect tab.texts(css(".forecast button")).join(" ") == "3 9 3 9 9 3 3 2 3 2 2 3 2 2 2 0 0 1 0 1 1"
 }
 
 test "the largest club's bars catch up with its last change" {

@@ -54,7 +54,7 @@ pub fn program(club: Club, season: Season) -> Text {
   for outing in season.outings.sorted_by(it => it.date) {
     joining = club.members.filter(it => it.has_ticked(outing)).map(it => Text(it.name))
     text.add("\n{day(outing.date, true)}: {outing.name} ({money(outing.cost, club.currency)})\n")
-    text.add("{joining.join(", ")}\n")
+    text.add(if joining.is_empty() { "Nobody ticked it\n" } else { "{joining.join(", ")}\n" })
   }
 
   text
