@@ -146,6 +146,12 @@ pub fn Club.has_booking_on(self, date: time.Date) -> Bool {
   @outings.any(outing => outing.is_booked and outing.date == date)
 }
 
+// The bookings leave no money to divide, or no outing to spend it on.
+pub fn Club.is_fully_booked(self) -> Bool {
+  @outings.any(outing => outing.is_booked)
+    and (@free_budget() == 0 or @outings.all(outing => @has_booking_on(outing.date)))
+}
+
 pub spec fn Club.has_booking_for(self, member: Member) -> Bool {
   any outing in @outings { outing.is_booked and member.ticks.has(outing.id) }
 }

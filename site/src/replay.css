@@ -4,7 +4,7 @@ li, p, h3 { margin: 0 }
 
 .order { display: grid; gap: 0.4rem }
 .order p { color: var(--muted-foreground); font-size: 0.85rem }
-.order :is(p, ol) + h3 { margin-top: 0.75rem }
+.order :is(p, ol, ul) + h3 { margin-top: 0.75rem }
 
 .line {
   display: flex;

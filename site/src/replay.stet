@@ -12,6 +12,7 @@ pub view Replay() {
 
   <section class="replay" aria-label="The count">
     <div class="order">
+      if not planner.season.booked.is_empty() { <Booked/> }
       <Purchases current={@index} on.pick={@picked = value}/>
       <Elected/>
       if planner.spends_rest { <TopUps current={@index} on.pick={@picked = value}/> }
@@ -45,7 +46,7 @@ pub view Replay() {
       } else {
         <p class="empty">
           "Shares of {money(planner.season.share)} buy nothing."
-          if planner.percent < 100 {
+          if planner.percent < 100 and not planner.club.is_fully_booked() {
             " Move the slider toward equal shares to watch them being spent."
           }
         </p>
@@ -99,8 +100,24 @@ fn explain(passed: PassedOver) -> Text {
   }
 }
 
+view Booked() {
+  <h3 class="by-booking">"Already booked"</h3>
+  <p>
+    "The club pays {money(planner.season.spent_on_booked())} before any shares are made, which leaves "
+    "{money(planner.club.free_budget())} for the slider to divide."
+  </p>
+  <ul class="booked">
+    for outing in planner.club.calendar() {
+      if not outing.is_booked { continue }
+      <li class="line"><span>{short_title(outing)}</span><b>{money(outing.cost)}</b></li>
+    }
+  </ul>
+}
+
 view Purchases(current: Size, on.pick: Size) {
-  <h3 class="by-shares">"First, from equal shares"</h3>
+  live turn = if planner.season.booked.is_empty() { "First" } else { "Next" }
+
+  <h3 class="by-shares">"{@turn}, from equal shares"</h3>
   <p>
     "Of the outings that aren't passed over, each round buys the one with the lowest fare: the most that one supporter has to pay."
   </p>
@@ -123,9 +140,9 @@ view Purchases(current: Size, on.pick: Size) {
     }
   </p>
   <p>
-    "An outing's newcomers are its supporters who ticked nothing bought so far. It's passed over "
-    "while another on its date has more of them and can be afforded. So is a free outing with no "
-    "newcomers, if another on its date has more ticks."
+    "An outing's newcomers are its supporters who ticked nothing booked or bought so far. It's "
+    "passed over while another on its date has more of them and can be afforded. So is a free "
+    "outing with no newcomers, if another on its date has more ticks."
   </p>
 }
 
@@ -148,8 +165,8 @@ view TopUps(current: Size, on.pick: Size) {
   <h3 class="by-top-ups">"Last, with top-ups"</h3>
   <p>
     "Of the ticked outings that have a free date and fit in what's unspent, each round buys the one "
-    "with the most newcomers: supporters who ticked nothing chosen so far, even by the vote. Every "
-    "member gets the least top-up that lets its supporters pay."
+    "with the most newcomers: supporters who ticked nothing booked or chosen so far, even by the "
+    "vote. Every member gets the least top-up that lets its supporters pay."
   </p>
   <ol class="top-ups">
     for i, round in planner.season.top_ups key i {

@@ -1,7 +1,10 @@
 import test_tabs { BrowserTab, css }
 import ./club { Club }
 import ./example
-import ./fixtures { five_walkers, four_walkers, peak_ridge_and_woods, rival_weekends, six_walkers }
+import ./fixtures {
+  booked_lake, five_walkers, four_walkers, peak_ridge_and_woods, rival_weekends, six_walkers,
+  with_booked,
+}
 import ./pages { open_club, open_topped_up, slide }
 
 with test_tabs
@@ -34,7 +37,8 @@ test "each round shows its fare, its runner-up and every share" {
     == ["Woods, May 8, at $80, waited for Ridge, which had more newcomers (2 to 1)."]
   expect tab.texts(css("small.paid")) == ["pays $85", "pays $85", "pays $40"]
   expect tab.has_text(css(".leftover"), "$170 stays in the shares.")
-  expect tab.count(css(".top-ups")) == 0
+  expect tab.count(css(".top-ups, .booked")) == 0
+  expect tab.texts(css(".order h3")) == ["First, from equal shares", "Then, by the vote"]
   expect tab.is_disabled("Next round")
 }
 
@@ -147,4 +151,42 @@ test "the count tells outings that share a name apart by date, and gives no othe
 
   slide(tab, 0)
   expect tab.texts(css(".elected span")) == ["Summit, May 1", "Summit, May 8", "Woods"]
+}
+
+test "a booked outing is listed first, and the rounds still start at one" {
+  tab = open_count(100, club: booked_lake())
+  expect tab.texts(css(".order h3"))
+    == ["Already booked", "Next, from equal shares", "Then, by the vote"]
+  expect tab.texts(css(".order .line > *")) == ["Lake", "$240", "1. Peak", "$66.67"]
+  expect tab.is_visible(
+    "The club pays $240 before any shares are made, which leaves $360 for the slider to divide."
+  )
+  expect tab.is_visible("Round 1: Peak") and tab.texts(css(".purses .left"))[3] == "$90 left"
+}
+
+test "booked outings are listed by date, with their dates if they share a name" {
+  var walkers = with_booked(five_walkers(), ["Peak", "Lake", "Woods"])
+  walkers.outings[2].name = "Peak"
+  expect open_count(0, club: walkers).texts(css(".booked span"))
+    == ["Peak, May 1", "Woods", "Peak, May 15"]
+}
+
+test "an outing waits in the first round if all its supporters have a booked one" {
+  var rivals = Club { ..with_booked(peak_ridge_and_woods(), ["Peak"]), budget: 600_00 }
+  for at, cost in [100_00, 150_00, 160_00] { rivals.outings[at].cost = cost }
+  tab = open_count(100, club: rivals)
+  expect tab.is_visible("Round 1: Woods")
+    and tab.texts(css(".passed-over li"))
+      == ["Ridge, May 8, at $50, waited for Woods, which had more newcomers (2 to 0)."]
+}
+
+test "the count doesn't say to move the slider if the bookings leave the shares nothing to do" {
+  (walkers, says_to_move) = each(
+    (booked_lake(), true),
+    (Club { ..booked_lake(), budget: 240_00 }, false),
+    (with_booked(five_walkers(), ["Peak", "Lake", "Woods"]), false),
+  )
+  tab = open_count(0, club: walkers)
+  expect tab.has_text(css(".round"), "Shares of $0 buy nothing.")
+  expect tab.has_text(css(".round"), "Move the slider") == says_to_move
 }
