@@ -1,5 +1,5 @@
 import test_tabs { css, open_tab }
-import ./fixtures { five_walkers }
+import ./fixtures { booked_lake, five_walkers }
 import ./pages { headline, open_club }
 
 with test_tabs
@@ -50,4 +50,16 @@ test "a new name doesn't bring back the budget that another tab has since cut" {
   first.click("Save")
   expect second.texts(css(".program h2")) == ["2 outings for $200 of $200"]
   expect first.has_text(css("dialog .alert"), "changed in another tab")
+}
+
+test "the budget can be cut to what's booked, but no further" {
+  tab = open_club(booked_lake())
+  tab.click("Budget")
+  tab.type("Bus budget for the season", "239.99")
+  tab.click("Save")
+  expect tab.texts(css("dialog .alert"))
+    == ["What's booked would cost $240, which is more than a budget of $239.99."]
+  tab.type("Bus budget for the season", "240")
+  tab.click("Save")
+  expect tab.texts(css(".program h2")) == ["1 outing for $240 of $240"]
 }

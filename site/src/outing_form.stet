@@ -14,10 +14,11 @@ pub view OutingForm(before: Outing?) {
   var date = before?.date
   var cost: Amount? = before.map(outing => Amount.units(outing.cost))
   var terrain = before?.terrain else Terrain.hills
+  var is_booked = before?.is_booked else false
   var problem: Text? = none
   var question: Question? = none
 
-  live entered: Outing? = entry(@name, @date, @cost, @terrain)
+  live entered: Outing? = entry(@name, @date, @cost, @terrain, @is_booked)
 
   fn save() {
     outing = copy @entered else {
@@ -66,19 +67,21 @@ pub view OutingForm(before: Outing?) {
         for choice in Terrain.all { <option value={choice.name}>{choice.label}</option> }
       </select>
     </label>
+    <label><input type="checkbox" checked={edit @is_booked}/>"Already booked"</label>
   </Editor>
   if @question is some(asked) {
     <KeepTicks question={asked} on.answer={answer(value)} on.back={@question = none}/>
   }
 }
 
-// Another tab may have ticked the outing since the form opened. If it changed the outing itself,
-// there's nothing to ask, since the edit will be refused.
+// Another tab may have ticked the outing since the form opened. There's nothing to ask if the edit
+// will be refused, as when that tab changed the outing itself, or a booking doesn't fit.
 fn question_about(edited: Outing?, after: Outing) -> Question? {
   before = try edited
-  newest = planner.newest_club()
+  var newest = planner.newest_club()
   supporters = edits.ticks_in_doubt(newest, before, after)
-  if supporters.is_empty() or not newest.outings.has(before) { return none }
+  if supporters.is_empty() { return none }
+  edits.replace_outing(edit newest, before, after) catch _ { return none }
   Question { before, after, supporters }
 }
 
@@ -89,8 +92,12 @@ view KeepTicks(question: Question, on.answer: Bool, on.back) {
     <div class="stack question">
       <h2 tabindex="-1" autofocus>{@title}</h2>
       <p>
-        "This outing was ticked with another date or terrain. If you keep the ticks, a share may "
-        "pay for a walk that its owner never saw."
+        "This outing was ticked with another date or terrain. If you keep the ticks, "
+        if question.after.is_booked {
+          "a member may be counted as going on a walk that they never saw."
+        } else {
+          "a share may pay for a walk that its owner never saw."
+        }
       </p>
       <footer class="row">
         <button on.click={on.back()}>"Back"</button>
@@ -102,12 +109,13 @@ view KeepTicks(question: Question, on.answer: Bool, on.back) {
 }
 
 // Its id is set when it's saved.
-fn entry(name: Str, date: time.Date?, cost: Amount?, terrain: Terrain) -> Outing? {
+fn entry(name: Str, date: time.Date?, cost: Amount?, terrain: Terrain, is_booked: Bool) -> Outing? {
   Outing {
     id: 0,
     name: try editor.read_name(name),
     date: try date,
     cost: (try cost).units,
     terrain,
+    is_booked,
   }
 }

@@ -1,6 +1,6 @@
 import json
 import test_tabs { BrowserTab, css, open_tab, role }
-import ./fixtures { five_walkers, may, peak_ridge_and_woods }
+import ./fixtures { booked_lake, five_walkers, may, peak_ridge_and_woods, with_booked }
 import ./pages { headline, open_club, open_outing }
 
 with test_tabs
@@ -162,4 +162,98 @@ test "the question opens at its title in a window that's too small for it" {
   tab.resize(320, 200)
   tab.click("Save")
   expect tab.bounding_box(css(".question h2")).y >= tab.bounding_box(css("dialog:has(.question)")).y
+}
+
+fn the_mark() -> Text { role(:checkbox, "Already booked") }
+
+test "booking asks nothing about ticks, one Undo takes it back, and it outlasts a reload" {
+  set_time_limit(120s)
+  tab = open_club(with_booked(booked_lake(), []), percent: 100)
+  edit_outing(tab, "Lake")
+  expect not tab.is_checked(the_mark())
+  tab.click(the_mark())
+  tab.click("Save")
+  expect tab.count(css("dialog")) == 0 and tab.texts(css(".chosen strong")) == ["Peak", "Lake"]
+  tab.click("Undo")
+  expect tab.texts(css(".chosen strong")) == ["Peak", "Ridge"] and tab.is_disabled("Undo")
+
+  edit_outing(tab, "Lake")
+  tab.click(the_mark())
+  tab.click("Save")
+  tab.reload()
+  expect tab.texts(css(".verdict"))[1] == "Already booked"
+  expect tab.stored(:unsent, "club") == json.encode(booked_lake())
+}
+
+test "a new outing is booked only if it's marked" {
+  tab = open_club(booked_lake())
+  fill_in(tab, "Caves", "2027-06-05", "360")
+  is_booked = each(false, true)
+  if is_booked { tab.click(the_mark()) }
+  tab.click("Save")
+  expect tab.texts(css(".verdict")).last()
+    == if is_booked { "Already booked" } else { "Nobody ticked it" }
+}
+
+test "a booked outing can be changed, unbooked or removed" {
+  set_time_limit(120s)
+  tab = open_club(booked_lake(), percent: 100)
+  edit_outing(tab, "Lake")
+  tab.type("Cost of the bus ($)", "600")
+  tab.click("Save")
+  expect tab.texts(css(".program h2")) == ["1 outing for $600 of $600"]
+
+  edit_outing(tab, "Lake")
+  if each(true, false) {
+    tab.click(the_mark())
+    tab.click("Save")
+  } else {
+    tab.click("Remove")
+  }
+
+  expect tab.count(css("dialog")) == 0 and tab.texts(css(".chosen strong")) == ["Peak", "Ridge"]
+}
+
+test "a booked outing's new date asks about its ticks, and doesn't say that a share may pay" {
+  tab = open_club(booked_lake())
+  edit_outing(tab, "Lake")
+  tab.type("Date", "2027-05-22")
+  tab.click("Save")
+  expect tab.has_text(
+    css(".question"),
+    "a member may be counted as going on a walk that they never saw.",
+  )
+  tab.click("Clear ticks")
+  expect tab.texts(css(".facts, .verdict"))[4..] == ["$240 · 0 ticks", "Already booked"]
+}
+
+test "a booking that doesn't fit is refused, before any question about ticks" {
+  set_time_limit(120s)
+  (date, cost, reason) = each(
+    ("2027-05-08", "150", "Another outing is already booked for that date."),
+    (
+      "2027-05-22",
+      "360.01",
+      "What's booked would cost $600.01, which is more than a budget of $600.",
+    ),
+  )
+  tab = open_club(booked_lake())
+  edit_outing(tab, "Ridge")
+  tab.type("Date", date)
+  tab.type("Cost of the bus ($)", cost)
+  tab.click(the_mark())
+  tab.click("Save")
+  expect tab.texts(css("dialog .alert")) == [reason] and tab.count(css(".question")) == 0
+  expect tab.stored(:unsent, "club") == json.encode(booked_lake()) and tab.is_disabled("Undo")
+}
+
+test "two tabs can't book one date between them" {
+  tab = open_club(five_walkers())
+  edit_outing(tab, "Woods")
+  tab.click(the_mark())
+  theirs = json.encode(with_booked(five_walkers(), ["Ridge"]))
+  tab.store(:unsent, "club", theirs, is_heard: each(true, false))
+  tab.click("Save")
+  expect tab.has_text(css("dialog .alert"), "already booked for that date")
+  expect tab.stored(:unsent, "club") == theirs
 }

@@ -1,6 +1,6 @@
 import json
 import test_tabs { TabStorageArea, css, open_blank_tab, open_tab }
-import ./fixtures { five_walkers, peak_and_lake }
+import ./fixtures { booked_lake, five_walkers, peak_and_lake }
 import ./pages { choose_file, headline, open_club, open_topped_up, pick, slide, the_switch }
 
 with test_tabs
@@ -90,6 +90,36 @@ test "a file from before the switch turns it off, and shows the season that it h
   choose_file(tab, json.encode(peak_and_lake()).replace(`"budget":`, setting + `"budget":`))
   expect not tab.is_checked(the_switch())
   expect tab.texts(css(".program h2")) == ["1 outing for $120 of $300"]
+}
+
+test "a file keeps its bookings in another browser" {
+  tab = open_club(booked_lake(), percent: 100)
+  pick(tab, "Save to a file")
+  other = open_tab("/", browser: "other")
+  choose_file(other, tab.downloads()[0].body)
+  expect other.texts(css(".program h2")) == ["2 outings for $440 of $600"]
+  expect other.texts(css(".verdict")) == ["Paid from shares", "Already booked", "Not enough money"]
+}
+
+const before_bookings = `{"stet_version":3,"name":"Lake Party","currency":"dollar","budget":60000,`
+  + `"outings":[{"id":0,"name":"Peak","date":"2027-05-01","cost":20000,"terrain":"hills"},`
+  + `{"id":1,"name":"Lake","date":"2027-05-08","cost":24000,"terrain":"hills"},`
+  + `{"id":2,"name":"Ridge","date":"2027-05-15","cost":15000,"terrain":"hills"}],`
+  + `"members":[{"id":0,"name":"Ann","ticks":[0,2]},{"id":1,"name":"Bo","ticks":[0,2]},`
+  + `{"id":2,"name":"Cy","ticks":[0]},{"id":3,"name":"Di","ticks":[1]}]`
+
+test "the last release's file or club opens with nothing booked, and the season that it had" {
+  tab = open_tab("/")
+  if each(true, false) {
+    choose_file(tab, before_bookings + `,"percent":100,"spends_rest":false}`)
+  } else {
+    slide(tab, 100)
+    tab.store(:unsent, "club", before_bookings + "}")
+    tab.reload()
+  }
+
+  expect tab.texts(css(".verdict")) == ["Paid from shares", "Not enough money", "Paid from shares"]
+  expect tab.texts(css(".person b")) == ["Di"] and tab.count(css(".by-booking")) == 0
 }
 
 test "a file whose switch is yes is refused, and the club, the slider and the switch stay" {
