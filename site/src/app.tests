@@ -2,8 +2,9 @@ import random
 import test_tabs { BrowserTab, css }
 import ./audit { expect_rules_are_kept }
 import ./example
-import ./fixtures { five_walkers, member, outing, six_walkers }
+import ./fixtures { five_walkers, member, outing, six_walkers, with_booked }
 import ./pages { open_club, open_outing, open_topped_up, slide, the_switch }
+import ./club
 
 with test_tabs
 
@@ -14,6 +15,7 @@ test "every part fits a phone, even with the longest names and the largest budge
   (walkers.name, walkers.budget) = (long, 1_000_000_00)
   walkers.outings[1].name = long
   walkers.members[4].name = long
+  walkers.outings[2] = club.Outing { ..walkers.outings[2], name: long, is_booked: true }
   tab = open_club(walkers, percent: 50)
   if each(false, true) { tab.click(the_switch()) }
   tab.resize(360, 740)
@@ -61,12 +63,20 @@ test "what the page shows of several top-up rounds keeps the rules" {
   expect_rules_are_kept(tab)
 }
 
+test "what the page shows of a booking and the rounds after it keeps the rules" {
+  set_time_limit(300s)
+  tab = open_topped_up(with_booked(six_walkers(woods_day: 15), ["Ridge"]), percent: each(50, 100))
+  expect tab.count(css(".verdict.by-booking")) == 1 and tab.count(css(".verdict.by-top-ups")) >= 1
+  expect_rules_are_kept(tab)
+}
+
 type Step =
   | slide
   | switch
   | tick
   | set_budget
   | edit_outing
+  | book
   | add_member
   | remove_member
   | undo
@@ -93,6 +103,13 @@ fn take_step(tab: BrowserTab, step: Step, roll: Int) {
       tab.type("Cost of the bus ($)", "{roll % 200}.{(roll % 97).zero_pad(2)}")
       tab.click("Save")
       if tab.is_visible("Keep ticks") { tab.click(["Keep ticks", "Clear ticks"][roll % 2]) }
+    }
+    :book => {
+      open_outing(tab, five_walkers().outings[roll % 4].name)
+      tab.click("Edit")
+      tab.click(css("dialog [type=checkbox]"))
+      tab.click("Save")
+      expect tab.count(css(".verdict.by-booking")) == 1
     }
     :add_member => {
       tab.click("Members' ticks")

@@ -17,7 +17,7 @@ pub fn expect_rules_are_kept(tab: BrowserTab) {
   ballots = read_ballots(tab)
   cards = read_cards(tab)
   chosen = cards.filter(
-    card => card.verdict is "Paid from shares" | "Paid by the vote" | "Paid with a top-up"
+    card => card.verdict is "Already booked" | "Paid from shares" | "Paid by the vote" | "Paid with a top-up"
   )
   expect tab.count(css(".outing.chosen")) == chosen.size
 
@@ -42,9 +42,20 @@ pub fn expect_rules_are_kept(tab: BrowserTab) {
     expect chosen.all(card => card.verdict != "Paid with a top-up")
   }
 
+  // The slider divides what the booked outings leave, and nobody pays for those.
+  booked = cards.filter(card => card.verdict == "Already booked")
+  booked_cost = booked.sum(card => card.cost)
+  expect tab.texts(css(".slider strong")).sum(it => cents(it)) + booked_cost == cents(budget)
+  expect tab.texts(css(".sums .by-booking")).sum(it => cents(it)) == booked_cost
+  for card in booked {
+    tab.click(css(card.selector))
+    expect tab.count(css(".supporters b")) == 0
+    tab.press("escape")
+  }
+
   // A member's share pays only for outings that they ticked, and never goes below zero.
   share = cents(text_of(tab, ".slider .by-shares small").words().list()[1])
-  expect share * ballots.size + cents(text_of(tab, ".slider .by-vote strong")) <= cents(budget)
+  expect share * ballots.size + cents(text_of(tab, ".slider .by-vote strong")) <= cents(budget) - booked_cost
   var balances = Map.of(ballots, ballot => (ballot.name, share))
   var owed = Map.of(ballots, ballot => (ballot.name, 0))
   for column, card in cards {
@@ -59,6 +70,7 @@ pub fn expect_rules_are_kept(tab: BrowserTab) {
   }
 
   tab.click("The count")
+  expect tab.texts(css(".booked b")).map(it => cents(it)) == booked.map(card => card.cost)
   expect tab.count(css(".purchases li")) == cards.count(card => card.verdict == "Paid from shares")
   if tab.count(css(".purchases li")) > 0 {
     tab.click(css(".purchases li:last-child button"))
