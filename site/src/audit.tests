@@ -17,7 +17,8 @@ pub fn expect_rules_are_kept(tab: BrowserTab) {
   ballots = read_ballots(tab)
   cards = read_cards(tab)
   chosen = cards.filter(
-    card => card.verdict is "Already booked" | "Paid from shares" | "Paid by the vote" | "Paid with a top-up"
+    card => card.verdict is "Already booked" | "Paid from shares" | "Paid by the vote"
+      | "Paid with a top-up"
   )
   expect tab.count(css(".outing.chosen")) == chosen.size
 
@@ -55,7 +56,8 @@ pub fn expect_rules_are_kept(tab: BrowserTab) {
 
   // A member's share pays only for outings that they ticked, and never goes below zero.
   share = cents(text_of(tab, ".slider .by-shares small").words().list()[1])
-  expect share * ballots.size + cents(text_of(tab, ".slider .by-vote strong")) <= cents(budget) - booked_cost
+  expect share * ballots.size + cents(text_of(tab, ".slider .by-vote strong"))
+    <= cents(budget) - booked_cost
   var balances = Map.of(ballots, ballot => (ballot.name, share))
   var owed = Map.of(ballots, ballot => (ballot.name, 0))
   for column, card in cards {

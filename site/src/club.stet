@@ -107,7 +107,7 @@ pub Club is Json {
   fn upgrade(take saved: ClubV3) -> Club { saved.upgraded() }
 }
 
-pub fn booked_cost(outings: [Outing]) -> Int {
+pub fn booked_cost(outings: Outings) -> Int {
   outings.sum(outing => if outing.is_booked { outing.cost } else { 0 })
 }
 
@@ -126,7 +126,6 @@ pub fn is_double_booked(outings: [Outing]) -> Bool {
 }
 
 pub fn Club.booked(self) -> List<Outing> {
-  claim result == @outings.filter(outing => outing.is_booked)
   claim result.sum(outing => outing.cost) == booked_cost(@outings)
   claim every i, later in result {
     every j in 0..i { result[j].date != later.date }

@@ -3,8 +3,8 @@
 // A change names the whole record that it expects to find, and not just its id, since another tab
 // may have changed or replaced that while a form was open.
 import ./club {
-  Cents, Club, Currency, Member, Name, Outing, are_namesakes, booked_cost, is_double_booked,
-  max_members, max_outings,
+  Cents, Club, Currency, Member, Name, Outing, Outings, are_namesakes, booked_cost,
+  is_double_booked, max_members, max_outings,
 }
 import ./words
 
@@ -30,7 +30,7 @@ pub fn Refusal.message(self, currency: Currency) -> Text {
 }
 
 // A season has every booked outing, so it couldn't keep its rules if they didn't.
-fn check_bookings(outings: [Outing], budget: Cents) {
+fn check_bookings(outings: Outings, budget: Cents) {
   claim succeeds == can_all_go(outings, budget)
 
   if is_double_booked(outings) { fail Refusal.double_booked }
@@ -128,7 +128,7 @@ pub fn add_outing(edit club: Club, outing: Outing) {
 
   if club.outings.size >= max_outings { fail Refusal.too_many_outings }
   id = unused_id(club.outings.map(it => it.id))
-  outings = club.outings + [Outing { ..outing, id }]
+  outings: Outings = club.outings + [Outing { ..outing, id }]
   check_bookings(outings, club.budget)
   club.outings = outings
   clear_ticks(edit club, id)  // A club that was edited by hand may have stray ones.
@@ -145,7 +145,7 @@ pub fn replace_outing(edit club: Club, before: Outing, after: Outing) {
   claim never panics
 
   at = club.outings.find(before) else fail Refusal.changed_elsewhere
-  var outings: List<Outing> = club.outings
+  var outings = club.outings
   outings[at] = Outing { ..after, id: before.id }
   check_bookings(outings, club.budget)
   club.outings = outings

@@ -113,7 +113,10 @@ pub fn booked_lake() -> Club {
       outing(2, "Ridge", 15, 150_00),
     ],
     members: [
-      member(0, "Ann", [0, 2]), member(1, "Bo", [0, 2]), member(2, "Cy", [0]), member(3, "Di", [1]),
+      member(0, "Ann", [0, 2]),
+      member(1, "Bo", [0, 2]),
+      member(2, "Cy", [0]),
+      member(3, "Di", [1]),
     ],
   }
 }
@@ -123,7 +126,10 @@ pub fn booked_picnic() -> Club {
   Club {
     name: "Picnickers",
     budget: 500_00,
-    outings: [outing(0, "Peak", 8, 120_00), Outing { ..outing(1, "Picnic", 1, 100_00), is_booked: true }],
+    outings: [
+      outing(0, "Peak", 8, 120_00),
+      Outing { ..outing(1, "Picnic", 1, 100_00), is_booked: true },
+    ],
     members: [member(0, "Ann", [0]), member(1, "Bo", [0]), member(2, "Cy", [])],
   }
 }

@@ -27,7 +27,9 @@ pub fn of(outing: Outing, club: Club, season: Season) -> Outcome {
   :too_dear(season.ledger.purses(club, outing).sum(), season.pot - season.spent_by_vote())
 }
 
-pub fn Outcome.is_chosen(self) -> Bool { self is :booked | :bought(_) | :elected | :topped_up(_, _) }
+pub fn Outcome.is_chosen(self) -> Bool {
+  self is :booked | :bought(_) | :elected | :topped_up(_, _)
+}
 
 // The reason that's given for an outing is true of the count.
 pub proof fn reason_is_true(
