@@ -60,7 +60,7 @@ If **Spend what's left** is on, *top-up rounds* follow. It starts off.
 The method has these limits and details.
 
 - **A top-up is leave to spend, not new money.** The balances may come to more than the club has, so the page never presents their total as unspent money. An outing that its supporters' balances would cover is still too dear if it costs more than is unspent.
-- **A top-up round may book a bus for one newcomer,** ahead of an outing with many more ticks.
+- **A top-up round may hire a bus for one newcomer,** ahead of an outing with many more ticks.
 - **With the switch off, money that's left in a share stays unspent.** Handing it to the vote would spend it on outings that its owner didn't tick. So a season can cost well under the budget ($3,780 of $4,500 in the example, with everything in shares), and more money in shares doesn't always leave fewer out.
 - **The shares go before the vote,** even where that costs a popular outing its date. At 5% in shares, one member's free stroll takes its date from a $500 summit that 29 ticked, since their shares can't afford it. No outing is paid for by both, though top-up rounds spend what either left.
 - A member who ticks nothing still holds a share, and counts as left with nothing.
@@ -84,29 +84,30 @@ The method has these limits and details.
 
 These hold for every club and every setting, with the switch on or off.
 
-**The count,** in [season.stet](site/src/season.stet) and [top_ups.stet](site/src/top_ups.stet). The first three include top-ups.
+**The count,** in [season.stet](site/src/season.stet) and [top_ups.stet](site/src/top_ups.stet). The first three include top-ups and booked outings.
 
 - **A member's share pays only for outings that the member ticked, and never goes below zero.**
 - **The chosen outings never cost more than the budget.**
 - **Two outings on the same date are never both chosen.**
+- **Every booked outing is in the season, and no share, top-up or vote pays for it.** Its supporters are never left out, and are newcomers in no round.
 - **With the switch on, no ticked outing whose date is still free costs the unspent money or less.**
 - **Turning it on removes no outing and changes no earlier payment,** so it leaves nobody newly out. With it off, there are no top-ups.
 - **Every member is topped up by the same amount,** and ends with their share and the top-ups, less what they paid.
 - Each top-up round buys the candidate that step 8 puts first, with the least top-up that covers its cost.
 - **In the shares' rounds, of the outings that aren't passed over, the cheapest per supporter goes first,** with ties broken as in step 4. No outing is bought in a round in which step 3 passes it over.
 - A purchase's fare is the least that covered its cost at that turn, after any top-up. Each supporter pays that fare, a cent less, or all they had, and the payments add up to the cost exactly.
-- Every member starts with the share that step 1 gives, and the vote's pot is the rest of the budget. When the shares' rounds end, every cent of them is either spent or still there.
+- Every member starts with the share that step 1 gives, and the vote's pot is the rest of what the booked outings leave. When the shares' rounds end, every cent of them is either spent or still there.
 - The vote keeps to its pot, takes the most ticked first with ties broken as in step 5, and skips no ticked outing that it could still afford on a free date.
-- An outing that nobody ticked is never chosen.
+- An outing that nobody ticked is never chosen, unless it's booked.
 - A ticked outing's date is never left empty if the shares' rounds left its supporters enough to pay for it. That doesn't go for topped-up balances, which aren't money.
-- **If shares start above zero, and members who are left with nothing could together have paid from their own for an outing that they all ticked, then the shares gave its date to an outing with at least that many newcomers.**
+- **If shares start above zero, and members who are left with nothing could together have paid from their own for an outing that they all ticked, then its date is booked, or the shares gave it to an outing with at least that many newcomers.**
 - The shares give a free outing the date of a more ticked one only if it's somebody's first outing.
 - The members who are counted as left out are just those who ticked none of the chosen outings.
 - The count always ends, and never panics.
 
 **What's said about a count,** in [outcome.stet](site/src/outcome.stet), [rounds.stet](site/src/rounds.stet), [sweep.stet](site/src/sweep.stet) and [remedies.stet](site/src/remedies.stet). These proofs stop at the values that the views are given, and don't rule out a panic.
 
-- The reason for an outing is true. One that clashes has a chosen rival on its date, and one that's too dear costs more than its supporters or the vote have left, or with the switch on, more than is unspent. A receipt has its own outing's fare, payments and any top-up.
+- The reason for an outing is true. It's "Already booked" just when the outing is booked. One that clashes has a chosen rival on its date, and one that's too dear costs more than its supporters or the vote have left, or with the switch on, more than is unspent. A receipt has its own outing's fare, payments and any top-up.
 - The replay has a round for each purchase, in order, with the balances as they then stood. In the shares' rounds, its runner-up is the next cheapest that wasn't passed over, and it lists just the affordable outings that were passed over, each with its fare and a true reason. The top-up rounds follow, each with its true newcomers, top-up and unspent money.
 - The number for each of the slider's bars is how many that setting leaves out, and the suggested setting is the best of the bars. A suggested move or budget leaves out as many as it says, and fewer than now. The number for Spend what's left is right too, but when it's suggested is only tested.
 - The members that a suggested move or budget would newly leave out are just those who have an outing now and would have none, in the order entered. That a suggested setting names the right members is only tested.
@@ -114,24 +115,25 @@ These hold for every club and every setting, with the switch on or off.
 
 **Changes to a club,** in [edits.stet](site/src/edits.stet) and [old_club.stet](site/src/old_club.stet). That a form passes on what was typed is only tested.
 
-- An edit changes just what it names, and leaves every other member, tick and outing as it was. So does a suggested move or budget, which never lowers the budget. A new outing starts with no ticks, and a removed one's ticks go with it. An edit that clears an outing's ticks clears all of them, and no others.
+- An edit changes just what it names, and leaves every other member, tick and outing as it was. So does a suggested move or budget, which never lowers the budget or moves a booked outing. A new outing starts with no ticks, and a removed one's ticks go with it. An edit that clears an outing's ticks clears all of them, and no others.
 - The ticks to ask about are all of an outing's if its date or terrain is new, and otherwise none. That the form asks is only tested.
-- An edit is refused just when the club is full, the name is taken, or what it would replace has changed, and then it changes nothing.
+- An edit is refused just when the club is full, the name is taken, the booked outings would cost more than the budget or share a date, or what it would replace has changed, and then it changes nothing.
 - No edit of a member, a tick or an outing panics, or leaves two members with one name, or two members or outings with one id. Which spellings count as one name is only tested.
-- Upgrading a club that the second release saved changes nothing but the names that repeat an earlier member's. It never panics. That it ends is only tested, as is the step from the first release to the second.
+- Upgrading a club from before bookings changes nothing but the names that repeat an earlier member's, and leaves nothing booked. It never panics. That it ends is only tested, as is the step from the first release to the second.
 
 ## What's checked as the page runs
 
-A club's limits, ids and names are part of its type, so they're checked whenever one is read from a file or from the browser, or made in any way that isn't proved to keep them.
+A club's limits, ids and names are part of its type, and so is the rule that its booked outings fit its budget and have different dates. So they're checked whenever one is read from a file or from the browser, or made in any way that isn't proved to keep them.
 
 ## What's only tested
 
-- All that the page shows. Page tests read back its figures, lists and drawings, mostly for a club of five that was counted by hand. After random clicks, and after each of a shuffled series of edits, [audit.tests](site/src/audit.tests) checks the first three rules from just what's on the screen, top-ups included.
+- All that the page shows. Page tests read back its figures, lists and drawings, mostly for a club of five that was counted by hand. After random clicks, and after each of a shuffled series of edits, [audit.tests](site/src/audit.tests) checks the first three rules from just what's on the screen, top-ups and bookings included.
 - Finding suggestions. Only three moves and five budgets are tried, so a helpful change can be missed.
-- Finding the outings that share a name.
+- Finding the outings that share a name, and finding that the bookings leave nothing to count, in which case The count doesn't say to move the slider.
+- That with nothing booked, every count is as it was before there were bookings. The claims and the slow count give the same rules, but no proof compares two releases.
 - Undo, saving, files, keeping the slider and the switch, and two tabs at once. A test only imitates a crash, and a real one was tried by hand.
 
-In case a claim misstates the method, generated clubs are also counted by passing a hat round a cent at a time, and every choice, top-up, fare, payment and balance is compared ([model.tests](site/src/model.tests)).
+In case a claim misstates the method, generated clubs, with bookings and without, are also counted by passing a hat round a cent at a time, and every choice, top-up, fare, payment and balance is compared ([model.tests](site/src/model.tests)).
 
 ## The code
 
