@@ -82,7 +82,7 @@ The method has these limits and details.
 
 ## What's proved
 
-These hold for every club and every setting, with the switch on or off.
+These hold for every club, wherever the slider is, and with Spend what's left (the switch) on or off. The proofs cover the working out. That the page hands it the current club, slider and switch, and then shows and saves its answers, is only tested.
 
 **The count,** in [season.stet](site/src/season.stet) and [top_ups.stet](site/src/top_ups.stet). The first three include top-ups and booked outings.
 
@@ -91,32 +91,32 @@ These hold for every club and every setting, with the switch on or off.
 - **Two outings on the same date are never both chosen.**
 - **Every booked outing is in the season, and no share, top-up or vote pays for it.** Its supporters are never left out, and are newcomers in no round.
 - **With the switch on, no ticked outing whose date is still free costs the unspent money or less.**
-- **Turning it on removes no outing and changes no earlier payment,** so it leaves nobody newly out. With it off, there are no top-ups.
+- **Turning the switch on removes no outing and changes no earlier payment,** so it leaves nobody newly out. With it off, there are no top-ups.
 - **Every member is topped up by the same amount,** and ends with their share and the top-ups, less what they paid.
 - Each top-up round buys the candidate that step 8 puts first, with the least top-up that covers its cost.
 - **In the shares' rounds, of the outings that aren't passed over, the cheapest per supporter goes first,** with ties broken as in step 4. No outing is bought in a round in which step 3 passes it over.
 - A purchase's fare is the least that covered its cost at that turn, after any top-up. Each supporter pays that fare, a cent less, or all they had, and the payments add up to the cost exactly.
-- Every member starts with the share that step 1 gives, and the vote's pot is the rest of what the booked outings leave. When the shares' rounds end, every cent of them is either spent or still there.
-- The vote keeps to its pot, takes the most ticked first with ties broken as in step 5, and skips no ticked outing that it could still afford on a free date.
+- Every member starts with the share that step 1 gives. When the shares' rounds end, every cent of each share is either spent or still there.
+- The vote spends no more than the slider's other part. It takes the most ticked first with ties broken as in step 5, and skips no ticked outing that it could still afford on a free date.
 - An outing that nobody ticked is never chosen, unless it's booked.
 - A ticked outing's date is never left empty if the shares' rounds left its supporters enough to pay for it. That doesn't go for topped-up balances, which aren't money.
-- **If shares start above zero, and members who are left with nothing could together have paid from their own for an outing that they all ticked, then its date is booked, or the shares gave it to an outing with at least that many newcomers.**
+- **A group that's left with nothing doesn't lose its date to fewer newcomers.** Say that they all ticked one outing, and their own shares, if above zero, would have paid for it. Then its date is booked, or the shares gave it to an outing with at least as many newcomers as the group has members. This protects only those who have no outing at all. Once everyone has one, even a booked one, a majority can take every other date.
 - The shares give a free outing the date of a more ticked one only if it's somebody's first outing.
 - The members who are counted as left out are just those who ticked none of the chosen outings.
 - The count always ends, and never panics.
 
-**What's said about a count,** in [outcome.stet](site/src/outcome.stet), [rounds.stet](site/src/rounds.stet), [sweep.stet](site/src/sweep.stet) and [remedies.stet](site/src/remedies.stet). These proofs stop at the values that the views are given, and don't rule out a panic.
+**What's said about a count,** in [outcome.stet](site/src/outcome.stet), [rounds.stet](site/src/rounds.stet), [sweep.stet](site/src/sweep.stet) and [remedies.stet](site/src/remedies.stet). These proofs don't rule out a panic.
 
-- The reason for an outing is true. It's "Already booked" just when the outing is booked. One that clashes has a chosen rival on its date, and one that's too dear costs more than its supporters or the vote have left, or with the switch on, more than is unspent. A receipt has its own outing's fare, payments and any top-up.
-- The replay has a round for each purchase, in order, with the balances as they then stood. In the shares' rounds, its runner-up is the next cheapest that wasn't passed over, and it lists just the affordable outings that were passed over, each with its fare and a true reason. The top-up rounds follow, each with its true newcomers, top-up and unspent money.
+- The reason for an outing is true. It's "Already booked" just when the outing is booked. One that lost its date names the chosen outing that has it. One that's too dear costs more than its supporters have left, and more than the vote has. With the switch on, it costs more than is unspent. A receipt has its own outing's fare, payments and any top-up.
+- The count's replay has a round for each purchase, in order, with the balances as they then stood. In the shares' rounds, its runner-up is the next cheapest that wasn't passed over, and it lists just the affordable outings that were passed over, each with its fare and a true reason. The top-up rounds follow, each with its true newcomers, top-up and unspent money.
 - The number for each of the slider's bars is how many that setting leaves out, and the suggested setting is the best of the bars. A suggested move or budget leaves out as many as it says, and fewer than now. The number for Spend what's left is right too, but when it's suggested is only tested.
 - The members that a suggested move or budget would newly leave out are just those who have an outing now and would have none, in the order entered. That a suggested setting names the right members is only tested.
 - The calendar has every outing once, in order of date. A club is found to span years just when two of its outings' years differ. The number that a member can join is how many of the chosen outings they ticked.
 
-**Changes to a club,** in [edits.stet](site/src/edits.stet) and [old_club.stet](site/src/old_club.stet). That a form passes on what was typed is only tested.
+**Changes to a club,** in [edits.stet](site/src/edits.stet) and [old_club.stet](site/src/old_club.stet). That a form passes on what was entered, including Already booked, is only tested.
 
 - An edit changes just what it names, and leaves every other member, tick and outing as it was. So does a suggested move or budget, which never lowers the budget or moves a booked outing. A new outing starts with no ticks, and a removed one's ticks go with it. An edit that clears an outing's ticks clears all of them, and no others.
-- The ticks to ask about are all of an outing's if its date or terrain is new, and otherwise none. That the form asks is only tested.
+- A new date or terrain puts all of an outing's ticks in question, and no other edit puts any. That the form then asks is only tested.
 - An edit is refused just when the club is full, the name is taken, the booked outings would cost more than the budget or share a date, or what it would replace has changed, and then it changes nothing.
 - No edit of a member, a tick or an outing panics, or leaves two members with one name, or two members or outings with one id. Which spellings count as one name is only tested.
 - Upgrading a club from before bookings changes nothing but the names that repeat an earlier member's, and leaves nothing booked. It never panics. That it ends is only tested, as is the step from the first release to the second.
