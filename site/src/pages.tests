@@ -24,6 +24,25 @@ pub fn headline(tab: BrowserTab) -> Text { tab.texts(css(".finding")).join("") }
 
 pub fn open_outing(tab: BrowserTab, name: Str) { tab.click(css(".outing strong", text: name)) }
 
+pub fn spending(tab: BrowserTab) -> Text {
+  tab.click("The season")
+  tab.texts(css(".program h2")).join("")
+}
+
+pub fn book(tab: BrowserTab, name: Str) {
+  open_outing(tab, name)
+  tab.click("Edit")
+  tab.click(css("dialog [type=checkbox]"))
+  tab.click("Save")
+}
+
+pub fn add_member(tab: BrowserTab, name: Str) {
+  tab.click("Members' ticks")
+  tab.click("Add a member")
+  tab.type("Name", name)
+  tab.click("Save")
+}
+
 pub fn pick(tab: BrowserTab, item: Str) {
   tab.click("Club menu")
   tab.click(item)

@@ -1,6 +1,6 @@
-import test_tabs { css }
+import test_tabs { BrowserTab, css, open_tab }
 import ./fixtures { five_walkers }
-import ./pages { open_club }
+import ./pages { add_member, book, open_club, spending }
 
 with test_tabs
 
@@ -16,4 +16,60 @@ test "while changes aren't saved, the page says so and the browser asks before a
   expect tab.is_visible(css("main > .alert", showing: "couldn't save")) == is_still_full
   tab.reload()
   expect tab.browser_messages().has("Leave site?") == is_still_full
+}
+
+fn newcomers(tab: BrowserTab) -> List<Text> {
+  ["Ed", "Flo"]
+    .filter(name => tab.count(css(".hiker[aria-label^='{name}:']")) > 0)
+    .map(name => Text(name))
+}
+
+fn has_warning(tab: BrowserTab) -> Bool { tab.count(css("main > .alert")) > 0 }
+
+// The example, with Ed added while the storage was full. It has since been freed.
+fn open_with_ed_unsaved() -> BrowserTab {
+  tab = open_tab("/")
+  tab.set_storage_full(true)
+  add_member(tab, "Ed")
+  tab.set_storage_full(false)
+  expect has_warning(tab)
+  tab
+}
+
+test "a tab that failed to save asks before it replaces what another has saved since" {
+  set_time_limit(300s)
+  first = open_with_ed_unsaved()
+  second = open_tab("/")
+  book(second, "Seal Cove")
+  add_member(second, "Flo")
+  first.click("Ed: Heron Marsh, Jun 12")
+  second.reload()
+  expect newcomers(second) == ["Flo"] and second.count(css(".verdict.by-booking")) == 1
+
+  expect first.has_text(css("main > .alert"), "Which do you want to keep?")
+  first.click("Save this tab's club to a file")
+  expect first.downloads()[0].text().contains(`"name":"Ed"`)
+
+  (answer, season, newcomer, bookings) = each(
+    ("Keep the other tab's club", "9 outings for $4,480 of $4,500", "Flo", 1),
+    ("Keep this tab's club", "8 outings for $4,440 of $4,500", "Ed", 0),
+  )
+  first.click(answer)
+  for _ in 0..2 {
+    for tab in [first, second] {
+      expect spending(tab) == season and newcomers(tab) == [newcomer] and not has_warning(tab)
+      expect tab.count(css(".verdict.by-booking")) == bookings
+      tab.reload()
+    }
+  }
+}
+
+test "if no other tab has saved, the next change saves everything without asking" {
+  set_time_limit(120s)
+  tab = open_with_ed_unsaved()
+  tab.click("Ed: Heron Marsh, Jun 12")
+  expect not has_warning(tab) and tab.count(css("dialog")) == 0
+  tab.reload()
+  tab.click("Members' ticks")
+  expect tab.is_checked("Ed: Heron Marsh, Jun 12") and tab.browser_messages().is_empty()
 }
