@@ -23,10 +23,11 @@ table Overwrite | has_dialog: Bool {
 }
 
 // Takes every step but the last, and returns what's left to click.
-fn begin(overwrite: Overwrite) -> (BrowserTab, Text) {
+fn begin(overwrite: Overwrite, has_unsaved: Bool = false) -> (BrowserTab, Text) {
   var walkers = five_walkers()
   if overwrite == :move { walkers.budget = 650_00 }
   tab = open_club(walkers)
+  if has_unsaved { rename_unsaved(tab) }
   match overwrite {
     :tick => tab.click("Members' ticks")
     :move | :raise => {}
@@ -65,6 +66,14 @@ fn begin(overwrite: Overwrite) -> (BrowserTab, Text) {
   (tab, last_click)
 }
 
+fn rename_unsaved(tab: BrowserTab) {
+  tab.set_storage_full(true)
+  tab.click("Budget")
+  tab.type("Name", "Five Unsaved Walkers")
+  tab.click("Save")
+  tab.set_storage_full(false)
+}
+
 fn changed_throughout() -> Club {
   walkers = five_walkers()
   Club {
@@ -86,6 +95,16 @@ test "no change writes over what another tab has saved since it was begun" {
   tab.click(last_click)
   expect tab.stored(:unsent, "club") == theirs
   expect tab.screen().contains("changed in another tab") == overwrite.has_dialog
+}
+
+test "after a failed save, no change writes over what another tab has saved since" {
+  set_time_limit(300s)
+  (tab, last_click) = begin(each(Overwrite.all), has_unsaved: true)
+  theirs = json.encode(changed_throughout())
+  tab.store(:unsent, "club", theirs, is_heard: each(true, false))
+  tab.click(last_click)
+  expect tab.stored(:unsent, "club") == theirs
+  expect tab.has_text(css("main > .alert"), "Which do you want to keep?")
 }
 
 test "a tab that still shows the example asks before it replaces another tab's club" {
