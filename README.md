@@ -71,9 +71,11 @@ The method has these limits and details.
 ## Keeping the club
 
 - Each change is saved in the browser at once, and outlasts a crash. If it can't be saved, a warning stays up and offers a file.
+- **If a tab has unsaved changes to the club, and another tab saves it, the first asks which club to keep,** and offers its own as a file. It can still be used, but saves nothing until that's answered. Keeping the other tab's club drops all that this one couldn't save. There's no question if both have the same club, or if the storage was cleared.
+- If no other tab has saved, the next change saves everything without asking.
 - The browser asks before a reload takes changes that couldn't be saved, or a form's entries. Cancel and Escape drop a form's entries without asking.
 - A change isn't made if another tab has meanwhile changed what it would write over, nor a tick if that outing was changed or that member replaced. Nor are an outing's ticks cleared if they have changed since the page asked. A dialog says so, and the table and the suggestions just show the club as it now is.
-- A saved club that can't be read is left alone, and can be saved to a file just as it is, until someone chooses to start again.
+- A saved club that can't be read is left alone, and can be saved to a file just as it is, until someone chooses to start again. A tab that has unsaved changes asks which to keep instead.
 - **A saved file keeps the slider's setting,** so it shows the same season in any browser. Opening it sets the slider, which Undo doesn't move back. A setting between the slider's stops is kept as it is. A file with no setting leaves the slider where it is, and so does one that's refused or declined.
 - **Spend what's left is kept as the slider is:** in the browser and in files, outside Undo. A file without it turns it off, so that the file's season doesn't change. A file that's refused or declined leaves it alone.
 - A file is refused if its setting isn't a whole number from 0 to 100, if its switch isn't true or false, or if it has a key that a club doesn't, such as a misspelled one.
@@ -137,7 +139,7 @@ In case a claim misstates the method, generated clubs, with bookings and without
 
 ## The code
 
-It's all in site/src. The rules are in `club`, `fares`, `shares`, `vote`, `top_ups` and `season`, and changes to a club are in `edits`. What's shown is worked out in `outcome`, `rounds`, `sweep`, `remedies`, `camps` and `words`. The state is in `planner` and `dialogs`, and `transfer` and `club_file` handle files. `old_club` reads what earlier releases saved. The rest are views.
+It's all in site/src. The rules are in `club`, `fares`, `shares`, `vote`, `top_ups` and `season`, and changes to a club are in `edits`. What's shown is worked out in `outcome`, `rounds`, `sweep`, `remedies`, `camps` and `words`. The state is in `planner` and `dialogs`, `kept` says when a tab may save, and `transfer` and `club_file` handle files. `old_club` reads what earlier releases saved. The rest are views.
 
 After a change to a saved type, `stet check` can take a minute and then ask for `stet accept … Club:same`, since it can't tell that the loops in `old_club` still do what they did.
 

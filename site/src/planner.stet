@@ -1,32 +1,36 @@
 // The page's state: the club, the slider, the switch, and the season that follows from them.
+import json
 import storage
 import time
 import extra/undo
 import ./club { Club, Outing }
 import ./example
+import ./kept { Kept }
 import ./season { Percent, plan }
 import ./sweep { Stop }
 import ./words
 
 var history = undo.History<Club>.new(max_steps: 200)
 
-// Only :unsent outlasts a browser that's killed. Undo would erase another tab's work, so that tab's
-// change ends this one's history.
-live saved_club =
-  storage.slot("club", example.ramblers(), area: :unsent, on.outside_change: @history.clear())
+// Only :unsent outlasts a browser that's killed. This slot is only read, since one whose own save
+// has failed stops hearing of other tabs'.
+live saved_club = storage.slot("club", example.ramblers(), area: :unsent)
 
 // Where earlier releases kept the club. It stands in until the first change, and is never written.
 live former_club = storage.slot("club", example.ramblers())
 live saved_percent = storage.slot("percent", Percent(0))
 live saved_spends_rest = storage.slot("spends_rest", false)
+live other_tabs = storage.watch("", on.outside_change: catch_up())
 
-pub live club = @saved_club.found else @former_club.value
+type Stored = readable(Club) | unreadable(text: Text?)
+
+var kept_club = Kept(stored_club())
+
+pub live club = if @kept_club.shown is :readable(shown) { shown } else { example.ramblers() }
 pub live is_example = @club == example.ramblers()
-
-pub live is_unreadable =
-  @saved_club.is_unreadable or (@saved_club.found is none and @former_club.is_unreadable)
-
-pub live is_unsaved = @saved_club.has_failed
+pub live is_unreadable = @kept_club.shown is :unreadable(_)
+pub live is_unsaved = @kept_club.is_unsaved()
+pub live is_contested = @kept_club.is_contested
 pub live percent = @saved_percent.value
 pub live spends_rest = @saved_spends_rest.value
 pub live season = plan(@club, @percent, @spends_rest)
@@ -58,40 +62,80 @@ task count_stops {
 pub fn change<E>(make_change: fn(edit Club) fails E) fails E {
   var newest = newest_club()
   @history.change(edit newest, make_change)
-  save(newest)
+  set_club(newest)
 }
 
 pub fn undo_change() {
   var newest = newest_club()
-  if @history.undo(edit newest) { save(newest) }
+  if @history.undo(edit newest) { set_club(newest) }
 }
 
 pub fn redo_change() {
   var newest = newest_club()
-  if @history.redo(edit newest) { save(newest) }
+  if @history.redo(edit newest) { set_club(newest) }
 }
 
-// A club that can't be read may be someone's only copy, so only `start_again` writes over it.
-fn save(changed: Club) {
-  if not @is_unreadable { @saved_club.set(changed) }
+// A club that can't be read may be someone's only copy, so no change writes over it.
+fn set_club(take changed: Club) {
+  if not @is_unreadable { @kept_club.change(:readable(changed)) }
+  save()
 }
 
 pub fn start_again() {
-  // A slot doesn't save its default over text that it can't read.
-  _ = Storage.set(:unsent, "club", none)
+  catch_up()
   @history.clear()
-  @saved_club.set(example.ramblers())
+  @kept_club.change(:readable(example.ramblers()))
+  save()
+}
+
+// The two answers to a contest.
+pub fn keep_own_club() {
+  catch_up()
+  @kept_club.keep_own()
+  save()
+}
+
+pub fn keep_other_club() {
+  catch_up()
+  @history.clear()
+  @kept_club = Kept(stored_club())
+}
+
+fn save() {
+  if @kept_club.is_due()
+      and @kept_club.shown is :readable(shown)
+      and Storage.set(:unsent, "club", json.encode(shown)) {
+    @kept_club = Kept(@kept_club.shown)
+  }
+}
+
+fn stored_club() -> Stored {
+  if @saved_club.is_unreadable or (@saved_club.found is none and @former_club.is_unreadable) {
+    return :unreadable(saved_text())
+  }
+
+  :readable(@saved_club.found else @former_club.value)
 }
 
 pub fn saved_text() -> Text? {
   if Storage.get(:unsent, "club") is some(text) { text } else { Storage.get(:local, "club") }
 }
 
-// This tab may not have heard yet of what another has saved.
 pub fn newest_club() -> Club {
+  catch_up()
+  @club
+}
+
+// This tab may not have heard yet of what another has saved.
+fn catch_up() {
   @saved_club.read_again()
   @former_club.read_again()
-  @club
+
+  // Undo would erase another tab's work, so that tab's change ends this one's history.
+  if @kept_club.hear(stored_club()) { @history.clear() }
+
+  // Someone who makes room by clearing the storage leaves no other club to ask about.
+  if @is_contested and saved_text() is none { @kept_club.keep_own() }
 }
 
 pub fn slide_to(percent: Percent) { @saved_percent.set(percent) }

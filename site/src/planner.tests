@@ -173,6 +173,36 @@ test "Undo and Redo don't write over a club that can't be read" {
   expect tab.stored(:unsent, "club") == from_a_later_release
 }
 
+test "a tab with unsaved changes asks before it replaces a club that can't be read" {
+  (tab, last_click) = begin(:tick, has_unsaved: true)
+  tab.store(:unsent, "club", from_a_later_release, is_heard: each(true, false))
+  tab.click(last_click)
+  expect tab.stored(:unsent, "club") == from_a_later_release
+  if each(true, false) {
+    tab.click("Keep this tab's club")
+    tab.reload()
+    expect tab.texts(css(".club-name")) == ["Five Unsaved Walkers"]
+  } else {
+    tab.click("Keep the other tab's club")
+    expect tab.has_text(css("main > .alert"), "can't be read")
+    expect tab.stored(:unsent, "club") == from_a_later_release
+  }
+}
+
+test "a new start that couldn't be saved doesn't write over what a later release saves next" {
+  tab = open_tab("/")
+  tab.store(:unsent, "club", from_a_later_release)
+  tab.set_storage_full(true)
+  tab.click("Start again")
+  tab.click("Replace")
+  tab.set_storage_full(false)
+  theirs = from_a_later_release.replace("100", "200")
+  tab.store(:unsent, "club", theirs)
+  tab.click(css(".suggestion", showing: "Raise"))
+  expect tab.stored(:unsent, "club") == theirs
+  expect tab.has_text(css("main > .alert"), "Which do you want to keep?")
+}
+
 // Reads back each place that shows a date. `year` is what should follow the day of the month.
 fn expect_dates(tab: BrowserTab, year: Str) {
   slide(tab, 0)

@@ -8,9 +8,19 @@ import ./transfer
 pub view Unsaved() {
   task guard_changes { await router.ask_before_leaving("Leave without saving?") }
 
-  <div class="alert danger row">
-    <p>"This browser couldn't save the club. The latest changes will go when the page closes."</p>
-    <button on.click={transfer.save_file()}>"Save it to a file"</button>
+  <div class="alert danger row" role="alert">
+    if planner.is_contested {
+      <p>
+        "This tab has changes that couldn't be saved, and another tab has saved the club since. "
+        "Which do you want to keep? The one that you don't keep will be lost."
+      </p>
+      <button on.click={transfer.save_file()}>"Save this tab's club to a file"</button>
+      <button on.click={planner.keep_own_club()}>"Keep this tab's club"</button>
+      <button on.click={planner.keep_other_club()}>"Keep the other tab's club"</button>
+    } else {
+      <p>"This browser couldn't save the club. The latest changes will go when the page closes."</p>
+      <button on.click={transfer.save_file()}>"Save it to a file"</button>
+    }
   </div>
 }
 

@@ -73,3 +73,15 @@ test "if no other tab has saved, the next change saves everything without asking
   tab.click("Members' ticks")
   expect tab.is_checked("Ed: Heron Marsh, Jun 12") and tab.browser_messages().is_empty()
 }
+
+test "making room by clearing the storage asks nothing, and the next change saves the club" {
+  tab = open_club(five_walkers())
+  tab.set_storage_full(true)
+  add_member(tab, "Flo")
+  tab.store(:unsent, "club", none)
+  tab.set_storage_full(false)
+  tab.click("Flo: Peak, May 1")
+  expect not has_warning(tab)
+  tab.reload()
+  expect tab.texts(css(".club-name")) == ["Five Walkers"] and tab.is_visible("Flo: 1 outing")
+}
