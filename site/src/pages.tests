@@ -1,6 +1,6 @@
 // Steps that the page tests share.
 import json
-import test_tabs { BrowserTab, css, open_tab, role }
+import test_tabs { BrowserTab, TabStorageArea, css, open_tab, role }
 import ./club { Club }
 
 pub fn open_club(club: Club, percent: Int = 0) -> BrowserTab {
@@ -51,4 +51,13 @@ pub fn pick(tab: BrowserTab, item: Str) {
 pub fn choose_file(tab: BrowserTab, contents: [u8]) {
   tab.add_file("club.json", "application/json", contents)
   tab.type("Open a file", "club.json")
+}
+
+// A test can't kill the browser, so this takes back all that a kill may, and opens the page again.
+pub fn crash(tab: BrowserTab) {
+  for area in [TabStorageArea.local, :session, :device, :tab] {
+    for key in tab.stored_keys(area) { tab.store(area, key, none, is_heard: false) }
+  }
+
+  tab.reload()
 }

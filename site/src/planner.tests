@@ -1,7 +1,9 @@
 import json
 import test_tabs { BrowserTab, TabStorageArea, css, open_blank_tab, open_tab }
 import ./fixtures { five_walkers, peak_ridge_and_woods }
-import ./pages { choose_file, headline, open_club, open_outing, pick, slide }
+import ./pages {
+  book, choose_file, crash, headline, open_club, open_outing, pick, slide, spending, the_switch,
+}
 
 with test_tabs
 
@@ -114,15 +116,47 @@ test "a tab that still shows the example asks before it replaces another tab's c
   expect tab.is_visible("Replace Five Walkers?")
 }
 
-// A test can't kill the browser, so this takes back what a kill may: recent writes to :local.
 test "a tick outlasts a browser that's killed" {
   tab = open_club(five_walkers())
-  on_disk = tab.stored(:local, "club")
   tab.click("Members' ticks")
   tab.click("Di: Peak, May 1")
-  tab.store(:local, "club", on_disk, is_heard: false)
-  tab.reload()
+  crash(tab)
   expect headline(tab) == "1 of 5 members has nothing to join"
+}
+
+const slider = "Budget in equal shares"
+
+test "the slider and the switch outlast a browser that's killed, and so do a file's" {
+  set_time_limit(120s)
+  tab = open_tab("/")
+  book(tab, "Seal Cove")
+  slide(tab, 100)
+  tab.click(the_switch())
+  pick(tab, "Save to a file")
+  other = open_tab("/", browser: "other")
+  choose_file(other, tab.downloads()[0].body)
+  for killed in [tab, other] {
+    crash(killed)
+    expect killed.value(slider) == "100" and killed.is_checked(the_switch())
+    expect spending(killed) == "11 outings for $4,490 of $4,500"
+  }
+}
+
+test "the settings that the last release saved count until they're changed" {
+  set_time_limit(120s)
+  tab = open_blank_tab()
+  tab.store(:local, "percent", "100")
+  tab.store(:local, "spends_rest", "true")
+  tab.visit("/")
+  expect tab.value(slider) == "100" and tab.is_checked(the_switch())
+  expect spending(tab) == "11 outings for $4,420 of $4,500"
+
+  tab.click(the_switch())
+  tab.reload()
+  expect spending(tab) == "9 outings for $3,780 of $4,500"
+  slide(tab, 0)
+  tab.reload()
+  expect tab.value(slider) == "0" and not tab.is_checked(the_switch())
 }
 
 test "a club that an earlier release saved can be changed, and that release's copy is left alone" {
