@@ -22,6 +22,9 @@ import ./toolbar { Toolbar }
 
 const config = site.Config { base: "./" }
 
+// All that the page saves goes in the one area that outlasts a crash.
+claim before Storage.set(area, _, _) { area == :unsent }
+
 table Part | label: Str {
   season   | "The season"
   ballots  | "Members' ticks"
