@@ -70,7 +70,7 @@ The method has these limits and details.
 
 ## Keeping the club
 
-- Each change is saved in the browser at once, and outlasts a crash. If it can't be saved, a warning stays up and offers a file.
+- Each change to the club, the slider or the switch is saved in the browser at once, and outlasts a crash. If it can't be saved, a warning stays up and offers a file.
 - **If a tab has unsaved changes to the club, and another tab saves it, the first asks which club to keep,** and offers its own as a file. It can still be used, but saves nothing until that's answered. Keeping the other tab's club drops all that this one couldn't save. There's no question if both have the same club, or if the storage was cleared.
 - If no other tab has saved, the next change saves everything without asking.
 - The browser asks before a reload takes changes that couldn't be saved, or a form's entries. Cancel and Escape drop a form's entries without asking.
@@ -79,7 +79,7 @@ The method has these limits and details.
 - **A saved file keeps the slider's setting,** so it shows the same season in any browser. Opening it sets the slider, which Undo doesn't move back. A setting between the slider's stops is kept as it is. A file with no setting leaves the slider where it is, and so does one that's refused or declined.
 - **Spend what's left is kept as the slider is:** in the browser and in files, outside Undo. A file without it turns it off, so that the file's season doesn't change. A file that's refused or declined leaves it alone.
 - A file is refused if its setting isn't a whole number from 0 to 100, if its switch isn't true or false, or if it has a key that a club doesn't, such as a misspelled one.
-- Earlier releases' clubs and files open, with nothing booked.
+- Earlier releases' clubs and files open, with nothing booked. The slider and the switch that they saved each count until they're changed here. From then on, this release and an earlier one each have their own.
 - **An earlier release can't read a club or a file that this one saved,** so a tab that was left open can't drop the bookings. After a rollback, it says that the club can't be read and leaves it alone. The oldest releases kept the club elsewhere, and show it as they last saved it.
 
 ## What's proved

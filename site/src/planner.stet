@@ -12,14 +12,17 @@ import ./words
 
 var history = undo.History<Club>.new(max_steps: 200)
 
-// Only :unsent outlasts a browser that's killed. This slot is only read, since one whose own save
-// has failed stops hearing of other tabs'.
+// Only :unsent outlasts a browser that's killed. The club's slot is only read, since one whose own
+// save has failed stops hearing of other tabs'.
 live saved_club = storage.slot("club", example.ramblers(), area: :unsent)
+live saved_percent = storage.slot("percent", Percent(0), area: :unsent)
+live saved_spends_rest = storage.slot("spends_rest", false, area: :unsent)
 
-// Where earlier releases kept the club. It stands in until the first change, and is never written.
+// Where earlier releases kept them. Each stands in until it's first changed, and is never written.
 live former_club = storage.slot("club", example.ramblers())
-live saved_percent = storage.slot("percent", Percent(0))
-live saved_spends_rest = storage.slot("spends_rest", false)
+live former_percent = storage.slot("percent", Percent(0))
+live former_spends_rest = storage.slot("spends_rest", false)
+
 live other_tabs = storage.watch("", on.outside_change: catch_up())
 
 type Stored = readable(Club) | unreadable(text: Text?)
@@ -31,8 +34,8 @@ pub live is_example = @club == example.ramblers()
 pub live is_unreadable = @kept_club.shown is :unreadable(_)
 pub live is_unsaved = @kept_club.is_unsaved()
 pub live is_contested = @kept_club.is_contested
-pub live percent = @saved_percent.value
-pub live spends_rest = @saved_spends_rest.value
+pub live percent = @saved_percent.found else @former_percent.value
+pub live spends_rest = @saved_spends_rest.found else @former_spends_rest.value
 pub live season = plan(@club, @percent, @spends_rest)
 pub live left_out = @season.left_out(@club)
 live shows_years = @club.spans_years()

@@ -68,8 +68,8 @@ test "a file sets the slider and the switch only if it replaces the club" {
   choose_file(tab, club_file.write_club(example.ramblers(), 100, false))
   tab.store(:unsent, "club", meanwhile, is_heard: false)
   tab.click(answer)
-  expect tab.stored(:local, "percent") == setting
-  expect tab.stored(:local, "spends_rest") == "{setting == "40"}"
+  expect tab.stored(:unsent, "percent") == setting
+  expect tab.stored(:unsent, "spends_rest") == "{setting == "40"}"
 }
 
 test "a file keeps the switch on in another browser, and Undo leaves it on" {
