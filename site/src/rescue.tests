@@ -1,6 +1,6 @@
-import test_tabs { BrowserTab, css, open_tab }
+import test_tabs { BrowserTab, css, open_tab, wait }
 import ./fixtures { five_walkers }
-import ./pages { add_member, book, open_club, spending }
+import ./pages { add_member, book, choose_file, open_club, slide, spending, the_switch }
 
 with test_tabs
 
@@ -84,4 +84,29 @@ test "making room by clearing the storage asks nothing, and the next change save
   expect not has_warning(tab)
   tab.reload()
   expect tab.texts(css(".club-name")) == ["Five Walkers"] and tab.is_visible("Flo: 1 outing")
+}
+
+test "a switch that couldn't be saved gets a warning and a file, until the next change saves it" {
+  set_time_limit(120s)
+  tab = open_tab("/")
+  slide(tab, 100)
+  tab.set_storage_full(true)
+  tab.click(the_switch())
+  wait(1m)
+  expect has_warning(tab)
+  tab.click("Save it to a file")
+  other = open_tab("/", browser: "other")
+  choose_file(other, tab.downloads()[0].body)
+  expect spending(other) == "11 outings for $4,420 of $4,500"
+
+  is_saved = each(true, false)
+  if is_saved {
+    tab.set_storage_full(false)
+    add_member(tab, "Ed")
+    expect not has_warning(tab)
+  }
+
+  tab.reload()
+  expect tab.browser_messages().has("Leave site?") != is_saved
+  expect tab.is_checked(the_switch()) == is_saved
 }
