@@ -1,6 +1,7 @@
 import test_tabs { BrowserTab, css, open_tab, wait }
-import ./fixtures { five_walkers }
-import ./pages { add_member, book, choose_file, open_club, slide, spending, the_switch }
+import ./club_file
+import ./fixtures { five_walkers, peak_and_lake }
+import ./pages { add_member, book, choose_file, crash, open_club, slide, spending, the_switch }
 
 with test_tabs
 
@@ -109,4 +110,71 @@ test "a switch that couldn't be saved gets a warning and a file, until the next 
   tab.reload()
   expect tab.browser_messages().has("Leave site?") != is_saved
   expect tab.is_checked(the_switch()) == is_saved
+}
+
+// Every way to set the slider or the switch.
+type Setter = slider | bar | suggested_setting | switch | suggested_switch | file
+
+fn open_and_set(setter: Setter, is_full: Bool) -> BrowserTab {
+  tab = if setter == :suggested_switch {
+    open_club(peak_and_lake(), percent: 100)
+  } else {
+    open_club(five_walkers())
+  }
+
+  before = settings(tab)
+  tab.set_storage_full(is_full)
+  match setter {
+    :slider => slide(tab, 60)
+    :bar => tab.click("20% in shares")
+    :suggested_setting => tab.click(css(".suggestion", showing: "Slide"))
+    :switch => tab.click(the_switch())
+    :suggested_switch => tab.click(css(".suggestion", showing: "Spend"))
+    :file => {
+      choose_file(tab, club_file.write_club(five_walkers(), 37, true))
+      tab.click("Replace")
+    }
+  }
+
+  expect settings(tab) != before
+  tab
+}
+
+fn settings(tab: BrowserTab) -> (Text, Bool) {
+  (tab.value("Budget in equal shares"), tab.is_checked(the_switch()))
+}
+
+test "however the slider or the switch is set, it outlasts a crash unless the page is warning" {
+  set_time_limit(300s)
+  (setter, is_full) = (each(Setter.all), each(true, false))
+  tab = open_and_set(setter, is_full)
+  shown = settings(tab)
+  expect has_warning(tab) == is_full
+  if is_full {
+    tab.click("Save it to a file")
+    offered = club_file.read_club(tab.downloads()[0].text())
+    expect ("{offered.percent else panic("it has no setting")}", offered.spends_rest) == shown
+  }
+
+  crash(tab)
+  expect (settings(tab) == shown) != is_full
+  expect tab.browser_messages().has("Leave site?") == is_full
+}
+
+test "the warning stays while anything that's shown is unsaved, and no longer" {
+  tab = open_and_set(:slider, is_full: true)
+  tab.click(the_switch())
+  slide(tab, 0)
+  expect has_warning(tab)
+  tab.click(the_switch())
+  expect not has_warning(tab)
+}
+
+test "a switch that couldn't be saved isn't saved over what another tab has set since" {
+  first = open_and_set(:switch, is_full: true)
+  first.set_storage_full(false)
+  second = open_tab("/")
+  for _ in 0..2 { second.click(the_switch()) }
+  slide(first, 60)
+  expect settings(first) == ("60", false) and settings(second) == ("60", false)
 }

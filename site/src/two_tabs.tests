@@ -5,11 +5,11 @@ import random
 import test_tabs { BrowserTab, css, open_tab }
 import ./club { Club }
 import ./fixtures { five_walkers }
-import ./pages { open_club }
+import ./pages { open_club, slide }
 
 with test_tabs
 
-type Step = tick | undo | redo | reload | keep_own | keep_other
+type Step = tick | undo | redo | slide | reload | keep_own | keep_other
 
 // Ticks come more often, so that the other steps have something to act on.
 const steps: List<Step> = Step.all + [Step.tick, :tick, :tick, :undo]
@@ -17,12 +17,22 @@ const steps: List<Step> = Step.all + [Step.tick, :tick, :tick, :undo]
 // Only Ed's ticks are changed, so they stand for the whole club.
 const boxes = ["Ed: Peak, May 1", "Ed: Ridge, May 8", "Ed: Lake, May 15", "Ed: Woods, May 8"]
 
-fn shown_club(tab: BrowserTab) -> List<Bool> { boxes.map(box => tab.is_checked(box)) }
+data State { club: List<Bool>, percent: Text }
 
-fn saved_club(tab: BrowserTab) -> List<Bool> {
+fn shown(tab: BrowserTab) -> State {
+  State {
+    club: boxes.map(box => tab.is_checked(box)),
+    percent: tab.value("Budget in equal shares"),
+  }
+}
+
+fn stored(tab: BrowserTab) -> State {
   text = tab.stored(:unsent, "club") else panic("the club has gone")
-  saved = json.try_decode<Club>(text) else panic("the club can't be read")
-  saved.outings.map(outing => saved.members[4].has_ticked(outing))
+  club = json.try_decode<Club>(text) else panic("the club can't be read")
+  State {
+    club: club.outings.map(outing => club.members[4].has_ticked(outing)),
+    percent: tab.stored(:unsent, "percent") else "0",
+  }
 }
 
 fn is_warning(tab: BrowserTab) -> Bool { tab.count(css("main > .alert")) > 0 }
@@ -36,6 +46,10 @@ fn take_step(tab: BrowserTab, step: Step, roll: Int) -> Bool {
     :redo => if tab.is_enabled("Redo") { "Redo" } else { return false }
     :keep_own => if is_asking(tab) { "Keep this tab's club" } else { return false }
     :keep_other => if is_asking(tab) { "Keep the other tab's club" } else { return false }
+    :slide => {
+      slide(tab, 50 * (roll % 3))
+      return true
+    }
     :reload => {
       tab.reload()
       "Members' ticks"
@@ -58,30 +72,28 @@ test "whatever two tabs do, neither loses work without asking" {
     at = dice.below(2)
     (tab, other) = (tabs[at], tabs[1 - at])
     (step, is_full) = (steps[dice.below(steps.size)], dice.below(3) == 0)
-    (was_saved, was_own, was_others) = (saved_club(tab), shown_club(tab), shown_club(other))
+    (was_saved, was_own, was_others) = (stored(tab), shown(tab), shown(other))
     for it in tabs { it.set_storage_full(is_full) }
     if not take_step(tab, step, dice.below(1000)) { continue }
 
-    saved = saved_club(tab)
+    (saved, own, others) = (stored(tab), shown(tab), shown(other))
     if step is :keep_own | :keep_other | :reload { is_overtaken[at] = false }
-    if step is :keep_own { expect shown_club(tab) == was_own }
-    if step is :keep_other | :reload { expect shown_club(tab) == was_saved }
+    if step is :keep_own { expect own == was_own }
+    if step is :keep_other | :reload { expect own == was_saved }
 
     // An overtaken tab saves nothing, and any other saves all that it can.
-    if is_overtaken[at] {
-      expect saved == was_saved
-    } else if not is_full {
-      expect saved == shown_club(tab)
-    }
+    if is_overtaken[at] { expect saved == was_saved } else if not is_full { expect saved == own }
 
-    // The other tab keeps what it couldn't save, and otherwise follows.
-    has_own = is_overtaken[1 - at] or was_others != was_saved
-    expect shown_club(other) == if has_own { was_others } else { saved }
-    if saved != was_saved { is_overtaken[1 - at] = shown_club(other) != saved }
+    // The other tab keeps a club that it couldn't save, and otherwise follows.
+    has_own = is_overtaken[1 - at] or was_others.club != was_saved.club
+    expect others.club == if has_own { was_others.club } else { saved.club }
+    if saved.club != was_saved.club { is_overtaken[1 - at] = others.club != saved.club }
+    expect others.percent
+      == if saved.percent == was_saved.percent { was_others.percent } else { saved.percent }
 
     for i, it in tabs {
       expect is_asking(it) == is_overtaken[i]
-      expect is_warning(it) == (is_overtaken[i] or shown_club(it) != saved)
+      expect is_warning(it) == (is_overtaken[i] or (if i == at { own } else { others }) != saved)
     }
   }
 }
