@@ -70,8 +70,9 @@ The method has these limits and details.
 
 ## Keeping the club
 
-- Each change to the club, the slider or the switch is saved in the browser at once, and outlasts a crash. If it can't be saved, a warning stays up and offers a file.
+- Each change to the club, the slider or the switch is saved in the browser at once, and outlasts a crash. If it can't be saved, a warning offers a file, and stays up until all that's shown is saved.
 - **If a tab has unsaved changes to the club, and another tab saves it, the first asks which club to keep,** and offers its own as a file. It can still be used, but saves nothing until that's answered. Keeping the other tab's club drops all that this one couldn't save. There's no question if both have the same club, or if the storage was cleared.
+- The tabs share the slider and the switch, and the later choice counts. So a setting that couldn't be saved gives way to one that another tab saves afterward, without a question.
 - If no other tab has saved, the next change saves everything without asking.
 - The browser asks before a reload takes changes that couldn't be saved, or a form's entries. Cancel and Escape drop a form's entries without asking.
 - A change isn't made if another tab has meanwhile changed what it would write over, nor a tick if that outing was changed or that member replaced. Nor are an outing's ticks cleared if they have changed since the page asked. A dialog says so, and the table and the suggestions just show the club as it now is.

@@ -25,6 +25,9 @@ const config = site.Config { base: "./" }
 // All that the page saves goes in the one area that outlasts a crash.
 claim before Storage.set(area, _, _) { area == :unsent }
 
+// Nothing is saved in a way that would skip the warning, or the question of which club to keep.
+claim never uses Storage.set except [planner.save]
+
 table Part | label: Str {
   season   | "The season"
   ballots  | "Members' ticks"

@@ -43,6 +43,13 @@ pub fn Kept.hear<T: Copy + Equal>(edit self, take newest: T) -> Bool {
   true
 }
 
+// The same for a setting, where the later choice counts, as it would have if both had been saved.
+pub fn Kept.follow<T: Copy + Equal>(edit self, take newest: T) {
+  claim identical(self, if newest == old @saved { old self } else { Kept(newest) })
+
+  if newest != @saved { self = Kept(newest) }
+}
+
 pub fn Kept.keep_own<T>(edit self) {
   claim identical(self, Kept { ..old self, is_contested: false })
 

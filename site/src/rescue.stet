@@ -18,7 +18,7 @@ pub view Unsaved() {
       <button on.click={planner.keep_own_club()}>"Keep this tab's club"</button>
       <button on.click={planner.keep_other_club()}>"Keep the other tab's club"</button>
     } else {
-      <p>"This browser couldn't save the club. The latest changes will go when the page closes."</p>
+      <p>"This browser couldn't save the latest changes. They will go when the page closes."</p>
       <button on.click={transfer.save_file()}>"Save it to a file"</button>
     }
   </div>

@@ -38,7 +38,7 @@ fn stored(tab: BrowserTab) -> State {
 fn is_warning(tab: BrowserTab) -> Bool { tab.count(css("main > .alert")) > 0 }
 fn is_asking(tab: BrowserTab) -> Bool { tab.count(css("main > .alert"), showing: "Which") > 0 }
 
-// Returns false if the page doesn't offer that step now.
+// Returns false if the page doesn't offer that step now, or the slider is already there.
 fn take_step(tab: BrowserTab, step: Step, roll: Int) -> Bool {
   target = match step {
     :tick => boxes[roll % boxes.size]
@@ -47,7 +47,9 @@ fn take_step(tab: BrowserTab, step: Step, roll: Int) -> Bool {
     :keep_own => if is_asking(tab) { "Keep this tab's club" } else { return false }
     :keep_other => if is_asking(tab) { "Keep the other tab's club" } else { return false }
     :slide => {
-      slide(tab, 50 * (roll % 3))
+      percent = 50 * (roll % 3)
+      if shown(tab).percent == "{percent}" { return false }
+      slide(tab, percent)
       return true
     }
     :reload => {
