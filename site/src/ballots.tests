@@ -42,6 +42,36 @@ test "a tick can be undone and redone, by button or by key" {
   expect not tab.is_checked("Di: Peak, May 1")
 }
 
+fn names(tab: BrowserTab) -> List<Text> { tab.texts(css(".ballots .name")) }
+
+fn tick_in_row(row: Int, outing: Str) -> Text {
+  css(".ballots tr:nth-child({row} of :has(.name)) [aria-label*=': {outing},']")
+}
+
+fn sort_by(tab: BrowserTab, heading: Str) { tab.click(css("th button", showing: heading)) }
+
+test "sorted by Can join, a member's row stays put until a heading is clicked" {
+  set_time_limit(120s)
+  tab = open_tab("/")
+  tab.click("Members' ticks")
+  sort_by(tab, "Can join")
+  sorted = names(tab)
+  expect sorted[..3] == ["Bea Okafor", "Elsa Lind", "Gus Weber"]
+
+  tab.click(tick_in_row(1, "Raven Crag"))
+  tab.click(tick_in_row(1, "The Sawteeth"))
+  expect tab.texts(css(".joinable"))[..2] == ["2", "0"] and names(tab) == sorted
+  expect headline(tab) == "11 of 30 members have nothing to join"
+  for (button, joinable) in [("Undo", "1"), ("Undo", "0"), ("Redo", "1"), ("Redo", "2")] {
+    tab.click(button)
+    expect names(tab) == sorted and tab.texts(css(".joinable"))[0] == joinable
+  }
+
+  sort_by(tab, "Member")
+  sort_by(tab, "Can join")
+  expect names(tab)[0] == "Elsa Lind"
+}
+
 test "two tabs keep each other's ticks, and Undo can't erase the other's" {
   first = open_ballots()
   second = open_tab("/")
