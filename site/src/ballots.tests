@@ -1,8 +1,9 @@
 import json
+import random
 import test_tabs { BrowserTab, css, open_tab }
 import ./club { Club }
 import ./fixtures { five_walkers, member, outing }
-import ./pages { headline, open_club }
+import ./pages { add_member, headline, open_club, slide }
 
 with test_tabs
 
@@ -70,6 +71,70 @@ test "sorted by Can join, a member's row stays put until a heading is clicked" {
   sort_by(tab, "Member")
   sort_by(tab, "Can join")
   expect names(tab)[0] == "Elsa Lind"
+}
+
+fn expect_sorted_by_joinable(tab: BrowserTab, is_descending: Bool) {
+  var numbers = tab.texts(css(".joinable"))
+  if is_descending { numbers.reverse() }
+  expect numbers == numbers.sorted()
+}
+
+test "however the table is sorted, no tick, Undo or Redo in either tab moves a row" {
+  set_time_limit(300s)
+  headings = each(0, 1, 2, 3)
+  var dice = random.new(headings)
+  tabs = [open_club(five_walkers(), percent: each(0, 100)), open_tab("/")]
+  for tab in tabs { tab.click("Members' ticks") }
+  for heading in ["Can join", "Can join", "Member"][..headings] { sort_by(tabs[0], heading) }
+  sorted = names(tabs[0])
+  for _ in 0..15 {
+    tab = tabs[dice.below(4) / 3]
+    button = ["Undo", "Redo"][dice.below(2)]
+    if dice.below(2) == 0 and tab.is_enabled(button) {
+      tab.click(button)
+    } else {
+      tab.click(tick_in_row(1 + dice.below(5), five_walkers().outings[dice.below(4)].name))
+    }
+
+    expect names(tabs[0]) == sorted
+    for i, joinable in tabs[0].texts(css(".joinable")) {
+      expect tabs[0].count(css(".hiker[aria-label^='{sorted[i]}: {joinable} ']")) == 1
+    }
+  }
+}
+
+test "a heading, the slider and a change that isn't a tick each sort by the current numbers" {
+  set_time_limit(120s)
+  tab = open_ballots()
+  sort_by(tab, "Can join")
+  for box in ["Di: Peak, May 1", "Di: Ridge, May 8", "Ann: Peak, May 1"] { tab.click(box) }
+  cause = each("heading", "slider", "member")
+  match cause {
+    "heading" => sort_by(tab, "Can join")
+    "slider" => slide(tab, 5)
+    else => add_member(tab, "Flo")
+  }
+
+  expect_sorted_by_joinable(tab, is_descending: cause == "heading")
+  expect names(tab).has("Flo") == (cause == "member")
+}
+
+// A tick also changes what's above the table: the headline, the key, the note on the example, and
+// whether there's a warning.
+test "a tick leaves its row at the same place on the screen" {
+  set_time_limit(300s)
+  (width, height) = each((1280, 800), (1280, 1400), (768, 1200), (600, 1400), (360, 740))
+  tab = open_tab("/")
+  tab.resize(width, height)
+  tab.click("Members' ticks")
+  for (is_full, outing) in [(true, "Bluebell Wood"), (false, "Raven Crag"), (false, "Raven Crag")] {
+    box = tick_in_row(1, outing)
+    tab.set_storage_full(is_full)
+    tab.hover(box)
+    before = tab.bounding_box(box)
+    tab.click(box)
+    expect tab.bounding_box(box) == before
+  }
 }
 
 test "two tabs keep each other's ticks, and Undo can't erase the other's" {
