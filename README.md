@@ -19,6 +19,7 @@ It opens on an example club, in which a plain vote picks eight summits and leave
 These rules cover what the page asks and says.
 
 - **Saving a ticked outing with a new date or terrain asks whether to keep its ticks or clear them,** and says how many there are. Back or Escape returns to the form, and saves nothing. One Undo takes back the edit and the clearing together. A new name or cost doesn't ask.
+- **A tick moves no row of the table,** nor does its Undo or Redo, a ballot's tick or another tab's. The Can join numbers still change at once. A click on a heading sorts afresh by the current numbers, and so do the slider, the switch, and any other change to the members, the outings or the budget.
 - A suggested move keeps the ticks without asking, and says that it counts on those members still coming.
 - **Each suggestion names the members who have an outing now and would have none:** the first three in the order entered, and a count of the rest.
 - **When the club's outings aren't all in one year, every date shown has its year.** The copied program always has it.
@@ -70,7 +71,7 @@ The method has these limits and details.
 
 ## Keeping the club
 
-- Each change to the club, the slider or the switch is saved in the browser at once, and outlasts a crash. If it can't be saved, a warning offers a file, and stays up until all that's shown is saved.
+- Each change to the club, the slider or the switch is saved in the browser at once, and outlasts a crash. If it can't be saved, a warning at the foot of the window offers a file, and stays up until all that's shown is saved.
 - **If a tab has unsaved changes to the club, and another tab saves it, the first asks which club to keep,** and offers its own as a file. It can still be used, but saves nothing until that's answered. Keeping the other tab's club drops all that this one couldn't save. There's no question if both have the same club, or if the storage was cleared.
 - The tabs share the slider and the switch, and the later choice counts. So a setting that couldn't be saved gives way to one that another tab saves afterward, without a question.
 - If no other tab has saved, the next change saves everything without asking.

@@ -2,11 +2,12 @@
 import fields
 import icons { Icon }
 import extra/data_table
-import ./club { Member, Outing }
+import ./club { Club, Member, Outing }
 import ./dialogs
 import ./edits
 import ./planner
 
+// `joinable` is the number that the row was sorted by, which ticks may since have changed.
 data Row { id: Size, name: Text, joinable: Size }
 pub Row is fields.Fields
 
@@ -25,12 +26,17 @@ pub view Ballots() {
         has_data: false,
       )
     )
-  live rows = planner.club.members.map(member => {
-    Row { id: member.id, name: member.name, joinable: planner.season.joinable(member) }
-  })
+  var rows = current_rows()
 
   live table =
     data_table.table(@rows, row => "{row.id}", @columns, default_sort: "name", is_paged: false)
+
+  // Anything but a tick sorts the rows afresh. If a tick did, the next could go to another member.
+  task sort_afresh {
+    restart on @table.sorts, without_ticks(planner.club), planner.percent, planner.spends_rest
+
+    @rows = current_rows()
+  }
 
   <section class="ballots" aria-label="Members' ticks">
     <header>
@@ -66,11 +72,23 @@ pub view Ballots() {
             {row.name}
           </button>
         } else {
-          <span class="joinable" class.nothing={row.joinable == 0}>"{row.joinable}"</span>
+          joinable = planner.season.joinable(member)
+          <span class="joinable" class.nothing={joinable == 0}>"{joinable}"</span>
         }
       }
     </data_table.Table>
   </section>
+}
+
+fn current_rows() -> List<Row> {
+  planner.club.members.map(member => {
+    Row { id: member.id, name: member.name, joinable: planner.season.joinable(member) }
+  })
+}
+
+// All of a club that the rows depend on, apart from its ticks.
+fn without_ticks(club: Club) -> (Int, List<Outing>, List<(Size, Text)>) {
+  (club.budget, club.outings, club.members.map(member => (member.id, Text(member.name))))
 }
 
 view OutingHeader(outing: Outing) {

@@ -8,7 +8,7 @@ import ./transfer
 pub view Unsaved() {
   task guard_changes { await router.ask_before_leaving("Leave without saving?") }
 
-  <div class="alert danger row" role="alert">
+  <div class="alert danger row unsaved" role="alert">
     if planner.is_contested {
       <p>
         "This tab has changes that couldn't be saved, and another tab has saved the club since. "
