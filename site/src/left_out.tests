@@ -66,6 +66,17 @@ test "an outing that lost its date can be moved to the next free week" {
   expect tab.texts(css(".chosen strong")) == ["Peak", "Ridge", "Lake", "Woods"]
 }
 
+test "a move says which of four Strolls it moves" {
+  set_time_limit(120s)
+  var rivals = rival_weekends(17, 400_00)
+  rivals.outings = rivals.calendar()
+  tab = open_club(rivals)
+  expect tab.texts(css(".suggestion:has(.caveat) b")) == ["Move Stroll from May 1 to May 29"]
+  tab.click(css(".suggestion", showing: "Move"))
+  expect tab.texts(css(".program h2")) == ["5 outings for $2,400 of $4,500"]
+  expect headline(tab) == "Everyone has an outing to join"
+}
+
 test "an outing that lost its date to a booked one is moved, and the booked one stays" {
   tab = open_club(Club { ..with_booked(five_walkers(), ["Ridge"]), budget: 650_00 })
   expect tab.texts(css(".suggestion :is(b, small:first-of-type)"))
