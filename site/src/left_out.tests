@@ -1,4 +1,5 @@
 import test_tabs { css, open_tab }
+import time
 import ./club { Club, Name }
 import ./example
 import ./fixtures {
@@ -75,6 +76,32 @@ test "a move says which of four Strolls it moves" {
   tab.click(css(".suggestion", showing: "Move"))
   expect tab.texts(css(".program h2")) == ["5 outings for $2,400 of $4,500"]
   expect headline(tab) == "Everyone has an outing to join"
+}
+
+// Ridge has the date that Woods wants, Peak is chosen, and nobody ticked Caves.
+test "a move gives its outing's date just when any other has that name, however it's spelled" {
+  set_time_limit(300s)
+  var walkers = Club { ..five_walkers(), budget: 650_00 }
+  walkers.outings.push(outing(4, "Caves", 29, 10_00))
+  (spelling, is_namesake) = each(("Woods", true), ("wOODS \u{200b} ", true), ("Woods End", false))
+  renamed = each("Ridge", "Peak", "Caves")
+  year = each("", ", 2027")
+  if year != "" {
+    walkers.outings[4].date = time.Date.of(2028, 5, 29) else panic("no such day")
+  }
+
+  at = walkers.outings.find_where(it => it.name == renamed) else panic("no such outing")
+  walkers.outings[at].name = Name(spelling)
+
+  origin: Text = if is_namesake { " from May 8{year}" } else { "" }
+  expect open_club(walkers).texts(css(".suggestion:has(.caveat) b"))
+    == ["Move Woods{origin} to May 22{year}"]
+}
+
+test "a move gives no date when it's only other outings that share a name" {
+  var walkers = Club { ..five_walkers(), budget: 650_00 }
+  walkers.outings[0].name = "Ridge"
+  expect open_club(walkers).texts(css(".suggestion:has(.caveat) b")) == ["Move Woods to May 22"]
 }
 
 test "an outing that lost its date to a booked one is moved, and the booked one stays" {
