@@ -25,7 +25,7 @@ These rules cover what the page asks and says.
 - **When the club's outings aren't all in one year, every date shown has its year.** The copied program always has it.
 - While Spend what's left is off, it's suggested whenever it would leave fewer out. While it's on, the mountain, the bars, the other suggestions, the table and the copied program all count with it.
 - With the switch on, the receipt of an outing that's too dear compares its cost with the unspent money, and a ballot gives the member's top-ups beside their starting share. A new club or the example leaves the switch as it is.
-- The count gives an outing's date wherever another outing has its name. Names are compared as members' are.
+- The count gives an outing's date wherever another outing has its name, and so does a suggested move: "Move Stroll from May 1 to May 29". Names are compared as members' are.
 - A member who is left with nothing is shown with the first three outings that they wanted, by date, and a count of the rest.
 - With no outings, the mountain and The count say to add some. The mountain's key explains the grey hikers, who ticked nothing, when there are any.
 

@@ -77,6 +77,8 @@ view SuggestedSetting(stop: Stop) {
 
 fn describe(change: Change) -> Text {
   match change {
+    :move(outing, date) if planner.ambiguous_outings.has(outing.id) =>
+      "Move {outing.name} from {planner.short_date(outing.date)} to {planner.short_date(date)}"
     :move(outing, date) => "Move {outing.name} to {planner.short_date(date)}"
     :raise_budget(_, budget) => "Raise the budget to {money(budget)}"
   }

@@ -46,7 +46,7 @@ pub live spends_rest = @kept_spends_rest.shown
 pub live season = plan(@club, @percent, @spends_rest)
 pub live left_out = @season.left_out(@club)
 live shows_years = @club.spans_years()
-live ambiguous_outings = @club.ambiguous_outings()
+pub live ambiguous_outings = @club.ambiguous_outings()
 pub live can_undo = @history.can_undo()
 pub live can_redo = @history.can_redo()
 
