@@ -14,7 +14,7 @@ It opens on an example club, in which a plain vote picks eight summits and leave
 - **The season** has the program, who is left out, and changes that would leave fewer out. Click an outing to see who pays what or why it wasn't chosen, or to edit it. **Spend what's left,** beside the unspent sum, finishes the season with top-up rounds.
 - **Members' ticks** is the table of who would join what. A name, or a hiker on the mountain, opens that member's ballot.
 - **The count** goes through the purchases one at a time, with every share as it's spent. A round names each outing that had a lower fare but was passed over, and says why. Any top-up rounds follow the vote, numbered on from the purchases.
-- **Club** starts your own club, saves it to a file, or copies the program as text. Changes to the club can be undone until the page is reloaded or another tab changes it.
+- **Club** starts your own club, saves it to a file, or copies the program as text. The last 200 changes to the club can be undone, until the page is reloaded or another tab changes it.
 
 These rules cover what the page asks and says.
 
@@ -67,22 +67,23 @@ The method has these limits and details.
 - A member who ticks nothing still holds a share, and counts as left with nothing.
 - Empty shares buy nothing without a top-up, not even a free outing.
 - A club can have 300 members, 60 outings and a budget of 1,000,000.
-- **No two members have the same name,** which would give one person two shares. Case, extra spaces and characters that can't be seen don't make a name different. A form or a file that repeats a name is refused. If a browser saved such a club before this was checked, nobody is dropped, since they may be two people. The second Ann shows as "Ann (2)", and holds a share until she's removed.
+- **No two members have the same name,** which would give one person two shares. Case, extra spaces and characters that can't be seen don't make a name different, but a straight and a curly apostrophe do. A form or a file that repeats a name is refused. If a browser saved such a club before this was checked, nobody is dropped, since they may be two people. The second Ann shows as "Ann (2)", and holds a share until she's removed.
 
 ## Keeping the club
 
 - Each change to the club, the slider or the switch is saved in the browser at once, and outlasts a crash. If it can't be saved, a warning at the foot of the window offers a file, and stays up until all that's shown is saved.
-- **If a tab has unsaved changes to the club, and another tab saves it, the first asks which club to keep,** and offers its own as a file. It can still be used, but saves nothing until that's answered. Keeping the other tab's club drops all that this one couldn't save. There's no question if both have the same club, or if the storage was cleared.
+- **If a tab has unsaved changes to the club, and another tab saves it, the first asks which club to keep,** and offers its own as a file. The question isn't a dialog, so that its club can be looked through first. The tab saves nothing until that's answered. Keeping the other tab's club drops all that this one couldn't save. There's no question if both have the same club, or if the storage was cleared.
 - The tabs share the slider and the switch, and the later choice counts. So a setting that couldn't be saved gives way to one that another tab saves afterward, without a question.
-- If no other tab has saved, the next change saves everything without asking.
+- If no other tab has saved the club, the next change saves everything without asking.
 - The browser asks before a reload takes changes that couldn't be saved, or a form's entries. Cancel and Escape drop a form's entries without asking.
 - A change isn't made if another tab has meanwhile changed what it would write over, nor a tick if that outing was changed or that member replaced. Nor are an outing's ticks cleared if they have changed since the page asked. A dialog says so, and the table and the suggestions just show the club as it now is.
+- A browser keeps one club for each host, so two copies of the site on one host share it.
 - A saved club that can't be read is left alone, and can be saved to a file just as it is, until someone chooses to start again. A tab that has unsaved changes asks which to keep instead.
 - **A saved file keeps the slider's setting,** so it shows the same season in any browser. Opening it sets the slider, which Undo doesn't move back. A setting between the slider's stops is kept as it is. A file with no setting leaves the slider where it is, and so does one that's refused or declined.
 - **Spend what's left is kept as the slider is:** in the browser and in files, outside Undo. A file without it turns it off, so that the file's season doesn't change. A file that's refused or declined leaves it alone.
 - A file is refused if its setting isn't a whole number from 0 to 100, if its switch isn't true or false, or if it has a key that a club doesn't, such as a misspelled one.
 - Earlier releases' clubs and files open, with nothing booked. The slider and the switch that they saved each count until they're changed here. From then on, this release and an earlier one each have their own.
-- **An earlier release can't read a club or a file that this one saved,** so a tab that was left open can't drop the bookings. After a rollback, it says that the club can't be read and leaves it alone. The oldest releases kept the club elsewhere, and show it as they last saved it.
+- **A release from before bookings can't read a club or a file that this one saved,** so an edit in a tab that was left open can't drop the bookings. That tab's Start again does replace the whole club, after asking. After a rollback, such a release says that the club can't be read and leaves it alone. The oldest releases kept the club elsewhere, and show it as they last saved it.
 
 ## What's proved
 
@@ -125,6 +126,11 @@ These hold for every club, wherever the slider is, and with Spend what's left (t
 - No edit of a member, a tick or an outing panics, or leaves two members with one name, or two members or outings with one id. Which spellings count as one name is only tested.
 - Upgrading a club from before bookings changes nothing but the names that repeat an earlier member's, and leaves nothing booked. It never panics. That it ends is only tested, as is the step from the first release to the second.
 
+**Saving,** in [kept.stet](site/src/kept.stet) and [app.stet](site/src/app.stet). That a tab looks for another's save before each of its own, and then warns or asks, is only tested.
+
+- When a tab finds that another has saved the club, it keeps any unsaved club of its own, and that isn't then due to be saved. A tab with no such club takes the other's, and has nothing to ask. A setting that another tab has changed replaces this tab's, and an unsaved one otherwise stays.
+- One function does all of the page's saving, and only to the area of the browser's storage that's meant to outlast a crash.
+
 ## What's checked as the page runs
 
 A club's limits, ids and names are part of its type, and so is the rule that its booked outings fit its budget and have different dates. So they're checked whenever one is read from a file or from the browser, or made in any way that isn't proved to keep them.
@@ -135,7 +141,8 @@ A club's limits, ids and names are part of its type, and so is the rule that its
 - Finding suggestions. Only three moves and five budgets are tried, so a helpful change can be missed.
 - Finding the outings that share a name, and finding that the bookings leave nothing to count, in which case The count doesn't say to move the slider.
 - That with nothing booked, every count is as it was before there were bookings. The claims and the slow count give the same rules, but no proof compares two releases.
-- Undo, saving, files, keeping the slider and the switch, and two tabs at once. A test only imitates a crash, and a real one was tried by hand.
+- That a tick moves no row. On a phone, a tick can change the height of the mountain's caption, and the page counts on the browser to scroll by as much, which Chromium does.
+- Undo, files, and the rest of saving. In [two_tabs.tests](site/src/two_tabs.tests), two tabs take random steps while the storage fills and empties, and what they show is compared with what's saved. A test only imitates a crash, and a real one was tried by hand.
 
 In case a claim misstates the method, generated clubs, with bookings and without, are also counted by passing a hat round a cent at a time, and every choice, top-up, fare, payment and balance is compared ([model.tests](site/src/model.tests)).
 
