@@ -82,7 +82,7 @@ The method has these limits and details.
 - **A saved file keeps the slider's setting,** so it shows the same season in any browser. Opening it sets the slider, which Undo doesn't move back. A setting between the slider's stops is kept as it is. A file with no setting leaves the slider where it is, and so does one that's refused or declined.
 - **Spend what's left is kept as the slider is:** in the browser and in files, outside Undo. A file without it turns it off, so that the file's season doesn't change. A file that's refused or declined leaves it alone.
 - A file is refused if its setting isn't a whole number from 0 to 100, if its switch isn't true or false, or if it has a key that a club doesn't, such as a misspelled one.
-- Earlier releases' clubs and files open, with nothing booked. The slider and the switch that they saved each count until they're changed here. From then on, this release and an earlier one each have their own.
+- Earlier releases' clubs and files open, and those from before bookings have nothing booked. The slider and the switch that an earlier release saved each count until they're changed here. From then on, this release and an earlier one each have their own.
 - **A release from before bookings can't read a club or a file that this one saved,** so an edit in a tab that was left open can't drop the bookings. That tab's Start again does replace the whole club, after asking. After a rollback, such a release says that the club can't be read and leaves it alone. The oldest releases kept the club elsewhere, and show it as they last saved it.
 
 ## What's proved
