@@ -85,6 +85,13 @@ The method has these limits and details.
 - Earlier releases' clubs and files open, and those from before bookings have nothing booked. The slider and the switch that an earlier release saved each count until they're changed here. From then on, this release and an earlier one each have their own.
 - **A release from before bookings can't read a club or a file that this one saved,** so an edit in a tab that was left open can't drop the bookings. That tab's Start again does replace the whole club, after asking. After a rollback, such a release says that the club can't be read and leaves it alone. The oldest releases kept the club elsewhere, and show it as they last saved it.
 
+## Limits
+
+- **Once everyone has an outing, nobody is a newcomer, so a majority can take every other date.** One picnic that the whole club ticked is enough.
+- Two outings with one name and one date read alike.
+- The list of what someone wanted has no dates.
+- An older release's tab that's still open can overwrite another tab's work after a failed save.
+
 ## What's proved
 
 These hold for every club, wherever the slider is, and with Spend what's left (the switch) on or off. The proofs cover the working out. That the page hands it the current club, slider and switch, and then shows and saves its answers, is only tested.
