@@ -1,6 +1,6 @@
 import json
 import random
-import test_tabs { BrowserTab, css, open_tab }
+import test_tabs { BrowserTab, css, open_tab, wait }
 import ./club { Club }
 import ./fixtures { five_walkers, member, outing }
 import ./pages { add_member, headline, open_club, slide }
@@ -44,6 +44,19 @@ test "a tick can be undone and redone, by button or by key" {
 }
 
 fn names(tab: BrowserTab) -> List<Text> { tab.texts(css(".ballots .name")) }
+
+test "a member who was searched for stays the only one listed when they're ticked" {
+  set_time_limit(120s)
+  tab = open_tab("/")
+  tab.click("Members' ticks")
+  tab.type("Find a member", "lin")
+  wait(1s)
+  expect names(tab) == ["Elsa Lind"]
+
+  tab.click("Elsa Lind: Raven Crag, May 8")
+  expect names(tab) == ["Elsa Lind"] and tab.texts(css(".joinable")) == ["1"]
+  expect headline(tab) == "11 of 30 members have nothing to join"
+}
 
 fn tick_in_row(row: Int, outing: Str) -> Text {
   css(".ballots tr:nth-child({row} of :has(.name)) [aria-label*=': {outing},']")

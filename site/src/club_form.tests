@@ -1,6 +1,6 @@
 import test_tabs { css, open_tab }
 import ./fixtures { booked_lake, five_walkers }
-import ./pages { headline, open_club }
+import ./pages { headline, open_club, pick, slide, spending, the_switch }
 
 with test_tabs
 
@@ -62,4 +62,23 @@ test "the budget can be cut to what's booked, but no further" {
   tab.type("Bus budget for the season", "240")
   tab.click("Save")
   expect tab.texts(css(".program h2")) == ["1 outing for $240 of $240"]
+}
+
+test "a new club and the example each leave the slider and the switch as they are" {
+  set_time_limit(120s)
+  tab = open_tab("/")
+  slide(tab, 100)
+  tab.click(the_switch())
+  pick(tab, "New club…")
+  tab.type("Name", "Trampers")
+  tab.type("Bus budget for the season", "300")
+  tab.type("Currency", "franc")
+  tab.click("Save")
+  expect spending(tab) == "0 outings for Fr.0 of Fr.300"
+  expect tab.value("Budget in equal shares") == "100" and tab.is_checked(the_switch())
+
+  pick(tab, "Load the example")
+  expect tab.is_visible("Replace Trampers?")
+  tab.click("Replace")
+  expect spending(tab) == "11 outings for $4,420 of $4,500"
 }

@@ -118,6 +118,32 @@ test "nothing is suggested if nothing would help" {
   expect tab.count(css(".person")) == 5 and tab.count(css(".suggestion")) == 0
 }
 
+// Five members outvote Ann and Bo, who ticked the lake and the dear outings entered before it.
+fn all_on_one_date(dear: [Name]) -> Club {
+  var outings: List<club.Outing> = [outing(0, "Peak", 1, 400_00)]
+  for name in dear { outings.push(outing(outings.size, name, 1, 450_00)) }
+  outings.push(outing(outings.size, "Lake", 1, 50_00))
+  wanted = outings[1..].map(it => it.id)
+  Club {
+    name: "One Date",
+    budget: 500_00,
+    outings,
+    members: List.filled_by(5, id => member(id, "Climber {id}", [0]))
+      + [member(5, "Ann", wanted), member(6, "Bo", wanted)],
+  }
+}
+
+test "only three moves are tried, so a fourth that would take everyone isn't suggested" {
+  tab = open_club(all_on_one_date(["A", "B", "C"]))
+  expect tab.texts(css(".person b")) == ["Ann", "Bo"] and tab.count(css(".suggestion")) == 0
+
+  without_c = open_club(all_on_one_date(["A", "B"]))
+  expect without_c.texts(css(".suggestion :is(b, small:first-of-type)"))
+    == ["Move Lake to May 8", "Leaves nobody out"]
+  without_c.click(css(".suggestion"))
+  expect headline(without_c) == "Everyone has an outing to join"
+}
+
 // The vote can pay for the peak, but the lake has one more tick and costs $30 too much.
 fn peak_or_lake(climbers: [Name]) -> Club {
   Club {

@@ -1,6 +1,6 @@
 import test_tabs { css, open_tab }
 import ./fixtures { five_walkers, peak_and_lake }
-import ./pages { headline, open_club, open_outing, open_topped_up }
+import ./pages { add_member, headline, open_club, open_outing, open_topped_up }
 
 with test_tabs
 
@@ -122,4 +122,11 @@ test "a second space doesn't give someone a second share" {
   tab.click("Save")
   expect tab.count(css(".ballots .name")) == 5
   expect tab.has_text(css("dialog .alert"), "Another member has that name.")
+}
+
+test "a straight and a curly apostrophe make two names" {
+  set_time_limit(120s)
+  tab = open_tab("/")
+  for name in ["Pat O'Neil", "Pat O’Neil"] { add_member(tab, name) }
+  expect headline(tab) == "14 of 32 members have nothing to join"
 }

@@ -1,7 +1,9 @@
 import test_tabs { css, open_tab }
 import ./club { Club }
-import ./fixtures { booked_lake, booked_picnic, five_walkers, peak_and_lake }
-import ./pages { headline, open_club, open_topped_up, pick, slide, the_switch }
+import ./fixtures {
+  booked_lake, booked_picnic, five_walkers, outing, peak_and_lake, rival_weekends,
+}
+import ./pages { headline, open_club, open_topped_up, pick, slide, spending, the_switch }
 
 with test_tabs
 
@@ -120,4 +122,16 @@ test "the table and the copied program have a booked outing that nobody ticked" 
   expect tab.texts(css("th.chosen b")) == ["Picnic", "Peak"]
   tab.click("Cy: Picnic, May 1")
   expect tab.texts(css(".joinable")) == ["1", "1", "1"]
+}
+
+test "once a booked picnic takes everyone, the majority has every other date" {
+  var rivals = rival_weekends(17, 400_00)
+  april_24 = time.Date.of(2027, 4, 24) else panic("no such day")
+  rivals.outings.push(Outing { ..outing(8, "Picnic", 1, 300_00), date: april_24, is_booked: true })
+  for at in 0..rivals.members.size { rivals.members[at].ticks.add(8) }
+
+  tab = open_club(rivals, percent: 100)
+  expect tab.texts(css(".chosen strong")) == ["Picnic", "Summit", "Summit", "Summit", "Summit"]
+  expect spending(tab) == "5 outings for $2,300 of $4,500"
+  expect headline(tab) == "Everyone has an outing to join"
 }

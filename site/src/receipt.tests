@@ -32,6 +32,22 @@ test "an outing that costs too much says what's left to pay for it" {
   expect tab.has_text(css(".reason"), "have $150 left in their shares, and the vote has $70.")
 }
 
+test "an outing that wasn't chosen says which has its date, or that nobody ticked it" {
+  set_time_limit(120s)
+  tab = open_tab("/")
+  open_outing(tab, "Bluebell Wood")
+  expect tab.texts(css(".reason")) == ["Not chosen, and Raven Crag has its date."]
+  tab.click("Close")
+
+  tab.click("Add an outing")
+  tab.type("Name", "Caves")
+  tab.type("Date", "2027-06-01")
+  tab.type("Cost of the bus ($)", "10")
+  tab.click("Save")
+  open_outing(tab, "Caves")
+  expect tab.texts(css(".reason")) == ["Not chosen, because nobody ticked it."]
+}
+
 test "the receipt of an outing from a top-up round has the top-up, the fare and each payment" {
   tab = open_topped_up(six_walkers(woods_day: 15))
   open_outing(tab, "Woods")
