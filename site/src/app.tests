@@ -3,7 +3,7 @@ import test_tabs { BrowserTab, css }
 import ./audit { expect_rules_are_kept }
 import ./example
 import ./fixtures { five_walkers, member, outing, six_walkers, with_booked }
-import ./pages { open_club, open_outing, open_topped_up, slide, the_switch }
+import ./pages { book, edit_outing, open_club, open_topped_up, set_budget, slide, the_switch }
 import ./club
 
 with test_tabs
@@ -91,24 +91,16 @@ fn take_step(tab: BrowserTab, step: Step, roll: Int) {
       row = ".ballots tr:nth-child({1 + roll % 3} of :has(.name))"
       tab.click(css("{row} > :nth-child({1 + roll % 4} of :has(.tick)) input"))
     }
-    :set_budget => {
-      tab.click("Budget")
-      tab.type("Bus budget for the season", "{400 + roll % 600}.01")
-      tab.click("Save")
-    }
+    :set_budget => set_budget(tab, "{400 + roll % 600}.01")
     :edit_outing => {
-      open_outing(tab, five_walkers().outings[roll % 4].name)
-      tab.click("Edit")
+      edit_outing(tab, five_walkers().outings[roll % 4].name)
       tab.type("Date", ["2027-05-01", "2027-05-08", "2028-05-08"][roll % 3])
       tab.type("Cost of the bus ($)", "{roll % 200}.{(roll % 97).zero_pad(2)}")
       tab.click("Save")
       if tab.is_visible("Keep ticks") { tab.click(["Keep ticks", "Clear ticks"][roll % 2]) }
     }
     :book => {
-      open_outing(tab, five_walkers().outings[roll % 4].name)
-      tab.click("Edit")
-      tab.click(css("dialog [type=checkbox]"))
-      tab.click("Save")
+      book(tab, five_walkers().outings[roll % 4].name)
       expect tab.count(css(".verdict.by-booking")) == 1
     }
     :add_member => {

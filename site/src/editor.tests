@@ -1,6 +1,6 @@
 import test_tabs
 import ./fixtures { five_walkers }
-import ./pages { open_club }
+import ./pages { budget_field, open_club }
 
 with test_tabs
 
@@ -8,7 +8,7 @@ test "the browser asks before a reload takes an entry in any field of a form" {
   set_time_limit(120s)
   (form, field, entry) = each(
     ("Budget", "Name", "Trampers"),
-    ("Budget", "Bus budget for the season", "ten"),
+    ("Budget", budget_field, "ten"),
     ("Budget", "Currency", "euro"),
     ("Add an outing", "Name", "Caves"),
     ("Add an outing", "Date", "2027-06-01"),

@@ -5,7 +5,7 @@ import ./example
 import ./fixtures {
   five_walkers, member, outing, peak_and_lake, rival_weekends, six_walkers, with_booked,
 }
-import ./pages { headline, open_club, open_topped_up, the_switch }
+import ./pages { headline, open_club, open_topped_up, spending, the_switch }
 
 with test_tabs
 
@@ -74,7 +74,7 @@ test "a move says which of four Strolls it moves" {
   tab = open_club(rivals)
   expect tab.texts(css(".suggestion:has(.caveat) b")) == ["Move Stroll from May 1 to May 29"]
   tab.click(css(".suggestion", showing: "Move"))
-  expect tab.texts(css(".program h2")) == ["5 outings for $2,400 of $4,500"]
+  expect spending(tab) == "5 outings for $2,400 of $4,500"
   expect headline(tab) == "Everyone has an outing to join"
 }
 

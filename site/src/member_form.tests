@@ -1,6 +1,6 @@
 import test_tabs { css, open_tab }
 import ./fixtures { five_walkers, peak_and_lake }
-import ./pages { add_member, headline, open_club, open_outing, open_topped_up }
+import ./pages { add_member, add_outing, headline, open_club, open_topped_up, remove_outing }
 
 with test_tabs
 
@@ -90,14 +90,8 @@ test "a tick on an open ballot doesn't pass to an outing that another tab put in
 
   // The caves are given the id that the peak had.
   second = open_tab("/")
-  open_outing(second, "Peak")
-  second.click("Edit")
-  second.click("Remove")
-  second.click("Add an outing")
-  second.type("Name", "Caves")
-  second.type("Date", "2027-04-03")
-  second.type("Cost of the bus ($)", "10")
-  second.click("Save")
+  remove_outing(second, "Peak")
+  add_outing(second, "Caves", "2027-04-03", "10")
 
   first.click("Save")
   expect second.texts(css(".facts"))[0] == "$10 · 0 ticks"
@@ -116,10 +110,7 @@ test "a second space doesn't give someone a second share" {
   var walkers = five_walkers()
   walkers.members[0].name = "Ann Lee"
   tab = open_club(walkers)
-  tab.click("Members' ticks")
-  tab.click("Add a member")
-  tab.type("Name", "Ann  Lee")
-  tab.click("Save")
+  add_member(tab, "Ann  Lee")
   expect tab.count(css(".ballots .name")) == 5
   expect tab.has_text(css("dialog .alert"), "Another member has that name.")
 }

@@ -1,6 +1,6 @@
 import test_tabs { css, open_tab }
 import ./fixtures { five_walkers, six_walkers }
-import ./pages { open_club, slide }
+import ./pages { fill_in_club, open_club, slide }
 
 with test_tabs
 
@@ -31,8 +31,7 @@ test "a new club's mountain says to add outings, and not to slide" {
   tab = open_tab("/")
   expect tab.has_text(css(".guide"), "Slide money")
   tab.click("Start your own club")
-  tab.type("Name", "Trampers")
-  tab.type("Bus budget for the season", "300")
+  fill_in_club(tab, "Trampers", "300")
   tab.click("Save")
   expect tab.texts(css(".guide")) == [
     "The more outings someone can join, the higher they stand. Add some outings below, for the members to tick.",

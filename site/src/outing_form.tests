@@ -1,25 +1,15 @@
 import json
-import test_tabs { BrowserTab, css, open_tab, role }
+import test_tabs { BrowserTab, css, open_tab }
 import ./fixtures { booked_lake, five_walkers, may, peak_ridge_and_woods, with_booked }
-import ./pages { headline, open_club, open_outing }
+import ./pages {
+  add_outing, book, edit_outing, fill_in_outing, open_club, remove_outing, spending, the_mark,
+}
 
 with test_tabs
 
-fn fill_in(tab: BrowserTab, name: Str, date: Str, cost: Str) {
-  tab.click("Add an outing")
-  tab.type("Name", name)
-  tab.type("Date", date)
-  tab.type("Cost of the bus ($)", cost)
-}
-
-fn edit_outing(tab: BrowserTab, name: Str) {
-  open_outing(tab, name)
-  tab.click("Edit")
-}
-
 test "a new outing goes in its own month" {
   tab = open_club(five_walkers())
-  fill_in(tab, " Caves ", "2028-05-06", "99.5")
+  fill_in_outing(tab, " Caves ", "2028-05-06", "99.5")
   tab.type("Terrain", "summit")
   tab.click("Save")
   expect tab.attribute(css(".months > :last-child .outing"), "data-terrain") == "summit"
@@ -39,7 +29,7 @@ test "a form that's half filled or mistyped adds nothing" {
     ("Caves", "2027-06-05", "ten"),
     ("Caves", "2027-06-05", "1000000.01"),
   ] {
-    fill_in(tab, name, date, cost)
+    fill_in_outing(tab, name, date, cost)
     tab.click("Save")
     tab.click("Cancel")
     expect tab.count(css(".outing")) == 4 and tab.is_disabled("Undo")
@@ -57,10 +47,8 @@ test "an outing with a new cost keeps its ticks, and the season is counted again
 
 test "a removed outing's ticks don't pass to a new one, and Undo brings them back" {
   tab = open_club(five_walkers())
-  edit_outing(tab, "Peak")
-  tab.click("Remove")
-  fill_in(tab, "Caves", "2027-05-01", "10")
-  tab.click("Save")
+  remove_outing(tab, "Peak")
+  add_outing(tab, "Caves", "2027-05-01", "10")
   expect tab.texts(css(".facts"))[0] == "$10 · 0 ticks"
   tab.click("Undo")
   tab.click("Undo")
@@ -164,8 +152,6 @@ test "the question opens at its title in a window that's too small for it" {
   expect tab.bounding_box(css(".question h2")).y >= tab.bounding_box(css("dialog:has(.question)")).y
 }
 
-fn the_mark() -> Text { role(:checkbox, "Already booked") }
-
 test "booking asks nothing about ticks, one Undo takes it back, and it outlasts a reload" {
   set_time_limit(120s)
   tab = open_club(with_booked(booked_lake(), []), percent: 100)
@@ -177,9 +163,7 @@ test "booking asks nothing about ticks, one Undo takes it back, and it outlasts 
   tab.click("Undo")
   expect tab.texts(css(".chosen strong")) == ["Peak", "Ridge"] and tab.is_disabled("Undo")
 
-  edit_outing(tab, "Lake")
-  tab.click(the_mark())
-  tab.click("Save")
+  book(tab, "Lake")
   tab.reload()
   expect tab.texts(css(".verdict"))[1] == "Already booked"
   expect tab.stored(:unsent, "club") == json.encode(booked_lake())
@@ -187,7 +171,7 @@ test "booking asks nothing about ticks, one Undo takes it back, and it outlasts 
 
 test "a new outing is booked only if it's marked" {
   tab = open_club(booked_lake())
-  fill_in(tab, "Caves", "2027-06-05", "360")
+  fill_in_outing(tab, "Caves", "2027-06-05", "360")
   is_booked = each(false, true)
   if is_booked { tab.click(the_mark()) }
   tab.click("Save")
@@ -201,7 +185,7 @@ test "a booked outing can be changed, unbooked or removed" {
   edit_outing(tab, "Lake")
   tab.type("Cost of the bus ($)", "600")
   tab.click("Save")
-  expect tab.texts(css(".program h2")) == ["1 outing for $600 of $600"]
+  expect spending(tab) == "1 outing for $600 of $600"
 
   edit_outing(tab, "Lake")
   if each(true, false) {

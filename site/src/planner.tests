@@ -2,7 +2,8 @@ import json
 import test_tabs { BrowserTab, TabStorageArea, css, open_blank_tab, open_tab }
 import ./fixtures { five_walkers, peak_ridge_and_woods }
 import ./pages {
-  book, choose_file, crash, headline, open_club, open_outing, pick, slide, spending, the_switch,
+  add_outing, book, choose_file, crash, edit_outing, fill_in_club, headline, open_club, open_outing,
+  pick, remove_outing, slide, spending, the_slider, the_switch,
 }
 
 with test_tabs
@@ -34,21 +35,16 @@ fn begin(overwrite: Overwrite, has_unsaved: Bool = false) -> (BrowserTab, Text) 
     :tick => tab.click("Members' ticks")
     :move | :raise => {}
     :details => tab.click("Budget")
-    :edit_outing | :remove_outing => {
-      open_outing(tab, "Lake")
-      tab.click("Edit")
-    }
+    :edit_outing | :remove_outing => edit_outing(tab, "Lake")
     :keep_ticks | :clear_ticks => {
-      open_outing(tab, "Lake")
-      tab.click("Edit")
+      edit_outing(tab, "Lake")
       tab.type("Terrain", "summit")
       tab.click("Save")
     }
     :edit_member | :remove_member => tab.click("Ed: 0 outings")
     :new_club => {
       pick(tab, "New club…")
-      tab.type("Name", "Trampers")
-      tab.type("Bus budget for the season", "1")
+      fill_in_club(tab, "Trampers", "1")
     }
     :load_example => pick(tab, "Load the example")
     :open_file => choose_file(tab, json.encode(five_walkers()))
@@ -124,8 +120,6 @@ test "a tick outlasts a browser that's killed" {
   expect headline(tab) == "1 of 5 members has nothing to join"
 }
 
-const slider = "Budget in equal shares"
-
 test "the slider and the switch outlast a browser that's killed, and so do a file's" {
   set_time_limit(120s)
   tab = open_tab("/")
@@ -137,7 +131,7 @@ test "the slider and the switch outlast a browser that's killed, and so do a fil
   choose_file(other, tab.downloads()[0].body)
   for killed in [tab, other] {
     crash(killed)
-    expect killed.value(slider) == "100" and killed.is_checked(the_switch())
+    expect killed.value(the_slider) == "100" and killed.is_checked(the_switch())
     expect spending(killed) == "11 outings for $4,490 of $4,500"
   }
 }
@@ -148,7 +142,7 @@ test "the settings that the last release saved count until they're changed" {
   tab.store(:local, "percent", "100")
   tab.store(:local, "spends_rest", "true")
   tab.visit("/")
-  expect tab.value(slider) == "100" and tab.is_checked(the_switch())
+  expect tab.value(the_slider) == "100" and tab.is_checked(the_switch())
   expect spending(tab) == "11 outings for $4,420 of $4,500"
 
   tab.click(the_switch())
@@ -156,7 +150,7 @@ test "the settings that the last release saved count until they're changed" {
   expect spending(tab) == "9 outings for $3,780 of $4,500"
   slide(tab, 0)
   tab.reload()
-  expect tab.value(slider) == "0" and not tab.is_checked(the_switch())
+  expect tab.value(the_slider) == "0" and not tab.is_checked(the_switch())
 }
 
 test "a club that an earlier release saved can be changed, and that release's copy is left alone" {
@@ -165,7 +159,7 @@ test "a club that an earlier release saved can be changed, and that release's co
   tab.visit("/")
   tab.click(css(".suggestion", showing: "Raise"))
   tab.reload()
-  expect tab.texts(css(".program h2")) == ["3 outings for $570 of $600"]
+  expect spending(tab) == "3 outings for $570 of $600"
   expect tab.stored(:local, "club") == json.encode(five_walkers())
 }
 
@@ -265,16 +259,10 @@ fn expect_dates(tab: BrowserTab, year: Str) {
 test "every date has its year just while the outings aren't all in one year" {
   set_time_limit(120s)
   tab = open_club(peak_ridge_and_woods())
-  tab.click("Add an outing")
-  tab.type("Name", "Caves")
-  tab.type("Date", "2072-05-08")
-  tab.type("Cost of the bus ($)", "10")
-  tab.click("Save")
+  add_outing(tab, "Caves", "2072-05-08", "10")
   expect tab.texts(css(".when")).last() == "Sun, May 8, 2072"
   expect_dates(tab, ", 2027")
 
-  open_outing(tab, "Caves")
-  tab.click("Edit")
-  tab.click("Remove")
+  remove_outing(tab, "Caves")
   expect_dates(tab, "")
 }

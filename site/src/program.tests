@@ -3,7 +3,9 @@ import ./club { Club }
 import ./fixtures {
   booked_lake, booked_picnic, five_walkers, outing, peak_and_lake, rival_weekends,
 }
-import ./pages { headline, open_club, open_topped_up, pick, slide, spending, the_switch }
+import ./pages {
+  headline, open_club, open_topped_up, pick, set_budget, slide, spending, the_switch,
+}
 
 with test_tabs
 
@@ -21,7 +23,7 @@ test "each outing says why it was chosen or wasn't, and the spending adds up" {
   expect tab.texts(css(".chosen strong")) == ["Woods", "Lake"]
   expect tab.texts(css(".verdict"))
     == ["Not enough money", "Woods has the date", "Paid by the vote", "Paid from shares"]
-  expect tab.texts(css(".program h2")) == ["2 outings for $200 of $500"]
+  expect spending(tab) == "2 outings for $200 of $500"
   expect tab.texts(css(".spending p span"))
     == ["$80 by the vote", "$120 from shares", "$300 unspent"]
   expect tab.has_text(css(".spending small"), "$180 of what's unspent is in shares")
@@ -35,7 +37,7 @@ test "each outing says why it was chosen or wasn't, and the spending adds up" {
 test "with no members nothing is chosen" {
   tab = open_club(Club { ..five_walkers(), members: [] })
   expect tab.texts(css(".verdict")) == List.filled(4, "Nobody ticked it")
-  expect tab.texts(css(".program h2")) == ["0 outings for $0 of $500"]
+  expect spending(tab) == "0 outings for $0 of $500"
 }
 
 test "the switch spends what's left, and shows that sum apart from the shares'" {
@@ -47,7 +49,7 @@ test "the switch spends what's left, and shows that sum apart from the shares'" 
   // The balances still come to $180.
   tab.click(the_switch())
   expect tab.texts(css(".verdict")) == ["Paid from shares", "Paid with a top-up"]
-  expect tab.texts(css(".program h2")) == ["2 outings for $270 of $300"]
+  expect spending(tab) == "2 outings for $270 of $300"
   expect tab.texts(css(".spending p span"))
     == ["$0 by the vote", "$120 from shares", "$150 with top-ups", "$30 unspent"]
   expect tab.attribute(css(".gauge .by-shares"), "style") == "width: 40%;"
@@ -55,7 +57,7 @@ test "the switch spends what's left, and shows that sum apart from the shares'" 
   expect not tab.screen().contains("$180")
 
   tab.click(the_switch())
-  expect tab.texts(css(".program h2")) == ["1 outing for $120 of $300"]
+  expect spending(tab) == "1 outing for $120 of $300"
 }
 
 test "the mountain, the table and the copied program follow the switch" {
@@ -73,9 +75,7 @@ test "the mountain, the table and the copied program follow the switch" {
 test "the switch outlasts a reload and Undo, and is the same in another tab" {
   tab = open_club(peak_and_lake(), percent: 100)
   other = open_tab("/")
-  tab.click("Budget")
-  tab.type("Bus budget for the season", "310")
-  tab.click("Save")
+  set_budget(tab, "310")
   tab.click(the_switch())
   tab.click("Undo")
   expect tab.is_checked(the_switch()) and tab.is_disabled("Undo")
@@ -83,7 +83,7 @@ test "the switch outlasts a reload and Undo, and is the same in another tab" {
   tab.reload()
   for shown in [tab, other] {
     expect shown.is_checked(the_switch())
-    expect shown.texts(css(".program h2")) == ["2 outings for $270 of $300"]
+    expect spending(shown) == "2 outings for $270 of $300"
   }
 }
 
@@ -91,7 +91,7 @@ test "a booked outing's card says so, and its sum stands apart in the spending" 
   tab = open_club(booked_lake(), percent: 100)
   expect tab.texts(css(".chosen strong")) == ["Peak", "Lake"]
   expect tab.texts(css(".verdict")) == ["Paid from shares", "Already booked", "Not enough money"]
-  expect tab.texts(css(".program h2")) == ["2 outings for $440 of $600"]
+  expect spending(tab) == "2 outings for $440 of $600"
   expect tab.texts(css(".spending p span"))
     == ["$240 booked", "$0 by the vote", "$200 from shares", "$160 unspent"]
   expect tab.attribute(css(".gauge .by-booking"), "style") == "width: 40%;"
@@ -112,7 +112,7 @@ test "the booked sum is shown even if it's nothing" {
 
 test "the table and the copied program have a booked outing that nobody ticked" {
   tab = open_club(booked_picnic(), percent: 100)
-  expect tab.texts(css(".program h2")) == ["2 outings for $220 of $500"]
+  expect spending(tab) == "2 outings for $220 of $500"
   expect tab.texts(css(".person b")) == ["Cy"]
   pick(tab, "Copy the program")
   expect tab.copied()

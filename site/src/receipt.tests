@@ -1,7 +1,7 @@
 import json
 import test_tabs { css, open_tab, role }
 import ./fixtures { booked_lake, booked_picnic, five_walkers, peak_and_lake, six_walkers }
-import ./pages { open_club, open_outing, open_topped_up, pick }
+import ./pages { add_outing, open_club, open_outing, open_topped_up, pick, remove_outing }
 
 with test_tabs
 
@@ -39,11 +39,7 @@ test "an outing that wasn't chosen says which has its date, or that nobody ticke
   expect tab.texts(css(".reason")) == ["Not chosen, and Raven Crag has its date."]
   tab.click("Close")
 
-  tab.click("Add an outing")
-  tab.type("Name", "Caves")
-  tab.type("Date", "2027-06-01")
-  tab.type("Cost of the bus ($)", "10")
-  tab.click("Save")
+  add_outing(tab, "Caves", "2027-06-01", "10")
   open_outing(tab, "Caves")
   expect tab.texts(css(".reason")) == ["Not chosen, because nobody ticked it."]
 }
@@ -104,9 +100,7 @@ test "a receipt whose outing was removed doesn't come back for the next to have 
   first = open_club(five_walkers())
   open_outing(first, "Peak")
   second = open_tab("/")
-  open_outing(second, "Peak")
-  second.click("Edit")
-  second.click("Remove")
+  remove_outing(second, "Peak")
   expect first.count(css("dialog")) == 0
 
   pick(first, "Load the example")

@@ -1,7 +1,10 @@
 import test_tabs { BrowserTab, css, open_tab, wait }
 import ./club_file
 import ./fixtures { five_walkers, peak_and_lake }
-import ./pages { add_member, book, choose_file, crash, open_club, slide, spending, the_switch }
+import ./pages {
+  add_member, book, choose_file, crash, has_warning, open_club, slide, spending, the_slider,
+  the_switch,
+}
 
 with test_tabs
 
@@ -24,8 +27,6 @@ fn newcomers(tab: BrowserTab) -> List<Text> {
     .filter(name => tab.count(css(".hiker[aria-label^='{name}:']")) > 0)
     .map(name => Text(name))
 }
-
-fn has_warning(tab: BrowserTab) -> Bool { tab.count(css("main > .alert")) > 0 }
 
 // The example, with Ed added while the storage was full. It has since been freed.
 fn open_with_ed_unsaved() -> BrowserTab {
@@ -141,7 +142,7 @@ fn open_and_set(setter: Setter, is_full: Bool) -> BrowserTab {
 }
 
 fn settings(tab: BrowserTab) -> (Text, Bool) {
-  (tab.value("Budget in equal shares"), tab.is_checked(the_switch()))
+  (tab.value(the_slider), tab.is_checked(the_switch()))
 }
 
 test "however the slider or the switch is set, it outlasts a crash unless the page is warning" {

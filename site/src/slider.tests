@@ -2,7 +2,7 @@ import test_tabs { css, open_tab, wait }
 import ./club { Club, max_members, max_outings }
 import ./example
 import ./fixtures { booked_lake, five_walkers, may, member, outing, with_booked }
-import ./pages { headline, open_club, slide, the_switch }
+import ./pages { headline, open_club, set_budget, slide, spending, the_slider, the_switch }
 
 with test_tabs
 
@@ -23,7 +23,7 @@ test "the slider moves money from the vote to the shares" {
 test "the slider stays where it was after a reload" {
   tab = open_club(five_walkers(), percent: 35)
   tab.reload()
-  expect tab.value("Budget in equal shares") == "35"
+  expect tab.value(the_slider) == "35"
 }
 
 test "a bar shows who each setting leaves out, and a click on it moves the slider" {
@@ -39,7 +39,7 @@ test "a bar shows who each setting leaves out, and a click on it moves the slide
   }
 
   tab.click("20% in shares")
-  expect tab.value("Budget in equal shares") == "20"
+  expect tab.value(the_slider) == "20"
   expect headline(tab) == "1 of 5 members has nothing to join"
 }
 
@@ -66,12 +66,12 @@ test "the example's seasons and bars count on Seal Cove once it's booked" {
   set_time_limit(120s)
   tab = open_club(with_booked(example.ramblers(), ["Seal Cove"]))
   expect tab.texts(css(".slider strong")) == ["$4,170", "$0"]
-  expect tab.texts(css(".program h2")) == ["9 outings for $4,480 of $4,500"]
+  expect spending(tab) == "9 outings for $4,480 of $4,500"
   expect tab.texts(css(".person b")) == ["Elsa Lind", "Mo Haddad", "Tess Walsh"]
 
   slide(tab, 100)
   expect tab.is_visible("100%, $139 a member") and tab.texts(css(".person b")) == ["Elsa Lind"]
-  expect tab.texts(css(".program h2")) == ["9 outings for $3,630 of $4,500"]
+  expect spending(tab) == "9 outings for $3,630 of $4,500"
   expect tab.texts(css(".forecast button")).join(" ") == "3 9 3 9 9 3 3 2 3 2 2 3 2 2 2 0 0 1 0 1 1"
 }
 
@@ -87,11 +87,7 @@ test "the largest club's bars catch up with its last change" {
   })
 
   wait(1s)
-  for budget in ["2000", "6000"] {
-    tab.click("Budget")
-    tab.type("Bus budget for the season", budget)
-    tab.click("Save")
-  }
+  for budget in ["2000", "6000"] { set_budget(tab, budget) }
 
   expect headline(tab) == "150 of 300 members have nothing to join"
   expect tab.count(css(".forecast.stale")) == 1

@@ -1,7 +1,9 @@
 import json
 import test_tabs { TabStorageArea, css, open_blank_tab, open_tab }
 import ./fixtures { booked_lake, five_walkers, peak_and_lake }
-import ./pages { choose_file, headline, open_club, open_topped_up, pick, slide, the_switch }
+import ./pages {
+  choose_file, headline, open_club, open_topped_up, pick, slide, spending, the_slider, the_switch,
+}
 
 with test_tabs
 
@@ -14,20 +16,19 @@ test "a club that's saved to a file opens in another browser" {
   expect other.stored(:unsent, "club") == json.encode(five_walkers())
 }
 
-const slider = "Budget in equal shares"
-
 test "a file shows the same season in another browser, and Undo leaves its setting" {
   tab = open_club(example.ramblers(), percent: 100)
   pick(tab, "Save to a file")
   other = open_tab("/", browser: "other")
   choose_file(other, tab.downloads()[0].body)
-  expect other.value(slider) == "100"
-  expect other.texts(css(".program h2")) == ["9 outings for $3,780 of $4,500"]
+  expect other.value(the_slider) == "100"
+  expect spending(other) == "9 outings for $3,780 of $4,500"
   expect other.texts(css(".verdict")) == tab.texts(css(".verdict"))
 
   choose_file(other, club_file.write_club(five_walkers(), 0, false))
   other.click("Undo")
-  expect other.texts(css(".club-name")) == ["Alder Valley Ramblers"] and other.value(slider) == "0"
+  expect other.texts(css(".club-name")) == ["Alder Valley Ramblers"]
+    and other.value(the_slider) == "0"
 }
 
 test "a file with no setting opens, and leaves the slider where it is" {
@@ -37,13 +38,13 @@ test "a file with no setting opens, and leaves the slider where it is" {
     tab,
     `{"stet_version":3,"name":"Old","currency":"dollar","budget":100,"outings":[],"members":[]}`,
   )
-  expect tab.texts(css(".club-name")) == ["Old"] and tab.value(slider) == "40"
+  expect tab.texts(css(".club-name")) == ["Old"] and tab.value(the_slider) == "40"
 }
 
 test "a setting between the slider's stops is shown as it is" {
   tab = open_tab("/")
   choose_file(tab, club_file.write_club(five_walkers(), 37, false))
-  expect tab.value(slider) == "37" and tab.is_visible("37%, $37 a member")
+  expect tab.value(the_slider) == "37" and tab.is_visible("37%, $37 a member")
 }
 
 test "a file whose setting is 101 is refused, and the club and the slider stay" {
@@ -53,7 +54,8 @@ test "a file whose setting is 101 is refused, and the club and the slider stay" 
     club_file.write_club(example.ramblers(), 100, false).replace(`"percent":100`, `"percent":101`),
   )
   expect tab.is_visible("That file's slider setting isn't a whole number from 0 to 100.")
-  expect tab.stored(:unsent, "club") == json.encode(five_walkers()) and tab.value(slider) == "40"
+  expect tab.stored(:unsent, "club") == json.encode(five_walkers())
+    and tab.value(the_slider) == "40"
 }
 
 test "a file sets the slider and the switch only if it replaces the club" {
@@ -89,7 +91,7 @@ test "a file from before the switch turns it off, and shows the season that it h
   tab = open_topped_up(example.ramblers())
   choose_file(tab, json.encode(peak_and_lake()).replace(`"budget":`, setting + `"budget":`))
   expect not tab.is_checked(the_switch())
-  expect tab.texts(css(".program h2")) == ["1 outing for $120 of $300"]
+  expect spending(tab) == "1 outing for $120 of $300"
 }
 
 test "a file keeps its bookings in another browser" {
@@ -97,7 +99,7 @@ test "a file keeps its bookings in another browser" {
   pick(tab, "Save to a file")
   other = open_tab("/", browser: "other")
   choose_file(other, tab.downloads()[0].body)
-  expect other.texts(css(".program h2")) == ["2 outings for $440 of $600"]
+  expect spending(other) == "2 outings for $440 of $600"
   expect other.texts(css(".verdict")) == ["Paid from shares", "Already booked", "Not enough money"]
 }
 
@@ -128,7 +130,8 @@ test "a file whose switch is yes is refused, and the club, the slider and the sw
   if is_on { tab.click(the_switch()) }
   choose_file(tab, club_file.write_club(peak_and_lake(), 100, true).replace("true", `"yes"`))
   expect tab.is_visible("That file's setting for Spend what's left isn't true or false.")
-  expect tab.stored(:unsent, "club") == json.encode(five_walkers()) and tab.value(slider) == "40"
+  expect tab.stored(:unsent, "club") == json.encode(five_walkers())
+    and tab.value(the_slider) == "40"
   expect tab.is_checked(the_switch()) == is_on
 }
 

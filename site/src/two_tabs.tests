@@ -5,7 +5,7 @@ import random
 import test_tabs { BrowserTab, css, open_tab }
 import ./club { Club }
 import ./fixtures { five_walkers }
-import ./pages { open_club, slide }
+import ./pages { has_warning, is_asking, open_club, slide, the_slider }
 
 with test_tabs
 
@@ -20,10 +20,7 @@ const boxes = ["Ed: Peak, May 1", "Ed: Ridge, May 8", "Ed: Lake, May 15", "Ed: W
 data State { club: List<Bool>, percent: Text }
 
 fn shown(tab: BrowserTab) -> State {
-  State {
-    club: boxes.map(box => tab.is_checked(box)),
-    percent: tab.value("Budget in equal shares"),
-  }
+  State { club: boxes.map(box => tab.is_checked(box)), percent: tab.value(the_slider) }
 }
 
 fn stored(tab: BrowserTab) -> State {
@@ -34,9 +31,6 @@ fn stored(tab: BrowserTab) -> State {
     percent: tab.stored(:unsent, "percent") else "0",
   }
 }
-
-fn is_warning(tab: BrowserTab) -> Bool { tab.count(css("main > .alert")) > 0 }
-fn is_asking(tab: BrowserTab) -> Bool { tab.count(css("main > .alert"), showing: "Which") > 0 }
 
 // Returns false if the page doesn't offer that step now, or the slider is already there.
 fn take_step(tab: BrowserTab, step: Step, roll: Int) -> Bool {
@@ -95,7 +89,7 @@ test "whatever two tabs do, neither loses work without asking" {
 
     for i, it in tabs {
       expect is_asking(it) == is_overtaken[i]
-      expect is_warning(it) == (is_overtaken[i] or (if i == at { own } else { others }) != saved)
+      expect has_warning(it) == (is_overtaken[i] or (if i == at { own } else { others }) != saved)
     }
   }
 }
