@@ -1,9 +1,6 @@
 import test_tabs { css, open_tab }
 import ./fixtures { booked_lake, five_walkers }
-import ./pages {
-  add_outing, budget_field, fill_in_club, headline, open_club, pick, set_budget, slide, spending,
-  the_slider, the_switch,
-}
+import ./pages { add_outing, budget_field, fill_in_club, headline, open_club, pick, set_budget, slide, spending, the_slider, the_switch }
 
 with test_tabs
 

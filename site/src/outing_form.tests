@@ -1,9 +1,7 @@
 import json
 import test_tabs { BrowserTab, css, open_tab }
 import ./fixtures { booked_lake, five_walkers, may, peak_ridge_and_woods, with_booked }
-import ./pages {
-  add_outing, book, edit_outing, fill_in_outing, open_club, remove_outing, spending, the_mark,
-}
+import ./pages { add_outing, book, edit_outing, fill_in_outing, open_club, remove_outing, spending, the_mark }
 
 with test_tabs
 

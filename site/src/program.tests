@@ -3,9 +3,7 @@ import ./club { Club }
 import ./fixtures {
   booked_lake, booked_picnic, five_walkers, outing, peak_and_lake, rival_weekends,
 }
-import ./pages {
-  headline, open_club, open_topped_up, pick, set_budget, slide, spending, the_switch,
-}
+import ./pages { headline, open_club, open_topped_up, pick, set_budget, slide, spending, the_switch }
 
 with test_tabs
 

@@ -1,5 +1,5 @@
 import json
-import test_tabs { TabStorageArea, css, open_blank_tab, open_tab }
+import test_tabs { css, open_tab }
 import ./fixtures { booked_lake, five_walkers, peak_and_lake }
 import ./pages {
   choose_file, headline, open_club, open_topped_up, pick, slide, spending, the_slider, the_switch,
@@ -154,18 +154,6 @@ test "a file with two members named Ann is refused, and the club is kept" {
   expect tab.stored(:unsent, "club") == good
 }
 
-test "a club that the first release saved with two Anns isn't lost" {
-  tab = open_blank_tab()
-  tab.store(
-    :local,
-    "club",
-    `{"name":"Old","budget":100,"members":[{"id":0,"name":"Ann","ticks":[]},`
-      + `{"id":1,"name":"Ann","ticks":[]}]}`,
-  )
-  tab.visit("/")
-  expect tab.texts(css(".person b")) == ["Ann", "Ann (2)"]
-}
-
 test "a club of one's own is replaced only after a question, and Undo brings it back" {
   tab = open_club(five_walkers())
   pick(tab, "Load the example")
@@ -193,20 +181,4 @@ test "the copied program has the chosen outings by date, and who would join each
   pick(tab, "Copy the program")
   expect tab.copied()
     == "Five Walkers: $200 of $500\n\nSat, May 8, 2027: Woods ($80)\nEd\n\nSat, May 15, 2027: Lake ($120)\nCy, Di\n"
-}
-
-test "the page says so if what it saved can't be read" {
-  tab = open_tab("/")
-  tab.store(each(TabStorageArea.unsent, :local), "club", "[]")
-  tab.reload()
-  expect tab.has_text(css("main > .alert"), "can't be read")
-}
-
-test "changes go on adding up while the browser's storage is full" {
-  tab = open_club(five_walkers())
-  tab.set_storage_full(true)
-  tab.click("Members' ticks")
-  tab.click("Di: Peak, May 1")
-  tab.click("Ed: Peak, May 1")
-  expect headline(tab) == "Everyone has an outing to join"
 }

@@ -1,12 +1,24 @@
+// Saves that fail because the browser's storage is full.
+import json
 import test_tabs { BrowserTab, css, open_tab, wait }
 import ./club_file
 import ./fixtures { five_walkers, peak_and_lake }
+import ./overwrites { Overwrite, begin, changed_throughout }
 import ./pages {
-  add_member, book, choose_file, crash, has_warning, open_club, slide, spending, the_slider,
-  the_switch,
+  add_member, book, choose_file, crash, has_warning, headline, open_club, slide, spending,
+  the_slider, the_switch,
 }
 
 with test_tabs
+
+test "changes go on adding up while the browser's storage is full" {
+  tab = open_club(five_walkers())
+  tab.set_storage_full(true)
+  tab.click("Members' ticks")
+  tab.click("Di: Peak, May 1")
+  tab.click("Ed: Peak, May 1")
+  expect headline(tab) == "Everyone has an outing to join"
+}
 
 test "while changes aren't saved, the page says so and the browser asks before a reload" {
   tab = open_club(five_walkers())
@@ -64,6 +76,16 @@ test "a tab that failed to save asks before it replaces what another has saved s
       tab.reload()
     }
   }
+}
+
+test "after a failed save, no change writes over what another tab has saved since" {
+  set_time_limit(300s)
+  (tab, last_click) = begin(each(Overwrite.all), has_unsaved: true)
+  theirs = json.encode(changed_throughout())
+  tab.store(:unsent, "club", theirs, is_heard: each(true, false))
+  tab.click(last_click)
+  expect tab.stored(:unsent, "club") == theirs
+  expect tab.has_text(css("main > .alert"), "Which do you want to keep?")
 }
 
 test "if no other tab has saved, the next change saves everything without asking" {
