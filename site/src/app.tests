@@ -2,7 +2,7 @@ import random
 import test_tabs { BrowserTab, css }
 import ./audit { expect_rules_are_kept }
 import ./example
-import ./fixtures { five_walkers, member, outing, six_walkers, with_booked }
+import ./fixtures { member, outing, outvoted_strollers, rival_top_ups, with_booked }
 import ./pages { book, edit_outing, open_club, open_topped_up, set_budget, slide, the_switch }
 import ./club
 
@@ -10,7 +10,7 @@ with test_tabs
 
 test "every part fits a phone, even with the longest names and the largest budget" {
   set_time_limit(120s)
-  var walkers = five_walkers()
+  var walkers = outvoted_strollers()
   long = "W".repeat(60)
   (walkers.name, walkers.budget) = (long, 1_000_000_00)
   walkers.outings[1].name = long
@@ -27,7 +27,7 @@ test "every part fits a phone, even with the longest names and the largest budge
 
 test "every dialog opens at its title, however little of it fits" {
   set_time_limit(120s)
-  var walkers = five_walkers()
+  var walkers = outvoted_strollers()
   for id in 5..30 {
     walkers.outings.push(outing(id, "Walk {id}", id, 1))
     walkers.members.push(member(id, "Member {id}", [0]))
@@ -48,7 +48,7 @@ test "every dialog opens at its title, however little of it fits" {
 
 test "the page survives random use, and what it shows keeps the rules" {
   set_time_limit(300s)
-  tab = open_club(five_walkers(), percent: each(0, 100))
+  tab = open_club(outvoted_strollers(), percent: each(0, 100))
   for _ in 0..3 {
     tab.run_random_steps(20)
     expect_rules_are_kept(tab)
@@ -57,7 +57,7 @@ test "the page survives random use, and what it shows keeps the rules" {
 
 test "what the page shows of several top-up rounds keeps the rules" {
   set_time_limit(300s)
-  (walkers, percent) = each((six_walkers(woods_day: 15), 100), (example.ramblers(), 40))
+  (walkers, percent) = each((rival_top_ups(woods_day: 15), 100), (example.ramblers(), 40))
   tab = open_topped_up(walkers, percent)
   expect tab.count(css(".verdict.by-top-ups")) >= 2
   expect_rules_are_kept(tab)
@@ -65,7 +65,7 @@ test "what the page shows of several top-up rounds keeps the rules" {
 
 test "what the page shows of a booking and the rounds after it keeps the rules" {
   set_time_limit(300s)
-  tab = open_topped_up(with_booked(six_walkers(woods_day: 15), ["Ridge"]), percent: each(50, 100))
+  tab = open_topped_up(with_booked(rival_top_ups(woods_day: 15), ["Ridge"]), percent: each(50, 100))
   expect tab.count(css(".verdict.by-booking")) == 1 and tab.count(css(".verdict.by-top-ups")) >= 1
   expect_rules_are_kept(tab)
 }
@@ -93,14 +93,14 @@ fn take_step(tab: BrowserTab, step: Step, roll: Int) {
     }
     :set_budget => set_budget(tab, "{400 + roll % 600}.01")
     :edit_outing => {
-      edit_outing(tab, five_walkers().outings[roll % 4].name)
+      edit_outing(tab, outvoted_strollers().outings[roll % 4].name)
       tab.type("Date", ["2027-05-01", "2027-05-08", "2028-05-08"][roll % 3])
       tab.type("Cost of the bus ($)", "{roll % 200}.{(roll % 97).zero_pad(2)}")
       tab.click("Save")
       if tab.is_visible("Keep ticks") { tab.click(["Keep ticks", "Clear ticks"][roll % 2]) }
     }
     :book => {
-      book(tab, five_walkers().outings[roll % 4].name)
+      book(tab, outvoted_strollers().outings[roll % 4].name)
       expect tab.count(css(".verdict.by-booking")) == 1
     }
     :add_member => {
@@ -126,7 +126,7 @@ test "what the page shows keeps the rules after every change" {
   var dice = random.new(each(1, 2, 3))
   var steps: List<Step> = Step.all
   dice.shuffle(edit steps)
-  tab = open_club(five_walkers(), percent: 80)
+  tab = open_club(outvoted_strollers(), percent: 80)
   for step in steps {
     tab.click("The season")
     take_step(tab, step, dice.below(100_000))

@@ -2,13 +2,13 @@ import json
 import random
 import test_tabs { BrowserTab, css, open_tab, wait }
 import ./club { Club }
-import ./fixtures { five_walkers, member, outing }
+import ./fixtures { member, outing, outvoted_strollers }
 import ./pages { add_member, headline, open_club, slide }
 
 with test_tabs
 
 fn open_ballots() -> BrowserTab {
-  tab = open_club(five_walkers())
+  tab = open_club(outvoted_strollers())
   tab.click("Members' ticks")
   tab
 }
@@ -96,7 +96,7 @@ test "however the table is sorted, no tick, Undo or Redo in either tab moves a r
   set_time_limit(300s)
   headings = each(0, 1, 2, 3)
   var dice = random.new(headings)
-  tabs = [open_club(five_walkers(), percent: each(0, 100)), open_tab("/")]
+  tabs = [open_club(outvoted_strollers(), percent: each(0, 100)), open_tab("/")]
   for tab in tabs { tab.click("Members' ticks") }
   for heading in ["Can join", "Can join", "Member"][..headings] { sort_by(tabs[0], heading) }
   sorted = names(tabs[0])
@@ -106,7 +106,7 @@ test "however the table is sorted, no tick, Undo or Redo in either tab moves a r
     if dice.below(2) == 0 and tab.is_enabled(button) {
       tab.click(button)
     } else {
-      tab.click(tick_in_row(1 + dice.below(5), five_walkers().outings[dice.below(4)].name))
+      tab.click(tick_in_row(1 + dice.below(5), outvoted_strollers().outings[dice.below(4)].name))
     }
 
     expect names(tabs[0]) == sorted
@@ -170,7 +170,7 @@ test "a change that this tab hasn't heard of yet survives a tick and its Undo" {
   tab.store(
     :unsent,
     "club",
-    json.encode(Club { ..five_walkers(), name: "Renamed" }),
+    json.encode(Club { ..outvoted_strollers(), name: "Renamed" }),
     is_heard: false,
   )
   tab.click("Ed: Peak, May 1")
@@ -179,7 +179,7 @@ test "a change that this tab hasn't heard of yet survives a tick and its Undo" {
 }
 
 test "a tick doesn't land on a member or an outing that has just taken another's id" {
-  var changed = five_walkers()
+  var changed = outvoted_strollers()
   if each(true, false) {
     changed.outings[0] = outing(0, "Caves", 2, 10_00)
   } else {
@@ -216,7 +216,7 @@ fn expect_focus_is_uncovered(tab: BrowserTab) {
 
 test "wherever the keyboard goes in the table, neither the names nor the headings cover it" {
   set_time_limit(120s)
-  var walkers = five_walkers()
+  var walkers = outvoted_strollers()
   for id in 5..15 { walkers.members.push(member(id, "Member {id}", [])) }
   tab = open_club(walkers)
   tab.resize(390, 640)

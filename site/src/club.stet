@@ -99,8 +99,8 @@ pub data Club {
   members: Members = [],
 } where booked_cost(outings) <= budget and not is_double_booked(outings)
 
-// The last release would drop the marks that it doesn't know. With a new version, it leaves the
-// club alone.
+// A release from before bookings would drop the marks that it doesn't know. With a new version, it
+// leaves the club alone.
 pub Club is Json {
   is_saved = true
   version = 4

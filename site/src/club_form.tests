@@ -1,11 +1,14 @@
 import test_tabs { css, open_tab }
-import ./fixtures { booked_lake, five_walkers }
-import ./pages { add_outing, budget_field, fill_in_club, headline, open_club, pick, set_budget, slide, spending, the_slider, the_switch }
+import ./fixtures { booked_lake, outvoted_strollers }
+import ./pages {
+  add_outing, budget_field, fill_in_club, headline, open_club, pick, set_budget, slide, spending,
+  the_slider, the_switch,
+}
 
 with test_tabs
 
 test "a new budget and currency recount the same club" {
-  tab = open_club(five_walkers())
+  tab = open_club(outvoted_strollers())
   tab.click("Budget")
   tab.type(budget_field, "570")
   tab.type("Currency", "euro")
@@ -33,7 +36,7 @@ test "a club can be built from nothing" {
 }
 
 test "a new name doesn't bring back the budget that another tab has since cut" {
-  first = open_club(five_walkers())
+  first = open_club(outvoted_strollers())
   first.click("Budget")
   first.type("Name", "Renamed")
 

@@ -1,5 +1,5 @@
 import test_tabs
-import ./fixtures { five_walkers }
+import ./fixtures { outvoted_strollers }
 import ./pages { budget_field, open_club }
 
 with test_tabs
@@ -16,7 +16,7 @@ test "the browser asks before a reload takes an entry in any field of a form" {
     ("Add an outing", "Terrain", "summit"),
     ("Ed: 0 outings", "Name", "Edda"),
   )
-  tab = open_club(five_walkers())
+  tab = open_club(outvoted_strollers())
   tab.click(form)
   tab.type(field, entry)
   tab.reload()
@@ -25,7 +25,7 @@ test "the browser asks before a reload takes an entry in any field of a form" {
 
 test "it doesn't ask about a form that's saved, canceled or untouched" {
   set_time_limit(120s)
-  tab = open_club(five_walkers())
+  tab = open_club(outvoted_strollers())
   tab.click("Budget")
   tab.type("Name", "Trampers")
   tab.click(each("Save", "Cancel"))

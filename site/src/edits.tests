@@ -1,14 +1,14 @@
 import json
 import ./club_file
-import ./fixtures { five_walkers, may, member, outing, with_booked }
+import ./fixtures { may, member, outing, outvoted_strollers, with_booked }
 
 test "nobody is added twice" {
-  var walkers = five_walkers()
+  var walkers = outvoted_strollers()
   expect add_member(edit walkers, member(0, "ann", [])) fails Refusal.name_taken
 }
 
 test "a club takes outings and members up to its limits" {
-  var walkers = five_walkers()
+  var walkers = outvoted_strollers()
   for _ in 4..max_outings { add_outing(edit walkers, outing(0, "Walk", 1, 10)) }
   for i in 5..max_members { add_member(edit walkers, member(0, "Member {i}", [])) }
   expect add_outing(edit walkers, outing(0, "Walk", 1, 10)) fails Refusal.too_many_outings
@@ -22,7 +22,7 @@ test "names that look the same are one name, whichever way they come in" {
   parts.insert(each(0..=7), unseen)
   twin = member(1, Name(parts.join("")), [])
 
-  var walkers = five_walkers()
+  var walkers = outvoted_strollers()
   walkers.members[0].name = "Ann Lee"
   bo = copy walkers.members[1]
   expect add_member(edit walkers, twin) fails Refusal.name_taken
@@ -32,7 +32,7 @@ test "names that look the same are one name, whichever way they come in" {
 }
 
 test "bookings may take the whole budget, but not a cent more, whichever edit would do it" {
-  before = with_booked(five_walkers(), ["Peak", "Ridge"])
+  before = with_booked(outvoted_strollers(), ["Peak", "Ridge"])
   (ridge, lake) = (before.outings[1], before.outings[2])
   var walkers = copy before
   over = Refusal.overbooked(500_01, 500_00)
@@ -54,7 +54,7 @@ test "bookings may take the whole budget, but not a cent more, whichever edit wo
 }
 
 test "no edit books a date twice, though an outing that isn't booked may share it" {
-  before = with_booked(five_walkers(), ["Ridge", "Lake"])
+  before = with_booked(outvoted_strollers(), ["Ridge", "Lake"])
   (lake, woods) = (before.outings[2], before.outings[3])
   var walkers = copy before
   expect add_outing(edit walkers, Outing { ..woods, is_booked: true }) fails Refusal.double_booked

@@ -20,7 +20,7 @@ pub fn with_booked(club: Club, names: [Str]) -> Club {
 }
 
 // Three climbers outvote two strollers. It's small enough to count by hand.
-pub fn five_walkers() -> Club {
+pub fn outvoted_strollers() -> Club {
   Club {
     name: "Five Walkers",
     budget: 500_00,
@@ -82,7 +82,7 @@ pub fn peak_and_lake(lake_cost: Cents = 150_00) -> Club {
 }
 
 // The shares buy the peak. The ridge then needs a small top-up, and the woods a larger one.
-pub fn six_walkers(woods_day: Int) -> Club {
+pub fn rival_top_ups(woods_day: Int) -> Club {
   Club {
     name: "Six Walkers",
     budget: 600_00,
@@ -134,8 +134,8 @@ pub fn booked_picnic() -> Club {
   }
 }
 
-// At 50% the shares buy nothing, and the vote takes the ridge.
-pub fn four_walkers() -> Club {
+// At 50% the shares buy nothing, the vote takes the ridge, and a top-up buys the lake.
+pub fn vote_then_top_up() -> Club {
   Club {
     name: "Four Walkers",
     budget: 600_00,

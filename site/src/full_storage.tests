@@ -2,7 +2,7 @@
 import json
 import test_tabs { BrowserTab, css, open_tab, wait }
 import ./club_file
-import ./fixtures { five_walkers, peak_and_lake }
+import ./fixtures { outvoted_strollers, peak_and_lake }
 import ./overwrites { Overwrite, begin, changed_throughout }
 import ./pages {
   add_member, book, choose_file, crash, has_warning, headline, open_club, slide, spending,
@@ -12,7 +12,7 @@ import ./pages {
 with test_tabs
 
 test "changes go on adding up while the browser's storage is full" {
-  tab = open_club(five_walkers())
+  tab = open_club(outvoted_strollers())
   tab.set_storage_full(true)
   tab.click("Members' ticks")
   tab.click("Di: Peak, May 1")
@@ -21,7 +21,7 @@ test "changes go on adding up while the browser's storage is full" {
 }
 
 test "while changes aren't saved, the page says so and the browser asks before a reload" {
-  tab = open_club(five_walkers())
+  tab = open_club(outvoted_strollers())
   tab.click("Members' ticks")
   tab.set_storage_full(true)
   tab.click("Di: Peak, May 1")
@@ -34,7 +34,8 @@ test "while changes aren't saved, the page says so and the browser asks before a
   expect tab.browser_messages().has("Leave site?") == is_still_full
 }
 
-fn newcomers(tab: BrowserTab) -> List<Text> {
+// Which of the two members that these tests add to the example are on the mountain.
+fn added_members(tab: BrowserTab) -> List<Text> {
   ["Ed", "Flo"]
     .filter(name => tab.count(css(".hiker[aria-label^='{name}:']")) > 0)
     .map(name => Text(name))
@@ -58,20 +59,20 @@ test "a tab that failed to save asks before it replaces what another has saved s
   add_member(second, "Flo")
   first.click("Ed: Heron Marsh, Jun 12")
   second.reload()
-  expect newcomers(second) == ["Flo"] and second.count(css(".verdict.by-booking")) == 1
+  expect added_members(second) == ["Flo"] and second.count(css(".verdict.by-booking")) == 1
 
   expect first.has_text(css("main > .alert"), "Which do you want to keep?")
   first.click("Save this tab's club to a file")
   expect first.downloads()[0].text().contains(`"name":"Ed"`)
 
-  (answer, season, newcomer, bookings) = each(
+  (answer, season, added, bookings) = each(
     ("Keep the other tab's club", "9 outings for $4,480 of $4,500", "Flo", 1),
     ("Keep this tab's club", "8 outings for $4,440 of $4,500", "Ed", 0),
   )
   first.click(answer)
   for _ in 0..2 {
     for tab in [first, second] {
-      expect spending(tab) == season and newcomers(tab) == [newcomer] and not has_warning(tab)
+      expect spending(tab) == season and added_members(tab) == [added] and not has_warning(tab)
       expect tab.count(css(".verdict.by-booking")) == bookings
       tab.reload()
     }
@@ -99,7 +100,7 @@ test "if no other tab has saved, the next change saves everything without asking
 }
 
 test "making room by clearing the storage asks nothing, and the next change saves the club" {
-  tab = open_club(five_walkers())
+  tab = open_club(outvoted_strollers())
   tab.set_storage_full(true)
   add_member(tab, "Flo")
   tab.store(:unsent, "club", none)
@@ -142,7 +143,7 @@ fn open_and_set(setter: Setter, is_full: Bool) -> BrowserTab {
   tab = if setter == :suggested_switch {
     open_club(peak_and_lake(), percent: 100)
   } else {
-    open_club(five_walkers())
+    open_club(outvoted_strollers())
   }
 
   before = settings(tab)
@@ -154,7 +155,7 @@ fn open_and_set(setter: Setter, is_full: Bool) -> BrowserTab {
     :switch => tab.click(the_switch())
     :suggested_switch => tab.click(css(".suggestion", showing: "Spend"))
     :file => {
-      choose_file(tab, club_file.write_club(five_walkers(), 37, true))
+      choose_file(tab, club_file.write_club(outvoted_strollers(), 37, true))
       tab.click("Replace")
     }
   }

@@ -3,14 +3,14 @@ import time
 import ./club { Club, Name }
 import ./example
 import ./fixtures {
-  five_walkers, member, outing, peak_and_lake, rival_weekends, six_walkers, with_booked,
+  member, outing, outvoted_strollers, peak_and_lake, rival_top_ups, rival_weekends, with_booked,
 }
 import ./pages { headline, open_club, open_topped_up, spending, the_switch }
 
 with test_tabs
 
 test "those left out are named, with what they wanted" {
-  var walkers = five_walkers()
+  var walkers = outvoted_strollers()
   walkers.members.push(member(5, "Flo", []))
   tab = open_club(walkers)
   expect tab.texts(css(".person b")) == ["Di", "Ed", "Flo"]
@@ -31,7 +31,7 @@ test "the first three outings that someone wanted are named in full, and the res
 }
 
 test "what someone wanted is in order of date" {
-  var walkers = Club { ..five_walkers(), budget: 0 }
+  var walkers = Club { ..outvoted_strollers(), budget: 0 }
   walkers.members = [member(0, "Ann", [3, 2, 1, 0]), member(1, "Bo", [2, 3, 0])]
   expect open_club(walkers).texts(css(".person small"))
     == ["Wanted Peak, Ridge, Woods, and 1 more", "Wanted Peak, Woods, and Lake"]
@@ -39,7 +39,7 @@ test "what someone wanted is in order of date" {
 
 test "the slider and the budget that are suggested do what they promise" {
   // The vote needs $570 to add the lake, so a raise of 10% isn't enough.
-  tab = open_club(five_walkers())
+  tab = open_club(outvoted_strollers())
   expect tab.texts(css(".suggestion b")) == ["Slide to 15% in shares", "Raise the budget to $600"]
   expect tab.texts(css(".suggestion small")) == ["Leaves 1 out", "Leaves 1 out"]
   tab.click(css(".suggestion b", text: "Raise the budget to $600"))
@@ -58,7 +58,7 @@ test "a setting that would take everyone says so" {
 }
 
 test "an outing that lost its date can be moved to the next free week" {
-  tab = open_club(Club { ..five_walkers(), budget: 650_00 })
+  tab = open_club(Club { ..outvoted_strollers(), budget: 650_00 })
   expect tab.texts(css(".person b")) == ["Ed"]
   expect tab.texts(css(".caveat")) == ["Counts on the 1 member who ticked it still coming"]
   tab.click(css(".suggestion b", text: "Move Woods to May 22"))
@@ -81,7 +81,7 @@ test "a move says which of four Strolls it moves" {
 // Ridge has the date that Woods wants, Peak is chosen, and nobody ticked Caves.
 test "a move gives its outing's date just when any other has that name, however it's spelled" {
   set_time_limit(300s)
-  var walkers = Club { ..five_walkers(), budget: 650_00 }
+  var walkers = Club { ..outvoted_strollers(), budget: 650_00 }
   walkers.outings.push(outing(4, "Caves", 29, 10_00))
   (spelling, is_namesake) = each(("Woods", true), ("wOODS \u{200b} ", true), ("Woods End", false))
   renamed = each("Ridge", "Peak", "Caves")
@@ -99,13 +99,13 @@ test "a move gives its outing's date just when any other has that name, however 
 }
 
 test "a move gives no date when it's only other outings that share a name" {
-  var walkers = Club { ..five_walkers(), budget: 650_00 }
+  var walkers = Club { ..outvoted_strollers(), budget: 650_00 }
   walkers.outings[0].name = "Ridge"
   expect open_club(walkers).texts(css(".suggestion:has(.caveat) b")) == ["Move Woods to May 22"]
 }
 
 test "an outing that lost its date to a booked one is moved, and the booked one stays" {
-  tab = open_club(Club { ..with_booked(five_walkers(), ["Ridge"]), budget: 650_00 })
+  tab = open_club(Club { ..with_booked(outvoted_strollers(), ["Ridge"]), budget: 650_00 })
   expect tab.texts(css(".suggestion :is(b, small:first-of-type)"))
     == ["Move Woods to May 22", "Leaves nobody out"]
   tab.click(css(".suggestion"))
@@ -114,7 +114,7 @@ test "an outing that lost its date to a booked one is moved, and the booked one 
 }
 
 test "nothing is suggested if nothing would help" {
-  tab = open_club(Club { ..five_walkers(), budget: 1_00 })
+  tab = open_club(Club { ..outvoted_strollers(), budget: 1_00 })
   expect tab.count(css(".person")) == 5 and tab.count(css(".suggestion")) == 0
 }
 
@@ -233,8 +233,10 @@ test "with the switch on, a suggested setting counts on top-ups" {
 }
 
 test "spending what's left is suggested, with how many it would still leave out" {
-  (walkers, promise, remaining) =
-    each((peak_and_lake(), "Leaves nobody out", 0), (six_walkers(woods_day: 8), "Leaves 1 out", 1))
+  (walkers, promise, remaining) = each(
+    (peak_and_lake(), "Leaves nobody out", 0),
+    (rival_top_ups(woods_day: 8), "Leaves 1 out", 1),
+  )
   tab = open_club(walkers, percent: 100)
   expect tab.texts(css(".suggestion:first-of-type :is(b, small)")) == ["Spend what's left", promise]
   tab.click(css(".suggestion", showing: "Spend"))
@@ -244,7 +246,7 @@ test "spending what's left is suggested, with how many it would still leave out"
 
 test "spending what's left isn't suggested unless it would leave fewer out" {
   // A top-up would buy the ridge, but only for those who have the peak.
-  var without_woods = six_walkers(woods_day: 8)
+  var without_woods = rival_top_ups(woods_day: 8)
   without_woods.outings.truncate(2)
   tab = open_club(each(peak_and_lake(lake_cost: 180_01), without_woods), percent: 100)
   expect tab.count(css(".person")) > 0 and tab.count(css(".suggestion"), showing: "Spend") == 0

@@ -1,11 +1,11 @@
 import test_tabs { css, open_tab }
-import ./fixtures { five_walkers, peak_and_lake }
+import ./fixtures { outvoted_strollers, peak_and_lake }
 import ./pages { add_member, add_outing, headline, open_club, open_topped_up, remove_outing }
 
 with test_tabs
 
 test "a hiker opens their ballot, which accounts for their share" {
-  tab = open_club(five_walkers(), percent: 100)
+  tab = open_club(outvoted_strollers(), percent: 100)
   tab.click("Di: 1 outing")
   expect tab.texts(css(".account")) == ["Has spent $60 of a $100 share, and has $40 left."]
   expect tab.texts(css(".charge")) == ["In the season", "Pays $60"]
@@ -37,7 +37,7 @@ test "a ballot shows no top-up if nothing could be bought with one" {
 }
 
 test "a new member gets an equal share, and their ticks count" {
-  tab = open_club(five_walkers(), percent: 100)
+  tab = open_club(outvoted_strollers(), percent: 100)
   tab.click("Members' ticks")
   tab.click("Add a member")
   tab.type("Name", "Flo")
@@ -48,7 +48,7 @@ test "a new member gets an equal share, and their ticks count" {
 }
 
 test "a ballot changes nothing until it's saved" {
-  tab = open_club(five_walkers())
+  tab = open_club(outvoted_strollers())
   tab.click("Ed: 0 outings")
   tab.click("Peak, May 1")
   tab.press("escape")
@@ -62,7 +62,7 @@ test "a ballot changes nothing until it's saved" {
 }
 
 test "a name can't be blank or someone else's" {
-  tab = open_club(five_walkers())
+  tab = open_club(outvoted_strollers())
   tab.click("Ed: 0 outings")
   for (name, problem) in [
     (" ", "A member needs a name."),
@@ -75,7 +75,7 @@ test "a name can't be blank or someone else's" {
 }
 
 test "when a member leaves, the others' shares grow" {
-  tab = open_club(five_walkers(), percent: 100)
+  tab = open_club(outvoted_strollers(), percent: 100)
   tab.click("Members' ticks")
   tab.click("Ed")
   tab.click("Remove")
@@ -84,7 +84,7 @@ test "when a member leaves, the others' shares grow" {
 }
 
 test "a tick on an open ballot doesn't pass to an outing that another tab put in its place" {
-  first = open_club(five_walkers(), percent: 100)
+  first = open_club(outvoted_strollers(), percent: 100)
   first.click("Ed: 0 outings")
   first.click("Peak, May 1")
 
@@ -99,7 +99,7 @@ test "a tick on an open ballot doesn't pass to an outing that another tab put in
 }
 
 test "the browser asks before a reload takes a ballot's ticks" {
-  tab = open_club(five_walkers())
+  tab = open_club(outvoted_strollers())
   tab.click("Ed: 0 outings")
   tab.click("Peak, May 1")
   tab.reload()
@@ -107,7 +107,7 @@ test "the browser asks before a reload takes a ballot's ticks" {
 }
 
 test "a second space doesn't give someone a second share" {
-  var walkers = five_walkers()
+  var walkers = outvoted_strollers()
   walkers.members[0].name = "Ann Lee"
   tab = open_club(walkers)
   add_member(tab, "Ann  Lee")

@@ -1,11 +1,11 @@
 import test_tabs { css, open_tab }
-import ./fixtures { five_walkers, six_walkers }
+import ./fixtures { outvoted_strollers, rival_top_ups }
 import ./pages { fill_in_club, open_club, slide }
 
 with test_tabs
 
 test "the camps count the members by how many outings they can join" {
-  tab = open_club(five_walkers())
+  tab = open_club(outvoted_strollers())
   expect tab.texts(css(".camps strong")) == ["2", "0", "3", "0", "0", "0", "0"]
   slide(tab, 100)
   expect tab.texts(css(".camps strong")) == ["1", "3", "1", "0", "0", "0", "0"]
@@ -16,7 +16,7 @@ test "the top camp also takes those with seven or eight outings" {
 }
 
 test "each hiker stands over their own camp, in the color of what they ticked" {
-  tab = open_club(five_walkers())
+  tab = open_club(outvoted_strollers())
   camps = tab.bounding_boxes(css(".camps li"))
   for (label, camp, terrain) in [("Cy: 2 outings", 2, "summit"), ("Di: 0 outings", 0, "gentle")] {
     hiker = tab.bounding_box(label)
@@ -39,7 +39,7 @@ test "a new club's mountain says to add outings, and not to slide" {
 }
 
 test "the key explains grey hikers just when there are any" {
-  tab = open_club(six_walkers(woods_day: 8))
+  tab = open_club(rival_top_ups(woods_day: 8))
   expect tab.attribute("Flo: 0 outings", "data-terrain") is none
   expect tab.texts(css(".legend .terrain:not([data-terrain])")) == ["Ticked nothing"]
 

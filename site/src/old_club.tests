@@ -41,6 +41,6 @@ test "an earlier release's outings aren't booked" {
     == Club { name: "Old", budget: 100, outings: [outing(0, "Peak", 1, 500)] }
 }
 
-test "the last release can't read a club from this one, so it can't drop the marks" {
+test "a release from before bookings can't read a club from this one, so it can't drop the marks" {
   expect json.try_decode<ClubV3>(json.encode(Club { name: "New", budget: 100 })) is none
 }

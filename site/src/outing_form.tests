@@ -1,12 +1,14 @@
 import json
 import test_tabs { BrowserTab, css, open_tab }
-import ./fixtures { booked_lake, five_walkers, may, peak_ridge_and_woods, with_booked }
-import ./pages { add_outing, book, edit_outing, fill_in_outing, open_club, remove_outing, spending, the_mark }
+import ./fixtures { booked_lake, may, outvoted_strollers, peak_ridge_and_woods, with_booked }
+import ./pages {
+  add_outing, book, edit_outing, fill_in_outing, open_club, remove_outing, spending, the_mark,
+}
 
 with test_tabs
 
 test "a new outing goes in its own month" {
-  tab = open_club(five_walkers())
+  tab = open_club(outvoted_strollers())
   fill_in_outing(tab, " Caves ", "2028-05-06", "99.5")
   tab.type("Terrain", "summit")
   tab.click("Save")
@@ -18,7 +20,7 @@ test "a new outing goes in its own month" {
 
 test "a form that's half filled or mistyped adds nothing" {
   set_time_limit(120s)
-  tab = open_club(five_walkers())
+  tab = open_club(outvoted_strollers())
   for (name, date, cost) in [
     ("  ", "2027-06-05", "10"),
     ("Caves", "", "10"),
@@ -35,7 +37,7 @@ test "a form that's half filled or mistyped adds nothing" {
 }
 
 test "an outing with a new cost keeps its ticks, and the season is counted again" {
-  tab = open_club(five_walkers())
+  tab = open_club(outvoted_strollers())
   edit_outing(tab, "Lake")
   expect tab.value("Date") == "2027-05-15" and tab.value("Terrain") == "gentle"
   tab.type("Cost of the bus ($)", "50")
@@ -44,7 +46,7 @@ test "an outing with a new cost keeps its ticks, and the season is counted again
 }
 
 test "a removed outing's ticks don't pass to a new one, and Undo brings them back" {
-  tab = open_club(five_walkers())
+  tab = open_club(outvoted_strollers())
   remove_outing(tab, "Peak")
   add_outing(tab, "Caves", "2027-05-01", "10")
   expect tab.texts(css(".facts"))[0] == "$10 · 0 ticks"
@@ -54,7 +56,7 @@ test "a removed outing's ticks don't pass to a new one, and Undo brings them bac
 }
 
 test "a form doesn't overwrite what another tab did meanwhile" {
-  first = open_club(five_walkers())
+  first = open_club(outvoted_strollers())
   second = open_tab("/")
   edit_outing(first, "Lake")
   edit_outing(second, "Lake")
@@ -230,10 +232,10 @@ test "a booking that doesn't fit is refused, before any question about ticks" {
 }
 
 test "two tabs can't book one date between them" {
-  tab = open_club(five_walkers())
+  tab = open_club(outvoted_strollers())
   edit_outing(tab, "Woods")
   tab.click(the_mark())
-  theirs = json.encode(with_booked(five_walkers(), ["Ridge"]))
+  theirs = json.encode(with_booked(outvoted_strollers(), ["Ridge"]))
   tab.store(:unsent, "club", theirs, is_heard: each(true, false))
   tab.click("Save")
   expect tab.has_text(css("dialog .alert"), "already booked for that date")

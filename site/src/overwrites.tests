@@ -2,28 +2,28 @@
 import json
 import test_tabs { BrowserTab, css }
 import ./club { Club, Member, Outing }
-import ./fixtures { five_walkers }
+import ./fixtures { outvoted_strollers }
 import ./pages { choose_file, edit_outing, fill_in_club, open_club, pick }
 
 pub table Overwrite | has_dialog: Bool {
-  tick          | false
-  move          | false
-  raise         | false
-  details       | true
-  edit_outing   | true
-  keep_ticks    | true
-  clear_ticks   | true
-  remove_outing | true
-  edit_member   | true
-  remove_member | true
-  new_club      | true
-  load_example  | true
-  open_file     | true
+  tick              | false
+  move              | false
+  raise             | false
+  details           | true
+  edit_outing       | true
+  keep_ticks        | true
+  clear_ticks       | true
+  remove_outing     | true
+  edit_member       | true
+  remove_member     | true
+  new_club          | true
+  load_example      | true
+  open_file         | true
 }
 
 // Takes every step but the last, and returns what's left to click.
 pub fn begin(overwrite: Overwrite, has_unsaved: Bool = false) -> (BrowserTab, Text) {
-  var walkers = five_walkers()
+  var walkers = outvoted_strollers()
   if overwrite == :move { walkers.budget = 650_00 }
   tab = open_club(walkers)
   if has_unsaved { rename_unsaved(tab) }
@@ -43,7 +43,7 @@ pub fn begin(overwrite: Overwrite, has_unsaved: Bool = false) -> (BrowserTab, Te
       fill_in_club(tab, "Trampers", "1")
     }
     :load_example => pick(tab, "Load the example")
-    :open_file => choose_file(tab, json.encode(five_walkers()))
+    :open_file => choose_file(tab, json.encode(outvoted_strollers()))
   }
 
   last_click: Text = match overwrite {
@@ -69,7 +69,7 @@ fn rename_unsaved(tab: BrowserTab) {
 }
 
 pub fn changed_throughout() -> Club {
-  walkers = five_walkers()
+  walkers = outvoted_strollers()
   Club {
     name: "Renamed",
     currency: :euro,

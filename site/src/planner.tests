@@ -1,6 +1,6 @@
 import json
 import test_tabs { css, open_blank_tab, open_tab }
-import ./fixtures { five_walkers }
+import ./fixtures { outvoted_strollers }
 import ./overwrites { Overwrite, begin, changed_throughout }
 import ./pages {
   book, choose_file, crash, headline, open_club, pick, slide, spending, the_slider, the_switch,
@@ -22,13 +22,13 @@ test "no change writes over what another tab has saved since it was begun" {
 
 test "a tab that still shows the example asks before it replaces another tab's club" {
   tab = open_tab("/")
-  tab.store(:unsent, "club", json.encode(five_walkers()), is_heard: false)
+  tab.store(:unsent, "club", json.encode(outvoted_strollers()), is_heard: false)
   pick(tab, "Load the example")
   expect tab.is_visible("Replace Five Walkers?")
 }
 
 test "a tick outlasts a browser that's killed" {
-  tab = open_club(five_walkers())
+  tab = open_club(outvoted_strollers())
   tab.click("Members' ticks")
   tab.click("Di: Peak, May 1")
   crash(tab)
@@ -51,7 +51,7 @@ test "the slider and the switch outlast a browser that's killed, and so do a fil
   }
 }
 
-test "the settings that the last release saved count until they're changed" {
+test "settings from before they outlasted a crash count until they're changed" {
   set_time_limit(120s)
   tab = open_blank_tab()
   tab.store(:local, "percent", "100")
@@ -70,12 +70,12 @@ test "the settings that the last release saved count until they're changed" {
 
 test "a club that an earlier release saved can be changed, and that release's copy is left alone" {
   tab = open_blank_tab()
-  tab.store(:local, "club", json.encode(five_walkers()))
+  tab.store(:local, "club", json.encode(outvoted_strollers()))
   tab.visit("/")
   tab.click(css(".suggestion", showing: "Raise"))
   tab.reload()
   expect spending(tab) == "3 outings for $570 of $600"
-  expect tab.stored(:local, "club") == json.encode(five_walkers())
+  expect tab.stored(:local, "club") == json.encode(outvoted_strollers())
 }
 
 test "a club that the first release saved with two Anns isn't lost" {

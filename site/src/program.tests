@@ -1,14 +1,16 @@
 import test_tabs { css, open_tab }
 import ./club { Club }
 import ./fixtures {
-  booked_lake, booked_picnic, five_walkers, outing, peak_and_lake, rival_weekends,
+  booked_lake, booked_picnic, outing, outvoted_strollers, peak_and_lake, rival_weekends,
 }
-import ./pages { headline, open_club, open_topped_up, pick, set_budget, slide, spending, the_switch }
+import ./pages {
+  headline, open_club, open_topped_up, pick, set_budget, slide, spending, the_switch,
+}
 
 with test_tabs
 
 test "the calendar lists every outing by date, with its cost and its ticks" {
-  tab = open_club(five_walkers())
+  tab = open_club(outvoted_strollers())
   expect tab.texts(css(".months h3")) == ["May 2027"]
   expect tab.texts(css(".outing strong")) == ["Peak", "Ridge", "Woods", "Lake"]
   expect tab.texts(css(".when")) == ["Sat, May 1", "Sat, May 8", "Sat, May 8", "Sat, May 15"]
@@ -17,7 +19,7 @@ test "the calendar lists every outing by date, with its cost and its ticks" {
 }
 
 test "each outing says why it was chosen or wasn't, and the spending adds up" {
-  tab = open_club(five_walkers(), percent: 60)
+  tab = open_club(outvoted_strollers(), percent: 60)
   expect tab.texts(css(".chosen strong")) == ["Woods", "Lake"]
   expect tab.texts(css(".verdict"))
     == ["Not enough money", "Woods has the date", "Paid by the vote", "Paid from shares"]
@@ -33,7 +35,7 @@ test "each outing says why it was chosen or wasn't, and the spending adds up" {
 }
 
 test "with no members nothing is chosen" {
-  tab = open_club(Club { ..five_walkers(), members: [] })
+  tab = open_club(Club { ..outvoted_strollers(), members: [] })
   expect tab.texts(css(".verdict")) == List.filled(4, "Nobody ticked it")
   expect spending(tab) == "0 outings for $0 of $500"
 }

@@ -1,12 +1,12 @@
 import json
 import test_tabs { css, open_tab, role }
-import ./fixtures { booked_lake, booked_picnic, five_walkers, peak_and_lake, six_walkers }
+import ./fixtures { booked_lake, booked_picnic, outvoted_strollers, peak_and_lake, rival_top_ups }
 import ./pages { add_outing, open_club, open_outing, open_topped_up, pick, remove_outing }
 
 with test_tabs
 
 test "a receipt lists just the supporters, with what each pays" {
-  tab = open_club(five_walkers(), percent: 100)
+  tab = open_club(outvoted_strollers(), percent: 100)
   open_outing(tab, "Ridge")
   expect tab.has_text(css(".reason"), "Nobody pays more than $85.")
   expect tab.texts(css(".supporters span")) == ["Ann", "Bo", "Cy"]
@@ -20,14 +20,14 @@ test "a receipt lists just the supporters, with what each pays" {
 }
 
 test "nobody is charged for an outing that the vote chose" {
-  tab = open_club(five_walkers())
+  tab = open_club(outvoted_strollers())
   open_outing(tab, "Ridge")
   expect tab.has_text(css(".reason"), "Chosen by the popularity vote")
   expect tab.texts(css(".supporters li > *")) == ["Ann", "Bo", "Cy"]
 }
 
 test "an outing that costs too much says what's left to pay for it" {
-  tab = open_club(five_walkers(), percent: 70)
+  tab = open_club(outvoted_strollers(), percent: 70)
   open_outing(tab, "Peak")
   expect tab.has_text(css(".reason"), "have $150 left in their shares, and the vote has $70.")
 }
@@ -45,7 +45,7 @@ test "an outing that wasn't chosen says which has its date, or that nobody ticke
 }
 
 test "the receipt of an outing from a top-up round has the top-up, the fare and each payment" {
-  tab = open_topped_up(six_walkers(woods_day: 15))
+  tab = open_topped_up(rival_top_ups(woods_day: 15))
   open_outing(tab, "Woods")
   expect tab.texts(css(".reason.chosen")) == [
     "Chosen with a top-up of $30 for every member, and paid by its supporters. Nobody pays more than the fare of $130.",
@@ -97,7 +97,7 @@ test "on a phone, a long receipt opens at its title" {
 }
 
 test "a receipt whose outing was removed doesn't come back for the next to have its id" {
-  first = open_club(five_walkers())
+  first = open_club(outvoted_strollers())
   open_outing(first, "Peak")
   second = open_tab("/")
   remove_outing(second, "Peak")
@@ -111,16 +111,16 @@ test "a receipt whose outing was removed doesn't come back for the next to have 
 test "a receipt closes for good just when its own outing goes or changes" {
   set_time_limit(120s)
   at = each(0, 1)
-  var changed = five_walkers()
+  var changed = outvoted_strollers()
   if each(true, false) {
     _ = changed.outings.remove(at)
   } else {
     changed.outings[at].name = "Caves"
   }
 
-  tab = open_club(five_walkers())
+  tab = open_club(outvoted_strollers())
   open_outing(tab, "Peak")
-  for saved in [changed, five_walkers()] {
+  for saved in [changed, outvoted_strollers()] {
     tab.store(:unsent, "club", json.encode(saved))
     expect tab.count(css("dialog")) == if at == 0 { 0 } else { 1 }
   }

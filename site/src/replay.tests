@@ -2,14 +2,14 @@ import test_tabs { BrowserTab, css }
 import ./club { Club }
 import ./example
 import ./fixtures {
-  booked_lake, five_walkers, four_walkers, peak_ridge_and_woods, rival_weekends, six_walkers,
-  with_booked,
+  booked_lake, outvoted_strollers, peak_ridge_and_woods, rival_top_ups, rival_weekends,
+  vote_then_top_up, with_booked,
 }
 import ./pages { open_club, open_topped_up, slide }
 
 with test_tabs
 
-fn open_count(percent: Int, club: Club = five_walkers()) -> BrowserTab {
+fn open_count(percent: Int, club: Club = outvoted_strollers()) -> BrowserTab {
   tab = open_club(club, percent)
   tab.click("The count")
   tab
@@ -95,7 +95,7 @@ test "a round doesn't say that nothing else could be afforded if something waite
 }
 
 test "the top-up rounds are numbered on from the purchases, and each shows its sums" {
-  tab = open_topped_up(six_walkers(woods_day: 15))
+  tab = open_topped_up(rival_top_ups(woods_day: 15))
   tab.click("The count")
   expect tab.texts(css(".purchases span")) == ["1. Peak"]
   expect tab.texts(css(".top-ups .line > *")) == ["2. Woods", "$30 top-up", "3. Ridge", "$0 top-up"]
@@ -122,7 +122,7 @@ test "the top-up rounds are numbered on from the purchases, and each shows its s
 }
 
 test "if the shares buy nothing, the first round is a top-up, listed after the vote" {
-  tab = open_topped_up(four_walkers(), percent: 50)
+  tab = open_topped_up(vote_then_top_up(), percent: 50)
   tab.click("The count")
   expect tab.texts(css(".order li span")) == ["Ridge", "1. Lake"]
   expect tab.is_visible("Round 1: Lake") and tab.is_disabled("Previous round")
@@ -141,7 +141,7 @@ test "the example's top-ups are rounds 10 and 11" {
 }
 
 test "the count tells outings that share a name apart by date, and gives no other a date" {
-  var walkers = six_walkers(woods_day: 15)
+  var walkers = rival_top_ups(woods_day: 15)
   (walkers.outings[0].name, walkers.outings[1].name) = ("Summit", "Summit")
   tab = open_topped_up(walkers)
   tab.click("The count")
@@ -165,7 +165,7 @@ test "a booked outing is listed first, and the rounds still start at one" {
 }
 
 test "booked outings are listed by date, with their dates if they share a name" {
-  var walkers = with_booked(five_walkers(), ["Peak", "Lake", "Woods"])
+  var walkers = with_booked(outvoted_strollers(), ["Peak", "Lake", "Woods"])
   walkers.outings[2].name = "Peak"
   expect open_count(0, club: walkers).texts(css(".booked span"))
     == ["Peak, May 1", "Woods", "Peak, May 15"]
@@ -184,7 +184,7 @@ test "the count doesn't say to move the slider if the bookings leave the shares 
   (walkers, says_to_move) = each(
     (booked_lake(), true),
     (Club { ..booked_lake(), budget: 240_00 }, false),
-    (with_booked(five_walkers(), ["Peak", "Lake", "Woods"]), false),
+    (with_booked(outvoted_strollers(), ["Peak", "Lake", "Woods"]), false),
   )
   tab = open_count(0, club: walkers)
   expect tab.has_text(css(".round"), "Shares of $0 buy nothing.")

@@ -1,14 +1,14 @@
 import ./club { max_cents }
 import ./example
 import ./fixtures {
-  booked_lake, booked_picnic, five_walkers, member, outing, peak_ridge_and_woods, rival_weekends,
-  with_booked,
+  booked_lake, booked_picnic, member, outing, outvoted_strollers, peak_ridge_and_woods,
+  rival_weekends, with_booked,
 }
 
 fn names(outings: [Outing]) -> List<Text> { outings.map(it => it.name) }
 
 test "the vote alone leaves the strollers out, and equal shares take one of them" {
-  walkers = five_walkers()
+  walkers = outvoted_strollers()
   (by_vote, by_shares) = (plan(walkers, 0), plan(walkers, 100))
   expect names(by_vote.outings) == ["Ridge", "Peak"] and by_vote.cost() == 450_00
   expect by_vote.left_out(walkers).map(it => it.name) == ["Di", "Ed"]
@@ -18,7 +18,7 @@ test "the vote alone leaves the strollers out, and equal shares take one of them
 
 test "what's left in the shares isn't handed to the vote" {
   // The 180 that's left would lift the pot of 200 enough for the ridge or the peak.
-  season = plan(five_walkers(), 60)
+  season = plan(outvoted_strollers(), 60)
   expect season.share == 60_00 and season.pot == 200_00
   expect season.ledger.balances == [60_00, 60_00, 0, 0, 60_00]
   expect names(season.outings) == ["Lake", "Woods"] and names(season.elected) == ["Woods"]
@@ -26,9 +26,9 @@ test "what's left in the shares isn't handed to the vote" {
 
 test "a club with no members, no outings or no money has an empty season" {
   percent = each(0, 50, 100)
-  expect plan(Club { ..five_walkers(), members: [] }, percent).outings == []
-  expect plan(Club { ..five_walkers(), outings: [] }, percent).outings == []
-  expect plan(Club { ..five_walkers(), budget: 0 }, percent).outings == []
+  expect plan(Club { ..outvoted_strollers(), members: [] }, percent).outings == []
+  expect plan(Club { ..outvoted_strollers(), outings: [] }, percent).outings == []
+  expect plan(Club { ..outvoted_strollers(), budget: 0 }, percent).outings == []
 }
 
 test "the largest budget can all go on one outing" {
@@ -43,7 +43,7 @@ test "the largest budget can all go on one outing" {
 }
 
 test "with nothing in the shares, a free outing can't take the date of a more popular one" {
-  var walkers = five_walkers()
+  var walkers = outvoted_strollers()
   walkers.outings[3].cost = 0
   expect names(plan(walkers, 0).outings) == ["Ridge", "Peak"]
 }
@@ -120,7 +120,7 @@ test "a booked outing is in the season even if nobody ticked it, or there are no
 
 test "a booked outing keeps its date from a more ticked one, and may take the whole budget" {
   budget = each(500_00, 80_00)
-  walkers = Club { ..with_booked(five_walkers(), ["Woods"]), budget }
+  walkers = Club { ..with_booked(outvoted_strollers(), ["Woods"]), budget }
   season = plan(walkers, each(0, 50, 100), each(false, true))
   expect names(season.outings.filter(it => it.date.day == 8)) == ["Woods"]
   expect season.cost() <= budget
@@ -141,7 +141,7 @@ test "nor are they newcomers in a top-up round" {
     outings: [
       outing(0, "Peak", 1, 100_00), outing(1, "Ridge", 8, 310_00), outing(2, "Lake", 15, 250_00),
     ],
-    members: fixtures.four_walkers().members,
+    members: fixtures.vote_then_top_up().members,
   }
 
   season = plan(with_booked(walkers, ["Peak"]), 100, spends_rest: true)

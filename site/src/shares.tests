@@ -1,4 +1,4 @@
-import ./fixtures { five_walkers, member, outing }
+import ./fixtures { member, outing, outvoted_strollers }
 
 fn bought(ledger: Ledger) -> List<Text> { ledger.purchases.map(it => it.outing.name) }
 
@@ -9,7 +9,7 @@ fn club_of(outings: List<Outing>, members: List<club.Member>) -> Club {
 test "the lowest fare goes first, and each purchase changes the fares that follow" {
   // The fares start at 80, 70, 60 and 80. The lake leaves Cy with 40, which lifts the ridge's fare
   // to 85. The woods wait, with one newcomer to its two, so Ann and Bo make up what Cy lacks.
-  ledger = spend(five_walkers(), 100_00)
+  ledger = spend(outvoted_strollers(), 100_00)
   expect bought(ledger) == ["Lake", "Ridge"]
   expect ledger.purchases.map(it => it.fare) == [60_00, 85_00]
   expect ledger.purchases[1].payments == [85_00, 85_00, 40_00, 0, 0]

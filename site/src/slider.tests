@@ -1,13 +1,13 @@
 import test_tabs { css, open_tab, wait }
 import ./club { Club, max_members, max_outings }
 import ./example
-import ./fixtures { booked_lake, five_walkers, may, member, outing, with_booked }
+import ./fixtures { booked_lake, may, member, outing, outvoted_strollers, with_booked }
 import ./pages { headline, open_club, set_budget, slide, spending, the_slider, the_switch }
 
 with test_tabs
 
 test "the slider moves money from the vote to the shares" {
-  tab = open_club(five_walkers())
+  tab = open_club(outvoted_strollers())
   expect headline(tab) == "2 of 5 members have nothing to join"
   expect tab.texts(css(".slider strong")) == ["$500", "$0"]
 
@@ -21,7 +21,7 @@ test "the slider moves money from the vote to the shares" {
 }
 
 test "the slider stays where it was after a reload" {
-  tab = open_club(five_walkers(), percent: 35)
+  tab = open_club(outvoted_strollers(), percent: 35)
   tab.reload()
   expect tab.value(the_slider) == "35"
 }
@@ -29,7 +29,7 @@ test "the slider stays where it was after a reload" {
 test "a bar shows who each setting leaves out, and a click on it moves the slider" {
   // At 20%, shares of $20 buy nothing, and the vote's $400 takes the ridge and the lake.
   // The woods have a date of their own here, so that at 100% the shares take everyone.
-  var walkers = five_walkers()
+  var walkers = outvoted_strollers()
   walkers.outings[3].date = may(22)
   tab = open_club(walkers)
   for (percent, left_out, height) in [(0, "2", "28px"), (20, "1", "15px"), (100, "0", "2px")] {

@@ -1,8 +1,8 @@
-import ./fixtures { five_walkers }
+import ./fixtures { outvoted_strollers }
 
 test "the sweep goes from the vote alone to shares alone" {
-  expect stop_at(five_walkers(), 0, false) == Stop { percent: 0, left_out: 2 }
-  expect stop_at(five_walkers(), 100, false) == Stop { percent: 100, left_out: 1 }
+  expect stop_at(outvoted_strollers(), 0, false) == Stop { percent: 0, left_out: 2 }
+  expect stop_at(outvoted_strollers(), 100, false) == Stop { percent: 100, left_out: 1 }
 }
 
 test "the best stop is the nearest of those that leave the fewest out" {

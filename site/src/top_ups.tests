@@ -1,5 +1,5 @@
 import ./example
-import ./fixtures { four_walkers, member, outing, peak_and_lake, six_walkers }
+import ./fixtures { member, outing, peak_and_lake, rival_top_ups, vote_then_top_up }
 import ./season { Season, plan }
 
 // Each round's outing, newcomers, top-up and fare.
@@ -26,17 +26,17 @@ test "an outing may take all that's unspent, but not a cent more" {
 }
 
 test "more newcomers beat a smaller top-up, and someone who ticked nothing gets it too" {
-  season = plan(six_walkers(woods_day: 8), 100, spends_rest: true)
+  season = plan(rival_top_ups(woods_day: 8), 100, spends_rest: true)
   expect rounds_of(season) == [("Woods", 2, 30_00, 130_00)]
   expect season.balances()[5] == 130_00 and season.top_ups[0].unspent == 190_00
 
-  var without_woods = six_walkers(woods_day: 8)
+  var without_woods = rival_top_ups(woods_day: 8)
   without_woods.outings.truncate(2)
   expect rounds_of(plan(without_woods, 100, spends_rest: true)) == [("Ridge", 0, 3_34, 53_34)]
 }
 
 test "a top-up is kept for later rounds, which may need none" {
-  season = plan(six_walkers(woods_day: 15), 100, spends_rest: true)
+  season = plan(rival_top_ups(woods_day: 15), 100, spends_rest: true)
   expect rounds_of(season) == [("Woods", 2, 30_00, 130_00), ("Ridge", 0, 0, 53_34)]
   expect season.top_ups[1].purchase.payments == [53_33, 53_33, 53_34, 0, 0, 0]
   expect season.top_ups[1].unspent == 30_00
@@ -44,7 +44,7 @@ test "a top-up is kept for later rounds, which may need none" {
 
 test "those whom the vote gave an outing aren't newcomers, and their balances aren't money" {
   // Ann, Bo and Cy end with $310 each, but the peak's $280 is more than the club has left.
-  season = plan(four_walkers(), 50, spends_rest: true)
+  season = plan(vote_then_top_up(), 50, spends_rest: true)
   expect season.ledger.purchases == [] and season.elected.map(it => it.name) == ["Ridge"]
   expect rounds_of(season) == [("Lake", 1, 235_00, 310_00)]
   expect season.balances() == [310_00, 310_00, 310_00, 0] and season.top_ups[0].unspent == 50_00

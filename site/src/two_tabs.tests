@@ -4,7 +4,7 @@ import json
 import random
 import test_tabs { BrowserTab, css, open_tab }
 import ./club { Club }
-import ./fixtures { five_walkers }
+import ./fixtures { outvoted_strollers }
 import ./pages { has_warning, is_asking, open_club, slide, the_slider }
 
 with test_tabs
@@ -59,7 +59,7 @@ fn take_step(tab: BrowserTab, step: Step, roll: Int) -> Bool {
 test "whatever two tabs do, neither loses work without asking" {
   set_time_limit(300s)
   var dice = random.new(each(1, 2, 3, 4))
-  tabs = [open_club(five_walkers()), open_tab("/")]
+  tabs = [open_club(outvoted_strollers()), open_tab("/")]
   for tab in tabs { tab.click("Members' ticks") }
 
   // Whether each tab has changes of its own that a save by the other has overtaken.

@@ -1,7 +1,7 @@
-import ./fixtures { five_walkers }
+import ./fixtures { outvoted_strollers }
 
 fn elected(pot: Cents, taken: [Outing] = []) -> List<Text> {
-  elect(five_walkers(), pot, taken).map(outing => outing.name)
+  elect(outvoted_strollers(), pot, taken).map(outing => outing.name)
 }
 
 test "the most ticked go first, and of those the cheaper" {
@@ -14,5 +14,5 @@ test "an outing that doesn't fit is passed over for one that does" {
 }
 
 test "a date that's already taken is left alone" {
-  expect elected(900_00, taken: [five_walkers().outings[3]]) == ["Peak", "Lake"]
+  expect elected(900_00, taken: [outvoted_strollers().outings[3]]) == ["Peak", "Lake"]
 }
