@@ -6,6 +6,7 @@ import ./club { Club, Member, Outing }
 import ./dialogs
 import ./edits
 import ./planner
+import ./words
 
 // `joinable` is the number that the row was sorted by, which ticks may since have changed.
 data Row { id: Size, name: Text, joinable: Size }
@@ -98,11 +99,11 @@ view OutingHeader(outing: Outing) {
     scope="col"
     class.chosen={@is_chosen}
     data-terrain={outing.terrain.name}
-    data-tip={planner.title(outing)}
+    data-tip={words.title(outing)}
   >
     <span class="upright">
       <b>{outing.name}</b>
-      <small>{planner.short_date(outing.date)}</small>
+      <small>{words.short_date(outing.date)}</small>
     </span>
     if @is_chosen { <span class="sr-only">"In the season"</span> }
   </th>
@@ -116,7 +117,7 @@ view Tick(member: Member, outing: Outing) {
   >
     <input
       type="checkbox"
-      aria-label="{member.name}: {planner.title(outing)}"
+      aria-label="{member.name}: {words.title(outing)}"
       checked={member.has_ticked(outing)}
       on.change={planner.change(club => edits.set_tick(edit club, member, outing, checked))}
     />

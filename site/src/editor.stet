@@ -6,6 +6,7 @@ import ./club { Club, Name }
 import ./dialogs
 import ./edits { Refusal }
 import ./planner
+import ./words
 
 // A sum of money as it's typed.
 pub type Amount = Decimal(2) where 0 <= it <= 1_000_000, "Enter a sum from 0 to 1,000,000."
@@ -14,7 +15,7 @@ pub fn read_name(typed: Str) -> Name? { Name.of(unicode.trim(typed)) }
 
 // Makes a form's change and closes the form, or else returns why it couldn't.
 pub fn submit(make_change: fn(edit Club) fails Refusal) -> Text? {
-  planner.change(make_change) catch refusal { return refusal.message(planner.club.currency) }
+  planner.change(make_change) catch refusal { return words.refusal(refusal) }
   dialogs.close()
   none
 }

@@ -6,7 +6,6 @@ import ./club {
   Cents, Club, Currency, Member, Name, Outing, Outings, are_namesakes, booked_cost,
   is_double_booked, max_members, max_outings,
 }
-import ./words
 
 pub type Refusal =
   | too_many_outings
@@ -15,19 +14,6 @@ pub type Refusal =
   | double_booked
   | overbooked(cost: Int, budget: Cents)
   | changed_elsewhere
-
-pub fn Refusal.message(self, currency: Currency) -> Text {
-  match self {
-    :too_many_outings => "A club can have at most {max_outings} outings."
-    :too_many_members => "A club can have at most {max_members} members."
-    :name_taken => "Another member has that name. Add an initial to tell them apart."
-    :double_booked => "Another outing is already booked for that date."
-    :overbooked(cost, budget) =>
-      "What's booked would cost {words.money(cost, currency)}, which is more than a budget of "
-        + "{words.money(budget, currency)}."
-    :changed_elsewhere => "This was changed in another tab. Cancel, and open it again."
-  }
-}
 
 // A season has every booked outing, so it couldn't keep its rules if they didn't.
 fn check_bookings(outings: Outings, budget: Cents) {

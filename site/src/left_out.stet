@@ -3,7 +3,7 @@ import avatar { Avatar }
 import icons { Icon }
 import ./club { Member }
 import ./dialogs
-import ./planner { money }
+import ./planner
 import ./remedies { Change }
 import ./season { plan }
 import ./sweep { Stop }
@@ -40,9 +40,9 @@ view Suggestions() {
   if @best is some(stop) and stop.left_out < planner.left_out.size {
     <SuggestedSetting stop={stop}/>
   }
-  for remedy in @found key describe(remedy.change) {
+  for remedy in @found key words.suggestion(remedy.change) {
     <Suggestion
-      label={describe(remedy.change)}
+      label={words.suggestion(remedy.change)}
       left_out={remedy.left_out}
       newly_left_out={remedy.newly_left_out}
       caveat={caveat_of(remedy.change)}
@@ -73,15 +73,6 @@ view SuggestedSetting(stop: Stop) {
     newly_left_out={planner.season.newly_left_out(planner.club, @there)}
     on.accept={planner.slide_to(stop.percent)}
   />
-}
-
-fn describe(change: Change) -> Text {
-  match change {
-    :move(outing, date) if planner.ambiguous_outings.has(outing.id) =>
-      "Move {outing.name} from {planner.short_date(outing.date)} to {planner.short_date(date)}"
-    :move(outing, date) => "Move {outing.name} to {planner.short_date(date)}"
-    :raise_budget(_, budget) => "Raise the budget to {money(budget)}"
-  }
 }
 
 fn caveat_of(change: Change) -> Text? {

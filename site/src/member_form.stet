@@ -2,7 +2,8 @@
 import ./club { Member, Outing }
 import ./editor { Editor, NameField }
 import ./edits
-import ./planner { money }
+import ./planner
+import ./words { money }
 
 pub view MemberForm(before: Member?) {
   var name: Text = before?.name else ""
@@ -63,11 +64,11 @@ pub view MemberForm(before: Member?) {
           <label>
             <input
               type="checkbox"
-              aria-label={planner.title(outing)}
+              aria-label={words.title(outing)}
               checked={@ticks.has(outing.id)}
               on.change={set_tick(outing, checked)}
             />
-            <span class="terrain" data-terrain={outing.terrain.name}>{planner.title(outing)}</span>
+            <span class="terrain" data-terrain={outing.terrain.name}>{words.title(outing)}</span>
             <Charge outing={outing} position={@position}/>
           </label>
         }

@@ -1,14 +1,12 @@
 // The page's state: the club, the slider, the switch, and the season that follows from them.
 import json
 import storage
-import time
 import extra/undo
-import ./club { Club, Outing }
+import ./club { Club }
 import ./example
 import ./kept { Kept }
 import ./season { Percent, plan }
 import ./sweep { Stop }
-import ./words
 
 var history = undo.History<Club>.new(max_steps: 200)
 
@@ -45,8 +43,6 @@ pub live percent = @kept_percent.shown
 pub live spends_rest = @kept_spends_rest.shown
 pub live season = plan(@club, @percent, @spends_rest)
 pub live left_out = @season.left_out(@club)
-live shows_years = @club.spans_years()
-pub live ambiguous_outings = @club.ambiguous_outings()
 pub live can_undo = @history.can_undo()
 pub live can_redo = @history.can_redo()
 
@@ -179,18 +175,4 @@ fn catch_up() {
 
   // Someone who makes room by clearing the storage leaves no other club to ask about.
   if @is_contested and saved_text() is none { @kept_club.keep_own() }
-}
-
-pub fn money(cents: Int) -> Text { words.money(cents, @club.currency) }
-
-// Every date on the page comes from one of these, so that a mistyped year can be seen.
-pub fn short_date(date: time.Date) -> Text { words.short_date(date, @shows_years) }
-pub fn day(date: time.Date) -> Text { words.day(date, @shows_years) }
-
-// A club may offer the same walk twice, so a name alone doesn't say which outing is meant.
-pub fn title(outing: Outing) -> Text { "{outing.name}, {short_date(outing.date)}" }
-
-// The name alone, where that's enough.
-pub fn short_title(outing: Outing) -> Text {
-  if @ambiguous_outings.has(outing.id) { title(outing) } else { outing.name }
 }

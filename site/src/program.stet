@@ -5,8 +5,8 @@ import time
 import ./club { Outing, Terrain }
 import ./dialogs
 import ./outcome
-import ./planner { money }
-import ./words
+import ./planner
+import ./words { money }
 
 pub view Program() {
   live calendar = planner.club.calendar()
@@ -111,7 +111,7 @@ view Card(outing: Outing) {
     class.chosen={@fate.is_chosen()}
     data-terrain={outing.terrain.name}
   >
-    <span class="when">{planner.day(outing.date)} <TerrainIcon terrain={outing.terrain}/></span>
+    <span class="when">{words.day(outing.date)} <TerrainIcon terrain={outing.terrain}/></span>
     <strong>{outing.name}</strong>
     <span class="facts">
       "{money(outing.cost)} · {planner.club.support(outing).with_noun("tick", "ticks")}"

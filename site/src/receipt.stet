@@ -3,7 +3,8 @@ import widgets/dialog
 import ./club { Outing }
 import ./dialogs
 import ./outcome { Outcome }
-import ./planner { money }
+import ./planner
+import ./words { money }
 
 pub view Receipt(outing: Outing) {
   live fate = outcome.of(outing, planner.club, planner.season)
@@ -13,7 +14,7 @@ pub view Receipt(outing: Outing) {
       <hgroup>
         <h2 tabindex="-1" autofocus>{outing.name}</h2>
         <p class="terrain" data-terrain={outing.terrain.name}>
-          "{outing.terrain.label} · {planner.day(outing.date)} · {money(outing.cost)}"
+          "{outing.terrain.label} · {words.day(outing.date)} · {money(outing.cost)}"
         </p>
       </hgroup>
       <p class="reason" class.chosen={@fate.is_chosen()}>{explain(@fate, outing)}</p>

@@ -1,7 +1,8 @@
 // The count, a round at a time, with every member's share as it's spent.
 import icons { Icon }
-import ./planner { money, short_title }
+import ./planner
 import ./rounds { PassedOver, Round }
+import ./words { money, short_title }
 
 pub view Replay() {
   var picked: Size = 0
@@ -87,7 +88,7 @@ view Cheaper(round: Round) {
     <h3>"Cheaper, but passed over"</h3>
     <ul>
       for passed in @cheaper key passed.offer.outing.id {
-        <li><b>{planner.title(passed.offer.outing)}</b>{explain(passed)}</li>
+        <li><b>{words.title(passed.offer.outing)}</b>{explain(passed)}</li>
       }
     </ul>
   </div>

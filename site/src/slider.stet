@@ -1,6 +1,7 @@
 // The slider that trades money between the popularity vote and the equal shares.
-import ./planner { money }
+import ./planner
 import ./sweep
+import ./words { money }
 
 pub view Slider() {
   live in_shares = planner.club.free_budget() - planner.season.pot

@@ -75,7 +75,7 @@ fn replace_club(next: Club) -> Bool {
 pub action copy_program() {
   skip if running
 
-  if await Clipboard.write(words.program(planner.club, planner.season)) {
+  if await Clipboard.write(words.program()) {
     toasts.show("The program is copied.", kind: :success)
   } else {
     toasts.show("This browser wouldn't copy it.", kind: :error)

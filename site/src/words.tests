@@ -2,9 +2,9 @@ import test_tabs { BrowserTab, css }
 import ./fixtures { peak_ridge_and_woods }
 import ./pages { add_outing, open_club, open_outing, pick, remove_outing, slide }
 
-expect money(4500_00, :dollar) == "$4,500"
-expect money(1234_05, :euro) == "€1,234.05"
-expect money(0, :pound) == "£0"
+expect format_money(4500_00, :dollar) == "$4,500"
+expect format_money(1234_05, :euro) == "€1,234.05"
+expect format_money(0, :pound) == "£0"
 
 expect headline(0, 0) == "Nobody has joined yet"
 expect headline(0, 5) == "Everyone has an outing to join"
