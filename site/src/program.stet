@@ -4,6 +4,7 @@ import locale
 import time
 import ./club { Outing, Terrain }
 import ./dialogs
+import ./gauge { Fill }
 import ./outcome
 import ./planner
 import ./words { money }
@@ -53,16 +54,16 @@ view Spending() {
   live from_shares = planner.season.spent_from_shares()
   live with_top_ups = planner.season.spent_with_top_ups()
   live in_shares = planner.season.ledger.balances.sum()
-  live budget = F64(max(planner.club.budget, 1))
+  live budget = planner.club.budget
 
   <div class="spending">
     <div class="gauge" aria-hidden="true">
       if @has_booked {
-        <span class="by-booking" style.width="{100.0 * F64(@booked) / @budget}%"></span>
+        <Fill class="by-booking" part={@booked} whole={@budget}/>
       }
-      <span class="by-vote" style.width="{100.0 * F64(@by_vote) / @budget}%"></span>
-      <span class="by-shares" style.width="{100.0 * F64(@from_shares) / @budget}%"></span>
-      <span class="by-top-ups" style.width="{100.0 * F64(@with_top_ups) / @budget}%"></span>
+      <Fill class="by-vote" part={@by_vote} whole={@budget}/>
+      <Fill class="by-shares" part={@from_shares} whole={@budget}/>
+      <Fill class="by-top-ups" part={@with_top_ups} whole={@budget}/>
     </div>
     <div class="sums">
       <p>

@@ -1,5 +1,6 @@
 // The count, a round at a time, with every member's share as it's spent.
 import icons { Icon }
+import ./gauge { Fill }
 import ./planner
 import ./rounds { PassedOver, Round }
 import ./words { money, short_title }
@@ -189,7 +190,7 @@ view TopUps(current: Size, on.pick: Size) {
 view Purses(round: Round) {
   // In the top-up rounds, a full gauge is a share with all of its top-ups.
   live topped_up = if round.top_up is none { 0 } else { planner.season.topped_up() }
-  live share = F64(max(planner.season.share + @topped_up, 1))
+  live full = planner.season.share + @topped_up
 
   <ul class="purses" aria-label="What each member has left">
     for i, member in planner.club.members {
@@ -197,8 +198,8 @@ view Purses(round: Round) {
       <li class.supporter={member.has_ticked(round.purchase.outing)}>
         <span class="owner">{member.name}</span>
         <span class="gauge" aria-hidden="true">
-          <span class="by-shares" style.width="{100.0 * F64(left) / @share}%"></span>
-          <span class="paid" style.width="{100.0 * F64(paid) / @share}%"></span>
+          <Fill class="by-shares" part={left} whole={@full}/>
+          <Fill class="paid" part={paid} whole={@full}/>
         </span>
         <small class="left">"{money(left)} left"</small>
         if paid > 0 { <small class="paid">"pays {money(paid)}"</small> }
