@@ -1,6 +1,7 @@
 // Who has nothing to join, what they wanted, and what would help.
 import avatar { Avatar }
 import icons { Icon }
+import ./bars
 import ./club { Member }
 import ./dialogs
 import ./planner
@@ -30,11 +31,7 @@ pub view LeftOut() {
 
 view Suggestions() {
   live found = remedies.suggest(planner.club, planner.percent, planner.season)
-  live best = if planner.are_stops_stale {
-    none
-  } else {
-    sweep.best(planner.stops, planner.percent)
-  }
+  live best = if bars.are_stale { none } else { sweep.best(bars.stops, planner.percent) }
 
   if not planner.spends_rest { <SuggestedSwitch/> }
   if @best is some(stop) and stop.left_out < planner.left_out.size {

@@ -6,7 +6,6 @@ import ./club { Club }
 import ./example
 import ./kept { Kept }
 import ./season { Percent, plan }
-import ./sweep { Stop }
 
 var history = undo.History<Club>.new(max_steps: 200)
 
@@ -45,24 +44,6 @@ pub live season = plan(@club, @percent, @spends_rest)
 pub live left_out = @season.left_out(@club)
 pub live can_undo = @history.can_undo()
 pub live can_redo = @history.can_redo()
-
-// For a large club, the stops lag a moment behind each change.
-pub var stops = List<Stop>()
-pub var are_stops_stale = true
-
-task count_stops {
-  restart on @club, @spends_rest
-
-  @are_stops_stale = true
-  var counted = List<Stop>()
-  for setting in 0..=100 by sweep.step {
-    if sweep.is_slow(@club) { await sleep(20ms) }
-    counted.push(sweep.stop_at(@club, setting, @spends_rest))
-  }
-
-  @stops = counted
-  @are_stops_stale = false
-}
 
 // Changes the club as one step for Undo. If the change fails, the club stays as it was.
 pub fn change<E>(make_change: fn(edit Club) fails E) fails E {

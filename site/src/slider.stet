@@ -1,4 +1,5 @@
 // The slider that trades money between the popularity vote and the equal shares.
+import ./bars
 import ./planner
 import ./sweep
 import ./words { money }
@@ -44,10 +45,10 @@ pub view Slider() {
 
 // A bar over each of the slider's stops. The slider itself does this job for the keyboard.
 view Forecast() {
-  live most = max(1, planner.stops.map(stop => stop.left_out).max() else 0)
+  live most = max(1, bars.stops.map(stop => stop.left_out).max() else 0)
 
-  <div class="forecast" class.stale={planner.are_stops_stale}>
-    for stop in planner.stops {
+  <div class="forecast" class.stale={bars.are_stale}>
+    for stop in bars.stops {
       <button
         class="plain"
         class.nobody={stop.left_out == 0}
