@@ -8,6 +8,7 @@ import widgets/tooltips
 import ./ballots { Ballots }
 import ./club_form { ClubForm }
 import ./dialogs
+import ./history
 import ./left_out { LeftOut }
 import ./member_form { MemberForm }
 import ./mountain { Mountain }
@@ -17,6 +18,7 @@ import ./program { Program }
 import ./receipt { Receipt }
 import ./replay { Replay }
 import ./rescue { Unreadable, Unsaved }
+import ./saving
 import ./slider { Slider }
 import ./toolbar { Toolbar }
 
@@ -26,7 +28,7 @@ const config = site.Config { base: "./" }
 claim before Storage.set(area, _, _) { area == :unsent }
 
 // Nothing is saved in a way that would skip the warning, or the question of which club to keep.
-claim never uses Storage.set except [planner.save]
+claim never uses Storage.set except [saving.save]
 
 table Part | label: Str {
   season   | "The season"
@@ -47,13 +49,13 @@ view Page() {
   <div class="page" on.keydown={if @listener.press(event, commands) is some(id) { run(id) }}>
     <header class="top">
       <h1><Icon name={icons.mountain_snow}/>"A Season Everyone Hikes"</h1>
-      if not planner.is_unreadable { <Toolbar/> }
+      if not saving.is_unreadable { <Toolbar/> }
     </header>
     <main>
-      if planner.is_unreadable {
+      if saving.is_unreadable {
         <Unreadable/>
       } else {
-        if planner.is_unsaved { <Unsaved/> }
+        if saving.is_unsaved { <Unsaved/> }
         <Mountain/>
         <Slider/>
         <Parts/>
@@ -69,8 +71,8 @@ view Page() {
 
 fn run(shortcut: Shortcut) {
   match shortcut {
-    :undo => planner.undo_change()
-    :redo => planner.redo_change()
+    :undo => history.undo_change()
+    :redo => history.redo_change()
   }
 }
 

@@ -5,6 +5,7 @@ import extra/data_table
 import ./club { Club, Member, Outing }
 import ./dialogs
 import ./edits
+import ./history
 import ./planner
 import ./words
 
@@ -119,7 +120,7 @@ view Tick(member: Member, outing: Outing) {
       type="checkbox"
       aria-label="{member.name}: {words.title(outing)}"
       checked={member.has_ticked(outing)}
-      on.change={planner.change(club => edits.set_tick(edit club, member, outing, checked))}
+      on.change={history.change(club => edits.set_tick(edit club, member, outing, checked))}
     />
   </label>
 }

@@ -5,7 +5,7 @@ import widgets/dialog
 import ./club { Club, Name }
 import ./dialogs
 import ./edits { Refusal }
-import ./planner
+import ./history
 import ./words
 
 // A sum of money as it's typed.
@@ -15,7 +15,7 @@ pub fn read_name(typed: Str) -> Name? { Name.of(unicode.trim(typed)) }
 
 // Makes a form's change and closes the form, or else returns why it couldn't.
 pub fn submit(make_change: fn(edit Club) fails Refusal) -> Text? {
-  planner.change(make_change) catch refusal { return words.refusal(refusal) }
+  history.change(make_change) catch refusal { return words.refusal(refusal) }
   dialogs.close()
   none
 }

@@ -25,8 +25,9 @@ pub fn Kept.change<T>(edit self, take value: T) {
   @shown = value
 }
 
-// Takes in what the browser holds now, and returns whether another tab has changed that.
-pub fn Kept.hear<T: Copy + Equal>(edit self, take newest: T) -> Bool {
+// Takes in what the browser holds now, and returns whether another tab has changed that. If this
+// tab has an unsaved value too, it stays on show, and is contested.
+pub fn Kept.update_keeping_unsaved<T: Copy + Equal>(edit self, take newest: T) -> Bool {
   claim result == (newest != old @saved)
   claim if result { identical(@saved, newest) } else { identical(self, old self) }
 
@@ -43,8 +44,9 @@ pub fn Kept.hear<T: Copy + Equal>(edit self, take newest: T) -> Bool {
   true
 }
 
-// The same for a setting, where the later choice counts, as it would have if both had been saved.
-pub fn Kept.follow<T: Copy + Equal>(edit self, take newest: T) {
+// Takes in what the browser holds now. Another tab's choice replaces an unsaved one, as it would
+// have if both had been saved.
+pub fn Kept.update_dropping_unsaved<T: Copy + Equal>(edit self, take newest: T) {
   claim identical(self, if newest == old @saved { old self } else { Kept(newest) })
 
   if newest != @saved { self = Kept(newest) }

@@ -4,6 +4,7 @@ import icons { Icon }
 import ./bars
 import ./club { Member }
 import ./dialogs
+import ./history
 import ./planner
 import ./remedies { Change }
 import ./season { plan }
@@ -43,7 +44,7 @@ view Suggestions() {
       left_out={remedy.left_out}
       newly_left_out={remedy.newly_left_out}
       caveat={caveat_of(remedy.change)}
-      on.accept={planner.change(it => remedy.change.apply(edit it))}
+      on.accept={history.change(it => remedy.change.apply(edit it))}
     />
   }
 }

@@ -2,21 +2,21 @@
 import browser
 import router
 import widgets/dialog
-import ./planner
+import ./saving
 import ./transfer
 
 pub view Unsaved() {
   task guard_changes { await router.ask_before_leaving("Leave without saving?") }
 
   <div class="alert danger row unsaved" role="alert">
-    if planner.is_contested {
+    if saving.is_contested {
       <p>
         "This tab has changes that couldn't be saved, and another tab has saved the club since. "
         "Which do you want to keep? The one that you don't keep will be lost."
       </p>
       <button on.click={transfer.save_file()}>"Save this tab's club to a file"</button>
-      <button on.click={planner.keep_own_club()}>"Keep this tab's club"</button>
-      <button on.click={planner.keep_other_club()}>"Keep the other tab's club"</button>
+      <button on.click={saving.keep_own_club()}>"Keep this tab's club"</button>
+      <button on.click={saving.keep_other_club()}>"Keep the other tab's club"</button>
     } else {
       <p>"This browser couldn't save the latest changes. They will go when the page closes."</p>
       <button on.click={transfer.save_file()}>"Save it to a file"</button>
@@ -38,15 +38,15 @@ pub view Unreadable() {
 }
 
 fn save_unreadable() {
-  if planner.saved_text() is some(text) { Files.download(File([text], "hiking-club.json")) }
+  if saving.saved_text() is some(text) { Files.download(File([text], "hiking-club.json")) }
 }
 
 fn give_up() {
-  before = planner.saved_text()
+  before = saving.saved_text()
   question = "Replace the club that can't be read?"
   detail = "To keep it, save it to a file first."
   if not await dialog.confirm(question, detail, accept: "Replace", is_destructive: true) { return }
 
   // Another tab may have started again meanwhile.
-  if planner.saved_text() == before { planner.start_again() }
+  if saving.saved_text() == before { saving.start_again() }
 }

@@ -3,6 +3,7 @@ import icons { Icon }
 import uploads
 import widgets/menus { Menu, MenuItem }
 import ./dialogs
+import ./history
 import ./planner
 import ./transfer
 
@@ -12,8 +13,8 @@ pub view Toolbar() {
       class="ghost icon"
       aria-label="Undo"
       data-tip="Undo"
-      disabled={not planner.can_undo}
-      on.click={planner.undo_change()}
+      disabled={not history.can_undo}
+      on.click={history.undo_change()}
     >
       <Icon name={icons.undo_2}/>
     </button>
@@ -21,8 +22,8 @@ pub view Toolbar() {
       class="ghost icon"
       aria-label="Redo"
       data-tip="Redo"
-      disabled={not planner.can_redo}
-      on.click={planner.redo_change()}
+      disabled={not history.can_redo}
+      on.click={history.redo_change()}
     >
       <Icon name={icons.redo_2}/>
     </button>

@@ -6,7 +6,9 @@ import ./club { Club }
 import ./club_file { Contents, Problem }
 import ./edits
 import ./example
+import ./history
 import ./planner
+import ./saving
 import ./words
 
 // The largest club's file is well under this.
@@ -64,12 +66,12 @@ fn replace_club(next: Club) -> Bool {
     }
   }
 
-  planner.change(it => edits.replace_club(edit it, before, next)) catch _ {
+  history.change(it => edits.replace_club(edit it, before, next)) catch _ {
     toasts.show("The club was changed in another tab, so it wasn't replaced.", kind: :error)
     return false
   }
 
-  not planner.is_unreadable
+  not saving.is_unreadable
 }
 
 pub action copy_program() {
