@@ -36,7 +36,7 @@ html, body { background: var(--paper) }
 html { scroll-padding-top: 8.5rem }
 
 /* The same goes for the warning of unsaved changes, which floats at the bottom. */
-html:has(.unsaved) { scroll-padding-bottom: min(16rem, 35dvh) }
+html:has(.saving-alert) { scroll-padding-bottom: min(16rem, 35dvh) }
 
 .page { max-width: 76rem; margin-inline: auto; padding: 0 clamp(0.75rem, 3vw, 2rem) 1.25rem }
 .page > main { display: grid; grid-template-columns: minmax(0, 1fr); gap: 1rem }

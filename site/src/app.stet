@@ -17,7 +17,7 @@ import ./planner
 import ./program { Program }
 import ./receipt { Receipt }
 import ./replay { Replay }
-import ./rescue { Unreadable, Unsaved }
+import ./rescue { SavingAlert, Unreadable }
 import ./saving
 import ./slider { Slider }
 import ./toolbar { Toolbar }
@@ -55,7 +55,7 @@ view Page() {
       if saving.is_unreadable {
         <Unreadable/>
       } else {
-        if saving.is_unsaved { <Unsaved/> }
+        if saving.is_unsaved { <SavingAlert/> }
         <Mountain/>
         <Slider/>
         <Parts/>

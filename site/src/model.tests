@@ -90,10 +90,10 @@ fn is_passed_over(hat: Hat, filled: [Hat], club: Club, chosen: [Outing]) -> Bool
 fn slow_count(club: Club, percent: Percent) -> Count {
   var chosen = club.outings.filter(it => it.is_booked), hats = List<Hat>()
   rest = club.budget - chosen.sum(it => it.cost)
-  in_shares = rest * percent / 100
-  var balances: List<Int> = club.members.map(_ => in_shares / club.members.size)
+  for_shares = rest * percent / 100
+  var balances: List<Int> = club.members.map(_ => for_shares / club.members.size)
   share = balances.first() else 0
-  while in_shares >= club.members.size {
+  while for_shares >= club.members.size {
     filled = filled_hats(club, balances, chosen)
     allowed = filled.filter(it => not is_passed_over(it, filled, club, chosen))
     hat = allowed.min_by(it => (it.fare, -votes(club, it.outing), it.outing.date)) else break
@@ -102,7 +102,7 @@ fn slow_count(club: Club, percent: Percent) -> Count {
     hats.push(hat)
   }
 
-  pot = rest - in_shares
+  pot = rest - for_shares
   var left = pot
   loop {
     fitting = still_open(club, chosen).filter(it => it.cost <= left)
@@ -202,13 +202,13 @@ fn expect_top_ups_match(club: Club, percent: Percent) {
 
   for i, extra in extras {
     round = rounds.round(club, planned, slow.hats.size + i) else panic("a top-up has no round")
-    expect hat_of(round.purchase) == extra.hat and round.top_up == planned.top_ups[i]
+    expect hat_of(round.purchase) == extra.hat and round.top_up_round == planned.top_up_rounds[i]
     expect round.balances.map(cents => Int(cents)) == extra.balances
   }
 
-  expect extras == planned.top_ups.map(it => Extra {
+  expect extras == planned.top_up_rounds.map(it => Extra {
     newcomers: it.newcomers,
-    top_up: it.amount,
+    top_up: it.top_up,
     hat: hat_of(it.purchase),
     balances: it.balances.map(cents => Int(cents)),
     unspent: it.unspent,

@@ -7,15 +7,18 @@ pub type Outcome =
   | booked
   | bought(fare: Cents)
   | elected
-  | topped_up(amount: Cents, fare: Cents)
+  | topped_up(top_up: Cents, fare: Cents)
   | unticked
   | clashes(rival: Outing)
-  | too_dear(in_shares: Int, in_pot: Int)  // What its supporters and the vote each have left.
-  | over_budget(unspent: Int)              // Too dear even for a top-up.
+  | too_dear(supporters_hold: Int, left_in_pot: Int)
+  | over_budget(unspent: Int)  // Too dear even for a top-up.
 
 pub fn of(outing: Outing, club: Club, season: Season) -> Outcome {
   if outing.is_booked { return :booked }
-  if season.top_up(outing) is some(round) { return :topped_up(round.amount, round.purchase.fare) }
+  if season.top_up_round(outing) is some(round) {
+    return :topped_up(round.top_up, round.purchase.fare)
+  }
+
   if season.purchase(outing) is some(purchase) { return :bought(purchase.fare) }
   if season.elected.has(outing) { return :elected }
   if club.support(outing) == 0 { return :unticked }
@@ -49,21 +52,21 @@ pub proof fn reason_is_true(
       purchase.outing == outing and purchase.fare == fare
     }
     :elected => season.elected.has(outing) and not season.bought().has(outing)
-    :topped_up(amount, fare) => any round in season.top_ups {
-      round.purchase.outing == outing and round.amount == amount and round.purchase.fare == fare
+    :topped_up(top_up, fare) => any round in season.top_up_rounds {
+      round.purchase.outing == outing and round.top_up == top_up and round.purchase.fare == fare
     }
     :unticked => every member in club.members { not member.ticks.has(outing.id) }
     :clashes(rival) => club.support(outing) > 0
       and season.outings.has(rival)
       and rival != outing
       and rival.date == outing.date
-    :too_dear(in_shares, in_pot) => not season.spends_rest
+    :too_dear(supporters_hold, left_in_pot) => not season.spends_rest
       and club.support(outing) > 0
       and every chosen in season.outings { chosen.date != outing.date }
-      and in_shares
+      and supporters_hold
         == shares.purses_after(season.ledger.purchases, club, season.share, outing).sum()
-      and in_pot == season.pot - season.elected.sum(it => it.cost)
-      and max(in_shares, in_pot) < outing.cost
+      and left_in_pot == season.pot - season.elected.sum(it => it.cost)
+      and max(supporters_hold, left_in_pot) < outing.cost
     :over_budget(unspent) => season.spends_rest
       and club.support(outing) > 0
       and every chosen in season.outings { chosen.date != outing.date }
@@ -77,8 +80,8 @@ pub proof fn receipt_is_found(club: Club, percent: Percent, season: Season, outi
   require identical(season, plan(club, percent, season.spends_rest)) and club.outings.has(outing)
   claim (season.purchase(outing) is not none)
     == (season.bought().has(outing)
-      or any round in season.top_ups { round.purchase.outing == outing })
-  claim every round in season.top_ups {
+      or any round in season.top_up_rounds { round.purchase.outing == outing })
+  claim every round in season.top_up_rounds {
     if round.purchase.outing == outing { season.purchase(outing) == round.purchase }
   }
 

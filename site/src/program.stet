@@ -53,7 +53,7 @@ view Spending() {
   live by_vote = planner.season.spent_by_vote()
   live from_shares = planner.season.spent_from_shares()
   live with_top_ups = planner.season.spent_with_top_ups()
-  live in_shares = planner.season.ledger.balances.sum()
+  live left_in_shares = planner.season.left_in_shares()
   live budget = planner.club.budget
 
   <div class="spending">
@@ -83,9 +83,9 @@ view Spending() {
       <small class="muted">
         "Every member is topped up alike, until no ticked outing on a free date fits in what's unspent."
       </small>
-    } else if @in_shares > 0 {
+    } else if @left_in_shares > 0 {
       <small class="muted">
-        "{money(@in_shares)} of what's unspent is in shares, which can't go to outings that their owners didn't tick."
+        "{money(@left_in_shares)} of what's unspent is in shares, which can't go to outings that their owners didn't tick."
       </small>
     }
   </div>

@@ -37,14 +37,14 @@ fn explain(fate: Outcome, outing: Outing) -> Text {
     :bought(fare) =>
       "Chosen, and paid from its supporters' shares. Nobody pays more than {money(fare)}."
     :elected => "Chosen by the popularity vote, and paid from its pot. Nobody's share is touched."
-    :topped_up(amount, fare) =>
-      "Chosen with a top-up of {money(amount)} for every member, and paid by its supporters. "
+    :topped_up(top_up, fare) =>
+      "Chosen with a top-up of {money(top_up)} for every member, and paid by its supporters. "
         + "Nobody pays more than the fare of {money(fare)}."
     :unticked => "Not chosen, because nobody ticked it."
     :clashes(rival) => "Not chosen, and {rival.name} has its date."
-    :too_dear(in_shares, in_pot) =>
-      "Not chosen. Its supporters have {money(in_shares)} left in their shares, "
-        + "and the vote has {money(in_pot)}. One or the other has to pay for all of it."
+    :too_dear(supporters_hold, left_in_pot) =>
+      "Not chosen. Its supporters have {money(supporters_hold)} left in their shares, "
+        + "and the vote has {money(left_in_pot)}. One or the other has to pay for all of it."
     :over_budget(unspent) => "Not chosen. It costs {money(outing.cost)}, which is more than the {money(unspent)} that's unspent."
   }
 }

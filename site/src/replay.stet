@@ -9,7 +9,7 @@ pub view Replay() {
   var picked: Size = 0
 
   // The slider can shorten the count while a late round is picked.
-  live last = planner.season.ledger.purchases.size + planner.season.top_ups.size - 1
+  live last = planner.season.ledger.purchases.size + planner.season.top_up_rounds.size - 1
   live index: Size = max(0, min(@picked, @last))
 
   <section class="replay" aria-label="The count">
@@ -67,9 +67,9 @@ fn story(round: Round) -> Text {
     text.add(" That allows for {short} who had less, and paid all they had.")
   }
 
-  if round.top_up is some(top_up) {
-    return "It has {top_up.newcomers.with_noun("newcomer", "newcomers")}, and every member gets a "
-      + "top-up of {money(top_up.amount)}. {text} That leaves {money(top_up.unspent)} unspent."
+  if round.top_up_round is some(it) {
+    return "It has {it.newcomers.with_noun("newcomer", "newcomers")}, and every member gets a "
+      + "top-up of {money(it.top_up)}. {text} That leaves {money(it.unspent)} unspent."
   }
 
   text + match round.runner_up {
@@ -137,7 +137,7 @@ view Purchases(current: Size, on.pick: Size) {
     if planner.spends_rest {
       "What's left in each share carries over to any top-up rounds."
     } else {
-      "{money(planner.season.ledger.balances.sum())} stays in the shares. "
+      "{money(planner.season.left_in_shares())} stays in the shares. "
       "It can't go to outings that its owners didn't tick."
     }
   </p>
@@ -171,12 +171,12 @@ view TopUps(current: Size, on.pick: Size) {
     "vote. Every member gets the least top-up that lets its supporters pay."
   </p>
   <ol class="top-ups">
-    for i, round in planner.season.top_ups key i {
+    for i, round in planner.season.top_up_rounds key i {
       index = planner.season.ledger.purchases.size + i
       <li>
         <button class="plain line" aria-pressed={index == current} on.click={on.pick(index)}>
           <span>"{index + 1}. {short_title(round.purchase.outing)}"</span>
-          <b>"{money(round.amount)} top-up"</b>
+          <b>"{money(round.top_up)} top-up"</b>
         </button>
       </li>
     }
@@ -189,7 +189,7 @@ view TopUps(current: Size, on.pick: Size) {
 
 view Purses(round: Round) {
   // In the top-up rounds, a full gauge is a share with all of its top-ups.
-  live topped_up = if round.top_up is none { 0 } else { planner.season.topped_up() }
+  live topped_up = if round.top_up_round is none { 0 } else { planner.season.topped_up() }
   live full = planner.season.share + @topped_up
 
   <ul class="purses" aria-label="What each member has left">

@@ -1,6 +1,6 @@
 /* A tick can bring the warning or take it away, so it floats, and moves no row of the table. */
 @media screen {
-  .unsaved {
+  .saving-alert {
     position: fixed;
     inset: auto 0.5rem 0.5rem;
     z-index: 30;

@@ -5,23 +5,28 @@ import widgets/dialog
 import ./saving
 import ./transfer
 
-pub view Unsaved() {
+// This stays up for as long as the tab shows anything that isn't saved.
+pub view SavingAlert() {
   task guard_changes { await router.ask_before_leaving("Leave without saving?") }
 
-  <div class="alert danger row unsaved" role="alert">
-    if saving.is_contested {
-      <p>
-        "This tab has changes that couldn't be saved, and another tab has saved the club since. "
-        "Which do you want to keep? The one that you don't keep will be lost."
-      </p>
-      <button on.click={transfer.save_file()}>"Save this tab's club to a file"</button>
-      <button on.click={saving.keep_own_club()}>"Keep this tab's club"</button>
-      <button on.click={saving.keep_other_club()}>"Keep the other tab's club"</button>
-    } else {
-      <p>"This browser couldn't save the latest changes. They will go when the page closes."</p>
-      <button on.click={transfer.save_file()}>"Save it to a file"</button>
-    }
+  <div class="alert danger row saving-alert" role="alert">
+    if saving.is_contested { <WhichClubToKeep/> } else { <FailedSave/> }
   </div>
+}
+
+view FailedSave() {
+  <p>"This browser couldn't save the latest changes. They will go when the page closes."</p>
+  <button on.click={transfer.save_file()}>"Save it to a file"</button>
+}
+
+view WhichClubToKeep() {
+  <p>
+    "This tab has changes that couldn't be saved, and another tab has saved the club since. "
+    "Which do you want to keep? The one that you don't keep will be lost."
+  </p>
+  <button on.click={transfer.save_file()}>"Save this tab's club to a file"</button>
+  <button on.click={saving.keep_own_club()}>"Keep this tab's club"</button>
+  <button on.click={saving.keep_other_club()}>"Keep the other tab's club"</button>
 }
 
 pub view Unreadable() {

@@ -2,7 +2,7 @@
 import ./club { Cents, Club, Outing }
 import ./season { Percent, Season, plan }
 import ./shares { Ledger, Offer, Purchase, Standing }
-import ./top_ups { TopUp }
+import ./top_ups { TopUpRound }
 
 // `runner_up` had the next lowest fare of those that weren't passed over, and `balances` is what
 // was left after the purchase. A top-up round passes nothing over, and has no runner-up.
@@ -11,7 +11,7 @@ pub data Round {
   passed_over: List<PassedOver>,
   runner_up: Offer?,
   balances: List<Cents>,
-  top_up: TopUp? = none,
+  top_up_round: TopUpRound? = none,
 }
 
 // An outing that could have been afforded, but gave way to a rival on its date.
@@ -21,9 +21,9 @@ pub type Reason = waited(newcomers: Size, rival_newcomers: Size) | left_to_vote
 // The top-up rounds are numbered on from the shares' purchases.
 pub fn round(club: Club, season: Season, index: Size) -> Round? {
   purchase = season.ledger.purchases.get(index) else {
-    top_up = try season.top_ups.get(index - season.ledger.purchases.size)
-    (bought, balances) = (top_up.purchase, top_up.balances)
-    return Round { purchase: bought, passed_over: [], runner_up: none, balances, top_up }
+    top_up_round = try season.top_up_rounds.get(index - season.ledger.purchases.size)
+    (bought, balances) = (top_up_round.purchase, top_up_round.balances)
+    return Round { purchase: bought, passed_over: [], runner_up: none, balances, top_up_round }
   }
 
   before = ledger_after(season, index)
@@ -105,18 +105,18 @@ pub proof fn replay_is_true(
     and shown == round(club, season, index)
 
   spec purchases = season.ledger.purchases
-  claim (shown is not none) == (index < purchases.size + season.top_ups.size)
+  claim (shown is not none) == (index < purchases.size + season.top_up_rounds.size)
   claim if shown is some(it) and index >= purchases.size {
-    top_up = season.top_ups[index - purchases.size]
-    it.top_up == top_up
-      and it.purchase == top_up.purchase
-      and it.balances == top_up.balances
+    top_up_round = season.top_up_rounds[index - purchases.size]
+    it.top_up_round == top_up_round
+      and it.purchase == top_up_round.purchase
+      and it.balances == top_up_round.balances
       and it.passed_over.is_empty()
   }
 
   claim if shown is some(it) and index < purchases.size {
     it.purchase == purchases[index]
-      and it.top_up is none
+      and it.top_up_round is none
       and it.balances.size == club.members.size
       and every i, balance in it.balances {
         balance == season.share - shares.paid_by(purchases[..index + 1], i)

@@ -3,7 +3,7 @@
 // on `plan` are the rules that the page promises.
 import ./club { Cents, Club, Member, Outing }
 import ./shares { Ledger, Purchase }
-import ./top_ups { TopUp }
+import ./top_ups { TopUpRound }
 import ./vote
 
 // How much of the free budget goes into equal shares. The vote gets the rest.
@@ -16,7 +16,7 @@ pub data Season {
   ledger: Ledger,  // As the shares left it, before any top-up.
   elected: List<Outing>,
   spends_rest: Bool,
-  top_ups: List<TopUp>,
+  top_up_rounds: List<TopUpRound>,
   // All that were chosen: booked, from shares, by the vote, and with top-ups.
   outings: List<Outing>,
 }
@@ -31,12 +31,12 @@ pub fn plan(club: Club, percent: Percent, spends_rest: Bool = false) -> Season {
 
   // No share, top-up or vote pays for one.
   claim every purchase in result.ledger.purchases { not purchase.outing.is_booked }
-  claim every round in result.top_ups { not round.purchase.outing.is_booked }
+  claim every round in result.top_up_rounds { not round.purchase.outing.is_booked }
   claim every outing in result.elected { not outing.is_booked }
 
   // A member's share pays only for outings that the member ticked.
   claim every purchase in result.ledger.purchases { purchase.is_paid_by_supporters(club) }
-  claim every round in result.top_ups { round.purchase.is_paid_by_supporters(club) }
+  claim every round in result.top_up_rounds { round.purchase.is_paid_by_supporters(club) }
 
   // Every member starts with the same share, and it never goes below zero.
   claim result.ledger.balances.size == club.members.size
@@ -47,8 +47,8 @@ pub fn plan(club: Club, percent: Percent, spends_rest: Bool = false) -> Season {
   // Every member is topped up by the same amount, and nobody pays more than they were given.
   claim result.balances().size == club.members.size
   claim every i, balance in result.balances() {
-    paid = shares.paid_by(result.ledger.purchases, i) + top_ups.paid_by(result.top_ups, i)
-    balance == result.share + result.top_ups.sum(it => it.amount) - paid and balance >= 0
+    paid = shares.paid_by(result.ledger.purchases, i) + top_ups.paid_by(result.top_up_rounds, i)
+    balance == result.share + result.top_up_rounds.sum(it => it.top_up) - paid and balance >= 0
   }
 
   // Every cent of the shares is either spent or still there.
@@ -78,7 +78,8 @@ pub fn plan(club: Club, percent: Percent, spends_rest: Bool = false) -> Season {
   claim result.pot == club.free_budget() - club.free_budget() * percent / 100
   claim result.share * club.members.size + result.pot <= club.free_budget()
   claim result.elected.sum(outing => outing.cost) <= result.pot
-  claim result.outings == result.before_vote() + result.elected + top_ups.outings_of(result.top_ups)
+  claim result.outings
+    == result.before_vote() + result.elected + top_ups.outings_of(result.top_up_rounds)
 
   // The vote takes the most ticked first, and passes over nothing that it could still have.
   claim every turn, outing in result.elected {
@@ -109,9 +110,9 @@ pub fn plan(club: Club, percent: Percent, spends_rest: Bool = false) -> Season {
 
   // Top-ups come only if they're asked for. They follow their rules, and go on until no ticked
   // outing on a free date costs the unspent money or less.
-  claim result.spends_rest == spends_rest and (spends_rest or result.top_ups.is_empty())
+  claim result.spends_rest == spends_rest and (spends_rest or result.top_up_rounds.is_empty())
   claim top_ups.are_by_the_rules(
-    result.top_ups,
+    result.top_up_rounds,
     club,
     result.before_vote() + result.elected,
     result.ledger.balances,
@@ -133,9 +134,9 @@ pub fn plan(club: Club, percent: Percent, spends_rest: Bool = false) -> Season {
   claim terminates
 
   (booked, free_budget) = (club.booked(), club.free_budget())
-  in_shares = free_budget * percent / 100
-  share = if club.members.is_empty() { 0 } else { in_shares / club.members.size }
-  pot = free_budget - in_shares
+  for_shares = free_budget * percent / 100
+  share = if club.members.is_empty() { 0 } else { for_shares / club.members.size }
+  pot = free_budget - for_shares
 
   ledger = shares.spend(club, share)
   before_vote = booked + ledger.purchases.map(purchase => purchase.outing)
@@ -143,9 +144,14 @@ pub fn plan(club: Club, percent: Percent, spends_rest: Bool = false) -> Season {
   taken = before_vote + elected
   proof shares.payments_are_within_cost(ledger, club, share)
   prove top_ups.is_sound(club, taken, ledger.balances)
-  rounds = if spends_rest { top_ups.spend(club, taken, ledger.balances) } else { List<TopUp>() }
+  rounds = if spends_rest {
+    top_ups.spend(club, taken, ledger.balances)
+  } else {
+    List<TopUpRound>()
+  }
+
   outings = taken + rounds.map(round => round.purchase.outing)
-  Season { booked, share, pot, ledger, elected, spends_rest, top_ups: rounds, outings }
+  Season { booked, share, pot, ledger, elected, spends_rest, top_up_rounds: rounds, outings }
 }
 
 pub spec fn Season.bought(self) -> [Outing] { @ledger.purchases.map(it => it.outing) }
@@ -155,24 +161,25 @@ pub fn Season.cost(self) -> Int { @outings.sum(outing => outing.cost) }
 pub fn Season.spent_on_booked(self) -> Int { @booked.sum(outing => outing.cost) }
 pub fn Season.spent_by_vote(self) -> Int { @elected.sum(outing => outing.cost) }
 pub fn Season.spent_from_shares(self) -> Int { @ledger.purchases.sum(it => it.outing.cost) }
-pub fn Season.spent_with_top_ups(self) -> Int { @top_ups.sum(it => it.purchase.outing.cost) }
+pub fn Season.spent_with_top_ups(self) -> Int { @top_up_rounds.sum(it => it.purchase.outing.cost) }
+pub fn Season.left_in_shares(self) -> Int { @ledger.balances.sum() }
 pub fn Season.unspent(self, club: Club) -> Int { club.budget - @cost() }
 
 // What each member has been given on top of their share.
-pub fn Season.topped_up(self) -> Int { @top_ups.sum(round => round.amount) }
+pub fn Season.topped_up(self) -> Int { @top_up_rounds.sum(round => round.top_up) }
 
 // What each member ends with. After a top-up, these may come to more than is unspent.
 pub fn Season.balances(self) -> [Cents] {
-  if @top_ups.last() is some(round) { round.balances } else { @ledger.balances }
+  if @top_up_rounds.last() is some(round) { round.balances } else { @ledger.balances }
 }
 
-pub fn Season.top_up(self, outing: Outing) -> read TopUp? {
-  @top_ups.first_where(round => round.purchase.outing.id == outing.id)
+pub fn Season.top_up_round(self, outing: Outing) -> read TopUpRound? {
+  @top_up_rounds.first_where(round => round.purchase.outing.id == outing.id)
 }
 
 // Who pays what for an outing, from their shares or after a top-up.
 pub fn Season.purchase(self, outing: Outing) -> read Purchase? {
-  if @top_up(outing) is some(round) { return round.purchase }
+  if @top_up_round(outing) is some(round) { return round.purchase }
   @ledger.purchases.first_where(purchase => purchase.outing.id == outing.id)
 }
 
@@ -218,7 +225,7 @@ pub proof fn top_ups_only_add(club: Club, percent: Percent, off: Season, on: Sea
     and on.share == off.share
     and on.ledger == off.ledger
     and on.elected == off.elected
-  claim on.outings == off.outings + top_ups.outings_of(on.top_ups)
+  claim on.outings == off.outings + top_ups.outings_of(on.top_up_rounds)
   claim off.newly_left_out(club, on).is_empty()
 }
 
@@ -359,16 +366,16 @@ pub proof fn free_outings_take_one_date_each(
 pub proof fn totals_add_up(club: Club, percent: Percent, season: Season) {
   require identical(season, plan(club, percent, season.spends_rest))
 
-  spec in_shares = season.share * club.members.size
+  spec all_shares = season.share * club.members.size
   claim season.cost()
     == season.spent_on_booked()
       + season.spent_from_shares()
       + season.spent_by_vote()
       + season.spent_with_top_ups()
   claim season.cost() + season.unspent(club) == club.budget and season.unspent(club) >= 0
-  claim season.spent_from_shares() + season.ledger.balances.sum() == in_shares
+  claim season.spent_from_shares() + season.left_in_shares() == all_shares
   claim season.cost() == season.outings.sum(outing => outing.cost)
   claim if club.members.size > 0 {
-    0 <= club.budget - season.spent_on_booked() - season.pot - in_shares < club.members.size
+    0 <= club.budget - season.spent_on_booked() - season.pot - all_shares < club.members.size
   }
 }

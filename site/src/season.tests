@@ -105,7 +105,7 @@ test "the vote and the top-ups have only what a booked outing leaves" {
   (half, topped_up) = (plan(walkers, 50), plan(walkers, 50, spends_rest: true))
   expect (half.pot, half.share) == (180_00, 45_00) and purchased(half) == []
   expect names(half.elected) == ["Ridge"] and left_out_of(walkers, half) == ["Cy"]
-  expect topped_up.top_ups.map(it => (Text(it.purchase.outing.name), Int(it.amount)))
+  expect topped_up.top_up_rounds.map(it => (Text(it.purchase.outing.name), Int(it.top_up)))
     == [("Peak", 21_67)]
   expect topped_up.balances()[3] == 66_67 and topped_up.unspent(walkers) == 10_00
   expect plan(walkers, 0).pot == 360_00 and names(plan(walkers, 0).elected) == ["Peak", "Ridge"]
@@ -146,7 +146,7 @@ test "nor are they newcomers in a top-up round" {
 
   season = plan(with_booked(walkers, ["Peak"]), 100, spends_rest: true)
   expect season.share == 100_00 and names(season.outings) == ["Peak", "Lake"]
-  expect season.top_ups.map(it => (Int(it.newcomers), Int(it.amount), Int(it.unspent)))
+  expect season.top_up_rounds.map(it => (Int(it.newcomers), Int(it.top_up), Int(it.unspent)))
     == [(1, 150_00, 150_00)]
 }
 

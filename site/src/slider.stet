@@ -5,7 +5,7 @@ import ./sweep
 import ./words { money }
 
 pub view Slider() {
-  live in_shares = planner.club.free_budget() - planner.season.pot
+  live for_shares = planner.club.free_budget() - planner.season.pot
   live divided = if planner.season.booked.is_empty() {
     "the budget"
   } else {
@@ -37,7 +37,7 @@ pub view Slider() {
     </div>
     <p class="side by-shares">
       <span>"Equal shares"</span>
-      <strong>{money(@in_shares)}</strong>
+      <strong>{money(@for_shares)}</strong>
       <small>"{planner.percent}%, {money(planner.season.share)} a member"</small>
     </p>
   </section>

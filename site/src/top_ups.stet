@@ -7,10 +7,10 @@ import ./club { Cents, Club, Member, Outing, max_cents, max_members }
 import ./fares
 import ./shares { Purchase }
 
-// One round. Every member got `amount`, and `balances` and `unspent` are as its purchase left them.
-pub data TopUp {
+// One round. Every member got `top_up`, and `balances` and `unspent` are as its purchase left them.
+pub data TopUpRound {
   newcomers: Size,
-  amount: Cents,
+  top_up: Cents,
   purchase: Purchase,
   balances: List<Cents>,
   unspent: Cents,
@@ -21,14 +21,14 @@ data Candidate { outing: Outing, ticks: Size, newcomers: Size, top_up: Cents, fa
 
 // `taken` has the booked outings and those that the shares and the vote chose, and `held` what's
 // left in the shares.
-pub fn spend(club: Club, taken: [Outing], held: [Cents]) -> List<TopUp> {
+pub fn spend(club: Club, taken: [Outing], held: [Cents]) -> List<TopUpRound> {
   proved require is_sound(club, taken, held)
   claim is_sound(club, taken + outings_of(result), balances_after(result, held))
   claim are_by_the_rules(result, club, taken, held)
   claim are_accounted_for(result, club, held)
   claim every outing in club.outings { not is_candidate(outing, club, taken + outings_of(result)) }
 
-  var rounds = List<TopUp>(), chosen: List<Outing> = taken, balances: List<Cents> = copy held
+  var rounds = List<TopUpRound>(), chosen: List<Outing> = taken, balances: List<Cents> = copy held
   loop {
     // Each round takes a date that was free.
     decreases still_free(club, chosen)
@@ -55,9 +55,9 @@ proof fn buying_takes_a_date(outing: Outing, club: Club, chosen: [Outing]) {
   claim 0 <= still_free(club, chosen + [outing]) < still_free(club, chosen)
 }
 
-pub spec fn outings_of(rounds: [TopUp]) -> [Outing] { rounds.map(it => it.purchase.outing) }
+pub spec fn outings_of(rounds: [TopUpRound]) -> [Outing] { rounds.map(it => it.purchase.outing) }
 
-pub spec fn balances_after(rounds: [TopUp], held: [Cents]) -> [Cents] {
+pub spec fn balances_after(rounds: [TopUpRound], held: [Cents]) -> [Cents] {
   if rounds.last() is some(round) { round.balances } else { held }
 }
 
@@ -80,19 +80,24 @@ pub spec fn is_sound(club: Club, chosen: [Outing], balances: [Cents]) -> Bool {
 
 // Only supporters pay, and everyone ends with what they held and all the top-ups, less what they
 // paid.
-pub spec fn are_accounted_for(rounds: [TopUp], club: Club, held: [Cents]) -> Bool {
+pub spec fn are_accounted_for(rounds: [TopUpRound], club: Club, held: [Cents]) -> Bool {
   (every round in rounds { round.purchase.is_paid_by_supporters(club) })
     and every i, balance in balances_after(rounds, held) {
       held.get(i) is some(start)
-        and balance == start + rounds.sum(it => it.amount) - paid_by(rounds, i)
+        and balance == start + rounds.sum(it => it.top_up) - paid_by(rounds, i)
     }
 }
 
-pub spec fn paid_by(rounds: [TopUp], member: Int) -> Int {
+pub spec fn paid_by(rounds: [TopUpRound], member: Int) -> Int {
   rounds.sum(round => round.purchase.payments.get(member) else 0)
 }
 
-pub spec fn are_by_the_rules(rounds: [TopUp], club: Club, taken: [Outing], held: [Cents]) -> Bool {
+pub spec fn are_by_the_rules(
+  rounds: [TopUpRound],
+  club: Club,
+  taken: [Outing],
+  held: [Cents],
+) -> Bool {
   every turn, round in rounds {
     round.follows(club, taken + outings_of(rounds[..turn]), balances_after(rounds[..turn], held))
   }
@@ -100,21 +105,21 @@ pub spec fn are_by_the_rules(rounds: [TopUp], club: Club, taken: [Outing], held:
 
 // The round buys the first of the candidates. Everyone gets its top-up, and its supporters then
 // split its cost.
-pub spec fn TopUp.follows(self, club: Club, chosen: [Outing], before: [Cents]) -> Bool {
+pub spec fn TopUpRound.follows(self, club: Club, chosen: [Outing], before: [Cents]) -> Bool {
   (outing, fare, payments) = (@purchase.outing, @purchase.fare, @purchase.payments)
   winner = Candidate {
     outing,
     ticks: club.support(outing),
     newcomers: @newcomers,
-    top_up: @amount,
+    top_up: @top_up,
     fare,
   }
 
   winner.is_first(club, chosen, before)
-    and fares.is_even_split(purses_with(@amount, outing, club, before), fare, payments)
+    and fares.is_even_split(purses_with(@top_up, outing, club, before), fare, payments)
     and payments.size == before.size
     and @balances.size == before.size
-    and every i, balance in before { @balances[i] == balance + @amount - payments[i] }
+    and every i, balance in before { @balances[i] == balance + @top_up - payments[i] }
     and @unspent == club.budget - chosen.sum(it => it.cost) - outing.cost
 }
 
@@ -332,7 +337,7 @@ proof fn top_up_is_within_budget(best: Candidate, club: Club, chosen: [Outing], 
   }
 }
 
-fn buy(best: Candidate, club: Club, chosen: [Outing], balances: [Cents]) -> TopUp {
+fn buy(best: Candidate, club: Club, chosen: [Outing], balances: [Cents]) -> TopUpRound {
   proved require is_sound(club, chosen, balances) and best.is_first(club, chosen, balances)
   claim result.purchase.outing == best.outing and result.purchase.is_paid_by_supporters(club)
   claim result.follows(club, chosen, balances)
@@ -344,9 +349,9 @@ fn buy(best: Candidate, club: Club, chosen: [Outing], balances: [Cents]) -> TopU
   purses = topped_up.purses(club, best.outing)
   prove purses == purses_with(best.top_up, best.outing, club, balances)
   payments = fares.split(purses, best.outing.cost, best.fare)
-  TopUp {
+  TopUpRound {
     newcomers: best.newcomers,
-    amount: best.top_up,
+    top_up: best.top_up,
     purchase: Purchase { outing: best.outing, fare: best.fare, payments },
     balances: shares.deducted(topped_up.balances, payments),
     unspent: unspent_after(club, chosen) - best.outing.cost,

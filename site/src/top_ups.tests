@@ -4,8 +4,8 @@ import ./season { Season, plan }
 
 // Each round's outing, newcomers, top-up and fare.
 fn rounds_of(season: Season) -> List<(Text, Int, Int, Int)> {
-  season.top_ups.map(it => {
-    (Text(it.purchase.outing.name), Int(it.newcomers), Int(it.amount), Int(it.purchase.fare))
+  season.top_up_rounds.map(it => {
+    (Text(it.purchase.outing.name), Int(it.newcomers), Int(it.top_up), Int(it.purchase.fare))
   })
 }
 
@@ -13,13 +13,13 @@ test "everyone gets the top-up, so the balances come to more than is unspent" {
   (off, on) = (plan(peak_and_lake(), 100), plan(peak_and_lake(), 100, spends_rest: true))
   expect off.outings.map(it => it.name) == ["Peak"] and off.ledger.purchases[0].fare == 60_00
   expect rounds_of(off) == [] and rounds_of(on) == [("Lake", 1, 50_00, 150_00)]
-  expect on.top_ups[0].purchase.payments == [0, 0, 150_00]
+  expect on.top_up_rounds[0].purchase.payments == [0, 0, 150_00]
   expect on.balances() == [90_00, 90_00, 0] and on.unspent(peak_and_lake()) == 30_00
 }
 
 test "an outing may take all that's unspent, but not a cent more" {
   exact = plan(peak_and_lake(lake_cost: 180_00), 100, spends_rest: true)
-  expect rounds_of(exact) == [("Lake", 1, 80_00, 180_00)] and exact.top_ups[0].unspent == 0
+  expect rounds_of(exact) == [("Lake", 1, 80_00, 180_00)] and exact.top_up_rounds[0].unspent == 0
 
   too_dear = plan(peak_and_lake(lake_cost: 180_01), 100, spends_rest: true)
   expect rounds_of(too_dear) == [] and too_dear.balances() == [40_00, 40_00, 100_00]
@@ -28,7 +28,7 @@ test "an outing may take all that's unspent, but not a cent more" {
 test "more newcomers beat a smaller top-up, and someone who ticked nothing gets it too" {
   season = plan(rival_top_ups(woods_day: 8), 100, spends_rest: true)
   expect rounds_of(season) == [("Woods", 2, 30_00, 130_00)]
-  expect season.balances()[5] == 130_00 and season.top_ups[0].unspent == 190_00
+  expect season.balances()[5] == 130_00 and season.top_up_rounds[0].unspent == 190_00
 
   var without_woods = rival_top_ups(woods_day: 8)
   without_woods.outings.truncate(2)
@@ -38,8 +38,8 @@ test "more newcomers beat a smaller top-up, and someone who ticked nothing gets 
 test "a top-up is kept for later rounds, which may need none" {
   season = plan(rival_top_ups(woods_day: 15), 100, spends_rest: true)
   expect rounds_of(season) == [("Woods", 2, 30_00, 130_00), ("Ridge", 0, 0, 53_34)]
-  expect season.top_ups[1].purchase.payments == [53_33, 53_33, 53_34, 0, 0, 0]
-  expect season.top_ups[1].unspent == 30_00
+  expect season.top_up_rounds[1].purchase.payments == [53_33, 53_33, 53_34, 0, 0, 0]
+  expect season.top_up_rounds[1].unspent == 30_00
 }
 
 test "those whom the vote gave an outing aren't newcomers, and their balances aren't money" {
@@ -47,7 +47,8 @@ test "those whom the vote gave an outing aren't newcomers, and their balances ar
   season = plan(vote_then_top_up(), 50, spends_rest: true)
   expect season.ledger.purchases == [] and season.elected.map(it => it.name) == ["Ridge"]
   expect rounds_of(season) == [("Lake", 1, 235_00, 310_00)]
-  expect season.balances() == [310_00, 310_00, 310_00, 0] and season.top_ups[0].unspent == 50_00
+  expect season.balances() == [310_00, 310_00, 310_00, 0]
+    and season.top_up_rounds[0].unspent == 50_00
 }
 
 test "a top-up is rounded up to a cent, and the smaller goes first" {
@@ -70,7 +71,7 @@ test "a top-up is rounded up to a cent, and the smaller goes first" {
   expect plan(walkers, 100).outings == []
   expect rounds_of(season)
     == [("Cove", 2, 1, 100_01), ("Fen", 1, 9_99, 110_00), ("Tor", 1, 20_00, 130_00)]
-  expect season.top_ups[0].purchase.payments == [0, 0, 100_00, 100_01, 0]
+  expect season.top_up_rounds[0].purchase.payments == [0, 0, 100_00, 100_01, 0]
   expect season.balances() == [0, 20_00, 30_00, 29_99, 130_00] and season.unspent(walkers) == 59_99
 }
 
