@@ -202,7 +202,9 @@ fn expect_top_ups_match(club: Club, percent: Percent) {
 
   for i, extra in extras {
     round = rounds.round(club, planned, slow.hats.size + i) else panic("a top-up has no round")
-    expect hat_of(round.purchase) == extra.hat and round.top_up_round == planned.top_up_rounds[i]
+    expect hat_of(round.purchase) == extra.hat
+    :topped_up(its_newcomers, top_up, unspent) = round.choice else panic("it isn't a top-up round")
+    expect (its_newcomers, top_up, unspent) == (extra.newcomers, extra.top_up, extra.unspent)
     expect round.balances.map(cents => Int(cents)) == extra.balances
   }
 
@@ -289,7 +291,8 @@ fn expect_rounds_match(busy: Club, percent: Percent) {
     round = rounds.round(busy, planned, index) else panic("a purchase has no round")
     expect round.balances.map(cents => Int(cents)) == held
     expect round.short_supporters(busy) == short
-    expect round.passed_over.map(it => (it.offer.outing, Int(it.offer.fare)))
+    :cheapest(rivals) = round.choice else panic("it isn't a round of the shares")
+    expect rivals.passed_over.map(it => (it.offer.outing, Int(it.offer.fare)))
       == passed.map(it => (it.outing, it.fare))
   }
 }

@@ -1,23 +1,28 @@
 // The count, a round at a time, with every member's share as it's spent.
 import icons { Icon }
+import ./club { Cents, Outing }
 import ./gauge { Fill }
 import ./planner
-import ./rounds { PassedOver, Round }
+import ./rounds { PassedOver, Rivals, Round, Turn }
 import ./words { money, short_title }
 
 pub view Replay() {
   var picked: Size = 0
 
+  live turns = rounds.turns(planner.season)
+
   // The slider can shorten the count while a late round is picked.
-  live last = planner.season.ledger.purchases.size + planner.season.top_up_rounds.size - 1
+  live last = @turns.size - 1
   live index: Size = max(0, min(@picked, @last))
 
   <section class="replay" aria-label="The count">
     <div class="order">
       if not planner.season.booked.is_empty() { <Booked/> }
-      <Purchases current={@index} on.pick={@picked = value}/>
+      <Purchases turns={@turns} current={@index} on.pick={@picked = value}/>
       <Elected/>
-      if planner.spends_rest { <TopUps current={@index} on.pick={@picked = value}/> }
+      if planner.spends_rest {
+        <TopUps turns={@turns} current={@index} on.pick={@picked = value}/>
+      }
     </div>
     <div class="round">
       if rounds.round(planner.club, planner.season, @index) is some(round) {
@@ -41,7 +46,9 @@ pub view Replay() {
           </button>
         </header>
         <p class="story" aria-live="polite">{story(round)}</p>
-        <Cheaper round={round}/>
+        if round.choice is :cheapest(rivals) {
+          <Cheaper rivals={rivals} fare={round.purchase.fare}/>
+        }
         <Purses round={round}/>
       } else if planner.club.outings.is_empty() {
         <p class="empty">"Add some outings under The season, for the members to tick."</p>
@@ -58,6 +65,15 @@ pub view Replay() {
 }
 
 fn story(round: Round) -> Text {
+  match round.choice {
+    :cheapest(rivals) => "{who_pays(round)} {what_else(rivals)}"
+    :topped_up(newcomers, top_up, unspent) =>
+      "It has {newcomers.with_noun("newcomer", "newcomers")}, and every member gets a top-up of "
+        + "{money(top_up)}. {who_pays(round)} That leaves {money(unspent)} unspent."
+  }
+}
+
+fn who_pays(round: Round) -> Text {
   outing = round.purchase.outing
   supporters = planner.club.support(outing).with_noun("supporter", "supporters")
   var text =
@@ -67,22 +83,21 @@ fn story(round: Round) -> Text {
     text.add(" That allows for {short} who had less, and paid all they had.")
   }
 
-  if round.top_up_round is some(it) {
-    return "It has {it.newcomers.with_noun("newcomer", "newcomers")}, and every member gets a "
-      + "top-up of {money(it.top_up)}. {text} That leaves {money(it.unspent)} unspent."
-  }
+  text
+}
 
-  text + match round.runner_up {
-    some(offer) if round.passed_over_below(offer.fare).is_empty() =>
-      " The next cheapest was {short_title(offer.outing)}, at {money(offer.fare)}."
-    some(offer) => " The next cheapest that wasn't passed over was {short_title(offer.outing)}, at {money(offer.fare)}."
-    none if round.passed_over.is_empty() => " Nothing else on a free date could be afforded."
-    none => " All else that could be afforded on a free date was passed over."
+fn what_else(rivals: Rivals) -> Text {
+  match rivals.runner_up {
+    some(offer) if rivals.passed_over_below(offer.fare).is_empty() =>
+      "The next cheapest was {short_title(offer.outing)}, at {money(offer.fare)}."
+    some(offer) => "The next cheapest that wasn't passed over was {short_title(offer.outing)}, at {money(offer.fare)}."
+    none if rivals.passed_over.is_empty() => "Nothing else on a free date could be afforded."
+    none => "All else that could be afforded on a free date was passed over."
   }
 }
 
-view Cheaper(round: Round) {
-  live cheaper = round.passed_over_below(round.purchase.fare)
+view Cheaper(rivals: Rivals, fare: Cents) {
+  live cheaper = rivals.passed_over_below(fare)
 
   if @cheaper.is_empty() { return }
   <div class="passed-over">
@@ -116,21 +131,20 @@ view Booked() {
   </ul>
 }
 
-view Purchases(current: Size, on.pick: Size) {
-  live turn = if planner.season.booked.is_empty() { "First" } else { "Next" }
+view Purchases(turns: [Turn], current: Size, on.pick: Size) {
+  live order = if planner.season.booked.is_empty() { "First" } else { "Next" }
 
-  <h3 class="by-shares">"{@turn}, from equal shares"</h3>
+  <h3 class="by-shares">"{@order}, from equal shares"</h3>
   <p>
     "Of the outings that aren't passed over, each round buys the one with the lowest fare: the most that one supporter has to pay."
   </p>
   <ol class="purchases">
-    for i, purchase in planner.season.ledger.purchases key i {
-      <li>
-        <button class="plain line" aria-pressed={i == current} on.click={on.pick(i)}>
-          <span>"{i + 1}. {short_title(purchase.outing)}"</span>
-          <b>{money(purchase.fare)}</b>
-        </button>
-      </li>
+    for index, turn in turns key index {
+      :shares(at) = turn else continue
+      purchase = planner.season.ledger.purchases[at]
+      <Line index={index} current={current} outing={purchase.outing} on.pick={on.pick(index)}>
+        {money(purchase.fare)}
+      </Line>
     }
   </ol>
   <p class="leftover">
@@ -163,7 +177,7 @@ view Elected() {
   </ol>
 }
 
-view TopUps(current: Size, on.pick: Size) {
+view TopUps(turns: [Turn], current: Size, on.pick: Size) {
   <h3 class="by-top-ups">"Last, with top-ups"</h3>
   <p>
     "Of the ticked outings that have a free date and fit in what's unspent, each round buys the one "
@@ -171,14 +185,12 @@ view TopUps(current: Size, on.pick: Size) {
     "vote. Every member gets the least top-up that lets its supporters pay."
   </p>
   <ol class="top-ups">
-    for i, round in planner.season.top_up_rounds key i {
-      index = planner.season.ledger.purchases.size + i
-      <li>
-        <button class="plain line" aria-pressed={index == current} on.click={on.pick(index)}>
-          <span>"{index + 1}. {short_title(round.purchase.outing)}"</span>
-          <b>"{money(round.top_up)} top-up"</b>
-        </button>
-      </li>
+    for index, turn in turns key index {
+      :top_ups(at) = turn else continue
+      round = planner.season.top_up_rounds[at]
+      <Line index={index} current={current} outing={round.purchase.outing} on.pick={on.pick(index)}>
+        "{money(round.top_up)} top-up"
+      </Line>
     }
   </ol>
   <p class="unspent">
@@ -187,9 +199,19 @@ view TopUps(current: Size, on.pick: Size) {
   </p>
 }
 
+// A round in either list. Its children give its fare or its top-up.
+view Line(index: Size, current: Size, outing: Outing, children: view(), on.pick) {
+  <li>
+    <button class="plain line" aria-pressed={index == current} on.click={on.pick()}>
+      <span>"{index + 1}. {short_title(outing)}"</span>
+      <b>children()</b>
+    </button>
+  </li>
+}
+
 view Purses(round: Round) {
   // In the top-up rounds, a full gauge is a share with all of its top-ups.
-  live topped_up = if round.top_up_round is none { 0 } else { planner.season.topped_up() }
+  live topped_up = if round.choice is :cheapest(_) { 0 } else { planner.season.topped_up() }
   live full = planner.season.share + @topped_up
 
   <ul class="purses" aria-label="What each member has left">

@@ -4,35 +4,50 @@ import ./season { Percent, Season, plan }
 import ./shares { Ledger, Offer, Purchase, Standing }
 import ./top_ups { TopUpRound }
 
-// `runner_up` had the next lowest fare of those that weren't passed over, and `balances` is what
-// was left after the purchase. A top-up round passes nothing over, and has no runner-up.
-pub data Round {
-  purchase: Purchase,
-  passed_over: List<PassedOver>,
-  runner_up: Offer?,
-  balances: List<Cents>,
-  top_up_round: TopUpRound? = none,
-}
+// A round's place among the shares' purchases, or among the top-up rounds.
+pub type Turn = shares(at: Size) | top_ups(at: Size)
+
+// `balances` is what was left after the purchase.
+pub data Round { purchase: Purchase, balances: List<Cents>, choice: Choice }
+
+// Why a round bought what it did.
+pub type Choice = cheapest(Rivals) | topped_up(newcomers: Size, top_up: Cents, unspent: Cents)
+
+// What else the shares could have afforded. `runner_up` had the next lowest fare of those that
+// weren't passed over.
+pub data Rivals { passed_over: List<PassedOver>, runner_up: Offer? }
 
 // An outing that could have been afforded, but gave way to a rival on its date.
 pub data PassedOver { offer: Offer, rival: Outing, reason: Reason }
 pub type Reason = waited(newcomers: Size, rival_newcomers: Size) | left_to_vote
 
-// The top-up rounds are numbered on from the shares' purchases.
-pub fn round(club: Club, season: Season, index: Size) -> Round? {
-  purchase = season.ledger.purchases.get(index) else {
-    top_up_round = try season.top_up_rounds.get(index - season.ledger.purchases.size)
-    (bought, balances) = (top_up_round.purchase, top_up_round.balances)
-    return Round { purchase: bought, passed_over: [], runner_up: none, balances, top_up_round }
-  }
+// Every round, in order. A round's index is its place here, so the top-up rounds are numbered on
+// from the shares' purchases.
+pub fn turns(season: Season) -> List<Turn> {
+  List.filled_by(season.ledger.purchases.size, at => Turn.shares(at))
+    + List.filled_by(season.top_up_rounds.size, at => Turn.top_ups(at))
+}
 
-  before = ledger_after(season, index)
-  Round {
-    purchase,
+pub fn round(club: Club, season: Season, index: Size) -> Round? {
+  match try turns(season).get(index) {
+    :shares(at) => round_of_shares(club, season, at)
+    :top_ups(at) => round_of_top_ups(season.top_up_rounds[at])
+  }
+}
+
+fn round_of_shares(club: Club, season: Season, at: Size) -> Round {
+  (purchase, before) = (season.ledger.purchases[at], ledger_after(season, at))
+  rivals = Rivals {
     passed_over: passed_over_by(before, club),
     runner_up: before.cheapest(club, skipped_id: purchase.outing.id),
-    balances: ledger_after(season, index + 1).balances,
   }
+
+  Round { purchase, balances: ledger_after(season, at + 1).balances, choice: :cheapest(rivals) }
+}
+
+fn round_of_top_ups(counted: TopUpRound) -> Round {
+  choice = Choice.topped_up(counted.newcomers, counted.top_up, counted.unspent)
+  Round { purchase: counted.purchase, balances: counted.balances, choice }
 }
 
 fn passed_over_by(ledger: Ledger, club: Club) -> List<PassedOver> {
@@ -52,7 +67,7 @@ fn why_passed_over(standing: Standing, rivals: [Standing]) -> PassedOver? {
 }
 
 // Those that were passed over at a fare below this one, the cheapest first.
-pub fn Round.passed_over_below(self, fare: Cents) -> List<PassedOver> {
+pub fn Rivals.passed_over_below(self, fare: Cents) -> List<PassedOver> {
   claim is_permutation(result, @passed_over.filter(it => it.offer.fare < fare))
 
   @passed_over
@@ -107,16 +122,15 @@ pub proof fn replay_is_true(
   spec purchases = season.ledger.purchases
   claim (shown is not none) == (index < purchases.size + season.top_up_rounds.size)
   claim if shown is some(it) and index >= purchases.size {
-    top_up_round = season.top_up_rounds[index - purchases.size]
-    it.top_up_round == top_up_round
-      and it.purchase == top_up_round.purchase
-      and it.balances == top_up_round.balances
-      and it.passed_over.is_empty()
+    counted = season.top_up_rounds[index - purchases.size]
+    it.choice == :topped_up(counted.newcomers, counted.top_up, counted.unspent)
+      and it.purchase == counted.purchase
+      and it.balances == counted.balances
   }
 
   claim if shown is some(it) and index < purchases.size {
     it.purchase == purchases[index]
-      and it.top_up_round is none
+      and it.choice is :cheapest(_)
       and it.balances.size == club.members.size
       and every i, balance in it.balances {
         balance == season.share - shares.paid_by(purchases[..index + 1], i)
@@ -125,7 +139,7 @@ pub proof fn replay_is_true(
 
   // The runner-up could have been bought at its fare, and is the first of those that weren't passed
   // over.
-  claim if shown is some(it) and it.runner_up is some(next) {
+  claim if shown is some(it) and it.choice is :cheapest(rivals) and rivals.runner_up is some(next) {
     next.outing != it.purchase.outing
       and next.is_open(club, season.share, purchases[..index])
       and not shares.is_passed_over(next.outing, club, season.share, purchases[..index])
@@ -137,7 +151,9 @@ pub proof fn replay_is_true(
         and rival.outing != it.purchase.outing
         and rival.is_open(club, season.share, purchases[..index])
         and not shares.is_passed_over(rival.outing, club, season.share, purchases[..index]) {
-      it.runner_up is some(next) and not rival.goes_before(next, club)
+      it.choice is :cheapest(rivals)
+        and rivals.runner_up is some(next)
+        and not rival.goes_before(next, club)
     }
   }
 
@@ -160,11 +176,12 @@ pub proof fn passing_over_is_explained(
   require index < season.ledger.purchases.size
 
   spec earlier = season.ledger.purchases[..index]
-  claim every it in shown.passed_over { it.is_true(club, season.share, earlier) }
+  claim shown.choice is :cheapest(rivals)
+    and every it in rivals.passed_over { it.is_true(club, season.share, earlier) }
   claim every offer: Offer {
     if offer.is_open(club, season.share, earlier)
         and shares.is_passed_over(offer.outing, club, season.share, earlier) {
-      any it in shown.passed_over {
+      shown.choice is :cheapest(rivals) and any it in rivals.passed_over {
         it.offer.outing == offer.outing and it.offer.fare <= offer.fare
       }
     }

@@ -208,18 +208,22 @@ pub spec fn Ledger.is_done_with(self, club: Club, outing: Outing) -> Bool {
 }
 
 // What each member could put toward an outing.
-pub fn Ledger.purses(self, club: Club, outing: Outing) -> List<Cents> {
-  require @balances.size == club.members.size
+pub fn purses_from(balances: [Cents], club: Club, outing: Outing) -> List<Cents> {
+  require balances.size == club.members.size
   claim result.size == club.members.size
   claim every i, member in club.members {
-    result[i] == if member.ticks.has(outing.id) { @balances[i] } else { 0 }
+    result[i] == if member.ticks.has(outing.id) { balances[i] } else { 0 }
   }
 
   List.filled_by(club.members.size, i => if club.members[i].has_ticked(outing) {
-    @balances[i]
+    balances[i]
   } else {
     0
   })
+}
+
+pub fn Ledger.purses(self, club: Club, outing: Outing) -> List<Cents> {
+  purses_from(@balances, club, outing)
 }
 
 // The fare at which an outing could be bought next. It's none if the outing's date is taken, if

@@ -345,15 +345,15 @@ fn buy(best: Candidate, club: Club, chosen: [Outing], balances: [Cents]) -> TopU
   claim never panics
 
   proof top_up_is_within_budget(best, club, chosen, balances)
-  topped_up = shares.Ledger { purchases: [], balances: balances.map(it => Cents(it + best.top_up)) }
-  purses = topped_up.purses(club, best.outing)
+  topped_up = balances.map(it => Cents(it + best.top_up))
+  purses = shares.purses_from(topped_up, club, best.outing)
   prove purses == purses_with(best.top_up, best.outing, club, balances)
   payments = fares.split(purses, best.outing.cost, best.fare)
   TopUpRound {
     newcomers: best.newcomers,
     top_up: best.top_up,
     purchase: Purchase { outing: best.outing, fare: best.fare, payments },
-    balances: shares.deducted(topped_up.balances, payments),
+    balances: shares.deducted(topped_up, payments),
     unspent: unspent_after(club, chosen) - best.outing.cost,
   }
 }
