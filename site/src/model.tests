@@ -272,7 +272,7 @@ test "every reason and round can be given, and matches the slow count" (
 }
 
 fn expect_rounds_match(busy: Club, percent: Percent) {
-  (planned, slow) = (season.plan(busy, percent), slow_count(busy, percent))
+  (planned, slow) = (season.plan(busy, percent, spends_rest: false), slow_count(busy, percent))
   for outing in busy.outings {
     expect outcome.of(outing, busy, planned).is_chosen() == slow.chosen.has(outing)
   }

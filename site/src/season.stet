@@ -1,30 +1,44 @@
 // A season: what the booked outings leave of the budget is divided between equal shares and a
 // popularity vote, and each part buys outings. Top-up rounds may then spend what's left. The claims
-// on `plan` are the rules that the page promises.
+// on `plan` are the rules that the page promises, beginning with the three in SPEC.md.
 import ./club { Cents, Club, Member, Outing }
 import ./shares { Ledger, Purchase }
 import ./top_ups { TopUpRound }
 import ./vote
 
-// How much of the free budget goes into equal shares. The vote gets the rest.
-pub type Percent = Int where 0 <= it <= 100
-
-pub data Season {
-  booked: List<Outing>,
-  share: Cents,    // What each member starts with.
-  pot: Cents,      // What the vote may spend.
-  ledger: Ledger,  // As the shares left it, before any top-up.
-  elected: List<Outing>,
-  spends_rest: Bool,
-  top_up_rounds: List<TopUpRound>,
-  // All that were chosen: booked, from shares, by the vote, and with top-ups.
-  outings: List<Outing>,
-}
+part fairness, totals
 
 // The shares go first, so that the majority can't use the vote to take a date from them. What's
 // left in a share isn't handed to the vote, which would spend it on outings that its owner didn't
 // tick. If the club `spends_rest`, top-up rounds come last.
-pub fn plan(club: Club, percent: Percent, spends_rest: Bool = false) -> Season {
+pub fn plan(club: Club, percent: Percent, spends_rest: Bool) -> Season {
+  // THE THREE RULES
+
+  // 1. A member's share pays only for outings that the member ticked, and never goes below zero.
+  // Every member starts with the same share, and is topped up by the same amount.
+  claim every purchase in result.ledger.purchases { purchase.is_paid_by_supporters(club) }
+  claim every round in result.top_up_rounds { round.purchase.is_paid_by_supporters(club) }
+  claim result.ledger.balances.size == club.members.size
+  claim every i, balance in result.ledger.balances {
+    balance == result.share - shares.paid_by(result.ledger.purchases, i) and balance >= 0
+  }
+
+  claim result.balances().size == club.members.size
+  claim every i, balance in result.balances() {
+    paid = shares.paid_by(result.ledger.purchases, i) + top_ups.paid_by(result.top_up_rounds, i)
+    balance == result.share + result.top_up_rounds.sum(it => it.top_up) - paid and balance >= 0
+  }
+
+  // 2. The chosen outings never cost more than the budget.
+  claim result.outings.sum(outing => outing.cost) <= club.budget
+
+  // 3. Two outings on the same date are never both chosen.
+  claim every i, later in result.outings {
+    every j in 0..i { result.outings[j].date != later.date }
+  }
+
+  // BOOKINGS
+
   // Every booked outing is in the season.
   claim every outing in club.outings { not outing.is_booked or result.outings.has(outing) }
   claim result.booked == club.outings.filter(it => it.is_booked)
@@ -34,61 +48,27 @@ pub fn plan(club: Club, percent: Percent, spends_rest: Bool = false) -> Season {
   claim every round in result.top_up_rounds { not round.purchase.outing.is_booked }
   claim every outing in result.elected { not outing.is_booked }
 
-  // A member's share pays only for outings that the member ticked.
-  claim every purchase in result.ledger.purchases { purchase.is_paid_by_supporters(club) }
-  claim every round in result.top_up_rounds { round.purchase.is_paid_by_supporters(club) }
-
-  // Every member starts with the same share, and it never goes below zero.
-  claim result.ledger.balances.size == club.members.size
-  claim every i, balance in result.ledger.balances {
-    balance == result.share - shares.paid_by(result.ledger.purchases, i) and balance >= 0
-  }
-
-  // Every member is topped up by the same amount, and nobody pays more than they were given.
-  claim result.balances().size == club.members.size
-  claim every i, balance in result.balances() {
-    paid = shares.paid_by(result.ledger.purchases, i) + top_ups.paid_by(result.top_up_rounds, i)
-    balance == result.share + result.top_up_rounds.sum(it => it.top_up) - paid and balance >= 0
-  }
-
-  // Every cent of the shares is either spent or still there.
-  claim result.ledger.is_sound(club, result.share)
-
-  // The chosen outings never cost more than the budget.
-  claim result.outings.sum(outing => outing.cost) <= club.budget
-
-  // Two outings on the same date are never both chosen.
-  claim every i, later in result.outings {
-    every j in 0..i { result.outings[j].date != later.date }
-  }
-
-  // Of the outings that aren't passed over, the cheapest per supporter goes first, and its
-  // supporters split its cost at the fare it records.
-  claim every turn, purchase in result.ledger.purchases {
-    purchase.is_cheapest(club, result.share, result.ledger.purchases[..turn])
-      and purchase.is_split_evenly(club, result.share, result.ledger.purchases[..turn])
-  }
+  // THE SLIDER
 
   // The shares get their part of what the booked outings leave, to within a cent each, and the vote
-  // keeps to the rest.
+  // gets the rest.
   claim if club.members.size > 0 {
     result.share == club.free_budget() * percent / 100 / club.members.size
   }
 
   claim result.pot == club.free_budget() - club.free_budget() * percent / 100
   claim result.share * club.members.size + result.pot <= club.free_budget()
-  claim result.elected.sum(outing => outing.cost) <= result.pot
-  claim result.outings
-    == result.before_vote() + result.elected + top_ups.outings_of(result.top_up_rounds)
 
-  // The vote takes the most ticked first, and passes over nothing that it could still have.
-  claim every turn, outing in result.elected {
-    vote.is_favorite(outing, club, result.pot, result.before_vote(), result.elected[..turn])
-  }
+  // THE SHARES
 
-  claim every outing in club.outings {
-    left = result.pot - result.elected.sum(it => it.cost)
-    vote.is_settled(outing, club, left, result.before_vote(), result.elected)
+  // Every cent of the shares is either spent or still there.
+  claim result.ledger.is_sound(club, result.share)
+
+  // Of the outings that aren't passed over, the cheapest per supporter goes first, and its
+  // supporters split its cost at the fare it records.
+  claim every turn, purchase in result.ledger.purchases {
+    purchase.is_cheapest(club, result.share, result.ledger.purchases[..turn])
+      and purchase.is_split_evenly(club, result.share, result.ledger.purchases[..turn])
   }
 
   // The shares go on buying for as long as they can.
@@ -101,6 +81,22 @@ pub fn plan(club: Club, percent: Percent, spends_rest: Bool = false) -> Season {
       any chosen in result.outings { chosen.date == outing.date }
     }
   }
+
+  // THE VOTE
+
+  // It keeps to its pot, takes the most ticked first, and passes over nothing that it could still
+  // have.
+  claim result.elected.sum(outing => outing.cost) <= result.pot
+  claim every turn, outing in result.elected {
+    vote.is_favorite(outing, club, result.pot, result.before_vote(), result.elected[..turn])
+  }
+
+  claim every outing in club.outings {
+    left = result.pot - result.elected.sum(it => it.cost)
+    vote.is_settled(outing, club, left, result.before_vote(), result.elected)
+  }
+
+  // TOP-UPS
 
   // The shares and the vote are counted without a look at the switch.
   claim result.ledger == shares.spend(club, result.share)
@@ -123,6 +119,12 @@ pub fn plan(club: Club, percent: Percent, spends_rest: Bool = false) -> Season {
       any chosen in result.outings { chosen.date == outing.date }
     }
   }
+
+  // THE WHOLE SEASON
+
+  // It has just what was booked, bought, elected and topped up.
+  claim result.outings
+    == result.before_vote() + result.elected + top_ups.outings_of(result.top_up_rounds)
 
   // Only the club's own outings are chosen, and no bus leaves empty unless it's booked.
   claim every outing in result.outings {
@@ -154,19 +156,23 @@ pub fn plan(club: Club, percent: Percent, spends_rest: Bool = false) -> Season {
   Season { booked, share, pot, ledger, elected, spends_rest, top_up_rounds: rounds, outings }
 }
 
+// How much of the free budget goes into equal shares. The vote gets the rest.
+pub type Percent = Int where 0 <= it <= 100
+
+pub data Season {
+  booked: List<Outing>,
+  share: Cents,    // What each member starts with.
+  pot: Cents,      // What the vote may spend.
+  ledger: Ledger,  // As the shares left it, before any top-up.
+  elected: List<Outing>,
+  spends_rest: Bool,
+  top_up_rounds: List<TopUpRound>,
+  // All that were chosen: booked, from shares, by the vote, and with top-ups.
+  outings: List<Outing>,
+}
+
 pub spec fn Season.bought(self) -> [Outing] { @ledger.purchases.map(it => it.outing) }
 pub spec fn Season.before_vote(self) -> [Outing] { @booked + @bought() }
-
-pub fn Season.cost(self) -> Int { @outings.sum(outing => outing.cost) }
-pub fn Season.spent_on_booked(self) -> Int { @booked.sum(outing => outing.cost) }
-pub fn Season.spent_by_vote(self) -> Int { @elected.sum(outing => outing.cost) }
-pub fn Season.spent_from_shares(self) -> Int { @ledger.purchases.sum(it => it.outing.cost) }
-pub fn Season.spent_with_top_ups(self) -> Int { @top_up_rounds.sum(it => it.purchase.outing.cost) }
-pub fn Season.left_in_shares(self) -> Int { @ledger.balances.sum() }
-pub fn Season.unspent(self, club: Club) -> Int { club.budget - @cost() }
-
-// What each member has been given on top of their share.
-pub fn Season.topped_up(self) -> Int { @top_up_rounds.sum(round => round.top_up) }
 
 // What each member ends with. After a top-up, these may come to more than is unspent.
 pub fn Season.balances(self) -> [Cents] {
@@ -215,167 +221,4 @@ pub fn Season.newly_left_out(self, club: Club, other: Season) -> List<Member> {
   })
 
   club.members.filter(member => @joinable(member) > 0 and other.joinable(member) == 0)
-}
-
-// Turning the switch on removes no outing and changes no earlier payment, so it leaves nobody newly
-// out.
-pub proof fn top_ups_only_add(club: Club, percent: Percent, off: Season, on: Season) {
-  require identical(off, plan(club, percent, false)) and identical(on, plan(club, percent, true))
-  claim on.booked == off.booked
-    and on.share == off.share
-    and on.ledger == off.ledger
-    and on.elected == off.elected
-  claim on.outings == off.outings + top_ups.outings_of(on.top_up_rounds)
-  claim off.newly_left_out(club, on).is_empty()
-}
-
-// However the others tick, they can't leave out a group whose own shares would pay for an outing
-// that they all ticked, except by taking its date.
-pub proof fn no_group_is_outvoted(club: Club, percent: Percent, outing: Outing, season: Season) {
-  require club.outings.has(outing) and identical(season, plan(club, percent, season.spends_rest))
-  require every chosen in season.outings { chosen.date != outing.date }
-
-  spec group = club.members.count(it => it.has_ticked(outing) and season.joinable(it) == 0)
-  claim group == 0 or group * season.share < outing.cost
-
-  // A group that isn't empty means that somebody ticked the outing.
-  prove group <= club.support(outing)
-
-  spec purchases = season.ledger.purchases
-  group_keeps_its_shares(club, percent, outing, season, purchases.size)
-  prove season.ledger.purses(club, outing)
-    == shares.purses_after(purchases, club, season.share, outing)
-}
-
-// Nor can they take its date, except for an outing that's booked, or is the first for at least as
-// many members.
-pub proof fn no_group_loses_to_fewer(club: Club, percent: Percent, outing: Outing, season: Season) {
-  require club.outings.has(outing)
-    and identical(season, plan(club, percent, season.spends_rest))
-    and season.share > 0
-
-  spec purchases = season.ledger.purchases
-  spec group = club.members.count(it => it.has_ticked(outing) and season.joinable(it) == 0)
-  claim if group > 0
-      and group * season.share >= outing.cost
-      and not club.has_booking_on(outing.date) {
-    any turn, winner in purchases {
-      winner.outing.date == outing.date
-        and shares.newcomers_after(purchases[..turn], club, winner.outing) >= group
-    }
-  }
-
-  prove group <= club.support(outing)
-  if purchases.find_where(it => it.outing.date == outing.date) is some(turn) {
-    group_keeps_its_shares(club, percent, outing, season, turn)
-    prove not shares.waits_for(
-      purchases[turn].outing,
-      outing,
-      club,
-      season.share,
-      purchases[..turn],
-    )
-  } else {
-    group_keeps_its_shares(club, percent, outing, season, purchases.size)
-    prove season.ledger.purses(club, outing)
-      == shares.purses_after(purchases, club, season.share, outing)
-    prove season.ledger.is_done_with(club, outing)
-  }
-}
-
-// In every round, those who end with nothing are newcomers, and hold their whole shares.
-proof fn group_keeps_its_shares(
-  club: Club,
-  percent: Percent,
-  outing: Outing,
-  season: Season,
-  turn: Int,
-) {
-  require identical(season, plan(club, percent, season.spends_rest))
-    and 0 <= turn <= season.ledger.purchases.size
-
-  spec earlier = season.ledger.purchases[..turn]
-  spec group = club.members.count(it => it.has_ticked(outing) and season.joinable(it) == 0)
-  spec purses = shares.purses_after(earlier, club, season.share, outing)
-  claim shares.newcomers_after(earlier, club, outing) >= group
-  claim purses.sum() >= season.share * group
-
-  prove every k, purchase in season.ledger.purchases {
-    season.outings[season.booked.size + k] == purchase.outing
-  }
-
-  prove every member in club.members {
-    if season.joinable(member) == 0 {
-      every purchase in earlier { not member.ticks.has(purchase.outing.id) }
-    }
-  }
-
-  prove every i, member in club.members {
-    if season.joinable(member) == 0 { shares.paid_by(earlier, i) == 0 }
-  } by {
-    prove every purchase in earlier { purchase.payments[i] == 0 }
-  }
-
-  prove every i in 0..club.members.size { shares.paid_by(earlier, i) <= season.share } by {
-    prove season.ledger.purchases == earlier + season.ledger.purchases[turn..]
-    prove shares.paid_by(season.ledger.purchases[turn..], i) >= 0
-  }
-
-  prove every n in 0..=club.members.size {
-    purses[..n].sum()
-      >= season.share
-        * club.members[..n].count(it => it.has_ticked(outing) and season.joinable(it) == 0)
-  }
-}
-
-// A free outing costs its supporters nothing, so their shares don't limit how many dates they take.
-// It only takes one from a more ticked outing by being somebody's first, which each can do once.
-pub proof fn free_outings_take_one_date_each(
-  club: Club,
-  percent: Percent,
-  season: Season,
-  turn: Size,
-  loser: Outing,
-) {
-  require identical(season, plan(club, percent, season.spends_rest))
-    and turn < season.ledger.purchases.size
-  require club.outings.has(loser)
-
-  spec winner = season.ledger.purchases[turn].outing
-  claim if winner.cost == 0
-      and loser.date == winner.date
-      and club.support(loser) > club.support(winner) {
-    any member in club.members {
-      member.has_ticked(winner)
-        and not club.has_booking_for(member)
-        and every i in 0..turn { not member.has_ticked(season.ledger.purchases[i].outing) }
-    }
-  }
-
-  spec earlier = season.ledger.purchases[..turn]
-  prove not shares.yields_to(winner, loser, club, earlier)
-  prove every member in club.members {
-    if shares.is_newcomer(member, earlier, club, winner) {
-      every i in 0..turn { not member.has_ticked(season.ledger.purchases[i].outing) }
-    }
-  }
-}
-
-// The totals that the page shows account for the whole budget, but for the odd cents that couldn't
-// be divided among the members.
-pub proof fn totals_add_up(club: Club, percent: Percent, season: Season) {
-  require identical(season, plan(club, percent, season.spends_rest))
-
-  spec all_shares = season.share * club.members.size
-  claim season.cost()
-    == season.spent_on_booked()
-      + season.spent_from_shares()
-      + season.spent_by_vote()
-      + season.spent_with_top_ups()
-  claim season.cost() + season.unspent(club) == club.budget and season.unspent(club) >= 0
-  claim season.spent_from_shares() + season.left_in_shares() == all_shares
-  claim season.cost() == season.outings.sum(outing => outing.cost)
-  claim if club.members.size > 0 {
-    0 <= club.budget - season.spent_on_booked() - season.pot - all_shares < club.members.size
-  }
 }

@@ -10,7 +10,8 @@ fn rounds_of(season: Season) -> List<(Text, Int, Int, Int)> {
 }
 
 test "everyone gets the top-up, so the balances come to more than is unspent" {
-  (off, on) = (plan(peak_and_lake(), 100), plan(peak_and_lake(), 100, spends_rest: true))
+  (off, on) =
+    (plan(peak_and_lake(), 100, spends_rest: false), plan(peak_and_lake(), 100, spends_rest: true))
   expect off.outings.map(it => it.name) == ["Peak"] and off.ledger.purchases[0].fare == 60_00
   expect rounds_of(off) == [] and rounds_of(on) == [("Lake", 1, 50_00, 150_00)]
   expect on.top_up_rounds[0].purchase.payments == [0, 0, 150_00]
@@ -68,7 +69,7 @@ test "a top-up is rounded up to a cent, and the smaller goes first" {
   }
 
   season = plan(walkers, 100, spends_rest: true)
-  expect plan(walkers, 100).outings == []
+  expect plan(walkers, 100, spends_rest: false).outings == []
   expect rounds_of(season)
     == [("Cove", 2, 1, 100_01), ("Fen", 1, 9_99, 110_00), ("Tor", 1, 20_00, 130_00)]
   expect season.top_up_rounds[0].purchase.payments == [0, 0, 100_00, 100_01, 0]
@@ -108,7 +109,8 @@ test "the largest budget can all go on one member's outing" {
 test "the example keeps its nine purchases, and adds two" {
   ramblers = example.ramblers()
   season = plan(ramblers, 100, spends_rest: true)
-  expect season.ledger == plan(ramblers, 100).ledger and season.ledger.purchases.size == 9
+  expect season.ledger == plan(ramblers, 100, spends_rest: false).ledger
+    and season.ledger.purchases.size == 9
   expect rounds_of(season).map(it => (it.0, it.2, it.3))
     == [("Abbey Towpath", 15_98, 95_39), ("Seven Falls", 32_55, 83_11)]
   expect season.outings.size == 11 and season.cost() == 4420_00
@@ -120,6 +122,7 @@ test "at 40% the example's top-ups leave nobody out, and at 0% there are none" {
   expect rounds_of(season).map(it => (it.0, it.2))
     == [("Heron Marsh", 17_92), ("Drovers' Road", 5_80), ("Black Tor", 0)]
   expect season.cost() == 4480_00 and season.left_out(ramblers) == []
-  expect plan(ramblers, 40).left_out(ramblers).size == 5
-  expect plan(ramblers, 0, spends_rest: true).outings == plan(ramblers, 0).outings
+  expect plan(ramblers, 40, spends_rest: false).left_out(ramblers).size == 5
+  expect plan(ramblers, 0, spends_rest: true).outings
+    == plan(ramblers, 0, spends_rest: false).outings
 }
