@@ -223,6 +223,8 @@ pub fn purses_from(balances: [Cents], club: Club, outing: Outing) -> List<Cents>
 }
 
 pub fn Ledger.purses(self, club: Club, outing: Outing) -> List<Cents> {
+  require @balances.size == club.members.size
+
   purses_from(@balances, club, outing)
 }
 
