@@ -1,12 +1,26 @@
 import random
-import test_tabs { BrowserTab, css }
+import test_tabs { BrowserTab, css, open_tab }
 import ./audit { expect_rules_are_kept }
 import ./example
 import ./fixtures { member, outing, outvoted_strollers, rival_top_ups, with_booked }
-import ./pages { book, edit_outing, open_club, open_topped_up, set_budget, slide, the_switch }
+import ./pages {
+  book, edit_outing, headline, open_club, open_topped_up, set_budget, slide, spending, the_switch,
+}
 import ./club
 
 with test_tabs
+
+test "the example in the README runs as shown" {
+  set_time_limit(120s)
+  tab = open_tab("/")
+  expect spending(tab) == "8 outings for $4,440 of $4,500"
+  expect headline(tab) == "12 of 30 members have nothing to join"
+  slide(tab, 100)
+  expect spending(tab) == "9 outings for $3,780 of $4,500"
+  expect headline(tab) == "Everyone has an outing to join"
+  tab.click(the_switch())
+  expect spending(tab) == "11 outings for $4,420 of $4,500"
+}
 
 test "every part fits a phone, even with the longest names and the largest budget" {
   set_time_limit(120s)
